@@ -1,0 +1,92 @@
+// One square of the drum, with everything that has happened to it.
+import ./drum { Microns }
+
+pub const first_year = 1994
+pub const last_year = 2024
+
+pub type Year = Int where first_year <= it <= last_year
+
+// Steel this thin has holes in it, and can't be worked again.
+pub const worn_through = 300
+
+// What a square loses when it's cut out of an object, scoured and hammered flat.
+pub const flattening_loss = 40
+
+// Objects are numbered in the order that they were made.
+pub type ObjectId = Size
+
+// `slot` says which part of the object the square is.
+pub type Place = stock | inside(object: ObjectId, slot: Size) | waste
+
+// A square's arrival at a place, and how thick it was then.
+pub data Step { year: Year, place: Place, thickness: Microns }
+
+// A square has one place, so it can't be in two objects, or be nowhere.
+pub type Square {
+  pub readonly place: Place,
+  pub readonly thickness: Microns,
+  pub readonly history: List<Step>,
+}
+  // Its history always ends where it is now.
+  claim @history.size > 0 and @history[@history.size - 1].place == @place
+  // Stock is always fit to use, and nothing that's fit to use is thrown away.
+  claim if @place == :stock { @thickness > worn_through }
+  claim if @place == :waste { @thickness <= worn_through }
+
+pub fn Square.new(thickness: Microns) -> Square {
+  require thickness > worn_through
+
+  Square {
+    place: :stock,
+    thickness,
+    history: [Step { year: first_year, place: :stock, thickness }],
+  }
+}
+
+pub fn Square.is_worn_through(self) -> Bool { @thickness <= worn_through }
+
+pub fn Place.object(self) -> ObjectId? {
+  if self is :inside(object, _) { object } else { none }
+}
+
+pub fn Square.is_in(self, object: Int) -> Bool { @place is :inside(holder, _) and holder == object }
+
+// The objects that it has been a part of, from the first to the latest.
+pub fn Square.lives(self) -> List<ObjectId> { @history.filter_map(step => step.place.object()) }
+
+// Whether a square could have come from `earlier`: none of its history is lost, it has grown no
+// thicker, and if it was waste then it still is.
+pub spec fn Square.follows(self, earlier: Square) -> Bool {
+  @history.starts_with(earlier.history)
+    and @thickness <= earlier.thickness
+    and (earlier.place != :waste or @place == :waste)
+}
+
+fn Square.moved(self, place: Place, thickness: Microns, year: Year) -> Square {
+  proved require if place == :stock { thickness > worn_through }
+  proved require if place == :waste { thickness <= worn_through }
+
+  Square { place, thickness, history: @history + [Step { year, place, thickness }] }
+}
+
+pub fn Square.fitted(self, object: ObjectId, slot: Size, year: Year) -> Square {
+  require @place == :stock
+  claim result.follows(self) and result.is_in(object)
+
+  @moved(:inside(object, slot), @thickness, year)
+}
+
+// The square once it's out of its object. It's stock if there's enough of it left, or else waste.
+pub fn Square.cut_out(self, year: Year) -> Square {
+  claim result.follows(self) and result.place is :stock | :waste
+
+  left = max(0, @thickness - flattening_loss)
+  @moved(if left > worn_through { :stock } else { :waste }, left, year)
+}
+
+pub fn Square.worn_by(self, loss: Size) -> Square {
+  require @place is :inside(_, _)
+  claim result.follows(self) and result.place == @place
+
+  Square { ..self, thickness: max(0, @thickness - loss) }
+}
