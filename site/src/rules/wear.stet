@@ -1,0 +1,83 @@
+// How fast an object wears, and what brings it back to the bench.
+import ./drum { SquareId, are_neighbors }
+import ./households { Circumstance, Need }
+import ./kinds { Kind }
+import ./square { Square, worn_through }
+
+// Each riveted seam makes the whole object wear this much faster.
+pub const percent_per_seam = 4
+
+// The microns that one square of an object loses in a year.
+pub fn yearly_loss(kind: Kind, slot: Size, seams: Size, circumstance: Circumstance) -> Size {
+  claim (result == 0) == (circumstance == :away)
+
+  steady = if slot < kind.hard_slots { kind.hard_wear } else { kind.light_wear }
+  steady * (100 + seams * percent_per_seam) * circumstance.pace / 10_000
+}
+
+// Where an object stands. One that's `worn` or `finished` is on the bench, and one that's `gone`
+// has been taken apart.
+pub type Status = in_use | kept | worn | finished | gone
+
+pub fn Status.is_on_bench(self) -> Bool { self is :worn | :finished }
+
+// What an owner does with an object that's in use, as `year` begins.
+pub fn owners_choice(need: Need, year: Int, has_hole: Bool, circumstance: Circumstance) -> Status {
+  // A hole brings a thing back for repair if it's still needed, and its owner can come and can pay.
+  claim (result == :worn) == (has_hole and year < need.until and circumstance is :steady | :busy)
+  claim (result is :finished | :kept) == (year >= need.until and circumstance != :away)
+  claim if result is :finished | :kept { (result == :kept) == need.is_keepsake }
+
+  // Nobody gives up a sound thing that they still need, or calls while they're out of the country.
+  claim if (not has_hole and year < need.until) or circumstance == :away { result == :in_use }
+  claim result != :gone
+
+  if circumstance == :away { return :in_use }
+  if year >= need.until {
+    return if need.is_keepsake { :kept } else { :finished }
+  }
+
+  if has_hole and circumstance != :poor { :worn } else { :in_use }
+}
+
+// Puts squares in the order of an object's slots, so that the thickest take the hardest wear.
+pub fn thickest_first(squares: [Square], chosen: [SquareId]) -> List<SquareId> {
+  chosen.sorted_by(id => (-squares[id].thickness, id))
+}
+
+// A square in an object, or one that's chalked for it.
+pub data Part { id: SquareId, slot: Size, thickness: Int }
+
+// How many years of steady use it takes to wear the first hole in these parts.
+pub fn years_to_first_hole(kind: Kind, parts: [Part], seams: Size) -> Int? {
+  parts
+    .map(
+      part => max(0, part.thickness - worn_through)
+        .ceil_div(yearly_loss(kind, part.slot, seams, :steady))
+    )
+    .min()
+}
+
+// Neighbors are still one piece of metal if they've been everywhere together.
+pub fn are_joined(squares: [Square], a: SquareId, b: SquareId) -> Bool {
+  are_neighbors(a, b) and journey(squares[a]) == journey(squares[b])
+}
+
+fn journey(square: Square) -> List<(Int, Size?)> {
+  square.history.map(step => (step.year, step.place.object()))
+}
+
+// The number of separate pieces of metal that these squares come in.
+pub fn count_pieces(squares: [Square], chosen: [SquareId]) -> Size {
+  var left = chosen.list(), pieces: Size = 0
+  while left.pop() is some(first) {
+    pieces += 1
+    var edge: List<SquareId> = [first]
+    while edge.pop() is some(id) {
+      edge.append(left.filter(other => are_joined(squares, id, other)))
+      left.retain(other => not are_joined(squares, id, other))
+    }
+  }
+
+  pieces
+}
