@@ -84,7 +84,7 @@ pub fn Square.cut_out(self, year: Year) -> Square {
   @moved(if left > worn_through { :stock } else { :waste }, left, year)
 }
 
-pub fn Square.worn_by(self, loss: Size) -> Square {
+pub fn Square.worn_by(take self, loss: Size) -> Square {
   require @place is :inside(_, _)
   claim result.follows(self) and result.place == @place
 

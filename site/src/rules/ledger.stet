@@ -1,0 +1,178 @@
+// The workshop's ledger, which accounts for every square of the drum. No other file can change it.
+import ./drum { SquareId, square_count }
+import ./households { Need, circumstance }
+import ./square { ObjectId, Square, Year, first_year, last_year }
+import ./wear { Part, Status }
+
+// An owner who can't pay for a patch has `made_do` with a hole.
+pub type Happening = made | made_do | wore_through | patched | finished | kept | taken_apart
+pub data Event { year: Year, what: Happening }
+
+pub data Object { need: Need, status: Status, events: List<Event> }
+
+pub type Refusal = wrong_count | not_in_stock | not_on_bench | no_years_left
+
+pub type Ledger {
+  pub readonly year: Year,
+  pub readonly squares: List<Square>,
+  pub readonly objects: List<Object>,
+}
+  // No square is ever added or lost, and one that's in an object is in one that was really made.
+  claim @squares.size == square_count
+  claim every square in @squares {
+    if square.place is :inside(id, _) { id < @objects.size }
+  }
+  // An object has exactly the squares that its kind takes, until it's taken apart. Then it has
+  // none.
+  claim every id, object in @objects {
+    held_by(@squares, id) == if object.status == :gone { 0 } else { object.need.kind.size }
+  }
+
+spec fn held_by(squares: [Square], object: Int) -> Int {
+  squares.count(square => square.is_in(object))
+}
+
+// No square has lost any of its history, grown thicker or come back from the waste.
+spec fn all_follow(squares: [Square], earlier: [Square]) -> Bool {
+  squares.size == earlier.size and every id, square in squares { square.follows(earlier[id]) }
+}
+
+spec fn are_free(squares: [Square], chosen: [SquareId]) -> Bool {
+  every at, id in chosen {
+    id < squares.size
+      and squares[id].place == :stock
+      and every before in 0..at { chosen[before] != id }
+  }
+}
+
+pub fn Ledger.new() -> Ledger {
+  squares = drum.all_squares.map(id => Square(drum.zone_of(id).thickness))
+  Ledger { year: first_year, squares, objects: [] }
+}
+
+// The squares that are in an object now, in the order of their slots.
+pub fn Ledger.parts(self, object: ObjectId) -> List<Part> {
+  var parts = List<Part>()
+  for id, square in @squares {
+    if square.place is :inside(holder, slot) and holder == object {
+      parts.push(Part { id, slot, thickness: square.thickness })
+    }
+  }
+
+  parts.sorted_by(part => part.slot)
+}
+
+pub fn Ledger.seams(self, object: ObjectId) -> Size {
+  max(0, wear.count_pieces(@squares, @parts(object).map(part => part.id)) - 1)
+}
+
+// The number of an object's squares that have worn through.
+pub fn Ledger.holes(self, object: ObjectId) -> Size { count_holes(@squares, object) }
+
+fn count_holes(squares: [Square], object: Int) -> Size {
+  squares.count(square => square.is_in(object) and square.is_worn_through())
+}
+
+fn Ledger.check_free(self, chosen: [SquareId]) {
+  claim succeeds == are_free(@squares, chosen)
+
+  for at, id in chosen {
+    if @squares[id].place != :stock or chosen[..at].has(id) { fail Refusal.not_in_stock }
+  }
+}
+
+// Makes an object whose slots are filled by `chosen`, in order.
+pub fn Ledger.make(edit self, need: Need, chosen: [SquareId]) {
+  claim succeeds == (chosen.size == need.kind.size and are_free(old @squares, chosen))
+  claim if fails { identical(self, old self) }
+  claim all_follow(@squares, old @squares)
+
+  // The new object is made of the chosen squares, and no others are touched.
+  claim if succeeds {
+    every id in chosen { @squares[id].is_in(old @objects.size) }
+  }
+
+  claim every id, square in @squares { chosen.has(id) or square == (old @squares)[id] }
+
+  if chosen.size != need.kind.size { fail Refusal.wrong_count }
+  @check_free(chosen)
+
+  for slot, id in chosen {
+    invariant all_follow(@squares, old @squares) and are_free(@squares, chosen[slot..])
+    invariant every other, square in @squares {
+      if chosen[..slot].has(other) {
+        square.is_in(@objects.size)
+      } else {
+        square == (old @squares)[other]
+      }
+    }
+
+    invariant held_by(@squares, @objects.size) == slot
+    invariant every other in 0..@objects.size {
+      held_by(@squares, other) == held_by(old @squares, other)
+    }
+
+    @squares[id] = @squares[id].fitted(@objects.size, slot, @year)
+  }
+
+  @objects.push(Object { need, status: :in_use, events: [Event { year: @year, what: :made }] })
+}
+
+// Lets a year go by. Everything that's in use wears, and each owner decides whether to bring it in.
+pub fn Ledger.pass_year(edit self) {
+  claim succeeds == (old @year < last_year)
+  claim if fails { identical(self, old self) } else { @year == old @year + 1 }
+  claim all_follow(@squares, old @squares)
+  claim every id, square in @squares { square.place == (old @squares)[id].place }
+  claim @objects.size == old @objects.size
+  claim if succeeds {
+    every id, before in old @objects {
+      @objects[id].status
+        == if before.status == :in_use {
+          wear.owners_choice(
+            before.need,
+            @year,
+            count_holes(@squares, id) > 0,
+            circumstance(before.need.household, @year),
+          )
+        } else {
+          before.status
+        }
+    }
+  }
+
+  if @year == last_year { fail Refusal.no_years_left }
+  @wear_squares()
+  @year += 1
+  for id, edit object in @objects {
+    if object.status == :in_use { object.review(@year, count_holes(@squares, id) > 0) }
+  }
+}
+
+fn Ledger.wear_squares(edit self) {
+  claim all_follow(@squares, old @squares)
+  claim every id, square in @squares { square.place == (old @squares)[id].place }
+  claim identical(@objects, old @objects) and @year == old @year
+
+  seams = List.filled_by(@objects.size, id => @seams(id))
+  for edit square in @squares {
+    if square.place is :inside(id, slot) and @objects[id].status == :in_use {
+      need = @objects[id].need
+      loss = wear.yearly_loss(need.kind, slot, seams[id], circumstance(need.household, @year))
+      square = square.worn_by(loss)
+    }
+  }
+}
+
+fn Object.review(edit self, year: Year, has_hole: Bool) {
+  times = circumstance(@need.household, year)
+  @status = wear.owners_choice(@need, year, has_hole, times)
+  match @status {
+    :worn => @note(year, :wore_through)
+    :finished => @note(year, :finished)
+    :kept => @note(year, :kept)
+    :in_use | :gone => if has_hole and times == :poor { @note(year, :made_do) }
+  }
+}
+
+fn Object.note(edit self, year: Year, what: Happening) { @events.push(Event { year, what }) }
