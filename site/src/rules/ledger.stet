@@ -52,6 +52,13 @@ pub fn Ledger.new() -> Ledger {
 
 // The squares that are in an object now, in the order of their slots.
 pub fn Ledger.parts(self, object: ObjectId) -> List<Part> {
+  claim every part in result { @squares[part.id].place == :inside(object, part.slot) }
+  claim every id, square in @squares {
+    if square.is_in(object) {
+      any part in result { part.id == id }
+    }
+  }
+
   var parts = List<Part>()
   for id, square in @squares {
     if square.place is :inside(holder, slot) and holder == object {
@@ -116,6 +123,78 @@ pub fn Ledger.make(edit self, need: Need, chosen: [SquareId]) {
   }
 
   @objects.push(Object { need, status: :in_use, events: [Event { year: @year, what: :made }] })
+}
+
+// Swaps each square of an object that has worn through for one of `chosen`, and sends it home.
+pub fn Ledger.patch(edit self, object: ObjectId, chosen: [SquareId]) {
+  require object < @objects.size
+  spec was_worn = (old @objects)[object].status == :worn
+  claim succeeds
+    == (was_worn and chosen.size == old @holes(object) and are_free(old @squares, chosen))
+  claim if fails { identical(self, old self) }
+  claim all_follow(@squares, old @squares)
+  claim if succeeds { @holes(object) == 0 and @objects[object].status == :in_use }
+
+  if @objects[object].status != :worn { fail Refusal.not_on_bench }
+  if chosen.size != @holes(object) { fail Refusal.wrong_count }
+  @check_free(chosen)
+
+  for at, id in chosen {
+    invariant all_follow(@squares, old @squares) and are_free(@squares, chosen[at..])
+    invariant identical(@objects, old @objects) and @holes(object) == chosen.size - at
+
+    @cover_first_hole(object, id)
+  }
+
+  @objects[object].status = :in_use
+  @objects[object].note(@year, :patched)
+}
+
+fn Ledger.cover_first_hole(edit self, object: ObjectId, fresh: SquareId) {
+  require object < @objects.size and @squares[fresh].place == :stock
+  claim all_follow(@squares, old @squares) and identical(@objects, old @objects)
+  claim @holes(object) == old @holes(object) - 1
+  claim every id, square in old @squares {
+    if square.place == :stock and id != fresh { @squares[id].place == :stock }
+  }
+
+  hole = @parts(object).first_where(part => @squares[part.id].is_worn_through())
+    else panic("there's no hole to cover")
+  @squares[hole.id] = @squares[hole.id].cut_out(@year)
+  @squares[fresh] = @squares[fresh].fitted(object, hole.slot, @year)
+}
+
+// Breaks up an object that's on the bench. Each of its squares goes to stock or to waste.
+pub fn Ledger.take_apart(edit self, object: ObjectId) {
+  require object < @objects.size
+
+  // Nothing is ever taken apart while it's in its owner's house.
+  claim succeeds == (old @objects)[object].status.is_on_bench()
+  claim if fails { identical(self, old self) } else { @objects[object].status == :gone }
+  claim all_follow(@squares, old @squares)
+  claim every id, square in old @squares { square.is_in(object) or @squares[id] == square }
+
+  if not @objects[object].status.is_on_bench() { fail Refusal.not_on_bench }
+
+  for id in 0..square_count {
+    invariant all_follow(@squares, old @squares)
+    invariant every other, square in old @squares {
+      if other < id and square.is_in(object) {
+        @squares[other].place is :stock | :waste
+      } else {
+        @squares[other] == square
+      }
+    }
+
+    invariant every other in 0..@objects.size {
+      other == object or held_by(@squares, other) == held_by(old @squares, other)
+    }
+
+    if @squares[id].is_in(object) { @squares[id] = @squares[id].cut_out(@year) }
+  }
+
+  @objects[object].status = :gone
+  @objects[object].note(@year, :taken_apart)
 }
 
 // Lets a year go by. Everything that's in use wears, and each owner decides whether to bring it in.

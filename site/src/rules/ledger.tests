@@ -60,3 +60,29 @@ test "a keepsake stays with its owner, and wears no more" {
   expect ledger.squares[3].thickness == 800
   expect ledger.pass_year() fails :no_years_left
 }
+
+test "a patch takes the place of each hole, which is recorded as waste" {
+  var ledger = first_return(need(:almaz, :hinges, 2010), [1, 0, 2, 3])
+  expect ledger.patch(0, [72]) fails :wrong_count
+  expect ledger.patch(0, [72, 2]) fails :not_in_stock
+  ledger.patch(0, [72, 12])
+  expect ledger.parts(0).map(part => part.id) == [72, 12, 2, 3] and ledger.seams(0) == 2
+  expect ledger.squares[0].place == :waste and ledger.squares[1].history.last()?.year == 2000
+  expect ledger.patch(0, []) fails :not_on_bench
+}
+
+test "an object that's taken apart leaves stock and waste" {
+  var ledger = first_return(need(:almaz, :hinges, 2010), [0, 1, 2, 3])
+  ledger.take_apart(0)
+  expect ledger.squares[..4].map(square => square.place) == [:waste, :waste, :stock, :stock]
+  expect ledger.squares[2].thickness == 640
+  expect ledger.take_apart(0) fails :not_on_bench
+}
+
+test "a remade object keeps the history of each part" {
+  var ledger = first_return(need(:almaz, :hinges, 2010), [0, 1, 2, 3])
+  ledger.take_apart(0)
+  ledger.make(need(:dawit, :plane, 2010), [4, 2, 3])
+  expect ledger.parts(1).map(part => ledger.squares[part.id].lives()) == [[1], [0, 1], [0, 1]]
+  expect ledger.take_apart(1) fails :not_on_bench
+}

@@ -71,7 +71,7 @@ fn Square.moved(self, place: Place, thickness: Microns, year: Year) -> Square {
 
 pub fn Square.fitted(self, object: ObjectId, slot: Size, year: Year) -> Square {
   require @place == :stock
-  claim result.follows(self) and result.is_in(object)
+  claim result.follows(self) and result.is_in(object) and result.thickness == @thickness
 
   @moved(:inside(object, slot), @thickness, year)
 }
