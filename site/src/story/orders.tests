@@ -1,0 +1,17 @@
+test "each order is found by its need" {
+  for order in all { expect for_need(order.need) == order }
+}
+
+// The workshop relies on this to tell what a household wants, and which of its things is back.
+test "a household's orders are in order, and only the two sides of a fork overlap" {
+  for later, order in all {
+    for earlier in all[..later].filter(other => other.need.household == order.need.household) {
+      is_fork = earlier.after == :served and order.after == :went_without
+      expect if is_fork {
+        earlier.need.from == order.need.from
+      } else {
+        earlier.need.until <= order.need.from
+      }
+    }
+  }
+}
