@@ -1,7 +1,13 @@
 // Everything that the households may ask for. Each one's story is in a file of its own.
 import ../rules/households { Need }
 import ./almaz
+import ./bekele
 import ./dawit
+import ./gizaw
+import ./hirut
+import ./semhar
+import ./tolosa
+import ./tsehay
 import ./zemzem
 
 // A need was `served` if the household still had the thing when the need ended.
@@ -19,7 +25,17 @@ pub data Order {
   if_without: Text,
 }
 
-pub const all: List<Order> = [almaz.story, dawit.story, zemzem.story].flatten()
+pub const all: List<Order> = [
+  almaz.story,
+  dawit.story,
+  zemzem.story,
+  bekele.story,
+  tolosa.story,
+  hirut.story,
+  semhar.story,
+  gizaw.story,
+  tsehay.story,
+].flatten()
 
 pub fn for_need(need: Need) -> read Order {
   all.first_where(order => order.need == need) else panic("every need comes from an order")

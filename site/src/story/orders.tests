@@ -15,3 +15,8 @@ test "a household's orders are in order, and only the two sides of a fork overla
     }
   }
 }
+
+test "the first year's nine customers want more than the drum has" {
+  first = all.filter(order => order.need.from == 1994)
+  expect first.size == 9 and first.sum(order => order.need.kind.size) == 106
+}

@@ -1,0 +1,108 @@
+// Gizaw is a weaver from the Gamo highlands, who works in Shiro Meda.
+import ../rules/households { Need }
+import ./orders { Order }
+
+pub const story: List<Order> = [
+  Order {
+    need: Need { household: :gizaw, kind: :sign, from: 1994, until: 1997 },
+    title: "weaver’s sign",
+    request: """
+      A trader buys my shawls for thirty birr and sells them for ninety, at the end of my own
+      lane. If I had a sign, people could walk the last fifty steps.
+      """,
+    if_worn: """
+      The arrow has dropped off, and my customers are all going to the coffin maker’s. He sends
+      them on, most of them.
+      """,
+    if_served: """
+      They all know the way now. I’ve paid off the loom, and sent to Chencha for my wife and boy.
+      The trader has asked me for a job.
+      """,
+    if_without: """
+      Gizaw still weaves for the trader, and owes him for the thread. His wife and son remain in
+      Chencha, two days away.
+      """,
+  },
+  Order {
+    need: Need { household: :gizaw, kind: :lamp, from: 1997, until: 2003 },
+    after: :served,
+    title: "loom lamp",
+    request: """
+      I have more orders than daylight. I want to weave the borders after supper, so that the boy
+      can go to school and not sit at the loom.
+      """,
+    if_worn: """
+      I took green for blue by this light, through a whole wedding order. Now everyone is asking
+      for it.
+      """,
+    if_served: """
+      My son has finished school without once throwing a shuttle for money. We have electricity,
+      and I can see every mistake that I ever made.
+      """,
+    if_without: """
+      Gizaw’s son left school to help with the orders. He’s quick at the loom, and draws patterns
+      of his own on the wall.
+      """,
+  },
+  Order {
+    need: Need { household: :gizaw, kind: :lorry, from: 1997, until: 2000 },
+    after: :went_without,
+    title: "lorry for Chencha",
+    request: """
+      My boy didn’t know me at Meskel. I want to send him a lorry, like the one that I come home
+      on, so he has something to remember me by.
+      """,
+    if_worn: """
+      It has come all the way back from Chencha, with a message. He says that his father is to
+      mend it. His father!
+      """,
+    if_served: """
+      He drove it to the road every day to wait for me. My wife couldn’t stand it, and has brought
+      him to Addis. We’re three in one room, and I’m very happy.
+      """,
+    if_without: """
+      Gizaw’s son has been sent to Addis to learn the loom. They work side by side, and are very
+      polite to each other.
+      """,
+  },
+  Order {
+    need: Need { household: :gizaw, kind: :stove, from: 2006, until: 2009 },
+    title: "dyer’s stove",
+    request: """
+      By our calendar it’ll be the year 2000 next September, and the whole country wants green,
+      yellow and red. I’ll be boiling dye day and night for two years.
+      """,
+    if_worn: """
+      The bottom has gone, and the lane is running in the national colours. We’re four hundred
+      shawls behind.
+      """,
+    if_served: """
+      I saw our shawls on television at midnight, a whole stadium of them. We have six looms now.
+      My hands are nearly their own colour again.
+      """,
+    if_without: """
+      The Millennium shawls were printed in a factory overseas, from one of Gizaw’s patterns. They
+      even copied his mistake.
+      """,
+  },
+  Order {
+    need: Need { household: :gizaw, kind: :pan, from: 2012, until: 2015 },
+    title: "send-off pan",
+    request: """
+      My daughter has won the visa lottery, or will once the papers come. She can’t roast coffee.
+      Her mother won’t let her go to America like that.
+      """,
+    if_worn: """
+      She has burned through the pan, and the papers still haven’t come. Her mother calls both of
+      these progress.
+      """,
+    if_served: """
+      It was over her baggage allowance, so here it is. She telephoned from Washington. She has
+      set off the smoke alarm, and met every Ethiopian in the building.
+      """,
+    if_without: """
+      Gizaw’s daughter has gone to Washington. She drinks her coffee out of paper, walking. Her
+      mother hasn’t been told.
+      """,
+  },
+]
