@@ -1,0 +1,128 @@
+// The game: who is at the stall, and what the player can do about it.
+import ../story/orders { Order, Outcome }
+import ./drum { SquareId }
+import ./households { Need }
+import ./ledger { Happening, Ledger, Object }
+import ./square { ObjectId, Year, last_year }
+import ./wear
+
+pub type Move =
+  | make(need: Need, squares: List<SquareId>)
+  | patch(object: ObjectId, squares: List<SquareId>)
+  | take_apart(object: ObjectId)
+  | close_shop
+
+pub type NotAtTheStall {}
+
+// How far a visit has got. A customer whose worn object is taken apart is `asking` again.
+pub type Stage =
+  | asking
+  | worn(ObjectId)
+  | finished(ObjectId)
+  | sent_home(ObjectId)
+  | taken_apart(ObjectId)
+
+pub data Visit { need: Need, stage: Stage }
+
+pub fn Visit.is_waiting(self) -> Bool { @stage is :asking | :worn(_) | :finished(_) }
+
+// The number of squares that it would take to send this customer home happy.
+pub fn Visit.squares_wanted(self, book: Ledger) -> Size {
+  match @stage {
+    :asking => @need.kind.size
+    :worn(object) => book.holes(object)
+    :finished(_) | :sent_home(_) | :taken_apart(_) => 0
+  }
+}
+
+pub fn latest_object(book: Ledger, need: Need) -> ObjectId? {
+  book.objects.find_last_where(object => object.need == need)
+}
+
+pub data Ending { outcome: Outcome, year: Year }
+
+// How and when a need ended, if it has.
+pub fn ending(book: Ledger, need: Need) -> Ending? {
+  if latest_object(book, need) is some(id) {
+    object = book.objects[id]
+    if object.status == :in_use { return none }
+    if object.events.first_where(event => event.what is :finished | :kept) is some(event) {
+      return Ending { outcome: :served, year: event.year }
+    }
+  }
+
+  if book.year < need.until { none } else { Ending { outcome: :went_without, year: need.until } }
+}
+
+// The orders that have been placed so far, whether or not they were filled.
+pub fn placed_orders(book: Ledger) -> List<Need> {
+  var placed = List<Need>()
+  for order in orders.all {
+    if order.need.from > book.year { continue }
+    previous = placed.last_where(
+      need => need.household == order.need.household and need.from < order.need.from
+    )
+    if order.after is none
+        or (previous is some(need) and ending(book, need)?.outcome == order.after) {
+      placed.push(order.need)
+    }
+  }
+
+  placed
+}
+
+fn stage_of(book: Ledger, need: Need) -> Stage? {
+  id = latest_object(book, need) else return if need.from == book.year { :asking } else { none }
+  object = book.objects[id]
+  latest = try object.events.last()
+  if latest.year != book.year { return none }
+  match latest.what {
+    :made | :patched => :sent_home(id)
+    :wore_through => :worn(id)
+    :finished => :finished(id)
+    :taken_apart => if book.year < need.until { :asking } else { :taken_apart(id) }
+    :made_do | :kept => none
+  }
+}
+
+// This year's callers. Those who are giving metal back come first, since the others may need it.
+pub fn visits(book: Ledger) -> List<Visit> {
+  placed_orders(book)
+    .filter_map(need => Visit { need, stage: try stage_of(book, need) })
+    .sorted_by(visit => (visit.need.until > book.year, visit.need.from == book.year))
+}
+
+pub fn play(edit book: Ledger, move: Move) {
+  match move {
+    :make(need, squares) => {
+      if not visits(book).has(Visit { need, stage: :asking }) { fail NotAtTheStall {} }
+      book.make(need, wear.thickest_first(book.squares, squares))
+    }
+    :patch(object, _) | :take_apart(object) if object >= book.objects.size => fail NotAtTheStall {}
+    :patch(object, squares) => book.patch(object, wear.thickest_first(book.squares, squares))
+    :take_apart(object) => book.take_apart(object)
+    :close_shop => close_shop(edit book)
+  }
+}
+
+// Whatever is left on the bench is taken apart, and then the years pass until somebody calls.
+fn close_shop(edit book: Ledger) {
+  if book.year == last_year { fail ledger.Refusal.no_years_left }
+  for id in 0..book.objects.size {
+    if book.objects[id].status.is_on_bench() { book.take_apart(id) }
+  }
+
+  book.pass_year()
+  while book.year < last_year and visits(book).is_empty() { book.pass_year() }
+}
+
+// Plays a game from its start, as far as its first move that the rules refuse. Returns the ledger,
+// and the number of moves that were played.
+pub fn replay(moves: [Move]) -> (Ledger, Size) {
+  var book = Ledger()
+  for played, move in moves {
+    play(edit book, move) catch _ { return (book, played) }
+  }
+
+  (book, moves.size)
+}

@@ -1,0 +1,71 @@
+import ./households { Household }
+
+fn first_need(household: Household) -> Need {
+  orders.all.first_where(order => order.need.household == household)?.need else panic("no story")
+}
+
+fn after(moves: [Move]) -> Ledger {
+  (book, played) = replay(moves)
+  expect played == moves.size
+  book
+}
+
+fn stages(book: Ledger, household: Household) -> List<Stage> {
+  visits(book).filter(visit => visit.need.household == household).map(visit => visit.stage)
+}
+
+fn titles(book: Ledger) -> List<Text> {
+  visits(book).map(visit => orders.for_need(visit.need).title)
+}
+
+test "quiet years are skipped, and a household's next order depends on how its last one ended" {
+  without = after([:close_shop])
+  expect without.year == 1997 and titles(without) == ["hawker’s tray", "lorry for Chencha"]
+  served = after([:make(first_need(:hirut), [0, 1, 2, 3]), :close_shop])
+  expect titles(served) == ["homework lamp", "college trunk", "lorry for Chencha"]
+  expect stages(served, :hirut) == [:finished(0), :asking]
+}
+
+test "an order can't be filled twice, early or late" {
+  plane = first_need(:dawit)
+  expect replay([:make(plane, [0, 1, 2]), :make(plane, [3, 4, 5])]).1 == 1
+  expect replay([:close_shop, :make(plane, [0, 1, 2])]).1 == 1
+  expect replay([:make(Need { ..plane, from: 2021, until: 2024, is_keepsake: true }, [0, 1, 2])]).1
+    == 0
+  expect replay([:take_apart(3)]).1 == 0
+}
+
+fn worn_hinges() -> Ledger {
+  after([:make(first_need(:bekele), [64, 65, 66, 67]), :close_shop])
+}
+
+test "a worn object can be remade for its owner" {
+  var book = worn_hinges()
+  expect stages(book, :bekele) == [:worn(0)]
+  play(edit book, :take_apart(0))
+  expect stages(book, :bekele) == [:asking]
+  play(edit book, :make(first_need(:bekele), [66, 67, 72, 73]))
+  expect stages(book, :bekele) == [:sent_home(1)]
+  expect book.parts(1).map(part => part.id) == [72, 73, 66, 67]
+  while book.year < 2003 { play(edit book, :close_shop) }
+  expect ending(book, first_need(:bekele)) == Ending { outcome: :served, year: 2003 }
+}
+
+test "a worn object that isn't mended is taken apart, and its owner goes without" {
+  var book = worn_hinges()
+  play(edit book, :close_shop)
+  expect book.objects[0].status == :gone and stages(book, :bekele) == []
+  expect ending(book, first_need(:bekele)) is none
+  while book.year < 2003 { play(edit book, :close_shop) }
+  expect ending(book, first_need(:bekele)) == Ending { outcome: :went_without, year: 2003 }
+}
+
+test "Semhar's story stays open for as long as she's away with the trunk" {
+  var book = after([:make(first_need(:semhar), List.filled_by(18, id => SquareId(id)))])
+  while book.year < 2018 {
+    expect ending(book, first_need(:semhar)) is none
+    play(edit book, :close_shop)
+  }
+
+  expect ending(book, first_need(:semhar)) == Ending { outcome: :served, year: 2018 }
+}
