@@ -75,7 +75,7 @@ test "an object that's taken apart leaves stock and waste" {
   var ledger = first_return(need(:almaz, :hinges, 2010), [0, 1, 2, 3])
   ledger.take_apart(0)
   expect ledger.squares[..4].map(square => square.place) == [:waste, :waste, :stock, :stock]
-  expect ledger.squares[2].thickness == 640
+  expect ledger.squares[2].thickness == 660
   expect ledger.take_apart(0) fails :not_on_bench
 }
 

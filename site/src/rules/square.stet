@@ -10,7 +10,7 @@ pub type Year = Int where first_year <= it <= last_year
 pub const worn_through = 300
 
 // What a square loses when it's cut out of an object, scoured and hammered flat.
-pub const flattening_loss = 40
+pub const flattening_loss = 20
 
 // Objects are numbered in the order that they were made.
 pub type ObjectId = Size

@@ -6,15 +6,15 @@ fn new_sheet() -> List<Square> {
 
 test "a firebox wears faster than the rest, and seams and busy years speed up both" {
   expect yearly_loss(:stove, 3, 0, :steady) == 130
-  expect yearly_loss(:stove, 4, 0, :steady) == 25
+  expect yearly_loss(:stove, 4, 0, :steady) == 15
   expect yearly_loss(:stove, 3, 5, :steady) == 156
-  expect yearly_loss(:stove, 4, 5, :busy) == 60
+  expect yearly_loss(:stove, 4, 5, :busy) == 36
 }
 
 test "the first hole is in whichever square runs out first" {
   firebox = Part { id: 72, slot: 0, thickness: 1200 }
   expect years_to_first_hole(:stove, [firebox], 0) == 7
-  expect years_to_first_hole(:stove, [firebox, Part { id: 0, slot: 9, thickness: 350 }], 0) == 2
+  expect years_to_first_hole(:stove, [firebox, Part { id: 0, slot: 9, thickness: 350 }], 0) == 4
   expect years_to_first_hole(:stove, [], 0) is none
 }
 

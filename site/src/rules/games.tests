@@ -1,0 +1,88 @@
+// Whole games, for these tests and for others that need one.
+import random
+import ./chalk
+import ./drum { SquareId }
+import ./households { circumstance }
+import ./ledger { Ledger }
+import ./workshop { Move, Visit }
+
+// This player usually puts thick steel where the wear is, and saves the most traveled square for
+// short jobs.
+fn choose_squares(book: Ledger, visit: Visit, edit rng: random.Rng) -> List<SquareId> {
+  wanted = visit.squares_wanted(book)
+  thick = if rng.below(4) == 0 { 0 } else { min(wanted, visit.need.kind.hard_slots) }
+  var chosen = chalk.filled(book, [], thick, :thick)
+  veteran = chalk.stock(book)
+    .filter(id => not chosen.has(id))
+    .max_by(id => book.squares[id].lives().size * 100 + book.squares[id].thickness)
+  if visit.need.until - book.year <= 4 and chosen.size < wanted and veteran is some(id) {
+    chosen.push(id)
+  }
+
+  chalk.filled(book, chosen, wanted, :thin)
+}
+
+fn record(edit book: Ledger, edit moves: List<Move>, move: Move) {
+  workshop.play(edit book, move)
+  moves.push(move)
+}
+
+pub fn whole_game(seed: Int) -> List<Move> {
+  var book = Ledger(), moves = List<Move>(), rng = random.new(seed)
+  while book.year < 2024 {
+    var visits = workshop.visits(book)
+    for visit in visits {
+      if visit.stage is :finished(id) { record(edit book, edit moves, :take_apart(id)) }
+    }
+
+    rng.shuffle(edit visits)
+    for visit in visits {
+      if not (0 < visit.squares_wanted(book) <= chalk.stock(book).size) { continue }
+      squares = choose_squares(book, visit, edit rng)
+      move: Move = if visit.stage is :worn(id) {
+        :patch(id, squares)
+      } else {
+        :make(visit.need, squares)
+      }
+
+      record(edit book, edit moves, move)
+    }
+
+    record(edit book, edit moves, :close_shop)
+  }
+
+  moves
+}
+
+test "with care, a square can live nine lives, and most orders can be seen through" {
+  (book, _) = workshop.replay(whole_game(0))
+  expect book.squares.map(square => square.lives().size).max() == 9
+  placed = workshop.placed_orders(book)
+  expect placed.size == 35
+  expect placed.count(need => workshop.ending(book, need)?.outcome == :served) == 29
+}
+
+test "after every move of a game, things are where their wear and their owners would put them" {
+  set_time_limit(120s)
+  var book = Ledger()
+  for move in whole_game(each(1..=6)) {
+    workshop.play(edit book, move)
+    standing = book.objects.filter(object => object.status != :gone)
+    loose = book.squares.count(square => square.place is :stock | :waste)
+    expect standing.sum(object => object.need.kind.size) + loose == 96
+
+    stages = workshop.visits(book).map(visit => visit.stage)
+    for id, object in book.objects {
+      parts = book.parts(id)
+      expect parts.map(part => part.slot) == List.filled_by(parts.size, slot => slot)
+      expect (object.status == :worn) == stages.has(:worn(id))
+      expect (object.status == :finished) == stages.has(:finished(id))
+
+      has_hole = parts.any(part => part.thickness <= 300)
+      if object.status == :worn { expect has_hole }
+      if object.status == :in_use and has_hole {
+        expect circumstance(object.need.household, book.year) is :poor | :away
+      }
+    }
+  }
+}
