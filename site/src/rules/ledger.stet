@@ -50,6 +50,27 @@ pub fn Ledger.new() -> Ledger {
   Ledger { year: first_year, squares, objects: [] }
 }
 
+pub data Tally { stock: Int, in_objects: Int, waste: Int }
+
+pub fn Ledger.tally(self) -> Tally {
+  claim result.stock + result.in_objects + result.waste == 96
+  claim result.stock == @squares.count(square => square.place == :stock)
+  claim result.waste == @squares.count(square => square.place == :waste)
+
+  var tally = Tally { stock: 0, in_objects: 0, waste: 0 }
+  for counted, square in @squares {
+    invariant tally.stock + tally.in_objects + tally.waste == counted
+
+    match square.place {
+      :stock => tally.stock += 1
+      :inside(_, _) => tally.in_objects += 1
+      :waste => tally.waste += 1
+    }
+  }
+
+  tally
+}
+
 // The squares that are in an object now, in the order of their slots.
 pub fn Ledger.parts(self, object: ObjectId) -> List<Part> {
   claim every part in result { @squares[part.id].place == :inside(object, part.slot) }

@@ -1,0 +1,30 @@
+// The words for objects, squares and thicknesses.
+import ../rules/drum { SquareId }
+import ../rules/households { Need }
+import ../rules/ledger { Ledger }
+import ./orders
+import ./people
+
+// It rounds up, so that only a square that has worn through is ever shown as 0.30.
+pub fn millimetres(microns: Int) -> Text {
+  hundredths = microns.ceil_div(10)
+  "{hundredths / 100}.{(hundredths % 100).zero_pad(2)}"
+}
+
+expect [millimetres(1200), millimetres(301), millimetres(50)] == ["1.20", "0.31", "0.05"]
+
+pub fn object_name(need: Need) -> Text {
+  "{people.of(need.household).name}’s {orders.for_need(need).title}"
+}
+
+pub fn whereabouts(book: Ledger, id: SquareId) -> Text {
+  match book.squares[id].place {
+    :stock => "in stock"
+    :inside(object, _) => "in {object_name(book.objects[object].need)}"
+    :waste => "waste"
+  }
+}
+
+pub fn describe_square(book: Ledger, id: SquareId) -> Text {
+  "{drum.name_of(id)}, {millimetres(book.squares[id].thickness)} mm, {whereabouts(book, id)}"
+}

@@ -1,0 +1,8 @@
+.metal { fill: #fff; }
+.metal.pale { fill: #1d1611; }
+.metal text { font-size: 11.5px; text-anchor: middle; font-variant-numeric: tabular-nums; }
+.plate { stroke: #0002; stroke-width: 0.6; }
+.lent { opacity: 0.5; transition: opacity 0.3s; }
+.lent.lit { opacity: 1; filter: brightness(1.3); }
+.hole { fill: none; stroke: #ff8a5c; stroke-width: 3; stroke-linecap: round; }
+.crumbs { fill: var(--waste); opacity: 0.8; }

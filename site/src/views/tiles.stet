@@ -1,0 +1,70 @@
+// What's drawn in each square of a sheet.
+import ../art/paint
+import ../art/shapes
+import ../rules/drum { Cell, SquareId }
+import ../rules/ledger { Ledger }
+import ../rules/square { Square }
+import ../rules/wear
+import ../story/people
+import ./sheet { side }
+import ../story/words
+
+// Stock is drawn as metal. Any other square is a gap that shows where its metal has gone.
+pub view BenchTile(book: Ledger, id: SquareId, is_lit: Bool) {
+  live square = book.squares[id]
+  live edge = cut_edge(book, id)
+
+  <rect width={side} height={side} fill="transparent"/>
+  match @square.place {
+    :stock => <Metal id={id} square={@square} edge={@edge}/>
+    :inside(object, _) => {
+      need = book.objects[object].need
+      hue = people.of(need.household).hue
+      <g class="lent" class.lit={is_lit}>
+        <path d={@edge} fill="hsl({hue} 40% 50% / 0.22)"/>
+        <path
+          d={shapes.shape_of(need.kind).outline}
+          transform="translate(8 10) scale(0.15)"
+          fill="hsl({hue} 60% 68%)"
+        />
+      </g>
+      if @square.is_worn_through() { <path class="hole" d="M9 9L31 31M31 9L9 31"/> }
+    }
+    :waste => <path
+      class="crumbs"
+      d="M9 25l5-4 4 4-4 4zM22 12l5-1 1 5-5 1zM24 26l4-2 2 4-4 1zM12 12l3-1v3z"
+    />
+  }
+}
+
+view Metal(id: SquareId, square: Square, edge: Str) {
+  live color = paint.worn(id, square.thickness)
+
+  <g class="metal" class.pale={@color.is_light()}>
+    <path class="plate" d={edge} fill="rgb({@color.red} {@color.green} {@color.blue})"/>
+    if drum.zone_of(id) == :hoop and square.lives().is_empty() {
+      <rect y="5" width={side} height="5" fill="#fff3"/>
+      <rect y="30" width={side} height="5" fill="#0003"/>
+    }
+    <text x="20" y="24">{words.millimetres(square.thickness)}</text>
+    // The smith punches a dot for each life.
+    lives = square.lives().size
+    for life in 0..lives {
+      <circle cx={20.0 + F64(2 * life + 1 - lives) * 1.9} cy="31" r="1.4"/>
+    }
+  </g>
+}
+
+// A square's outline, which draws back from each neighbor that it has been cut away from.
+fn cut_edge(book: Ledger, id: SquareId) -> Text {
+  (left, right) = (gap(book, id, -1, 0), side - gap(book, id, 1, 0))
+  (top, bottom) = (gap(book, id, 0, -1), side - gap(book, id, 0, 1))
+  "M{left} {top}H{right}V{bottom}H{left}Z"
+}
+
+fn gap(book: Ledger, id: SquareId, across: Int, down: Int) -> Int {
+  cell = drum.cell_of(id)
+  neighbor =
+    drum.square_at(Cell { column: cell.column + across, row: cell.row + down }) else return 0
+  if wear.are_joined(book.squares, id, neighbor) { 0 } else { 2 }
+}
