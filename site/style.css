@@ -14,7 +14,8 @@
   --waste: #9a5a34;
 }
 
-body { background: var(--ground); }
+html, body { background: var(--ground); }
+h1, h2, h3 { font-family: var(--font-heading); }
 
 .bench { padding: 1rem; border-radius: 12px; background: var(--bench); color: var(--chalk); }
 .paper { padding: 1.1rem 1.25rem; border: 1px solid var(--rule); border-radius: 12px; background: var(--paper); }

@@ -1,20 +1,48 @@
+// Nine Lives of a Drum. SPEC.md has the brief, and README.md says how the code is laid out.
+import icons { Icon }
+import widgets/dialog
 import widgets/tooltips
-import ./rules/ledger { Ledger }
-import ./views/sheet { Sheet }
-import ./views/tally { Tally }
-import ./views/tiles { BenchTile }
-
-var book = Ledger()
+import ./game
+import ./views/stall { Stall }
 
 view Page() {
-  <main class="flow narrow">
-    <h1>"Nine Lives of a Drum"</h1>
-    <section class="bench">
-      <Tally book={@book}/>
-      <Sheet book={@book} marked={[]}>
-        view tile(id) { <BenchTile book={@book} id={id} is_lit={false}/> }
-      </Sheet>
-    </section>
+  <div class="page">
+    <Masthead/>
+    <main><Stall/></main>
+    <dialog.ConfirmDialog/>
     <tooltips.Tooltips/>
-  </main>
+  </div>
+}
+
+view Masthead() {
+  <header>
+    <h1>"Nine Lives of a Drum"</h1>
+    <div class="tools">
+      <button class="ghost" disabled={game.moves_played == 0} on.click={game.undo()}>
+        <Icon name={icons.undo_2}/>"Undo"
+      </button>
+      <button
+        class="ghost icon"
+        aria-label="Start again"
+        data-tip="Start again"
+        on.click={start_again()}
+      >
+        <Icon name={icons.rotate_ccw}/>
+      </button>
+    </div>
+  </header>
+}
+
+action start_again() {
+  skip if running
+
+  detail = "This drum’s biography will be lost."
+  if await dialog.confirm(
+    "Start again?",
+    detail,
+    accept: "Fetch a new drum",
+    is_destructive: true,
+  ) {
+    game.start_again()
+  }
 }

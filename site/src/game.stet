@@ -1,0 +1,31 @@
+// The game that's being played. Only its moves are saved, and the ledger is worked out from them,
+// so not even a save that was edited by hand can break the ledger's rules.
+import json { Json }
+import storage
+import ./rules/workshop { Move }
+
+data Saved { moves: List<Move> = [] }
+Saved is Json
+
+live store = storage.slot("drum", Saved {})
+live replayed = workshop.replay(@store.value.moves)
+
+pub live book = @replayed.0
+pub live moves_played = @replayed.1
+pub live visits = workshop.visits(@book)
+
+// Anything after the moves that were played is dropped first, since the rules have refused it.
+pub fn play(move: Move) {
+  played = @moves_played
+  @store.change(saved => {
+    saved.moves.truncate(played)
+    saved.moves.push(move)
+  })
+}
+
+pub fn undo() {
+  kept = max(0, @moves_played - 1)
+  @store.change(saved => saved.moves.truncate(kept))
+}
+
+pub fn start_again() { @store.set(Saved {}) }

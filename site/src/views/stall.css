@@ -1,0 +1,10 @@
+.stall { display: grid; grid-template-columns: minmax(0, 1fr); gap: 0.9rem; }
+.floor { display: grid; grid-template-columns: minmax(0, 1fr); align-items: start; gap: 0.9rem; }
+
+@media (width >= 50rem) {
+  .floor { grid-template-columns: minmax(0, 1fr) minmax(0, 1.1fr); }
+}
+
+@media (width >= 74rem) {
+  .floor { grid-template-columns: minmax(0, 1fr) minmax(0, 1.1fr) minmax(0, 0.55fr); }
+}

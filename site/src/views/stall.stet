@@ -1,0 +1,65 @@
+// The workshop's own screen: the street, the caller at the counter, and the bench.
+import widgets/dialog
+import ../bench
+import ../game
+import ../story/people
+import ./sheet { Sheet }
+import ./street { Street }
+import ./tally { Tally }
+import ./tiles { BenchTile }
+
+pub view Stall() {
+  <div class="stall">
+    <Street>
+      <button class.primary={servable_names().is_empty()} on.click={close_shop()}>
+        "Let time pass"
+      </button>
+    </Street>
+    <div class="floor">
+      <Bench/>
+    </div>
+  </div>
+}
+
+// The callers who are still waiting for something that there's enough stock to make.
+fn servable_names() -> List<Text> {
+  stock = game.book.tally().stock
+  game.visits
+    .filter(visit => 0 < visit.squares_wanted(game.book) <= stock)
+    .map(visit => people.of(visit.need.household).name)
+}
+
+action close_shop() {
+  skip if running
+
+  (names, year) = (servable_names(), game.book.year)
+  if not names.is_empty() {
+    detail = "Still waiting: {names.join(", ")}. Whoever leaves now will have to do without."
+    if not await dialog.confirm(
+      "Send them away?",
+      detail,
+      accept: "Send them away",
+      decline: "Keep working",
+    ) {
+      return
+    }
+  }
+
+  // Another tab may have moved on while the question was open.
+  if game.book.year != year { return }
+  game.play(:close_shop)
+  bench.turn_to(none)
+  Window.focus("year")
+
+  // This keeps a double click from skipping a year.
+  await sleep(500ms)
+}
+
+view Bench() {
+  <section class="bench" aria-label="The bench">
+    <Tally book={game.book}/>
+    <Sheet book={game.book} marked={[]}>
+      view tile(id) { <BenchTile book={game.book} id={id} is_lit={false}/> }
+    </Sheet>
+  </section>
+}

@@ -1,0 +1,61 @@
+// The street outside the stall, where this year's callers wait.
+import icons { Icon }
+import widgets/tabs
+import ../art/portrait { Portrait }
+import ../art/skyline { Skyline }
+import ../bench
+import ../game
+import ../rules/workshop { Visit }
+import ../story/people
+
+pub view Street(children: view()) {
+  <section class="street" aria-label="The street">
+    <Skyline year={game.book.year}/>
+    <header>
+      <hgroup>
+        <h2 id="year" tabindex="-1">"{game.book.year}"</h2>
+        <p>{demand()}</p>
+      </hgroup>
+      children()
+    </header>
+    if bench.visit is some(current) {
+      <tabs.Tabs
+        id="callers"
+        class="queue"
+        aria-label="Callers"
+        items={game.visits.map(visit => visit.need)}
+        selected={current.need}
+        on.select={bench.turn_to(value)}
+      >
+        view label(need) {
+          if game.visits.first_where(visit => visit.need == need) is some(visit) {
+            <Caller visit={visit}/>
+          }
+        }
+      </tabs.Tabs>
+    }
+  </section>
+}
+
+fn demand() -> Text {
+  wanted = game.visits.sum(visit => visit.squares_wanted(game.book))
+  "{wanted.with_noun("square", "squares")} wanted, {game.book.tally().stock} in stock"
+}
+
+view Caller(visit: Visit) {
+  <Portrait household={visit.need.household} year={game.book.year}/>
+  <span class="caller" class.done={not visit.is_waiting()}>
+    <b>{people.of(visit.need.household).name}</b>
+    " "
+    <small>
+      if not visit.is_waiting() { <Icon name={icons.check}/> }
+      match visit.stage {
+        :asking => "{visit.need.kind.name} · {visit.need.kind.size}"
+        :worn(object) => "patch · {game.book.holes(object)}"
+        :finished(_) => "returns {visit.need.kind.name}"
+        :sent_home(_) => "served"
+        :taken_apart(_) => "returned"
+      }
+    </small>
+  </span>
+}
