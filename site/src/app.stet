@@ -2,6 +2,8 @@
 import icons { Icon }
 import widgets/dialog
 import widgets/tooltips
+import ./art/picture { Outlines }
+import ./bench
 import ./game
 import ./views/stall { Stall }
 
@@ -9,6 +11,7 @@ view Page() {
   <div class="page">
     <Masthead/>
     <main><Stall/></main>
+    <Outlines/>
     <dialog.ConfirmDialog/>
     <tooltips.Tooltips/>
   </div>
@@ -44,5 +47,6 @@ action start_again() {
     is_destructive: true,
   ) {
     game.start_again()
+    bench.clear()
   }
 }

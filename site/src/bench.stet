@@ -1,9 +1,60 @@
 // The work in hand: whose turn it is, and which squares are chalked for them.
 import ./game
+import ./rules/chalk { Preference, Stroke }
+import ./rules/drum { SquareId }
 import ./rules/households { Need }
+import ./rules/job
 
 var chosen: Need? = none
+var marks = Map<Need, List<SquareId>>()
+var stroke: Stroke? = none
 
 pub live visit = game.visits.first_where(visit => visit.need == @chosen) else game.visits.first()
+pub live wanted = @visit?.squares_wanted(game.book) else 0
 
-pub fn turn_to(need: Need?) { @chosen = need }
+// Marks can outlast their squares, which may have gone to another caller or in another tab.
+live settled: List<SquareId> = if @visit is some(visit) and @marks.get(visit.need) is some(marked) {
+  marked.filter(id => game.book.squares[id].place == :stock).first_items(@wanted).list()
+} else {
+  []
+}
+
+// This includes the stroke that's being drawn.
+pub live chalked = if @stroke is some(stroke) {
+  chalk.after_stroke(game.book, @settled, stroke, @wanted)
+} else {
+  @settled
+}
+
+// The next caller who's waiting, going round from this one.
+pub live next_visit = {
+  here = game.visits.find_where(visit => visit == @visit) else 0
+  game.visits[here..].first_where(visit => visit.is_waiting() and visit != @visit)
+    else game.visits[..here].first_where(visit => visit.is_waiting())
+}
+
+pub fn turn_to(need: Need) { @chosen = need }
+
+pub fn clear() {
+  (@chosen, @stroke) = (none, none)
+  @marks = Map()
+}
+
+pub fn mark(squares: [SquareId]) {
+  current = @visit else return
+  @marks[current.need] = squares.list()
+}
+
+pub fn follow_stroke(drawn: Stroke?) { @stroke = drawn }
+
+pub fn finish_stroke(drawn: Stroke) {
+  mark(chalk.after_stroke(game.book, @settled, drawn, @wanted))
+}
+
+pub fn fill(preference: Preference) { mark(chalk.filled(game.book, @settled, @wanted, preference)) }
+
+pub fn do_job() {
+  current = copy @visit else return
+  if @settled.size != @wanted { return }
+  game.play(job.move_for(current, @settled) else return)
+}

@@ -12,6 +12,7 @@ live replayed = workshop.replay(@store.value.moves)
 
 pub live book = @replayed.0
 pub live moves_played = @replayed.1
+pub live stock = @book.tally().stock
 pub live visits = workshop.visits(@book)
 
 // Anything after the moves that were played is dropped first, since the rules have refused it.

@@ -26,6 +26,13 @@ pub data Visit { need: Need, stage: Stage }
 
 pub fn Visit.is_waiting(self) -> Bool { @stage is :asking | :worn(_) | :finished(_) }
 
+pub fn Visit.object(self) -> ObjectId? {
+  match @stage {
+    :asking => none
+    :worn(id) | :finished(id) | :sent_home(id) | :taken_apart(id) => id
+  }
+}
+
 // The number of squares that it would take to send this customer home happy.
 pub fn Visit.squares_wanted(self, book: Ledger) -> Size {
   match @stage {

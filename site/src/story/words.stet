@@ -1,7 +1,9 @@
 // The words for objects, squares and thicknesses.
 import ../rules/drum { SquareId }
 import ../rules/households { Need }
+import ../rules/kinds { Kind }
 import ../rules/ledger { Ledger }
+import ../rules/wear
 import ./orders
 import ./people
 
@@ -27,4 +29,23 @@ pub fn whereabouts(book: Ledger, id: SquareId) -> Text {
 
 pub fn describe_square(book: Ledger, id: SquareId) -> Text {
   "{drum.name_of(id)}, {millimetres(book.squares[id].thickness)} mm, {whereabouts(book, id)}"
+}
+
+pub fn squares(count: Int) -> Text { count.with_noun("square", "squares") }
+
+pub fn seams(count: Size) -> Text {
+  if count == 0 { return "One piece, with no seams." }
+  "{count.with_noun("seam", "seams")}, for {count * wear.percent_per_seam}% more wear."
+}
+
+pub table hard_part(kind: Kind) -> Str {
+  :stove        => "firebox"
+  :trunk        => "floor"
+  :can          => "bottom"
+  :tray or :pan => "middle"
+  :sign         => "weather edge"
+  :lorry        => "undercarriage"
+  :hinges       => "pin"
+  :lamp         => "neck"
+  :plane        => "nose"
 }

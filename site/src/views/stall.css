@@ -1,5 +1,6 @@
 .stall { display: grid; grid-template-columns: minmax(0, 1fr); gap: 0.9rem; }
 .floor { display: grid; grid-template-columns: minmax(0, 1fr); align-items: start; gap: 0.9rem; }
+.panel { margin: 0; padding: 0; }
 
 @media (width >= 50rem) {
   .floor { grid-template-columns: minmax(0, 1fr) minmax(0, 1.1fr); }

@@ -1,8 +1,10 @@
 // The workshop's own screen: the street, the caller at the counter, and the bench.
 import widgets/dialog
+import widgets/tabs
 import ../bench
 import ../game
 import ../story/people
+import ./counter { Counter }
 import ./sheet { Sheet }
 import ./street { Street }
 import ./tally { Tally }
@@ -11,11 +13,14 @@ import ./tiles { BenchTile }
 pub view Stall() {
   <div class="stall">
     <Street>
-      <button class.primary={servable_names().is_empty()} on.click={close_shop()}>
-        "Let time pass"
-      </button>
+      <button on.click={close_shop()}>"Let time pass"</button>
     </Street>
     <div class="floor">
+      if bench.visit is some(visit) {
+        <tabs.Panel id="callers" class="panel">
+          <Counter visit={visit} on.close_shop={close_shop()}/>
+        </tabs.Panel>
+      }
       <Bench/>
     </div>
   </div>
@@ -23,9 +28,8 @@ pub view Stall() {
 
 // The callers who are still waiting for something that there's enough stock to make.
 fn servable_names() -> List<Text> {
-  stock = game.book.tally().stock
   game.visits
-    .filter(visit => 0 < visit.squares_wanted(game.book) <= stock)
+    .filter(visit => 0 < visit.squares_wanted(game.book) <= game.stock)
     .map(visit => people.of(visit.need.household).name)
 }
 
@@ -48,7 +52,7 @@ action close_shop() {
   // Another tab may have moved on while the question was open.
   if game.book.year != year { return }
   game.play(:close_shop)
-  bench.turn_to(none)
+  bench.clear()
   Window.focus("year")
 
   // This keeps a double click from skipping a year.
@@ -58,8 +62,19 @@ action close_shop() {
 view Bench() {
   <section class="bench" aria-label="The bench">
     <Tally book={game.book}/>
-    <Sheet book={game.book} marked={[]}>
-      view tile(id) { <BenchTile book={game.book} id={id} is_lit={false}/> }
+    <Sheet
+      book={game.book}
+      marked={bench.chalked}
+      on.drag={bench.follow_stroke(value)}
+      on.stroke={bench.finish_stroke(value)}
+    >
+      view tile(id) {
+        <BenchTile
+          book={game.book}
+          id={id}
+          is_lit={bench.visit?.object() is some(object) and game.book.squares[id].is_in(object)}
+        />
+      }
     </Sheet>
   </section>
 }

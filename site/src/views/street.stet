@@ -7,6 +7,7 @@ import ../bench
 import ../game
 import ../rules/workshop { Visit }
 import ../story/people
+import ../story/words
 
 pub view Street(children: view()) {
   <section class="street" aria-label="The street">
@@ -39,7 +40,7 @@ pub view Street(children: view()) {
 
 fn demand() -> Text {
   wanted = game.visits.sum(visit => visit.squares_wanted(game.book))
-  "{wanted.with_noun("square", "squares")} wanted, {game.book.tally().stock} in stock"
+  "{words.squares(wanted)} wanted, {game.stock} in stock"
 }
 
 view Caller(visit: Visit) {

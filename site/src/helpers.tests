@@ -1,0 +1,30 @@
+// Steps that the page's tests share.
+import json
+import test_tabs { BrowserTab, css, open_blank_tab }
+import ./rules/drum
+import ./rules/households { Need }
+import ./rules/workshop { Move }
+
+pub const plane = Need { household: :dawit, kind: :plane, from: 1994, until: 1997 }
+pub const hinges = Need { household: :bekele, kind: :hinges, from: 1994, until: 2003 }
+pub const lamp = Need { household: :hirut, kind: :lamp, from: 1994, until: 1997 }
+
+data Saved is json.Json { moves: List<Move> }
+
+// Opens the page on a saved game.
+pub fn open_game(moves: [Move]) -> BrowserTab {
+  tab = open_blank_tab()
+  tab.store(:local, "drum", json.encode(Saved { moves: moves.list() }))
+  tab.visit("/")
+  tab
+}
+
+pub fn square(name: Str) -> Text {
+  "#square-{drum.all_squares.first_where(id => drum.name_of(id) == name) else panic("no such square")}"
+}
+
+pub fn click_squares(tab: BrowserTab, names: Str) {
+  for name in names.split(',') { tab.click(css(square(name.trim()))) }
+}
+
+pub fn text(tab: BrowserTab, selector: Str) -> Text { tab.texts(css(selector)).join(" | ") }

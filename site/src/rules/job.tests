@@ -1,0 +1,36 @@
+import random
+import ./drum
+import ./households { Need }
+import ./kinds { Kind }
+
+// Almaz's years are steady until 2012.
+test "in steady use, a thing comes back in the very year that was forecast" (
+  kind: Kind,
+  seed: u32,
+) {
+  var rng = random.new(seed), book = Ledger()
+  book.make(
+    Need { household: :almaz, kind, from: 1994, until: 2012 },
+    rng.sample(drum.all_squares, kind.size),
+  )
+  expected = forecast_for(book, 0)?.first_hole
+  while book.objects[0].status == :in_use { book.pass_year() }
+  expect book.objects[0].status == :worn and expected == Int(book.year)
+}
+
+test "the preview fills up as squares are chalked, and ends as the thing that's made" {
+  need = Need { household: :bekele, kind: :hinges, from: 1994, until: 2003 }
+  asking = Visit { need, stage: :asking }
+  var book = Ledger()
+  expect preview(book, asking, [64, 72]).map(part => (part.id, part.slot)) == [(72, 0), (64, 1)]
+  expect forecast(book, asking, [64, 72]) is none
+
+  workshop.play(edit book, :make(need, [64, 65, 66, 67]))
+  workshop.play(edit book, :close_shop)
+  worn = Visit { need, stage: :worn(0) }
+  expect preview(book, worn, [0]).map(part => part.id) == [0, 65, 66, 67]
+
+  promised = preview(book, worn, [0, 72])
+  workshop.play(edit book, :patch(0, [0, 72]))
+  expect book.parts(0) == promised
+}

@@ -1,0 +1,12 @@
+.counter { display: grid; gap: 0.75rem; }
+hgroup { display: grid; gap: 0; }
+h3 { margin: 0; font-size: 1.5rem; outline: none; }
+p { margin: 0; }
+.speech { padding-left: 0.8rem; border-left: 3px solid var(--primary); font-size: 1.12rem; }
+.work { display: grid; grid-template-columns: minmax(0, 1fr) minmax(0, 1.15fr); align-items: center; gap: 1rem; min-height: 9.5rem; }
+.facts { display: grid; gap: 0.35rem; font-size: 0.88rem; line-height: 1.35; }
+.count { font-size: 1rem; font-weight: 700; }
+footer, .chalking { display: flex; flex-wrap: wrap; gap: 0.5rem; }
+footer { padding-top: 0.75rem; border-top: 1px solid var(--rule); }
+.chalking { width: 100%; }
+.end { margin-left: auto; }

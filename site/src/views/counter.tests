@@ -1,0 +1,103 @@
+import test_tabs { css, open_tab }
+import ../helpers { click_squares, open_game, square, text }
+
+with test_tabs
+
+test "a plane is chalked, forecast and made" {
+  tab = open_game([])
+  tab.click("Dawit plane · 3")
+  expect text(tab, ".counter .eyebrow") == "Dawit of Teklehaimanot, aged 6"
+  click_squares(tab, "A1, B1")
+  expect text(tab, ".count") == "2 of 3 squares chalked" and tab.is_disabled("Make it")
+
+  // The nose has 500 microns to lose, at 110 a year. The fourth square is one too many.
+  click_squares(tab, "C1, D1")
+  expect text(tab, ".count") == "3 of 3 squares chalked"
+  expect text(tab, ".forecast") == "It should last, until 1999 at steady use."
+  expect (tab.count(css(".covered")), tab.count(css(".spare"))) == (3, 2)
+  expect tab.count(css(".picture .plate")) == 3 and tab.count(css("[data-square=C1]")) == 1
+
+  tab.double_click("Make it")
+  expect text(tab, ".tally p") == "93 in stock + 3 in objects + 0 waste = 96 squares"
+  expect tab.is_visible("C1, 0.80 mm, in Dawit’s toy plane")
+    and tab.is_visible("D1, 0.80 mm, in stock")
+  expect tab.is_visible("103 squares wanted, 93 in stock")
+  tab.click("Next: Zemzem")
+  expect text(tab, "#counter") == "Zemzem’s sambusa stove"
+}
+
+test "thin scraps get a warning" {
+  tab = open_game([])
+  tab.click("Bekele hinges · 4")
+  click_squares(tab, "E6, F6, H6, J6")
+  expect text(tab, ".forecast") == "It will wear through early, in 1997 at steady use."
+  expect text(tab, ".seams") == "2 seams, for 8% more wear."
+  expect (tab.count(css(".covered")), tab.count(css(".missed"))) == (3, 6)
+  tab.click("Rub out")
+  tab.click("Fill with thick")
+  expect text(tab, ".forecast") == "It should last, until 2004 at steady use."
+}
+
+test "chalk waits for its customer, but not on squares that have gone to another" {
+  tab = open_game([])
+  click_squares(tab, "A1, B1")
+  tab.click("Dawit plane · 3")
+  expect text(tab, ".count") == "0 of 3 squares chalked"
+  click_squares(tab, "B1, C1, D1")
+  tab.click("Make it")
+  tab.click("Almaz tray · 12")
+  click_squares(tab, "C1")
+  expect text(tab, ".count") == "1 of 12 squares chalked"
+}
+
+test "the drum runs out before the ninth customer" {
+  tab = open_game([])
+  for _ in 0..8 {
+    tab.click("Fill with thin")
+    tab.click("Make it")
+    tab.click(css(".counter .end"))
+  }
+
+  expect text(tab, ".shortfall") == "You’re 10 squares short." and not tab.is_visible("Make it")
+  tab.click("Close for the year")
+  expect text(tab, "#year") == "1997"
+}
+
+test "two tabs can't spend the same squares" {
+  first = open_game([])
+  second = open_tab("/")
+  first.click("Dawit plane · 3")
+  click_squares(first, "A1, B1, C1")
+  second.click("Hirut lamp · 4")
+  click_squares(second, "C1, D1, E1, F1")
+  second.click("Make it")
+  expect text(first, ".count") == "2 of 3 squares chalked" and first.is_disabled("Make it")
+}
+
+test "the keys move over the sheet, across its gaps, and chalk it" {
+  tab = open_game([])
+  tab.focus(css(square("A1")))
+  for key in ["up", "right", "space", "down", "down", "down", "down", "down", "down", "enter"] {
+    tab.press(key)
+  }
+
+  expect text(tab, ".count") == "2 of 12 squares chalked"
+  for name in ["B1", "Lid 1"] {
+    expect tab.attribute(css(square(name)), "aria-pressed") == "true"
+  }
+}
+
+test "a drag chalks a rectangle, and Escape gives one up" {
+  tab = open_game([])
+  tab.resize(1366, 900)
+  tab.drag(css(square("B2")), css(square("D3")))
+  expect text(tab, ".count") == "6 of 12 squares chalked"
+
+  tab.point_at(css(square("H1")), 10, 10)
+  tab.pointer_down()
+  tab.point_at(css(square("I2")), 10, 10)
+  expect text(tab, ".count") == "10 of 12 squares chalked"
+  tab.press("escape")
+  tab.pointer_up()
+  expect text(tab, ".count") == "6 of 12 squares chalked"
+}

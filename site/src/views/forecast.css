@@ -1,0 +1,5 @@
+p { margin: 0; }
+svg { width: 100%; max-width: 15rem; }
+.covered { fill: #3d8a5f; }
+.spare { fill: #3d8a5f55; }
+.missed { fill: none; stroke: #c4452c; stroke-dasharray: 2 1; }

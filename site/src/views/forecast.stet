@@ -1,0 +1,50 @@
+import ../bench
+import ../game
+import ../rules/job
+import ../rules/workshop { Visit }
+import ../story/words
+
+// How long a thing is needed for, beside how long it's likely to last.
+pub view Outlook(visit: Visit) {
+  live until = visit.need.until
+  live kind = visit.need.kind
+
+  <p>"Needed until " <b>"{@until}"</b> "."</p>
+  if job.forecast(game.book, visit, bench.chalked) is some(forecast) {
+    <Years needed={@until - game.book.year} sound={forecast.first_hole - game.book.year}/>
+    <p class="forecast">
+      if forecast.first_hole < @until {
+        <b class="danger">"It will wear through early, "</b>
+        "in {forecast.first_hole} at steady use."
+      } else {
+        <b class="success">"It should last, "</b> "until {forecast.first_hole} at steady use."
+      }
+    </p>
+    <p class="seams muted">{words.seams(forecast.seams)}</p>
+  } else if visit.stage is :worn(_) {
+    <p class="muted">
+      "A patch takes one square for each hole. The metal that’s cut away is waste."
+    </p>
+  } else {
+    <p class="muted">
+      "The hardest wear is at the {words.hard_part(@kind)}, which gets your thickest {words.squares(@kind.hard_slots)} and loses {words.millimetres(@kind.hard_wear)} mm a year."
+    </p>
+  }
+}
+
+// There's a block for each year to come, and a mark where the need ends.
+view Years(needed: Int, sound: Int) {
+  <svg viewBox="0 0 160 16" aria-hidden="true">
+    for year in 0..max(needed, sound) {
+      <rect
+        class={if year >= sound { "missed" } else if year < needed { "covered" } else { "spare" }}
+        x={year * 10 + 1}
+        y="3"
+        width="8"
+        height="10"
+        rx="1.5"
+      />
+    }
+    <path d="M{needed * 10} 0V16" stroke="currentColor"/>
+  </svg>
+}
