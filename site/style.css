@@ -28,6 +28,9 @@ h1, h2, h3 { font-family: var(--font-heading); }
   text-transform: uppercase;
 }
 
+/* A tip must never come between the pointer and the next square. */
+[role="tooltip"] { pointer-events: none; }
+
 @media (prefers-reduced-motion: reduce) {
   * { animation: none !important; transition: none !important; }
 }

@@ -13,7 +13,7 @@ view Page() {
     <main><Stall/></main>
     <Outlines/>
     <dialog.ConfirmDialog/>
-    <tooltips.Tooltips/>
+    <tooltips.Tooltips delay={600ms}/>
   </div>
 }
 
@@ -21,7 +21,7 @@ view Masthead() {
   <header>
     <h1>"Nine Lives of a Drum"</h1>
     <div class="tools">
-      <button class="ghost" disabled={game.moves_played == 0} on.click={game.undo()}>
+      <button class="ghost" disabled={game.moves_played == 0} on.click={bench.undo()}>
         <Icon name={icons.undo_2}/>"Undo"
       </button>
       <button

@@ -58,3 +58,16 @@ pub fn do_job() {
   if @settled.size != @wanted { return }
   game.play(job.move_for(current, @settled) else return)
 }
+
+// Takes back the last move, and puts its caller and their chalk back as they were.
+pub fn undo() {
+  (need, squares) = match game.undo() else return {
+    :make(need, squares) => (need, squares)
+    :patch(object, squares) => (game.book.objects[object].need, squares)
+    :take_apart(object) => (game.book.objects[object].need, List<SquareId>())
+    :close_shop => return clear()
+  }
+
+  turn_to(need)
+  mark(squares)
+}

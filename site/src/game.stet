@@ -24,9 +24,12 @@ pub fn play(move: Move) {
   })
 }
 
-pub fn undo() {
-  kept = max(0, @moves_played - 1)
+// Returns the move that was taken back.
+pub fn undo() -> Move? {
+  kept = @moves_played - 1
+  undone = copy try @store.value.moves.get(kept)
   @store.change(saved => saved.moves.truncate(kept))
+  undone
 }
 
 pub fn start_again() { @store.set(Saved {}) }

@@ -23,8 +23,9 @@ pub fn square(name: Str) -> Text {
   "#square-{drum.all_squares.first_where(id => drum.name_of(id) == name) else panic("no such square")}"
 }
 
-pub fn click_squares(tab: BrowserTab, names: Str) {
-  for name in names.split(',') { tab.click(css(square(name.trim()))) }
+// It uses the keys, since a click on the sheet would move the test to Chromium.
+pub fn press_squares(tab: BrowserTab, names: Str) {
+  for name in names.split(',') { tab.press_in(css(square(name.trim())), "enter") }
 }
 
 pub fn text(tab: BrowserTab, selector: Str) -> Text { tab.texts(css(selector)).join(" | ") }

@@ -3,8 +3,12 @@ import icons { Icon }
 import ../art/picture { Picture }
 import ../bench
 import ../game
+import ../rules/biography
 import ../rules/job
+import ../rules/square { ObjectId, flattening_loss }
+import ../rules/wear { Part }
 import ../rules/workshop { Visit }
+import ../story/impressions
 import ../story/orders
 import ../story/people
 import ../story/words
@@ -12,6 +16,7 @@ import ./forecast { Outlook }
 
 pub view Counter(visit: Visit, on.close_shop) {
   live person = people.of(visit.need.household)
+  live parts = job.preview(game.book, visit, bench.chalked)
 
   <article class="counter paper">
     <hgroup>
@@ -22,9 +27,10 @@ pub view Counter(visit: Visit, on.close_shop) {
     </hgroup>
     <p class="speech story">{speech(visit)}</p>
     <div class="work">
-      <Picture kind={visit.need.kind} parts={job.preview(game.book, visit, bench.chalked)}/>
+      <Picture kind={visit.need.kind} parts={@parts}/>
       <div class="facts" aria-live="polite"><Facts visit={visit}/></div>
     </div>
+    <Past visit={visit} parts={@parts}/>
     <footer><Choices visit={visit} on.close_shop={on.close_shop()}/></footer>
   </article>
 }
@@ -32,10 +38,15 @@ pub view Counter(visit: Visit, on.close_shop) {
 fn speech(visit: Visit) -> Text {
   order = orders.for_need(visit.need)
   match visit.stage {
-    :asking => "“{order.request}”"
+    :asking if visit.need.from == game.book.year => "“{order.request}”"
+    :asking =>
+      "“So that’s the end of the old one. I still need it, you know. Can you make another?”"
     :worn(_) => "“{order.if_worn}”"
     :finished(_) | :taken_apart(_) => "“{order.if_served}”"
-    :sent_home(_) => "Off it goes to {people.of(visit.need.household).district}."
+    :sent_home(object) if game.book.objects[object].events.last()?.what == :made =>
+      impressions.of(game.book, object)
+    :sent_home(_) =>
+      "It goes back to {people.of(visit.need.household).district} with its rivets shining."
   }
 }
 
@@ -47,13 +58,45 @@ view Facts(visit: Visit) {
         <p class="shortfall danger">"You’re {words.squares(bench.wanted - game.stock)} short."</p>
       }
       <Outlook visit={visit}/>
+      if visit.stage is :worn(object) and bench.chalked.is_empty() { <Salvage object={object}/> }
     }
     :sent_home(_) => <Outlook visit={visit}/>
-    :finished(_) | :taken_apart(_) => {}
+    :finished(object) | :taken_apart(object) => {
+      <p class="count success">"It has done its work."</p>
+      <Salvage object={object}/>
+      <p class="muted">
+        "Hammering a square flat costs it {words.millimetres(flattening_loss)} mm."
+      </p>
+    }
+  }
+}
+
+view Salvage(object: ObjectId) {
+  live salvage = biography.salvage(game.book, object)
+  live verb = if game.book.objects[object].status == :gone { "gave" } else { "would give" }
+
+  <p class="salvage">
+    "Taken apart, it {@verb} {@salvage.stock} to stock and {@salvage.waste} to waste."
+  </p>
+}
+
+// The earlier lives of the squares that are in the picture.
+view Past(visit: Visit, parts: [Part]) {
+  live earlier = biography.past_of(game.book, parts.map(part => part.id))
+    .filter(relative => relative.object != visit.object())
+    .map(
+      relative => "{words.object_name(game.book.objects[relative.object].need)} ({relative.squares})"
+    )
+
+  if not @earlier.is_empty() {
+    <p class="past">"This metal was once {@earlier.join(", ")}."</p>
   }
 }
 
 view Choices(visit: Visit, on.close_shop) {
+  // The button that was pressed is about to go, so the focus needs somewhere to be.
+  fn keep_focus() { Window.focus("counter") }
+
   if 0 < bench.wanted <= game.stock {
     <Chalking/>
     <button
@@ -61,11 +104,22 @@ view Choices(visit: Visit, on.close_shop) {
       disabled={bench.chalked.size < bench.wanted}
       on.click={
         bench.do_job()
-        Window.focus("counter")
+        keep_focus()
       }
     >
       <Icon name={icons.hammer}/>
       if visit.stage is :worn(_) { "Patch it" } else { "Make it" }
+    </button>
+  }
+  if visit.stage is :worn(object) | :finished(object) {
+    <button
+      class.primary={visit.stage is :finished(_)}
+      on.click={
+        game.play(:take_apart(object))
+        keep_focus()
+      }
+    >
+      <Icon name={icons.scissors}/> "Take it apart"
     </button>
   }
   if bench.next_visit is some(next) {

@@ -1,17 +1,18 @@
 import test_tabs { css, open_tab }
-import ../helpers { click_squares, open_game, square, text }
+import ../helpers { press_squares, open_game, square, text }
 
 with test_tabs
 
 test "a plane is chalked, forecast and made" {
+  set_time_limit(5m)
   tab = open_game([])
   tab.click("Dawit plane · 3")
   expect text(tab, ".counter .eyebrow") == "Dawit of Teklehaimanot, aged 6"
-  click_squares(tab, "A1, B1")
+  press_squares(tab, "A1, B1")
   expect text(tab, ".count") == "2 of 3 squares chalked" and tab.is_disabled("Make it")
 
   // The nose has 500 microns to lose, at 110 a year. The fourth square is one too many.
-  click_squares(tab, "C1, D1")
+  press_squares(tab, "C1, D1")
   expect text(tab, ".count") == "3 of 3 squares chalked"
   expect text(tab, ".forecast") == "It should last, until 1999 at steady use."
   expect (tab.count(css(".covered")), tab.count(css(".spare"))) == (3, 2)
@@ -29,7 +30,7 @@ test "a plane is chalked, forecast and made" {
 test "thin scraps get a warning" {
   tab = open_game([])
   tab.click("Bekele hinges · 4")
-  click_squares(tab, "E6, F6, H6, J6")
+  press_squares(tab, "E6, F6, H6, J6")
   expect text(tab, ".forecast") == "It will wear through early, in 1997 at steady use."
   expect text(tab, ".seams") == "2 seams, for 8% more wear."
   expect (tab.count(css(".covered")), tab.count(css(".missed"))) == (3, 6)
@@ -40,13 +41,13 @@ test "thin scraps get a warning" {
 
 test "chalk waits for its customer, but not on squares that have gone to another" {
   tab = open_game([])
-  click_squares(tab, "A1, B1")
+  press_squares(tab, "A1, B1")
   tab.click("Dawit plane · 3")
   expect text(tab, ".count") == "0 of 3 squares chalked"
-  click_squares(tab, "B1, C1, D1")
+  press_squares(tab, "B1, C1, D1")
   tab.click("Make it")
   tab.click("Almaz tray · 12")
-  click_squares(tab, "C1")
+  press_squares(tab, "C1")
   expect text(tab, ".count") == "1 of 12 squares chalked"
 }
 
@@ -67,9 +68,9 @@ test "two tabs can't spend the same squares" {
   first = open_game([])
   second = open_tab("/")
   first.click("Dawit plane · 3")
-  click_squares(first, "A1, B1, C1")
+  press_squares(first, "A1, B1, C1")
   second.click("Hirut lamp · 4")
-  click_squares(second, "C1, D1, E1, F1")
+  press_squares(second, "C1, D1, E1, F1")
   second.click("Make it")
   expect text(first, ".count") == "2 of 3 squares chalked" and first.is_disabled("Make it")
 }
@@ -87,9 +88,13 @@ test "the keys move over the sheet, across its gaps, and chalk it" {
   }
 }
 
-test "a drag chalks a rectangle, and Escape gives one up" {
+test "a click chalks a square and a drag a rectangle, and Escape gives one up" {
+  set_time_limit(5m)
   tab = open_game([])
   tab.resize(1366, 900)
+  tab.click(css(square("A1")))
+  expect text(tab, ".count") == "1 of 12 squares chalked"
+  tab.click(css(square("A1")))
   tab.drag(css(square("B2")), css(square("D3")))
   expect text(tab, ".count") == "6 of 12 squares chalked"
 

@@ -71,6 +71,8 @@ pub view Sheet(
         on.pointerdown={if event.button == 0 { draw(tap) }}
         // With this handler, the square follows the pointer beyond its own edges.
         on.pointermove={}
+        // A screen reader can click without a pointer.
+        on.click={if event.click_count == 0 { on.stroke(tap) }}
         on.keydown.enter={on.stroke(tap)}
         on.keydown.space.prevent={on.stroke(tap)}
         on.keydown.left.prevent={move_cursor(id, -1, 0)}

@@ -1,0 +1,73 @@
+import test_tabs { BrowserTab, css }
+import ../helpers { hinges, lamp, open_game, plane, press_squares, text }
+
+with test_tabs
+
+// In 1997 the hinges are back with two holes, and the plane and the lamp are no longer needed.
+fn open_1997() -> BrowserTab {
+  open_game([
+    :make(hinges, [64, 65, 66, 67]),
+    :make(plane, [0, 1, 2]),
+    :make(lamp, [3, 4, 5, 6]),
+    :close_shop,
+  ])
+}
+
+test "a toy that's outgrown comes back with news, and goes into stock" {
+  set_time_limit(5m)
+  tab = open_1997()
+  expect text(tab, ".caller")
+    .starts_with("Dawit returns plane | Hirut returns lamp | Bekele patch · 2")
+  expect tab.has_text(css(".speech"), "that’s called physics")
+  expect tab.count(css(".lent.lit")) == 3
+  tab.double_click("Take it apart")
+  expect text(tab, ".tally p") == "88 in stock + 8 in objects + 0 waste = 96 squares"
+  expect tab.is_visible("A1, 0.45 mm, in stock") and tab.is_visible("B1, 0.72 mm, in stock")
+}
+
+test "worn hinges are patched" {
+  tab = open_1997()
+  tab.click("Bekele patch · 2")
+  expect tab.has_text(css(".speech"), "sing at night") and tab.count(css(".picture .hole")) == 2
+  press_squares(tab, "Lid 1, Lid 2")
+  expect tab.count(css(".picture .hole")) == 0
+  tab.click("Patch it")
+  expect text(tab, ".tally p") == "83 in stock + 11 in objects + 2 waste = 96 squares"
+  expect tab.is_visible("E6, 0.25 mm, waste") and tab.is_visible("Bekele served")
+}
+
+test "worn hinges are remade, and the new pair has the history of all its parts" {
+  tab = open_1997()
+  tab.click("Take it apart")
+  tab.click("Bekele patch · 2")
+  expect text(tab, ".salvage") == "Taken apart, it would give 2 to stock and 2 to waste."
+  tab.click("Take it apart")
+  expect text(tab, ".count") == "0 of 4 squares chalked"
+  press_squares(tab, "G6, H6, B1, Lid 1")
+  tab.click("Make it")
+  expect text(tab, ".past")
+    == "This metal was once Bekele’s shutter hinges (2), Dawit’s toy plane (1)."
+  expect text(tab, ".tally p") == "86 in stock + 8 in objects + 2 waste = 96 squares"
+}
+
+test "thickness changes the story, and Undo goes back to the customer and their chalk" {
+  tab = open_game([:make(plane, [72, 73, 74])])
+  tab.click("Dawit served")
+  expect tab.has_text(css(".speech"), "cargo plane")
+  tab.click("Almaz tray · 12")
+  tab.click("Undo")
+  expect text(tab, ".count") == "3 of 3 squares chalked"
+  tab.click("Rub out")
+  tab.click("Fill with thin")
+  tab.click("Make it")
+  expect tab.has_text(css(".speech"), "very nearly flies")
+}
+
+test "a save that breaks the rules is played as far as it can be, and goes on from there" {
+  tab = open_game([:make(plane, [0, 1, 2]), :make(lamp, [2, 3, 4, 5]), :close_shop])
+  expect text(tab, "#year") == "1994" and tab.is_visible("Hirut lamp · 4")
+  tab.click("Fill with thin")
+  tab.click("Make it")
+  tab.reload()
+  expect text(tab, ".tally p") == "81 in stock + 15 in objects + 0 waste = 96 squares"
+}
