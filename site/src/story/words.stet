@@ -1,6 +1,6 @@
 // The words for objects, squares and thicknesses.
 import ../rules/drum { SquareId }
-import ../rules/households { Need }
+import ../rules/households { Circumstance, Need }
 import ../rules/kinds { Kind }
 import ../rules/ledger { Ledger }
 import ../rules/wear
@@ -48,4 +48,11 @@ pub table hard_part(kind: Kind) -> Str {
   :hinges       => "pin"
   :lamp         => "neck"
   :plane        => "nose"
+}
+
+pub table times(circumstance: Circumstance) -> Str {
+  :steady => "steady times"
+  :busy   => "busy times, double wear"
+  :poor   => "hard times, no repairs"
+  :away   => "out of the country"
 }

@@ -1,5 +1,6 @@
 import ../bench
 import ../game
+import ../rules/households { circumstance }
 import ../rules/job
 import ../rules/workshop { Visit }
 import ../story/words
@@ -10,6 +11,9 @@ pub view Outlook(visit: Visit) {
   live kind = visit.need.kind
 
   <p>"Needed until " <b>"{@until}"</b> "."</p>
+  if circumstance(visit.need.household, game.book.year) == :busy {
+    <p class="warning">"These are busy times, and wear is doubled."</p>
+  }
   if job.forecast(game.book, visit, bench.chalked) is some(forecast) {
     <Years needed={@until - game.book.year} sound={forecast.first_hole - game.book.year}/>
     <p class="forecast">

@@ -7,6 +7,7 @@ import ../story/people
 import ./counter { Counter }
 import ./sheet { Sheet }
 import ./street { Street }
+import ./talk { Talk }
 import ./tally { Tally }
 import ./tiles { BenchTile }
 
@@ -22,6 +23,7 @@ pub view Stall() {
         </tabs.Panel>
       }
       <Bench/>
+      <Talk/>
     </div>
   </div>
 }

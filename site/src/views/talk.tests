@@ -1,0 +1,20 @@
+import test_tabs { css }
+import ../helpers { hinges, open_game, text }
+
+with test_tabs
+
+test "the instructions give way to news of those who were sent away" {
+  expect open_game([]).is_visible("Listen.")
+  tab = open_game([:close_shop])
+  expect not tab.is_visible("Listen.")
+  expect tab.texts(css(".news h4"))
+    == ["1997 · Dawit went without", "1997 · Hirut went without", "1997 · Gizaw went without"]
+  expect tab.has_text(css(".news"), "stopped looking up on Tuesdays")
+}
+
+test "Bekele's hinges wear through in 2000, but he can't afford to bring them until 2002" {
+  tab = open_game([:make(hinges, [0, 1, 2, 3]), :close_shop, :close_shop, :close_shop])
+  expect text(tab, "#year") == "2002" and text(tab, ".caller") == "Bekele patch · 2"
+  expect tab.texts(css(".news h4")).filter(line => line.contains("Bekele"))
+    == ["2000 · Bekele is making do", "1999 · Bekele: hard times, no repairs"]
+}
