@@ -1,16 +1,26 @@
 // Nine Lives of a Drum. SPEC.md has the brief, and README.md says how the code is laid out.
 import icons { Icon }
 import widgets/dialog
+import widgets/tabs
 import widgets/tooltips
 import ./art/picture { Outlines }
 import ./bench
 import ./game
+import ./screens { Screen }
+import ./views/homes { Homes }
 import ./views/stall { Stall }
 
 view Page() {
   <div class="page">
     <Masthead/>
-    <main><Stall/></main>
+    <main>
+      <tabs.Panel id="screens" class="screen">
+        match screens.current {
+          :stall => <Stall/>
+          :households => <Homes/>
+        }
+      </tabs.Panel>
+    </main>
     <Outlines/>
     <dialog.ConfirmDialog/>
     <tooltips.Tooltips delay={600ms}/>
@@ -20,6 +30,16 @@ view Page() {
 view Masthead() {
   <header>
     <h1>"Nine Lives of a Drum"</h1>
+    <tabs.Tabs
+      id="screens"
+      class="screens"
+      aria-label="Screens"
+      items={Screen.all}
+      selected={screens.current}
+      on.select={screens.open(value)}
+    >
+      view label(screen) { {screen.label} }
+    </tabs.Tabs>
     <div class="tools">
       <button class="ghost" disabled={game.moves_played == 0} on.click={bench.undo()}>
         <Icon name={icons.undo_2}/>"Undo"
@@ -48,5 +68,6 @@ action start_again() {
   ) {
     game.start_again()
     bench.clear()
+    screens.open(:stall)
   }
 }

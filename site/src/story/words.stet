@@ -2,7 +2,7 @@
 import ../rules/drum { SquareId }
 import ../rules/households { Circumstance, Need }
 import ../rules/kinds { Kind }
-import ../rules/ledger { Ledger }
+import ../rules/ledger { Event, Happening, Ledger }
 import ../rules/wear
 import ./orders
 import ./people
@@ -55,4 +55,18 @@ pub table times(circumstance: Circumstance) -> Str {
   :busy   => "busy times, double wear"
   :poor   => "hard times, no repairs"
   :away   => "out of the country"
+}
+
+table verb(what: Happening) -> Str {
+  :made         => "Made"
+  :made_do      => "used with a hole"
+  :wore_through => "back with a hole"
+  :patched      => "patched"
+  :finished     => "given back"
+  :kept         => "kept for good"
+  :taken_apart  => "taken apart"
+}
+
+pub fn events(history: [Event]) -> Text {
+  history.map(event => "{verb(event.what)} {event.year}").join(" · ")
 }

@@ -1,0 +1,11 @@
+.homes { display: grid; grid-template-columns: repeat(auto-fill, minmax(min(100%, 23rem), 1fr)); gap: 0.9rem; }
+header { display: flex; align-items: center; gap: 0.8rem; }
+header :global(.portrait) { flex: none; width: 4rem; border-radius: 50%; background: #e3cfa4; }
+hgroup { display: grid; gap: 0; }
+h2 { margin: 0; font-size: 1.5rem; }
+h3 { margin: 0; font-size: 1.02rem; }
+.badge { font-family: var(--font-sans); }
+.chapter { display: grid; grid-template-columns: 4.5rem minmax(0, 1fr); align-items: start; gap: 0.7rem; margin-top: 0.8rem; padding-top: 0.8rem; border-top: 1px solid var(--rule); }
+.chapter p { margin: 0.25rem 0 0; }
+.story { font-size: 0.98rem; line-height: 1.3; }
+.events { font-size: 0.8rem; }

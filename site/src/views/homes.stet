@@ -1,0 +1,75 @@
+// Each household's story so far, with a chapter for everything that it has asked for.
+import ../art/picture { Picture }
+import ../art/portrait { Portrait }
+import ../game
+import ../rules/biography
+import ../rules/households { Household, Need, circumstance }
+import ../rules/wear { Part }
+import ../rules/workshop
+import ../story/impressions
+import ../story/orders
+import ../story/people
+import ../story/words
+
+pub view Homes() {
+  live placed = workshop.placed_orders(game.book)
+
+  <div class="homes">
+    for household in Household.all {
+      person = people.of(household)
+      <article class="paper" id="home-{household.name}">
+        <header>
+          <Portrait household={household} year={game.book.year}/>
+          <hgroup>
+            <h2>{person.name}</h2>
+            <p class="eyebrow">
+              "{person.district} · {words.times(circumstance(household, game.book.year))}"
+            </p>
+          </hgroup>
+        </header>
+        for need in @placed.filter(need => need.household == household) key need.from {
+          <Chapter need={need}/>
+        }
+      </article>
+    }
+  </div>
+}
+
+view Chapter(need: Need) {
+  live object = workshop.latest_object(game.book, need)
+  live parts = @object.map(id => biography.parts_when_new(game.book, id)) else List<Part>()
+  live events = game.book.objects.filter(made => made.need == need).flat_map(made => made.events)
+  live summary = summarize(need)
+
+  <section class="chapter">
+    <Picture kind={need.kind} parts={@parts}/>
+    <div>
+      <h3>
+        "{need.from}: the {orders.for_need(need).title} "
+        <span class="badge {@summary.tone}">{@summary.label}</span>
+      </h3>
+      <p class="story">{@summary.text}</p>
+      if not @events.is_empty() { <p class="events muted">{words.events(@events)}</p> }
+    </div>
+  </section>
+}
+
+data Summary { label: Text, tone: Literal, text: Text }
+
+fn summarize(need: Need) -> Summary {
+  order = orders.for_need(need)
+  if workshop.ending(game.book, need) is some(ending) {
+    return match ending.outcome {
+      :served => Summary { label: "seen through", tone: "success", text: "“{order.if_served}”" }
+      :went_without => Summary { label: "went without", tone: "danger", text: order.if_without }
+    }
+  }
+
+  if workshop.latest_object(game.book, need) is some(id)
+      and game.book.objects[id].status == :in_use {
+    return Summary { label: "in use", tone: "warning", text: impressions.of(game.book, id) }
+  }
+
+  label = if game.visits.any(visit => visit.need == need) { "at your stall" } else { "sent away" }
+  Summary { label, tone: "muted", text: "“{order.request}”" }
+}
