@@ -5,8 +5,8 @@ pub const wall_columns = 12
 pub const wall_rows = 6
 pub const square_count = 96
 
-const wall_squares = wall_columns * wall_rows
-const squares_in_an_end = 12
+pub const wall_squares = wall_columns * wall_rows
+pub const squares_in_an_end = 12
 
 pub type SquareId = Int where 0 <= it < square_count
 

@@ -1,0 +1,31 @@
+import ../rules/games
+import ../rules/workshop
+
+test "a thread runs forward, through each of its objects, to where its square is now" {
+  moves = games.whole_game(0)
+  (book, _) = workshop.replay(moves[..each(0, 8, 40, moves.size)])
+  for id, square in book.squares {
+    thread = runs(book, id)
+    for at in 1..thread.size {
+      expect thread[at - 1].right < thread[at].left < thread[at].right
+    }
+
+    for at, object in square.lives() {
+      expect (thread[at + 1].y - lane_middle(book.objects[object].need.household)).abs() < 20.0
+    }
+
+    end = thread[thread.size - 1]
+    expect end.right == present and end.y < height
+    expect (end.y < lanes_top) == (square.place == :stock)
+    expect (end.y >= waste_top) == (square.place == :waste)
+  }
+}
+
+test "each square leaves the drum at a height of its own" {
+  expect drum.all_squares.map(rank_on_drum).sorted() == List.filled_by(96, rank => Int(rank))
+}
+
+test "runs are joined by curves" {
+  thread = [Run { left: 0.0, right: 1.0, y: 2.0 }, Run { left: 3.0, right: 4.0, y: 5.0 }]
+  expect path(thread) == "M0.0,2.0H1.0C2.0,2.0 2.0,5.0 3.0,5.0H4.0"
+}
