@@ -8,6 +8,7 @@ import ./bench
 import ./game
 import ./screens { Screen }
 import ./views/homes { Homes }
+import ./views/lives { Lives }
 import ./views/stall { Stall }
 
 view Page() {
@@ -18,6 +19,7 @@ view Page() {
         match screens.current {
           :stall => <Stall/>
           :households => <Homes/>
+          :biography => <Lives/>
         }
       </tabs.Panel>
     </main>

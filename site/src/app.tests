@@ -1,4 +1,6 @@
 import test_tabs { css, open_tab }
+import ./helpers { open_game, text }
+import ./rules/games
 
 with test_tabs
 
@@ -28,4 +30,11 @@ test "the page asks before it sends anyone away, and Undo brings them back after
   expect tab.texts(css(".caller")) == ["Hirut tray · 12", "Gizaw lorry · 6"]
   tab.click("Undo")
   expect tab.texts(css("#year")) == ["1994"]
+}
+
+test "a careful game leaves a square with nine lives to follow" {
+  tab = open_game(games.whole_game(0))
+  tab.click("Biography")
+  tab.click("Follow the longest-lived square")
+  expect text(tab, ".subject h2").ends_with(": 9 lives") and tab.count(css(".subject li")) == 9
 }

@@ -7,7 +7,7 @@ import ../rules/ledger { Ledger }
 import ../rules/square { ObjectId, first_year }
 
 pub const width = 1000.0
-pub const height = 690.0
+pub const height = 730.0
 pub const pitch = 2.0
 pub const stock_top = 34.0
 pub const waste_top = 630.0

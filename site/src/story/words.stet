@@ -3,6 +3,7 @@ import ../rules/drum { SquareId }
 import ../rules/households { Circumstance, Need }
 import ../rules/kinds { Kind }
 import ../rules/ledger { Event, Happening, Ledger }
+import ../rules/square { ObjectId }
 import ../rules/wear
 import ./orders
 import ./people
@@ -17,6 +18,12 @@ expect [millimetres(1200), millimetres(301), millimetres(50)] == ["1.20", "0.31"
 
 pub fn object_name(need: Need) -> Text {
   "{people.of(need.household).name}’s {orders.for_need(need).title}"
+}
+
+// The year tells a remade object from the one that it replaced.
+pub fn dated_name(book: Ledger, id: ObjectId) -> Text {
+  object = book.objects[id]
+  "{object_name(object.need)}, {object.events[0].year}"
 }
 
 pub fn whereabouts(book: Ledger, id: SquareId) -> Text {
@@ -70,3 +77,5 @@ table verb(what: Happening) -> Str {
 pub fn events(history: [Event]) -> Text {
   history.map(event => "{verb(event.what)} {event.year}").join(" · ")
 }
+
+pub fn lives(count: Int) -> Text { count.with_noun("life", "lives") }

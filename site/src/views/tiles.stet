@@ -37,6 +37,21 @@ pub view BenchTile(book: Ledger, id: SquareId, is_lit: Bool) {
   }
 }
 
+// A square as it was on the whole drum, with the number of lives that it has had since.
+pub view LivesTile(book: Ledger, id: SquareId, is_lit: Bool) {
+  live color = paint.original(id)
+
+  <g class="metal counted" class.pale={@color.is_light()} class.dim={not is_lit}>
+    <rect
+      class="plate"
+      width={side}
+      height={side}
+      fill="rgb({@color.red} {@color.green} {@color.blue})"
+    />
+    <text x="20" y="26">"{book.squares[id].lives().size}"</text>
+  </g>
+}
+
 view Metal(id: SquareId, square: Square, edge: Str) {
   live color = paint.worn(id, square.thickness)
 

@@ -1,0 +1,111 @@
+// The biography's screen, where any square or object can be followed and found on the drum.
+import extra/zoomable { Zoomable }
+import ../art/picture { Picture }
+import ../game
+import ../rules/biography { Relative }
+import ../rules/drum { SquareId }
+import ../rules/square { ObjectId }
+import ../screens
+import ../story/impressions
+import ../story/words
+import ./sheet { Sheet }
+import ./threads { Threads }
+import ./tiles { LivesTile }
+
+pub view Lives() {
+  <div class="lives">
+    <Zoomable class="chart" label="The biography of the drum"><Threads/></Zoomable>
+    <div class="side">
+      <section class="bench" aria-label="The original drum">
+        <Sheet
+          book={game.book}
+          marked={screens.followed}
+          on.stroke={screens.follow(:square(value.start))}
+        >
+          view tile(id) {
+            <LivesTile
+              book={game.book}
+              id={id}
+              is_lit={screens.subject is none or screens.followed.has(id)}
+            />
+          }
+        </Sheet>
+      </section>
+      <section class="subject paper" aria-live="polite">
+        match screens.subject {
+          some(:square(id)) => <SquareStory id={id}/>
+          some(:object(id)) => <ObjectStory id={id}/>
+          none => <Introduction/>
+        }
+        if screens.subject is not none {
+          <button class="small" on.click={screens.follow(none)}>"Show every thread"</button>
+        }
+      </section>
+    </div>
+  </div>
+}
+
+view Introduction() {
+  <h2>"Ninety-six threads"</h2>
+  <p class="story">
+    "Each thread is one square of the drum, in the colour that it was painted. The numbers on the drum count their lives. Pick a square, or an object on the chart, to follow it."
+  </p>
+  if not game.book.objects.is_empty() {
+    <button class="small" on.click={screens.follow(:square(biography.longest_lived(game.book)))}>
+      "Follow the longest-lived square"
+    </button>
+  }
+}
+
+view SquareStory(id: SquareId) {
+  live lives = biography.lives_of(game.book, id)
+  live zone = drum.zone_of(id)
+
+  <h2>"{drum.name_of(id)}: {words.lives(@lives.size)}"</h2>
+  <p class="story">
+    "It began in the drum’s {@zone.label}, {words.millimetres(@zone.thickness)} mm thick. "
+    "Now it’s {words.whereabouts(game.book, id)}, at {words.millimetres(game.book.squares[id].thickness)} mm."
+  </p>
+  <ol>
+    for life in @lives key life.object {
+      <ObjectLink id={life.object}>
+        if life.exit is some(step) { "{life.from} to {step.year}" } else { "since {life.from}" }
+      </ObjectLink>
+    }
+  </ol>
+}
+
+view ObjectStory(id: ObjectId) {
+  object = game.book.objects.get(id) else return
+
+  <h2>{words.object_name(object.need)}</h2>
+  <div class="portrayal">
+    <Picture kind={object.need.kind} parts={biography.parts_when_new(game.book, id)}/>
+    <p class="story">{impressions.of(game.book, id)}</p>
+  </div>
+  <small>{words.events(object.events)}</small>
+  <Relatives heading="Its metal was once" relatives={biography.ancestors(game.book, id)}/>
+  <Relatives heading="It went on to be" relatives={biography.descendants(game.book, id)}/>
+}
+
+view Relatives(heading: Str, relatives: [Relative]) {
+  if relatives.is_empty() { return }
+  <h3 class="eyebrow">{heading}</h3>
+  <ol aria-label={heading}>
+    for relative in relatives {
+      <ObjectLink id={relative.object}>{words.squares(relative.squares)}</ObjectLink>
+    }
+  </ol>
+}
+
+view ObjectLink(id: ObjectId, children: view()) {
+  need = game.book.objects.get(id)?.need else return
+
+  <li>
+    <button class="plain" on.click={screens.follow(:object(id))}>
+      <Picture kind={need.kind} parts={biography.parts_when_new(game.book, id)}/>
+      <span>"{words.object_name(need)} "</span>
+      <small>children()</small>
+    </button>
+  </li>
+}

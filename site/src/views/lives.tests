@@ -1,0 +1,58 @@
+import test_tabs { BrowserTab, css }
+import ../helpers { hinges, open_game, plane, press_squares, square, text }
+
+with test_tabs
+
+// Bekele's second hinges have two squares of his first, one of Dawit's plane and one of the lid.
+fn open_biography() -> BrowserTab {
+  tab = open_game([
+    :make(hinges, [64, 65, 66, 67]),
+    :make(plane, [0, 1, 2]),
+    :close_shop,
+    :take_apart(0),
+    :take_apart(1),
+    :make(hinges, [66, 67, 1, 72]),
+  ])
+  tab.click("Biography")
+  tab
+}
+
+test "a square is followed through its lives" {
+  tab = open_biography()
+  expect (tab.count(css(".all .thread")), tab.count(css(".all .spent")), tab.count(css(".band")))
+    == (96, 2, 3)
+  expect ["A1", "B1", "D1"].map(name => text(tab, square(name))) == ["1", "2", "0"]
+  press_squares(tab, "B1")
+  expect text(tab, ".subject h2") == "B1: 2 lives"
+  expect text(tab, ".subject .story")
+    == "It began in the drum’s wall, 0.80 mm thick. Now it’s in Bekele’s shutter hinges, at 0.72 mm."
+  expect text(tab, ".subject li")
+    == "Dawit’s toy plane 1994 to 1997 | Bekele’s shutter hinges since 1997"
+  expect tab.count(css(".followed .thread")) == 1
+  tab.click("Show every thread")
+  expect tab.count(css(".followed .thread")) == 0
+}
+
+test "an object is found on the drum, with what it was and what it became" {
+  set_time_limit(5m)
+  tab = open_biography()
+  tab.click("Bekele’s shutter hinges, 1997")
+  expect text(tab, ".subject h3") == "Its metal was once"
+  expect text(tab, ".subject li")
+    == "Bekele’s shutter hinges 2 squares | Dawit’s toy plane 1 square"
+  expect tab.count(css(".square[aria-pressed=true]")) == 4
+  for name in ["G6", "H6", "B1", "Lid 1"] {
+    expect tab.attribute(css(square(name)), "aria-pressed") == "true"
+  }
+
+  tab.click("Dawit’s toy plane 1 square")
+  expect text(tab, ".subject h3") == "It went on to be"
+  expect text(tab, ".subject li") == "Bekele’s shutter hinges 1 square"
+}
+
+test "undoing the object that's being followed lets go of it" {
+  tab = open_biography()
+  tab.press_in("Bekele’s shutter hinges, 1997", "enter")
+  tab.click("Undo")
+  expect text(tab, ".subject h2") == "Ninety-six threads" and tab.count(css(".band")) == 2
+}
