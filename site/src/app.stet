@@ -9,6 +9,7 @@ import ./game
 import ./screens { Screen }
 import ./views/homes { Homes }
 import ./views/lives { Lives }
+import ./views/register { Register }
 import ./views/stall { Stall }
 
 view Page() {
@@ -20,6 +21,7 @@ view Page() {
           :stall => <Stall/>
           :households => <Homes/>
           :biography => <Lives/>
+          :ledger => <Register/>
         }
       </tabs.Panel>
     </main>

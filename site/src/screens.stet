@@ -8,6 +8,7 @@ pub table Screen | label: Str {
   stall          | "Workshop"
   households     | "Households"
   biography      | "Biography"
+  ledger         | "Ledger"
 }
 
 pub type Subject = square(SquareId) | object(ObjectId)
