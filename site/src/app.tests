@@ -1,4 +1,4 @@
-import test_tabs { css, open_tab }
+import test_tabs { css, open_tab, wait }
 import ./helpers { open_game, text }
 import ./rules/games
 
@@ -37,4 +37,38 @@ test "a careful game leaves a square with nine lives to follow" {
   tab.click("Biography")
   tab.click("Follow the longest-lived square")
   expect text(tab, ".subject h2").ends_with(": 9 lives") and tab.count(css(".subject li")) == 9
+}
+
+test "the last year sums up the game, and a new one can be started" {
+  moves = games.whole_game(0)
+  tab = open_game(moves)
+  expect text(tab, "#year") == "2024" and not tab.is_visible("Let time pass")
+  expect text(tab, ".closing dd")
+    == "29 of 35 | {moves.count(move => move is :make(_, _))} | 9 lives"
+  expect text(tab, ".closing .shelf span").split_text(" | ").list().sorted() == [
+    "Bekele’s front-door hinges, 4 squares",
+    "Dawit’s second plane, 3 squares",
+    "Semhar’s two-city pan, 6 squares",
+    "Tsehay’s vigil lamp, 4 squares",
+  ]
+
+  tab.click("Start again")
+  tab.click("Cancel")
+  expect text(tab, "#year") == "2024"
+  tab.click("Start again")
+  tab.click("Fetch a new drum")
+  expect tab.is_visible("106 squares wanted, 96 in stock")
+}
+
+test "a smith who serves nobody still gets to the end" {
+  tab = open_game([])
+  while tab.is_visible("Let time pass") {
+    tab.click("Let time pass")
+    tab.click("Send them away")
+    wait(1s)
+  }
+
+  expect text(tab, ".closing dd") == "0 of 35 | 0 | 0 lives"
+  tab.click("Read the drum’s biography")
+  expect (tab.count(css(".thread")), tab.count(css(".band"))) == (96, 0)
 }

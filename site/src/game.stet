@@ -2,6 +2,7 @@
 // so not even a save that was edited by hand can break the ledger's rules.
 import json { Json }
 import storage
+import ./rules/square { last_year }
 import ./rules/workshop { Move }
 
 data Saved { moves: List<Move> = [] }
@@ -12,6 +13,7 @@ live replayed = workshop.replay(@store.value.moves)
 
 pub live book = @replayed.0
 pub live moves_played = @replayed.1
+pub live is_over = @book.year == last_year
 pub live stock = @book.tally().stock
 pub live visits = workshop.visits(@book)
 

@@ -7,7 +7,7 @@ const towers: List<Tower> = [
   Tower { x: 560, width: 66, height: 66, built: 2003 },
   Tower { x: 1010, width: 78, height: 72, built: 2006 },
   Tower { x: 640, width: 44, height: 88, built: 2009 },
-  Tower { x: 270, width: 56, height: 84, built: 2012 },
+  Tower { x: 1120, width: 56, height: 84, built: 2012 },
   Tower { x: 830, width: 56, height: 98, built: 2015 },
   Tower { x: 490, width: 44, height: 104, built: 2018 },
   Tower { x: 735, width: 44, height: 122, built: 2021 },

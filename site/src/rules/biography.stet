@@ -76,3 +76,8 @@ pub fn salvage(book: Ledger, object: ObjectId) -> Salvage {
 pub fn longest_lived(book: Ledger) -> SquareId {
   drum.all_squares.max_by(id => book.squares[id].lives().size) else panic("the drum has squares")
 }
+
+pub fn keepsakes(book: Ledger) -> List<Relative> {
+  count_each(book.squares.filter_map(square => square.place.object()))
+    .filter(relative => book.objects[relative.object].status == :kept)
+}

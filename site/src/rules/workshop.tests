@@ -20,7 +20,7 @@ fn titles(book: Ledger) -> List<Text> {
 
 test "quiet years are skipped, and a household's next order depends on how its last one ended" {
   without = after([:close_shop])
-  expect without.year == 1997 and titles(without) == ["hawker’s tray", "lorry for Chencha"]
+  expect without.year == 1997 and titles(without) == ["street tray", "lorry for Chencha"]
   served = after([:make(first_need(:hirut), [0, 1, 2, 3]), :close_shop])
   expect titles(served) == ["homework lamp", "college trunk", "lorry for Chencha"]
   expect stages(served, :hirut) == [:finished(0), :asking]

@@ -27,7 +27,7 @@ pub const story: List<Order> = [
   Order {
     need: Need { household: :bekele, kind: :sign, from: 2003, until: 2009 },
     after: :served,
-    title: "tailor’s sign",
+    title: "shop sign",
     request: """
       The young men come home from America to be married, and can’t find me. I need a sign:
       BEKELE, MODERN TAILOR, SINCE THE EMPEROR.
@@ -48,7 +48,7 @@ pub const story: List<Order> = [
   Order {
     need: Need { household: :bekele, kind: :trunk, from: 2003, until: 2009 },
     after: :went_without,
-    title: "mender’s trunk",
+    title: "sewing trunk",
     request: """
       I carry my trade in a flour sack, and am sent to the back door. With a proper trunk, I’d be
       asked in at the front.
@@ -68,7 +68,7 @@ pub const story: List<Order> = [
   },
   Order {
     need: Need { household: :bekele, kind: :lorry, from: 2012, until: 2015 },
-    title: "grandson’s lorry",
+    title: "toy lorry",
     request: """
       I’ve been left in charge of a grandson. He drives my good scissors round the floor, making a
       noise. Please give him something else to drive.

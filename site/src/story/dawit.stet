@@ -84,7 +84,7 @@ pub const story: List<Order> = [
   },
   Order {
     need: Need { household: :dawit, kind: :plane, from: 2021, until: 2024, is_keepsake: true },
-    title: "daughter’s plane",
+    title: "second plane",
     request: """
       My daughter is four, and has a plastic one that sings. I can’t bear it. I’ve brought fifteen
       cents, and she’ll owe you the tooth.

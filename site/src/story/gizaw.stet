@@ -5,7 +5,7 @@ import ./orders { Order }
 pub const story: List<Order> = [
   Order {
     need: Need { household: :gizaw, kind: :sign, from: 1994, until: 1997 },
-    title: "weaver’s sign",
+    title: "shawl sign",
     request: """
       A trader buys my shawls for thirty birr and sells them for ninety, at the end of my own
       lane. If I had a sign, people could walk the last fifty steps.
@@ -67,7 +67,7 @@ pub const story: List<Order> = [
   },
   Order {
     need: Need { household: :gizaw, kind: :stove, from: 2006, until: 2009 },
-    title: "dyer’s stove",
+    title: "dye stove",
     request: """
       By our calendar it’ll be the year 2000 next September, and the whole country wants green,
       yellow and red. I’ll be boiling dye day and night for two years.

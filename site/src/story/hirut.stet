@@ -47,7 +47,7 @@ pub const story: List<Order> = [
   Order {
     need: Need { household: :hirut, kind: :tray, from: 1997, until: 2000 },
     after: :went_without,
-    title: "hawker’s tray",
+    title: "street tray",
     request: """
       Night school costs twenty birr a month. If I had a tray, I could sell tissues and chewing
       gum at the traffic lights. I haven’t given up.

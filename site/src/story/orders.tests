@@ -20,3 +20,8 @@ test "the first year's nine customers want more than the drum has" {
   first = all.filter(order => order.need.from == 1994)
   expect first.size == 9 and first.sum(order => order.need.kind.size) == 106
 }
+
+// The stall is shut in the last year, so there's nobody to take a thing back.
+test "whatever is needed until the end is a keepsake" {
+  for order in all { expect (order.need.until == 2024) == order.need.is_keepsake }
+}

@@ -47,7 +47,7 @@ pub const story: List<Order> = [
   Order {
     need: Need { household: :tolosa, kind: :lamp, from: 2003, until: 2009 },
     after: :went_without,
-    title: "watchman’s lamp",
+    title: "night lamp",
     request: """
       I guard a warehouse in the dark. I don’t know what’s in it. With a lamp, I could at least
       see what I’m walking into.

@@ -27,7 +27,7 @@ pub const story: List<Order> = [
   Order {
     need: Need { household: :tsehay, kind: :tray, from: 2003, until: 2009 },
     after: :served,
-    title: "orphans’ bread tray",
+    title: "bread tray",
     request: """
       We’ve voted to do something for the living. There are forty orphans in our lanes, and we
       mean to give them bread before school.

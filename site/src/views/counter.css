@@ -6,7 +6,6 @@ p { margin: 0; }
 .work { display: grid; grid-template-columns: minmax(0, 1fr) minmax(0, 1.15fr); align-items: center; gap: 1rem; min-height: 9.5rem; }
 .facts { display: grid; gap: 0.35rem; font-size: 0.88rem; line-height: 1.35; }
 .count { font-size: 1rem; font-weight: 700; }
-.past { color: var(--muted-foreground); font: italic 0.95rem/1.35 var(--font-heading); }
 footer, .chalking { display: flex; flex-wrap: wrap; gap: 0.5rem; }
 footer { padding-top: 0.75rem; border-top: 1px solid var(--rule); }
 .chalking { width: 100%; }

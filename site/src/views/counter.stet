@@ -6,17 +6,19 @@ import ../game
 import ../rules/biography
 import ../rules/job
 import ../rules/square { ObjectId, flattening_loss }
-import ../rules/wear { Part }
 import ../rules/workshop { Visit }
 import ../story/impressions
 import ../story/orders
 import ../story/people
 import ../story/words
 import ./forecast { Outlook }
+import ./shelf { Shelf }
 
 pub view Counter(visit: Visit, on.close_shop) {
   live person = people.of(visit.need.household)
   live parts = job.preview(game.book, visit, bench.chalked)
+  live past = biography.past_of(game.book, @parts.map(part => part.id))
+    .filter(relative => relative.object != visit.object())
 
   <article class="counter paper">
     <hgroup>
@@ -30,8 +32,8 @@ pub view Counter(visit: Visit, on.close_shop) {
       <Picture kind={visit.need.kind} parts={@parts}/>
       <div class="facts" aria-live="polite"><Facts visit={visit}/></div>
     </div>
-    <Past visit={visit} parts={@parts}/>
     <footer><Choices visit={visit} on.close_shop={on.close_shop()}/></footer>
+    <Shelf heading="This metal was once" objects={@past}/>
   </article>
 }
 
@@ -78,19 +80,6 @@ view Salvage(object: ObjectId) {
   <p class="salvage">
     "Taken apart, it {@verb} {@salvage.stock} to stock and {@salvage.waste} to waste."
   </p>
-}
-
-// The earlier lives of the squares that are in the picture.
-view Past(visit: Visit, parts: [Part]) {
-  live earlier = biography.past_of(game.book, parts.map(part => part.id))
-    .filter(relative => relative.object != visit.object())
-    .map(
-      relative => "{words.object_name(game.book.objects[relative.object].need)} ({relative.squares})"
-    )
-
-  if not @earlier.is_empty() {
-    <p class="past">"This metal was once {@earlier.join(", ")}."</p>
-  }
 }
 
 view Choices(visit: Visit, on.close_shop) {

@@ -45,8 +45,8 @@ test "worn hinges are remade, and the new pair has the history of all its parts"
   expect text(tab, ".count") == "0 of 4 squares chalked"
   press_squares(tab, "G6, H6, B1, Lid 1")
   tab.click("Make it")
-  expect text(tab, ".past")
-    == "This metal was once Bekele’s shutter hinges (2), Dawit’s toy plane (1)."
+  expect text(tab, ".shelf span")
+    == "Bekele’s shutter hinges, 2 squares | Dawit’s toy plane, 1 square"
   expect text(tab, ".tally p") == "86 in stock + 8 in objects + 2 waste = 96 squares"
 }
 

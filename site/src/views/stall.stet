@@ -4,6 +4,7 @@ import widgets/tabs
 import ../bench
 import ../game
 import ../story/people
+import ./closing { Closing }
 import ./counter { Counter }
 import ./sheet { Sheet }
 import ./street { Street }
@@ -14,10 +15,12 @@ import ./tiles { BenchTile }
 pub view Stall() {
   <div class="stall">
     <Street>
-      <button on.click={close_shop()}>"Let time pass"</button>
+      if not game.is_over { <button on.click={close_shop()}>"Let time pass"</button> }
     </Street>
     <div class="floor">
-      if bench.visit is some(visit) {
+      if game.is_over {
+        <Closing/>
+      } else if bench.visit is some(visit) {
         <tabs.Panel id="callers" class="panel">
           <Counter visit={visit} on.close_shop={close_shop()}/>
         </tabs.Panel>

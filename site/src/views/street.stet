@@ -39,6 +39,7 @@ pub view Street(children: view()) {
 }
 
 fn demand() -> Text {
+  if game.is_over { return "Thirty years have gone by" }
   wanted = game.visits.sum(visit => visit.squares_wanted(game.book))
   "{words.squares(wanted)} wanted, {game.stock} in stock"
 }

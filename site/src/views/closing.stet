@@ -1,0 +1,43 @@
+// What there is to show for thirty years.
+import icons { Icon }
+import ../game
+import ../rules/biography
+import ../rules/workshop
+import ../screens
+import ../story/words
+import ./shelf { Shelf }
+
+pub view Closing() {
+  live placed = workshop.placed_orders(game.book)
+  live served = @placed.count(need => workshop.ending(game.book, need)?.outcome == :served)
+  live veteran = biography.longest_lived(game.book)
+  live lives = game.book.squares[@veteran].lives().size
+  live keepsakes = biography.keepsakes(game.book)
+
+  <article class="closing paper stack">
+    <h3>"You hang up the hammer"</h3>
+    <p class="story">
+      "Your apprentice has rolled in a drum of her own, and wants the bench. Before you go, she asks what became of yours. You can tell her about every square."
+    </p>
+    <dl>
+      <div><dt>"Orders seen through"</dt><dd>"{@served} of {@placed.size}"</dd></div>
+      <div><dt>"Things made"</dt><dd>"{game.book.objects.size}"</dd></div>
+      <div><dt>"Longest-lived square"</dt><dd>{words.lives(@lives)}</dd></div>
+    </dl>
+    <p class="verdict story">{verdict(@lives)}</p>
+    <Shelf heading="Kept for good" objects={@keepsakes}/>
+    <div class="row">
+      <button class="primary" on.click={screens.follow(none)}>
+        "Read the drum’s biography" <Icon name={icons.arrow_right}/>
+      </button>
+      <button on.click={screens.open(:households)}>"Visit the households"</button>
+    </div>
+  </article>
+}
+
+table verdict(lives: Size) -> Str {
+  0     => "It’s the best-kept drum in Merkato. It never did anything for anyone."
+  1..=4 => "They say that a drum has nine lives. Yours had a few, and they were useful ones."
+  5..=8 => "They say that a drum has nine lives. A thick square, kept for short and gentle jobs, might have had them all."
+  else  => "They say that a drum has nine lives. You’re the only smith in Merkato who can prove it."
+}

@@ -1,0 +1,23 @@
+import ../art/picture { Picture }
+import ../game
+import ../rules/biography { Relative }
+import ../screens
+import ../story/words
+import ../story/people
+
+// A row of small pictures, each of which leads to its object's biography.
+pub view Shelf(heading: Str, objects: [Relative]) {
+  if objects.is_empty() { return }
+  <div class="shelf" role="group" aria-label={heading}>
+    <p class="eyebrow">{heading}</p>
+    for relative in objects {
+      need = game.book.objects.get(relative.object)?.need else continue
+      label = "{words.object_name(need)}, {words.squares(relative.squares)}"
+      <button class="plain" data-tip={label} on.click={screens.follow(:object(relative.object))}>
+        <Picture kind={need.kind} parts={biography.parts_when_new(game.book, relative.object)}/>
+        <small aria-hidden="true">{people.of(need.household).name}</small>
+        <span class="sr-only">{label}</span>
+      </button>
+    }
+  </div>
+}
