@@ -9,10 +9,15 @@ import ./game
 import ./screens { Screen }
 import ./views/homes { Homes }
 import ./views/lives { Lives }
+import ./views/opening { Opening }
 import ./views/register { Register }
 import ./views/stall { Stall }
 
 view Page() {
+  if game.is_drum_open { <Workshop/> } else { <Opening/> }
+}
+
+view Workshop() {
   <div class="page">
     <Masthead/>
     <main>

@@ -4,22 +4,25 @@ import ./rules/games
 
 with test_tabs
 
-test "the whole drum is in stock at first" {
+test "the whole drum is in stock once it has been cut open" {
   tab = open_tab("/")
+  tab.click("Cut the drum open")
+  wait(3s)
+  tab.reload()
   expect tab.texts(css(".tally p")) == ["96 in stock + 0 in objects + 0 waste = 96 squares"]
   expect tab.count(css(".square")) == 96
   expect tab.is_visible("L6, 0.55 mm, in stock") and tab.is_visible("Lid 1, 1.20 mm, in stock")
 }
 
 test "nine customers want more than there is" {
-  tab = open_tab("/")
+  tab = open_game([])
   expect tab.is_visible("106 squares wanted, 96 in stock")
   expect tab.texts(css(".caller"))[..3]
     == ["Almaz tray · 12", "Dawit plane · 3", "Zemzem stove · 20"]
 }
 
 test "the page asks before it sends anyone away, and Undo brings them back after a reload" {
-  tab = open_tab("/")
+  tab = open_game([])
   tab.click("Let time pass")
   tab.click("Keep working")
   expect tab.texts(css("#year")) == ["1994"] and tab.is_disabled("Undo")
@@ -57,6 +60,8 @@ test "the last year sums up the game, and a new one can be started" {
   expect text(tab, "#year") == "2024"
   tab.click("Start again")
   tab.click("Fetch a new drum")
+  tab.click("Cut the drum open")
+  wait(3s)
   expect tab.is_visible("106 squares wanted, 96 in stock")
 }
 

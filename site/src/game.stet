@@ -5,17 +5,20 @@ import storage
 import ./rules/square { last_year }
 import ./rules/workshop { Move }
 
-data Saved { moves: List<Move> = [] }
+data Saved { is_drum_open: Bool = false, moves: List<Move> = [] }
 Saved is Json
 
 live store = storage.slot("drum", Saved {})
 live replayed = workshop.replay(@store.value.moves)
 
+pub live is_drum_open = @store.value.is_drum_open
 pub live book = @replayed.0
 pub live moves_played = @replayed.1
 pub live is_over = @book.year == last_year
 pub live stock = @book.tally().stock
 pub live visits = workshop.visits(@book)
+
+pub fn open_drum() { @store.change(saved => saved.is_drum_open = true) }
 
 // Anything after the moves that were played is dropped first, since the rules have refused it.
 pub fn play(move: Move) {

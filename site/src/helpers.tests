@@ -9,12 +9,12 @@ pub const plane = Need { household: :dawit, kind: :plane, from: 1994, until: 199
 pub const hinges = Need { household: :bekele, kind: :hinges, from: 1994, until: 2003 }
 pub const lamp = Need { household: :hirut, kind: :lamp, from: 1994, until: 1997 }
 
-data Saved is json.Json { moves: List<Move> }
+data Saved is json.Json { is_drum_open: Bool, moves: List<Move> }
 
 // Opens the page on a saved game.
 pub fn open_game(moves: [Move]) -> BrowserTab {
   tab = open_blank_tab()
-  tab.store(:local, "drum", json.encode(Saved { moves: moves.list() }))
+  tab.store(:local, "drum", json.encode(Saved { is_drum_open: true, moves: moves.list() }))
   tab.visit("/")
   tab
 }
