@@ -89,7 +89,7 @@ pub const story: List<Order> = [
     need: Need { household: :almaz, kind: :tray, from: 2021, until: 2024, is_keepsake: true },
     title: "wedding tray",
     request: """
-      My daughter is engaged, and in no hurry. The shops are full of shiny trays. I want her to
+      My niece is engaged, and in no hurry. The shops are full of shiny trays. I want her to
       have one that has been somewhere.
       """,
     if_worn: """
@@ -101,7 +101,7 @@ pub const story: List<Order> = [
       now. You won’t be getting this one back.
       """,
     if_without: """
-      Almaz’s daughter was married with a tray from Dubai. It’s very shiny, Almaz says, and leaves
+      Almaz’s niece was married with a tray from Dubai. It’s very shiny, Almaz says, and leaves
       it at that.
       """,
   },

@@ -89,11 +89,11 @@ pub const story: List<Order> = [
     need: Need { household: :gizaw, kind: :pan, from: 2012, until: 2015 },
     title: "send-off pan",
     request: """
-      My daughter has won the visa lottery, or will once the papers come. She can’t roast coffee.
-      Her mother won’t let her go to America like that.
+      My sister has won the visa lottery, or will once the papers come. She can’t roast coffee.
+      Our mother won’t let her go to America like that.
       """,
     if_worn: """
-      She has burned through the pan, and the papers still haven’t come. Her mother calls both of
+      She has burned through the pan, and the papers still haven’t come. Our mother calls both of
       these progress.
       """,
     if_served: """
@@ -101,7 +101,7 @@ pub const story: List<Order> = [
       set off the smoke alarm, and met every Ethiopian in the building.
       """,
     if_without: """
-      Gizaw’s daughter has gone to Washington. She drinks her coffee out of paper, walking. Her
+      Gizaw’s sister has gone to Washington. She drinks her coffee out of paper, walking. Her
       mother hasn’t been told.
       """,
   },

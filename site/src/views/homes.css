@@ -9,3 +9,6 @@ h3 { margin: 0; font-size: 1.02rem; }
 .chapter p { margin: 0.25rem 0 0; }
 .story { font-size: 0.98rem; line-height: 1.3; }
 .events { font-size: 0.8rem; }
+details { margin: 0.25rem 0 0; padding: 0; border: 0; }
+summary { width: fit-content; padding: 0; color: var(--primary-text); font-size: 0.8rem; }
+details .story { padding-left: 0.6rem; border-left: 2px solid var(--rule); }

@@ -39,6 +39,7 @@ view Chapter(need: Need) {
   live object = workshop.latest_object(game.book, need)
   live parts = @object.map(id => biography.parts_when_new(game.book, id)) else List<Part>()
   live events = game.book.objects.filter(made => made.need == need).flat_map(made => made.events)
+  live earlier = earlier_words(need)
   live summary = summarize(need)
 
   <section class="chapter">
@@ -49,9 +50,28 @@ view Chapter(need: Need) {
         <span class="badge {@summary.tone}">{@summary.label}</span>
       </h3>
       <p class="story">{@summary.text}</p>
+      if not @earlier.is_empty() {
+        <details>
+          <summary>"How it began"</summary>
+          for at, line in @earlier key at { <p class="story">{line}</p> }
+        </details>
+      }
       if not @events.is_empty() { <p class="events muted">{words.events(@events)}</p> }
     </div>
   </section>
+}
+
+// What has been said about an order from the start, but for the words that sum it up now.
+fn earlier_words(need: Need) -> List<Text> {
+  order = orders.for_need(need)
+  var lines: List<Text> = ["“{order.request}”"]
+  for id, object in game.book.objects {
+    if object.need != need { continue }
+    lines.push(impressions.of(game.book, id))
+    if object.events.any(event => event.what == :wore_through) { lines.push("“{order.if_worn}”") }
+  }
+
+  lines.filter(line => line != summarize(need).text)
 }
 
 data Summary { label: Text, tone: Literal, text: Text }

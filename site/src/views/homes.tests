@@ -18,5 +18,8 @@ test "each household's chapters say how its orders have gone" {
   expect text(tab, "#home-bekele h3") == "1994: the shutter hinges in use"
   expect text(tab, "#home-bekele .events") == "Made 1994 · back with a hole 1997 · patched 1997"
   expect tab.has_text(css("#home-hirut"), "I passed!")
+  tab.click(css("#home-bekele summary"))
+  earlier = tab.texts(css("#home-bekele details p"))
+  expect earlier.size == 2 and earlier[0].contains("bootlace") and earlier[1].contains("minor key")
   expect (tab.count(css("#home-bekele .plate")), tab.count(css("#home-dawit .plate"))) == (4, 0)
 }
