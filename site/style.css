@@ -17,7 +17,7 @@
 html, body { background: var(--ground); }
 h1, h2, h3 { font-family: var(--font-heading); }
 
-.bench { padding: 1rem; border-radius: 12px; background: var(--bench); color: var(--chalk); }
+.bench { padding: 1rem clamp(0.4rem, 1.5vw, 1rem) 0.6rem; border-radius: 12px; background: var(--bench); color: var(--chalk); }
 .paper { padding: 1.1rem 1.25rem; border: 1px solid var(--rule); border-radius: 12px; background: var(--paper); }
 .story { font-family: var(--font-heading); font-size: 1.05rem; line-height: 1.4; }
 .eyebrow {

@@ -1,5 +1,5 @@
 import test_tabs { css, open_tab, wait }
-import ./helpers { open_game, text }
+import ./helpers { open_game, plane, square, text }
 import ./rules/games
 
 with test_tabs
@@ -76,4 +76,19 @@ test "a smith who serves nobody still gets to the end" {
   expect text(tab, ".closing dd") == "0 of 35 | 0 | 0 lives"
   tab.click("Read the drum’s biography")
   expect (tab.count(css(".thread")), tab.count(css(".band"))) == (96, 0)
+}
+
+test "every screen fits a phone, and a finger can chalk a square and pick an object" {
+  set_time_limit(5m)
+  tab = open_game([:make(plane, [0, 1, 2])])
+  tab.resize(360, 740)
+  tab.tap(css(square("D1")))
+  expect text(tab, ".count") == "1 of 12 squares chalked"
+  for screen in ["Workshop", "Households", "Ledger", "Biography"] {
+    tab.click(screen)
+    expect not tab.overflows_horizontally(css("html"))
+  }
+
+  tab.tap("Dawit’s toy plane, 1994")
+  expect text(tab, ".subject h2") == "Dawit’s toy plane"
 }

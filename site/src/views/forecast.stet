@@ -31,7 +31,9 @@ pub view Outlook(visit: Visit) {
     </p>
   } else {
     <p class="muted">
-      "The hardest wear is at the {words.hard_part(@kind)}, which gets your thickest {words.squares(@kind.hard_slots)} and loses {words.millimetres(@kind.hard_wear)} mm a year."
+      "Click or drag on the drum to chalk them. "
+      "The hardest wear is at the {words.hard_part(@kind)}, which gets your thickest "
+      "{words.squares(@kind.hard_slots)} and loses {words.millimetres(@kind.hard_wear)} mm a year."
     </p>
   }
 }

@@ -1,4 +1,4 @@
-.sheet { display: block; width: 100%; user-select: none; touch-action: pinch-zoom; }
+.sheet { display: block; width: 100%; user-select: none; touch-action: pan-y pinch-zoom; }
 .square { cursor: pointer; outline: none; }
 .frame { fill: transparent; stroke-width: 2.5; }
 .square:hover .frame { stroke: #fff6; }

@@ -2,7 +2,7 @@
 header { display: flex; align-items: start; justify-content: space-between; gap: 0.5rem; padding: 0.6rem 1rem 0; }
 hgroup { display: flex; flex-flow: row wrap; align-items: baseline; gap: 0 0.8rem; }
 h2 { margin: 0; color: #33231a; font-size: 2.6rem; line-height: 1.1; outline: none; }
-hgroup p { margin: 0; color: #4c382a; font-size: 0.9rem; }
+hgroup p { margin: 0; padding: 0 0.4rem; border-radius: 4px; background: #f3d9a4d9; color: #4c382a; font-size: 0.9rem; }
 
 .queue { justify-content: safe center; gap: 0.35rem; overflow-x: auto; margin: 0; padding: 0.6rem 1rem 0.5rem; border: 0; box-shadow: none; }
 .queue :global([role="tab"]) {
@@ -18,6 +18,8 @@ hgroup p { margin: 0; color: #4c382a; font-size: 0.9rem; }
 }
 .queue :global(.portrait) { width: 4.8rem; height: 5rem; transform-origin: bottom; transition: scale 0.2s; animation: walk-up 0.7s ease-out; }
 .queue :global([role="tab"]:hover .portrait), .queue :global([aria-selected="true"] .portrait) { scale: 1.14; }
+
+.farewell { position: absolute; inset: auto 0 0; display: grid; grid-auto-columns: minmax(0, 5.5rem); grid-auto-flow: column; justify-content: center; }
 
 .caller { display: grid; min-width: 6.2rem; padding: 0.25rem 0.5rem; border-radius: 6px; background: #1e1814; color: var(--chalk); line-height: 1.2; }
 .caller small { color: inherit; font-size: 0.76rem; font-weight: 400; }

@@ -5,6 +5,7 @@ import ../art/portrait { Portrait }
 import ../art/skyline { Skyline }
 import ../bench
 import ../game
+import ../rules/households { Household }
 import ../rules/workshop { Visit }
 import ../story/people
 import ../story/words
@@ -19,7 +20,14 @@ pub view Street(children: view()) {
       </hgroup>
       children()
     </header>
-    if bench.visit is some(current) {
+    if game.is_over {
+      // Tsehay dies in the last year, whichever way her story has gone.
+      <div class="farewell">
+        for household in Household.all {
+          if household != :tsehay { <Portrait household={household} year={game.book.year}/> }
+        }
+      </div>
+    } else if bench.visit is some(current) {
       <tabs.Tabs
         id="callers"
         class="queue"

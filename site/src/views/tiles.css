@@ -1,10 +1,10 @@
 .metal { fill: #fff; }
 .metal.pale { fill: #1d1611; }
-.metal text { font-size: 11.5px; text-anchor: middle; font-variant-numeric: tabular-nums; }
+.metal text { font-size: 13px; text-anchor: middle; font-variant-numeric: tabular-nums; }
 .counted text { font-size: 17px; }
 .dim { opacity: 0.4; }
 .plate { stroke: #0002; stroke-width: 0.6; }
-.lent { opacity: 0.5; transition: opacity 0.3s; }
+.lent { opacity: 0.65; transition: opacity 0.3s; }
 .lent.lit { opacity: 1; filter: brightness(1.3); }
 .hole { fill: none; stroke: #ff8a5c; stroke-width: 3; stroke-linecap: round; }
 .crumbs { fill: var(--waste); opacity: 0.8; }
