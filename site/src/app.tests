@@ -92,3 +92,23 @@ test "every screen fits a phone, and a finger can chalk a square and pick an obj
   tab.tap("Dawit’s toy plane, 1994")
   expect text(tab, ".subject h2") == "Dawit’s toy plane"
 }
+
+test "a double click lets time pass only once" {
+  moves = games.whole_game(0)
+  tab = open_game(moves[..(moves.find(:close_shop) else 0)])
+  tab.double_click("Let time pass")
+  wait(1s)
+  expect text(tab, "#year") == "1997" and not tab.is_visible("Send them away")
+}
+
+test "a save that can't be read gives a new drum" {
+  tab = open_game([])
+  tab.store(:local, "drum", `{"is_drum_open":true,"moves":[{"patch":[0,[96]]}]}`)
+  tab.reload()
+  expect tab.is_visible("Cut the drum open")
+}
+
+test "aimless clicking in the middle of a game breaks nothing" {
+  set_time_limit(5m)
+  open_game(games.whole_game(0)[..each(9, 35)]).run_random_steps(40)
+}

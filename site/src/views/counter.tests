@@ -106,3 +106,17 @@ test "a click chalks a square and a drag a rectangle, and Escape gives one up" {
   tab.pointer_up()
   expect text(tab, ".count") == "6 of 12 squares chalked"
 }
+
+test "the round ends even if several customers can't be served" {
+  tab = open_game([])
+  for caller in [
+    "Almaz tray · 12", "Zemzem stove · 20", "Tolosa can · 15", "Semhar trunk · 18",
+    "Gizaw sign · 10", "Tsehay stove · 20",
+  ] {
+    tab.click(caller)
+    tab.click("Fill with thin")
+    tab.click("Make it")
+  }
+
+  expect tab.is_visible("11 squares wanted, 1 in stock") and tab.is_visible("Close for the year")
+}
