@@ -33,7 +33,7 @@ spec fn held_by(squares: [Square], object: Int) -> Int {
 }
 
 // No square has lost any of its history, grown thicker or come back from the waste.
-spec fn all_follow(squares: [Square], earlier: [Square]) -> Bool {
+pub spec fn all_follow(squares: [Square], earlier: [Square]) -> Bool {
   squares.size == earlier.size and every id, square in squares { square.follows(earlier[id]) }
 }
 
@@ -218,12 +218,27 @@ pub fn Ledger.take_apart(edit self, object: ObjectId) {
   @objects[object].note(@year, :taken_apart)
 }
 
+// How thick a square will be in a year. Only one that's in use loses anything.
+spec fn Ledger.after_a_year(self, square: Square) -> Int {
+  if square.place is :inside(id, slot) and id < @objects.size and @objects[id].status == :in_use {
+    need = @objects[id].need
+    loss = wear.yearly_loss(need.kind, slot, @seams(id), circumstance(need.household, @year))
+    return max(0, square.thickness - loss)
+  }
+
+  square.thickness
+}
+
 // Lets a year go by. Everything that's in use wears, and each owner decides whether to bring it in.
 pub fn Ledger.pass_year(edit self) {
   claim succeeds == (old @year < last_year)
   claim if fails { identical(self, old self) } else { @year == old @year + 1 }
   claim all_follow(@squares, old @squares)
   claim every id, square in @squares { square.place == (old @squares)[id].place }
+  claim if succeeds {
+    every id, square in old @squares { @squares[id].thickness == (old self).after_a_year(square) }
+  }
+
   claim @objects.size == old @objects.size
   claim if succeeds {
     every id, before in old @objects {
@@ -253,6 +268,9 @@ fn Ledger.wear_squares(edit self) {
   claim all_follow(@squares, old @squares)
   claim every id, square in @squares { square.place == (old @squares)[id].place }
   claim identical(@objects, old @objects) and @year == old @year
+  claim every id, square in old @squares {
+    @squares[id].thickness == (old self).after_a_year(square)
+  }
 
   seams = List.filled_by(@objects.size, id => @seams(id))
   for edit square in @squares {

@@ -100,6 +100,8 @@ pub fn visits(book: Ledger) -> List<Visit> {
 }
 
 pub fn play(edit book: Ledger, move: Move) {
+  claim ledger.all_follow(book.squares, old book.squares)
+
   match move {
     :make(need, squares) => {
       if not visits(book).has(Visit { need, stage: :asking }) { fail NotAtTheStall {} }
@@ -114,6 +116,8 @@ pub fn play(edit book: Ledger, move: Move) {
 
 // Whatever is left on the bench is taken apart, and then the years pass until somebody calls.
 fn close_shop(edit book: Ledger) {
+  claim ledger.all_follow(book.squares, old book.squares)
+
   if book.year == last_year { fail ledger.Refusal.no_years_left }
   for id in 0..book.objects.size {
     if book.objects[id].status.is_on_bench() { book.take_apart(id) }
