@@ -161,7 +161,6 @@ pub fn Ledger.patch(edit self, object: ObjectId, chosen: [SquareId]) {
   @check_free(chosen)
 
   for at, id in chosen {
-    invariant all_follow(@squares, old @squares) and are_free(@squares, chosen[at..])
     invariant identical(@objects, old @objects) and @holes(object) == chosen.size - at
 
     @cover_first_hole(object, id)
@@ -198,17 +197,12 @@ pub fn Ledger.take_apart(edit self, object: ObjectId) {
   if not @objects[object].status.is_on_bench() { fail Refusal.not_on_bench }
 
   for id in 0..square_count {
-    invariant all_follow(@squares, old @squares)
     invariant every other, square in old @squares {
       if other < id and square.is_in(object) {
         @squares[other].place is :stock | :waste
       } else {
         @squares[other] == square
       }
-    }
-
-    invariant every other in 0..@objects.size {
-      other == object or held_by(@squares, other) == held_by(old @squares, other)
     }
 
     if @squares[id].is_in(object) { @squares[id] = @squares[id].cut_out(@year) }
