@@ -52,9 +52,9 @@ These are claims in site/src/rules/, and hold for any sequence of moves.
 
 ## What's only tested
 
-- The figures for yearly wear and flattening, the counting of seams, and putting the thickest
-  squares first.
-- Who calls in which year, how the stories branch, and the news.
+- The figures for yearly wear, flattening and wearing through, the counting of seams, and putting
+  the thickest squares first.
+- Each household's circumstances, who calls in which year, how the stories branch, and the news.
 - That the forecast names the year in which a thing really comes back, at steady use.
 - Reading an object's past from its squares, and the layout of the biography.
 - Everything that the page shows and does, including chalk, saving and Undo.

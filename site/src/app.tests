@@ -54,6 +54,7 @@ test "the last year sums up the game, and a new one can be started" {
     "Semhar’s two-city pan, 6 squares",
     "Tsehay’s vigil lamp, 4 squares",
   ]
+  expect tab.has_text(css(".news"), "Her first tooth came out on Tuesday")
 
   tab.click("Start again")
   tab.click("Cancel")

@@ -26,7 +26,7 @@ pub fn x_of(book: Ledger, year: F64) -> F64 {
 }
 
 pub fn lane_middle(household: Household) -> F64 {
-  lanes_top + (F64(Int(household)) + 0.55) * lane_height
+  lanes_top + (F64(Int(household)) + 0.5) * lane_height
 }
 
 // A level length of thread, or the top edge of a band of them.

@@ -29,6 +29,10 @@ test "a square is followed through its lives" {
   expect text(tab, ".subject li")
     == "Dawit’s toy plane 1994 to 1997 | Bekele’s shutter hinges since 1997"
   expect tab.count(css(".followed .thread")) == 1
+
+  // B1 is the 14th thread on the drum, the second in the plane and the second in the hinges.
+  thread = tab.attribute(css(".followed .thread"), "d") else ""
+  expect [",277.0H", ",180.5H", ",297.5H"].all(level => thread.contains(level))
   tab.click("Show every thread")
   expect tab.count(css(".followed .thread")) == 0
 }

@@ -1,5 +1,5 @@
 import test_tabs { BrowserTab, css }
-import ../helpers { hinges, lamp, open_game, plane, press_squares, text }
+import ../helpers { hinges, lamp, open_game, plane, press_squares, square, text }
 
 with test_tabs
 
@@ -22,6 +22,7 @@ test "a toy that's outgrown comes back with news, and goes into stock" {
   expect tab.count(css(".lent.lit")) == 3
   tab.double_click("Take it apart")
   expect text(tab, ".tally p") == "88 in stock + 8 in objects + 0 waste = 96 squares"
+  expect ["A1", "L1"].map(name => tab.count(css("{square(name)} circle"))) == [1, 0]
   expect tab.is_visible("A1, 0.45 mm, in stock") and tab.is_visible("B1, 0.72 mm, in stock")
 }
 
@@ -33,6 +34,10 @@ test "worn hinges are patched" {
   expect tab.count(css(".picture .hole")) == 0
   tab.click("Patch it")
   expect text(tab, ".tally p") == "83 in stock + 11 in objects + 2 waste = 96 squares"
+  expect ["stock", "objects", "waste"].map(bar => tab.attribute(css("rect.{bar}"), "width") else "")
+    == ["83", "11", "2"]
+  expect tab.attribute(css("rect.objects"), "x") == "83"
+    and tab.attribute(css("rect.waste"), "x") == "94"
   expect tab.is_visible("E6, 0.25 mm, waste") and tab.is_visible("Bekele served")
 }
 
