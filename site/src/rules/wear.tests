@@ -11,6 +11,28 @@ test "a firebox wears faster than the rest, and seams and busy years speed up bo
   expect yearly_loss(:stove, 4, 5, :busy) == 36
 }
 
+// What an object's slots lose in a steady year, as so many microns for so many squares.
+fn losses(kind: Kind) -> List<(Int, Int)> {
+  List
+    .filled_by(kind.size, slot => yearly_loss(kind, slot, 0, :steady))
+    .group_by(loss => loss)
+    .map((loss, slots) => (Int(loss), Int(slots.size)))
+}
+
+// A saved game is replayed with these figures, so a change to one can cut it short.
+test losses {
+  :stove  => [(130, 4), (15, 16)]
+  :trunk  => [(60, 3), (5, 15)]
+  :can    => [(90, 3), (10, 12)]
+  :tray   => [(80, 2), (10, 10)]
+  :sign   => [(60, 2), (10, 8)]
+  :pan    => [(120, 2), (20, 4)]
+  :lorry  => [(90, 2), (10, 4)]
+  :hinges => [(95, 2), (20, 2)]
+  :lamp   => [(90, 1), (15, 3)]
+  :plane  => [(110, 1), (20, 2)]
+}
+
 test "the first hole is in whichever square runs out first" {
   firebox = Part { id: 72, slot: 0, thickness: 1200 }
   expect years_to_first_hole(:stove, [firebox], 0) == 7
