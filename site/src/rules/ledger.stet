@@ -10,6 +10,11 @@ pub data Event { year: Year, what: Happening }
 
 pub data Object { need: Need, status: Status, events: List<Event> }
 
+// Whether an object is `earlier` with a new status, and one more event that says why.
+pub spec fn Object.is_next(self, earlier: Object, status: Status, event: Event) -> Bool {
+  @need == earlier.need and @status == status and @events == earlier.events + [event]
+}
+
 pub type Refusal = wrong_count | not_in_stock | not_on_bench | no_years_left
 
 pub type Ledger {
@@ -43,6 +48,13 @@ spec fn are_free(squares: [Square], chosen: [SquareId]) -> Bool {
       and squares[id].place == :stock
       and every before in 0..at { chosen[before] != id }
   }
+}
+
+// The year is as it was in `earlier`, and so is every object but `changed`.
+pub spec fn Ledger.keeps_all_but(self, changed: Int, earlier: Ledger) -> Bool {
+  @year == earlier.year
+    and @objects.size == max(earlier.objects.size, changed + 1)
+    and every id, object in earlier.objects { id == changed or @objects[id] == object }
 }
 
 pub fn Ledger.new() -> Ledger {
@@ -122,6 +134,21 @@ pub fn Ledger.make(edit self, need: Need, chosen: [SquareId]) {
 
   claim every id, square in @squares { chosen.has(id) or square == (old @squares)[id] }
 
+  // Each goes into its own slot, and the object goes home to whoever needed it.
+  spec made = old @objects.size
+  claim if succeeds {
+    every slot, id in chosen {
+      @squares[id].is_fitted((old @squares)[id], :inside(made, slot), @year)
+    }
+  }
+
+  claim if succeeds { @keeps_all_but(made, old self) }
+  claim if succeeds {
+    @objects[made].need == need
+      and @objects[made].status == :in_use
+      and @objects[made].events == [Event { year: @year, what: :made }]
+  }
+
   if chosen.size != need.kind.size { fail Refusal.wrong_count }
   @check_free(chosen)
 
@@ -133,6 +160,10 @@ pub fn Ledger.make(edit self, need: Need, chosen: [SquareId]) {
       } else {
         square == (old @squares)[other]
       }
+    }
+
+    invariant every filled, other in chosen[..slot] {
+      @squares[other].is_fitted((old @squares)[other], :inside(@objects.size, filled), @year)
     }
 
     invariant held_by(@squares, @objects.size) == slot
@@ -193,13 +224,26 @@ pub fn Ledger.take_apart(edit self, object: ObjectId) {
   claim if fails { identical(self, old self) } else { @objects[object].status == :gone }
   claim all_follow(@squares, old @squares)
   claim every id, square in old @squares { square.is_in(object) or @squares[id] == square }
+  claim if succeeds {
+    every id, square in old @squares {
+      if square.is_in(object) { @squares[id].is_cut_out(square, @year) }
+    }
+  }
+
+  claim @keeps_all_but(object, old self)
+  claim if succeeds {
+    @objects[object].is_next((old @objects)[object], :gone, Event {
+      year: @year,
+      what: :taken_apart,
+    })
+  }
 
   if not @objects[object].status.is_on_bench() { fail Refusal.not_on_bench }
 
   for id in 0..square_count {
     invariant every other, square in old @squares {
       if other < id and square.is_in(object) {
-        @squares[other].place is :stock | :waste
+        @squares[other].is_cut_out(square, @year)
       } else {
         @squares[other] == square
       }

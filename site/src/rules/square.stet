@@ -62,6 +62,24 @@ pub spec fn Square.follows(self, earlier: Square) -> Bool {
     and (earlier.place != :waste or @place == :waste)
 }
 
+// Whether a square is `earlier` with one more step in its history, which says where it went in
+// `year` and how thick it was.
+spec fn Square.is_next(self, earlier: Square, year: Year) -> Bool {
+  @history == earlier.history + [Step { year, place: @place, thickness: @thickness }]
+}
+
+// Whether a square is `earlier`, put into `place` just as it was.
+pub spec fn Square.is_fitted(self, earlier: Square, place: Place, year: Year) -> Bool {
+  @is_next(earlier, year) and @place == place and @thickness == earlier.thickness
+}
+
+// A square that's cut out loses 0.02 mm, and is waste if that leaves 0.30 mm or less.
+pub spec fn Square.is_cut_out(self, earlier: Square, year: Year) -> Bool {
+  @is_next(earlier, year)
+    and @thickness == max(0, earlier.thickness - 20)
+    and @place == if @thickness <= 300 { :waste } else { :stock }
+}
+
 fn Square.moved(self, place: Place, thickness: Microns, year: Year) -> Square {
   proved require if place == :stock { thickness > worn_through }
   proved require if place == :waste { thickness <= worn_through }
@@ -72,6 +90,7 @@ fn Square.moved(self, place: Place, thickness: Microns, year: Year) -> Square {
 pub fn Square.fitted(self, object: ObjectId, slot: Size, year: Year) -> Square {
   require @place == :stock
   claim result.follows(self) and result.is_in(object) and result.thickness == @thickness
+  claim result.is_fitted(self, :inside(object, slot), year)
 
   @moved(:inside(object, slot), @thickness, year)
 }
@@ -79,6 +98,7 @@ pub fn Square.fitted(self, object: ObjectId, slot: Size, year: Year) -> Square {
 // The square once it's out of its object. It's stock if there's enough of it left, or else waste.
 pub fn Square.cut_out(self, year: Year) -> Square {
   claim result.follows(self) and result.place is :stock | :waste
+  claim result.is_cut_out(self, year)
 
   left = max(0, @thickness - flattening_loss)
   @moved(if left > worn_through { :stock } else { :waste }, left, year)
@@ -86,7 +106,7 @@ pub fn Square.cut_out(self, year: Year) -> Square {
 
 pub fn Square.worn_by(take self, loss: Size) -> Square {
   require @place is :inside(_, _)
-  claim result.follows(self) and result.place == @place
+  claim result.follows(self) and result.place == @place and result.history == @history
 
   Square { ..self, thickness: max(0, @thickness - loss) }
 }
