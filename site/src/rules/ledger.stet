@@ -1,7 +1,7 @@
 // The workshop's ledger, which accounts for every square of the drum. No other file can change it.
 import ./drum { SquareId, square_count }
 import ./households { Need, circumstance }
-import ./square { ObjectId, Square, Year, first_year, last_year }
+import ./square { ObjectId, Place, Square, Year, first_year, last_year }
 import ./wear { Part, Status }
 
 // An owner who can't pay for a patch has `made_do` with a hole.
@@ -92,6 +92,10 @@ pub fn Ledger.parts(self, object: ObjectId) -> List<Part> {
     }
   }
 
+  claim every later, part in result {
+    every earlier in 0..later { result[earlier].slot <= part.slot }
+  }
+
   var parts = List<Part>()
   for id, square in @squares {
     if square.place is :inside(holder, slot) and holder == object {
@@ -110,6 +114,8 @@ pub fn Ledger.seams(self, object: ObjectId) -> Size {
 pub fn Ledger.holes(self, object: ObjectId) -> Size { count_holes(@squares, object) }
 
 fn count_holes(squares: [Square], object: Int) -> Size {
+  claim result == squares.count(square => square.is_hole_in(object))
+
   squares.count(square => square.is_in(object) and square.is_worn_through())
 }
 
@@ -177,6 +183,20 @@ pub fn Ledger.make(edit self, need: Need, chosen: [SquareId]) {
   @objects.push(Object { need, status: :in_use, events: [Event { year: @year, what: :made }] })
 }
 
+spec fn are_in_slot_order(squares: [Square], chosen: [SquareId]) -> Bool {
+  every later, id in chosen {
+    every earlier in 0..later {
+      squares[chosen[earlier]].place.slot() <= squares[id].place.slot()
+    }
+  }
+}
+
+spec fn is_below_holes(squares: [Square], object: Int, place: Place) -> Bool {
+  every square in squares {
+    if square.is_hole_in(object) { place.slot() <= square.place.slot() }
+  }
+}
+
 // Swaps each square of an object that has worn through for one of `chosen`, and sends it home.
 pub fn Ledger.patch(edit self, object: ObjectId, chosen: [SquareId]) {
   require object < @objects.size
@@ -187,12 +207,45 @@ pub fn Ledger.patch(edit self, object: ObjectId, chosen: [SquareId]) {
   claim all_follow(@squares, old @squares)
   claim if succeeds { @holes(object) == 0 and @objects[object].status == :in_use }
 
+  // The chosen squares go in, the holes come out, and every other square is left alone.
+  claim if succeeds {
+    every id, square in @squares {
+      before = (old @squares)[id]
+      if chosen.has(id) {
+        square.is_in(object) and square.is_fitted(before, square.place, @year)
+      } else if before.is_hole_in(object) {
+        square.is_cut_out(before, @year) and square.place == :waste
+      } else {
+        square == before
+      }
+    }
+  }
+
+  // The first that's chosen gets the lowest slot, where the wear is hardest.
+  claim if succeeds { are_in_slot_order(@squares, chosen) }
+  claim @keeps_all_but(object, old self)
+  claim if succeeds {
+    @objects[object].is_next((old @objects)[object], :in_use, Event { year: @year, what: :patched })
+  }
+
   if @objects[object].status != :worn { fail Refusal.not_on_bench }
   if chosen.size != @holes(object) { fail Refusal.wrong_count }
   @check_free(chosen)
 
   for at, id in chosen {
     invariant identical(@objects, old @objects) and @holes(object) == chosen.size - at
+    invariant @year == old @year
+    invariant every other, square in @squares {
+      before = (old @squares)[other]
+      if chosen[..at].has(other) {
+        square.is_in(object) and square.is_fitted(before, square.place, @year)
+      } else {
+        square == before or (before.is_hole_in(object) and square.is_cut_out(before, @year))
+      }
+    }
+
+    invariant are_in_slot_order(@squares, chosen[..at])
+    invariant every done in chosen[..at] { is_below_holes(@squares, object, @squares[done].place) }
 
     @cover_first_hole(object, id)
   }
@@ -206,7 +259,16 @@ fn Ledger.cover_first_hole(edit self, object: ObjectId, fresh: SquareId) {
   claim all_follow(@squares, old @squares) and identical(@objects, old @objects)
   claim @holes(object) == old @holes(object) - 1
   claim every id, square in old @squares {
-    if square.place == :stock and id != fresh { @squares[id].place == :stock }
+    id == fresh
+      or @squares[id] == square
+      or (square.is_hole_in(object) and @squares[id].is_cut_out(square, @year))
+  }
+
+  claim @year == old @year and @squares[fresh].is_in(object)
+  claim @squares[fresh].is_fitted((old @squares)[fresh], @squares[fresh].place, @year)
+  claim is_below_holes(@squares, object, @squares[fresh].place)
+  claim any square in old @squares {
+    square.is_hole_in(object) and square.place == @squares[fresh].place
   }
 
   hole = @parts(object).first_where(part => @squares[part.id].is_worn_through())

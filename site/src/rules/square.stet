@@ -49,7 +49,13 @@ pub fn Place.object(self) -> ObjectId? {
   if self is :inside(object, _) { object } else { none }
 }
 
+pub spec fn Place.slot(self) -> Int {
+  if self is :inside(_, slot) { slot } else { -1 }
+}
+
 pub fn Square.is_in(self, object: Int) -> Bool { @place is :inside(holder, _) and holder == object }
+
+pub spec fn Square.is_hole_in(self, object: Int) -> Bool { @is_in(object) and @thickness <= 300 }
 
 // The objects that it has been a part of, from the first to the latest.
 pub fn Square.lives(self) -> List<ObjectId> { @history.filter_map(step => step.place.object()) }
