@@ -32,6 +32,21 @@ pub type Ledger {
   claim every id, object in @objects {
     held_by(@squares, id) == if object.status == :gone { 0 } else { object.need.kind.size }
   }
+  // Each of them has a slot of its own, so none escapes its share of the wear.
+  claim every square in @squares {
+    if square.place is :inside(id, slot) and id < @objects.size {
+      slot < @objects[id].need.kind.size
+    }
+  }
+  claim share_no_slot(@squares)
+
+spec fn share_no_slot(squares: [Square]) -> Bool {
+  every a, one in squares {
+    every b, other in squares {
+      if one.place is :inside(_, _) and one.place == other.place { a == b }
+    }
+  }
+}
 
 spec fn held_by(squares: [Square], object: Int) -> Int {
   squares.count(square => square.is_in(object))
@@ -92,18 +107,40 @@ pub fn Ledger.parts(self, object: ObjectId) -> List<Part> {
     }
   }
 
-  claim every later, part in result {
-    every earlier in 0..later { result[earlier].slot <= part.slot }
-  }
+  claim every part in result { part.thickness == @squares[part.id].thickness }
+  claim result.size == held_by(@squares, object)
+  claim every slot, part in result { part.slot == slot }
 
   var parts = List<Part>()
   for id, square in @squares {
+    invariant every part in parts {
+      part.id < id and @squares[part.id].place == :inside(object, part.slot)
+    }
+
+    invariant every later, part in parts {
+      every earlier in 0..later { parts[earlier].slot != part.slot }
+    }
+
     if square.place is :inside(holder, slot) and holder == object {
       parts.push(Part { id, slot, thickness: square.thickness })
     }
   }
 
-  parts.sorted_by(part => part.slot)
+  sorted = parts.sorted_by(part => part.slot)
+  proof rising_slots_count_up(sorted)
+  sorted
+}
+
+// If slots keep rising, and none is past the end of their list, each equals its position.
+proof fn rising_slots_count_up(parts: [Part]) {
+  require every later, part in parts {
+    every earlier in 0..later { parts[earlier].slot < part.slot }
+  }
+
+  require every part in parts { part.slot < parts.size }
+  claim every at, part in parts { part.slot == at }
+
+  if parts.size > 0 { rising_slots_count_up(parts[..parts.size - 1]) }
 }
 
 pub fn Ledger.seams(self, object: ObjectId) -> Size {
@@ -197,6 +234,10 @@ spec fn is_below_holes(squares: [Square], object: Int, place: Place) -> Bool {
   }
 }
 
+spec fn was_a_hole(place: Place, object: Int, earlier: [Square]) -> Bool {
+  any square in earlier { square.is_hole_in(object) and square.place == place }
+}
+
 // Swaps each square of an object that has worn through for one of `chosen`, and sends it home.
 pub fn Ledger.patch(edit self, object: ObjectId, chosen: [SquareId]) {
   require object < @objects.size
@@ -221,7 +262,11 @@ pub fn Ledger.patch(edit self, object: ObjectId, chosen: [SquareId]) {
     }
   }
 
-  // The first that's chosen gets the lowest slot, where the wear is hardest.
+  // Each takes the slot of a hole, and the first gets the lowest, where the wear is hardest.
+  claim if succeeds {
+    every id in chosen { was_a_hole(@squares[id].place, object, old @squares) }
+  }
+
   claim if succeeds { are_in_slot_order(@squares, chosen) }
   claim @keeps_all_but(object, old self)
   claim if succeeds {
@@ -244,6 +289,7 @@ pub fn Ledger.patch(edit self, object: ObjectId, chosen: [SquareId]) {
       }
     }
 
+    invariant every done in chosen[..at] { was_a_hole(@squares[done].place, object, old @squares) }
     invariant are_in_slot_order(@squares, chosen[..at])
     invariant every done in chosen[..at] { is_below_holes(@squares, object, @squares[done].place) }
 
@@ -267,9 +313,7 @@ fn Ledger.cover_first_hole(edit self, object: ObjectId, fresh: SquareId) {
   claim @year == old @year and @squares[fresh].is_in(object)
   claim @squares[fresh].is_fitted((old @squares)[fresh], @squares[fresh].place, @year)
   claim is_below_holes(@squares, object, @squares[fresh].place)
-  claim any square in old @squares {
-    square.is_hole_in(object) and square.place == @squares[fresh].place
-  }
+  claim was_a_hole(@squares[fresh].place, object, old @squares)
 
   hole = @parts(object).first_where(part => @squares[part.id].is_worn_through())
     else panic("there's no hole to cover")
@@ -335,6 +379,7 @@ pub fn Ledger.pass_year(edit self) {
   claim if fails { identical(self, old self) } else { @year == old @year + 1 }
   claim all_follow(@squares, old @squares)
   claim every id, square in @squares { square.place == (old @squares)[id].place }
+  claim every id, square in @squares { square.history == (old @squares)[id].history }
   claim if succeeds {
     every id, square in old @squares { @squares[id].thickness == (old self).after_a_year(square) }
   }
@@ -367,6 +412,7 @@ pub fn Ledger.pass_year(edit self) {
 fn Ledger.wear_squares(edit self) {
   claim all_follow(@squares, old @squares)
   claim every id, square in @squares { square.place == (old @squares)[id].place }
+  claim every id, square in @squares { square.history == (old @squares)[id].history }
   claim identical(@objects, old @objects) and @year == old @year
   claim every id, square in old @squares {
     @squares[id].thickness == (old self).after_a_year(square)
