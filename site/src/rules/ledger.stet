@@ -39,6 +39,17 @@ pub type Ledger {
     }
   }
   claim share_no_slot(@squares)
+  // A square's history names only real objects, and one that's still standing loses only waste.
+  claim every square in @squares { has_real_past(square, @objects) }
+
+spec fn has_real_past(square: Square, objects: [Object]) -> Bool {
+  every step in square.history {
+    if step.place is :inside(id, _) {
+      id < objects.size
+        and (square.is_in(id) or square.place == :waste or objects[id].status == :gone)
+    }
+  }
+}
 
 spec fn share_no_slot(squares: [Square]) -> Bool {
   every a, one in squares {

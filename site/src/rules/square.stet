@@ -21,6 +21,10 @@ pub type Place = stock | inside(object: ObjectId, slot: Size) | waste
 // A square's arrival at a place, and how thick it was then.
 pub data Step { year: Year, place: Place, thickness: Microns }
 
+pub spec fn Step.enters(self, object: Int) -> Bool {
+  @place is :inside(holder, _) and holder == object
+}
+
 // A square has one place, so it can't be in two objects, or be nowhere.
 pub type Square {
   pub readonly place: Place,
@@ -32,6 +36,12 @@ pub type Square {
   // Stock is always fit to use, and nothing that's fit to use is thrown away.
   claim if @place == :stock { @thickness > worn_through }
   claim if @place == :waste { @thickness <= worn_through }
+  // It's never in the same object twice, so an object's past can't count it twice.
+  claim every later, step in @history {
+    every earlier in 0..later {
+      if step.place is :inside(object, _) { not @history[earlier].enters(object) }
+    }
+  }
 
 pub fn Square.new(thickness: Microns) -> Square {
   require thickness > worn_through
@@ -57,8 +67,40 @@ pub fn Square.is_in(self, object: Int) -> Bool { @place is :inside(holder, _) an
 
 pub spec fn Square.is_hole_in(self, object: Int) -> Bool { @is_in(object) and @thickness <= 300 }
 
+pub spec fn Square.was_in(self, object: Int) -> Bool {
+  any step in @history { step.enters(object) }
+}
+
+// Whether it was in `first`, and some time afterward in `second`.
+pub spec fn Square.went(self, first: Int, second: Int) -> Bool {
+  any later, step in @history {
+    step.enters(second) and any earlier in 0..later { @history[earlier].enters(first) }
+  }
+}
+
+pub spec fn comes_before(lives: [ObjectId], first: Int, second: Int) -> Bool {
+  any later, life in lives {
+    life == second and any earlier in 0..later { lives[earlier] == first }
+  }
+}
+
+pub spec fn are_distinct(lives: [ObjectId]) -> Bool {
+  every later, life in lives {
+    every earlier in 0..later { lives[earlier] != life }
+  }
+}
+
 // The objects that it has been a part of, from the first to the latest.
-pub fn Square.lives(self) -> List<ObjectId> { @history.filter_map(step => step.place.object()) }
+pub fn Square.lives(self) -> List<ObjectId> {
+  claim every object: ObjectId { result.has(object) == @was_in(object) }
+  claim every first: ObjectId {
+    every second: ObjectId { comes_before(result, first, second) == @went(first, second) }
+  }
+
+  claim are_distinct(result)
+
+  @history.filter_map(step => step.place.object())
+}
 
 // Whether a square could have come from `earlier`: none of its history is lost, it has grown no
 // thicker, and if it was waste then it still is.
@@ -89,12 +131,14 @@ pub spec fn Square.is_cut_out(self, earlier: Square, year: Year) -> Bool {
 fn Square.moved(self, place: Place, thickness: Microns, year: Year) -> Square {
   proved require if place == :stock { thickness > worn_through }
   proved require if place == :waste { thickness <= worn_through }
+  proved require if place is :inside(object, _) { not @was_in(object) }
 
   Square { place, thickness, history: @history + [Step { year, place, thickness }] }
 }
 
 pub fn Square.fitted(self, object: ObjectId, slot: Size, year: Year) -> Square {
   require @place == :stock
+  proved require not @was_in(object)
   claim result.follows(self) and result.is_in(object) and result.thickness == @thickness
   claim result.is_fitted(self, :inside(object, slot), year)
 
