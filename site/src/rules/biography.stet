@@ -2,7 +2,7 @@
 // can't differ from that of its parts.
 import ./drum { SquareId }
 import ./ledger { Ledger }
-import ./square { ObjectId, Step }
+import ./square { ObjectId, Square, Step, are_distinct }
 import ./wear { Part }
 
 // One square's time in one object. `part` is the square as it went in, and `exit` is where it went
@@ -34,31 +34,105 @@ pub fn parts_when_new(book: Ledger, object: ObjectId) -> List<Part> {
 
 pub data Relative { key object: ObjectId, squares: Int }
 
+// The number of squares that a list gives for an object, which is 0 if it leaves the object out.
+pub spec fn listed(relatives: [Relative], object: Int) -> Int {
+  relatives.first_where(relative => relative.object == object)?.squares else 0
+}
+
+// A list goes from the oldest object, names none twice, and names none that shares no square.
+pub spec fn is_tidy(relatives: [Relative]) -> Bool {
+  every later, relative in relatives {
+    relative.squares > 0
+      and every earlier in 0..later { relatives[earlier].object < relative.object }
+  }
+}
+
 fn count_each(objects: [ObjectId]) -> List<Relative> {
-  objects.sorted()
+  claim is_tidy(result)
+  claim every object: ObjectId {
+    listed(result, object) == objects.count(other => other == object)
+  }
+
+  objects
     .group_by(object => object)
     .map((object, same) => Relative { object, squares: same.size })
+    .sorted_by(relative => relative.object)
+}
+
+// Counts the squares that have each object among their lives.
+fn count_squares(lives: [List<ObjectId>]) -> List<Relative> {
+  proved require every list in lives { are_distinct(list) }
+  claim is_tidy(result)
+  claim every object: ObjectId {
+    listed(result, object) == lives.count(list => list.has(object))
+  }
+
+  var all = List<ObjectId>()
+  for done, list in lives {
+    invariant every object: ObjectId {
+      all.count(other => other == object) == lives[..done].count(earlier => earlier.has(object))
+    }
+
+    proof counts_once(list)
+    all.extend(list)
+  }
+
+  count_each(all)
+}
+
+proof fn counts_once(lives: [ObjectId]) {
+  require are_distinct(lives)
+  claim every object: ObjectId {
+    lives.count(other => other == object) == Int(lives.has(object))
+  }
+
+  if lives.size > 0 { counts_once(lives[..lives.size - 1]) }
 }
 
 // The objects that these squares have been in, from the oldest, with how many of them each had.
 pub fn past_of(book: Ledger, squares: [SquareId]) -> List<Relative> {
-  count_each(squares.flat_map(id => book.squares[id].lives()))
+  claim is_tidy(result)
+  claim every object: ObjectId {
+    listed(result, object) == squares.count(id => book.squares[id].was_in(object))
+  }
+
+  count_squares(squares.map(id => book.squares[id].lives()))
 }
 
 // What an object's squares were before it, however many remakings back.
 pub fn ancestors(book: Ledger, object: ObjectId) -> List<Relative> {
-  count_each(book.squares.flat_map(square => {
-    lives = square.lives()
-    if lives.find(object) is some(at) { lives[..at].list() } else { [] }
-  }))
+  claim is_tidy(result)
+  claim every other: ObjectId {
+    listed(result, other) == book.squares.count(square => square.went(other, object))
+  }
+
+  count_squares(book.squares.map(square => lives_before(square, object)))
+}
+
+fn lives_before(square: Square, object: ObjectId) -> List<ObjectId> {
+  claim are_distinct(result)
+  claim every other: ObjectId { result.has(other) == square.went(other, object) }
+
+  lives = square.lives()
+  if lives.find(object) is some(at) { lives[..at].list() } else { [] }
 }
 
 // What its squares have been since.
 pub fn descendants(book: Ledger, object: ObjectId) -> List<Relative> {
-  count_each(book.squares.flat_map(square => {
-    lives = square.lives()
-    if lives.find(object) is some(at) { lives[at + 1..].list() } else { [] }
-  }))
+  claim is_tidy(result)
+  claim every other: ObjectId {
+    listed(result, other) == book.squares.count(square => square.went(object, other))
+  }
+
+  count_squares(book.squares.map(square => lives_after(square, object)))
+}
+
+fn lives_after(square: Square, object: ObjectId) -> List<ObjectId> {
+  claim are_distinct(result)
+  claim every other: ObjectId { result.has(other) == square.went(object, other) }
+
+  lives = square.lives()
+  if lives.find(object) is some(at) { lives[at + 1..].list() } else { [] }
 }
 
 pub data Salvage { stock: Int, waste: Int }

@@ -34,3 +34,10 @@ test "a square's lives say how thick it was going in and coming out" {
   // The hinges have two seams, so this square loses 102 microns in use and 20 in flattening.
   expect lives_of(book, 2)[2].exit == Step { year: 1997, place: :stock, thickness: 603 }
 }
+
+test "a square that has been six things remembers the first of them" {
+  var book = Ledger()
+  for _ in 0..6 { lend_for_a_year(edit book, :plane, [72, 73, 75]) }
+  expect pairs(ancestors(book, 5)) == [(0, 3), (1, 3), (2, 3), (3, 3), (4, 3)]
+  expect pairs(descendants(book, 0)) == [(1, 3), (2, 3), (3, 3), (4, 3), (5, 3)]
+}
