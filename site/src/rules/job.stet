@@ -1,4 +1,5 @@
 // What would come of the squares that are chalked for a caller.
+import ./biography { Relative, is_tidy, listed }
 import ./drum { SquareId }
 import ./ledger { Ledger }
 import ./square { ObjectId }
@@ -13,12 +14,53 @@ pub fn move_for(visit: Visit, chalked: [SquareId]) -> Move? {
   }
 }
 
+spec fn is_brought(book: Ledger, visit: Visit, id: SquareId) -> Bool {
+  visit.object() is some(object) and book.squares[id].is_in(object)
+}
+
+spec fn shows(parts: [Part], id: SquareId) -> Bool {
+  any part in parts { part.id == id }
+}
+
 // The caller's object, with as much of the work done as there's chalk for.
 pub fn preview(book: Ledger, visit: Visit, chalked: [SquareId]) -> List<Part> {
+  claim every part in result { chalked.has(part.id) or is_brought(book, visit, part.id) }
+
+  // Nothing is left out but a hole, or chalk that there's no room for.
+  spec is_own = visit.is_about_own_object(book)
+  claim every id: SquareId {
+    if is_own
+        and is_brought(book, visit, id)
+        and (chalked.is_empty() or book.squares[id].thickness > 300) {
+      shows(result, id)
+    }
+  }
+
+  claim if is_own and chalked.size <= visit.squares_wanted(book) {
+    every id in chalked { shows(result, id) }
+  }
+
   var unused = wear.thickest_first(book.squares, chalked).reversed()
   var parts = List<Part>()
   present = if visit.object() is some(object) { book.parts(object) } else { List<Part>() }
   for slot in 0..visit.need.kind.size {
+    invariant every id in unused { chalked.has(id) }
+    invariant every id in chalked { unused.has(id) or shows(parts, id) }
+    invariant every part in parts { chalked.has(part.id) or is_brought(book, visit, part.id) }
+    invariant every at, part in present {
+      if at < slot and (chalked.is_empty() or part.thickness > 300) { shows(parts, part.id) }
+    }
+
+    invariant unused.size <= max(
+      0,
+      chalked.size
+        - if present.is_empty() {
+          slot
+        } else {
+          present[..min(slot, present.size)].count(part => part.thickness <= 300)
+        },
+    )
+
     is_sound = present.get(slot) is some(part) and not book.squares[part.id].is_worn_through()
     if not is_sound and unused.pop() is some(id) {
       parts.push(Part { id, slot, thickness: book.squares[id].thickness })
@@ -28,6 +70,23 @@ pub fn preview(book: Ledger, visit: Visit, chalked: [SquareId]) -> List<Part> {
   }
 
   parts
+}
+
+// What the metal on the counter has been, apart from the caller's object itself.
+pub fn past(book: Ledger, visit: Visit, chalked: [SquareId]) -> List<Relative> {
+  spec parts = preview(book, visit, chalked)
+  claim is_tidy(result)
+  claim every other: ObjectId {
+    listed(result, other)
+      == if other == visit.object() {
+        0
+      } else {
+        parts.count(part => book.squares[part.id].was_in(other))
+      }
+  }
+
+  biography.past_of(book, preview(book, visit, chalked).map(part => part.id))
+    .filter(relative => relative.object != visit.object())
 }
 
 // `first_hole` is a year, and supposes steady use.

@@ -120,6 +120,7 @@ pub fn Ledger.parts(self, object: ObjectId) -> List<Part> {
 
   claim every part in result { part.thickness == @squares[part.id].thickness }
   claim result.size == held_by(@squares, object)
+  claim result.count(part => part.thickness <= 300) == @holes(object)
   claim every slot, part in result { part.slot == slot }
 
   var parts = List<Part>()

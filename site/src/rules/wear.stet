@@ -42,6 +42,11 @@ pub fn owners_choice(need: Need, year: Int, has_hole: Bool, circumstance: Circum
 
 // Puts squares in the order of an object's slots, so that the thickest take the hardest wear.
 pub fn thickest_first(squares: [Square], chosen: [SquareId]) -> List<SquareId> {
+  claim is_permutation(result, chosen)
+  claim every later, id in result {
+    every earlier in 0..later { squares[result[earlier]].thickness >= squares[id].thickness }
+  }
+
   chosen.sorted_by(id => (-squares[id].thickness, id))
 }
 

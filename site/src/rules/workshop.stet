@@ -33,6 +33,11 @@ pub fn Visit.object(self) -> ObjectId? {
   }
 }
 
+// Whether the object that a visit is about, if there is one, was made for that very need.
+pub spec fn Visit.is_about_own_object(self, book: Ledger) -> Bool {
+  if @object() is some(id) { id < book.objects.size and book.objects[id].need == @need }
+}
+
 // The number of squares that it would take to send this customer home happy.
 pub fn Visit.squares_wanted(self, book: Ledger) -> Size {
   match @stage {
@@ -94,6 +99,8 @@ fn stage_of(book: Ledger, need: Need) -> Stage? {
 
 // This year's callers. Those who are giving metal back come first, since the others may need it.
 pub fn visits(book: Ledger) -> List<Visit> {
+  claim every visit in result { visit.is_about_own_object(book) }
+
   placed_orders(book)
     .filter_map(need => Visit { need, stage: try stage_of(book, need) })
     .sorted_by(visit => (visit.need.until > book.year, visit.need.from == book.year))

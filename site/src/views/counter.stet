@@ -17,8 +17,7 @@ import ./shelf { Shelf }
 pub view Counter(visit: Visit, on.close_shop) {
   live person = people.of(visit.need.household)
   live parts = job.preview(game.book, visit, bench.chalked)
-  live past = biography.past_of(game.book, @parts.map(part => part.id))
-    .filter(relative => relative.object != visit.object())
+  live past = job.past(game.book, visit, bench.chalked)
 
   <article class="counter paper">
     <hgroup>

@@ -55,6 +55,41 @@ test "worn hinges are remade, and the new pair has the history of all its parts"
   expect text(tab, ".tally p") == "86 in stock + 8 in objects + 2 waste = 96 squares"
 }
 
+// Used squares are thinner than new ones, so these are the last of the trunk's 18 parts.
+test "the counter tells the past of every part of a large thing, before it's made and after" {
+  tab = open_1997()
+  tab.click("Take it apart")
+  tab.click("Hirut returns lamp")
+  tab.click("Take it apart")
+  tab.click("Hirut trunk · 18")
+  expect tab.count(css(".shelf")) == 0
+  press_squares(tab, "A1, B1, D1, E1, F1")
+  tab.click("Fill with thick")
+  past = "Dawit’s toy plane, 2 squares | Hirut’s homework lamp, 3 squares"
+  expect text(tab, ".shelf .eyebrow") == "This metal was once" and text(tab, ".shelf span") == past
+  tab.click("Make it")
+  expect tab.is_visible("Hirut served") and text(tab, ".shelf span") == past
+}
+
+test "a patch brings its own past, and Undo takes back patching and taking apart" {
+  tab = open_1997()
+  tab.click("Take it apart")
+  tab.click("Bekele patch · 2")
+  expect tab.count(css(".shelf")) == 0
+  press_squares(tab, "B1, Lid 1")
+  tab.click("Patch it")
+  expect text(tab, ".shelf span") == "Dawit’s toy plane, 1 square"
+
+  tab.click("Hirut returns lamp")
+  tab.click("Undo")
+  expect text(tab, "#counter") == "Bekele’s shutter hinges"
+  expect text(tab, ".count") == "2 of 2 squares chalked"
+  expect text(tab, ".tally p") == "88 in stock + 8 in objects + 0 waste = 96 squares"
+  tab.click("Undo")
+  expect text(tab, "#counter") == "Dawit’s toy plane"
+  expect text(tab, ".tally p") == "85 in stock + 11 in objects + 0 waste = 96 squares"
+}
+
 test "thickness changes the story, and Undo goes back to the customer and their chalk" {
   tab = open_game([:make(plane, [72, 73, 74])])
   tab.click("Dawit served")
