@@ -9,7 +9,26 @@ import ./wear { Part }
 // next, if it has left.
 pub data Life { object: ObjectId, part: Part, from: Int, exit: Step? }
 
+spec fn Life.is_recorded_in(self, history: [Step]) -> Bool {
+  any at, step in history {
+    step.place == :inside(@object, @part.slot)
+      and step.year == @from
+      and step.thickness == @part.thickness
+      and history.get(at + 1) == @exit
+  }
+}
+
 pub fn lives_of(book: Ledger, id: SquareId) -> List<Life> {
+  spec steps = book.squares[id].history
+  claim result.map(life => life.object) == book.squares[id].lives()
+  claim every object: ObjectId {
+    if book.squares[id].was_in(object) {
+      any life in result { life.object == object }
+    }
+  }
+
+  claim every life in result { life.part.id == id and life.is_recorded_in(steps) }
+
   history = book.squares[id].history
   var lives = List<Life>()
   for at, step in history {
@@ -24,6 +43,15 @@ pub fn lives_of(book: Ledger, id: SquareId) -> List<Life> {
 
 // This covers every square that has ever been in the object, its patches included.
 pub fn lives_in(book: Ledger, object: ObjectId) -> List<Life> {
+  claim every life in result {
+    life.object == object and life.is_recorded_in(book.squares[life.part.id].history)
+  }
+
+  claim every id, square in book.squares {
+    square.was_in(object) == any life in result { life.part.id == id }
+  }
+
+  prove every id: SquareId { drum.all_squares[id] == id }
   drum.all_squares.flat_map(id => lives_of(book, id).filter(life => life.object == object))
 }
 
