@@ -68,7 +68,7 @@ pub spec fn all_follow(squares: [Square], earlier: [Square]) -> Bool {
   squares.size == earlier.size and every id, square in squares { square.follows(earlier[id]) }
 }
 
-spec fn are_free(squares: [Square], chosen: [SquareId]) -> Bool {
+pub spec fn are_free(squares: [Square], chosen: [SquareId]) -> Bool {
   every at, id in chosen {
     id < squares.size
       and squares[id].place == :stock

@@ -106,8 +106,55 @@ pub fn visits(book: Ledger) -> List<Visit> {
     .sorted_by(visit => (visit.need.until > book.year, visit.need.from == book.year))
 }
 
+spec fn is_allowed(book: Ledger, move: Move) -> Bool {
+  match move {
+    :make(need, squares) => visits(book).has(Visit { need, stage: :asking })
+      and squares.size == need.kind.size
+      and ledger.are_free(book.squares, squares)
+    :patch(object, squares) => object < book.objects.size
+      and book.objects[object].status == :worn
+      and squares.size == book.holes(object)
+      and ledger.are_free(book.squares, squares)
+    :take_apart(object) =>
+      object < book.objects.size and book.objects[object].status is :worn | :finished
+    :close_shop => book.year < 2024
+  }
+}
+
+// Whether just the `chosen` squares have gone into an object, with the thickest in the lowest
+// slots.
+spec fn went_into(book: Ledger, earlier: Ledger, object: Int, chosen: [SquareId]) -> Bool {
+  (every id, square in book.squares {
+    chosen.has(id) == (square.is_in(object) and not earlier.squares[id].is_in(object))
+  })
+    and every a in chosen {
+      every b in chosen {
+        (one, other) = (book.squares[a], book.squares[b])
+        if one.thickness > other.thickness { one.place.slot() < other.place.slot() }
+      }
+    }
+}
+
 pub fn play(edit book: Ledger, move: Move) {
+  claim succeeds == is_allowed(old book, move)
+  claim if fails { identical(book, old book) }
   claim ledger.all_follow(book.squares, old book.squares)
+  claim if succeeds and move is :make(need, squares) {
+    made = old book.objects.size
+    book.keeps_all_but(made, old book)
+      and book.objects[made].need == need
+      and went_into(book, old book, made, squares)
+  }
+
+  claim if succeeds and move is :patch(object, squares) {
+    book.keeps_all_but(object, old book)
+      and book.objects[object].status == :in_use
+      and went_into(book, old book, object, squares)
+  }
+
+  claim if succeeds and move is :take_apart(object) {
+    book.keeps_all_but(object, old book) and book.objects[object].status == :gone
+  }
 
   match move {
     :make(need, squares) => {
@@ -123,6 +170,8 @@ pub fn play(edit book: Ledger, move: Move) {
 
 // Whatever is left on the bench is taken apart, and then the years pass until somebody calls.
 fn close_shop(edit book: Ledger) {
+  claim succeeds == (old book.year < last_year)
+  claim if fails { identical(book, old book) }
   claim ledger.all_follow(book.squares, old book.squares)
 
   if book.year == last_year { fail ledger.Refusal.no_years_left }
@@ -137,6 +186,9 @@ fn close_shop(edit book: Ledger) {
 // Plays a game from its start, as far as its first move that the rules refuse. Returns the ledger,
 // and the number of moves that were played.
 pub fn replay(moves: [Move]) -> (Ledger, Size) {
+  claim result.1 == moves.size
+    or (result.1 < moves.size and not is_allowed(result.0, moves[result.1]))
+
   var book = Ledger()
   for played, move in moves {
     play(edit book, move) catch _ { return (book, played) }

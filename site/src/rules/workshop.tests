@@ -39,6 +39,20 @@ fn worn_hinges() -> Ledger {
   after([:make(first_need(:bekele), [64, 65, 66, 67]), :close_shop])
 }
 
+test "a move that's refused changes nothing, and the shop can't close after the last year" {
+  var book = worn_hinges()
+  move: Move = each(
+    :make(first_need(:bekele), [0, 1, 2, 3]),
+    :patch(0, [72, 66]),
+    :patch(0, [72, 72]),
+    :patch(1, [72, 73]),
+  )
+  expect play(edit book, move) fails _
+  expect book == worn_hinges()
+  while book.year < 2024 { play(edit book, :close_shop) }
+  expect play(edit book, :close_shop) fails ledger.Refusal.no_years_left
+}
+
 test "a worn object can be remade for its owner" {
   var book = worn_hinges()
   expect stages(book, :bekele) == [:worn(0)]
