@@ -15,6 +15,26 @@ pub spec fn Object.is_next(self, earlier: Object, status: Status, event: Event) 
   @need == earlier.need and @status == status and @events == earlier.events + [event]
 }
 
+pub spec fn Object.latest(self) -> Event { @events[@events.size - 1] }
+
+// Whether its owner still had it when their need for it ended.
+pub spec fn Object.has_served(self) -> Bool {
+  any event in @events { event.what is :finished | :kept }
+}
+
+spec fn Object.agrees_with_events(self, year: Year) -> Bool {
+  @events.size > 0
+    and @latest().year <= year
+    and match @latest().what {
+      :made | :made_do | :patched => @status == :in_use and not @has_served()
+      :wore_through => @status == :worn and not @has_served() and @latest().year < @need.until
+      :finished => @status == :finished
+      :kept => @status == :kept
+      :taken_apart => @status == :gone
+    }
+    and if @has_served() { @need.until <= year }
+}
+
 pub type Refusal = wrong_count | not_in_stock | not_on_bench | no_years_left
 
 pub type Ledger {
@@ -41,6 +61,8 @@ pub type Ledger {
   claim share_no_slot(@squares)
   // A square's history names only real objects, and one that's still standing loses only waste.
   claim every square in @squares { has_real_past(square, @objects) }
+  // Callers and endings are read from an object's events, so those have to agree with its status.
+  claim every object in @objects { object.agrees_with_events(@year) }
 
 spec fn has_real_past(square: Square, objects: [Object]) -> Bool {
   every step in square.history {
@@ -397,6 +419,16 @@ pub fn Ledger.pass_year(edit self) {
   }
 
   claim @objects.size == old @objects.size
+
+  // An object's events say when it came back, and nothing happens to one that isn't in use.
+  claim every id, before in old @objects {
+    object = @objects[id]
+    object.need == before.need
+      and object.events.starts_with(before.events)
+      and (before.status == :in_use or object == before)
+      and (object.status == before.status or object.latest().year == @year)
+  }
+
   claim if succeeds {
     every id, before in old @objects {
       @objects[id].status
