@@ -53,8 +53,21 @@ pub fn latest_object(book: Ledger, need: Need) -> ObjectId? {
 
 pub data Ending { outcome: Outcome, year: Year }
 
+spec fn is_latest(book: Ledger, id: Int) -> Bool {
+  every later in id + 1..book.objects.size { book.objects[later].need != book.objects[id].need }
+}
+
 // How and when a need ended, if it has.
 pub fn ending(book: Ledger, need: Need) -> Ending? {
+  claim (result is none)
+    == (book.year < need.until or any id, object in book.objects {
+      object.need == need and is_latest(book, id) and object.status == :in_use
+    })
+
+  claim (result?.outcome == :served) == any id, object in book.objects {
+    object.need == need and is_latest(book, id) and object.has_served()
+  }
+
   if latest_object(book, need) is some(id) {
     object = book.objects[id]
     if object.status == :in_use { return none }
@@ -66,14 +79,48 @@ pub fn ending(book: Ledger, need: Need) -> Ending? {
   if book.year < need.until { none } else { Ending { outcome: :went_without, year: need.until } }
 }
 
+// An order is placed once its year has come, unless it's on the other side of a fork.
+spec fn is_due(book: Ledger, list: [Order], at: Int) -> Bool {
+  list[at].need.from <= book.year
+    and (list[at].after is none or any earlier in 0..at {
+      orders.is_previous(list, earlier, at)
+        and ending(book, list[earlier].need)?.outcome == list[at].after
+    })
+}
+
+spec fn is_placed(book: Ledger, list: [Order], need: Need) -> Bool {
+  any at, order in list { order.need == need and is_due(book, list, at) }
+}
+
 // The orders that have been placed so far, whether or not they were filled.
 pub fn placed_orders(book: Ledger) -> List<Need> {
+  claim every need: Need { result.has(need) == is_placed(book, orders.all, need) }
+
+  proof orders.forks_are_firm()
+  placed_among(book, orders.all)
+}
+
+fn placed_among(book: Ledger, list: [Order]) -> List<Need> {
+  proved require orders.has_firm_forks(list)
+  claim every need: Need { result.has(need) == is_placed(book, list, need) }
+
   var placed = List<Need>()
-  for order in orders.all {
+  for at, order in list {
+    invariant every need in placed { is_placed(book, list, need) }
+    invariant every done in 0..at {
+      if is_due(book, list, done) { placed.has(list[done].need) }
+    }
+
+    invariant every later in at..list.size {
+      every done in 0..at {
+        if orders.is_previous(list, done, later) and is_due(book, list, done) {
+          placed.last_where(need => orders.comes_before(need, list[later].need)) == list[done].need
+        }
+      }
+    }
+
     if order.need.from > book.year { continue }
-    previous = placed.last_where(
-      need => need.household == order.need.household and need.from < order.need.from
-    )
+    previous = placed.last_where(need => orders.comes_before(need, order.need))
     if order.after is none
         or (previous is some(need) and ending(book, need)?.outcome == order.after) {
       placed.push(order.need)

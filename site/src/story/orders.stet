@@ -37,6 +37,47 @@ pub const all: List<Order> = [
   tsehay.story,
 ].flatten()
 
+pub fn comes_before(first: Need, second: Need) -> Bool {
+  first.household == second.household and first.from < second.from
+}
+
+// Whether the order at `earlier` is the last that its household can place before the one at `at`.
+pub spec fn is_previous(list: [Order], earlier: Int, at: Int) -> Bool {
+  0 <= earlier < at < list.size
+    and comes_before(list[earlier].need, list[at].need)
+    and every between in earlier + 1..at { not comes_before(list[between].need, list[at].need) }
+}
+
+// Each fork depends on an order that's placed in every game.
+pub spec fn has_firm_forks(list: [Order]) -> Bool {
+  every at, order in list {
+    order.after is none or any earlier in 0..at {
+      is_previous(list, earlier, at) and list[earlier].after is none
+    }
+  }
+}
+
+fn check_forks(list: [Order]) -> Bool {
+  claim if result { has_firm_forks(list) }
+
+  for at, order in list {
+    if order.after is none { continue }
+    earlier =
+      list[..at].find_last_where(other => comes_before(other.need, order.need)) else return false
+    if list[earlier].after is not none { return false }
+  }
+
+  true
+}
+
+const are_forks_firm: Bool = check_forks(all)
+
+pub proof fn forks_are_firm() {
+  claim has_firm_forks(all)
+
+  prove are_forks_firm
+}
+
 pub fn for_need(need: Need) -> read Order {
   all.first_where(order => order.need == need) else panic("every need comes from an order")
 }
