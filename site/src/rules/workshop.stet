@@ -130,6 +130,60 @@ fn placed_among(book: Ledger, list: [Order]) -> List<Need> {
   placed
 }
 
+// What's true of the ledger between any two moves. Each object was made for an order that's still
+// placed, no order has two that are standing, and whatever is on the bench came back this year.
+pub spec fn is_in_order(book: Ledger) -> Bool {
+  every id, object in book.objects {
+    is_placed(book, orders.all, object.need)
+      and (object.status == :gone or is_latest(book, id))
+      and if object.status.is_on_bench() { object.latest().year == book.year }
+  }
+}
+
+spec fn are_endings_kept(book: Ledger, earlier: Ledger) -> Bool {
+  book.year >= earlier.year
+    and book.objects.size >= earlier.objects.size
+    and every id, object in book.objects {
+      if earlier.objects.get(id) is some(before) {
+        object.need == before.need
+          and if before.status != :in_use and before.need.until <= earlier.year {
+            object.status != :in_use and object.has_served() == before.has_served()
+          }
+      } else {
+        earlier.year < object.need.until
+      }
+    }
+}
+
+proof fn ending_stands(book: Ledger, earlier: Ledger, need: Need) {
+  require are_endings_kept(book, earlier)
+  claim if ending(earlier, need) is some(ended) { ending(book, need)?.outcome == ended.outcome }
+}
+
+proof fn orders_stand(book: Ledger, earlier: Ledger, list: [Order]) {
+  require are_endings_kept(book, earlier)
+  claim every need: Need {
+    if is_placed(earlier, list, need) { is_placed(book, list, need) }
+  }
+
+  prove every order in list {
+    if ending(earlier, order.need) is some(ended) {
+      ending(book, order.need)?.outcome == ended.outcome
+    }
+  } by {
+    ending_stands(book, earlier, order.need)
+  }
+}
+
+// Everything on the bench has a caller, who says why it's there.
+pub spec fn is_bench_attended(book: Ledger, callers: [Visit]) -> Bool {
+  every id, object in book.objects {
+    (object.status == :worn) == callers.has(Visit { need: object.need, stage: :worn(id) })
+      and (object.status == :finished)
+        == callers.has(Visit { need: object.need, stage: :finished(id) })
+  }
+}
+
 fn stage_of(book: Ledger, need: Need) -> Stage? {
   id = latest_object(book, need) else return if need.from == book.year { :asking } else { none }
   object = book.objects[id]
@@ -147,6 +201,23 @@ fn stage_of(book: Ledger, need: Need) -> Stage? {
 // This year's callers. Those who are giving metal back come first, since the others may need it.
 pub fn visits(book: Ledger) -> List<Visit> {
   claim every visit in result { visit.is_about_own_object(book) }
+  claim if is_in_order(book) { is_bench_attended(book, result) }
+  claim every need: Need {
+    if is_placed(book, orders.all, need)
+        and need.from == book.year
+        and latest_object(book, need) is none {
+      result.has(Visit { need, stage: :asking })
+    }
+  }
+
+  claim every visit in result {
+    is_placed(book, orders.all, visit.need)
+      and if visit.stage == :asking {
+        book.year < visit.need.until and every id, object in book.objects {
+          if object.need == visit.need and is_latest(book, id) { object.status == :gone }
+        }
+      }
+  }
 
   placed_orders(book)
     .filter_map(need => Visit { need, stage: try stage_of(book, need) })
@@ -184,6 +255,7 @@ spec fn went_into(book: Ledger, earlier: Ledger, object: Int, chosen: [SquareId]
 
 pub fn play(edit book: Ledger, move: Move) {
   claim succeeds == is_allowed(old book, move)
+  claim if is_in_order(old book) { is_in_order(book) }
   claim if fails { identical(book, old book) }
   claim ledger.all_follow(book.squares, old book.squares)
   claim if succeeds and move is :make(need, squares) {
@@ -213,26 +285,58 @@ pub fn play(edit book: Ledger, move: Move) {
     :take_apart(object) => book.take_apart(object)
     :close_shop => close_shop(edit book)
   }
+
+  prove if is_in_order(old book) and move != :close_shop { is_in_order(book) } by {
+    orders_stand(book, old book, orders.all)
+  }
 }
 
 // Whatever is left on the bench is taken apart, and then the years pass until somebody calls.
 fn close_shop(edit book: Ledger) {
   claim succeeds == (old book.year < last_year)
+  claim if is_in_order(old book) { is_in_order(book) }
   claim if fails { identical(book, old book) }
   claim ledger.all_follow(book.squares, old book.squares)
 
   if book.year == last_year { fail ledger.Refusal.no_years_left }
+  clear_bench(edit book)
+  wait_a_year(edit book)
+  while book.year < last_year and visits(book).is_empty() {
+    invariant if is_in_order(old book) { is_in_order(book) }
+
+    wait_a_year(edit book)
+  }
+}
+
+spec fn is_bench_clear(book: Ledger) -> Bool {
+  every object in book.objects { not object.status.is_on_bench() }
+}
+
+fn clear_bench(edit book: Ledger) {
+  claim succeeds and is_bench_clear(book) and book.year == old book.year
+  claim ledger.all_follow(book.squares, old book.squares)
+  claim if is_in_order(old book) { is_in_order(book) }
+
   for id in 0..book.objects.size {
+    invariant are_endings_kept(book, old book)
+
     if book.objects[id].status.is_on_bench() { book.take_apart(id) }
   }
 
+  proof orders_stand(book, old book, orders.all)
+}
+
+fn wait_a_year(edit book: Ledger) {
+  claim if is_in_order(old book) and is_bench_clear(old book) { is_in_order(book) }
+
   book.pass_year()
-  while book.year < last_year and visits(book).is_empty() { book.pass_year() }
+  proof orders_stand(book, old book, orders.all)
 }
 
 // Plays a game from its start, as far as its first move that the rules refuse. Returns the ledger,
 // and the number of moves that were played.
 pub fn replay(moves: [Move]) -> (Ledger, Size) {
+  claim is_in_order(result.0)
   claim result.1 == moves.size
     or (result.1 < moves.size and not is_allowed(result.0, moves[result.1]))
 
