@@ -1,7 +1,7 @@
 // The game: who is at the stall, and what the player can do about it.
 import ../story/orders { Order, Outcome }
 import ./drum { SquareId }
-import ./households { Need }
+import ./households { Need, circumstance }
 import ./ledger { Happening, Ledger, Object }
 import ./square { ObjectId, Year, last_year }
 import ./wear
@@ -253,6 +253,29 @@ spec fn went_into(book: Ledger, earlier: Ledger, object: Int, chosen: [SquareId]
     }
 }
 
+// Whether time has passed since `earlier`, and stopped because somebody called or the game is over.
+spec fn has_moved_on(book: Ledger, earlier: Ledger) -> Bool {
+  book.year > earlier.year
+    and book.objects.size == earlier.objects.size
+    and every id, before in earlier.objects {
+      object = book.objects[id]
+      object.need == before.need and match before.status {
+        :worn | :finished => object.status == :gone
+        :kept | :gone => object == before
+        :in_use => if object.status == :kept {
+          object.need.is_keepsake and object.need.until <= book.year
+        } else {
+          object.status == wear.owners_choice(
+            object.need,
+            book.year,
+            book.holes(id) > 0,
+            circumstance(object.need.household, book.year),
+          )
+        }
+      }
+    }
+}
+
 pub fn play(edit book: Ledger, move: Move) {
   claim succeeds == is_allowed(old book, move)
   claim if is_in_order(old book) { is_in_order(book) }
@@ -275,6 +298,17 @@ pub fn play(edit book: Ledger, move: Move) {
     book.keeps_all_but(object, old book) and book.objects[object].status == :gone
   }
 
+  claim if succeeds and move == :close_shop {
+    (book.year == 2024 or not visits(book).is_empty())
+      and if is_in_order(old book) { has_moved_on(book, old book) }
+  }
+
+  // No year is skipped in which somebody calls, and none passes with anything on the bench.
+  claim before Ledger.pass_year(passing) {
+    (passing.year == old book.year or visits(passing).is_empty())
+      and if is_in_order(old book) { is_bench_clear(passing) }
+  }
+
   match move {
     :make(need, squares) => {
       if not visits(book).has(Visit { need, stage: :asking }) { fail NotAtTheStall {} }
@@ -294,6 +328,8 @@ pub fn play(edit book: Ledger, move: Move) {
 // Whatever is left on the bench is taken apart, and then the years pass until somebody calls.
 fn close_shop(edit book: Ledger) {
   claim succeeds == (old book.year < last_year)
+  claim if succeeds { book.year == last_year or not visits(book).is_empty() }
+  claim if succeeds and is_in_order(old book) { has_moved_on(book, old book) }
   claim if is_in_order(old book) { is_in_order(book) }
   claim if fails { identical(book, old book) }
   claim ledger.all_follow(book.squares, old book.squares)
@@ -302,7 +338,7 @@ fn close_shop(edit book: Ledger) {
   clear_bench(edit book)
   wait_a_year(edit book)
   while book.year < last_year and visits(book).is_empty() {
-    invariant if is_in_order(old book) { is_in_order(book) }
+    invariant if is_in_order(old book) { is_in_order(book) and has_moved_on(book, old book) }
 
     wait_a_year(edit book)
   }
@@ -314,6 +350,16 @@ spec fn is_bench_clear(book: Ledger) -> Bool {
 
 fn clear_bench(edit book: Ledger) {
   claim succeeds and is_bench_clear(book) and book.year == old book.year
+  claim book.objects.size == old book.objects.size
+  claim every id, before in old book.objects {
+    object = book.objects[id]
+    if before.status.is_on_bench() {
+      object.status == :gone and object.need == before.need
+    } else {
+      object == before
+    }
+  }
+
   claim ledger.all_follow(book.squares, old book.squares)
   claim if is_in_order(old book) { is_in_order(book) }
 

@@ -26,6 +26,15 @@ test "quiet years are skipped, and a household's next order depends on how its l
   expect stages(served, :hirut) == [:finished(0), :asking]
 }
 
+// The firebox has 500 microns to lose, at 130 a year. No order is placed in 1998 or 1999.
+test "time stops for a hole in a year when nobody else calls" {
+  stove = Move.make(first_need(:tsehay), List.filled_by(20, at => SquareId(24 + at)))
+  book = after([stove, :close_shop, :close_shop])
+  expect book.year == 1998
+  expect visits(book) == [Visit { need: first_need(:tsehay), stage: :worn(0) }]
+  expect after([:close_shop, :close_shop]).year == 2000
+}
+
 test "an order can't be filled twice, early or late" {
   plane = first_need(:dawit)
   expect replay([:make(plane, [0, 1, 2]), :make(plane, [3, 4, 5])]).1 == 1
