@@ -106,6 +106,9 @@ pub spec fn Ledger.keeps_all_but(self, changed: Int, earlier: Ledger) -> Bool {
 }
 
 pub fn Ledger.new() -> Ledger {
+  claim result.year == 1994 and result.objects.is_empty()
+  claim every square in result.squares { square.place == :stock }
+
   squares = drum.all_squares.map(id => Square(drum.zone_of(id).thickness))
   Ledger { year: first_year, squares, objects: [] }
 }

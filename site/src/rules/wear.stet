@@ -11,8 +11,25 @@ pub const percent_per_seam = 4
 pub fn yearly_loss(kind: Kind, slot: Size, seams: Size, circumstance: Circumstance) -> Size {
   claim (result == 0) == (circumstance == :away)
 
+  // Each seam adds 4%, and busy years double it. Hard times make no difference.
+  spec rate = if slot < kind.hard_slots { kind.hard_wear } else { kind.light_wear }
+  claim if circumstance is :steady | :poor { result == rate * (100 + 4 * seams) / 100 }
+  claim if circumstance == :busy { result == 2 * rate * (100 + 4 * seams) / 100 }
+
   steady = if slot < kind.hard_slots { kind.hard_wear } else { kind.light_wear }
   steady * (100 + seams * percent_per_seam) * circumstance.pace / 10_000
+}
+
+// So putting the thickest squares in the lowest slots puts them where the wear is hardest.
+pub proof fn lower_slots_wear_no_less(
+  kind: Kind,
+  lower: Size,
+  higher: Size,
+  seams: Size,
+  times: Circumstance,
+) {
+  require lower <= higher and seams < drum.square_count
+  claim yearly_loss(kind, lower, seams, times) >= yearly_loss(kind, higher, seams, times)
 }
 
 // Where an object stands. One that's `worn` or `finished` is on the bench, and one that's `gone`

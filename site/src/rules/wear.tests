@@ -1,3 +1,4 @@
+import random
 import ./drum
 
 fn new_sheet() -> List<Square> {
@@ -55,4 +56,39 @@ test "a cut doesn't heal when both sides are back in stock" {
   for id in [1, 2] { sheet[id] = sheet[id].fitted(0, id, 1994).cut_out(1997) }
   expect count_pieces(sheet, [1, 2]) == 1
   expect count_pieces(sheet, [0, 1, 2, 3]) == 3
+}
+
+// Numbers the squares, and gives each the lowest number that it touches, until none changes.
+fn plain_pieces(ids: [SquareId], pasts: [Int]) -> Int {
+  var labels = List.filled_by(ids.size, at => at), has_changed = true
+  while has_changed {
+    has_changed = false
+    for a, one in ids.map(drum.cell_of) {
+      for b, other in ids.map(drum.cell_of) {
+        touch = (one.row - other.row).abs() + (one.column - other.column).abs() == 1
+        if touch and pasts[a] == pasts[b] and labels[b] < labels[a] {
+          labels[a] = labels[b]
+          has_changed = true
+        }
+      }
+    }
+  }
+
+  Set.of(labels).size
+}
+
+// The squares come from one side of the wall and the lid, so that many of them touch.
+test "pieces are counted as a plain model counts them" (seed: u32) {
+  var rng = random.new(seed), sheet = new_sheet()
+  ids = rng.sample(drum.all_squares.filter(id => drum.cell_of(id).column < 3), rng.below(21))
+  pasts = ids.map(_ => max(0, rng.below(6) - 2))
+
+  // Past 0 is new steel. Past 2 shares its years with past 1, and past 3 shares its object.
+  for at, id in ids {
+    if pasts[at] == 0 { continue }
+    object: Size = if pasts[at] == 2 { 1 } else { 0 }
+    sheet[id] = sheet[id].fitted(object, at, 1994).cut_out(if pasts[at] == 3 { 1999 } else { 1997 })
+  }
+
+  expect count_pieces(sheet, ids) == plain_pieces(ids, pasts)
 }
