@@ -1,0 +1,116 @@
+// Games by a player who uses any scraps, remakes what could be patched and leaves callers waiting.
+import random
+import ./biography
+import ./chalk
+import ./households { Need, circumstance }
+import ./job
+import ./ledger { Ledger }
+import ./workshop { Move }
+
+fn careless_move(book: Ledger, edit rng: random.Rng) -> Move {
+  stock = chalk.stock(book)
+  var moves = List<Move>()
+  for visit in workshop.visits(book) {
+    if visit.stage is :worn(id) | :finished(id) { moves.push(:take_apart(id)) }
+    wanted = visit.squares_wanted(book)
+    if wanted <= stock.size and job.move_for(visit, rng.sample(stock, wanted)) is some(move) {
+      moves.push(move)
+    }
+  }
+
+  if moves.is_empty() or rng.below(8) == 0 { :close_shop } else { moves[rng.below(moves.size)] }
+}
+
+data Turn { before: Ledger, move: Move, after: Ledger }
+
+fn careless_game(seed: Int) -> List<Turn> {
+  var book = Ledger(), turns = List<Turn>(), rng = random.new(seed)
+  while book.year < 2024 {
+    before = copy book
+    move = careless_move(book, edit rng)
+    workshop.play(edit book, move)
+    turns.push(Turn { before, move, after: book })
+  }
+
+  turns
+}
+
+test "these games have patches, remakings and things left on the bench" {
+  turns = List.filled_by(20, seed => careless_game(seed)).flatten()
+  expect turns.any(turn => turn.move is :patch(_, _))
+  expect turns.any(
+    turn => turn.move is :make(need, _) and workshop.latest_object(turn.before, need) is not none
+  )
+  expect turns.any(
+    turn => turn.move == :close_shop and turn.before.objects.any(object => object.status == :worn)
+  )
+}
+
+test "every game has 35 orders, ends with an empty bench, and is replayed exactly" {
+  turns = careless_game(each(0..20))
+  end = turns[turns.size - 1].after
+  expect workshop.replay(turns.map(turn => turn.move)) == (end, turns.size)
+  expect end.objects.all(object => object.status is :kept | :gone)
+
+  var asked = Set<Need>()
+  for turn in turns {
+    for visit in workshop.visits(turn.before) {
+      if visit.stage == :asking and visit.need.from == turn.before.year { asked.add(visit.need) }
+    }
+  }
+
+  expect asked.size == 35 and asked == Set.of(workshop.placed_orders(end))
+
+  kept = List.filled_by(end.objects.size, id => id).filter(id => end.objects[id].status == :kept)
+  expect biography.keepsakes(end)
+    == kept.map(id => biography.Relative { object: id, squares: end.objects[id].need.kind.size })
+}
+
+test "an object is remembered as it was when new, whatever has happened to it since" {
+  turns = careless_game(each(0..20))
+  end = turns[turns.size - 1].after
+  for turn in turns.filter(turn => turn.move is :make(_, _)) {
+    id = turn.before.objects.size
+    expect biography.parts_when_new(end, id).sorted_by(part => part.slot) == turn.after.parts(id)
+  }
+}
+
+test "taking a thing apart gives the stock and waste that the counter says, before and after" {
+  for turn in careless_game(each(0..20)) {
+    :take_apart(id) = turn.move else continue
+    (before, after) = (turn.before.tally(), turn.after.tally())
+    gained = biography.Salvage {
+      stock: after.stock - before.stock,
+      waste: after.waste - before.waste,
+    }
+
+    expect biography.salvage(turn.before, id) == gained
+    expect biography.salvage(turn.after, id) == gained
+  }
+}
+
+test "what's made or patched is what was previewed, and in steady years it lasts as was forecast" {
+  turns = careless_game(each(0..20))
+  end = turns[turns.size - 1].after
+  for turn in turns {
+    (id, chalked) = match turn.move {
+      :make(_, squares) => (turn.before.objects.size, squares)
+      :patch(object, squares) => (object, squares)
+      :take_apart(_) | :close_shop => continue
+    }
+
+    (need, year) = (end.objects[id].need, turn.before.year)
+    visit = workshop.visits(turn.before).first_where(caller => caller.need == need)
+      else panic("no caller")
+    expect job.preview(turn.before, visit, chalked) == turn.after.parts(id)
+
+    forecast = job.forecast(turn.before, visit, chalked) else panic("no forecast")
+    due = min(forecast.first_hole, need.until)
+    if List
+          .filled_by(due - year, after => circumstance(need.household, year + after))
+          .all(times => times is :steady | :poor)
+        and circumstance(need.household, due) != :away {
+      expect end.objects[id].events.first_where(event => event.year > year)?.year == due
+    }
+  }
+}
