@@ -1,6 +1,10 @@
 import test_tabs { css, open_tab, wait }
 import ./helpers { open_game, plane, square, text }
+import ./rules/drum { SquareId }
 import ./rules/games
+import ./rules/households { Need }
+import ./rules/workshop { Move }
+import ./story/words
 
 with test_tabs
 
@@ -40,6 +44,38 @@ test "a careful game leaves a square with nine lives to follow" {
   tab.click("Biography")
   tab.click("Follow the longest-lived square")
   expect text(tab, ".subject h2").ends_with(": 9 lives") and tab.count(css(".subject li")) == 9
+}
+
+// The objects that the last one's squares went into earlier, with how many, going by the moves
+// alone.
+fn past_of_last(moves: [Move]) -> List<(Text, Text)> {
+  var made = List<(Need, List<SquareId>)>()
+  for move in moves {
+    if move is :make(need, squares) { made.push((need, squares)) }
+    if move is :patch(object, squares) { made[object].1.extend(squares) }
+  }
+
+  (_, parts) = made.pop() else panic("nothing was made")
+  made.filter_map(((need, squares)) => {
+    shared = squares.count(id => parts.has(id))
+    if shared == 0 { none } else { (words.object_name(need), words.squares(shared)) }
+  })
+}
+
+test "the counter and the biography tell all of a long past" {
+  game = games.whole_game(0)
+  last = game.find_last_where(move => move is :make(need, _) and need.kind == :stove)
+    else panic("no stove")
+  past = past_of_last(game[..last + 1])
+  expect past.size == 16
+  tab = open_game(game[..last + 1])
+  tab.click("Zemzem served")
+  expect tab.texts(css(".shelf span")) == past.map(((name, shared)) => "{name}, {shared}")
+  title = text(tab, "#counter")
+  tab.click("Biography")
+  tab.press_in("{title}, 2018", "enter")
+  expect tab.texts(css(".subject li")) == past.map(((name, shared)) => "{name} {shared}")
+  expect tab.count(css(".square[aria-pressed=true]")) == 20
 }
 
 test "the last year sums up the game, and a new one can be started" {
