@@ -14,6 +14,11 @@ fn first_return(wanted: Need, chosen: [SquareId]) -> Ledger {
   ledger
 }
 
+test "each part of a new drum has its own thickness" {
+  expect [72, 84, 12, 0, 64].map(id => Ledger().squares[id].thickness)
+    == [1200, 1200, 1000, 800, 550]
+}
+
 test "a square can't go into two objects, or twice into one" {
   var ledger = Ledger()
   plane = need(:dawit, :plane, 1997)
