@@ -52,7 +52,14 @@ pub fn lives_in(book: Ledger, object: ObjectId) -> List<Life> {
   }
 
   prove every id: SquareId { drum.all_squares[id] == id }
-  drum.all_squares.flat_map(id => lives_of(book, id).filter(life => life.object == object))
+  lives = drum.all_squares.flat_map(id => lives_of(book, id).filter(life => life.object == object))
+  prove every id in drum.all_squares {
+    if book.squares[id].was_in(object) {
+      any life in lives { life.part.id == id }
+    }
+  }
+
+  lives
 }
 
 pub fn parts_when_new(book: Ledger, object: ObjectId) -> List<Part> {

@@ -163,7 +163,13 @@ pub fn Ledger.parts(self, object: ObjectId) -> List<Part> {
     }
   }
 
+  prove parts.size == held_by(@squares, object)
+  prove every part in parts { part.slot < parts.size }
+  spec unsorted = parts
+  prove unsorted.all_distinct(part => part.slot)
   sorted = parts.sorted_by(part => part.slot)
+  prove every part in sorted { part.slot < sorted.size }
+  proof permutation_distinct(unsorted, sorted, part => part.slot)
   proof rising_slots_count_up(sorted)
   sorted
 }
@@ -466,7 +472,11 @@ fn Ledger.wear_squares(edit self) {
   }
 
   seams = List.filled_by(@objects.size, id => @seams(id))
-  for edit square in @squares {
+  for at, edit square in @squares {
+    invariant every id in 0..at {
+      @squares[id].thickness == (old self).after_a_year((old @squares)[id])
+    }
+
     if square.place is :inside(id, slot) and @objects[id].status == :in_use {
       need = @objects[id].need
       loss = wear.yearly_loss(need.kind, slot, seams[id], circumstance(need.household, @year))
