@@ -473,15 +473,17 @@ fn Ledger.wear_squares(edit self) {
 
   seams = List.filled_by(@objects.size, id => @seams(id))
   for at, edit square in @squares {
-    invariant every id in 0..at {
-      @squares[id].thickness == (old self).after_a_year((old @squares)[id])
-    }
-
+    spec before = (old @squares)[at]
+    prove identical(square, before)
     if square.place is :inside(id, slot) and @objects[id].status == :in_use {
+      prove seams[id] == (old self).seams(id)
       need = @objects[id].need
       loss = wear.yearly_loss(need.kind, slot, seams[id], circumstance(need.household, @year))
       square = square.worn_by(loss)
     }
+
+    // Without this step, the proof takes over a minute.
+    prove square.thickness == (old self).after_a_year(before)
   }
 }
 
