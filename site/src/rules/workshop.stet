@@ -6,6 +6,8 @@ import ./ledger { Happening, Ledger, Object }
 import ./square { ObjectId, Year, last_year }
 import ./wear
 
+part proofs/workshop
+
 pub type Move =
   | make(need: Need, squares: List<SquareId>)
   | patch(object: ObjectId, squares: List<SquareId>)
@@ -53,6 +55,7 @@ pub fn latest_object(book: Ledger, need: Need) -> ObjectId? {
 
 pub data Ending { outcome: Outcome, year: Year }
 
+// Whether nothing has been made for the same need since.
 spec fn is_latest(book: Ledger, id: Int) -> Bool {
   every later in id + 1..book.objects.size { book.objects[later].need != book.objects[id].need }
 }
@@ -132,7 +135,7 @@ fn placed_among(book: Ledger, list: [Order]) -> List<Need> {
 
 // What's true of the ledger between any two moves. Each object was made for an order that's still
 // placed, no order has two that are standing, and whatever is on the bench came back this year.
-pub spec fn is_in_order(book: Ledger) -> Bool {
+spec fn is_in_order(book: Ledger) -> Bool {
   every id, object in book.objects {
     is_placed(book, orders.all, object.need)
       and (object.status == :gone or is_latest(book, id))
@@ -140,43 +143,8 @@ pub spec fn is_in_order(book: Ledger) -> Bool {
   }
 }
 
-spec fn are_endings_kept(book: Ledger, earlier: Ledger) -> Bool {
-  book.year >= earlier.year
-    and book.objects.size >= earlier.objects.size
-    and every id, object in book.objects {
-      if earlier.objects.get(id) is some(before) {
-        object.need == before.need
-          and if before.status != :in_use and before.need.until <= earlier.year {
-            object.status != :in_use and object.has_served() == before.has_served()
-          }
-      } else {
-        earlier.year < object.need.until
-      }
-    }
-}
-
-proof fn ending_stands(book: Ledger, earlier: Ledger, need: Need) {
-  require are_endings_kept(book, earlier)
-  claim if ending(earlier, need) is some(ended) { ending(book, need)?.outcome == ended.outcome }
-}
-
-proof fn orders_stand(book: Ledger, earlier: Ledger, list: [Order]) {
-  require are_endings_kept(book, earlier)
-  claim every need: Need {
-    if is_placed(earlier, list, need) { is_placed(book, list, need) }
-  }
-
-  prove every order in list {
-    if ending(earlier, order.need) is some(ended) {
-      ending(book, order.need)?.outcome == ended.outcome
-    }
-  } by {
-    ending_stands(book, earlier, order.need)
-  }
-}
-
 // Everything on the bench has a caller, who says why it's there.
-pub spec fn is_bench_attended(book: Ledger, callers: [Visit]) -> Bool {
+spec fn is_bench_attended(book: Ledger, callers: [Visit]) -> Bool {
   every id, object in book.objects {
     (object.status == :worn) == callers.has(Visit { need: object.need, stage: :worn(id) })
       and (object.status == :finished)
@@ -202,6 +170,17 @@ fn stage_of(book: Ledger, need: Need) -> Stage? {
 pub fn visits(book: Ledger) -> List<Visit> {
   claim every visit in result { visit.is_about_own_object(book) }
   claim if is_in_order(book) { is_bench_attended(book, result) }
+
+  // Nobody calls without a reason, so a quiet year has no callers.
+  claim every visit in result {
+    visit.need.from == book.year or any object in book.objects {
+      object.need == visit.need
+        and object.latest().year == book.year
+        and object.latest().what is not :made_do | :kept
+    }
+  }
+
+  // A household asks when its order is new, and again if its thing is taken apart too soon.
   claim every need: Need {
     if is_placed(book, orders.all, need)
         and need.from == book.year
@@ -210,6 +189,17 @@ pub fn visits(book: Ledger) -> List<Visit> {
     }
   }
 
+  claim every id, object in book.objects {
+    if is_in_order(book)
+        and is_latest(book, id)
+        and object.status == :gone
+        and object.latest().year == book.year
+        and book.year < object.need.until {
+      result.has(Visit { need: object.need, stage: :asking })
+    }
+  }
+
+  // Nobody asks for what they haven't ordered, already have or no longer need.
   claim every visit in result {
     is_placed(book, orders.all, visit.need)
       and if visit.stage == :asking {
