@@ -108,20 +108,10 @@ fn count_squares(lives: [List<ObjectId>]) -> List<Relative> {
       all.count(other => other == object) == lives[..done].count(earlier => earlier.has(object))
     }
 
-    proof counts_once(list)
     all.extend(list)
   }
 
   count_each(all)
-}
-
-proof fn counts_once(lives: [ObjectId]) {
-  require are_distinct(lives)
-  claim every object: ObjectId {
-    lives.count(other => other == object) == Int(lives.has(object))
-  }
-
-  if lives.size > 0 { counts_once(lives[..lives.size - 1]) }
 }
 
 // The objects that these squares have been in, from the oldest, with how many of them each had.

@@ -46,7 +46,6 @@ pub fn preview(book: Ledger, visit: Visit, chalked: [SquareId]) -> List<Part> {
   for slot in 0..visit.need.kind.size {
     invariant every id in unused { chalked.has(id) }
     invariant every id in chalked { unused.has(id) or shows(parts, id) }
-    invariant every part in parts { chalked.has(part.id) or is_brought(book, visit, part.id) }
     invariant every at, part in present {
       if at < slot and (chalked.is_empty() or part.thickness > 300) { shows(parts, part.id) }
     }

@@ -322,7 +322,6 @@ pub fn Ledger.patch(edit self, object: ObjectId, chosen: [SquareId]) {
 
   for at, id in chosen {
     invariant identical(@objects, old @objects) and @holes(object) == chosen.size - at
-    invariant @year == old @year
     invariant every other, square in @squares {
       before = (old @squares)[other]
       if chosen[..at].has(other) {

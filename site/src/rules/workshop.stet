@@ -99,6 +99,7 @@ spec fn is_placed(book: Ledger, list: [Order], need: Need) -> Bool {
 pub fn placed_orders(book: Ledger) -> List<Need> {
   claim every need: Need { result.has(need) == is_placed(book, orders.all, need) }
 
+  // The build checks the stories for this.
   proof orders.forks_are_firm()
   placed_among(book, orders.all)
 }

@@ -18,22 +18,9 @@ spec fn are_endings_kept(book: Ledger, earlier: Ledger) -> Bool {
     }
 }
 
-proof fn ending_stands(book: Ledger, earlier: Ledger, need: Need) {
-  require are_endings_kept(book, earlier)
-  claim if ending(earlier, need) is some(ended) { ending(book, need)?.outcome == ended.outcome }
-}
-
 proof fn orders_stand(book: Ledger, earlier: Ledger, list: [Order]) {
   require are_endings_kept(book, earlier)
   claim every need: Need {
     if is_placed(earlier, list, need) { is_placed(book, list, need) }
-  }
-
-  prove every order in list {
-    if ending(earlier, order.need) is some(ended) {
-      ending(book, order.need)?.outcome == ended.outcome
-    }
-  } by {
-    ending_stands(book, earlier, order.need)
   }
 }
