@@ -40,23 +40,69 @@ browser, and Undo goes back any number of moves.
 
 These are claims in site/src/rules/, and hold for any sequence of moves.
 
-- There are always 96 squares, each in one place, and the tally of them adds up. An object has
-  exactly as many as its kind takes, and none once it's taken apart.
-- An object is made of just the squares that the ledger is given, and only if they're all in stock.
-  A patch leaves no hole. Only what's on the bench can be taken apart.
-- Stock is never worn through, and waste always is.
-- No move erases any of a square's history, makes it thicker or brings it back from the waste.
-- In a year, each square that's in use loses its yearly wear, down to nothing at most, and no other
-  square loses anything. Each object that's in use then comes back, stays out or is kept, as rule 2
-  says.
+**Rule 1, and the moves**
+
+- There are always 96 squares, each in one place, and the tally of them adds up. An object has one
+  square in each of its kind's slots, and none once it's taken apart.
+- Stock is never worn through, and waste always is. No move makes a square thicker or brings it back
+  from the waste.
+- Making is allowed just for a caller who's asking, and patching just for a worn thing on the bench,
+  each with the right number of different squares from stock. Anything on the bench can be taken
+  apart, and nothing else can. Time can pass until 2024. A move that's refused changes nothing.
+- The chosen squares are the ones that go in, with the thickest where the wear is hardest. A patch
+  replaces every hole, and the holes become waste. A square that's cut out loses 0.02 mm, and is
+  waste just when that leaves 0.30 mm or less.
+- Making, patching and taking apart change no other square, no other object, and not the year.
+
+**Rule 2**
+
+- In a year, each square that's in use loses its kind's figure for its slot, with 4% more for each
+  seam, doubled in a busy year and not at all while its owner is away. That's rounded down to a
+  micron, and stops at nothing. No other square loses anything. Each object that's in use then comes
+  back, stays out or is kept, as rule 2 says.
+- Letting time pass takes apart what's on the bench, and nothing else. It stops in the first year in
+  which something comes back or somebody calls, or else in 2024.
+- Everything on the bench has a caller who says why, and no caller waits with a thing that isn't on
+  the bench.
+- An order is placed once its year has come, unless it's on the other side of a fork. If that's in
+  its own year, its household asks for it. They ask again if it's taken apart at the stall while
+  they still need it. Nobody calls but for an order of this year, or a thing that came back or was
+  worked on this year.
+
+**Rule 3**
+
+- A square's history gains one step, with the year, the place and its thickness, when it goes into
+  an object or is cut out of one. No step is ever changed or erased.
+- "Its metal was once" and "It went on to be" list every object that any of an object's squares has
+  been in before or since, however far back, and no other. That includes its patches, and the holes
+  that were cut from it. Each is listed once, from the oldest, with the right number of squares.
+- "This metal was once", at the counter, does the same for the squares in the picture. Those are all
+  the chalk that the job has room for and all the sound squares of the caller's object, with its
+  holes too if nothing is chalked. No other object's squares are in it.
+- A square's story lists each of its lives in order, with the years and thicknesses of its history.
+  Picking an object finds just the squares that have ever been in it.
+
+**Where the proofs stop**
+
+- They end at the lists and numbers that the views are given. No claim says what's drawn.
+- They take the number of seams, each kind's figures, each household's circumstances and the list of
+  orders as given. They need each fork to follow an order that's placed in every game, so a story
+  with a fork straight after another would fail `stet prove`.
+- They're about calls that return, and don't show that no call panics. Indexes, and the few
+  `require` and `panic` lines, are checked at run time wherever they aren't proved.
 
 ## What's only tested
 
-- The figures for yearly wear, flattening and wearing through, the counting of seams, and putting
-  the thickest squares first.
-- Each household's circumstances, who calls in which year, how the stories branch, and the news.
-- That the forecast names the year in which a thing really comes back, at steady use.
-- Reading an object's past from its squares, and the layout of the biography.
+- The drum's thicknesses, each kind's figures, and each household's circumstances in every year.
+  The tests have a second copy of each.
+- The counting of seams, against a plain model.
+- That what's needed until 2024 is a keepsake, that a game has 35 orders, each asked for in its own
+  year, and that the bench is empty at the end.
+- That replaying a game's moves gives the same ledger.
+- The forecast at steady use, where each square sits in the preview, what taking a thing apart would
+  give, how an object looked when new, and the list of keepsakes. These are compared with what
+  really happens in 20 careless games.
+- The news, how thickness changes a story, and the layout of the biography.
 - Everything that the page shows and does, including chalk, saving and Undo.
 
 ## The code
