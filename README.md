@@ -76,9 +76,9 @@ These are claims in site/src/rules/, and hold for any sequence of moves.
 - "Its metal was once" and "It went on to be" list every object that any of an object's squares has
   been in before or since, however far back, and no other. That includes its patches, and the holes
   that were cut from it. Each is listed once, from the oldest, with the right number of squares.
-- "This metal was once", at the counter, does the same for the squares in the picture. Those are all
-  the chalk that the job has room for and all the sound squares of the caller's object, with its
-  holes too if nothing is chalked. No other object's squares are in it.
+- "This metal was once", at the counter, does the same for the squares in the picture. Each of those
+  is chalked or in the caller's object. None is left out, unless it's a hole and there's some chalk,
+  or there's more chalk than the job takes.
 - A square's story lists each of its lives in order, with the years and thicknesses of its history.
   Picking an object finds just the squares that have ever been in it.
 
@@ -90,6 +90,8 @@ These are claims in site/src/rules/, and hold for any sequence of moves.
   with a fork straight after another would fail `stet prove`.
 - They're about calls that return, and don't show that no call panics. Indexes, and the few
   `require` and `panic` lines, are checked at run time wherever they aren't proved.
+- That no year with a caller is skipped is a claim about the calls that a move makes. It supposes
+  that any code handed over by the page's runtime keeps to it too.
 
 ## What's only tested
 
