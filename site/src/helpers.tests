@@ -11,10 +11,14 @@ pub const lamp = Need { household: :hirut, kind: :lamp, from: 1994, until: 1997 
 
 data Saved is json.Json { is_drum_open: Bool, moves: List<Move> }
 
+pub fn save_of(moves: [Move]) -> Text {
+  json.encode(Saved { is_drum_open: true, moves: moves.list() })
+}
+
 // Opens the page on a saved game.
 pub fn open_game(moves: [Move]) -> BrowserTab {
   tab = open_blank_tab()
-  tab.store(:local, "drum", json.encode(Saved { is_drum_open: true, moves: moves.list() }))
+  tab.store(:local, "drum", save_of(moves))
   tab.visit("/")
   tab
 }
