@@ -1,5 +1,7 @@
-import test_tabs { open_tab }
+import random
+import test_tabs { css, open_tab }
 import ./helpers { open_game, plane, save_of, text }
+import ./rules/careless { careless_moves }
 import ./rules/games
 
 with test_tabs
@@ -21,4 +23,54 @@ test "a caller who came back while the question was open isn't sent away by its 
   open_tab("/").click("Undo")
   first.click("Send them away")
   expect text(first, "#year") == "1994" and first.is_visible("Dawit plane · 3")
+}
+
+type OtherTab = idle | played_on | went_back | played_another_game
+
+test "a control changes the saved game just when that's the game that the player was shown" {
+  set_time_limit(5m)
+  control = each("Make it", "Patch it", "Take it apart", "Let time pass", "Undo", "Start again")
+  other: OtherTab = each(:idle, :played_on, :went_back, :played_another_game)
+  seed = each(0..2)
+
+  // This looks for a point in a game where the control can be used.
+  moves = careless_moves(seed)
+  tab = open_game([])
+  var rng = random.new(seed), shown = 0
+  while shown == 0 or not tab.is_visible(control) {
+    shown = 1 + rng.below(moves.size - 1)
+    tab.store(:local, "drum", save_of(moves[..shown]))
+  }
+
+  if control is "Make it" | "Patch it" { tab.click("Fill with thin") }
+  newest = match other {
+    :idle => save_of(moves[..shown])
+    :played_on => save_of(moves[..shown + 1 + rng.below(moves.size - shown)])
+    :went_back => save_of(moves[..rng.below(shown)])
+    :played_another_game => save_of(careless_moves(seed + 1).first_items(shown))
+  }
+
+  tab.store(:local, "drum", newest, is_heard: false)
+  tab.click(control)
+  for yes in ["Send them away", "Fetch a new drum"] {
+    if not tab.is_visible(yes) { continue }
+    tab.store(:local, "drum", newest, is_heard: each(false, true))
+    tab.click(yes)
+  }
+
+  expect (tab.stored(:local, "drum") != newest) == (other == :idle)
+  expect text(tab, "#year, .tally p") == text(open_tab("/"), "#year, .tally p")
+}
+
+test "a game goes on while it can't be saved, and all of it is saved once it can be" {
+  tab = open_game([])
+  for is_full in [true, true, false] {
+    tab.set_storage_full(is_full)
+    tab.click("Fill with thin")
+    tab.click("Make it")
+    tab.click(css(".counter .end"))
+  }
+
+  tab.reload()
+  expect text(tab, ".tally p") == "61 in stock + 35 in objects + 0 waste = 96 squares"
 }

@@ -35,6 +35,8 @@ fn careless_game(seed: Int) -> List<Turn> {
   turns
 }
 
+pub fn careless_moves(seed: Int) -> List<Move> { careless_game(seed).map(turn => turn.move) }
+
 test "these games have patches, remakings and things left on the bench" {
   turns = List.filled_by(20, seed => careless_game(seed)).flatten()
   expect turns.any(turn => turn.move is :patch(_, _))
