@@ -22,7 +22,8 @@ It's written in Stet, whose pages are experimental. This one has only been tried
 - **Ledger** lists where every square is.
 
 There are 35 orders in a game, and with care a square can live nine lives. The game is saved in the
-browser, and Undo goes back any number of moves.
+browser, and Undo goes back any number of moves. All tabs share the one game. If another has changed
+it behind your back, your click or your answer does nothing but show you the game as it now is.
 
 ## The rules
 

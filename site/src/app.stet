@@ -68,6 +68,7 @@ view Masthead() {
 action start_again() {
   skip if running
 
+  shown = copy game.book
   detail = "This drum’s biography will be lost."
   if await dialog.confirm(
     "Start again?",
@@ -75,6 +76,8 @@ action start_again() {
     accept: "Fetch a new drum",
     is_destructive: true,
   ) {
+    // Another tab may have moved on while the question was open.
+    if game.book != shown { return }
     game.start_again()
     bench.clear()
     screens.open(:stall)

@@ -20,21 +20,27 @@ pub live visits = workshop.visits(@book)
 
 pub fn open_drum() { @store.change(saved => saved.is_drum_open = true) }
 
+// A tab that has been asleep may be showing an old game. It then catches up, saves nothing of its
+// own, and returns false.
+fn save(next: Saved) -> Bool {
+  shown = copy @store.value
+  @store.change(newest => {
+    if newest != shown { return false }
+    newest = copy next
+    true
+  })
+}
+
 // Anything after the moves that were played is dropped first, since the rules have refused it.
 pub fn play(move: Move) {
-  played = @moves_played
-  @store.change(saved => {
-    saved.moves.truncate(played)
-    saved.moves.push(move)
-  })
+  _ = save(Saved { is_drum_open: true, moves: @store.value.moves[..@moves_played].list() + [move] })
 }
 
 // Returns the move that was taken back.
 pub fn undo() -> Move? {
-  kept = @moves_played - 1
-  undone = copy try @store.value.moves.get(kept)
-  @store.change(saved => saved.moves.truncate(kept))
-  undone
+  var moves = @store.value.moves[..@moves_played].list()
+  undone = try moves.pop()
+  if save(Saved { is_drum_open: true, moves }) { undone } else { none }
 }
 
-pub fn start_again() { @store.set(Saved {}) }
+pub fn start_again() { _ = save(Saved {}) }

@@ -41,7 +41,7 @@ fn servable_names() -> List<Text> {
 action close_shop() {
   skip if running
 
-  (names, year) = (servable_names(), game.book.year)
+  (names, shown) = (servable_names(), copy game.book)
   if not names.is_empty() {
     detail = "Still waiting: {names.join(", ")}. Whoever leaves now will have to do without."
     if not await dialog.confirm(
@@ -55,7 +55,7 @@ action close_shop() {
   }
 
   // Another tab may have moved on while the question was open.
-  if game.book.year != year { return }
+  if game.book != shown { return }
   game.play(:close_shop)
   bench.clear()
   Window.focus("year")
