@@ -3,6 +3,7 @@ import test_tabs { css, open_tab }
 import ./helpers { open_game, plane, save_of, text }
 import ./rules/careless { careless_moves }
 import ./rules/games
+import ./rules/workshop { Move }
 
 with test_tabs
 
@@ -27,29 +28,38 @@ test "a caller who came back while the question was open isn't sent away by its 
 
 type OtherTab = idle | played_on | went_back | played_another_game
 
+// Whether a control is sure to be there for a player whose next move is this one.
+fn can_use(control: Str, next: Move) -> Bool {
+  match control {
+    "Make it" => next is :make(_, _)
+    "Patch it" => next is :patch(_, _)
+    "Take it apart" => next is :take_apart(_)
+    else => true
+  }
+}
+
 test "a control changes the saved game just when that's the game that the player was shown" {
   set_time_limit(5m)
   control = each("Make it", "Patch it", "Take it apart", "Let time pass", "Undo", "Start again")
   other: OtherTab = each(:idle, :played_on, :went_back, :played_another_game)
   seed = each(0..2)
 
-  // This looks for a point in a game where the control can be used.
-  moves = careless_moves(seed)
-  tab = open_game([])
-  var rng = random.new(seed), shown = 0
-  while shown == 0 or not tab.is_visible(control) {
-    shown = 1 + rng.below(moves.size - 1)
-    tab.store(:local, "drum", save_of(moves[..shown]))
+  var rng = random.new(seed)
+  moves = careless_moves(seed).first_items(40).list()
+  points = List.filled_by(moves.size, at => at).filter(at => at > 0 and can_use(control, moves[at]))
+  shown = points[rng.below(points.size)]
+
+  // Undo brings up that move's caller, with their chalk.
+  tab = open_game(moves[..shown + 1])
+  tab.click("Undo")
+  others_moves = match other {
+    :idle => moves[..shown].list()
+    :played_on => moves[..shown + 1 + rng.below(moves.size - shown)].list()
+    :went_back => moves[..rng.below(shown)].list()
+    :played_another_game => careless_moves(seed + 1).first_items(shown).list()
   }
 
-  if control is "Make it" | "Patch it" { tab.click("Fill with thin") }
-  newest = match other {
-    :idle => save_of(moves[..shown])
-    :played_on => save_of(moves[..shown + 1 + rng.below(moves.size - shown)])
-    :went_back => save_of(moves[..rng.below(shown)])
-    :played_another_game => save_of(careless_moves(seed + 1).first_items(shown))
-  }
-
+  newest = save_of(others_moves)
   tab.store(:local, "drum", newest, is_heard: false)
   tab.click(control)
   for yes in ["Send them away", "Fetch a new drum"] {
@@ -59,7 +69,10 @@ test "a control changes the saved game just when that's the game that the player
   }
 
   expect (tab.stored(:local, "drum") != newest) == (other == :idle)
-  expect text(tab, "#year, .tally p") == text(open_tab("/"), "#year, .tally p")
+  if other != :idle {
+    (theirs, _) = workshop.replay(others_moves)
+    expect text(tab, "#year, span.stock") == "{theirs.year} | {theirs.tally().stock} in stock"
+  }
 }
 
 test "a game goes on while it can't be saved, and all of it is saved once it can be" {
