@@ -39,6 +39,18 @@ test "the page asks before it sends anyone away, and Undo brings them back after
   expect tab.texts(css("#year")) == ["1994"]
 }
 
+// In 1997 there are 10 squares in stock, and 17 on the bench. Hirut's trunk takes 18.
+test "the page asks about callers who could be served from what's on the bench" {
+  moves = games.whole_game(0)
+  tab = open_game(moves[..9])
+  tab.click("Let time pass")
+  expect tab.has_text(css("dialog"), "Still waiting: Hirut, Gizaw.")
+
+  later = open_game(moves[..17])
+  later.click("Let time pass")
+  expect later.is_visible("Send them away")
+}
+
 test "a careful game leaves a square with nine lives to follow" {
   tab = open_game(games.whole_game(0))
   tab.click("Biography")
