@@ -5,7 +5,7 @@ import ./chalk
 import ./households { Need, circumstance }
 import ./job
 import ./ledger { Ledger }
-import ./workshop { Move }
+import ./workshop { Move, Visit }
 
 fn careless_move(book: Ledger, edit rng: random.Rng) -> Move {
   stock = chalk.stock(book)
@@ -114,5 +114,25 @@ test "what's made or patched is what was previewed, and in steady years it lasts
         and circumstance(need.household, due) != :away {
       expect end.objects[id].events.first_where(event => event.year > year)?.year == due
     }
+  }
+}
+
+// Takes apart everyone else's things, and then tries the job.
+fn can_be_served(take book: Ledger, visit: Visit) -> Bool {
+  for other in workshop.visits(book) {
+    if other != visit and other.stage is :worn(id) | :finished(id) {
+      workshop.play(edit book, :take_apart(id))
+    }
+  }
+
+  squares = chalk.stock(book).first_items(visit.squares_wanted(book)).list()
+  workshop.play(edit book, job.move_for(visit, squares) else return false) catch _ { return false }
+  true
+}
+
+test "the callers who are said to be servable are just those for whom the job can be done" {
+  for turn in careless_game(each(0..20)) {
+    expect job.servable(turn.before)
+      == workshop.visits(turn.before).filter(visit => can_be_served(turn.before, visit))
   }
 }

@@ -14,6 +14,11 @@ pub fn move_for(visit: Visit, chalked: [SquareId]) -> Move? {
   }
 }
 
+// The callers who are still waiting for something that there's enough metal to make or patch.
+pub fn servable(book: Ledger) -> List<Visit> {
+  workshop.visits(book).filter(visit => 0 < visit.squares_wanted(book) <= book.tally().stock)
+}
+
 spec fn is_brought(book: Ledger, visit: Visit, id: SquareId) -> Bool {
   visit.object() is some(object) and book.squares[id].is_in(object)
 }

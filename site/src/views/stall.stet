@@ -3,6 +3,7 @@ import widgets/dialog
 import widgets/tabs
 import ../bench
 import ../game
+import ../rules/job
 import ../story/people
 import ./closing { Closing }
 import ./counter { Counter }
@@ -31,17 +32,11 @@ pub view Stall() {
   </div>
 }
 
-// The callers who are still waiting for something that there's enough stock to make.
-fn servable_names() -> List<Text> {
-  game.visits
-    .filter(visit => 0 < visit.squares_wanted(game.book) <= game.stock)
-    .map(visit => people.of(visit.need.household).name)
-}
-
 action close_shop() {
   skip if running
 
-  (names, shown) = (servable_names(), copy game.book)
+  shown = copy game.book
+  names = job.servable(shown).map(visit => people.of(visit.need.household).name)
   if not names.is_empty() {
     detail = "Still waiting: {names.join(", ")}. Whoever leaves now will have to do without."
     if not await dialog.confirm(
