@@ -43,6 +43,9 @@ test "the page asks before it sends anyone away, and Undo brings them back after
 test "the page asks about callers who could be served from what's on the bench" {
   moves = games.whole_game(0)
   tab = open_game(moves[..9])
+  tab.click("Hirut trunk · 18")
+  expect text(tab, ".shortfall") == "You’re 8 squares short."
+  expect tab.is_visible("There’s enough in the other things on the bench.")
   tab.click("Let time pass")
   expect tab.has_text(css("dialog"), "Still waiting: Hirut, Gizaw.")
 

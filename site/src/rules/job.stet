@@ -15,8 +15,15 @@ pub fn move_for(visit: Visit, chalked: [SquareId]) -> Move? {
 }
 
 // The callers who are still waiting for something that there's enough metal to make or patch.
+// That's the stock, and what everyone else's things on the bench would give.
 pub fn servable(book: Ledger) -> List<Visit> {
-  workshop.visits(book).filter(visit => 0 < visit.squares_wanted(book) <= book.tally().stock)
+  callers = workshop.visits(book)
+  metal = book.tally().stock + callers.sum(visit => metal_brought(book, visit))
+  callers.filter(visit => 0 < visit.squares_wanted(book) <= metal - metal_brought(book, visit))
+}
+
+fn metal_brought(book: Ledger, visit: Visit) -> Int {
+  if visit.stage is :worn(id) | :finished(id) { biography.salvage(book, id).stock } else { 0 }
 }
 
 spec fn is_brought(book: Ledger, visit: Visit, id: SquareId) -> Bool {

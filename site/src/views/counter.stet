@@ -57,6 +57,9 @@ view Facts(visit: Visit) {
       <p class="count">"{bench.chalked.size} of {words.squares(bench.wanted)} chalked"</p>
       if game.stock < bench.wanted {
         <p class="shortfall danger">"You’re {words.squares(bench.wanted - game.stock)} short."</p>
+        if job.servable(game.book).has(visit) {
+          <p>"There’s enough in the other things on the bench."</p>
+        }
       }
       <Outlook visit={visit}/>
       if visit.stage is :worn(object) and bench.chalked.is_empty() { <Salvage object={object}/> }

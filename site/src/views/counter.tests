@@ -60,6 +60,7 @@ test "the drum runs out before the ninth customer" {
   }
 
   expect text(tab, ".shortfall") == "You’re 10 squares short." and not tab.is_visible("Make it")
+  expect not tab.is_visible("There’s enough in the other things on the bench.")
   tab.click("Close for the year")
   expect text(tab, "#year") == "1997"
 }
