@@ -60,3 +60,14 @@ test "undoing the object that's being followed lets go of it" {
   tab.click("Undo")
   expect text(tab, ".subject h2") == "Ninety-six threads" and tab.count(css(".band")) == 2
 }
+
+test "the next thing that's made isn't taken for the one that was undone" {
+  tab = open_game([:make(plane, [0, 1, 2])])
+  tab.click("Biography")
+  tab.press_in("Dawit’s toy plane, 1994", "enter")
+  for control in ["Undo", "Workshop", "Almaz tray · 12", "Fill with thin", "Make it", "Biography"] {
+    tab.click(control)
+  }
+
+  expect text(tab, ".subject h2") == "Ninety-six threads"
+}
