@@ -1,5 +1,6 @@
 import test_tabs { BrowserTab, css }
-import ../helpers { hinges, open_game, plane, press_squares, square, text }
+import ../helpers { hinges, open_game, plane, press_squares, save_of, square, text }
+import ../rules/careless { careless_moves }
 
 with test_tabs
 
@@ -70,4 +71,22 @@ test "the next thing that's made isn't taken for the one that was undone" {
   }
 
   expect text(tab, ".subject h2") == "Ninety-six threads"
+}
+
+test "whatever the game becomes, the biography follows the object that was picked, or none" {
+  set_time_limit(5m)
+  (seed, position) = (each(0..4), each(1, 3, 5))
+  tab = open_game(careless_moves(seed).first_items(20))
+  tab.click("Biography")
+  band = css(".band:nth-last-child({min(position, tab.count(css(".band")))})")
+  picked = tab.name_of(band)
+  tab.press_in(band, "enter")
+
+  tab.store(:local, "drum", save_of(careless_moves(seed + 1).first_items(20)))
+  followed = css(".band[aria-pressed=true]")
+  if tab.is_visible(picked) {
+    expect tab.name_of(followed) == picked
+  } else {
+    expect tab.count(followed) == 0 and text(tab, ".subject h2") == "Ninety-six threads"
+  }
 }
