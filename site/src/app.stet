@@ -80,6 +80,7 @@ action start_again() {
     if game.book != shown { return }
     game.start_again()
     bench.clear()
+    screens.follow(none)
     screens.open(:stall)
   }
 }

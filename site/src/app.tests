@@ -110,11 +110,15 @@ test "the last year sums up the game, and a new one can be started" {
   tab.click("Start again")
   tab.click("Cancel")
   expect text(tab, "#year") == "2024"
+  tab.click("Biography")
+  tab.click("Follow the longest-lived square")
   tab.click("Start again")
   tab.click("Fetch a new drum")
   tab.click("Cut the drum open")
   wait(3s)
   expect tab.is_visible("106 squares wanted, 96 in stock")
+  tab.click("Biography")
+  expect text(tab, ".subject h2") == "Ninety-six threads"
 }
 
 test "a smith who serves nobody still gets to the end" {

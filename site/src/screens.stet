@@ -2,7 +2,9 @@
 import ./game
 import ./rules/biography
 import ./rules/drum { SquareId }
-import ./rules/square { ObjectId }
+import ./rules/households { Need }
+import ./rules/ledger { Object }
+import ./rules/square { ObjectId, Year }
 
 pub table Screen | label: Str {
   stall          | "Workshop"
@@ -13,15 +15,21 @@ pub table Screen | label: Str {
 
 pub type Subject = square(SquareId) | object(ObjectId)
 
-pub var current = Screen.stall
-var picked: Subject? = none
+// Undo can unmake an object and give its number to another, so a pick doesn't keep the number.
+type Pick = square(SquareId) | object(need: Need, made: Year)
 
-// Undo can unmake the object that was picked.
-pub live subject: Subject? = if @picked is some(:object(id)) and id >= game.book.objects.size {
-  none
-} else {
-  @picked
+pub var current = Screen.stall
+var picked: Pick? = none
+
+pub live subject: Subject? = match @picked {
+  some(:square(id)) => Subject.square(id)
+  some(:object(_, _)) => game.book.objects
+    .find_where(object => pick_of(object) == @picked)
+    .map(id => Subject.object(id))
+  none => none
 }
+
+fn pick_of(object: Object) -> Pick { :object(object.need, object.events[0].year) }
 
 pub live followed: List<SquareId> = match @subject {
   some(:square(id)) => [id]
@@ -32,6 +40,11 @@ pub live followed: List<SquareId> = match @subject {
 pub fn open(screen: Screen) { @current = screen }
 
 pub fn follow(chosen: Subject?) {
-  @picked = chosen
+  @picked = match chosen {
+    some(:square(id)) => Pick.square(id)
+    some(:object(id)) => pick_of(game.book.objects[id])
+    none => none
+  }
+
   @current = :biography
 }
