@@ -1,4 +1,5 @@
 import ../rules/games
+import ../rules/households { Need }
 import ../rules/workshop
 
 test "a thread runs forward, through each of its objects, to where its square is now" {
@@ -19,6 +20,16 @@ test "a thread runs forward, through each of its objects, to where its square is
     expect (end.y < lanes_top) == (square.place == :stock)
     expect (end.y >= waste_top) == (square.place == :waste)
   }
+}
+
+test "the years that a square waits between two lives are drawn in stock" {
+  var book = Ledger()
+  book.make(Need { household: :dawit, kind: :plane, from: 1994, until: 1997 }, [0, 1, 2])
+  while book.year < 1997 { book.pass_year() }
+  book.take_apart(0)
+  while book.year < 2003 { book.pass_year() }
+  book.make(Need { household: :dawit, kind: :lamp, from: 2003, until: 2006 }, [0, 1, 2, 3])
+  expect runs(book, 1).any(run => run.left < x_of(book, 2000.0) < run.right and run.y < lanes_top)
 }
 
 test "each square leaves the drum at a height of its own" {
