@@ -1,3 +1,4 @@
+import ../rules/careless { careless_moves }
 import ../rules/games
 import ../rules/households { Need }
 import ../rules/workshop
@@ -30,6 +31,30 @@ test "the years that a square waits between two lives are drawn in stock" {
   while book.year < 2003 { book.pass_year() }
   book.make(Need { household: :dawit, kind: :lamp, from: 2003, until: 2006 }, [0, 1, 2, 3])
   expect runs(book, 1).any(run => run.left < x_of(book, 2000.0) < run.right and run.y < lanes_top)
+}
+
+test "in every year, a thread lies in the lane where its square spent that year, and in no other" {
+  set_time_limit(120s)
+  (book, _) = workshop.replay(careless_moves(each(0..10)).first_items(each(15, 1000)))
+  for id, square in book.squares {
+    thread = runs(book, id)
+    for at in 1..thread.size {
+      expect thread[at - 1].right < thread[at].left < thread[at].right
+    }
+
+    for year in 1994..=Int(book.year) {
+      (start, end) = (x_of(book, F64(year)), x_of(book, F64(year + 1)))
+      levels = thread.filter(run => run.left < end and start < run.right).map(run => run.y)
+      step = square.history.last_where(step => step.year <= year) else panic("no history")
+      expect levels.size == 1
+      expect match step.place {
+        :stock => stock_top <= levels[0] < lanes_top
+        :inside(object, _) =>
+          (levels[0] - lane_middle(book.objects[object].need.household)).abs() < 20.0
+        :waste => waste_top <= levels[0] < height
+      }
+    }
+  }
 }
 
 test "each square leaves the drum at a height of its own" {
