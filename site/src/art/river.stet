@@ -46,13 +46,16 @@ pub fn band(book: Ledger, id: ObjectId) -> Run {
   }
 }
 
-// A square's thread has a run on the drum, one for each life, and one in stock or waste if it's
-// there.
+// A square's thread has a run on the drum, one for each life, one for each wait in stock before a
+// life, and one in stock or waste if it's there now.
 pub fn runs(book: Ledger, id: SquareId) -> List<Run> {
   var found: List<Run> = [
     Run { left: 8.0, right: drum_right, y: drum_top + (F64(rank_on_drum(id)) + 0.5) * pitch },
   ]
+  var free_since = first_year
   for life in biography.lives_of(book, id) {
+    if free_since < life.from { found.push(waiting_run(book, id, free_since, life.from)) }
+    if life.exit is some(step) { free_since = step.year }
     whole = band(book, life.object)
     found.push(Run {
       left: max(whole.left, x_of(book, F64(life.from) + 0.3)),
@@ -71,6 +74,14 @@ fn rank_on_drum(id: SquareId) -> Int {
     :lid => id - drum.wall_squares
     :hoop | :wall | :rust => id + drum.squares_in_an_end
     :base => id
+  }
+}
+
+fn waiting_run(book: Ledger, id: SquareId, from: Int, until: Int) -> Run {
+  Run {
+    left: x_of(book, F64(from) + 0.4),
+    right: x_of(book, F64(until) - 0.4),
+    y: stock_top + F64(rank_on_drum(id)) * heap_pitch,
   }
 }
 

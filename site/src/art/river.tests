@@ -12,8 +12,9 @@ test "a thread runs forward, through each of its objects, to where its square is
       expect thread[at - 1].right < thread[at].left < thread[at].right
     }
 
+    out_of_stock = thread[1..].filter(run => run.y >= lanes_top)
     for at, object in square.lives() {
-      expect (thread[at + 1].y - lane_middle(book.objects[object].need.household)).abs() < 20.0
+      expect (out_of_stock[at].y - lane_middle(book.objects[object].need.household)).abs() < 20.0
     }
 
     end = thread[thread.size - 1]
