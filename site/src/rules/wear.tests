@@ -58,6 +58,13 @@ test "a cut doesn't heal when both sides are back in stock" {
   expect count_pieces(sheet, [0, 1, 2, 3]) == 3
 }
 
+test "a square isn't joined to the hole that was cut away from it" {
+  var sheet = new_sheet()
+  sheet[0] = sheet[0].fitted(0, 0, 1994).worn_by(500).cut_out(1997)
+  sheet[1] = sheet[1].fitted(0, 1, 1994).cut_out(1997)
+  expect not are_joined(sheet, 0, 1)
+}
+
 // Numbers the squares, and gives each the lowest number that it touches, until none changes.
 fn plain_pieces(ids: [SquareId], pasts: [Int]) -> Int {
   var labels = List.filled_by(ids.size, at => at), has_changed = true
