@@ -2,9 +2,11 @@
 import random
 import ./biography
 import ./chalk
+import ./drum { SquareId }
 import ./households { Need, circumstance }
 import ./job
 import ./ledger { Ledger }
+import ./wear
 import ./workshop { Move, Visit }
 
 fn careless_move(book: Ledger, edit rng: random.Rng) -> Move {
@@ -134,5 +136,39 @@ test "the callers who are said to be servable are just those for whom the job ca
   for turn in careless_game(each(0..20)) {
     expect job.servable(turn.before)
       == workshop.visits(turn.before).filter(visit => can_be_served(turn.before, visit))
+  }
+}
+
+fn are_together(book: Ledger, a: SquareId, b: SquareId) -> Bool {
+  match (book.squares[a].place, book.squares[b].place) {
+    (:inside(one, _), :inside(other, _)) => one == other
+    (one, other) => one == other
+  }
+}
+
+// Each join that's left makes one piece of two.
+fn pieces_in(book: Ledger, object: Size, joins: [(SquareId, SquareId)]) -> Int {
+  var labels = copy drum.all_squares
+  for (a, b) in joins {
+    (kept, merged) = (labels[a], labels[b])
+    labels = labels.map(label => if label == merged { kept } else { label })
+  }
+
+  Set.of(book.parts(object).map(part => labels[part.id])).size
+}
+
+test "neighbors are one piece until a move parts them, and each extra piece is a seam" {
+  set_time_limit(120s)
+  neighbors = drum.all_squares.flat_map(
+    a => drum.all_squares.filter(b => a < b and drum.are_neighbors(a, b)).map(b => (a, b))
+  )
+  var joins = copy neighbors
+  for turn in careless_game(each(0..10)) {
+    book = turn.after
+    joins.retain(((a, b)) => are_together(book, a, b))
+    expect neighbors.filter(((a, b)) => wear.are_joined(book.squares, a, b)) == joins
+    for id, object in book.objects {
+      if object.status != :gone { expect book.seams(id) == pieces_in(book, id, joins) - 1 }
+    }
   }
 }
