@@ -85,8 +85,8 @@ pub fn are_joined(squares: [Square], a: SquareId, b: SquareId) -> Bool {
   are_neighbors(a, b) and journey(squares[a]) == journey(squares[b])
 }
 
-fn journey(square: Square) -> List<(Int, Size?)> {
-  square.history.map(step => (step.year, step.place.object()))
+fn journey(square: Square) -> List<(Int, Size?, Bool)> {
+  square.history.map(step => (step.year, step.place.object(), step.place == :waste))
 }
 
 // The number of separate pieces of metal that these squares come in.
