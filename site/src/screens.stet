@@ -23,9 +23,8 @@ var picked: Pick? = none
 
 pub live subject: Subject? = match @picked {
   some(:square(id)) => Subject.square(id)
-  some(:object(_, _)) => game.book.objects
-    .find_where(object => pick_of(object) == @picked)
-    .map(id => Subject.object(id))
+  some(:object(_, _)) =>
+    game.book.objects.find_where(object => pick_of(object) == @picked).map(id => Subject.object(id))
   none => none
 }
 

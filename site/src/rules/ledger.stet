@@ -453,6 +453,16 @@ pub fn Ledger.pass_year(edit self) {
     }
   }
 
+  // Nobody is said to be making do unless they have a hole, and can't pay for a patch.
+  claim if succeeds {
+    every id, object in @objects {
+      (object.latest() == Event { year: @year, what: :made_do })
+        == (object.status == :in_use
+          and count_holes(@squares, id) > 0
+          and circumstance(object.need.household, @year) == :poor)
+    }
+  }
+
   if @year == last_year { fail Refusal.no_years_left }
   @wear_squares()
   @year += 1

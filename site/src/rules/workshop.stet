@@ -71,6 +71,18 @@ pub fn ending(book: Ledger, need: Need) -> Ending? {
     object.need == need and is_latest(book, id) and object.has_served()
   }
 
+  // The news is dated by this year.
+  claim if result is some(ended) {
+    match ended.outcome {
+      :went_without => ended.year == need.until
+      :served => any object in book.objects {
+        object.need == need and any event in object.events {
+          event.what is :finished | :kept and event.year == ended.year
+        }
+      }
+    }
+  }
+
   if latest_object(book, need) is some(id) {
     object = book.objects[id]
     if object.status == :in_use { return none }
