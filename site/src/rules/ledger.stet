@@ -187,6 +187,8 @@ proof fn rising_slots_count_up(parts: [Part]) {
 }
 
 pub fn Ledger.seams(self, object: ObjectId) -> Size {
+  claim result < square_count
+
   max(0, wear.count_pieces(@squares, @parts(object).map(part => part.id)) - 1)
 }
 
@@ -343,7 +345,7 @@ pub fn Ledger.patch(edit self, object: ObjectId, chosen: [SquareId]) {
 }
 
 fn Ledger.cover_first_hole(edit self, object: ObjectId, fresh: SquareId) {
-  require object < @objects.size and @squares[fresh].place == :stock
+  require object < @objects.size and @squares[fresh].place == :stock and @holes(object) > 0
   claim all_follow(@squares, old @squares) and identical(@objects, old @objects)
   claim @holes(object) == old @holes(object) - 1
   claim every id, square in old @squares {
@@ -486,6 +488,7 @@ fn Ledger.wear_squares(edit self) {
     prove identical(square, before)
     if square.place is :inside(id, slot) and @objects[id].status == :in_use {
       prove seams[id] == (old self).seams(id)
+      prove seams[id] < square_count
       need = @objects[id].need
       loss = wear.yearly_loss(need.kind, slot, seams[id], circumstance(need.household, @year))
       square = square.worn_by(loss)

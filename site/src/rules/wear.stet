@@ -9,6 +9,7 @@ pub const percent_per_seam = 4
 
 // The microns that one square of an object loses in a year.
 pub fn yearly_loss(kind: Kind, slot: Size, seams: Size, circumstance: Circumstance) -> Size {
+  require seams < drum.square_count
   claim (result == 0) == (circumstance == :away)
 
   // Each seam adds 4%, and busy years double it. Hard times make no difference.
@@ -59,6 +60,7 @@ pub fn owners_choice(need: Need, year: Int, has_hole: Bool, circumstance: Circum
 
 // Puts squares in the order of an object's slots, so that the thickest take the hardest wear.
 pub fn thickest_first(squares: [Square], chosen: [SquareId]) -> List<SquareId> {
+  require squares.size == drum.square_count
   claim is_permutation(result, chosen)
   claim every later, id in result {
     every earlier in 0..later { squares[result[earlier]].thickness >= squares[id].thickness }
@@ -82,6 +84,8 @@ pub fn years_to_first_hole(kind: Kind, parts: [Part], seams: Size) -> Int? {
 
 // Neighbors are still one piece of metal if they've been everywhere together.
 pub fn are_joined(squares: [Square], a: SquareId, b: SquareId) -> Bool {
+  require squares.size == drum.square_count
+
   are_neighbors(a, b) and journey(squares[a]) == journey(squares[b])
 }
 
@@ -91,13 +95,25 @@ fn journey(square: Square) -> List<(Int, Size?, Bool)> {
 
 // The number of separate pieces of metal that these squares come in.
 pub fn count_pieces(squares: [Square], chosen: [SquareId]) -> Size {
+  require squares.size == drum.square_count
+  claim result <= chosen.size
+
   var left = chosen.list(), pieces: Size = 0
   while left.pop() is some(first) {
+    invariant pieces + left.size <= chosen.size
+
     pieces += 1
     var edge: List<SquareId> = [first]
     while edge.pop() is some(id) {
+      decreases 2 * left.size + edge.size + 1
+
+      spec unvisited = left.size + edge.size
+      prove left.count(other => are_joined(squares, id, other))
+          + left.count(other => not are_joined(squares, id, other))
+        == left.size
       edge.append(left.filter(other => are_joined(squares, id, other)))
       left.retain(other => not are_joined(squares, id, other))
+      prove left.size + edge.size == unvisited
     }
   }
 

@@ -385,6 +385,10 @@ fn wait_a_year(edit book: Ledger) {
 // Plays a game from its start, as far as its first move that the rules refuse. Returns the ledger,
 // and the number of moves that were played.
 pub fn replay(moves: [Move]) -> (Ledger, Size) {
+  // No save can crash or hang this, even one that was written by hand.
+  claim never panics
+  claim terminates
+
   claim is_in_order(result.0)
   claim result.1 == moves.size
     or (result.1 < moves.size and not is_allowed(result.0, moves[result.1]))
