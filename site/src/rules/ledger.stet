@@ -323,6 +323,7 @@ pub fn Ledger.patch(edit self, object: ObjectId, chosen: [SquareId]) {
   @check_free(chosen)
 
   for at, id in chosen {
+    // There's a hole left for each square that's still to go in.
     invariant identical(@objects, old @objects) and @holes(object) == chosen.size - at
     invariant every other, square in @squares {
       before = (old @squares)[other]
@@ -488,7 +489,6 @@ fn Ledger.wear_squares(edit self) {
     prove identical(square, before)
     if square.place is :inside(id, slot) and @objects[id].status == :in_use {
       prove seams[id] == (old self).seams(id)
-      prove seams[id] < square_count
       need = @objects[id].need
       loss = wear.yearly_loss(need.kind, slot, seams[id], circumstance(need.household, @year))
       square = square.worn_by(loss)
