@@ -11,14 +11,30 @@ happens to their city is real.
 
 It's written in Stet, whose pages are experimental. This one has only been tried in Chromium.
 
+## Open questions
+
+The spec doesn't settle these.
+
+- **Should the forecast allow for busy years that have already begun?** It always supposes steady
+  use, and says so. In 2006 it says that Gizaw's stove of 0.80 mm "should last, until 2010", beside a
+  warning of double wear, and the stove is back in 2008. A truer one would give away how long the
+  busy years last.
+- **Should the player be told when a save doesn't fit?** After a change to the wear or the orders,
+  a game opens at its first refused move, and the next move or Undo erases the rest. One that can't
+  be read at all opens as a new drum. The page could say so, and keep the old game.
+- **Should more be saved?** A reload loses any chalk, and a browser that's killed can lose its last
+  minute of moves. Keeping either would change what's saved, or where.
+
 ## How to play
 
 - **Workshop.** Pick a caller, and chalk their squares by clicking or dragging on the drum, or with
   the arrow keys and Space. Make the thing, patch it or take it apart. Then let time pass, which
   skips to the next year in which somebody calls. Anyone who's still waiting goes without, and
-  whatever is left on the bench is taken apart.
+  whatever is left on the bench is taken apart. You're asked first if any of them could be served,
+  from stock or from the other things on the bench.
 - **Households** has each family's story. Its second order depends on how its first one ended.
-- **Biography** draws each square as a thread. Pick a square or an object to find it on the drum.
+- **Biography** draws each square as a thread, through the households, the stock and the waste. Pick
+  a square or an object to find it on the drum.
 - **Ledger** lists where every square is.
 
 There are 35 orders in a game, and with care a square can live nine lives. The game is saved in the
@@ -54,13 +70,15 @@ These are claims in site/src/rules/, and hold for any sequence of moves.
   replaces every hole, and the holes become waste. A square that's cut out loses 0.02 mm, and is
   waste just when that leaves 0.30 mm or less.
 - Making, patching and taking apart change no other square, no other object, and not the year.
+- Working out the ledger from a list of moves always ends, and never panics, whatever the moves are.
 
 **Rule 2**
 
 - In a year, each square that's in use loses its kind's figure for its slot, with 4% more for each
   seam, doubled in a busy year and not at all while its owner is away. That's rounded down to a
   micron, and stops at nothing. No other square loses anything. Each object that's in use then comes
-  back, stays out or is kept, as rule 2 says.
+  back, stays out or is kept, as rule 2 says. Its year ends in "used with a hole" just when it stays
+  out with one, in hard times.
 - Letting time pass takes apart what's on the bench, and nothing else. It stops in the first year in
   which something comes back or somebody calls, or else in 2024.
 - Everything on the bench has a caller who says why, and no caller waits with a thing that isn't on
@@ -69,6 +87,8 @@ These are claims in site/src/rules/, and hold for any sequence of moves.
   its own year, its household asks for it. They ask again if it's taken apart at the stall while
   they still need it. Nobody calls but for an order of this year, or a thing that came back or was
   worked on this year.
+- An order's ending is dated by the year in which its thing was given back or kept, or else by the
+  year in which the need ran out.
 
 **Rule 3**
 
@@ -89,31 +109,31 @@ These are claims in site/src/rules/, and hold for any sequence of moves.
 - They take the number of seams, each kind's figures, each household's circumstances and the list of
   orders as given. They need each fork to follow an order that's placed in every game, so a story
   with a fork straight after another would fail `stet prove`.
-- They're about calls that return, and don't show that no call panics. Indexes, and the few
-  `require` and `panic` lines, are checked at run time wherever they aren't proved.
+- Only the moves are proved not to panic. The claims about the counter and the biography are about
+  calls that return. There, and in the views, an index, a `require` or a `panic` line is checked at
+  run time wherever it isn't proved.
 - That no year with a caller is skipped is a claim about the calls that a move makes. It supposes
   that any code handed over by the page's runtime keeps to it too.
 
 ## What's only tested
 
-- The drum's thicknesses, each kind's figures, and each household's circumstances in every year.
-  The tests have a second copy of each.
-- The counting of seams, against a plain model.
+- The drum's thicknesses, each kind's figures, the list of orders, and each household's
+  circumstances in every year. The tests have a second copy of each.
+- The counting of seams, against a plain model, and against the cuts that a game's moves make.
 - That what's needed until 2024 is a keepsake, that a game has 35 orders, each asked for in its own
   year, and that the bench is empty at the end.
 - That replaying a game's moves gives the same ledger.
 - The forecast at steady use, where each square sits in the preview, what taking a thing apart would
-  give, how an object looked when new, and the list of keepsakes. These are compared with what
-  really happens in 20 careless games.
+  give, who could still be served, how an object looked when new, and the list of keepsakes. These
+  are compared with what really happens in 20 careless games.
 - The news, how thickness changes a story, and the layout of the biography.
-- Everything that the page shows and does, including chalk, saving and Undo.
+- Everything that the page shows and does, including chalk, saving, Undo and playing in two tabs.
 
 ## The code
 
 In site/src/, rules/ has the drum, the ledger and the moves, story/ has the words, art/ has the
 drawings, and views/ has the screens. The page's state is in game.stet, bench.stet and screens.stet.
-Only the moves are saved, so changing the wear or the orders can cut a saved game short, at the
-first move that no longer fits.
+Only the moves are saved, so changing the wear or the orders can cut a saved game short.
 
 The page uses Stet's look, icons, tabs, dialog, tooltips, data_table and zoomable. It leaves out:
 
