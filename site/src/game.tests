@@ -1,6 +1,6 @@
 import random
-import test_tabs { css, open_tab }
-import ./helpers { open_game, plane, save_of, text }
+import test_tabs { css, open_tab, wait }
+import ./helpers { lamp, open_game, open_save, plane, save_of, text }
 import ./rules/careless { careless_moves }
 import ./rules/games
 import ./rules/workshop { Move }
@@ -86,4 +86,45 @@ test "a game goes on while it can't be saved, and all of it is saved once it can
 
   tab.reload()
   expect text(tab, ".tally p") == "61 in stock + 35 in objects + 0 waste = 96 squares"
+}
+
+// The lamp is refused, since its squares have gone into the plane.
+const misfit: List<Move> = [
+  :make(plane, [0, 1, 2]),
+  :make(lamp, [0, 1, 2]),
+  :close_shop,
+  :close_shop,
+]
+
+test "a save with a refused move says so on every screen, and Undo asks before it loses the rest" {
+  tab = open_game(misfit)
+  tab.click("Undo")
+  expect tab.stored(:local, "drum") == save_of(misfit)
+  expect tab.has_text(css("dialog"), "3 unplayed moves would be lost.")
+  tab.click("Keep the save")
+  tab.reload()
+  expect tab.stored(:local, "drum") == save_of(misfit)
+  expect text(tab, "#year, span.stock") == "1994 | 93 in stock"
+  for screen in ["Workshop", "Households", "Biography", "Ledger"] {
+    tab.click(screen)
+    expect text(tab, ".notice")
+      == "This saved game doesn’t fit the rules. 1 of its 4 moves could be played."
+  }
+}
+
+test "a save that can't be read is only replaced once the player agrees" {
+  tab = open_save("broken save")
+  tab.click("Cut the drum open")
+  wait(3s)
+  expect tab.stored(:local, "drum") == "broken save"
+  tab.click("Keep the save")
+  wait(3s)
+  expect tab.stored(:local, "drum") == "broken save"
+  expect text(tab, ".notice") == "There’s a saved game here that can’t be read."
+
+  tab.click("Cut the drum open")
+  tab.click("Replace it")
+  wait(3s)
+  expect text(tab, "#year, span.stock") == "1994 | 96 in stock" and tab.is_focused(css("#year"))
+  expect tab.count(css(".notice")) == 0 and tab.stored(:local, "drum") == save_of([])
 }

@@ -15,13 +15,15 @@ pub fn save_of(moves: [Move]) -> Text {
   json.encode(Saved { is_drum_open: true, moves: moves.list() })
 }
 
-// Opens the page on a saved game.
-pub fn open_game(moves: [Move]) -> BrowserTab {
+pub fn open_save(save: Str) -> BrowserTab {
   tab = open_blank_tab()
-  tab.store(:local, "drum", save_of(moves))
+  tab.store(:local, "drum", save)
   tab.visit("/")
   tab
 }
+
+// Opens the page on a saved game.
+pub fn open_game(moves: [Move]) -> BrowserTab { open_save(save_of(moves)) }
 
 pub fn square(name: Str) -> Text {
   "#square-{drum.all_squares.first_where(id => drum.name_of(id) == name) else panic("no such square")}"
