@@ -1,5 +1,5 @@
 import random
-import test_tabs { css, open_tab, wait }
+import test_tabs { BrowserTab, css, open_tab, wait }
 import ./helpers { lamp, open_game, open_save, plane, save_of, text }
 import ./rules/careless { careless_moves }
 import ./rules/games
@@ -38,20 +38,31 @@ fn can_use(control: Str, next: Move) -> Bool {
   }
 }
 
-test "a control changes the saved game just when that's the game that the player was shown" {
-  set_time_limit(5m)
-  control = each("Make it", "Patch it", "Take it apart", "Let time pass", "Undo", "Start again")
-  other: OtherTab = each(:idle, :played_on, :went_back, :played_another_game)
-  seed = each(0..2)
+const controls: List<Text> = [
+  "Make it", "Patch it", "Take it apart", "Let time pass", "Undo", "Start again",
+]
 
-  var rng = random.new(seed)
-  moves = careless_moves(seed).first_items(40).list()
+// Opens a game at a drawn point where the control can be used, and gives the number of moves so
+// far.
+fn open_before(control: Str, moves: [Move], edit rng: random.Rng) -> (BrowserTab, Int) {
   points = List.filled_by(moves.size, at => at).filter(at => at > 0 and can_use(control, moves[at]))
   shown = points[rng.below(points.size)]
 
   // Undo brings up that move's caller, with their chalk.
   tab = open_game(moves[..shown + 1])
   tab.click("Undo")
+  (tab, shown)
+}
+
+test "a control changes the saved game just when that's the game that the player was shown" {
+  set_time_limit(5m)
+  control = controls[each(0..controls.size)]
+  other: OtherTab = each(:idle, :played_on, :went_back, :played_another_game)
+  seed = each(0..2)
+
+  var rng = random.new(seed)
+  moves = careless_moves(seed).first_items(40).list()
+  (tab, shown) = open_before(control, moves, edit rng)
   others_moves = match other {
     :idle => moves[..shown].list()
     :played_on => moves[..shown + 1 + rng.below(moves.size - shown)].list()
@@ -127,4 +138,77 @@ test "a save that can't be read is only replaced once the player agrees" {
   wait(3s)
   expect text(tab, "#year, span.stock") == "1994 | 96 in stock" and tab.is_focused(css("#year"))
   expect tab.count(css(".notice")) == 0 and tab.stored(:local, "drum") == save_of([])
+}
+
+// The rules refuse this at any point in a game.
+const refused: Move = :take_apart(999)
+
+fn is_asking(tab: BrowserTab) -> Bool { tab.count(css("dialog")) > 0 }
+
+fn answer(tab: BrowserTab, agrees: Bool) {
+  tab.click(css(if agrees { "dialog button:last-of-type" } else { "dialog button:first-of-type" }))
+}
+
+test "no control loses an unplayed move until the player agrees, and it then does its job" {
+  set_time_limit(5m)
+  control = controls[each(0..controls.size)]
+  (seed, unplayed, lost) = each((0, 1, "1 unplayed move"), (1, 12, "12 unplayed moves"))
+
+  var rng = random.new(seed)
+  moves = careless_moves(seed).first_items(40).list()
+  (tab, shown) = open_before(control, moves, edit rng)
+
+  // The space would go if the page so much as wrote the same game back.
+  save = " " + save_of(moves[..shown].list() + [refused] + moves[..unplayed - 1].list())
+  tab.store(:local, "drum", save)
+  before = tab.screen()
+  tab.click(control)
+  expect tab.stored(:local, "drum") == save
+  expect control == "Start again" or tab.has_text(css("dialog"), " {lost} would be lost.")
+  answer(tab, false)
+  expect tab.stored(:local, "drum") == save and tab.screen() == before
+  expect text(tab, ".notice").ends_with(" {shown} of its {shown + unplayed} moves could be played.")
+
+  tab.click(control)
+  answer(tab, true)
+  expect not is_asking(tab) and tab.count(css(".notice")) == 0
+  expect tab.stored(:local, "drum") == match control {
+    "Let time pass" => save_of(moves[..shown].list() + [:close_shop])
+    "Undo" => save_of(moves[..shown - 1])
+    "Start again" => `{"is_drum_open":false,"moves":[]}`
+    else => save_of(moves[..shown + 1])
+  }
+}
+
+// Agreeing to lose one save isn't agreeing to lose the next, even if that has the same ledger.
+test "a save that doesn't fit, from another tab, outlasts any click or answer about the last one" {
+  set_time_limit(5m)
+  (shown, control) = each(
+    (save_of(misfit[..1]), "Make it"),
+    (save_of(misfit[..1]), "Let time pass"),
+    (save_of(misfit[..1]), "Start again"),
+    (save_of(misfit[..2]), "Make it"),
+    (save_of(misfit[..2]), "Undo"),
+    ("\{\}", "Cut the drum open"),
+    ("broken save", "Cut the drum open"),
+  )
+
+  newest = each(save_of(misfit), "another broken save")
+  tab = open_save(shown)
+  if control == "Make it" { tab.click("Fill with thin") }
+
+  // One unreadable save looks like another, so the question is about whichever is there when it's
+  // asked.
+  if shown != "broken save" { tab.store(:local, "drum", newest, is_heard: false) }
+  tab.click(control)
+  if is_asking(tab) {
+    tab.store(:local, "drum", newest, is_heard: each(false, true))
+    answer(tab, true)
+  }
+
+  wait(3s)
+  expect tab.stored(:local, "drum") == newest and not is_asking(tab)
+  expect text(tab, ".notice").ends_with(
+    if newest == save_of(misfit) { "1 of its 4 moves could be played." } else { "can’t be read." }
+  )
 }
