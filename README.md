@@ -19,11 +19,6 @@ The spec doesn't settle these.
   use, and says so. In 2006 it says that Gizaw's stove of 0.80 mm "should last, until 2010", beside a
   warning of double wear, and the stove is back in 2008. A truer one would give away how long the
   busy years last.
-- **Should the player be told when a save doesn't fit?** After a change to the wear or the orders,
-  a game opens at its first refused move, and the next move or Undo erases the rest. One that can't
-  be read at all opens as a new drum. The page could say so, and keep the old game.
-- **Should more be saved?** A reload loses any chalk, and a browser that's killed can lose its last
-  minute of moves. Keeping either would change what's saved, or where.
 
 ## How to play
 
@@ -37,9 +32,25 @@ The spec doesn't settle these.
   a square or an object to find it on the drum.
 - **Ledger** lists where every square is.
 
-There are 35 orders in a game, and with care a square can live nine lives. The game is saved in the
-browser, and Undo goes back any number of moves. All tabs share the one game. If another has changed
-it behind your back, your click or your answer does nothing but show you the game as it now is.
+There are 35 orders in a game, and with care a square can live nine lives.
+
+## Saving
+
+The game is saved in the browser, and Undo goes back any number of moves. **The page drops no saved
+move unless you undid it or agreed.**
+
+- **A save with a move that the rules refuse** opens just before that move, and every screen says
+  how many of its moves could be played. You can look and chalk. Making, patching, taking apart,
+  letting time pass and Undo each ask first, and say how many unplayed moves would be lost. If
+  callers are waiting too, the same question names them. "Start again" asks once, as it always does.
+- **A save that can't be read** brings up the opening screen, which says so. "Cut the drum open"
+  asks before replacing it.
+- Until you agree, either kind stays exactly as it was stored, even if it came from another tab.
+- **All tabs share the one game.** If another has changed it behind your back, your click or your
+  answer does nothing but show you the game as it now is.
+
+There are two limits. A reload loses any chalk, and a browser that's killed may lose its last minute
+of moves.
 
 ## The rules
 

@@ -9,17 +9,20 @@ import ./game
 import ./screens { Screen }
 import ./views/homes { Homes }
 import ./views/lives { Lives }
+import ./views/notice { SaveNotice }
 import ./views/opening { Opening }
 import ./views/register { Register }
 import ./views/stall { Stall }
 
 view Page() {
-  if game.is_drum_open { <Workshop/> } else { <Opening/> }
+  if game.is_drum_open and not opening.is_cutting { <Workshop/> } else { <Opening/> }
+  <dialog.ConfirmDialog/>
 }
 
 view Workshop() {
   <div class="page">
     <Masthead/>
+    <SaveNotice/>
     <main>
       <tabs.Panel id="screens" class="screen">
         match screens.current {
@@ -31,7 +34,6 @@ view Workshop() {
       </tabs.Panel>
     </main>
     <Outlines/>
-    <dialog.ConfirmDialog/>
     <tooltips.Tooltips delay={600ms}/>
   </div>
 }
@@ -68,19 +70,8 @@ view Masthead() {
 action start_again() {
   skip if running
 
-  shown = copy game.book
-  detail = "This drum’s biography will be lost."
-  if await dialog.confirm(
-    "Start again?",
-    detail,
-    accept: "Fetch a new drum",
-    is_destructive: true,
-  ) {
-    // Another tab may have moved on while the question was open.
-    if game.book != shown { return }
-    game.start_again()
-    bench.clear()
-    screens.follow(none)
-    screens.open(:stall)
-  }
+  if not await game.start_again() { return }
+  bench.clear()
+  screens.follow(none)
+  screens.open(:stall)
 }

@@ -56,15 +56,18 @@ pub fn finish_stroke(drawn: Stroke) {
 
 pub fn fill(preference: Preference) { mark(chalk.filled(game.book, @settled, @wanted, preference)) }
 
-pub fn do_job() {
-  current = copy @visit else return
-  if @settled.size != @wanted { return }
-  game.play(job.move_for(current, @settled) else return)
+// The move that makes or patches the caller's thing, once there's enough chalk.
+pub live job_move = if @visit is some(visit) and @settled.size == @wanted {
+  job.move_for(visit, @settled)
+} else {
+  none
 }
 
 // Takes back the last move, and puts its caller and their chalk back as they were.
-pub fn undo() {
-  (need, squares) = match game.undo() else return {
+pub action undo() {
+  skip if running
+
+  (need, squares) = match await game.undo() else return {
     :make(need, squares) => (need, squares)
     :patch(object, squares) => (game.book.objects[object].need, squares)
     :take_apart(object) => (game.book.objects[object].need, List<SquareId>())

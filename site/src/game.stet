@@ -2,45 +2,124 @@
 // so not even a save that was edited by hand can break the ledger's rules.
 import json { Json }
 import storage
+import widgets/dialog
 import ./rules/square { last_year }
 import ./rules/workshop { Move }
+
+const save_key = "drum"
 
 data Saved { is_drum_open: Bool = false, moves: List<Move> = [] }
 Saved is Json
 
-live store = storage.slot("drum", Saved {})
-live replayed = workshop.replay(@store.value.moves)
+live store = storage.slot(save_key, Saved {})
 
-pub live is_drum_open = @store.value.is_drum_open
+// If a new game couldn't be saved over the unreadable one, it still goes on in this tab.
+pub live is_unreadable = @store.is_unreadable and not @store.has_failed
+
+// A slot keeps its last value when another tab saves something that it can't read.
+live saved = if @is_unreadable { Saved {} } else { @store.value }
+live replayed = workshop.replay(@saved.moves)
+
+pub live is_drum_open = @saved.is_drum_open
 pub live book = @replayed.0
+pub live moves_saved = @saved.moves.size
 pub live moves_played = @replayed.1
 pub live is_over = @book.year == last_year
 pub live stock = @book.tally().stock
 pub live visits = workshop.visits(@book)
 
-pub fn open_drum() { @store.change(saved => saved.is_drum_open = true) }
+type Stored = game(Saved) | unreadable(text: Text?)
 
-// A tab that has been asleep may be showing an old game. It then catches up, saves nothing of its
-// own, and returns false.
-fn save(next: Saved) -> Bool {
-  shown = copy @store.value
+fn stored() -> Stored {
+  if @is_unreadable { :unreadable(Storage.get(:local, save_key)) } else { :game(@saved) }
+}
+
+pub data Question {
+  title: Text,
+  detail: Text,
+  accept: Text,
+  decline: Text? = none,
+  is_destructive: Bool = true,
+}
+
+// Returns whether the game became `next`. If there's a question, the player has to agree first.
+fn save(next: Saved, question: Question?) -> Bool {
+  shown = stored()
+  if question is some(asked) {
+    if not await dialog.confirm(
+      asked.title,
+      asked.detail,
+      accept: asked.accept,
+      decline: asked.decline,
+      is_destructive: asked.is_destructive,
+    ) {
+      return false
+    }
+  }
+
+  replace_save(shown, next)
+}
+
+// Another tab may have changed the game while this one slept, or while a question was open. This
+// one then catches up, saves nothing of its own, and returns false.
+fn replace_save(shown: Stored, next: Saved) -> Bool {
+  @store.read_again()
+  if stored() != shown { return false }
+
+  // A slot doesn't write a value that it already holds, even over text that it can't read.
+  if @is_unreadable { @store.set(Saved {}) }
+  expected = copy @store.value
   @store.change(newest => {
-    if newest != shown { return false }
+    if newest != expected { return false }
     newest = copy next
     true
   })
 }
 
-// Anything after the moves that were played is dropped first, since the rules have refused it.
-pub fn play(move: Move) {
-  _ = save(Saved { is_drum_open: true, moves: @store.value.moves[..@moves_played].list() + [move] })
+// Any moves that weren't played are lost, so that's asked too, along with the caller's question.
+fn save_moves(moves: List<Move>, question: Question?) -> Bool {
+  next = Saved { is_drum_open: true, moves }
+  unplayed = @moves_saved - @moves_played
+  if unplayed == 0 { return await save(next, question) }
+
+  loss = "{unplayed.with_noun("unplayed move", "unplayed moves")} would be lost."
+  await save(next, Question {
+    title: "Lose the rest of the saved game?",
+    detail: if question is some(also) { "{loss} {also.detail}" } else { loss },
+    accept: "Lose the rest",
+    decline: "Keep the save",
+  })
+}
+
+pub fn open_drum() -> Bool {
+  question = Question {
+    title: "Replace the saved game?",
+    detail: "It can’t be read, and a new drum would take its place.",
+    accept: "Replace it",
+    decline: "Keep the save",
+  }
+
+  await save(Saved { ..@saved, is_drum_open: true }, if @is_unreadable { question } else { none })
+}
+
+pub fn play(move: Move, question: Question? = none) -> Bool {
+  await save_moves(@saved.moves[..@moves_played].list() + [move], question)
 }
 
 // Returns the move that was taken back.
 pub fn undo() -> Move? {
-  var moves = @store.value.moves[..@moves_played].list()
+  var moves = @saved.moves[..@moves_played].list()
   undone = try moves.pop()
-  if save(Saved { is_drum_open: true, moves }) { undone } else { none }
+  if await save_moves(moves, none) { undone } else { none }
 }
 
-pub fn start_again() { _ = save(Saved {}) }
+pub fn start_again() -> Bool {
+  await save(
+    Saved {},
+    Question {
+      title: "Start again?",
+      detail: "This drum’s biography will be lost.",
+      accept: "Fetch a new drum",
+    },
+  )
+}

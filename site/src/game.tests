@@ -1,8 +1,9 @@
 import random
 import test_tabs { BrowserTab, css, open_tab, wait }
-import ./helpers { lamp, open_game, open_save, plane, save_of, text }
+import ./helpers { lamp, open_game, open_save, plane, press_squares, save_of, text }
 import ./rules/careless { careless_moves }
 import ./rules/games
+import ./rules/households { Need }
 import ./rules/workshop { Move }
 
 with test_tabs
@@ -123,6 +124,50 @@ test "a save with a refused move says so on every screen, and Undo asks before i
   }
 }
 
+test "a move that's agreed to takes the place of the unplayed ones, and Undo then asks nothing" {
+  tray = Need { household: :almaz, kind: :tray, from: 1994, until: 2000 }
+  tab = open_game(misfit)
+  press_squares(tab, "A3, B3, C3, D3, E3, F3, G3, H3, I3, J3, K3, L3")
+  tab.click("Make it")
+  tab.click("Lose the rest")
+  expect text(tab, "span.stock") == "81 in stock" and tab.count(css(".notice")) == 0
+  expect tab.is_focused(css("#counter"))
+  expect tab.stored(:local, "drum")
+    == save_of([misfit[0], :make(tray, List.filled_by(12, at => 24 + at))])
+  tab.click("Undo")
+  expect not is_asking(tab) and tab.stored(:local, "drum") == save_of(misfit[..1])
+}
+
+test "letting time pass asks once, about both the unplayed moves and the callers" {
+  tab = open_game([misfit[0], misfit[1]])
+  tab.click("Let time pass")
+  expect tab.has_text(css("dialog"), "1 unplayed move would be lost. Still waiting: Almaz, Zemzem,")
+  tab.click("Lose the rest")
+  expect text(tab, "#year") == "1997"
+}
+
+test "cutting the drum open keeps the moves of a save that has some" {
+  save = save_of(misfit)
+  tab = open_save(save.replace(`"is_drum_open":true`, `"is_drum_open":false`))
+  expect text(tab, ".notice").ends_with("1 of its 4 moves could be played.")
+  tab.click("Cut the drum open")
+  wait(3s)
+  expect tab.stored(:local, "drum") == save
+}
+
+test "an unreadable save from another tab is announced, and can be replaced by a new drum" {
+  tab = open_game(misfit[..each(0, 1)])
+  tab.store(:local, "drum", "broken save")
+  expect text(tab, ".notice") == "There’s a saved game here that can’t be read."
+  is_full = each(false, true)
+  tab.set_storage_full(is_full)
+  tab.click("Cut the drum open")
+  tab.click("Replace it")
+  wait(3s)
+  expect text(tab, "span.stock") == "96 in stock" and tab.count(css(".notice")) == 0
+  expect tab.stored(:local, "drum") == if is_full { "broken save" } else { save_of([]) }
+}
+
 test "a save that can't be read is only replaced once the player agrees" {
   tab = open_save("broken save")
   tab.click("Cut the drum open")
@@ -164,7 +209,7 @@ test "no control loses an unplayed move until the player agrees, and it then doe
   before = tab.screen()
   tab.click(control)
   expect tab.stored(:local, "drum") == save
-  expect control == "Start again" or tab.has_text(css("dialog"), " {lost} would be lost.")
+  expect control == "Start again" or text(tab, "dialog p").starts_with("{lost} would be lost.")
   answer(tab, false)
   expect tab.stored(:local, "drum") == save and tab.screen() == before
   expect text(tab, ".notice").ends_with(" {shown} of its {shown + unplayed} moves could be played.")

@@ -6,7 +6,7 @@ import ../game
 import ../rules/biography
 import ../rules/job
 import ../rules/square { ObjectId, flattening_loss }
-import ../rules/workshop { Visit }
+import ../rules/workshop { Move, Visit }
 import ../story/impressions
 import ../story/orders
 import ../story/people
@@ -84,32 +84,27 @@ view Salvage(object: ObjectId) {
   </p>
 }
 
-view Choices(visit: Visit, on.close_shop) {
-  // The button that was pressed is about to go, so the focus needs somewhere to be.
-  fn keep_focus() { Window.focus("counter") }
+action play(move: Move) {
+  skip if running
 
+  // The button that was pressed is about to go, so the focus needs somewhere to be.
+  if await game.play(move) { Window.focus("counter") }
+}
+
+view Choices(visit: Visit, on.close_shop) {
   if 0 < bench.wanted <= game.stock {
     <Chalking/>
     <button
       class="primary"
       disabled={bench.chalked.size < bench.wanted}
-      on.click={
-        bench.do_job()
-        keep_focus()
-      }
+      on.click={play(bench.job_move else return)}
     >
       <Icon name={icons.hammer}/>
       if visit.stage is :worn(_) { "Patch it" } else { "Make it" }
     </button>
   }
   if visit.stage is :worn(object) | :finished(object) {
-    <button
-      class.primary={visit.stage is :finished(_)}
-      on.click={
-        game.play(:take_apart(object))
-        keep_focus()
-      }
-    >
+    <button class.primary={visit.stage is :finished(_)} on.click={play(:take_apart(object))}>
       <Icon name={icons.scissors}/> "Take it apart"
     </button>
   }

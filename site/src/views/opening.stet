@@ -5,29 +5,34 @@ import ../art/portrait { Portrait }
 import ../game
 import ../rules/households { Household }
 import ../rules/square { first_year }
+import ./notice { SaveNotice }
 
 const unrolling_ms = 1700.0
 
-pub view Opening() {
-  var unrolled = 0.0
+var unrolled = 0.0
 
-  action cut_open() {
-    skip if running
+// The new game is saved first, and this screen stays until the drum has unrolled.
+pub live is_cutting = cut_open.running
 
-    if not Window.matches_media("(prefers-reduced-motion: reduce)") {
-      start = await Window.next_frame()
-      while @unrolled < 1.0 {
-        share = min(1.0, (await Window.next_frame() - start) / unrolling_ms)
-        @unrolled = share * share * (3.0 - 2.0 * share)
-      }
+action cut_open() {
+  skip if running
 
-      await sleep(400ms)
+  if not await game.open_drum() { return }
+  if not Window.matches_media("(prefers-reduced-motion: reduce)") {
+    start = await Window.next_frame()
+    while @unrolled < 1.0 {
+      share = min(1.0, (await Window.next_frame() - start) / unrolling_ms)
+      @unrolled = share * share * (3.0 - 2.0 * share)
     }
 
-    game.open_drum()
-    Window.focus("year")
+    await sleep(400ms)
   }
 
+  @unrolled = 0.0
+  Window.focus("year")
+}
+
+pub view Opening() {
   <main class="opening">
     <div class="words">
       <p class="eyebrow">"Merkato, Addis Ababa · {first_year}"</p>
@@ -41,6 +46,7 @@ pub view Opening() {
       <p class="story">
         "Decide who gets which piece. For thirty years the pieces will keep coming back, worn thin and full of news, to be patched or made into something else."
       </p>
+      <SaveNotice/>
       <button class="primary" on.click={cut_open()}>
         <Icon name={icons.hammer}/> "Cut the drum open"
       </button>

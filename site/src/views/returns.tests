@@ -108,6 +108,7 @@ test "a save that breaks the rules is played as far as it can be, and goes on fr
   expect text(tab, "#year") == "1994" and tab.is_visible("Hirut lamp · 4")
   tab.click("Fill with thin")
   tab.click("Make it")
+  tab.click("Lose the rest")
   tab.reload()
   expect text(tab, ".tally p") == "81 in stock + 15 in objects + 0 waste = 96 squares"
 }

@@ -1,5 +1,4 @@
 // The workshop's own screen: the street, the caller at the counter, and the bench.
-import widgets/dialog
 import widgets/tabs
 import ../bench
 import ../game
@@ -37,26 +36,21 @@ action close_shop() {
 
   shown = copy game.book
   names = job.servable(shown).map(visit => people.of(visit.need.household).name)
-  if not names.is_empty() {
-    detail = "Still waiting: {names.join(", ")}. Whoever leaves now will have to do without."
-    if not await dialog.confirm(
-      "Send them away?",
-      detail,
-      accept: "Send them away",
-      decline: "Keep working",
-    ) {
-      return
-    }
+  question = game.Question {
+    title: "Send them away?",
+    detail: "Still waiting: {names.join(", ")}. Whoever leaves now will have to do without.",
+    accept: "Send them away",
+    decline: "Keep working",
+    is_destructive: false,
   }
 
-  // Another tab may have moved on while the question was open.
-  if game.book != shown { return }
-  game.play(:close_shop)
-  bench.clear()
-  Window.focus("year")
+  if await game.play(:close_shop, question: if names.is_empty() { none } else { question }) {
+    bench.clear()
+    Window.focus("year")
+  }
 
-  // This keeps a double click from skipping a year.
-  await sleep(500ms)
+  // This keeps a double click from skipping a year, even in a game that has only just been shown.
+  if game.book != shown { await sleep(500ms) }
 }
 
 view Bench() {
