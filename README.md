@@ -66,7 +66,13 @@ of moves.
 
 ## What's proved
 
-These are claims in site/src/rules/, and hold for any sequence of moves.
+These are claims in site/src/rules/ and site/src/app.stet, and hold for any sequence of moves.
+
+**Saving**
+
+- One function writes the save. Unless you've just said yes to a question, what it's given has every
+  move of the game that was shown, or is that game one move earlier. So it isn't asked to replace an
+  unreadable save without a yes, either.
 
 **Rule 1, and the moves**
 
@@ -123,8 +129,9 @@ These are claims in site/src/rules/, and hold for any sequence of moves.
 - Only the moves are proved not to panic. The claims about the counter and the biography are about
   calls that return. There, and in the views, an index, a `require` or a `panic` line is checked at
   run time wherever it isn't proved.
-- That no year with a caller is skipped is a claim about the calls that a move makes. It supposes
-  that any code handed over by the page's runtime keeps to it too.
+- That no year with a caller is skipped is a claim about the calls that a move makes, and the one on
+  saving is about the page's. They suppose that any code handed over by the page's runtime keeps to
+  them too, and that the page behaves as Stet's experimental model says.
 
 ## What's only tested
 
@@ -138,7 +145,9 @@ These are claims in site/src/rules/, and hold for any sequence of moves.
   give, who could still be served, how an object looked when new, and the list of keepsakes. These
   are compared with what really happens in 20 careless games.
 - The news, how thickness changes a story, and the layout of the biography.
-- Everything that the page shows and does, including chalk, saving, Undo and playing in two tabs.
+- The rest of saving: that only Undo goes back a move, that the questions and notices say the right
+  thing, and that a save is left alone if it's no longer the one that was shown.
+- Everything else that the page shows and does, including chalk.
 
 ## The code
 

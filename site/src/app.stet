@@ -14,6 +14,13 @@ import ./views/opening { Opening }
 import ./views/register { Register }
 import ./views/stall { Stall }
 
+// Unless the player has agreed, the page drops no saved move but the one that Undo takes back.
+claim before game.replace_save(shown, next) {
+  dialog.confirm returned true or game.is_onward_or_one_back(shown, next)
+}
+
+claim never uses Storage.set except [game.replace_save]
+
 view Page() {
   if game.is_drum_open and not opening.is_cutting { <Workshop/> } else { <Opening/> }
   <dialog.ConfirmDialog/>

@@ -34,6 +34,13 @@ fn stored() -> Stored {
   if @is_unreadable { :unreadable(Storage.get(:local, save_key)) } else { :game(@saved) }
 }
 
+// Whether `next` has every move that was stored, or else is that game one move earlier.
+pub spec fn is_onward_or_one_back(before: Stored, next: Saved) -> Bool {
+  before is :game(game)
+    and (next.moves.starts_with(game.moves)
+      or (game.moves.starts_with(next.moves) and next.moves.size == game.moves.size - 1))
+}
+
 pub data Question {
   title: Text,
   detail: Text,
@@ -43,8 +50,7 @@ pub data Question {
 }
 
 // Returns whether the game became `next`. If there's a question, the player has to agree first.
-fn save(next: Saved, question: Question?) -> Bool {
-  shown = stored()
+fn save(shown: Stored, next: Saved, question: Question?) -> Bool {
   if question is some(asked) {
     if not await dialog.confirm(
       asked.title,
@@ -76,14 +82,16 @@ fn replace_save(shown: Stored, next: Saved) -> Bool {
   })
 }
 
-// Any moves that weren't played are lost, so that's asked too, along with the caller's question.
-fn save_moves(moves: List<Move>, question: Question?) -> Bool {
-  next = Saved { is_drum_open: true, moves }
-  unplayed = @moves_saved - @moves_played
-  if unplayed == 0 { return await save(next, question) }
+// Saves the moves that were played, less the last `undone` and then with `added`. Any that weren't
+// played are lost, so that's asked too, along with the caller's question.
+fn save_moves(undone: Size, added: [Move], question: Question?) -> Bool {
+  (shown, played) = (copy @saved, @moves_played)
+  next = Saved { is_drum_open: true, moves: shown.moves[..played - undone].list() + added }
+  unplayed = shown.moves.size - played
+  if unplayed == 0 { return await save(:game(shown), next, question) }
 
   loss = "{unplayed.with_noun("unplayed move", "unplayed moves")} would be lost."
-  await save(next, Question {
+  await save(:game(shown), next, Question {
     title: "Lose the rest of the saved game?",
     detail: if question is some(also) { "{loss} {also.detail}" } else { loss },
     accept: "Lose the rest",
@@ -92,29 +100,36 @@ fn save_moves(moves: List<Move>, question: Question?) -> Bool {
 }
 
 pub fn open_drum() -> Bool {
-  question = Question {
-    title: "Replace the saved game?",
-    detail: "It can’t be read, and a new drum would take its place.",
-    accept: "Replace it",
-    decline: "Keep the save",
+  shown = stored()
+  if shown is :game(game) {
+    return await save(shown, Saved { ..game, is_drum_open: true }, none)
   }
 
-  await save(Saved { ..@saved, is_drum_open: true }, if @is_unreadable { question } else { none })
+  await save(
+    shown,
+    Saved { is_drum_open: true },
+    Question {
+      title: "Replace the saved game?",
+      detail: "It can’t be read, and a new drum would take its place.",
+      accept: "Replace it",
+      decline: "Keep the save",
+    },
+  )
 }
 
 pub fn play(move: Move, question: Question? = none) -> Bool {
-  await save_moves(@saved.moves[..@moves_played].list() + [move], question)
+  await save_moves(0, [move], question)
 }
 
 // Returns the move that was taken back.
 pub fn undo() -> Move? {
-  var moves = @saved.moves[..@moves_played].list()
-  undone = try moves.pop()
-  if await save_moves(moves, none) { undone } else { none }
+  undone = copy try @saved.moves[..@moves_played].last()
+  if await save_moves(1, [], none) { undone } else { none }
 }
 
 pub fn start_again() -> Bool {
   await save(
+    stored(),
     Saved {},
     Question {
       title: "Start again?",
