@@ -8,6 +8,8 @@ import ./rules/workshop { Move }
 
 with test_tabs
 
+const not_done = "The game was changed in another tab, so this wasn’t done."
+
 // A tab that's frozen, or in the back/forward cache, doesn't hear what other tabs save.
 test "a tab that slept through a whole game catches up, and doesn't erase it" {
   tab = open_game([:make(plane, [0, 1, 2])])
@@ -17,6 +19,23 @@ test "a tab that slept through a whole game catches up, and doesn't erase it" {
   expect text(tab, "#year") == "2024"
   tab.reload()
   expect text(tab, "#year") == "2024"
+}
+
+test "a click that's dropped says so aloud, until the next move or until that's dismissed" {
+  finished = save_of(games.whole_game(0))
+  tab = open_game([])
+  tab.click("Fill with thin")
+  tab.store(:local, "drum", finished, is_heard: false)
+  tab.click("Make it")
+  expect tab.is_visible(not_done) and tab.has_text(css("[aria-live]"), not_done)
+  expect text(tab, "#year") == "2024" and tab.stored(:local, "drum") == finished
+
+  // Waiting, looking round and declining a question aren't moves.
+  wait(10m)
+  for control in ["Ledger", "Start again", "Cancel"] { tab.click(control) }
+  expect tab.is_visible(not_done)
+  tab.click(each("Undo", "OK", "Dismiss"))
+  expect not tab.is_visible(not_done)
 }
 
 test "a caller who came back while the question was open isn't sent away by its answer" {
