@@ -100,6 +100,7 @@ test "a control changes the saved game just when that's the game that the player
   }
 
   expect (tab.stored(:local, "drum") != newest) == (other == :idle)
+  expect tab.is_visible(not_done) == (other != :idle)
   if other != :idle {
     (theirs, _) = workshop.replay(others_moves)
     expect text(tab, "#year, span.stock") == "{theirs.year} | {theirs.tally().stock} in stock"
@@ -272,7 +273,41 @@ test "a save that doesn't fit, from another tab, outlasts any click or answer ab
 
   wait(3s)
   expect tab.stored(:local, "drum") == newest and not is_asking(tab)
+  expect tab.is_visible(not_done)
   expect text(tab, ".notice").ends_with(
     if newest == save_of(misfit) { "1 of its 4 moves could be played." } else { "can’t be read." }
   )
+}
+
+test "a dropped answer is explained even if the screen that asked has gone" {
+  set_time_limit(5m)
+  control = each("Make it", "Let time pass", "Undo", "Start again", "Cut the drum open")
+  is_cutting = control == "Cut the drum open"
+  tab = open_save(if is_cutting { "broken save" } else { save_of(misfit) })
+  if control == "Make it" { tab.click("Fill with thin") }
+  tab.click(control)
+  newest = if is_cutting { save_of([]) } else { `{"is_drum_open":false,"moves":[]}` }
+  tab.store(:local, "drum", newest)
+  answer(tab, true)
+  expect tab.is_visible(not_done) and tab.stored(:local, "drum") == newest
+  expect tab.is_visible("Cut the drum open") == not is_cutting
+}
+
+test "two dropped clicks leave one message, and the chalk" {
+  tab = open_game([])
+  tab.click("Dawit plane · 3")
+  press_squares(tab, "A1, B1, C1")
+  for first in [24, 36] {
+    tab.store(
+      :local,
+      "drum",
+      save_of([:make(lamp, List.filled_by(4, at => first + at))]),
+      is_heard: false,
+    )
+    tab.click("Make it")
+    expect tab.count(css("[aria-live] *", text: not_done)) == 1
+  }
+
+  tab.click("Make it")
+  expect text(tab, "span.stock") == "89 in stock" and not tab.is_visible(not_done)
 }
