@@ -47,7 +47,8 @@ move unless you undid it or agreed.**
   asks before replacing it.
 - Until you agree, either kind stays exactly as it was stored, even if it came from another tab.
 - **All tabs share the one game.** If another has changed it behind your back, your click or your
-  answer does nothing but show you the game as it now is.
+  answer does nothing but show you the game as it now is, and say that this wasn't done. That
+  message goes at your next move, or when you dismiss it.
 
 There are two limits. A reload loses any chalk, and a browser that's killed may lose its last minute
 of moves.
@@ -155,9 +156,9 @@ In site/src/, rules/ has the drum, the ledger and the moves, story/ has the word
 drawings, and views/ has the screens. The page's state is in game.stet, bench.stet and screens.stet.
 Only the moves are saved, so changing the wear or the orders can cut a saved game short.
 
-The page uses Stet's look, icons, tabs, dialog, tooltips, data_table and zoomable. It leaves out:
+The page uses Stet's look, icons, tabs, dialog, toasts, tooltips, data_table and zoomable. It leaves
+out:
 
 - tree_view, since pieces merge as well as branch, so the biography isn't a tree.
 - undo, since dropping the last saved move does the same, and works after a reload.
-- toasts, since the result of each move stays on the counter to be read.
 - shortcuts, since the only keys belong to whichever control has the focus.

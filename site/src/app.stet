@@ -2,6 +2,7 @@
 import icons { Icon }
 import widgets/dialog
 import widgets/tabs
+import widgets/toasts
 import widgets/tooltips
 import ./art/picture { Outlines }
 import ./bench
@@ -24,6 +25,7 @@ claim never uses Storage.set except [game.replace_save]
 view Page() {
   if game.is_drum_open and not opening.is_cutting { <Workshop/> } else { <Opening/> }
   <dialog.ConfirmDialog/>
+  <toasts.ToastList/>
 }
 
 view Workshop() {

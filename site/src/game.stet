@@ -3,6 +3,7 @@
 import json { Json }
 import storage
 import widgets/dialog
+import widgets/toasts
 import ./rules/square { last_year }
 import ./rules/workshop { Move }
 
@@ -63,7 +64,17 @@ fn save(shown: Stored, next: Saved, question: Question?) -> Bool {
     }
   }
 
-  replace_save(shown, next)
+  is_saved = replace_save(shown, next)
+  if is_saved { say_not_done.stop() } else { say_not_done() }
+  is_saved
+}
+
+// Only a toast with a button can be taken away again, which is done by stopping this.
+action say_not_done() {
+  restart if running
+
+  message = "The game was changed in another tab, so this wasn’t done."
+  _ = await toasts.show_with_button(message, "OK", kind: :warning, duration: 0s)
 }
 
 // Another tab may have changed the game while this one slept, or while a question was open. This
