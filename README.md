@@ -11,15 +11,6 @@ happens to their city is real.
 
 It's written in Stet, whose pages are experimental. This one has only been tried in Chromium.
 
-## Open questions
-
-The spec doesn't settle these.
-
-- **Should the forecast allow for busy years that have already begun?** It always supposes steady
-  use, and says so. In 2006 it says that Gizaw's stove of 0.80 mm "should last, until 2010", beside a
-  warning of double wear, and the stove is back in 2008. A truer one would give away how long the
-  busy years last.
-
 ## How to play
 
 - **Workshop.** Pick a caller, and chalk their squares by clicking or dragging on the drum, or with
@@ -31,6 +22,13 @@ The spec doesn't settle these.
 - **Biography** draws each square as a thread, through the households, the stock and the waste. Pick
   a square or an object to find it on the drum.
 - **Ledger** lists where every square is.
+
+The counter forecasts a thing's first hole at steady use. If its household is busy this year, it also
+gives the year "at this pace", as if every year from now on were busy, so it doesn't give away when
+the busy years end. The thing "should last" if it does at either pace, "will wear through early" if
+it does at neither, and otherwise "may". In the row of years, those that are covered only at steady
+use are amber. **A thing that's made or patched in a busy year gets its next hole no sooner than the
+first of those years and, if it stays in use, no later than the second.**
 
 There are 35 orders in a game, and with care a square can live nine lives.
 

@@ -1,6 +1,7 @@
 // What would come of the squares that are chalked for a caller.
 import ./biography { Relative, is_tidy, listed }
 import ./drum { SquareId }
+import ./households { circumstance }
 import ./ledger { Ledger }
 import ./square { ObjectId }
 import ./wear { Part }
@@ -100,13 +101,29 @@ pub fn past(book: Ledger, visit: Visit, chalked: [SquareId]) -> List<Relative> {
     .filter(relative => relative.object != visit.object())
 }
 
-// `first_hole` is a year, and supposes steady use.
-pub data Forecast { seams: Size, first_hole: Int }
+// The year of the first hole at steady use, and for a household that's busy now, the year if it
+// stayed busy for good. Neither gives away when the busy years end.
+pub data Forecast { seams: Size, first_hole: Int, hole_if_busy: Int? }
+
+pub fn Forecast.earliest_hole(self) -> Int { @hole_if_busy else @first_hole }
+
+pub type Verdict = should_last | may_wear_through | will_wear_through
+
+pub fn Forecast.verdict(self, needed_until: Int) -> Verdict {
+  if @earliest_hole() >= needed_until { return :should_last }
+  if @first_hole < needed_until { :will_wear_through } else { :may_wear_through }
+}
 
 pub fn forecast_for(book: Ledger, object: ObjectId) -> Forecast? {
-  seams = book.seams(object)
-  years = try wear.years_to_first_hole(book.objects[object].need.kind, book.parts(object), seams)
-  Forecast { seams, first_hole: book.year + years }
+  (need, parts, seams) = (book.objects[object].need, book.parts(object), book.seams(object))
+  steady_years = try wear.years_to_first_hole(need.kind, parts, seams, :steady)
+  busy_years = try wear.years_to_first_hole(need.kind, parts, seams, :busy)
+  is_busy = circumstance(need.household, book.year) == :busy
+  Forecast {
+    seams,
+    first_hole: book.year + steady_years,
+    hole_if_busy: if is_busy { book.year + busy_years } else { none },
+  }
 }
 
 // The job is tried on a copy of the ledger, so the forecast is of the very thing that would be

@@ -72,12 +72,14 @@ pub fn thickest_first(squares: [Square], chosen: [SquareId]) -> List<SquareId> {
 // A square in an object, or one that's chalked for it.
 pub data Part { id: SquareId, slot: Size, thickness: Int }
 
-// How many years of steady use it takes to wear the first hole in these parts.
-pub fn years_to_first_hole(kind: Kind, parts: [Part], seams: Size) -> Int? {
+// How many years it takes to wear the first hole in these parts, if every year is like `times`.
+pub fn years_to_first_hole(kind: Kind, parts: [Part], seams: Size, times: Circumstance) -> Int? {
+  require times != :away
+
   parts
     .map(
       part => max(0, part.thickness - worn_through)
-        .ceil_div(yearly_loss(kind, part.slot, seams, :steady))
+        .ceil_div(yearly_loss(kind, part.slot, seams, times))
     )
     .min()
 }

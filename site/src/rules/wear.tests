@@ -36,9 +36,11 @@ test losses {
 
 test "the first hole is in whichever square runs out first" {
   firebox = Part { id: 72, slot: 0, thickness: 1200 }
-  expect years_to_first_hole(:stove, [firebox], 0) == 7
-  expect years_to_first_hole(:stove, [firebox, Part { id: 0, slot: 9, thickness: 350 }], 0) == 4
-  expect years_to_first_hole(:stove, [], 0) is none
+  expect years_to_first_hole(:stove, [firebox], 0, :steady) == 7
+  expect years_to_first_hole(:stove, [firebox], 0, :busy) == 4
+  expect years_to_first_hole(:stove, [firebox, Part { id: 0, slot: 9, thickness: 350 }], 0, :steady)
+    == 4
+  expect years_to_first_hole(:stove, [], 0, :steady) is none
 }
 
 test "the thickest squares come first" {

@@ -1,7 +1,7 @@
 import ../bench
 import ../game
 import ../rules/households { circumstance }
-import ../rules/job
+import ../rules/job { Forecast }
 import ../rules/workshop { Visit }
 import ../story/words
 
@@ -15,14 +15,18 @@ pub view Outlook(visit: Visit) {
     <p class="warning">"These are busy times, and wear is doubled."</p>
   }
   if job.forecast(game.book, visit, bench.chalked) is some(forecast) {
-    <Years needed={@until - game.book.year} sound={forecast.first_hole - game.book.year}/>
+    <Years
+      needed={@until - game.book.year}
+      sure={forecast.earliest_hole() - game.book.year}
+      sound={forecast.first_hole - game.book.year}
+    />
     <p class="forecast">
-      if forecast.first_hole < @until {
-        <b class="danger">"It will wear through early, "</b>
-        "in {forecast.first_hole} at steady use."
-      } else {
-        <b class="success">"It should last, "</b> "until {forecast.first_hole} at steady use."
+      match forecast.verdict(@until) {
+        :should_last => { <b class="success">"It should last, "</b> "until " }
+        :may_wear_through => { <b class="warning">"It may wear through early, "</b> "in " }
+        :will_wear_through => { <b class="danger">"It will wear through early, "</b> "in " }
       }
+      {hole_years(forecast)}
     </p>
     <p class="seams muted">{words.seams(forecast.seams)}</p>
   } else if visit.stage is :worn(_) {
@@ -38,12 +42,33 @@ pub view Outlook(visit: Visit) {
   }
 }
 
-// There's a block for each year to come, and a mark where the need ends.
-view Years(needed: Int, sound: Int) {
+fn hole_years(forecast: Forecast) -> Text {
+  steady = "{forecast.first_hole} at steady use."
+  busy = forecast.hole_if_busy else return steady
+  if busy == forecast.first_hole {
+    "{busy} at this pace."
+  } else {
+    "{busy} at this pace, or {steady}"
+  }
+}
+
+// There's a block for each year to come, and a mark where the need ends. The first `sure` years are
+// covered at either pace, and the first `sound` at steady use.
+view Years(needed: Int, sure: Int, sound: Int) {
   <svg viewBox="0 0 160 16" aria-hidden="true">
     for year in 0..max(needed, sound) {
       <rect
-        class={if year >= sound { "missed" } else if year < needed { "covered" } else { "spare" }}
+        class={
+          if year >= sound {
+            "missed"
+          } else if year >= sure {
+            "steady-only"
+          } else if year < needed {
+            "covered"
+          } else {
+            "spare"
+          }
+        }
         x={year * 10 + 1}
         y="3"
         width="8"

@@ -1,8 +1,8 @@
 import test_tabs { BrowserTab, css }
-import ../helpers { open_game, press_squares, text }
+import ../helpers { open_game, plane, press_squares, text }
 import ../rules/careless { careless_moves }
-import ../rules/households { circumstance }
-import ../rules/workshop
+import ../rules/households { Need, circumstance }
+import ../rules/workshop { Move }
 
 with test_tabs
 
@@ -15,6 +15,11 @@ fn chalk_rows(tab: BrowserTab, rows: [Int]) {
   }
 }
 
+// How many of the row's years are covered, spare, covered only at steady use, and missed.
+fn blocks(tab: BrowserTab) -> List<Int> {
+  ["covered", "spare", "steady-only", "missed"].map(name => tab.count(css("rect.{name}")))
+}
+
 test "a stove that's back early after two busy years isn't said to last" {
   tab = open_2006()
   tab.click("Gizaw stove · 20")
@@ -22,6 +27,77 @@ test "a stove that's back early after two busy years isn't said to last" {
   expect text(tab, "#year") == "2006"
   expect text(tab, ".forecast")
     == "It may wear through early, in 2008 at this pace, or 2010 at steady use."
+  expect tab.count(css(".forecast .warning")) == 1 and blocks(tab) == [2, 0, 2, 0]
+
+  tab.click("Rub out")
+  chalk_rows(tab, [2, 3])
+  expect text(tab, ".forecast") == "It should last, until 2009 at this pace, or 2012 at steady use."
+  expect tab.count(css(".forecast .success")) == 1 and blocks(tab) == [3, 0, 3, 0]
+}
+
+test "a household that isn't busy this year gets just the one year" {
+  tab = open_2006()
+  tab.click("Hirut stove · 20")
+  chalk_rows(tab, [3, 4])
+  expect text(tab, ".forecast") == "It will wear through early, in 2010 at steady use."
+  expect blocks(tab) == [4, 0, 0, 2]
+}
+
+// Zemzem is busy in 1996 and 1997. This is her stove, from A3 to J3 and A4 to J4.
+const stove: Move = :make(
+  Need { household: :zemzem, kind: :stove, from: 1994, until: 2000 },
+  List.filled_by(20, at => 24 + at / 10 * 12 + at % 10),
+)
+
+test "busy years that lie ahead aren't given away" {
+  tab = open_game([stove])
+  tab.click("Zemzem served")
+  expect text(tab, ".forecast") == "It will wear through early, in 1998 at steady use."
+}
+
+test "a patch in a busy year gets each of the three verdicts, before the job and after" {
+  (squares, tone, years, said) = each(
+    (
+      "E6, F6, G6, H6",
+      "danger",
+      [1, 0, 1, 1],
+      "It will wear through early, in 1998 at this pace, or 1999 at steady use.",
+    ),
+    (
+      "A1, B1, C1, D1",
+      "warning",
+      [2, 0, 2, 0],
+      "It may wear through early, in 1999 at this pace, or 2001 at steady use.",
+    ),
+    (
+      "Lid 1, Lid 2, Lid 4, Lid 5",
+      "success",
+      [3, 1, 3, 0],
+      "It should last, until 2001 at this pace, or 2004 at steady use.",
+    ),
+  )
+
+  tab = open_game([stove, :close_shop])
+  tab.click("Zemzem patch · 4")
+  press_squares(tab, squares)
+  expect text(tab, "#year, .forecast") == "1997 | {said}" and blocks(tab) == years
+  tab.click("Patch it")
+  expect text(tab, ".forecast") == said and blocks(tab) == years
+  expect tab.count(css(".forecast .{tone}")) == 1
+}
+
+// A1 was the plane's nose, and is down to 0.43 mm, which a firebox takes in any one year.
+test "a hole that comes in the same year at either pace is given once" {
+  tab = open_game([stove, :make(plane, [0, 2, 4]), :close_shop, :take_apart(1)])
+  tab.click("Zemzem patch · 4")
+  press_squares(tab, "A1, B1, C1, D1")
+  expect text(tab, ".forecast") == "It will wear through early, in 1998 at this pace."
+  expect blocks(tab) == [1, 0, 0, 2]
+}
+
+test "a patch that may wear through can still serve, once the busy years are over" {
+  (book, _) = workshop.replay([stove, :close_shop, :patch(0, [0, 1, 2, 3]), :close_shop])
+  expect book.year == 2000 and book.objects[0].status == :finished
 }
 
 test "in a busy year, what \"should last\" does, and what \"will wear through early\" does too" {
