@@ -106,6 +106,12 @@ These are claims in site/src/rules/ and site/src/app.stet, and hold for any sequ
 - An order's ending is dated by the year in which its thing was given back or kept, or else by the
   year in which the need ran out.
 
+**The forecast**
+
+- It gives a year "at this pace" just when the household is busy this year. If the thing stays in use
+  with the seams that it has, then rule 2's wear, in its owner's real circumstances, makes no hole
+  before that year, and has made one by the year that's given for steady use.
+
 **Rule 3**
 
 - A square's history gains one step, with the year, the place and its thickness, when it goes into
@@ -140,7 +146,9 @@ These are claims in site/src/rules/ and site/src/app.stet, and hold for any sequ
 - That what's needed until 2024 is a keepsake, that a game has 35 orders, each asked for in its own
   year, and that the bench is empty at the end.
 - That replaying a game's moves gives the same ledger.
-- The forecast at steady use, where each square sits in the preview, what taking a thing apart would
+- That a thing's seams stay as they are while it's in use, so that its holes in a real game come
+  between the forecast's two years. The forecast's three verdicts.
+- The forecast for a household that isn't busy, where each square sits in the preview, what taking a thing apart would
   give, who could still be served, how an object looked when new, and the list of keepsakes. These
   are compared with what really happens in 20 careless games.
 - The news, how thickness changes a story, and the layout of the biography.

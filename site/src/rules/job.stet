@@ -114,11 +114,45 @@ pub fn Forecast.verdict(self, needed_until: Int) -> Verdict {
   if @first_hole < needed_until { :will_wear_through } else { :may_wear_through }
 }
 
+// Whether an object will have a hole after so many years of use, with the seams that it has now.
+spec fn has_hole_after(book: Ledger, object: ObjectId, years: Size) -> Bool {
+  (need, seams) = (book.objects[object].need, book.seams(object))
+  any part in book.parts(object) {
+    part.thickness - wear.real_loss(need, part.slot, seams, book.year, years) <= 300
+  }
+}
+
 pub fn forecast_for(book: Ledger, object: ObjectId) -> Forecast? {
+  claim (result is none) == (book.objects[object].status == :gone)
+  claim if result is some(forecast) {
+    (forecast.hole_if_busy is not none)
+      == (circumstance(book.objects[object].need.household, book.year) == :busy)
+  }
+
+  // Whenever the busy years end, the hole comes between the two years that are given.
+  claim if result is some(forecast) and forecast.hole_if_busy is some(soonest) {
+    has_hole_after(book, object, forecast.first_hole - book.year)
+      and every years in 0..soonest - book.year { not has_hole_after(book, object, years) }
+  }
+
   (need, parts, seams) = (book.objects[object].need, book.parts(object), book.seams(object))
   steady_years = try wear.years_to_first_hole(need.kind, parts, seams, :steady)
   busy_years = try wear.years_to_first_hole(need.kind, parts, seams, :busy)
   is_busy = circumstance(need.household, book.year) == :busy
+  prove every part in parts {
+    every years: Size {
+      if is_busy {
+        years * wear.yearly_loss(need.kind, part.slot, seams, :steady)
+          <= wear.real_loss(need, part.slot, seams, book.year, years)
+          <= years * wear.yearly_loss(need.kind, part.slot, seams, :busy)
+      }
+    }
+  } by {
+    if is_busy {
+      wear.real_loss_is_between_paces(need, part.slot, seams, book.year, years)
+    }
+  }
+
   Forecast {
     seams,
     first_hole: book.year + steady_years,

@@ -1,8 +1,8 @@
 // How fast an object wears, and what brings it back to the bench.
 import ./drum { SquareId, are_neighbors }
-import ./households { Circumstance, Need }
+import ./households { Circumstance, Need, circumstance }
 import ./kinds { Kind }
-import ./square { Square, worn_through }
+import ./square { Square, Year, worn_through }
 
 // Each riveted seam makes the whole object wear this much faster.
 pub const percent_per_seam = 4
@@ -73,15 +73,54 @@ pub fn thickest_first(squares: [Square], chosen: [SquareId]) -> List<SquareId> {
 pub data Part { id: SquareId, slot: Size, thickness: Int }
 
 // How many years it takes to wear the first hole in these parts, if every year is like `times`.
-pub fn years_to_first_hole(kind: Kind, parts: [Part], seams: Size, times: Circumstance) -> Int? {
+pub fn years_to_first_hole(kind: Kind, parts: [Part], seams: Size, times: Circumstance) -> Size? {
   require times != :away
+  claim (result is none) == parts.is_empty()
+  claim if result is some(years) {
+    (any part in parts {
+      part.thickness - years * yearly_loss(kind, part.slot, seams, times) <= 300
+    })
+      and every part in parts {
+        every fewer in 0..years {
+          part.thickness - fewer * yearly_loss(kind, part.slot, seams, times) > 300
+        }
+      }
+  }
 
   parts
     .map(
-      part => max(0, part.thickness - worn_through)
-        .ceil_div(yearly_loss(kind, part.slot, seams, times))
+      part => Size(
+        max(0, part.thickness - worn_through).ceil_div(yearly_loss(kind, part.slot, seams, times))
+      )
     )
     .min()
+}
+
+// What a square loses in so many years of use from `from`, as they really turn out for its owner.
+pub spec fn real_loss(need: Need, slot: Size, seams: Size, from: Year, years: Size) -> Int {
+  require seams < drum.square_count
+
+  if years == 0 { return 0 }
+  real_loss(need, slot, seams, from, years - 1)
+    + yearly_loss(need.kind, slot, seams, circumstance(need.household, from + years - 1))
+}
+
+// The lower bound holds because no household that's ever busy ever leaves the country.
+pub proof fn real_loss_is_between_paces(
+  need: Need,
+  slot: Size,
+  seams: Size,
+  from: Year,
+  years: Size,
+) {
+  require seams < drum.square_count and circumstance(need.household, from) == :busy
+  claim years * yearly_loss(need.kind, slot, seams, :steady)
+    <= real_loss(need, slot, seams, from, years)
+    <= years * yearly_loss(need.kind, slot, seams, :busy)
+
+  if years > 0 {
+    real_loss_is_between_paces(need, slot, seams, from, years - 1)
+  }
 }
 
 // Neighbors are still one piece of metal if they've been everywhere together.
