@@ -1,4 +1,4 @@
-import test_tabs { BrowserTab, css }
+import test_tabs { BrowserTab, css, wait }
 import ../helpers { hinges, open_game, plane, press_squares, save_of, square, text }
 import ../rules/careless { careless_moves }
 
@@ -89,4 +89,17 @@ test "whatever the game becomes, the biography follows the object that was picke
   } else {
     expect tab.count(followed) == 0 and text(tab, ".subject h2") == "Ninety-six threads"
   }
+}
+
+test "Space picks an object on the chart, and doesn't scroll the page" {
+  set_time_limit(5m)
+  tab = open_game([:make(plane, [0, 1, 2])])
+  tab.resize(390, 600)
+  tab.click("Biography")
+  tab.focus("Dawit’s toy plane, 1994")
+  top = tab.bounding_box(css("h1")).y
+  tab.press("space")
+  wait(1s)
+  expect text(tab, ".subject h2") == "Dawit’s toy plane"
+  expect tab.bounding_box(css("h1")).y == top
 }
