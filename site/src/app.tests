@@ -1,5 +1,5 @@
 import test_tabs { css, open_tab, wait }
-import ./helpers { open_game, plane, save_of, square, text }
+import ./helpers { lamp, open_game, plane, save_of, square, text }
 import ./rules/drum { SquareId }
 import ./rules/games
 import ./rules/households { Need }
@@ -147,6 +147,29 @@ test "every screen fits a phone, and a finger can chalk a square and pick an obj
 
   tab.tap("Dawit’s toy plane, 1994")
   expect text(tab, ".subject h2") == "Dawit’s toy plane"
+}
+
+// A browser gives these keys to a <button>, but not to a shape that only has the role of one.
+test "Enter and Space both press each shape that the Tab key stops at, and nothing scrolls" {
+  set_time_limit(5m)
+  (screen, shapes) = each(("Workshop", 1), ("Households", 0), ("Biography", 3), ("Ledger", 0))
+  key = each("enter", "space")
+  tab = open_game([:make(plane, [3, 4, 5]), :make(lamp, [6, 7, 8, 9])])
+  tab.resize(390, 600)
+  tab.click(screen)
+  var pressed = Set<Text>()
+  for _ in 0..20 {
+    tab.press("tab")
+    shape = css("[role=button]:focus")
+    if tab.count(shape) == 0 or pressed.has(tab.name_of(shape)) { continue }
+    pressed.add(tab.name_of(shape))
+    top = tab.bounding_box(shape).y
+    tab.press(key)
+    wait(1s)
+    expect tab.attribute(shape, "aria-pressed") == "true" and tab.bounding_box(shape).y == top
+  }
+
+  expect pressed.size == shapes
 }
 
 test "a double click lets time pass only once" {
