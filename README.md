@@ -20,7 +20,7 @@ It's written in Stet, whose pages are experimental. This one has only been tried
   from stock or from the other things on the bench.
 - **Households** has each family's story. Its second order depends on how its first one ended.
 - **Biography** draws each square as a thread, through the households, the stock and the waste. Pick
-  a square or an object to find it on the drum.
+  a square or an object, by a click, Enter or Space, to find it on the drum.
 - **Ledger** lists where every square is.
 
 The counter forecasts a thing's first hole at steady use. If its household is busy this year, it also

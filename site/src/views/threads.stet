@@ -84,6 +84,7 @@ view Band(id: ObjectId) {
     transform="translate({band.left} {band.y})"
     on.click={screens.follow(:object(id))}
     on.keydown.enter={screens.follow(:object(id))}
+    on.keydown.space.prevent={screens.follow(:object(id))}
   >
     <rect x="-3" y="-15" width={room + 6.0} height={F64(need.kind.size) * pitch + 19.0} rx="3"/>
     if room > 20.0 {
