@@ -23,12 +23,12 @@ It's written in Stet, whose pages are experimental. This one has only been tried
   a square or an object, by a click, Enter or Space, to find it on the drum.
 - **Ledger** lists where every square is.
 
-The counter forecasts a thing's first hole at steady use. If its household is busy this year, it also
-gives the year "at this pace", as if every year from now on were busy, so it doesn't give away when
-the busy years end. The thing "should last" if it does at either pace, "will wear through early" if
-it does at neither, and otherwise "may". In the row of years, those that are covered only at steady
-use are amber. **A thing that's made or patched in a busy year gets its next hole no sooner than the
-first of those years and, if it stays in use, no later than the second.**
+The counter forecasts a thing's first hole at steady use. If its household is busy this year, it
+also gives the year "at this pace", as if every year from now on were busy, so it doesn't give away
+when the busy years end. The thing "should last" if it does at both paces, "will wear through early"
+if it does at neither, and otherwise "may". In the row of years, those that are covered only at
+steady use are amber. **A thing that's made or patched in a busy year gets its next hole no sooner
+than the year at this pace and, if it stays in use, no later than the year at steady use.**
 
 There are 35 orders in a game, and with care a square can live nine lives.
 
@@ -108,9 +108,9 @@ These are claims in site/src/rules/ and site/src/app.stet, and hold for any sequ
 
 **The forecast**
 
-- It gives a year "at this pace" just when the household is busy this year. If the thing stays in use
-  with the seams that it has, then rule 2's wear, in its owner's real circumstances, makes no hole
-  before that year, and has made one by the year that's given for steady use.
+- It gives a year "at this pace" just when the household is busy this year. If such a thing stays in
+  use with the seams that it has, then rule 2's wear, in its owner's real circumstances, makes no
+  hole before that year, and has made one by the year that's given for steady use.
 
 **Rule 3**
 
@@ -146,21 +146,23 @@ These are claims in site/src/rules/ and site/src/app.stet, and hold for any sequ
 - That what's needed until 2024 is a keepsake, that a game has 35 orders, each asked for in its own
   year, and that the bench is empty at the end.
 - That replaying a game's moves gives the same ledger.
-- That a thing's seams stay as they are while it's in use, so that its holes in a real game come
-  between the forecast's two years. The forecast's three verdicts.
-- The forecast for a household that isn't busy, where each square sits in the preview, what taking a thing apart would
-  give, who could still be served, how an object looked when new, and the list of keepsakes. These
-  are compared with what really happens in 20 careless games.
+- The forecast's three verdicts, and that a thing's seams stay as they are while it's in use, so
+  that its holes in a real game come between the forecast's two years.
+- The forecast for a household that isn't busy, that a forecast is of the thing that's chalked,
+  where each square sits in the preview, what taking a thing apart would give, who could still be
+  served, how an object looked when new, and the list of keepsakes. These are compared with what
+  really happens in 20 careless games.
 - The news, how thickness changes a story, and the layout of the biography.
-- The rest of saving: that only Undo goes back a move, that the questions and notices say the right
-  thing, and that a save is left alone if it's no longer the one that was shown.
+- The rest of saving: that just what was clicked is saved, that only Undo goes back a move, that the
+  questions and notices say the right thing, and that a save is left alone if it's no longer the one
+  that was shown.
 - Everything else that the page shows and does, including chalk.
 
 ## The code
 
 In site/src/, rules/ has the drum, the ledger and the moves, story/ has the words, art/ has the
 drawings, and views/ has the screens. The page's state is in game.stet, bench.stet and screens.stet.
-Only the moves are saved, so changing the wear or the orders can cut a saved game short.
+Only the moves are saved, so changing the wear or the orders can leave a save that doesn't fit.
 
 The page uses Stet's look, icons, tabs, dialog, toasts, tooltips, data_table and zoomable. It leaves
 out:
