@@ -14,11 +14,14 @@ It's written in Stet, whose pages are experimental. This one has only been tried
 ## How to play
 
 - **Workshop.** Pick a caller, and chalk their squares by clicking or dragging on the drum, or with
-  the arrow keys and Space. Make the thing, patch it or take it apart. Then let time pass, which
-  skips to the next year in which somebody calls. Anyone who's still waiting goes without, and
-  whatever is left on the bench is taken apart. You're asked first if any of them could be served,
-  from stock or from the other things on the bench.
-- **Households** has each family's story. Its second order depends on how its first one ended.
+  the arrow keys and Space. Make the thing, promise it, patch it or take it apart. Then let time
+  pass, which skips to the next year in which somebody calls who isn't in the order book. Anyone
+  who's still waiting without a promise goes without, and whatever is left on the bench is taken
+  apart. You're asked first if any of them could be served, from stock or from the other things on
+  the bench. Someone with two errands is one figure with two tags. The bench has a key, and on a
+  phone a bar keeps the chalk count, the verdict and the button in view.
+- **Households** has each family's story, with each order's years. Its second order depends on
+  whether it went without its first.
 - **Biography** draws each square as a thread, through the households, the stock and the waste. Pick
   a square or an object, by a click, Enter or Space, to find it on the drum.
 - **Ledger** lists where every square is.
@@ -32,10 +35,42 @@ than the year at this pace and, if it stays in use, no later than the year at st
 
 There are 35 orders in a game, and with care a square can live nine lives.
 
+## The order book
+
+"Promise it" puts a caller who's asking for a thing into the book, whatever the stock. It's a move
+that uses no metal. It's refused, and the counter says why, if they're in the book already, if the
+need ends next year, if the book has three orders, or until their worn thing has been taken apart.
+Beside it are the squares that are due back in time: those in things now in use whose needs end
+before this one, leaving out owners who are abroad now.
+
+Whoever is in the book calls whenever time stops, even in hard times, but not from abroad. They never
+stop time themselves, and "Send them away?" leaves them out. Making the thing keeps the promise. If
+the need ends first, the promise is broken, they went without, and the market talks of it. Either
+frees the place. Nobody can be struck out, and no need is extended. An order whose thing has worn out
+can be promised again, which counts as another promise.
+
+**Every promise is exactly one of waiting, kept or broken, at most three are waiting, and whoever is
+waiting and in the country is at the stall.**
+
+## Lost years
+
+An order's years run from the year it's placed up to, but not including, the year it's needed until.
+One is lost if the thing had a hole as that year began, mended then or not, or if the household had
+no thing when that year's work was done. The first kind counts at once, even abroad, and the second
+once the year has passed. A year is lost only once, and remaking doesn't reset the count.
+
+| Ending | When the need ended | Next order |
+|-|-|-|
+| seen through | They had the thing, and fewer than a third of its years were lost | The first side of the fork |
+| got by | They had it, but a third or more were lost | The same |
+| went without | They didn't have it | The other side |
+
 ## Saving
 
 The game is saved in the browser, and Undo goes back any number of moves. **The page drops no saved
-move unless you undid it or agreed.**
+move unless you undid it or agreed.** A game from before the order book opens with the same year,
+squares and orders. Its lost years are counted too, so an order that was seen through may now have
+got by.
 
 - **A save with a move that the rules refuse** opens just before that move, and every screen says
   how many of its moves could be played. You can look and chalk. Making, patching, taking apart,
