@@ -72,6 +72,7 @@ pub action undo() {
     :patch(object, squares) => (game.book.objects[object].need, squares)
     :take_apart(object) => (game.book.objects[object].need, List<SquareId>())
     :close_shop => return clear()
+    :promise(need) => return turn_to(need)
   }
 
   turn_to(need)

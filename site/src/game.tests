@@ -1,9 +1,8 @@
 import random
 import test_tabs { BrowserTab, css, open_tab, wait }
-import ./helpers { lamp, open_game, open_save, plane, press_squares, save_of, text }
+import ./helpers { lamp, open_game, open_save, plane, press_squares, save_of, text, tray }
 import ./rules/careless { careless_moves }
 import ./rules/games
-import ./rules/households { Need }
 import ./rules/workshop { Move }
 
 with test_tabs
@@ -145,7 +144,6 @@ test "a save with a refused move says so on every screen, and Undo asks before i
 }
 
 test "a move that's agreed to takes the place of the unplayed ones, and Undo then asks nothing" {
-  tray = Need { household: :almaz, kind: :tray, from: 1994, until: 2000 }
   tab = open_game(misfit)
   press_squares(tab, "A3, B3, C3, D3, E3, F3, G3, H3, I3, J3, K3, L3")
   tab.click("Make it")

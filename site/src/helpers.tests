@@ -1,13 +1,29 @@
 // Steps that the page's tests share.
 import json
 import test_tabs { BrowserTab, css, open_blank_tab }
-import ./rules/drum
+import ./rules/drum { SquareId }
 import ./rules/households { Need }
+import ./rules/ledger { Ledger }
 import ./rules/workshop { Move }
 
 pub const plane = Need { household: :dawit, kind: :plane, from: 1994, until: 1997 }
 pub const hinges = Need { household: :bekele, kind: :hinges, from: 1994, until: 2003 }
 pub const lamp = Need { household: :hirut, kind: :lamp, from: 1994, until: 1997 }
+pub const tray = Need { household: :almaz, kind: :tray, from: 1994, until: 2000 }
+pub const stove = Need { household: :zemzem, kind: :stove, from: 1994, until: 2000 }
+pub const can = Need { household: :tolosa, kind: :can, from: 1994, until: 2003 }
+pub const trunk = Need { household: :semhar, kind: :trunk, from: 1994, until: 1999 }
+
+// So many squares of the drum, in order from `first`. A row has 12, and the lid starts at 72.
+pub fn run_of(first: Int, count: Size) -> List<SquareId> {
+  List.filled_by(count, at => SquareId(first + at))
+}
+
+pub fn played(moves: [Move]) -> Ledger {
+  var book = Ledger()
+  for move in moves { workshop.play(edit book, move) }
+  book
+}
 
 data Saved is json.Json { is_drum_open: Bool, moves: List<Move> }
 

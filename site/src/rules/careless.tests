@@ -6,10 +6,11 @@ import ./drum { SquareId }
 import ./households { Need, circumstance }
 import ./job
 import ./ledger { Ledger }
+import ./order_book
 import ./wear
 import ./workshop { Move, Visit }
 
-fn careless_move(book: Ledger, edit rng: random.Rng) -> Move {
+fn careless_move(book: Ledger, may_promise: Bool, edit rng: random.Rng) -> Move {
   stock = chalk.stock(book)
   var moves = List<Move>()
   for visit in workshop.visits(book) {
@@ -18,18 +19,22 @@ fn careless_move(book: Ledger, edit rng: random.Rng) -> Move {
     if wanted <= stock.size and job.move_for(visit, rng.sample(stock, wanted)) is some(move) {
       moves.push(move)
     }
+
+    if may_promise and visit.stage == :asking and order_book.obstacle(book, visit.need) is none {
+      moves.push(:promise(visit.need))
+    }
   }
 
   if moves.is_empty() or rng.below(8) == 0 { :close_shop } else { moves[rng.below(moves.size)] }
 }
 
-data Turn { before: Ledger, move: Move, after: Ledger }
+pub data Turn { before: Ledger, move: Move, after: Ledger }
 
-fn careless_game(seed: Int) -> List<Turn> {
+pub fn careless_game(seed: Int, may_promise: Bool = false) -> List<Turn> {
   var book = Ledger(), turns = List<Turn>(), rng = random.new(seed)
   while book.year < 2024 {
     before = copy book
-    move = careless_move(book, edit rng)
+    move = careless_move(book, may_promise, edit rng)
     workshop.play(edit book, move)
     turns.push(Turn { before, move, after: book })
   }
@@ -51,7 +56,7 @@ test "these games have patches, remakings and things left on the bench" {
 }
 
 test "every game has 35 orders, ends with an empty bench, and is replayed exactly" {
-  turns = careless_game(each(0..20))
+  turns = careless_game(each(0..20), may_promise: each(false, true))
   end = turns[turns.size - 1].after
   expect workshop.replay(turns.map(turn => turn.move)) == (end, turns.size)
   expect end.objects.all(object => object.status is :kept | :gone)
@@ -94,13 +99,13 @@ test "taking a thing apart gives the stock and waste that the counter says, befo
 }
 
 test "what's made or patched is what was previewed, and in steady years it lasts as was forecast" {
-  turns = careless_game(each(0..20))
+  turns = careless_game(each(0..20), may_promise: each(false, true))
   end = turns[turns.size - 1].after
   for turn in turns {
     (id, chalked) = match turn.move {
       :make(_, squares) => (turn.before.objects.size, squares)
       :patch(object, squares) => (object, squares)
-      :take_apart(_) | :close_shop => continue
+      :take_apart(_) | :close_shop | :promise(_) => continue
     }
 
     (need, year) = (end.objects[id].need, turn.before.year)
@@ -133,7 +138,7 @@ fn can_be_served(take book: Ledger, visit: Visit) -> Bool {
 }
 
 test "the callers who are said to be servable are just those for whom the job can be done" {
-  for turn in careless_game(each(0..20)) {
+  for turn in careless_game(each(0..20), may_promise: each(false, true)) {
     expect job.servable(turn.before)
       == workshop.visits(turn.before).filter(visit => can_be_served(turn.before, visit))
   }

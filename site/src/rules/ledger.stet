@@ -35,12 +35,17 @@ spec fn Object.agrees_with_events(self, year: Year) -> Bool {
     and if @has_served() { @need.until <= year }
 }
 
+// An order that was promised in `year`. Only an object that's made afterward can keep the promise,
+// so it records how many there were before.
+pub data Promise { need: Need, year: Year, objects_before: Size }
+
 pub type Refusal = wrong_count | not_in_stock | not_on_bench | no_years_left
 
 pub type Ledger {
   pub readonly year: Year,
   pub readonly squares: List<Square>,
   pub readonly objects: List<Object>,
+  pub readonly promises: List<Promise>,
 }
   // No square is ever added or lost, and one that's in an object is in one that was really made.
   claim @squares.size == square_count
@@ -110,7 +115,11 @@ pub fn Ledger.new() -> Ledger {
   claim every square in result.squares { square.place == :stock }
 
   squares = drum.all_squares.map(id => Square(drum.zone_of(id).thickness))
-  Ledger { year: first_year, squares, objects: [] }
+  Ledger { year: first_year, squares, objects: [], promises: [] }
+}
+
+pub fn Ledger.promise(edit self, need: Need) {
+  @promises.push(Promise { need, year: @year, objects_before: @objects.size })
 }
 
 pub data Tally { stock: Int, in_objects: Int, waste: Int }

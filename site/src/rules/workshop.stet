@@ -3,6 +3,7 @@ import ../story/orders { Order, Outcome }
 import ./drum { SquareId }
 import ./households { Need, circumstance }
 import ./ledger { Happening, Ledger, Object }
+import ./order_book
 import ./square { ObjectId, Year, last_year }
 import ./wear
 
@@ -13,6 +14,7 @@ pub type Move =
   | patch(object: ObjectId, squares: List<SquareId>)
   | take_apart(object: ObjectId)
   | close_shop
+  | promise(need: Need)
 
 pub type NotAtTheStall {}
 
@@ -27,6 +29,11 @@ pub type Stage =
 pub data Visit { need: Need, stage: Stage }
 
 pub fn Visit.is_waiting(self) -> Bool { @stage is :asking | :worn(_) | :finished(_) }
+
+// Whether they're asking for a thing that's in the order book.
+pub fn Visit.is_promised(self, book: Ledger) -> Bool {
+  @stage == :asking and order_book.has(book, @need)
+}
 
 pub fn Visit.object(self) -> ObjectId? {
   match @stage {
@@ -166,8 +173,11 @@ spec fn is_bench_attended(book: Ledger, callers: [Visit]) -> Bool {
 }
 
 fn stage_of(book: Ledger, need: Need) -> Stage? {
-  id = latest_object(book, need) else return if need.from == book.year { :asking } else { none }
+  is_expected = order_book.has(book, need) and circumstance(need.household, book.year) != :away
+  id = latest_object(book, need)
+    else return if need.from == book.year or is_expected { :asking } else { none }
   object = book.objects[id]
+  if is_expected and object.status == :gone { return :asking }
   latest = try object.events.last()
   if latest.year != book.year { return none }
   match latest.what {
@@ -184,13 +194,15 @@ pub fn visits(book: Ledger) -> List<Visit> {
   claim every visit in result { visit.is_about_own_object(book) }
   claim if is_in_order(book) { is_bench_attended(book, result) }
 
-  // Nobody calls without a reason, so a quiet year has no callers.
+  // Nobody calls without a reason, so a quiet year has no callers but those in the order book.
   claim every visit in result {
-    visit.need.from == book.year or any object in book.objects {
-      object.need == visit.need
-        and object.latest().year == book.year
-        and object.latest().what is not :made_do | :kept
-    }
+    visit.need.from == book.year
+      or (visit.is_promised(book) and circumstance(visit.need.household, book.year) != :away)
+      or any object in book.objects {
+        object.need == visit.need
+          and object.latest().year == book.year
+          and object.latest().what is not :made_do | :kept
+      }
   }
 
   // A household asks when its order is new, and again if its thing is taken apart too soon.
@@ -227,6 +239,9 @@ pub fn visits(book: Ledger) -> List<Visit> {
     .sorted_by(visit => (visit.need.until > book.year, visit.need.from == book.year))
 }
 
+// Whoever is in the order book calls when time stops, but doesn't stop it.
+fn stops_time(book: Ledger) -> Bool { visits(book).any(visit => not visit.is_promised(book)) }
+
 spec fn is_allowed(book: Ledger, move: Move) -> Bool {
   match move {
     :make(need, squares) => visits(book).has(Visit { need, stage: :asking })
@@ -239,6 +254,10 @@ spec fn is_allowed(book: Ledger, move: Move) -> Bool {
     :take_apart(object) =>
       object < book.objects.size and book.objects[object].status is :worn | :finished
     :close_shop => book.year < 2024
+    :promise(need) => visits(book).has(Visit { need, stage: :asking })
+      and not order_book.has(book, need)
+      and need.until > book.year + 1
+      and order_book.promises(book, :waiting).size < 3
   }
 }
 
@@ -302,13 +321,14 @@ pub fn play(edit book: Ledger, move: Move) {
   }
 
   claim if succeeds and move == :close_shop {
-    (book.year == 2024 or not visits(book).is_empty())
+    (book.year == 2024 or any visit in visits(book) { not visit.is_promised(book) })
       and if is_in_order(old book) { has_moved_on(book, old book) }
   }
 
-  // No year is skipped in which somebody calls, and none passes with anything on the bench.
+  // No year is skipped in which somebody calls who isn't in the order book, and none passes with
+  // anything on the bench.
   claim before Ledger.pass_year(passing) {
-    (passing.year == old book.year or visits(passing).is_empty())
+    (passing.year == old book.year or every visit in visits(passing) { visit.is_promised(passing) })
       and if is_in_order(old book) { is_bench_clear(passing) }
   }
 
@@ -321,6 +341,11 @@ pub fn play(edit book: Ledger, move: Move) {
     :patch(object, squares) => book.patch(object, wear.thickest_first(book.squares, squares))
     :take_apart(object) => book.take_apart(object)
     :close_shop => close_shop(edit book)
+    :promise(need) => {
+      if not visits(book).has(Visit { need, stage: :asking }) { fail NotAtTheStall {} }
+      if order_book.obstacle(book, need) is some(obstacle) { fail obstacle }
+      book.promise(need)
+    }
   }
 
   prove if is_in_order(old book) and move != :close_shop { is_in_order(book) } by {
@@ -328,10 +353,10 @@ pub fn play(edit book: Ledger, move: Move) {
   }
 }
 
-// Whatever is left on the bench is taken apart, and then the years pass until somebody calls.
+// Whatever is left on the bench is taken apart, and then the years pass until somebody stops them.
 fn close_shop(edit book: Ledger) {
   claim succeeds == (old book.year < last_year)
-  claim if succeeds { book.year == last_year or not visits(book).is_empty() }
+  claim if succeeds { book.year == last_year or stops_time(book) }
   claim if succeeds and is_in_order(old book) { has_moved_on(book, old book) }
   claim if is_in_order(old book) { is_in_order(book) }
   claim if fails { identical(book, old book) }
@@ -340,7 +365,7 @@ fn close_shop(edit book: Ledger) {
   if book.year == last_year { fail ledger.Refusal.no_years_left }
   clear_bench(edit book)
   wait_a_year(edit book)
-  while book.year < last_year and visits(book).is_empty() {
+  while book.year < last_year and not stops_time(book) {
     invariant if is_in_order(old book) { is_in_order(book) and has_moved_on(book, old book) }
 
     wait_a_year(edit book)

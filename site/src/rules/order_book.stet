@@ -1,0 +1,53 @@
+// The order book. How a promise stands is read from what has been made since, so the two can't
+// disagree.
+import ./households { Need, circumstance }
+import ./ledger { Ledger, Promise }
+
+pub const places = 3
+
+pub type Standing = waiting | kept | broken
+
+// Whether the thing has been made since the promise was given.
+pub spec fn was_made(book: Ledger, promise: Promise) -> Bool {
+  any id, object in book.objects { id >= promise.objects_before and object.need == promise.need }
+}
+
+pub fn standing(book: Ledger, promise: Promise) -> Standing {
+  claim (result == :kept) == was_made(book, promise)
+  claim (result == :broken) == (not was_made(book, promise) and book.year >= promise.need.until)
+  claim (result == :waiting) == (not was_made(book, promise) and book.year < promise.need.until)
+
+  latest = book.objects.find_last_where(object => object.need == promise.need)
+  if latest is some(id) and id >= promise.objects_before { return :kept }
+  if book.year < promise.need.until { :waiting } else { :broken }
+}
+
+// The promises that stand so, from the oldest.
+pub fn promises(book: Ledger, wanted: Standing) -> List<Promise> {
+  book.promises.filter(promise => standing(book, promise) == wanted)
+}
+
+// Whether an order is in the book now.
+pub fn has(book: Ledger, need: Need) -> Bool {
+  book.promises.any(promise => promise.need == need and standing(book, promise) == :waiting)
+}
+
+pub type Obstacle = in_the_book | ends_next_year | book_is_full
+
+// Why the book can't take an order, if it can't.
+pub fn obstacle(book: Ledger, need: Need) -> Obstacle? {
+  if has(book, need) { return :in_the_book }
+  if need.until <= book.year + 1 { return :ends_next_year }
+  if promises(book, :waiting).size >= places { :book_is_full } else { none }
+}
+
+// The squares that are due back in time for `need`.
+pub fn due_back(book: Ledger, need: Need) -> Int {
+  book.objects
+    .filter(object => {
+      object.status == :in_use
+        and object.need.until < need.until
+        and circumstance(object.need.household, book.year) != :away
+    })
+    .sum(object => object.need.kind.size)
+}

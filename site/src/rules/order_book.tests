@@ -1,0 +1,113 @@
+import ../helpers { can, hinges, lamp, plane, played, run_of, stove, tray, trunk }
+import ./careless { careless_game }
+import ./workshop { Move, Visit }
+
+const sign = Need { household: :gizaw, kind: :sign, from: 1994, until: 1997 }
+const iddir_stove = Need { household: :tsehay, kind: :stove, from: 1994, until: 2003 }
+
+fn standings(book: Ledger) -> List<Standing> {
+  book.promises.map(promise => standing(book, promise))
+}
+
+fn callers(book: Ledger) -> Text {
+  workshop.visits(book).map(visit => visit.need.household.name).join(" ")
+}
+
+test "a promise brings its caller back, until it's kept or the need ends" {
+  var book = played([:promise(tray), :close_shop])
+  expect (book.year, callers(book), standings(book)) == (1997, "almaz hirut gizaw", [:waiting])
+  is_made = each(true, false)
+  if is_made { workshop.play(edit book, :make(tray, run_of(12, 12))) }
+  workshop.play(edit book, :close_shop)
+  expect book.year == 2000 and standings(book) == [if is_made { :kept } else { :broken }]
+  expect workshop.ending(book, tray)?.outcome == if is_made { :served } else { :went_without }
+}
+
+test "the book takes three orders, each once, and making one frees its place" {
+  var book = played([:promise(tray), :promise(hinges), :promise(can)])
+  expect book.squares == Ledger().squares
+  expect workshop.play(edit book, :promise(iddir_stove)) fails Obstacle.book_is_full
+  workshop.play(edit book, :make(hinges, run_of(0, 4)))
+  expect workshop.play(edit book, :promise(tray)) fails Obstacle.in_the_book
+  expect workshop.play(edit book, :promise(hinges)) fails workshop.NotAtTheStall {}
+  workshop.play(edit book, :promise(iddir_stove))
+  expect promises(book, :waiting).map(promise => promise.need) == [tray, can, iddir_stove]
+}
+
+test "nobody is promised who has been sent away, or hasn't ordered" {
+  expect workshop.replay([:close_shop, :promise(tray)]).1 == 1
+  expect workshop.replay([:promise(Need { ..tray, until: 2010 })]).1 == 0
+}
+
+test "a need that ends in two years can be promised, but not one that ends in the next" {
+  var book = played([:make(hinges, run_of(0, 4)), :close_shop, :close_shop, :close_shop])
+  workshop.play(edit book, :take_apart(0))
+  expect book.year == 2002
+  expect workshop.play(edit book, :promise(hinges)) fails Obstacle.ends_next_year
+  expect obstacle(book, Need { ..hinges, until: 2004 }) is none
+}
+
+test "a worn thing is taken apart first, and an order can be promised a second time" {
+  var book = played([:promise(hinges), :make(hinges, run_of(64, 4)), :close_shop])
+  expect workshop.play(edit book, :promise(hinges)) fails workshop.NotAtTheStall {}
+  for move in [Move.take_apart(0), :promise(hinges), :close_shop] { workshop.play(edit book, move) }
+
+  // These are Bekele's hard times.
+  expect (book.year, standings(book)) == (2000, [:kept, :waiting])
+  expect workshop.visits(book).has(Visit { need: hinges, stage: :asking })
+  workshop.play(edit book, :close_shop)
+  expect (book.year, standings(book)) == (2003, [:kept, :broken])
+}
+
+test "someone who's abroad stays in the book, but doesn't call" {
+  var book = played([:promise(trunk), :make(stove, run_of(12, 10) + run_of(24, 10)), :close_shop])
+  expect (book.year, callers(book)) == (1997, "semhar hirut gizaw")
+  workshop.play(edit book, :close_shop)
+  expect (book.year, callers(book), standings(book)) == (1998, "zemzem", [:waiting])
+  expect workshop.play(edit book, :make(trunk, run_of(36, 18))) fails workshop.NotAtTheStall {}
+}
+
+test "squares are due back from things in use whose needs end sooner, unless they're abroad" {
+  var book = played([
+    :make(plane, run_of(0, 3)),
+    :make(lamp, run_of(3, 4)),
+    :make(sign, run_of(7, 10)),
+    :make(trunk, run_of(17, 18)),
+    :make(tray, run_of(48, 12)),
+  ])
+  expect (due_back(book, stove), due_back(book, iddir_stove)) == (35, 47)
+
+  // The first three are on the bench in 1997, and Semhar leaves in 1998.
+  workshop.play(edit book, :close_shop)
+  expect due_back(book, iddir_stove) == 30
+  book.pass_year()
+  expect due_back(book, iddir_stove) == 12
+}
+
+// The model is a book that's written up by hand after each move.
+test "in careless games, the book agrees with a plain list, and its people call" {
+  var model = List<(Need, Standing)>()
+  for turn in careless_game(each(0..20), may_promise: true) {
+    book = turn.after
+    if turn.move is :promise(need) { model.push((need, :waiting)) }
+    for edit entry in model {
+      if entry.1 != :waiting { continue }
+      if turn.move is :make(need, _) and need == entry.0 { entry.1 = :kept }
+      if book.year >= entry.0.until { entry.1 = :broken }
+    }
+
+    expect book.promises.map(promise => (promise.need, standing(book, promise))) == model
+    waiting = model.filter(entry => entry.1 == :waiting).map(entry => entry.0)
+    expect waiting.size <= 3
+    for need in waiting {
+      is_abroad = need.household == :semhar and 1998 <= book.year <= 2017
+      expect workshop.visits(book).has(Visit { need, stage: :asking }) == not is_abroad
+    }
+
+    if turn.move == :close_shop and book.year < 2024 {
+      expect workshop.visits(book).any(visit => not waiting.has(visit.need))
+    }
+  }
+
+  expect model.any(entry => entry.1 == :kept) and model.all(entry => entry.1 != :waiting)
+}
