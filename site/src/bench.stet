@@ -27,12 +27,13 @@ pub live chalked = if @stroke is some(stroke) {
 }
 
 // The next caller who's waiting, going round from this one. Those who were passed over get no
-// second turn unless there's enough stock for them, or the round would never end.
+// second turn if they're in the order book or there isn't enough stock for them, or the round would
+// never end.
 pub live next_visit = {
   here = game.visits.find_where(visit => visit == @visit) else 0
   game.visits[here..].first_where(visit => visit.is_waiting() and visit != @visit)
     else game.visits[..here].first_where(
-      visit => visit.is_waiting() and visit.squares_wanted(game.book) <= game.stock
+      visit => visit.is_waiting() and not visit.is_promised(game.book) and visit.squares_wanted(game.book) <= game.stock
     )
 }
 

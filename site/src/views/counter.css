@@ -10,3 +10,6 @@ footer, .chalking { display: flex; flex-wrap: wrap; gap: 0.5rem; }
 footer { padding-top: 0.75rem; border-top: 1px solid var(--rule); }
 .chalking { width: 100%; }
 .end { margin-left: auto; }
+.promising { display: flex; align-items: center; gap: 0.7rem; font-size: 0.88rem; line-height: 1.35; }
+.promising button { flex: none; }
+.why-not { font-weight: 600; }

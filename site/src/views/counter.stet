@@ -5,8 +5,9 @@ import ../bench
 import ../game
 import ../rules/biography
 import ../rules/job
+import ../rules/order_book { Obstacle }
 import ../rules/square { ObjectId, flattening_loss }
-import ../rules/workshop { Move, Visit }
+import ../rules/workshop { Move, Stage, Visit }
 import ../story/impressions
 import ../story/orders
 import ../story/people
@@ -32,6 +33,7 @@ pub view Counter(visit: Visit, on.close_shop) {
       <div class="facts" aria-live="polite"><Facts visit={visit}/></div>
     </div>
     <footer><Choices visit={visit} on.close_shop={on.close_shop()}/></footer>
+    if visit.stage is :asking | :worn(_) { <Promising visit={visit}/> }
     <Shelf heading="This metal was once" objects={@past}/>
   </article>
 }
@@ -92,6 +94,8 @@ action play(move: Move) {
 }
 
 view Choices(visit: Visit, on.close_shop) {
+  live is_settled = not visit.is_waiting() or visit.is_promised(game.book)
+
   if 0 < bench.wanted <= game.stock {
     <Chalking/>
     <button
@@ -110,12 +114,12 @@ view Choices(visit: Visit, on.close_shop) {
   }
   if bench.next_visit is some(next) {
     <button
-      class="end {if visit.is_waiting() { "ghost" } else { "primary" }}"
+      class="end {if @is_settled and bench.job_move is none { "primary" } else { "ghost" }}"
       on.click={bench.turn_to(next.need)}
     >
       "Next: {people.of(next.need.household).name}" <Icon name={icons.arrow_right}/>
     </button>
-  } else if not visit.is_waiting() or bench.wanted > game.stock {
+  } else if @is_settled or bench.wanted > game.stock {
     <button class="end primary" on.click={on.close_shop()}>
       "Close for the year" <Icon name={icons.arrow_right}/>
     </button>
@@ -134,4 +138,33 @@ view Chalking() {
       "Rub out"
     </button>
   </div>
+}
+
+view Promising(visit: Visit) {
+  live why_not = why_not_promise(order_book.obstacle(game.book, visit.need), visit.stage)
+
+  <div class="promising">
+    <button
+      disabled={@why_not is not none}
+      aria-describedby="promising"
+      on.click={play(:promise(visit.need))}
+    >
+      <Icon name={icons.notebook_pen}/> "Promise it"
+    </button>
+    <div id="promising">
+      if @why_not is some(reason) { <p class="why-not">{reason}</p> }
+      <p class="due-back muted">
+        "{words.squares(order_book.due_back(game.book, visit.need))} are due back in time."
+      </p>
+    </div>
+  </div>
+}
+
+// The book's reasons come first, so that nobody takes a thing apart for a promise that's refused.
+table why_not_promise(obstacle: Obstacle?, stage: Stage) -> Str? {
+  some(:in_the_book)    | _       => "It’s in the order book."
+  some(:ends_next_year) | _       => "It’s too late: the need ends next year."
+  some(:book_is_full)   | _       => "The order book is full."
+  none                  | :asking => none
+  none                  | _       => "The worn one must be taken apart first."
 }

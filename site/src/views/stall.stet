@@ -6,6 +6,7 @@ import ../rules/job
 import ../story/people
 import ./closing { Closing }
 import ./counter { Counter }
+import ./promises { Promises }
 import ./sheet { Sheet }
 import ./street { Street }
 import ./talk { Talk }
@@ -18,6 +19,7 @@ pub view Stall() {
       if not game.is_over { <button on.click={close_shop()}>"Let time pass"</button> }
     </Street>
     <div class="floor">
+      <Promises/>
       if game.is_over {
         <Closing/>
       } else if bench.visit is some(visit) {
@@ -35,7 +37,7 @@ action close_shop() {
   skip if running
 
   shown = copy game.book
-  names = job.servable(shown).map(visit => people.of(visit.need.household).name)
+  names = job.servable(shown).filter(visit => not visit.is_promised(shown)).map(visit => people.of(visit.need.household).name)
   question = game.Question {
     title: "Send them away?",
     detail: "Still waiting: {names.join(", ")}. Whoever leaves now will have to do without.",

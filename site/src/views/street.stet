@@ -60,6 +60,7 @@ view Caller(visit: Visit) {
     <small>
       if not visit.is_waiting() { <Icon name={icons.check}/> }
       match visit.stage {
+        :asking if visit.is_promised(game.book) => "promised · {visit.need.kind.size}"
         :asking => "{visit.need.kind.name} · {visit.need.kind.size}"
         :worn(object) => "patch · {game.book.holes(object)}"
         :finished(_) => "returns {visit.need.kind.name}"

@@ -1,0 +1,127 @@
+import test_tabs { css, open_tab, wait }
+import ../helpers {
+  can, hinges, lamp, open_game, plane, press_squares, run_of, save_of, stove, text, tray, trunk,
+}
+import ../rules/households { Need }
+import ../rules/workshop { Move }
+
+with test_tabs
+
+const three_orders = "Almaz’s coffee tray 12 squares, until 2000 | Bekele’s shutter hinges 4 squares, until 2003 | Tolosa’s watering can 15 squares, until 2003"
+
+test "the book holds three, making one frees its place, and Undo puts it back" {
+  tab = open_game([])
+  expect tab.is_visible("Nobody is waiting on a promise.")
+  for caller in ["Almaz tray · 12", "Bekele hinges · 4", "Tolosa can · 15"] {
+    tab.click(caller)
+    tab.click("Promise it")
+    expect tab.is_disabled("Promise it") and text(tab, ".why-not") == "It’s in the order book."
+  }
+
+  expect text(tab, "span.stock") == "96 in stock" and text(tab, ".promises li") == three_orders
+  tab.click("Tsehay stove · 20")
+  expect tab.is_disabled("Promise it") and text(tab, ".why-not") == "The order book is full."
+  for control in ["Bekele promised · 4", "Fill with thin", "Make it", "Tsehay stove · 20"] {
+    tab.click(control)
+  }
+
+  expect tab.is_enabled("Promise it") and tab.count(css(".why-not")) == 0
+  tab.click("Undo")
+  tab.reload()
+  expect text(tab, ".promises li") == three_orders
+}
+
+test "a promise is saved, and undoing it brings back its caller with their chalk" {
+  tab = open_game([])
+  press_squares(tab, "A1, B1")
+  tab.click("Promise it")
+  expect tab.stored(:local, "drum") == save_of([:promise(tray)]) and tab.is_focused(css("#counter"))
+  tab.click("Next: Dawit")
+  tab.click("Undo")
+  expect text(tab, "#counter, .count") == "Almaz’s coffee tray | 2 of 12 squares chalked"
+  expect tab.count(css(".promises li")) == 0 and tab.is_enabled("Promise it")
+}
+
+test "two tabs can't both take the last place" {
+  first = open_game([:promise(hinges), :promise(can)])
+  second = open_tab("/")
+  first.store(
+    :local,
+    "drum",
+    save_of([:promise(hinges), :promise(can), :promise(stove)]),
+    is_heard: false,
+  )
+  first.click("Promise it")
+  expect first.is_visible("The game was changed in another tab, so this wasn’t done.")
+  expect text(first, ".why-not") == "The order book is full."
+  second.reload()
+  expect second.texts(css(".promises li b"))
+    == ["Bekele’s shutter hinges", "Tolosa’s watering can", "Zemzem’s sambusa stove"]
+}
+
+test "the counter says what's due back in time, and a promise needs no stock" {
+  tab = open_game([
+    :make(plane, run_of(0, 3)),
+    :make(lamp, run_of(3, 4)),
+    :make(Need { household: :gizaw, kind: :sign, from: 1994, until: 1997 }, run_of(7, 10)),
+    :make(trunk, run_of(17, 18)),
+    :make(tray, run_of(35, 12)),
+  ])
+  tab.click("Tsehay stove · 20")
+  expect text(tab, ".due-back") == "47 squares are due back in time."
+  tab.click("Zemzem stove · 20")
+  expect text(tab, ".due-back") == "35 squares are due back in time."
+  for control in [
+    "Fill with thin", "Make it", "Tolosa can · 15", "Fill with thin", "Make it",
+    "Tsehay stove · 20",
+  ] {
+    tab.click(control)
+  }
+
+  expect text(tab, ".shortfall") == "You’re 6 squares short."
+  tab.click("Promise it")
+  expect text(tab, ".promises li") == "Tsehay’s iddir stove 20 squares, until 2003"
+}
+
+test "the question leaves out whoever is in the book, and isn't asked if that's everyone" {
+  tab = open_game([:promise(tray), :close_shop])
+  expect text(tab, ".caller") == "Almaz promised · 12 | Hirut tray · 12 | Gizaw lorry · 6"
+  tab.click("Let time pass")
+  expect text(tab, "dialog p").starts_with("Still waiting: Hirut, Gizaw.")
+  for control in [
+    "Keep working", "Next: Hirut", "Promise it", "Next: Gizaw", "Promise it", "Close for the year",
+  ] {
+    tab.click(control)
+  }
+
+  expect text(tab, "#year") == "2000" and tab.is_visible("Nobody is waiting on a promise.")
+}
+
+test "a worn can is promised once it's taken apart" {
+  tab = open_game([:make(can, run_of(0, 12) + run_of(64, 3)), :close_shop, :close_shop])
+  tab.click("Tolosa patch · 3")
+  expect text(tab, "#year") == "2000" and tab.is_disabled("Promise it")
+  expect text(tab, ".why-not") == "The worn one must be taken apart first."
+  tab.click("Take it apart")
+  tab.click("Promise it")
+  expect text(tab, ".promises li") == "Tolosa’s watering can 15 squares, until 2003"
+}
+
+test "hinges that are needed only until next year can't be promised, before or after they're taken apart" {
+  tab = open_game([:make(hinges, run_of(0, 4)), :close_shop, :close_shop, :close_shop])
+  expect text(tab, "#year, .why-not") == "2002 | It’s too late: the need ends next year."
+  tab.click("Take it apart")
+  expect text(tab, ".why-not") == "It’s too late: the need ends next year."
+  expect tab.is_disabled("Promise it")
+}
+
+test "the book says who's abroad" {
+  tab = open_game([
+    :promise(trunk),
+    :make(stove, run_of(12, 10) + run_of(24, 10)),
+    :close_shop,
+    :close_shop,
+  ])
+  expect text(tab, "#year, .caller") == "1998 | Zemzem patch · 4"
+  expect text(tab, ".promises li") == "Semhar’s wedding trunk 18 squares, until 1999 · abroad"
+}
