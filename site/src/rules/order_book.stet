@@ -27,6 +27,11 @@ pub fn promises(book: Ledger, wanted: Standing) -> List<Promise> {
   book.promises.filter(promise => standing(book, promise) == wanted)
 }
 
+// The latest of an order's promises that stand so.
+pub fn find(book: Ledger, need: Need, wanted: Standing) -> Promise? {
+  promises(book, wanted).last_where(promise => promise.need == need)
+}
+
 // Whether an order is in the book now.
 pub fn has(book: Ledger, need: Need) -> Bool {
   book.promises.any(promise => promise.need == need and standing(book, promise) == :waiting)

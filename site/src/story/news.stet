@@ -1,6 +1,7 @@
 // What the market says about households that aren't at the stall to say it themselves.
 import ../rules/households { Household, Need, circumstance }
 import ../rules/ledger { Ledger, Object }
+import ../rules/order_book
 import ../rules/workshop
 import ./orders
 import ./people
@@ -19,12 +20,17 @@ fn ending(book: Ledger, need: Need) -> Item? {
   ended = try workshop.ending(book, need)
   (order, name) = (orders.for_need(need), people.of(need.household).name)
   (headline, text) = match ended.outcome {
-    :went_without => ("{name} went without", "{order.if_without}")
+    :went_without => ("{name} went without", "{order.if_without}{broken_promise(book, need)}")
     :served if need.is_keepsake => ("A letter from {name}", "“{order.if_served}”")
     :served => return none
   }
 
   Item { year: ended.year, household: need.household, headline, text }
+}
+
+fn broken_promise(book: Ledger, need: Need) -> Text {
+  promise = order_book.find(book, need, :broken) else return ""
+  " You promised the {orders.for_need(need).title} in {promise.year}, and the market hasn’t forgotten."
 }
 
 fn making_do(object: Object) -> Item? {

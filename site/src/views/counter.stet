@@ -11,6 +11,7 @@ import ../rules/workshop { Move, Stage, Visit }
 import ../story/impressions
 import ../story/orders
 import ../story/people
+import ../story/waiting
 import ../story/words
 import ./forecast { Outlook }
 import ./shelf { Shelf }
@@ -39,6 +40,11 @@ pub view Counter(visit: Visit, on.close_shop) {
 }
 
 fn speech(visit: Visit) -> Text {
+  if order_book.find(game.book, visit.need, :waiting) is some(promise)
+      and promise.year < game.book.year {
+    return "“{waiting.remark(visit.need.household, game.book.year - promise.year)}”"
+  }
+
   order = orders.for_need(visit.need)
   match visit.stage {
     :asking if visit.need.from == game.book.year => "“{order.request}”"

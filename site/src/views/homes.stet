@@ -4,6 +4,7 @@ import ../art/portrait { Portrait }
 import ../game
 import ../rules/biography
 import ../rules/households { Household, Need, circumstance }
+import ../rules/order_book
 import ../rules/wear { Part }
 import ../rules/workshop
 import ../story/impressions
@@ -88,6 +89,10 @@ fn summarize(need: Need) -> Summary {
   if workshop.latest_object(game.book, need) is some(id)
       and game.book.objects[id].status == :in_use {
     return Summary { label: "in use", tone: "warning", text: impressions.of(game.book, id) }
+  }
+
+  if order_book.has(game.book, need) {
+    return Summary { label: "promised", tone: "primary", text: "“{order.request}”" }
   }
 
   label = if game.visits.any(visit => visit.need == need) { "at your stall" } else { "sent away" }

@@ -125,3 +125,35 @@ test "the book says who's abroad" {
   expect text(tab, "#year, .caller") == "1998 | Zemzem patch · 4"
   expect text(tab, ".promises li") == "Semhar’s wedding trunk 18 squares, until 1999 · abroad"
 }
+
+test "a promise is marked in Households while it waits, and talked of once it's broken" {
+  tab = open_game([:promise(tray)])
+  expect tab.has_text(css(".speech"), "two cups at a time")
+  for control in ["Let time pass", "Send them away"] { tab.click(control) }
+  expect text(tab, ".speech").starts_with("“It’s been 3 years, you know.")
+  tab.click("Households")
+  expect text(tab, "#home-almaz h3") == "1994: the coffee tray promised"
+  wait(1s)
+  for control in ["Workshop", "Let time pass", "Send them away"] { tab.click(control) }
+  expect text(tab, "#year, #counter") == "2000 | Almaz’s bus-stop lamp"
+  expect tab.count(css(".promises li")) == 0
+  mentions = tab.texts(css(".news li")).filter(item => item.contains("promised"))
+  expect mentions.size == 1 and mentions[0].starts_with("2000 · Almaz went without")
+  expect mentions[0].ends_with(
+    "given up the round. You promised the coffee tray in 1994, and the market hasn’t forgotten."
+  )
+  tab.click("Households")
+  expect text(tab, "#home-almaz h3").starts_with("1994: the coffee tray went without")
+}
+
+test "a promise that was kept isn't held against you when the thing is lost later" {
+  kept: List<Move> = [:promise(hinges), :make(hinges, run_of(64, 4))]
+  tab = open_game(kept + List.filled(3, :close_shop))
+  expect tab.is_visible("2003 · Bekele went without") and not tab.has_text(css(".news"), "promised")
+}
+
+test "a promise that runs out abroad is broken in a year when time doesn't stop" {
+  tab = open_game([:promise(trunk), :close_shop, :close_shop])
+  expect text(tab, "#year") == "2000" and tab.is_visible("1999 · Semhar went without")
+  expect tab.has_text(css(".news"), "You promised the wedding trunk in 1994")
+}
