@@ -8,11 +8,15 @@ import ./wear { Part, Status }
 pub type Happening = made | made_do | wore_through | patched | finished | kept | taken_apart
 pub data Event { year: Year, what: Happening }
 
-pub data Object { need: Need, status: Status, events: List<Event> }
+// `years_with_hole` are those that it began with one. A hole that's abroad leaves no event.
+pub data Object { need: Need, status: Status, events: List<Event>, years_with_hole: List<Int> = [] }
 
 // Whether an object is `earlier` with a new status, and one more event that says why.
 pub spec fn Object.is_next(self, earlier: Object, status: Status, event: Event) -> Bool {
-  @need == earlier.need and @status == status and @events == earlier.events + [event]
+  @need == earlier.need
+    and @status == status
+    and @events == earlier.events + [event]
+    and @years_with_hole == earlier.years_with_hole
 }
 
 pub spec fn Object.latest(self) -> Event { @events[@events.size - 1] }
@@ -244,6 +248,7 @@ pub fn Ledger.make(edit self, need: Need, chosen: [SquareId]) {
     @objects[made].need == need
       and @objects[made].status == :in_use
       and @objects[made].events == [Event { year: @year, what: :made }]
+      and @objects[made].years_with_hole.is_empty()
   }
 
   if chosen.size != need.kind.size { fail Refusal.wrong_count }
@@ -475,6 +480,17 @@ pub fn Ledger.pass_year(edit self) {
     }
   }
 
+  // The new year is recorded for just those things in use that begin it with a hole.
+  claim if succeeds {
+    every id, before in old @objects {
+      @objects[id].years_with_hole == if before.status == :in_use and count_holes(@squares, id) > 0 {
+        before.years_with_hole + [Int(@year)]
+      } else {
+        before.years_with_hole
+      }
+    }
+  }
+
   if @year == last_year { fail Refusal.no_years_left }
   @wear_squares()
   @year += 1
@@ -509,6 +525,7 @@ fn Ledger.wear_squares(edit self) {
 }
 
 fn Object.review(edit self, year: Year, has_hole: Bool) {
+  if has_hole { @years_with_hole.push(year) }
   times = circumstance(@need.household, year)
   @status = wear.owners_choice(@need, year, has_hole, times)
   match @status {
