@@ -18,6 +18,10 @@ pub const story: List<Order> = [
       Six years of stairs, and I saved a coin on every one. I’ve rented a doorway and four stools.
       Take the tray back. From now on they can come to me.
       """,
+    if_got_by: """
+      There were whole years when I had no tray that I could trust, and the top floor took to tea.
+      I’ve rented a doorway, but it’s a narrow one, and the four stools are borrowed.
+      """,
     if_without: """
       A canteen opened at the railway office, with a trolley. Almaz couldn’t keep up two cups at a
       time, and has given up the round.
@@ -38,6 +42,10 @@ pub const story: List<Order> = [
     if_served: """
       Four stools became twenty. A taxi driver sat on the same one for three years before he said
       why. He gave me an electric roaster instead of a ring.
+      """,
+    if_got_by: """
+      Some years the street could smell my coffee, and some years it walked by. Four stools became
+      seven. One taxi driver came either way, so I’ve married him. His sister has a roaster.
       """,
     if_without: """
       Almaz buys her beans ready roasted. The doorway pays its rent and no more, but a taxi driver
@@ -60,6 +68,10 @@ pub const story: List<Order> = [
       The drivers called it the Lamp Stop, and now the conductors do too. One driver has married
       me. I’m going back to coffee, in daylight.
       """,
+    if_got_by: """
+      On the nights when I had a good light I sold out, and on the others I ate the stock. One
+      driver stopped even in the dark. I’ve married him, and I’m going back to coffee.
+      """,
     if_without: """
       Almaz sold barley by the headlights of whatever was passing. One taxi took to waiting there
       with its lights on, and she has married the driver.
@@ -80,6 +92,10 @@ pub const story: List<Order> = [
       The light railway opened, and I rode it from end to end. I told the whole carriage that it
       was built on my coffee. The crews have gone, so here’s your stove.
       """,
+    if_got_by: """
+      The light railway has opened. For a good part of the digging I couldn’t keep a pot on the
+      boil, so I can only claim two of the stations. I get off at both.
+      """,
     if_without: """
       The light railway has opened. Its crews drank their coffee at another woman’s stove, and
       Almaz was paid to wash the cups.
@@ -99,6 +115,10 @@ pub const story: List<Order> = [
     if_served: """
       She poured all three rounds at the wedding and didn’t spill a drop. It hangs on her wall
       now. You won’t be getting this one back.
+      """,
+    if_got_by: """
+      She went so long without a tray fit to practise on that she slopped the third round on his
+      eldest aunt. They’re married anyway. She’s keeping it, behind the kitchen door.
       """,
     if_without: """
       Almaz’s niece was married with a tray from Dubai. It’s very shiny, Almaz says, and leaves

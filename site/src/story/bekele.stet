@@ -19,6 +19,11 @@ pub const story: List<Order> = [
       Thieves tried every shutter in the street, and gave up at mine. Now the landlord is fitting
       roller doors, and people want suits again. I had the only machine left.
       """,
+    if_got_by: """
+      For years I couldn’t trust that shutter, so I slept in the shop with one arm through the
+      Singer. I still have the machine, if not my back. The landlord is fitting roller doors, and a
+      few people want suits again.
+      """,
     if_without: """
       Someone cut the bootlace and took Bekele’s Singer. He goes from door to door with a needle
       now, still wearing a tie.
@@ -39,6 +44,10 @@ pub const story: List<Order> = [
     if_served: """
       I have a waiting list, and a tailor with a waiting list shouldn’t have a sign. It looks
       needy. Do something else with it.
+      """,
+    if_got_by: """
+      Some seasons the bridegrooms could find me, and some they went to Bole. I have no waiting
+      list, but I do have their fathers, who need letting out. They know the way by now.
       """,
     if_without: """
       The bridegrooms went to the new shops in Bole. Bekele makes school uniforms, and gives every
@@ -61,6 +70,10 @@ pub const story: List<Order> = [
       Six years of front doors, and last week I saw my own Singer in a dealer’s window. I had just
       enough. It still pulls to the left.
       """,
+    if_got_by: """
+      When I had a sound trunk it was the front door, and when I hadn’t it was the back. I’ve found
+      my own Singer at a dealer’s, and have paid for the treadle. The rest is to follow, monthly.
+      """,
     if_without: """
       Bekele saw his own Singer in a dealer’s window, and couldn’t meet the price. He goes in on
       Saturdays to oil it.
@@ -81,6 +94,10 @@ pub const story: List<Order> = [
       He wanted a tarpaulin for it, so I showed him how to hem. Now he has no time for the lorry.
       He’s seven, and his stitches are better than his father’s.
       """,
+    if_got_by: """
+      Whenever he had no lorry fit for the road, he went back to my scissors. They’ll never cut
+      silk again. Still, he’s seven, and has sewn on a button, very firmly.
+      """,
     if_without: """
       Bekele’s grandson was given a telephone to keep him quiet. It worked. He doesn’t come to the
       shop much.
@@ -100,6 +117,10 @@ pub const story: List<Order> = [
     if_served: """
       They pulled down Piassa in a month. I lifted the door off your hinges, and took both. It
       stands in my new flat, on the sixth floor, leading nowhere.
+      """,
+    if_got_by: """
+      They pulled down Piassa in a month. My door had dragged for too many years, and it split as I
+      lifted it. I saved the half with your hinges on. It’s my table now, on the sixth floor.
       """,
     if_without: """
       Old Piassa has been pulled down. Bekele’s door had rusted to its frame, and he had to leave

@@ -17,6 +17,10 @@ pub const story: List<Order> = [
       I’m nine now, so I don’t play. I bent the wings eleven ways to see which fell slowest. My
       teacher says that’s called physics, and there’s more of it.
       """,
+    if_got_by: """
+      A lot of the time I had nothing to fly, so I sat and waited, like a real pilot. I’m nine now.
+      I asked my teacher what keeps them up, and she says it’s physics, and to sit down.
+      """,
     if_without: """
       Dawit has stopped looking up on Tuesdays. He spends his afternoons at the tyre mender’s,
       handing up the levers.
@@ -36,6 +40,10 @@ pub const story: List<Order> = [
     if_served: """
       Second in the whole district! The airline says to come back when I’ve worked on real
       engines. I can wait. I’ve been waiting since I was six.
+      """,
+    if_got_by: """
+      I only had a proper light for part of the syllabus, so don’t ask me about magnets. I passed
+      by one point. The airline says to go and work on real engines, and then they’ll see.
       """,
     if_without: """
       Dawit studied under a street light, and missed the mark by four points. He has found work
@@ -57,6 +65,10 @@ pub const story: List<Order> = [
       A garage owner read your sign every day for three years, and at last he had a flat. He
       watched me work, and he’s taken me on.
       """,
+    if_got_by: """
+      Some of the time they could tell that I was a business, and the rest I was a boy with a
+      basin. A garage owner did stop in the end. He’s going to try me on Saturdays.
+      """,
     if_without: """
       The minibuses drove past Dawit’s bit of kerb without seeing it. He has sold the pump, and
       sweeps a garage.
@@ -77,6 +89,10 @@ pub const story: List<Order> = [
       I mended a tug on the apron, with a chief engineer watching. I start in the hangar on
       Monday. They issue a red chest on wheels, but I’ll miss this one.
       """,
+    if_got_by: """
+      For years I had nowhere safe for my tools, and did more borrowing than mending. The hangar
+      has taken me on, but only to change wheels. Still, they’re the wheels of aeroplanes.
+      """,
     if_without: """
       Dawit’s tools went missing one at a time. He drives a taxi from the airport now, and knows
       every aircraft by its sound.
@@ -95,6 +111,10 @@ pub const story: List<Order> = [
     if_served: """
       She sleeps with it, wings and all. Her first tooth came out on Tuesday, and she says it’s
       yours.
+      """,
+    if_got_by: """
+      She went so long without one that was fit to fly that the plastic one still gets the pillow.
+      Yours has the foot of the bed, and she won’t part with it. Nor with the tooth.
       """,
     if_without: """
       The plastic plane has stopped singing. Dawit knows how to mend it, and hasn’t told anyone.

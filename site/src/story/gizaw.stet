@@ -18,6 +18,11 @@ pub const story: List<Order> = [
       They all know the way now. I’ve paid off the loom, and sent to Chencha for my wife and boy.
       The trader has asked me for a job.
       """,
+    if_got_by: """
+      For much of the time there was nothing to show them the way, and the trader had those. But
+      enough of them came. I still owe on the loom, and I’ve sent to Chencha for my wife and boy
+      anyway.
+      """,
     if_without: """
       Gizaw still weaves for the trader, and owes him for the thread. His wife and son remain in
       Chencha, two days away.
@@ -38,6 +43,10 @@ pub const story: List<Order> = [
     if_served: """
       My son has finished school without once throwing a shuttle for money. We have electricity,
       and I can see every mistake that I ever made.
+      """,
+    if_got_by: """
+      Whenever I had no good light to work by, the boy had to take his turn at the loom. He has got
+      through school, near the bottom, with a weaver’s shoulders. We have electricity now.
       """,
     if_without: """
       Gizaw’s son left school to help with the orders. He’s quick at the loom, and draws patterns
@@ -60,6 +69,10 @@ pub const story: List<Order> = [
       He drove it to the road every day to wait for me. My wife couldn’t stand it, and has brought
       him to Addis. We’re three in one room, and I’m very happy.
       """,
+    if_got_by: """
+      He went a long time with nothing fit to drive, and that’s longer at his age. My wife has
+      brought him to Addis. He calls me Mister Gizaw, but he does sit next to me.
+      """,
     if_without: """
       Gizaw’s son has been sent to Addis to learn the loom. They work side by side, and are very
       polite to each other.
@@ -80,6 +93,10 @@ pub const story: List<Order> = [
       I saw our shawls on television at midnight, a whole stadium of them. We have six looms now.
       My hands are nearly their own colour again.
       """,
+    if_got_by: """
+      I couldn’t keep the dye on the boil all through, and the big order went elsewhere. But I saw
+      one of our shawls on television, near the back. I’m almost sure. We have a second loom now.
+      """,
     if_without: """
       The Millennium shawls were printed in a factory overseas, from one of Gizaw’s patterns. They
       even copied his mistake.
@@ -99,6 +116,10 @@ pub const story: List<Order> = [
     if_served: """
       It was over her baggage allowance, so here it is. She telephoned from Washington. She has
       set off the smoke alarm, and met every Ethiopian in the building.
+      """,
+    if_got_by: """
+      It was over her baggage allowance, so here it is. She missed so many lessons for want of a
+      sound pan that she can only do very dark. In Washington they think that it’s meant.
       """,
     if_without: """
       Gizaw’s sister has gone to Washington. She drinks her coffee out of paper, walking. Her

@@ -18,6 +18,10 @@ pub const story: List<Order> = [
       I passed! They read out the names, and my mother ululated in the headmaster’s ear. I have a
       place to study nursing in Gondar.
       """,
+    if_got_by: """
+      There were a lot of nights when I had nothing to read by. They read out the names, and mine
+      was the very last. It’s still a place in Gondar, and my mother still ululated.
+      """,
     if_without: """
       Hirut missed the pass mark by one subject. She says that she’ll sit it again, when she has
       found the fee.
@@ -38,6 +42,10 @@ pub const story: List<Order> = [
     if_served: """
       It’s been my desk, my cupboard and once a cot. I’m a midwife now, with a real cupboard. You
       may call me Sister.
+      """,
+    if_got_by: """
+      I didn’t always have anywhere safe for my things, and the mice had a term’s food and most of
+      anatomy. I sat that twice. But I’m a midwife, and the babies don’t ask about marks.
       """,
     if_without: """
       Hirut’s books got soaked on the bus to Gondar. She copied out a friend’s by hand, and has
@@ -60,6 +68,10 @@ pub const story: List<Order> = [
       I passed at the second try, and the midwifery school has taken me. I never want to see
       chewing gum again.
       """,
+    if_got_by: """
+      I could only pay for night school in the months when I had a tray worth carrying. I scraped
+      through, and the midwifery school has taken me from its reserve list. I’ll catch up.
+      """,
     if_without: """
       Hirut took work mopping a maternity ward. The matron found her reading the charts, and is
       paying for her training.
@@ -80,6 +92,10 @@ pub const story: List<Order> = [
       Eleven hundred births, and not one fever from an instrument. They’ve sent us a generator at
       last. Some of those children pass your stall on the way to school.
       """,
+    if_got_by: """
+      When I had a stove to rely on, we worked through the power cuts. When I hadn’t, it was a taxi
+      across town. Six hundred births, and I do think about the others. They’ve sent a generator.
+      """,
     if_without: """
       When the power fails in Kolfe, Hirut sends the mothers across town by taxi. She has
       delivered nine babies on the back seat.
@@ -99,6 +115,10 @@ pub const story: List<Order> = [
     if_served: """
       We never closed, not for a day. They’ve run a pipe to the gate now. I train the young
       midwives, and tell them all about doing homework in the dark.
+      """,
+    if_got_by: """
+      For too much of it we had only a jug and a bucket, and had to shut in the afternoons. But we
+      opened every morning, and nobody went in unwashed. They’ve run a pipe to the gate now.
       """,
     if_without: """
       The health post had to close for two months, when Hirut caught the virus herself. She’s back

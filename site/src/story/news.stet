@@ -1,6 +1,7 @@
 // What the market says about households that aren't at the stall to say it themselves.
 import ../rules/households { Household, Need, circumstance }
 import ../rules/ledger { Ledger, Object }
+import ../rules/lost_years
 import ../rules/order_book
 import ../rules/workshop
 import ./orders
@@ -18,13 +19,14 @@ pub fn so_far(book: Ledger) -> List<Item> {
 
 fn ending(book: Ledger, need: Need) -> Item? {
   ended = try workshop.ending(book, need)
-  (order, name) = (orders.for_need(need), people.of(need.household).name)
-  (headline, text) = match ended.outcome {
-    :went_without => ("{name} went without", "{order.if_without}{broken_promise(book, need)}")
-    :served if need.is_keepsake => ("A letter from {name}", "“{order.if_served}”")
+  name = people.of(need.household).name
+  headline = match ended.outcome {
+    :went_without => "{name} went without"
+    :served if need.is_keepsake => "A letter from {name}"
     :served => return none
   }
 
+  text = words.ending(need, try lost_years.fate(book, need)) + broken_promise(book, need)
   Item { year: ended.year, household: need.household, headline, text }
 }
 

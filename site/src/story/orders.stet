@@ -10,11 +10,13 @@ import ./tolosa
 import ./tsehay
 import ./zemzem
 
-// A need was `served` if the household still had the thing when the need ended.
+// A need was `served` if the household still had the thing when the need ended, whether it was seen
+// through or only got by.
 pub type Outcome = served | went_without
 
 // An order with an `after` is only placed if the household's previous one ended that way.
-// `if_without` is the market's gossip, and the other three texts are the customer's own words.
+// `if_without` is the market's gossip, and the other four texts are the customer's own words.
+// `if_got_by` has to be true whether the thing came late or kept failing.
 pub data Order {
   need: Need,
   after: Outcome? = none,
@@ -22,6 +24,7 @@ pub data Order {
   request: Text,
   if_worn: Text,
   if_served: Text,
+  if_got_by: Text,
   if_without: Text,
 }
 

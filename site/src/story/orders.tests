@@ -100,3 +100,8 @@ test "the orders are those that saved games were played with" {
     "lamp 2021-2024",
   ]
 }
+
+test "every order has words of its own for each ending" {
+  endings = all.flat_map(order => [order.if_served, order.if_got_by, order.if_without])
+  expect Set.of(endings).size == 3 * all.size and endings.all(words => not words.is_blank())
+}

@@ -18,6 +18,11 @@ pub const story: List<Order> = [
       They came at night in 1998, and let me take one trunk. I kept it packed for twenty years. I
       was on the first flight back from Asmara. I did say that I’d return it.
       """,
+    if_got_by: """
+      They came at night in 1998. I’d had so little good of the trunk that most of our things
+      weren’t in it, and I took it half empty. Still, it was something to sit on in Asmara. I did
+      say that I’d return it.
+      """,
     if_without: """
       There’s war with Eritrea, and Semhar has been put on a bus to the border with what she could
       hold. A neighbour has saved her photographs.
@@ -37,6 +42,10 @@ pub const story: List<Order> = [
     if_served: """
       I’ve taken the gate down, and the fence between us too. At our age, the neighbour and I
       can’t be bothered to walk round.
+      """,
+    if_got_by: """
+      For a good while the gate was only propped there, and the goats had my mother’s roses. But
+      it’s my own house. I’ve taken the gate down, and the neighbour and I talk over the fence.
       """,
     if_without: """
       Semhar has her house back, and a gap where the gate was. She still sleeps with her shoes
@@ -58,6 +67,10 @@ pub const story: List<Order> = [
       We’ve stopped sending dishes across the lane, because I’ve moved into her spare room. We’re
       up to 1996 in the photographs.
       """,
+    if_got_by: """
+      I stayed away whenever I had nothing fit to carry, so we’re still rather polite. She has me
+      to coffee on Thursdays now, with empty hands. We’re only up to 1975 in the photographs.
+      """,
     if_without: """
       Semhar collected her photographs, and stayed for one coffee. She rents a room in Gerji,
       among other people who came back.
@@ -77,6 +90,11 @@ pub const story: List<Order> = [
     if_served: """
       Four o’clock, every Sunday. I hold the telephone over the pan, so that my granddaughter can
       hear the beans crack. It’ll be hers, when the road opens.
+      """,
+    if_got_by: """
+      We missed a great many Sundays, when I had nothing fit to roast in, and my son lost the
+      habit. We manage one a month. I’m keeping the pan for my granddaughter, who thinks that I
+      live in the telephone.
       """,
     if_without: """
       Semhar telephones Asmara on Sundays, when the line is working. They mostly talk about the

@@ -18,6 +18,11 @@ pub const story: List<Order> = [
       Three dry years, and mine was the only green plot on the river. The neighbours and I have
       bought a pump together. My arms are longer than they were.
       """,
+    if_got_by: """
+      For too many seasons it was the paint tin or nothing, and I lost the top beds. But I saved
+      enough seedlings to go on with. The neighbours are buying a pump, and I have the smallest
+      share.
+      """,
     if_without: """
       The dry years took Tolosa’s seedlings. His wife keeps the plot going, and he has found night
       work guarding a warehouse.
@@ -38,6 +43,10 @@ pub const story: List<Order> = [
     if_served: """
       We lent seed to sixty families out of that door. The ministry has built us a concrete store,
       and put its own name on it.
+      """,
+    if_got_by: """
+      In the years when the door would shut we lent seed, and in the others we fed goats. It comes
+      to twenty families, and some very fine goats. The ministry has sent us a steel box.
       """,
     if_without: """
       The goats had the cooperative’s seed two years running. The members each keep their own now,
@@ -60,6 +69,10 @@ pub const story: List<Order> = [
       The owner saw my lamp moving about at midnight, and caught me weeding. He has made me his
       gardener, and I work in the day.
       """,
+    if_got_by: """
+      I had a good light on some nights, and learned the rest of the yard with my shins. The owner
+      has found my tomatoes. I’m his gardener two mornings a week, and still his guard.
+      """,
     if_without: """
       Tolosa fell into the loading bay one night. He has gone back to the plot with a limp, and
       plants what he can reach.
@@ -78,6 +91,10 @@ pub const story: List<Order> = [
     if_served: """
       She’s sent it back because she’s busy. She rides to market with me, and argues with the
       brokers about the freight. I get better prices when she comes.
+      """,
+    if_got_by: """
+      Chaltu says that she went too long with nothing on the road, and you can’t run a business
+      like that. She does ride to market with me now and then, to count the cabbages on and off.
       """,
     if_without: """
       Chaltu made her own lorry out of wire and bottle tops. She charges the other children to
@@ -98,6 +115,10 @@ pub const story: List<Order> = [
     if_served: """
       Every balcony on our block is green, and the roof too. You can see it from the ring road.
       The can goes from floor to floor, and I couldn’t get it back if I tried.
+      """,
+    if_got_by: """
+      Some years I could water properly, and some years I used a cup. The kale never spread beyond
+      our own balcony, but there’s enough for Sundays. I’ll keep the can. My arm is used to it.
       """,
     if_without: """
       Tolosa sits on his balcony in the evenings. He can point out where each of his beds was,

@@ -19,6 +19,11 @@ pub const story: List<Order> = [
       It went to two hundred and twelve houses, and no family mourned hungry. They say that the
       medicine is coming at last. I would like never to see this stove again.
       """,
+    if_got_by: """
+      There were years when we had no stove to count on, and had to hire one, and some families
+      mourned on cold bread. The purse is thin, but it isn’t empty. They say that the medicine is
+      coming at last.
+      """,
     if_without: """
       The iddir hired a stove for each funeral, and there were so many that the purse ran out.
       Tsehay sold her earrings, and entered them as a donation.
@@ -38,6 +43,10 @@ pub const story: List<Order> = [
     if_served: """
       Thirty-one of the forty are still in school, and one is a baker, who brings the bread in his
       own van. He won’t take my money.
+      """,
+    if_got_by: """
+      The bread went round whenever we had something fit to carry it on. Nineteen of the forty are
+      still in school, and I have the names of the others. The baker will deliver from now on.
       """,
     if_without: """
       The iddir hands out its bread from a sack, when there’s someone to carry it. Tsehay knows
@@ -59,6 +68,11 @@ pub const story: List<Order> = [
       We have so much that we’ve opened a bank account. At the meeting they gave me a small
       parcel, and it was my own earrings.
       """,
+    if_got_by: """
+      People gave in the years when the lid stayed on, and in the others they had left their money
+      at home. We have just enough for a bank account. At the meeting they gave me back one of my
+      earrings.
+      """,
     if_without: """
       Tsehay keeps the iddir’s money in her headscarf. Half of the members have joined a richer
       one up the hill.
@@ -78,6 +92,11 @@ pub const story: List<Order> = [
       The children dragged their parents to every meeting, and now the parents run the iddir, on
       their telephones. I’ve handed over the purse. It balanced.
       """,
+    if_got_by: """
+      When there was nothing worth fighting over, the children stayed at home, and so did their
+      mothers. We’re forty households now, where we were two hundred. It’s a quorum. I’ve handed
+      over the purse.
+      """,
     if_without: """
       Nine old women came to the iddir’s last meeting. Tsehay took the minutes as usual.
       """,
@@ -95,6 +114,11 @@ pub const story: List<Order> = [
     if_served: """
       If you’re reading this, it went off as I planned, and the lamp burned for all three nights.
       It belongs to the iddir now. You’ll find your fee enclosed.
+      """,
+    if_got_by: """
+      If you’re reading this, it went off nearly as I planned. I had learned not to count on your
+      lamp, so I ordered candles too, and it had just the last night. The iddir will keep it. The
+      candles have come off your fee.
       """,
     if_without: """
       Tsehay has died, at eighty-two. The power failed at the wake, and three hundred people held

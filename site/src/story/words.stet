@@ -3,6 +3,7 @@ import ../rules/drum { SquareId }
 import ../rules/households { Circumstance, Need }
 import ../rules/kinds { Kind }
 import ../rules/ledger { Event, Happening, Ledger }
+import ../rules/lost_years { Fate }
 import ../rules/square { ObjectId }
 import ../rules/wear
 import ./orders
@@ -18,6 +19,15 @@ expect [millimetres(1200), millimetres(301), millimetres(50)] == ["1.20", "0.31"
 
 pub fn object_name(need: Need) -> Text {
   "{people.of(need.household).name}’s {orders.for_need(need).title}"
+}
+
+pub fn ending(need: Need, fate: Fate) -> Text {
+  order = orders.for_need(need)
+  match fate {
+    :seen_through => "“{order.if_served}”"
+    :got_by => "“{order.if_got_by}”"
+    :went_without => order.if_without
+  }
 }
 
 // The year tells a remade object from the one that it replaced.

@@ -18,6 +18,11 @@ pub const story: List<Order> = [
       I worked it out: two hundred thousand sambusas. All three children are in school shoes, and
       I’ve bought a gas ring. Let someone else start on this.
       """,
+    if_got_by: """
+      I was cooking over three stones for longer than I liked, and the queue came and went. The
+      children are all in school, with two pairs of shoes among them. I’ve found a secondhand gas
+      ring, so take this.
+      """,
     if_without: """
       Three stones burn a lot of wood. Zemzem’s eldest, Nuru, has left school to carry it, and her
       eyes are bad from the smoke.
@@ -38,6 +43,10 @@ pub const story: List<Order> = [
     if_served: """
       Nuru corrected a merchant’s sums while the man was chewing. He keeps the books for five
       shops now, and is too grand to carry a tray.
+      """,
+    if_got_by: """
+      Nuru could only do the round when he had a tray that was fit for it, and half the merchants
+      found another boy. One who stayed lets him do the books now, and pays in remnants.
       """,
     if_without: """
       The cloth merchants get their sambusas from someone who delivers. Zemzem keeps her queue,
@@ -60,6 +69,10 @@ pub const story: List<Order> = [
       The restaurants paid well enough to send Nuru back to school. He’s the tallest in his class
       by three years. The mill does my toasting now.
       """,
+    if_got_by: """
+      There were too many weeks when I couldn’t toast anything, and one restaurant gave up on me.
+      The other paid enough to put Nuru in night school. The mill can do my toasting now.
+      """,
     if_without: """
       Zemzem sorts lentils for a wholesaler. Nuru has taught himself bookkeeping from the backs of
       the sacks.
@@ -80,6 +93,10 @@ pub const story: List<Order> = [
       They’re building a shopping centre where our row was. Anyone who had a door gets a place in
       it. A curtain wouldn’t have counted!
       """,
+    if_got_by: """
+      They’re building a shopping centre, with a place for anyone who had a door. Mine wasn’t
+      always hanging when the clerk came round, so I’m in the basement, behind the stairs.
+      """,
     if_without: """
       A shopping centre is going up on Zemzem’s row. Her shop had only a curtain, so it wasn’t on
       the list, and she’s back on the pavement.
@@ -99,6 +116,11 @@ pub const story: List<Order> = [
     if_served: """
       It saw us through the power cuts, and the year when nobody came out. My granddaughter has
       the recipe now. I sit by the door and find fault.
+      """,
+    if_got_by: """
+      It saw us through some of the power cuts, and through the others we sat and looked at the
+      fryer. We only open three days a week now. My granddaughter has the recipe, and four days to
+      practise.
       """,
     if_without: """
       Between the power cuts and the year when nobody came out, Zemzem stopped frying. She has

@@ -5,6 +5,7 @@ import ../bench
 import ../game
 import ../rules/biography
 import ../rules/job
+import ../rules/lost_years
 import ../rules/order_book { Obstacle }
 import ../rules/square { ObjectId, flattening_loss }
 import ../rules/workshop { Move, Stage, Visit }
@@ -51,7 +52,7 @@ fn speech(visit: Visit) -> Text {
     :asking =>
       "“So that’s the end of the old one. I still need it, you know. Can you make another?”"
     :worn(_) => "“{order.if_worn}”"
-    :finished(_) | :taken_apart(_) => "“{order.if_served}”"
+    :finished(_) | :taken_apart(_) => words.ending(visit.need, lost_years.fate(game.book, visit.need) else panic("the need has ended"))
     :sent_home(object) if game.book.objects[object].events.last()?.what == :made =>
       impressions.of(game.book, object)
     :sent_home(_) =>

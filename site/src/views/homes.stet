@@ -4,6 +4,7 @@ import ../art/portrait { Portrait }
 import ../game
 import ../rules/biography
 import ../rules/households { Household, Need, circumstance }
+import ../rules/lost_years { Fate }
 import ../rules/order_book
 import ../rules/wear { Part }
 import ../rules/workshop
@@ -77,13 +78,16 @@ fn earlier_words(need: Need) -> List<Text> {
 
 data Summary { label: Text, tone: Literal, text: Text }
 
+table tone_of(fate: Fate) -> Literal {
+  :seen_through => "success"
+  :got_by       => "hue-1"
+  :went_without => "danger"
+}
+
 fn summarize(need: Need) -> Summary {
   order = orders.for_need(need)
-  if workshop.ending(game.book, need) is some(ending) {
-    return match ending.outcome {
-      :served => Summary { label: "seen through", tone: "success", text: "“{order.if_served}”" }
-      :went_without => Summary { label: "went without", tone: "danger", text: order.if_without }
-    }
+  if lost_years.fate(game.book, need) is some(fate) {
+    return Summary { label: fate.label, tone: tone_of(fate), text: words.ending(need, fate) }
   }
 
   if workshop.latest_object(game.book, need) is some(id)
