@@ -98,14 +98,17 @@ test "the last year sums up the game, and a new one can be started" {
   tab = open_game(moves)
   expect text(tab, "#year") == "2024" and not tab.is_visible("Let time pass")
   expect text(tab, ".closing dd")
-    == "29 of 35 | {moves.count(move => move is :make(_, _))} | 9 lives"
+    == "23 of 35 | 6 of 35 | 6 of 35 | 0 | 0 | {moves.count(move => move is :make(_, _))} | 9 lives"
   expect text(tab, ".closing .shelf span").split_text(" | ").list().sorted() == [
     "Bekele’s front-door hinges, 4 squares",
     "Dawit’s second plane, 3 squares",
     "Semhar’s two-city pan, 6 squares",
     "Tsehay’s vigil lamp, 4 squares",
   ]
-  expect tab.has_text(css(".news"), "Her first tooth came out on Tuesday")
+
+  // Dawit's plane had a hole in one of its three years, and Tsehay's lamp had none.
+  expect tab.has_text(css(".news"), "the plastic one still gets the pillow")
+  expect tab.has_text(css(".news"), "the lamp burned for all three nights")
 
   tab.click("Start again")
   tab.click("Cancel")
@@ -129,7 +132,7 @@ test "a smith who serves nobody still gets to the end" {
     wait(1s)
   }
 
-  expect text(tab, ".closing dd") == "0 of 35 | 0 | 0 lives"
+  expect text(tab, ".closing dd") == "0 of 35 | 0 of 35 | 35 of 35 | 0 | 0 | 0 | 0 lives"
   tab.click("Read the drum’s biography")
   expect (tab.count(css(".thread")), tab.count(css(".band"))) == (96, 0)
 }

@@ -54,7 +54,7 @@ pub fn whole_game(seed: Int) -> List<Move> {
   moves
 }
 
-test "with care, a square can live nine lives, and most orders can be seen through" {
+test "with care, a square can live nine lives, and most orders can be served" {
   (book, _) = workshop.replay(whole_game(0))
   expect book.squares.map(square => square.lives().size).max() == 9
   placed = workshop.placed_orders(book)

@@ -30,6 +30,11 @@ pub fn ending(need: Need, fate: Fate) -> Text {
   }
 }
 
+pub fn years_lost(book: Ledger, need: Need) -> Text {
+  count = "{lost_years.so_far(book, need).size} of {need.until - need.from} years lost"
+  if book.year < need.until { "{count} so far" } else { count }
+}
+
 // The year tells a remade object from the one that it replaced.
 pub fn dated_name(book: Ledger, id: ObjectId) -> Text {
   object = book.objects[id]

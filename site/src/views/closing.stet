@@ -2,6 +2,8 @@
 import icons { Icon }
 import ../game
 import ../rules/biography
+import ../rules/lost_years { Fate }
+import ../rules/order_book
 import ../rules/workshop
 import ../screens
 import ../story/words
@@ -9,7 +11,6 @@ import ./shelf { Shelf }
 
 pub view Closing() {
   live placed = workshop.placed_orders(game.book)
-  live served = @placed.count(need => workshop.ending(game.book, need)?.outcome == :served)
   live veteran = biography.longest_lived(game.book)
   live lives = game.book.squares[@veteran].lives().size
   live keepsakes = biography.keepsakes(game.book)
@@ -19,8 +20,15 @@ pub view Closing() {
     <p class="story">
       "Your apprentice has rolled in a drum of her own, and wants the bench. Before you go, she asks what became of yours. You can tell her about every square."
     </p>
-    <dl>
-      <div><dt>"Orders seen through"</dt><dd>"{@served} of {@placed.size}"</dd></div>
+    <dl class="endings">
+      for fate in Fate.all {
+        count = @placed.count(need => lost_years.fate(game.book, need) == fate)
+        <div><dt>{heading(fate)}</dt><dd>"{count} of {@placed.size}"</dd></div>
+      }
+    </dl>
+    <dl class="totals">
+      <div><dt>"Promises kept"</dt><dd>"{order_book.promises(game.book, :kept).size}"</dd></div>
+      <div><dt>"Promises broken"</dt><dd>"{order_book.promises(game.book, :broken).size}"</dd></div>
       <div><dt>"Things made"</dt><dd>"{game.book.objects.size}"</dd></div>
       <div><dt>"Longest-lived square"</dt><dd>{words.lives(@lives)}</dd></div>
     </dl>
@@ -33,6 +41,12 @@ pub view Closing() {
       <button on.click={screens.open(:households)}>"Visit the households"</button>
     </div>
   </article>
+}
+
+table heading(fate: Fate) -> Str {
+  :seen_through => "Orders seen through"
+  :got_by       => "Got by"
+  :went_without => "Went without"
 }
 
 table verdict(lives: Size) -> Str {

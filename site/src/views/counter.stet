@@ -4,6 +4,7 @@ import ../art/picture { Picture }
 import ../bench
 import ../game
 import ../rules/biography
+import ../rules/households { Need }
 import ../rules/job
 import ../rules/lost_years
 import ../rules/order_book { Obstacle }
@@ -32,7 +33,10 @@ pub view Counter(visit: Visit, on.close_shop) {
     <p class="speech story">{speech(visit)}</p>
     <div class="work">
       <Picture kind={visit.need.kind} parts={@parts}/>
-      <div class="facts" aria-live="polite"><Facts visit={visit}/></div>
+      <div class="facts" aria-live="polite">
+        <Facts visit={visit}/>
+        <LostYears need={visit.need}/>
+      </div>
     </div>
     <footer><Choices visit={visit} on.close_shop={on.close_shop()}/></footer>
     if visit.stage is :asking | :worn(_) { <Promising visit={visit}/> }
@@ -82,6 +86,14 @@ view Facts(visit: Visit) {
       </p>
     }
   }
+}
+
+view LostYears(need: Need) {
+  <p class="years-lost">
+    {words.years_lost(game.book, need)}
+    if lost_years.fate(game.book, need) is some(fate) { ": " <b>{fate.label}</b> }
+    "."
+  </p>
 }
 
 view Salvage(object: ObjectId) {

@@ -52,6 +52,7 @@ view Chapter(need: Need) {
         <span class="badge {@summary.tone}">{@summary.label}</span>
       </h3>
       <p class="story">{@summary.text}</p>
+      <Years need={need}/>
       if not @earlier.is_empty() {
         <details>
           <summary>"How it began"</summary>
@@ -61,6 +62,23 @@ view Chapter(need: Need) {
       if not @events.is_empty() { <p class="events muted">{words.events(@events)}</p> }
     </div>
   </section>
+}
+
+view Years(need: Need) {
+  live lost = lost_years.so_far(game.book, need)
+
+  <ol class="years" aria-label="The order’s years">
+    for year in lost_years.years_of(need) {
+      <li class.lost={@lost.has(year)} class.to-come={year > game.book.year}>
+        if @lost.has(year) {
+          <s>"{year}"</s> <span class="sr-only">" lost"</span>
+        } else {
+          "{year}"
+        }
+      </li>
+    }
+  </ol>
+  <p class="years-lost muted">{words.years_lost(game.book, need)}</p>
 }
 
 // What has been said about an order from the start, but for the words that sum it up now.

@@ -44,8 +44,16 @@ view Instructions() {
       " Only a few squares take hard wear. Chalk those, and fill with thin. Each extra piece adds a seam."
     </li>
     <li>
+      <b>"Promise what must wait."</b>
+      " The order book holds three. They call whenever time stops, unless they’re abroad. Make the thing before the need ends, or the promise is broken."
+    </li>
+    <li>
       <b>"Let time pass."</b>
       " Things come back when they wear to {words.millimetres(worn_through)} mm, or are no longer needed. Patch them, or take them apart and make something new."
+    </li>
+    <li>
+      <b>"Mind the lost years."</b>
+      " A year is lost if it begins with a hole, or ends without the thing. Lose a third of an order’s years, and it isn’t seen through: they only get by. If they have nothing when the need ends, they go without."
     </li>
     <li><b>"Try for nine lives."</b> " A square gets a dot for each object that it has been."</li>
   </ol>

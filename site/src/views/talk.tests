@@ -4,7 +4,10 @@ import ../helpers { hinges, open_game, text }
 with test_tabs
 
 test "the instructions give way to news of those who were sent away" {
-  expect open_game([]).is_visible("Listen.")
+  first = open_game([])
+  expect ["Listen.", "Promise what must wait.", "Mind the lost years."].all(
+    step => first.is_visible(step)
+  )
   tab = open_game([:close_shop])
   expect not tab.is_visible("Listen.")
   expect tab.texts(css(".news h4"))
