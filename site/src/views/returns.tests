@@ -17,7 +17,7 @@ test "a toy that's outgrown comes back with news, and goes into stock" {
   set_time_limit(5m)
   tab = open_1997()
   expect text(tab, ".caller")
-    .starts_with("Dawit returns plane | Hirut returns lamp | Bekele patch · 2")
+    .starts_with("Dawit returns plane | Hirut returns lamp | Hirut trunk · 18 | Bekele patch · 2")
   expect tab.has_text(css(".speech"), "that’s called physics")
   expect tab.count(css(".lent.lit")) == 3
   tab.double_click("Take it apart")

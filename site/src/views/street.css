@@ -4,7 +4,7 @@ hgroup { display: flex; flex-flow: row wrap; align-items: baseline; gap: 0 0.8re
 h2 { margin: 0; color: #33231a; font-size: 2.6rem; line-height: 1.1; outline: none; }
 hgroup p { margin: 0; padding: 0 0.4rem; border-radius: 4px; background: #f3d9a4d9; color: #4c382a; font-size: 0.9rem; }
 
-.queue { justify-content: safe center; gap: 0.35rem; overflow-x: auto; margin: 0; padding: 0.6rem 1rem 0.5rem; border: 0; box-shadow: none; }
+.queue { align-items: end; justify-content: safe center; gap: 0.35rem; overflow-x: auto; margin: 0; padding: 0.6rem 1rem 0.5rem; border: 0; box-shadow: none; }
 .queue :global([role="tab"]) {
   display: grid;
   flex: none;
@@ -18,6 +18,14 @@ hgroup p { margin: 0; padding: 0 0.4rem; border-radius: 4px; background: #f3d9a4
 }
 .queue :global(.portrait) { width: 4.8rem; height: 5rem; transform-origin: bottom; transition: scale 0.2s; animation: walk-up 0.7s ease-out; }
 .queue :global([role="tab"]:hover .portrait), .queue :global([aria-selected="true"] .portrait) { scale: 1.14; }
+.figure { display: grid; }
+
+/* The figure belongs to the first of its two tabs, and stands over the join between them. */
+.with-two-tags { position: relative; left: calc(50% + 0.05rem); }
+.queue :global([role="tab"]):has(.with-two-tags) { margin-right: -0.25rem; }
+.queue :global([role="tab"]):has(.with-two-tags) .caller { border-radius: 6px 0 0 6px; }
+.queue :global([role="tab"]):not(:has(.figure)) .caller { border-radius: 0 6px 6px 0; }
+.queue :global([role="tab"]:has(+ [aria-selected="true"])) .with-two-tags :global(.portrait) { scale: 1.14; }
 
 .farewell { position: absolute; inset: auto 0 0; display: grid; grid-auto-columns: minmax(0, 5.5rem); grid-auto-flow: column; justify-content: center; }
 

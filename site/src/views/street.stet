@@ -5,7 +5,7 @@ import ../art/portrait { Portrait }
 import ../art/skyline { Skyline }
 import ../bench
 import ../game
-import ../rules/households { Household }
+import ../rules/households { Household, Need }
 import ../rules/workshop { Visit }
 import ../story/people
 import ../story/words
@@ -32,7 +32,7 @@ pub view Street(children: view()) {
         id="callers"
         class="queue"
         aria-label="Callers"
-        items={game.visits.map(visit => visit.need)}
+        items={queue()}
         selected={current.need}
         on.select={bench.turn_to(value)}
       >
@@ -46,6 +46,15 @@ pub view Street(children: view()) {
   </section>
 }
 
+// Someone with two errands stands where the first would put them, with both tags side by side.
+fn queue() -> List<Need> {
+  game.visits
+    .map(visit => visit.need)
+    .sorted_by(
+      need => game.visits.find_where(visit => visit.need.household == need.household) else 0
+    )
+}
+
 fn demand() -> Text {
   if game.is_over { return "Thirty years have gone by" }
   wanted = game.visits.sum(visit => visit.squares_wanted(game.book))
@@ -53,7 +62,13 @@ fn demand() -> Text {
 }
 
 view Caller(visit: Visit) {
-  <Portrait household={visit.need.household} year={game.book.year}/>
+  live errands = game.visits.filter(other => other.need.household == visit.need.household)
+
+  if @errands.first() == visit {
+    <span class="figure" class.with-two-tags={@errands.size == 2}>
+      <Portrait household={visit.need.household} year={game.book.year}/>
+    </span>
+  }
   <span class="caller" class.done={not visit.is_waiting()}>
     <b>{people.of(visit.need.household).name}</b>
     " "
