@@ -1,6 +1,7 @@
 import test_tabs { BrowserTab, css, wait }
 import ../helpers { hinges, open_game, plane, press_squares, save_of, square, text }
 import ../rules/careless { careless_moves }
+import ../rules/games
 
 with test_tabs
 
@@ -102,4 +103,24 @@ test "Space picks an object on the chart, and doesn't scroll the page" {
   wait(1s)
   expect text(tab, ".subject h2") == "Dawit’s toy plane"
   expect tab.bounding_box(css("h1")).y == top
+}
+
+test "no label on the chart reaches the households' names or another label, in any year" {
+  set_time_limit(5m)
+  moves = each(games.whole_game(0), careless_moves(3))
+  tab = open_game([])
+  tab.resize(1366, 900)
+  tab.click("Biography")
+  for at, move in moves {
+    if move != :close_shop { continue }
+    tab.store(:local, "drum", save_of(moves[..at]))
+    names = tab.bounding_box(css(".lanes")).x
+    labels = tab.bounding_boxes(css(".band text"))
+    for later, label in labels {
+      expect label.x + label.width < names
+      expect not labels[..later].any(other => other.overlaps(label))
+    }
+  }
+
+  expect tab.count(css(".band text")) > 10
 }

@@ -74,6 +74,10 @@ view Band(id: ObjectId) {
   band = river.band(game.book, id)
   title = orders.for_need(need).title
   room = band.right - band.left
+  label = if F64(title.char_count()) * 5.4 < room + 24.0 { title } else { need.kind.name }
+
+  // A label that might reach the households' names, in a wide font, ends where its band does.
+  is_late = band.left + F64(label.char_count()) * 7.0 > river.present
 
   <g
     class="band"
@@ -88,9 +92,7 @@ view Band(id: ObjectId) {
   >
     <rect x="-3" y="-15" width={room + 6.0} height={F64(need.kind.size) * pitch + 19.0} rx="3"/>
     if room > 20.0 {
-      <text y="-4">
-        if F64(title.char_count()) * 5.4 < room + 24.0 { {title} } else { {need.kind.name} }
-      </text>
+      <text x={if is_late { room } else { 0.0 }} y="-4" text-anchor={if is_late { "end" } else { "start" }}>{label}</text>
     }
   </g>
 }
