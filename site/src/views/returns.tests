@@ -112,3 +112,14 @@ test "a save that breaks the rules is played as far as it can be, and goes on fr
   tab.reload()
   expect text(tab, ".tally p") == "81 in stock + 15 in objects + 0 waste = 96 squares"
 }
+
+test "the bench's key shows the very marks that are on the drum" {
+  tab = open_1997()
+  expect text(tab, ".key li:has(.hole)") == "Red cross: a hole in that thing"
+  expect text(tab, ".key li:has(.crumbs)") == "Crumbs: waste, gone for good"
+  expect text(tab, ".key li:has(circle)") == "Dots: one for each life it has had"
+  expect tab.attribute(css(".key .hole"), "d") == tab.attribute(css("{square("E6")} .hole"), "d")
+  for control in ["Bekele patch · 2", "Take it apart"] { tab.click(control) }
+  expect tab.attribute(css(".key .crumbs"), "d")
+    == tab.attribute(css("{square("E6")} .crumbs"), "d")
+}

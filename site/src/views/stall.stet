@@ -11,7 +11,7 @@ import ./sheet { Sheet }
 import ./street { Street }
 import ./talk { Talk }
 import ./tally { Tally }
-import ./tiles { BenchTile }
+import ./tiles { BenchKey, BenchTile }
 
 pub view Stall() {
   <div class="stall">
@@ -72,5 +72,6 @@ view Bench() {
         />
       }
     </Sheet>
+    <BenchKey/>
   </section>
 }

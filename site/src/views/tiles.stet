@@ -2,6 +2,7 @@
 import ../art/paint
 import ../art/shapes
 import ../rules/drum { Cell, SquareId }
+import ../rules/kinds { Kind }
 import ../rules/ledger { Ledger }
 import ../rules/square { Square }
 import ../rules/wear
@@ -19,22 +20,52 @@ pub view BenchTile(book: Ledger, id: SquareId, is_lit: Bool) {
     :stock => <Metal id={id} square={@square} edge={@edge}/>
     :inside(object, _) => {
       need = book.objects[object].need
-      hue = people.of(need.household).hue
-      <g class="lent" class.lit={is_lit}>
-        <path d={@edge} fill="hsl({hue} 40% 50% / 0.22)"/>
-        <path
-          d={shapes.shape_of(need.kind).outline}
-          transform="translate(8 10) scale(0.15)"
-          fill="hsl({hue} 60% 68%)"
-        />
-      </g>
-      if @square.is_worn_through() { <path class="hole" d="M9 9L31 31M31 9L9 31"/> }
+      <Lent kind={need.kind} hue={people.of(need.household).hue} edge={@edge} is_lit={is_lit}/>
+      if @square.is_worn_through() { <Hole/> }
     }
-    :waste => <path
-      class="crumbs"
-      d="M9 25l5-4 4 4-4 4zM22 12l5-1 1 5-5 1zM24 26l4-2 2 4-4 1zM12 12l3-1v3z"
-    />
+    :waste => <Crumbs/>
   }
+}
+
+view Lent(kind: Kind, hue: Int, edge: Str, is_lit: Bool) {
+  <g class="lent" class.lit={is_lit}>
+    <path d={edge} fill="hsl({hue} 40% 50% / 0.22)"/>
+    <path
+      d={shapes.shape_of(kind).outline}
+      transform="translate(8 10) scale(0.15)"
+      fill="hsl({hue} 60% 68%)"
+    />
+  </g>
+}
+
+view Hole() { <path class="hole" d="M9 9L31 31M31 9L9 31"/> }
+
+view Crumbs() {
+  <path class="crumbs" d="M9 25l5-4 4 4-4 4zM22 12l5-1 1 5-5 1zM24 26l4-2 2 4-4 1zM12 12l3-1v3z"/>
+}
+
+pub view BenchKey() {
+  live whole = "M0 0H{side}V{side}H0Z"
+
+  <ul class="key" aria-label="Key to the drum">
+    <Meaning text="Number: in stock, this many mm thick">
+      <Metal id={0} square={Square(800)} edge={@whole}/>
+    </Meaning>
+    <Meaning text="Dots: one for each life it has had">
+      <g class="metal">
+        for dot in 1..=3 { <circle cx={dot * 10} cy="20" r="3"/> }
+      </g>
+    </Meaning>
+    <Meaning text="Picture: in somebody’s thing">
+      <Lent kind={:plane} hue={people.of(:dawit).hue} edge={@whole} is_lit={false}/>
+    </Meaning>
+    <Meaning text="Red cross: a hole in that thing"><Hole/></Meaning>
+    <Meaning text="Crumbs: waste, gone for good"><Crumbs/></Meaning>
+  </ul>
+}
+
+view Meaning(text: Str, children: view()) {
+  <li><svg viewBox="0 0 {side} {side}" aria-hidden="true">children()</svg> {text}</li>
 }
 
 // A square as it was on the whole drum, with the number of lives that it has had since.
