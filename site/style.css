@@ -28,6 +28,11 @@ h1, h2, h3 { font-family: var(--font-heading); }
   text-transform: uppercase;
 }
 
+/* Whatever has the focus is kept clear of the chalk bar. */
+@media (width < 50rem), (height < 30rem) {
+  html { scroll-padding-bottom: 6rem; }
+}
+
 /* A tip must never come between the pointer and the next square. */
 [role="tooltip"] { pointer-events: none; }
 

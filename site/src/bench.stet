@@ -11,6 +11,7 @@ var stroke: Stroke? = none
 
 pub live visit = game.visits.first_where(visit => visit.need == @chosen) else game.visits.first()
 pub live wanted = @visit?.squares_wanted(game.book) else 0
+pub live has_enough_stock = 0 < @wanted <= game.stock
 
 // Marks can outlast their squares, which may have gone to another caller or in another tab.
 live settled: List<SquareId> = if @visit is some(visit) and @marks.get(visit.need) is some(marked) {

@@ -13,3 +13,22 @@ footer { padding-top: 0.75rem; border-top: 1px solid var(--rule); }
 .promising { display: flex; align-items: center; gap: 0.7rem; font-size: 0.88rem; line-height: 1.35; }
 .promising button { flex: none; }
 .why-not { font-weight: 600; }
+.chalk-bar { display: none; }
+
+@media (width < 50rem), (height < 30rem) {
+  .chalk-bar {
+    position: sticky;
+    bottom: 0;
+    display: flex;
+    align-items: center;
+    justify-content: space-between;
+    gap: 0.6rem;
+    min-height: 4.4rem;
+    padding: 0.4rem 0.8rem;
+    box-shadow: 0 -2px 10px #0003;
+    font-size: 0.88rem;
+    line-height: 1.3;
+  }
+  .job { flex: none; }
+  footer .job { display: none; }
+}

@@ -15,7 +15,7 @@ import ../story/orders
 import ../story/people
 import ../story/waiting
 import ../story/words
-import ./forecast { Outlook }
+import ./forecast { Outlook, Verdict }
 import ./shelf { Shelf }
 
 pub view Counter(visit: Visit, on.close_shop) {
@@ -56,7 +56,10 @@ fn speech(visit: Visit) -> Text {
     :asking =>
       "“So that’s the end of the old one. I still need it, you know. Can you make another?”"
     :worn(_) => "“{order.if_worn}”"
-    :finished(_) | :taken_apart(_) => words.ending(visit.need, lost_years.fate(game.book, visit.need) else panic("the need has ended"))
+    :finished(_) | :taken_apart(_) => words.ending(
+      visit.need,
+      lost_years.fate(game.book, visit.need) else panic("the need has ended"),
+    )
     :sent_home(object) if game.book.objects[object].events.last()?.what == :made =>
       impressions.of(game.book, object)
     :sent_home(_) =>
@@ -64,12 +67,18 @@ fn speech(visit: Visit) -> Text {
   }
 }
 
+fn chalk_count() -> Text {
+  "{bench.chalked.size} of {words.squares(bench.wanted)} chalked"
+}
+
+fn shortfall() -> Text { "You’re {words.squares(bench.wanted - game.stock)} short." }
+
 view Facts(visit: Visit) {
   match visit.stage {
     :asking | :worn(_) => {
-      <p class="count">"{bench.chalked.size} of {words.squares(bench.wanted)} chalked"</p>
+      <p class="count">{chalk_count()}</p>
       if game.stock < bench.wanted {
-        <p class="shortfall danger">"You’re {words.squares(bench.wanted - game.stock)} short."</p>
+        <p class="shortfall danger">{shortfall()}</p>
         if job.servable(game.book).has(visit) {
           <p>"There’s enough in the other things on the bench."</p>
         }
@@ -115,16 +124,9 @@ action play(move: Move) {
 view Choices(visit: Visit, on.close_shop) {
   live is_settled = not visit.is_waiting() or visit.is_promised(game.book)
 
-  if 0 < bench.wanted <= game.stock {
+  if bench.has_enough_stock {
     <Chalking/>
-    <button
-      class="primary"
-      disabled={bench.chalked.size < bench.wanted}
-      on.click={play(bench.job_move else return)}
-    >
-      <Icon name={icons.hammer}/>
-      if visit.stage is :worn(_) { "Patch it" } else { "Make it" }
-    </button>
+    <JobButton visit={visit}/>
   }
   if visit.stage is :worn(object) | :finished(object) {
     <button class.primary={visit.stage is :finished(_)} on.click={play(:take_apart(object))}>
@@ -143,6 +145,36 @@ view Choices(visit: Visit, on.close_shop) {
       "Close for the year" <Icon name={icons.arrow_right}/>
     </button>
   }
+}
+
+view JobButton(visit: Visit) {
+  <button
+    class="job primary"
+    disabled={bench.chalked.size < bench.wanted}
+    on.click={play(bench.job_move else return)}
+  >
+    <Icon name={icons.hammer}/>
+    if visit.stage is :worn(_) { "Patch it" } else { "Make it" }
+  </button>
+}
+
+// A phone has no room for both the counter and the drum, so this stays at the foot of its screen.
+pub view ChalkBar(visit: Visit) {
+  <div class="chalk-bar paper">
+    <div>
+      <b>{chalk_count()}</b>
+      <p>
+        if job.forecast(game.book, visit, bench.chalked) is some(forecast) {
+          <Verdict forecast={forecast} until={visit.need.until}/>
+        } else if bench.has_enough_stock {
+          "Needed until {visit.need.until}."
+        } else {
+          <span class="danger">{shortfall()}</span>
+        }
+      </p>
+    </div>
+    if bench.has_enough_stock { <JobButton visit={visit}/> }
+  </div>
 }
 
 view Chalking() {

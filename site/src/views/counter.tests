@@ -121,3 +121,25 @@ test "the round ends even if several customers can't be served" {
 
   expect tab.is_visible("11 squares wanted, 1 in stock") and tab.is_visible("Close for the year")
 }
+
+test "on a phone, the count, the verdict and the button stay in view and clear of the square in hand" {
+  set_time_limit(5m)
+  (width, height) = each((360, 640), (844, 390))
+  tab = open_game([])
+  tab.resize(width, height)
+  tab.click("Dawit plane · 3")
+  for at, name in ["A1", "L6", "Base 12"] {
+    press_squares(tab, name)
+    (bar, chalked) = (tab.bounding_box(css(".chalk-bar")), tab.bounding_box(css(square(name))))
+    expect 0.0 <= chalked.y and chalked.y + chalked.height <= bar.y
+    expect bar.y + bar.height <= F64(height) + 0.5
+    expect text(tab, ".chalk-bar div > b") == "{at + 1} of 3 squares chalked"
+    expect tab.is_enabled("Make it") == (at == 2)
+  }
+
+  expect text(tab, ".chalk-bar p") == text(tab, ".forecast")
+  expect text(tab, ".chalk-bar p").starts_with("It should last")
+  expect tab.bounding_box("Make it").overlaps(tab.bounding_box(css(".chalk-bar")))
+  tab.tap("Make it")
+  expect text(tab, "span.stock") == "93 in stock" and tab.count(css(".chalk-bar")) == 0
+}

@@ -20,14 +20,7 @@ pub view Outlook(visit: Visit) {
       sure={forecast.earliest_hole() - game.book.year}
       sound={forecast.first_hole - game.book.year}
     />
-    <p class="forecast">
-      match forecast.verdict(@until) {
-        :should_last => { <b class="success">"It should last, "</b> "until " }
-        :may_wear_through => { <b class="warning">"It may wear through early, "</b> "in " }
-        :will_wear_through => { <b class="danger">"It will wear through early, "</b> "in " }
-      }
-      {hole_years(forecast)}
-    </p>
+    <p class="forecast"><Verdict forecast={forecast} until={@until}/></p>
     <p class="seams muted">{words.seams(forecast.seams)}</p>
   } else if visit.stage is :worn(_) {
     <p class="muted">
@@ -40,6 +33,15 @@ pub view Outlook(visit: Visit) {
       "{words.squares(@kind.hard_slots)} and loses {words.millimetres(@kind.hard_wear)} mm a year."
     </p>
   }
+}
+
+pub view Verdict(forecast: Forecast, until: Int) {
+  match forecast.verdict(until) {
+    :should_last => { <b class="success">"It should last, "</b> "until " }
+    :may_wear_through => { <b class="warning">"It may wear through early, "</b> "in " }
+    :will_wear_through => { <b class="danger">"It will wear through early, "</b> "in " }
+  }
+  {hole_years(forecast)}
 }
 
 fn hole_years(forecast: Forecast) -> Text {

@@ -5,7 +5,7 @@ import ../game
 import ../rules/job
 import ../story/people
 import ./closing { Closing }
-import ./counter { Counter }
+import ./counter { ChalkBar, Counter }
 import ./promises { Promises }
 import ./sheet { Sheet }
 import ./street { Street }
@@ -27,7 +27,10 @@ pub view Stall() {
           <Counter visit={visit} on.close_shop={close_shop()}/>
         </tabs.Panel>
       }
-      <Bench/>
+      <div class="workbench">
+        <Bench/>
+        if bench.visit is some(visit) and bench.wanted > 0 { <ChalkBar visit={visit}/> }
+      </div>
       <Talk/>
     </div>
   </div>
