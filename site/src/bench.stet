@@ -34,7 +34,9 @@ pub live next_visit = {
   here = game.visits.find_where(visit => visit == @visit) else 0
   game.visits[here..].first_where(visit => visit.is_waiting() and visit != @visit)
     else game.visits[..here].first_where(
-      visit => visit.is_waiting() and not visit.is_promised(game.book) and visit.squares_wanted(game.book) <= game.stock
+      visit => visit.is_waiting()
+        and not visit.is_promised(game.book)
+        and visit.squares_wanted(game.book) <= game.stock
     )
 }
 

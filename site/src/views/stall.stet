@@ -40,7 +40,9 @@ action close_shop() {
   skip if running
 
   shown = copy game.book
-  names = job.servable(shown).filter(visit => not visit.is_promised(shown)).map(visit => people.of(visit.need.household).name)
+  names = job.servable(shown)
+    .filter(visit => not visit.is_promised(shown))
+    .map(visit => people.of(visit.need.household).name)
   question = game.Question {
     title: "Send them away?",
     detail: "Still waiting: {names.join(", ")}. Whoever leaves now will have to do without.",

@@ -92,7 +92,13 @@ view Band(id: ObjectId) {
   >
     <rect x="-3" y="-15" width={room + 6.0} height={F64(need.kind.size) * pitch + 19.0} rx="3"/>
     if room > 20.0 {
-      <text x={if is_late { room } else { 0.0 }} y="-4" text-anchor={if is_late { "end" } else { "start" }}>{label}</text>
+      <text
+        x={if is_late { room } else { 0.0 }}
+        y="-4"
+        text-anchor={if is_late { "end" } else { "start" }}
+      >
+        {label}
+      </text>
     }
   </g>
 }
