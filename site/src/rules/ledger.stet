@@ -107,9 +107,10 @@ pub spec fn are_free(squares: [Square], chosen: [SquareId]) -> Bool {
   }
 }
 
-// The year is as it was in `earlier`, and so is every object but `changed`.
+// The year and the promises are as they were in `earlier`, and so is every object but `changed`.
 pub spec fn Ledger.keeps_all_but(self, changed: Int, earlier: Ledger) -> Bool {
   @year == earlier.year
+    and @promises == earlier.promises
     and @objects.size == max(earlier.objects.size, changed + 1)
     and every id, object in earlier.objects { id == changed or @objects[id] == object }
 }
@@ -117,6 +118,7 @@ pub spec fn Ledger.keeps_all_but(self, changed: Int, earlier: Ledger) -> Bool {
 pub fn Ledger.new() -> Ledger {
   claim result.year == 1994 and result.objects.is_empty()
   claim every square in result.squares { square.place == :stock }
+  claim result.promises.is_empty()
 
   squares = drum.all_squares.map(id => Square(drum.zone_of(id).thickness))
   Ledger { year: first_year, squares, objects: [], promises: [] }
@@ -443,7 +445,7 @@ pub fn Ledger.pass_year(edit self) {
     every id, square in old @squares { @squares[id].thickness == (old self).after_a_year(square) }
   }
 
-  claim @objects.size == old @objects.size
+  claim @objects.size == old @objects.size and @promises == old @promises
 
   // An object's events say when it came back, and nothing happens to one that isn't in use.
   claim every id, before in old @objects {
@@ -483,11 +485,12 @@ pub fn Ledger.pass_year(edit self) {
   // The new year is recorded for just those things in use that begin it with a hole.
   claim if succeeds {
     every id, before in old @objects {
-      @objects[id].years_with_hole == if before.status == :in_use and count_holes(@squares, id) > 0 {
-        before.years_with_hole + [Int(@year)]
-      } else {
-        before.years_with_hole
-      }
+      @objects[id].years_with_hole
+        == if before.status == :in_use and count_holes(@squares, id) > 0 {
+          before.years_with_hole + [Int(@year)]
+        } else {
+          before.years_with_hole
+        }
     }
   }
 

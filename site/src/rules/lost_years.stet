@@ -4,6 +4,9 @@ import ./ledger { Ledger, Object }
 import ./workshop
 
 pub fn years_of(need: Need) -> List<Int> {
+  claim result.size == need.until - need.from
+    and every at, year in result { year == need.from + at }
+
   List.filled_by(need.until - need.from, after => need.from + after)
 }
 
@@ -15,12 +18,44 @@ fn was_at_home(object: Object, year: Int) -> Bool {
 
 // A hole counts at once, and a year without the thing once it has passed.
 fn is_lost(book: Ledger, need: Need, year: Int) -> Bool {
+  claim result
+    == (had_hole(book, need, year) or (year < book.year and had_nothing(book, need, year)))
+
   book.objects.any(object => object.need == need and object.years_with_hole.has(year))
     or (year < book.year
       and not book.objects.any(object => object.need == need and was_at_home(object, year)))
 }
 
+spec fn had_hole(book: Ledger, need: Need, year: Int) -> Bool {
+  any object in book.objects { object.need == need and object.years_with_hole.has(year) }
+}
+
+// Whatever was made for the need was either still to be made, or had been taken apart.
+spec fn had_nothing(book: Ledger, need: Need, year: Int) -> Bool {
+  every object in book.objects {
+    if object.need == need {
+      (every event in object.events { event.what != :made or event.year > year })
+        or any event in object.events { event.what == :taken_apart and event.year <= year }
+    }
+  }
+}
+
 pub fn so_far(book: Ledger, need: Need) -> List<Int> {
+  claim every year: Int {
+    result.has(year)
+      == (need.from <= year < need.until
+        and (had_hole(book, need, year) or (year < book.year and had_nothing(book, need, year))))
+  }
+
+  // No year is lost twice.
+  claim every later, year in result {
+    every earlier in 0..later { result[earlier] < year }
+  }
+
+  prove every year: Int {
+    if need.from <= year < need.until { years_of(need)[year - need.from] == year }
+  }
+
   years_of(need).filter(year => is_lost(book, need, year))
 }
 
@@ -33,6 +68,16 @@ pub table Fate | label: Str {
 // How an order ended, if it has. The household's next order depends only on whether it went
 // without.
 pub fn fate(book: Ledger, need: Need) -> Fate? {
+  spec outcome = workshop.ending(book, need)?.outcome
+  spec is_a_third_lost = so_far(book, need).size * 3 >= need.until - need.from
+  claim (result == :seen_through) == (outcome == :served and not is_a_third_lost)
+  claim (result == :got_by) == (outcome == :served and is_a_third_lost)
+  claim (result == :went_without) == (outcome == :went_without)
+
+  // Nobody is judged before their need ends, and work that lost no year never merely gets by.
+  claim if result is not none { book.year >= need.until }
+  claim if result == :got_by { not so_far(book, need).is_empty() }
+
   ended = try workshop.ending(book, need)
   if ended.outcome == :went_without { return :went_without }
   if 3 * so_far(book, need).size < need.until - need.from { :seen_through } else { :got_by }

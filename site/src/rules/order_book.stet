@@ -24,6 +24,11 @@ pub fn standing(book: Ledger, promise: Promise) -> Standing {
 
 // The promises that stand so, from the oldest.
 pub fn promises(book: Ledger, wanted: Standing) -> List<Promise> {
+  claim result.size == book.promises.count(promise => standing(book, promise) == wanted)
+  claim every promise in result {
+    book.promises.has(promise) and standing(book, promise) == wanted
+  }
+
   book.promises.filter(promise => standing(book, promise) == wanted)
 }
 
@@ -34,6 +39,10 @@ pub fn find(book: Ledger, need: Need, wanted: Standing) -> Promise? {
 
 // Whether an order is in the book now.
 pub fn has(book: Ledger, need: Need) -> Bool {
+  claim result == any promise in book.promises {
+    promise.need == need and book.year < need.until and not was_made(book, promise)
+  }
+
   book.promises.any(promise => promise.need == need and standing(book, promise) == :waiting)
 }
 

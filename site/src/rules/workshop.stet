@@ -2,11 +2,12 @@
 import ../story/orders { Order, Outcome }
 import ./drum { SquareId }
 import ./households { Need, circumstance }
-import ./ledger { Happening, Ledger, Object }
+import ./ledger { Happening, Ledger, Object, Promise }
 import ./order_book
 import ./square { ObjectId, Year, last_year }
 import ./wear
 
+part proofs/promises
 part proofs/workshop
 
 pub type Move =
@@ -163,6 +164,30 @@ spec fn is_in_order(book: Ledger) -> Bool {
   }
 }
 
+// What's true of the order book between any two moves. It has three orders at most, and each
+// promise was given for an order that's still placed, and that had nothing standing.
+spec fn are_promises_in_order(book: Ledger) -> Bool {
+  opaque
+
+  order_book.promises(book, :waiting).size <= 3 and every promise in book.promises {
+    is_placed(book, orders.all, promise.need)
+      and promise.objects_before <= book.objects.size
+      and every id, object in book.objects {
+        if id < promise.objects_before and object.need == promise.need { object.status == :gone }
+      }
+  }
+}
+
+// Whoever is waiting on a promise, and is in the country, is asking at the stall.
+spec fn are_promised_present(book: Ledger, callers: [Visit]) -> Bool {
+  every promise in book.promises {
+    if order_book.standing(book, promise) == :waiting
+        and circumstance(promise.need.household, book.year) != :away {
+      callers.has(Visit { need: promise.need, stage: :asking })
+    }
+  }
+}
+
 // Everything on the bench has a caller, who says why it's there.
 spec fn is_bench_attended(book: Ledger, callers: [Visit]) -> Bool {
   every id, object in book.objects {
@@ -193,6 +218,7 @@ fn stage_of(book: Ledger, need: Need) -> Stage? {
 pub fn visits(book: Ledger) -> List<Visit> {
   claim every visit in result { visit.is_about_own_object(book) }
   claim if is_in_order(book) { is_bench_attended(book, result) }
+  claim if are_promises_in_order(book) { are_promised_present(book, result) }
 
   // Nobody calls without a reason, so a quiet year has no callers but those in the order book.
   claim every visit in result {
@@ -298,6 +324,26 @@ spec fn has_moved_on(book: Ledger, earlier: Ledger) -> Bool {
     }
 }
 
+// A promise that was waiting is kept by making its thing, or broken when the need ends. Either is
+// final.
+spec fn have_promises_followed(book: Ledger, earlier: Ledger, move: Move) -> Bool {
+  opaque
+
+  every promise in earlier.promises {
+    before = order_book.standing(earlier, promise)
+    order_book.standing(book, promise)
+      == if before != :waiting {
+        before
+      } else if move is :make(need, _) and need == promise.need {
+        :kept
+      } else if book.year >= promise.need.until {
+        :broken
+      } else {
+        :waiting
+      }
+  }
+}
+
 pub fn play(edit book: Ledger, move: Move) {
   claim succeeds == is_allowed(old book, move)
   claim if is_in_order(old book) { is_in_order(book) }
@@ -319,6 +365,25 @@ pub fn play(edit book: Ledger, move: Move) {
   claim if succeeds and move is :take_apart(object) {
     book.keeps_all_but(object, old book) and book.objects[object].status == :gone
   }
+
+  // A promise uses no metal, and no other move adds one to the book or strikes one out.
+  claim if succeeds and move is :promise(need) {
+    book.year == old book.year
+      and book.squares == old book.squares
+      and book.objects == old book.objects
+      and book.promises
+        == old book.promises
+          + [Promise { need, year: book.year, objects_before: book.objects.size }]
+      and order_book.has(book, need)
+  } else {
+    book.promises == old book.promises
+  }
+
+  claim if succeeds and is_in_order(old book) and are_promises_in_order(old book) {
+    have_promises_followed(book, old book, move)
+  }
+
+  claim if is_in_order(old book) and are_promises_in_order(old book) { are_promises_in_order(book) }
 
   claim if succeeds and move == :close_shop {
     (book.year == 2024 or any visit in visits(book) { not visit.is_promised(book) })
@@ -351,6 +416,26 @@ pub fn play(edit book: Ledger, move: Move) {
   prove if is_in_order(old book) and move != :close_shop { is_in_order(book) } by {
     orders_stand(book, old book, orders.all)
   }
+
+  prove if is_in_order(old book)
+      and move is not :close_shop | :promise(_)
+      and are_promises_in_order(old book) {
+    are_promises_in_order(book)
+  } by {
+    promises_stand(book, old book)
+  }
+
+  prove if is_in_order(old book) and move is :promise(_) and are_promises_in_order(old book) {
+    are_promises_in_order(book)
+  } by {
+    if move is :promise(need) { promise_fits(book, old book, need) }
+  }
+
+  prove if is_in_order(old book) and are_promises_in_order(old book) {
+    have_promises_followed(book, old book, move)
+  } by {
+    promises_follow(book, old book, move)
+  }
 }
 
 // Whatever is left on the bench is taken apart, and then the years pass until somebody stops them.
@@ -359,6 +444,7 @@ fn close_shop(edit book: Ledger) {
   claim if succeeds { book.year == last_year or stops_time(book) }
   claim if succeeds and is_in_order(old book) { has_moved_on(book, old book) }
   claim if is_in_order(old book) { is_in_order(book) }
+  claim keeps_promises(book, old book)
   claim if fails { identical(book, old book) }
   claim ledger.all_follow(book.squares, old book.squares)
 
@@ -367,7 +453,10 @@ fn close_shop(edit book: Ledger) {
   wait_a_year(edit book)
   while book.year < last_year and not stops_time(book) {
     invariant if is_in_order(old book) { is_in_order(book) and has_moved_on(book, old book) }
+    invariant keeps_promises(book, old book)
 
+    // Whatever is on the bench has a caller who would have stopped time.
+    prove if is_in_order(book) { is_bench_clear(book) }
     wait_a_year(edit book)
   }
 }
@@ -390,21 +479,25 @@ fn clear_bench(edit book: Ledger) {
 
   claim ledger.all_follow(book.squares, old book.squares)
   claim if is_in_order(old book) { is_in_order(book) }
+  claim keeps_promises(book, old book)
 
   for id in 0..book.objects.size {
-    invariant are_endings_kept(book, old book)
+    invariant are_endings_kept(book, old book) and book.promises == old book.promises
 
     if book.objects[id].status.is_on_bench() { book.take_apart(id) }
   }
 
   proof orders_stand(book, old book, orders.all)
+  proof promises_stand(book, old book)
 }
 
 fn wait_a_year(edit book: Ledger) {
   claim if is_in_order(old book) and is_bench_clear(old book) { is_in_order(book) }
+  claim keeps_promises(book, old book)
 
   book.pass_year()
   proof orders_stand(book, old book, orders.all)
+  proof promises_stand(book, old book)
 }
 
 // Plays a game from its start, as far as its first move that the rules refuse. Returns the ledger,
@@ -414,7 +507,8 @@ pub fn replay(moves: [Move]) -> (Ledger, Size) {
   claim never panics
   claim terminates
 
-  claim is_in_order(result.0)
+  claim is_in_order(result.0) and are_promises_in_order(result.0)
+  claim are_promised_present(result.0, visits(result.0))
   claim result.1 == moves.size
     or (result.1 < moves.size and not is_allowed(result.0, moves[result.1]))
 

@@ -1,0 +1,57 @@
+// No move puts the order book out of order. A promise never goes back to waiting, so only a new one
+// can take up a place.
+part of workshop
+
+spec fn keeps_promises(book: Ledger, earlier: Ledger) -> Bool {
+  book.promises == earlier.promises
+    and if are_promises_in_order(earlier) { are_promises_in_order(book) }
+}
+
+proof fn promises_stand(book: Ledger, earlier: Ledger) {
+  require are_endings_kept(book, earlier) and book.promises == earlier.promises
+  require every id, before in earlier.objects {
+    if before.status == :gone { book.objects[id].status == :gone }
+  }
+
+  claim keeps_promises(book, earlier)
+
+  orders_stand(book, earlier, orders.all)
+  prove every promise in book.promises {
+    if order_book.standing(book, promise) == :waiting {
+      order_book.standing(earlier, promise) == :waiting
+    }
+  }
+
+  prove order_book.promises(book, :waiting).size <= order_book.promises(earlier, :waiting).size
+}
+
+proof fn promise_fits(book: Ledger, earlier: Ledger, need: Need) {
+  require are_promises_in_order(earlier) and is_in_order(earlier)
+  require is_allowed(earlier, :promise(need))
+  require book.year == earlier.year and book.objects == earlier.objects
+  require book.promises
+    == earlier.promises + [Promise { need, year: book.year, objects_before: book.objects.size }]
+  claim are_promises_in_order(book)
+
+  orders_stand(book, earlier, orders.all)
+  prove every promise in earlier.promises {
+    order_book.standing(book, promise) == order_book.standing(earlier, promise)
+  }
+
+  prove order_book.promises(book, :waiting).size <= order_book.promises(earlier, :waiting).size + 1
+  prove is_placed(earlier, orders.all, need)
+  prove every object in earlier.objects {
+    if object.need == need { object.status == :gone }
+  }
+}
+
+proof fn promises_follow(book: Ledger, earlier: Ledger, move: Move) {
+  require are_promises_in_order(earlier) and book.year >= earlier.year
+  require book.objects.size == earlier.objects.size + if move is :make(_, _) { 1 } else { 0 }
+  require every id, before in earlier.objects { book.objects[id].need == before.need }
+  require if move is :make(need, _) {
+    book.objects[earlier.objects.size].need == need and earlier.year < need.until
+  }
+
+  claim have_promises_followed(book, earlier, move)
+}
