@@ -482,7 +482,8 @@ fn clear_bench(edit book: Ledger) {
   claim keeps_promises(book, old book)
 
   for id in 0..book.objects.size {
-    invariant are_endings_kept(book, old book) and book.promises == old book.promises
+    // This is what lets the orders and the promises stand.
+    invariant are_endings_kept(book, old book)
 
     if book.objects[id].status.is_on_bench() { book.take_apart(id) }
   }

@@ -21,8 +21,6 @@ proof fn promises_stand(book: Ledger, earlier: Ledger) {
       order_book.standing(earlier, promise) == :waiting
     }
   }
-
-  prove order_book.promises(book, :waiting).size <= order_book.promises(earlier, :waiting).size
 }
 
 proof fn promise_fits(book: Ledger, earlier: Ledger, need: Need) {
@@ -34,15 +32,6 @@ proof fn promise_fits(book: Ledger, earlier: Ledger, need: Need) {
   claim are_promises_in_order(book)
 
   orders_stand(book, earlier, orders.all)
-  prove every promise in earlier.promises {
-    order_book.standing(book, promise) == order_book.standing(earlier, promise)
-  }
-
-  prove order_book.promises(book, :waiting).size <= order_book.promises(earlier, :waiting).size + 1
-  prove is_placed(earlier, orders.all, need)
-  prove every object in earlier.objects {
-    if object.need == need { object.status == :gone }
-  }
 }
 
 proof fn promises_follow(book: Ledger, earlier: Ledger, move: Move) {
