@@ -156,6 +156,14 @@ test "a move that's agreed to takes the place of the unplayed ones, and Undo the
   expect not is_asking(tab) and tab.stored(:local, "drum") == save_of(misfit[..1])
 }
 
+test "a promise asks before it loses the unplayed moves" {
+  tab = open_game(misfit)
+  for control in ["Promise it", "Keep the save"] { tab.click(control) }
+  expect tab.stored(:local, "drum") == save_of(misfit)
+  for control in ["Promise it", "Lose the rest"] { tab.click(control) }
+  expect tab.stored(:local, "drum") == save_of([misfit[0], :promise(tray)])
+}
+
 test "letting time pass asks once, about both the unplayed moves and the callers" {
   tab = open_game([misfit[0], misfit[1]])
   tab.click("Let time pass")

@@ -87,7 +87,8 @@ test "squares are due back from things in use whose needs end sooner, unless the
 // The model is a book that's written up by hand after each move.
 test "in careless games, the book agrees with a plain list, and its people call" {
   var model = List<(Need, Standing)>()
-  for turn in careless_game(each(0..20), may_promise: true) {
+  turns = careless_game(each(0..20), may_promise: true)
+  for turn in turns {
     book = turn.after
     if turn.move is :promise(need) { model.push((need, :waiting)) }
     for edit entry in model {
@@ -107,6 +108,11 @@ test "in careless games, the book agrees with a plain list, and its people call"
     if turn.move == :close_shop and book.year < 2024 {
       expect workshop.visits(book).any(visit => not waiting.has(visit.need))
     }
+  }
+
+  end = turns[turns.size - 1].after
+  for promise in promises(end, :broken) {
+    expect workshop.ending(end, promise.need)?.outcome == :went_without
   }
 
   expect model.any(entry => entry.1 == :kept) and model.all(entry => entry.1 != :waiting)
