@@ -43,11 +43,11 @@ need ends next year, if the book has three orders, or until their worn thing has
 Beside it are the squares that are due back in time: those in things now in use whose needs end
 before this one, leaving out owners who are abroad now.
 
-Whoever is in the book calls whenever time stops, even in hard times, but not from abroad. They never
-stop time themselves, and "Send them away?" leaves them out. Making the thing keeps the promise. If
-the need ends first, the promise is broken, they went without, and the market talks of it. Either
-frees the place. Nobody can be struck out, and no need is extended. An order whose thing has worn out
-can be promised again, which counts as another promise.
+Whoever is in the book calls whenever time stops, even in hard times, but not from abroad. They
+never stop time themselves, and "Send them away?" leaves them out. Making the thing keeps the
+promise. If the need ends first, the promise is broken, they went without, and the market talks of
+it. Either frees the place. Nobody can be struck out, and no need is extended. An order whose thing
+has worn out can be promised again, which counts as another promise.
 
 **Every promise is exactly one of waiting, kept or broken, at most three are waiting, and whoever is
 waiting and in the country is at the stall.**
@@ -73,9 +73,10 @@ squares and orders. Its lost years are counted too, so an order that was seen th
 got by.
 
 - **A save with a move that the rules refuse** opens just before that move, and every screen says
-  how many of its moves could be played. You can look and chalk. Making, patching, taking apart,
-  letting time pass and Undo each ask first, and say how many unplayed moves would be lost. If
-  callers are waiting too, the same question names them. "Start again" asks once, as it always does.
+  how many of its moves could be played. You can look and chalk. Making, promising, patching, taking
+  apart, letting time pass and Undo each ask first, and say how many unplayed moves would be lost.
+  If callers are waiting too, the same question names them. "Start again" asks once, as it always
+  does.
 - **A save that can't be read** brings up the opening screen, which says so. "Cut the drum open"
   asks before replacing it.
 - Until you agree, either kind stays exactly as it was stored, even if it came from another tab.
@@ -131,15 +132,35 @@ These are claims in site/src/rules/ and site/src/app.stet, and hold for any sequ
   back, stays out or is kept, as rule 2 says. Its year ends in "used with a hole" just when it stays
   out with one, in hard times.
 - Letting time pass takes apart what's on the bench, and nothing else. It stops in the first year in
-  which something comes back or somebody calls, or else in 2024.
+  which something comes back or somebody calls who isn't in the order book, or else in 2024.
 - Everything on the bench has a caller who says why, and no caller waits with a thing that isn't on
   the bench.
 - An order is placed once its year has come, unless it's on the other side of a fork. If that's in
   its own year, its household asks for it. They ask again if it's taken apart at the stall while
-  they still need it. Nobody calls but for an order of this year, or a thing that came back or was
-  worked on this year.
+  they still need it. Nobody calls but for an order of this year, a thing that came back or was
+  worked on this year, or, if they're in the country, an order in the book.
 - An order's ending is dated by the year in which its thing was given back or kept, or else by the
   year in which the need ran out.
+
+**The order book**
+
+- Every promise is exactly one of waiting, kept or broken. At most three are waiting, and whoever is
+  waiting and in the country is asking at the stall.
+- Promising is allowed just for a caller who's asking and isn't in the book, whose need ends after
+  next year, while fewer than three are waiting. It adds that one promise, and changes no square, no
+  object and not the year. No other move adds a promise or removes one.
+- A promise that's waiting is kept just when its thing is made, and broken just when the need ends
+  first. Either is final.
+
+**Lost years**
+
+- As each year begins, it's recorded for just those things in use that have a hole, wherever their
+  owners are.
+- An order's lost years are just those of its own years that are recorded so for any thing made for
+  it, or that have passed and in which, going by its things' events, it ended up with none. None is
+  counted twice. That those events match who really had what in past years is only tested.
+- An order that ends with the thing is seen through just when fewer than a third of its years are
+  lost, and otherwise got by. None has an ending before its need is over.
 
 **The forecast**
 
@@ -166,12 +187,12 @@ These are claims in site/src/rules/ and site/src/app.stet, and hold for any sequ
 - They take the number of seams, each kind's figures, each household's circumstances and the list of
   orders as given. They need each fork to follow an order that's placed in every game, so a story
   with a fork straight after another would fail `stet prove`.
-- Only the moves are proved not to panic. The claims about the counter and the biography are about
-  calls that return. There, and in the views, an index, a `require` or a `panic` line is checked at
-  run time wherever it isn't proved.
-- That no year with a caller is skipped is a claim about the calls that a move makes, and the one on
-  saving is about the page's. They suppose that any code handed over by the page's runtime keeps to
-  them too, and that the page behaves as Stet's experimental model says.
+- Only the moves are proved not to panic. The claims about the counter, lost years and the biography
+  are about calls that return. There, and in the views, an index, a `require` or a `panic` line is
+  checked at run time wherever it isn't proved.
+- That no year with a caller from outside the book is skipped is a claim about the calls that a move
+  makes, and the one on saving is about the page's. They suppose that any code handed over by the
+  page's runtime keeps to them too, and that the page behaves as Stet's experimental model says.
 
 ## What's only tested
 
@@ -180,14 +201,19 @@ These are claims in site/src/rules/ and site/src/app.stet, and hold for any sequ
 - The counting of seams, against a plain model, and against the cuts that a game's moves make.
 - That what's needed until 2024 is a keepsake, that a game has 35 orders, each asked for in its own
   year, and that the bench is empty at the end.
-- That replaying a game's moves gives the same ledger.
+- That replaying a game's moves gives the same ledger, and that 20 games from before the order book
+  have the year, squares and orders that they had then, after every move.
+- The squares that are due back in time, the reason that's given for refusing a promise, and that a
+  broken promise ends in "went without".
+- The lost years and the endings of whole games, against an onlooker who counts them year by year.
 - The forecast's three verdicts, and that a thing's seams stay as they are while it's in use, so
   that its holes in a real game come between the forecast's two years.
 - The forecast for a household that isn't busy, that a forecast is of the thing that's chalked,
   where each square sits in the preview, what taking a thing apart would give, who could still be
   served, how an object looked when new, and the list of keepsakes. These are compared with what
   really happens in 20 careless games.
-- The news, how thickness changes a story, and the layout of the biography.
+- The news, how thickness changes a story, and the layout of the biography, the street and the
+  phone's bar.
 - The rest of saving: that just what was clicked is saved, that only Undo goes back a move, that the
   questions and notices say the right thing, and that a save is left alone if it's no longer the one
   that was shown.
@@ -195,13 +221,15 @@ These are claims in site/src/rules/ and site/src/app.stet, and hold for any sequ
 
 ## The code
 
-In site/src/, rules/ has the drum, the ledger and the moves, story/ has the words, art/ has the
-drawings, and views/ has the screens. The page's state is in game.stet, bench.stet and screens.stet.
-Only the moves are saved, so changing the wear or the orders can leave a save that doesn't fit.
+In site/src/, rules/ has the drum, the ledger, the moves, the order book and the lost years, story/
+has the words, art/ has the drawings, and views/ has the screens. The page's state is in game.stet,
+bench.stet and screens.stet. Only the moves are saved, so changing the wear or the orders can leave
+a save that doesn't fit.
 
 The page uses Stet's look, icons, tabs, dialog, toasts, tooltips, data_table and zoomable. It leaves
 out:
 
+- data_table for the order book, which is a list of three at most, with nothing to sort or filter.
 - tree_view, since pieces merge as well as branch, so the biography isn't a tree.
 - undo, since dropping the last saved move does the same, and works after a reload.
 - shortcuts, since the only keys belong to whichever control has the focus.
