@@ -47,7 +47,9 @@ Whoever is in the book calls whenever time stops, even in hard times, but not fr
 never stop time themselves, and "Send them away?" leaves them out. Making the thing keeps the
 promise. If the need ends first, the promise is broken, they went without, and the market talks of
 it. Either frees the place. Nobody can be struck out, and no need is extended. An order whose thing
-has worn out can be promised again, which counts as another promise.
+has worn out can be promised again, which counts as another promise. A promise is taken even if time
+won't stop again before the need ends, as with Dawit's plane in 1994. Only making the thing that
+same year can then keep it.
 
 **Every promise is exactly one of waiting, kept or broken, at most three are waiting, and whoever is
 waiting and in the country is at the stall.**
