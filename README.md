@@ -14,12 +14,12 @@ It's written in Stet, whose pages are experimental. This one has only been tried
 ## How to play
 
 - **Workshop.** Pick a caller, and chalk their squares by clicking or dragging on the drum, or with
-  the arrow keys and Space. Make the thing, promise it, patch it or take it apart. Then let time
-  pass, which skips to the next year in which somebody calls who isn't in the order book. Anyone
-  who's still waiting without a promise goes without, and whatever is left on the bench is taken
-  apart. You're asked first if any of them could be served, from stock or from the other things on
-  the bench. Someone with two errands is one figure with two tags. The bench has a key, and on a
-  phone a bar keeps the chalk count, the verdict and the button in view.
+  the arrow keys and Space. Make the thing, promise it, patch it, hand it on or take it apart. Then
+  let time pass, which skips to the next year in which somebody calls who isn't in the order book.
+  Anyone who's still waiting without a promise goes without, and whatever is left on the bench is
+  taken apart. You're asked first if any of them could be served, from stock, from the other things
+  on the bench, or by being handed one. Someone with two errands is one figure with two tags. The
+  bench has a key, and on a phone a bar keeps the chalk count, the verdict and the button in view.
 - **Households** has each family's story, with each order's years. Its second order depends on
   whether it went without its first.
 - **Biography** draws each square as a thread, through the households, the stock and the waste. Pick
@@ -30,8 +30,8 @@ The counter forecasts a thing's first hole at steady use. If its household is bu
 also gives the year "at this pace", as if every year from now on were busy, so it doesn't give away
 when the busy years end. The thing "should last" if it does at both paces, "will wear through early"
 if it does at neither, and otherwise "may". In the row of years, those that are covered only at
-steady use are amber. **A thing that's made or patched in a busy year gets its next hole no sooner
-than the year at this pace and, if it stays in use, no later than the year at steady use.**
+steady use are amber. **A thing that's made, patched or handed on in a busy year gets its next hole
+no sooner than the year at this pace and, if it stays in use, no later than the year at steady use.**
 
 There are 35 orders in a game, and with care a square can live nine lives.
 
@@ -44,15 +44,38 @@ Beside it are the squares that are due back in time: those in things now in use 
 before this one, leaving out owners who are abroad now.
 
 Whoever is in the book calls whenever time stops, even in hard times, but not from abroad. They
-never stop time themselves, and "Send them away?" leaves them out. Making the thing keeps the
-promise. If the need ends first, the promise is broken, they went without, and the market talks of
-it. Either frees the place. Nobody can be struck out, and no need is extended. An order whose thing
-has worn out can be promised again, which counts as another promise. A promise is taken even if time
-won't stop again before the need ends, as with Dawit's plane in 1994. Only making the thing that
-same year can then keep it.
+never stop time themselves, and "Send them away?" leaves them out. Making the thing, or handing
+one on to them, keeps the promise. If the need ends first, the promise is broken, they went without,
+and the market talks of it. Either frees the place. Nobody can be struck out, and no need is
+extended. An order whose thing has worn out can be promised again, which counts as another promise.
+A promise is taken even if time won't stop again before the need ends, as with Dawit's plane in
+1994. It can then only be kept that same year. So wherever "Promise it" can be pressed, the counter
+says that time won't stop for a promise.
 
 **Every promise is exactly one of waiting, kept or broken, at most three are waiting, and whoever is
 waiting and in the country is at the stall.**
+
+## Handing on
+
+A thing that has been given back with no hole can go straight to a caller who's asking for its kind.
+Its counter has a button for each of them, with the year they need it until and the forecast for
+their household. If it has a hole and somebody is asking, the counter says that the hole is why it
+can't. A thing that its owner still needs is never offered, and a caller with a worn thing isn't
+asking until that's taken apart.
+
+Handing on is a move that takes no stock or chalk. Nothing is cut, so each square keeps its place,
+and the seams stay. It's the same thing with a new owner: its squares gain no life, "Things made"
+doesn't go up, and it can be patched and handed on again. For the new household it's as good as
+having it made, and their chapter says whom it came from, and when. Their picture of it, and what
+they make of it, go by its thickness on that day. Each household's lost years and ending are its
+own. Someone in the order book can be handed a thing, though "Send them away?" still leaves them out.
+
+The thing takes the new order's name, even in the story of a square that left it earlier. The old
+name stays in the old owner's chapter and news. On the biography's chart, its threads cross to the
+new household's lane, and the band in either lane picks the one thing.
+
+**Handing on changes no square's thickness, and leaves the counts of stock, objects and waste as
+they were.**
 
 ## Lost years
 
@@ -72,13 +95,13 @@ once the year has passed. A year is lost only once, and remaking doesn't reset t
 The game is saved in the browser, and Undo goes back any number of moves. **The page drops no saved
 move unless you undid it or agreed.** A game from before the order book opens with the same year,
 squares and orders. Its lost years are counted too, so an order that was seen through may now have
-got by.
+got by. **A game from before things could be handed on opens just as it did.**
 
 - **A save with a move that the rules refuse** opens just before that move, and every screen says
-  how many of its moves could be played. You can look and chalk. Making, promising, patching, taking
-  apart, letting time pass and Undo each ask first, and say how many unplayed moves would be lost.
-  If callers are waiting too, the same question names them. "Start again" asks once, as it always
-  does.
+  how many of its moves could be played. You can look and chalk. Making, promising, patching, handing
+  on, taking apart, letting time pass and Undo each ask first, and say how many unplayed moves would
+  be lost. If callers are waiting too, the same question names them. "Start again" asks once, as it
+  always does.
 - **A save that can't be read** brings up the opening screen, which says so. "Cut the drum open"
   asks before replacing it.
 - Until you agree, either kind stays exactly as it was stored, even if it came from another tab.
