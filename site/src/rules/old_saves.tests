@@ -1,10 +1,14 @@
-// Games that were saved before there was an order book have to open as they did then.
+// Games that were saved by earlier versions have to open as they did then.
 import codec
 import sha256 { Sha256 }
 import ../helpers { save_of }
+import ../story/news
 import ../story/words
-import ./careless { careless_moves }
+import ./careless { careless_game, careless_moves }
+import ./job
 import ./ledger { Ledger }
+import ./lost_years
+import ./order_book
 import ./workshop
 
 fn year_squares_and_orders(book: Ledger) -> Text {
@@ -27,4 +31,32 @@ test "after each move of 20 old games, the year, the squares and the orders are 
 
   expect codec.hex(digest.digest())
     == "5fd6d6c58d8097c02e26c052e5571fe65b4b06b3b596194e741037c2335051a6"
+}
+
+fn callers_promises_and_endings(book: Ledger) -> Text {
+  callers = workshop.visits(book).map(visit => {
+    hole = job.forecast(book, visit, [])?.first_hole else 0
+    "{words.object_name(visit.need)} {visit.object() else -1} {visit.is_waiting()} {hole}"
+  })
+
+  promises = book.promises.map(promise => "{order_book.standing(book, promise).name}")
+  endings = workshop.placed_orders(book)
+    .map(need => "{words.years_lost(book, need)} {lost_years.fate(book, need)?.label else ""}")
+  talk = news.so_far(book).map(item => "{item.year} {item.headline} {item.text}")
+  (callers + promises + endings + talk).join(",")
+}
+
+// This digest was taken just before things could be handed on.
+test "after each move of 12 games with promises, the callers, endings and news are as they were too" {
+  set_time_limit(120s)
+  var digest = Sha256()
+  for seed in 0..12 {
+    for turn in careless_game(seed, may_promise: true) {
+      digest.add("{save_of([turn.move])} {year_squares_and_orders(turn.after)}\n")
+      digest.add("{turn.after.objects.size} {callers_promises_and_endings(turn.after)}\n")
+    }
+  }
+
+  expect codec.hex(digest.digest())
+    == "a382286e6765cfa6b2c00f498c8730d03ba081699792cc308929a4fe2d23d75b"
 }
