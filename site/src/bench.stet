@@ -73,8 +73,8 @@ pub action undo() {
 
   (need, squares) = match await game.undo() else return {
     :make(need, squares) => (need, squares)
-    :patch(object, squares) => (game.book.objects[object].need, squares)
-    :take_apart(object) => (game.book.objects[object].need, List<SquareId>())
+    :patch(object, squares) => (game.book.tenure_of(object).need, squares)
+    :take_apart(object) => (game.book.tenure_of(object).need, List<SquareId>())
     :close_shop => return clear()
     :promise(need) => return turn_to(need)
   }

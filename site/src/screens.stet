@@ -3,7 +3,7 @@ import ./game
 import ./rules/biography
 import ./rules/drum { SquareId }
 import ./rules/households { Need }
-import ./rules/ledger { Object }
+import ./rules/ledger { Tenure }
 import ./rules/square { ObjectId, Year }
 
 pub table Screen | label: Str {
@@ -23,12 +23,13 @@ var picked: Pick? = none
 
 pub live subject: Subject? = match @picked {
   some(:square(id)) => Subject.square(id)
-  some(:object(_, _)) =>
-    game.book.objects.find_where(object => pick_of(object) == @picked).map(id => Subject.object(id))
+  some(:object(_, _)) => game.book.tenures
+    .first_where(tenure => pick_of(tenure) == @picked)
+    .map(tenure => Subject.object(tenure.object))
   none => none
 }
 
-fn pick_of(object: Object) -> Pick { :object(object.need, object.events[0].year) }
+fn pick_of(tenure: Tenure) -> Pick { :object(tenure.need, tenure.events[0].year) }
 
 pub live followed: List<SquareId> = match @subject {
   some(:square(id)) => [id]
@@ -41,7 +42,7 @@ pub fn open(screen: Screen) { @current = screen }
 pub fn follow(chosen: Subject?) {
   @picked = match chosen {
     some(:square(id)) => Pick.square(id)
-    some(:object(id)) => pick_of(game.book.objects[id])
+    some(:object(id)) => pick_of(game.book.tenure_of(id))
     none => none
   }
 

@@ -34,15 +34,15 @@ pub data Run { left: F64, right: F64, y: F64 }
 
 // An object's band stops short of its years at each end, to leave room for its threads to turn.
 pub fn band(book: Ledger, id: ObjectId) -> Run {
-  object = book.objects[id]
-  made = F64(object.events[0].year)
+  tenure = book.tenure_of(id)
+  made = F64(tenure.events[0].year)
   broken =
-    object.events.first_where(event => event.what == :taken_apart).map(event => F64(event.year))
+    tenure.events.first_where(event => event.what == :taken_apart).map(event => F64(event.year))
   margin = min(0.65, 0.3 * ((broken else F64(book.year + 1)) - made))
   Run {
     left: x_of(book, made + margin),
     right: broken.map(year => x_of(book, year - margin)) else present,
-    y: lane_middle(object.need.household) - F64(object.need.kind.size) * pitch / 2.0,
+    y: lane_middle(tenure.need.household) - F64(tenure.need.kind.size) * pitch / 2.0,
   }
 }
 

@@ -14,7 +14,7 @@ test "a thread runs forward, through each of its objects, to where its square is
 
     out_of_stock = thread[1..].filter(run => run.y >= lanes_top)
     for at, object in square.lives() {
-      expect (out_of_stock[at].y - lane_middle(book.objects[object].need.household)).abs() < 20.0
+      expect (out_of_stock[at].y - lane_middle(book.tenure_of(object).need.household)).abs() < 20.0
     }
 
     end = thread[thread.size - 1]
@@ -51,7 +51,7 @@ test "in every year, a thread lies in the lane where its square spent that year,
       expect match step.place {
         :stock => stock_top <= levels[0] < lanes_top
         :inside(object, _) =>
-          (levels[0] - lane_middle(book.objects[object].need.household)).abs() < 20.0
+          (levels[0] - lane_middle(book.tenure_of(object).need.household)).abs() < 20.0
         :waste => waste_top <= levels[0] < height
       }
     }

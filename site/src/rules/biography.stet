@@ -63,7 +63,7 @@ pub fn lives_in(book: Ledger, object: ObjectId) -> List<Life> {
 }
 
 pub fn parts_when_new(book: Ledger, object: ObjectId) -> List<Part> {
-  made = book.objects[object].events[0].year
+  made = book.objects[object].made
   lives_in(book, object).filter(life => life.from == made).map(life => life.part)
 }
 
@@ -168,7 +168,7 @@ pub fn salvage(book: Ledger, object: ObjectId) -> Salvage {
     (life.exit?.place else book.squares[life.part.id].cut_out(book.year).place) == :stock
   })
 
-  Salvage { stock, waste: book.objects[object].need.kind.size - stock }
+  Salvage { stock, waste: book.objects[object].kind.size - stock }
 }
 
 // The square that has had the most lives.
@@ -178,5 +178,5 @@ pub fn longest_lived(book: Ledger) -> SquareId {
 
 pub fn keepsakes(book: Ledger) -> List<Relative> {
   count_each(book.squares.filter_map(square => square.place.object()))
-    .filter(relative => book.objects[relative.object].status == :kept)
+    .filter(relative => book.tenure_of(relative.object).status == :kept)
 }

@@ -48,10 +48,10 @@ test "these games have patches, remakings and things left on the bench" {
   turns = List.filled_by(20, seed => careless_game(seed)).flatten()
   expect turns.any(turn => turn.move is :patch(_, _))
   expect turns.any(
-    turn => turn.move is :make(need, _) and workshop.latest_object(turn.before, need) is not none
+    turn => turn.move is :make(need, _) and workshop.latest_tenure(turn.before, need) is not none
   )
   expect turns.any(
-    turn => turn.move == :close_shop and turn.before.objects.any(object => object.status == :worn)
+    turn => turn.move == :close_shop and turn.before.tenures.any(tenure => tenure.status == :worn)
   )
 }
 
@@ -59,7 +59,7 @@ test "every game has 35 orders, ends with an empty bench, and is replayed exactl
   turns = careless_game(each(0..20), may_promise: each(false, true))
   end = turns[turns.size - 1].after
   expect workshop.replay(turns.map(turn => turn.move)) == (end, turns.size)
-  expect end.objects.all(object => object.status is :kept | :gone)
+  expect end.tenures.all(tenure => tenure.status is :kept | :gone)
 
   var asked = Set<Need>()
   for turn in turns {
@@ -70,9 +70,9 @@ test "every game has 35 orders, ends with an empty bench, and is replayed exactl
 
   expect asked.size == 35 and asked == Set.of(workshop.placed_orders(end))
 
-  kept = List.filled_by(end.objects.size, id => id).filter(id => end.objects[id].status == :kept)
+  kept = List.filled_by(end.objects.size, id => id).filter(id => end.tenure_of(id).status == :kept)
   expect biography.keepsakes(end)
-    == kept.map(id => biography.Relative { object: id, squares: end.objects[id].need.kind.size })
+    == kept.map(id => biography.Relative { object: id, squares: end.tenure_of(id).need.kind.size })
 }
 
 test "an object is remembered as it was when new, whatever has happened to it since" {
@@ -108,7 +108,7 @@ test "what's made or patched is what was previewed, and in steady years it lasts
       :take_apart(_) | :close_shop | :promise(_) => continue
     }
 
-    (need, year) = (end.objects[id].need, turn.before.year)
+    (need, year) = (end.tenure_of(id).need, turn.before.year)
     visit = workshop.visits(turn.before).first_where(caller => caller.need == need)
       else panic("no caller")
     expect job.preview(turn.before, visit, chalked) == turn.after.parts(id)
@@ -119,7 +119,7 @@ test "what's made or patched is what was previewed, and in steady years it lasts
           .filled_by(due - year, after => circumstance(need.household, year + after))
           .all(times => times is :steady | :poor)
         and circumstance(need.household, due) != :away {
-      expect end.objects[id].events.first_where(event => event.year > year)?.year == due
+      expect end.tenure_of(id).events.first_where(event => event.year > year)?.year == due
     }
   }
 }
@@ -172,8 +172,10 @@ test "neighbors are one piece until a move parts them, and each extra piece is a
     book = turn.after
     joins.retain(((a, b)) => are_together(book, a, b))
     expect neighbors.filter(((a, b)) => wear.are_joined(book.squares, a, b)) == joins
-    for id, object in book.objects {
-      if object.status != :gone { expect book.seams(id) == pieces_in(book, id, joins) - 1 }
+    for id in 0..book.objects.size {
+      if book.tenure_of(id).status != :gone {
+        expect book.seams(id) == pieces_in(book, id, joins) - 1
+      }
     }
   }
 }

@@ -67,21 +67,22 @@ test "after every move of a game, things are where their wear and their owners w
   var book = Ledger()
   for move in whole_game(each(1..=6)) {
     workshop.play(edit book, move)
-    standing = book.objects.filter(object => object.status != :gone)
+    standing = book.tenures.filter(tenure => tenure.status != :gone)
     loose = book.squares.count(square => square.place is :stock | :waste)
-    expect standing.sum(object => object.need.kind.size) + loose == 96
+    expect standing.sum(tenure => tenure.need.kind.size) + loose == 96
 
     stages = workshop.visits(book).map(visit => visit.stage)
-    for id, object in book.objects {
+    for id in 0..book.objects.size {
+      tenure = book.tenure_of(id)
       parts = book.parts(id)
       expect parts.map(part => part.slot) == List.filled_by(parts.size, slot => slot)
-      expect (object.status == :worn) == stages.has(:worn(id))
-      expect (object.status == :finished) == stages.has(:finished(id))
+      expect (tenure.status == :worn) == stages.has(:worn(id))
+      expect (tenure.status == :finished) == stages.has(:finished(id))
 
       has_hole = parts.any(part => part.thickness <= 300)
-      if object.status == :worn { expect has_hole }
-      if object.status == :in_use and has_hole {
-        expect circumstance(object.need.household, book.year) is :poor | :away
+      if tenure.status == :worn { expect has_hole }
+      if tenure.status == :in_use and has_hole {
+        expect circumstance(tenure.need.household, book.year) is :poor | :away
       }
     }
   }

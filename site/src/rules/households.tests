@@ -34,7 +34,7 @@ test "Hirut's busy years wear out a thin can in two" {
   while book.year < 2020 { book.pass_year() }
   can = Need { household: :hirut, kind: :can, from: 2020, until: 2024 }
   book.make(can, [64, 65, 66, 52, 53, 54, 55, 56, 57, 58, 59, 40, 41, 42, 43])
-  while book.objects[0].status == :in_use { book.pass_year() }
+  while book.tenure_of(0).status == :in_use { book.pass_year() }
   expect (book.year, book.squares[64].thickness) == (2022, 190)
-  expect book.objects[0].status == :worn
+  expect book.tenure_of(0).status == :worn
 }

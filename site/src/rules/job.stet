@@ -116,17 +116,17 @@ pub fn Forecast.verdict(self, needed_until: Int) -> Verdict {
 
 // Whether an object will have a hole after so many years of use, with the seams that it has now.
 spec fn has_hole_after(book: Ledger, object: ObjectId, years: Size) -> Bool {
-  (need, seams) = (book.objects[object].need, book.seams(object))
+  (need, seams) = (book.tenure_of(object).need, book.seams(object))
   any part in book.parts(object) {
     part.thickness - wear.real_loss(need, part.slot, seams, book.year, years) <= 300
   }
 }
 
 pub fn forecast_for(book: Ledger, object: ObjectId) -> Forecast? {
-  claim (result is none) == (book.objects[object].status == :gone)
+  claim (result is none) == (book.tenure_of(object).status == :gone)
   claim if result is some(forecast) {
     (forecast.hole_if_busy is not none)
-      == (circumstance(book.objects[object].need.household, book.year) == :busy)
+      == (circumstance(book.tenure_of(object).need.household, book.year) == :busy)
   }
 
   // Whenever the busy years end, the hole comes between the two years that are given.
@@ -135,7 +135,7 @@ pub fn forecast_for(book: Ledger, object: ObjectId) -> Forecast? {
       and every years in 0..soonest - book.year { not has_hole_after(book, object, years) }
   }
 
-  (need, parts, seams) = (book.objects[object].need, book.parts(object), book.seams(object))
+  (need, parts, seams) = (book.tenure_of(object).need, book.parts(object), book.seams(object))
   steady_years = try wear.years_to_first_hole(need.kind, parts, seams, :steady)
   busy_years = try wear.years_to_first_hole(need.kind, parts, seams, :busy)
   is_busy = circumstance(need.household, book.year) == :busy
@@ -169,5 +169,5 @@ pub fn forecast(book: Ledger, visit: Visit, chalked: [SquareId]) -> Forecast? {
     workshop.play(edit trial, move) catch _ { return none }
   }
 
-  forecast_for(trial, try workshop.latest_object(trial, visit.need))
+  forecast_for(trial, trial.tenures[try workshop.latest_tenure(trial, visit.need)].object)
 }

@@ -16,8 +16,8 @@ test "in steady use, a thing comes back in the very year that was forecast" (
     rng.sample(drum.all_squares, kind.size),
   )
   expected = forecast_for(book, 0)?.first_hole
-  while book.objects[0].status == :in_use { book.pass_year() }
-  expect book.objects[0].status == :worn and expected == Int(book.year)
+  while book.tenure_of(0).status == :in_use { book.pass_year() }
+  expect book.tenure_of(0).status == :worn and expected == Int(book.year)
 }
 
 const first_busy_years: List<(Household, Year)> = [
@@ -43,7 +43,7 @@ test "a thing that's made or patched in a busy year gets its next hole between t
       expect soonest <= book.year <= forecast.first_hole
     }
 
-    if book.objects[0].status != :worn { break }
+    if book.tenure_of(0).status != :worn { break }
     book.patch(0, rng.sample(chalk.stock(book), book.holes(0)))
   }
 

@@ -1,6 +1,7 @@
 // The workshop's ledger, which accounts for every square of the drum. No other file can change it.
 import ./drum { SquareId, square_count }
 import ./households { Need, circumstance }
+import ./kinds { Kind }
 import ./square { ObjectId, Place, Square, Year, first_year, last_year }
 import ./wear { Part, Status }
 
@@ -8,25 +9,39 @@ import ./wear { Part, Status }
 pub type Happening = made | made_do | wore_through | patched | finished | kept | taken_apart
 pub data Event { year: Year, what: Happening }
 
-// `years_with_hole` are those that it began with one. A hole that's abroad leaves no event.
-pub data Object { need: Need, status: Status, events: List<Event>, years_with_hole: List<Int> = [] }
+// Tenures are numbered in the order that they began.
+pub type TenureId = Size
 
-// Whether an object is `earlier` with a new status, and one more event that says why.
-pub spec fn Object.is_next(self, earlier: Object, status: Status, event: Event) -> Bool {
-  @need == earlier.need
+// The time that an object spends meeting one need. `years_with_hole` are those that it began with
+// one. A hole that's abroad leaves no event.
+pub data Tenure {
+  object: ObjectId,
+  need: Need,
+  status: Status,
+  events: List<Event>,
+  years_with_hole: List<Int> = [],
+}
+
+// `tenure` is its latest, which says whose it is and where it stands.
+pub data Object { kind: Kind, made: Year, tenure: TenureId }
+
+// Whether a tenure is `earlier` with a new status, and one more event that says why.
+pub spec fn Tenure.is_next(self, earlier: Tenure, status: Status, event: Event) -> Bool {
+  @object == earlier.object
+    and @need == earlier.need
     and @status == status
     and @events == earlier.events + [event]
     and @years_with_hole == earlier.years_with_hole
 }
 
-pub spec fn Object.latest(self) -> Event { @events[@events.size - 1] }
+pub spec fn Tenure.latest(self) -> Event { @events[@events.size - 1] }
 
 // Whether its owner still had it when their need for it ended.
-pub spec fn Object.has_served(self) -> Bool {
+pub spec fn Tenure.has_served(self) -> Bool {
   any event in @events { event.what is :finished | :kept }
 }
 
-spec fn Object.agrees_with_events(self, year: Year) -> Bool {
+spec fn Tenure.agrees_with_events(self, year: Year) -> Bool {
   @events.size > 0
     and @latest().year <= year
     and match @latest().what {
@@ -39,9 +54,9 @@ spec fn Object.agrees_with_events(self, year: Year) -> Bool {
     and if @has_served() { @need.until <= year }
 }
 
-// An order that was promised in `year`. Only an object that's made afterward can keep the promise,
+// An order that was promised in `year`. Only a tenure that begins afterward can keep the promise,
 // so it records how many there were before.
-pub data Promise { need: Need, year: Year, objects_before: Size }
+pub data Promise { need: Need, year: Year, tenures_before: Size }
 
 pub type Refusal = wrong_count | not_in_stock | not_on_bench | no_years_left
 
@@ -49,6 +64,7 @@ pub type Ledger {
   pub readonly year: Year,
   pub readonly squares: List<Square>,
   pub readonly objects: List<Object>,
+  pub readonly tenures: List<Tenure>,
   pub readonly promises: List<Promise>,
 }
   // No square is ever added or lost, and one that's in an object is in one that was really made.
@@ -56,28 +72,38 @@ pub type Ledger {
   claim every square in @squares {
     if square.place is :inside(id, _) { id < @objects.size }
   }
+  // Each object has one tenure, for a need of its own kind.
+  claim every id, object in @objects {
+    object.tenure < @tenures.size and @tenures[object.tenure].object == id
+  }
+  claim every at, tenure in @tenures {
+    tenure.object < @objects.size
+      and @objects[tenure.object].kind == tenure.need.kind
+      and @objects[tenure.object].tenure == at
+  }
   // An object has exactly the squares that its kind takes, until it's taken apart. Then it has
   // none.
   claim every id, object in @objects {
-    held_by(@squares, id) == if object.status == :gone { 0 } else { object.need.kind.size }
+    held_by(@squares, id)
+      == if @tenures[object.tenure].status == :gone { 0 } else { object.kind.size }
   }
   // Each of them has a slot of its own, so none escapes its share of the wear.
   claim every square in @squares {
-    if square.place is :inside(id, slot) and id < @objects.size {
-      slot < @objects[id].need.kind.size
-    }
+    if square.place is :inside(id, slot) and id < @objects.size { slot < @objects[id].kind.size }
   }
   claim share_no_slot(@squares)
   // A square's history names only real objects, and one that's still standing loses only waste.
-  claim every square in @squares { has_real_past(square, @objects) }
-  // Callers and endings are read from an object's events, so those have to agree with its status.
-  claim every object in @objects { object.agrees_with_events(@year) }
+  claim every square in @squares { has_real_past(square, @objects, @tenures) }
+  // Callers and endings are read from a tenure's events, so those have to agree with its status.
+  claim every tenure in @tenures { tenure.agrees_with_events(@year) }
 
-spec fn has_real_past(square: Square, objects: [Object]) -> Bool {
+spec fn has_real_past(square: Square, objects: [Object], tenures: [Tenure]) -> Bool {
   every step in square.history {
     if step.place is :inside(id, _) {
       id < objects.size
-        and (square.is_in(id) or square.place == :waste or objects[id].status == :gone)
+        and (square.is_in(id)
+          or square.place == :waste
+          or tenures[objects[id].tenure].status == :gone)
     }
   }
 }
@@ -107,25 +133,36 @@ pub spec fn are_free(squares: [Square], chosen: [SquareId]) -> Bool {
   }
 }
 
-// The year and the promises are as they were in `earlier`, and so is every object but `changed`.
+// The year and the promises are as they were in `earlier`, and so is every object but `changed`,
+// whose earlier tenures are too.
 pub spec fn Ledger.keeps_all_but(self, changed: Int, earlier: Ledger) -> Bool {
   @year == earlier.year
     and @promises == earlier.promises
     and @objects.size == max(earlier.objects.size, changed + 1)
-    and every id, object in earlier.objects { id == changed or @objects[id] == object }
+    and @objects.starts_with(earlier.objects)
+    and @tenures.size == earlier.tenures.size + @objects.size - earlier.objects.size
+    and every at, tenure in earlier.tenures {
+      at == @objects[changed].tenure or @tenures[at] == tenure
+    }
 }
 
 pub fn Ledger.new() -> Ledger {
   claim result.year == 1994 and result.objects.is_empty()
   claim every square in result.squares { square.place == :stock }
-  claim result.promises.is_empty()
+  claim result.tenures.is_empty() and result.promises.is_empty()
 
   squares = drum.all_squares.map(id => Square(drum.zone_of(id).thickness))
-  Ledger { year: first_year, squares, objects: [], promises: [] }
+  Ledger { year: first_year, squares, objects: [], tenures: [], promises: [] }
+}
+
+pub fn Ledger.tenure_of(self, object: ObjectId) -> read Tenure {
+  require object < @objects.size
+
+  @tenures[@objects[object].tenure]
 }
 
 pub fn Ledger.promise(edit self, need: Need) {
-  @promises.push(Promise { need, year: @year, objects_before: @objects.size })
+  @promises.push(Promise { need, year: @year, tenures_before: @tenures.size })
 }
 
 pub data Tally { stock: Int, in_objects: Int, waste: Int }
@@ -247,10 +284,11 @@ pub fn Ledger.make(edit self, need: Need, chosen: [SquareId]) {
 
   claim if succeeds { @keeps_all_but(made, old self) }
   claim if succeeds {
-    @objects[made].need == need
-      and @objects[made].status == :in_use
-      and @objects[made].events == [Event { year: @year, what: :made }]
-      and @objects[made].years_with_hole.is_empty()
+    @objects[made] == Object { kind: need.kind, made: @year, tenure: old @tenures.size }
+      and @tenure_of(made).need == need
+      and @tenure_of(made).status == :in_use
+      and @tenure_of(made).events == [Event { year: @year, what: :made }]
+      and @tenure_of(made).years_with_hole.is_empty()
   }
 
   if chosen.size != need.kind.size { fail Refusal.wrong_count }
@@ -278,7 +316,14 @@ pub fn Ledger.make(edit self, need: Need, chosen: [SquareId]) {
     @squares[id] = @squares[id].fitted(@objects.size, slot, @year)
   }
 
-  @objects.push(Object { need, status: :in_use, events: [Event { year: @year, what: :made }] })
+  object = @objects.size
+  @objects.push(Object { kind: need.kind, made: @year, tenure: @tenures.size })
+  @tenures.push(Tenure {
+    object,
+    need,
+    status: :in_use,
+    events: [Event { year: @year, what: :made }],
+  })
 }
 
 spec fn are_in_slot_order(squares: [Square], chosen: [SquareId]) -> Bool {
@@ -302,12 +347,12 @@ spec fn was_a_hole(place: Place, object: Int, earlier: [Square]) -> Bool {
 // Swaps each square of an object that has worn through for one of `chosen`, and sends it home.
 pub fn Ledger.patch(edit self, object: ObjectId, chosen: [SquareId]) {
   require object < @objects.size
-  spec was_worn = (old @objects)[object].status == :worn
+  spec was_worn = (old self).tenure_of(object).status == :worn
   claim succeeds
     == (was_worn and chosen.size == old @holes(object) and are_free(old @squares, chosen))
   claim if fails { identical(self, old self) }
   claim all_follow(@squares, old @squares)
-  claim if succeeds { @holes(object) == 0 and @objects[object].status == :in_use }
+  claim if succeeds { @holes(object) == 0 and @tenure_of(object).status == :in_use }
 
   // The chosen squares go in, the holes come out, and every other square is left alone.
   claim if succeeds {
@@ -331,16 +376,19 @@ pub fn Ledger.patch(edit self, object: ObjectId, chosen: [SquareId]) {
   claim if succeeds { are_in_slot_order(@squares, chosen) }
   claim @keeps_all_but(object, old self)
   claim if succeeds {
-    @objects[object].is_next((old @objects)[object], :in_use, Event { year: @year, what: :patched })
+    @tenure_of(object)
+      .is_next((old self).tenure_of(object), :in_use, Event { year: @year, what: :patched })
   }
 
-  if @objects[object].status != :worn { fail Refusal.not_on_bench }
+  if @tenure_of(object).status != :worn { fail Refusal.not_on_bench }
   if chosen.size != @holes(object) { fail Refusal.wrong_count }
   @check_free(chosen)
 
   for at, id in chosen {
     // There's a hole left for each square that's still to go in.
-    invariant identical(@objects, old @objects) and @holes(object) == chosen.size - at
+    invariant identical(@objects, old @objects)
+      and identical(@tenures, old @tenures)
+      and @holes(object) == chosen.size - at
     invariant every other, square in @squares {
       before = (old @squares)[other]
       if chosen[..at].has(other) {
@@ -357,13 +405,16 @@ pub fn Ledger.patch(edit self, object: ObjectId, chosen: [SquareId]) {
     @cover_first_hole(object, id)
   }
 
-  @objects[object].status = :in_use
-  @objects[object].note(@year, :patched)
+  edit tenure = @tenures[@objects[object].tenure]
+  tenure.status = :in_use
+  tenure.note(@year, :patched)
 }
 
 fn Ledger.cover_first_hole(edit self, object: ObjectId, fresh: SquareId) {
   require object < @objects.size and @squares[fresh].place == :stock and @holes(object) > 0
-  claim all_follow(@squares, old @squares) and identical(@objects, old @objects)
+  claim all_follow(@squares, old @squares)
+    and identical(@objects, old @objects)
+    and identical(@tenures, old @tenures)
   claim @holes(object) == old @holes(object) - 1
   claim every id, square in old @squares {
     id == fresh
@@ -387,8 +438,8 @@ pub fn Ledger.take_apart(edit self, object: ObjectId) {
   require object < @objects.size
 
   // Nothing is ever taken apart while it's in its owner's house.
-  claim succeeds == (old @objects)[object].status.is_on_bench()
-  claim if fails { identical(self, old self) } else { @objects[object].status == :gone }
+  claim succeeds == (old self).tenure_of(object).status.is_on_bench()
+  claim if fails { identical(self, old self) } else { @tenure_of(object).status == :gone }
   claim all_follow(@squares, old @squares)
   claim every id, square in old @squares { square.is_in(object) or @squares[id] == square }
   claim if succeeds {
@@ -399,13 +450,11 @@ pub fn Ledger.take_apart(edit self, object: ObjectId) {
 
   claim @keeps_all_but(object, old self)
   claim if succeeds {
-    @objects[object].is_next((old @objects)[object], :gone, Event {
-      year: @year,
-      what: :taken_apart,
-    })
+    @tenure_of(object)
+      .is_next((old self).tenure_of(object), :gone, Event { year: @year, what: :taken_apart })
   }
 
-  if not @objects[object].status.is_on_bench() { fail Refusal.not_on_bench }
+  if not @tenure_of(object).status.is_on_bench() { fail Refusal.not_on_bench }
 
   for id in 0..square_count {
     invariant every other, square in old @squares {
@@ -419,14 +468,15 @@ pub fn Ledger.take_apart(edit self, object: ObjectId) {
     if @squares[id].is_in(object) { @squares[id] = @squares[id].cut_out(@year) }
   }
 
-  @objects[object].status = :gone
-  @objects[object].note(@year, :taken_apart)
+  edit tenure = @tenures[@objects[object].tenure]
+  tenure.status = :gone
+  tenure.note(@year, :taken_apart)
 }
 
 // How thick a square will be in a year. Only one that's in use loses anything.
 spec fn Ledger.after_a_year(self, square: Square) -> Int {
-  if square.place is :inside(id, slot) and id < @objects.size and @objects[id].status == :in_use {
-    need = @objects[id].need
+  if square.place is :inside(id, slot) and id < @objects.size and @tenure_of(id).status == :in_use {
+    need = @tenure_of(id).need
     loss = wear.yearly_loss(need.kind, slot, @seams(id), circumstance(need.household, @year))
     return max(0, square.thickness - loss)
   }
@@ -445,25 +495,27 @@ pub fn Ledger.pass_year(edit self) {
     every id, square in old @squares { @squares[id].thickness == (old self).after_a_year(square) }
   }
 
-  claim @objects.size == old @objects.size and @promises == old @promises
+  claim @objects == old @objects and @promises == old @promises
+  claim @tenures.size == old @tenures.size
 
-  // An object's events say when it came back, and nothing happens to one that isn't in use.
-  claim every id, before in old @objects {
-    object = @objects[id]
-    object.need == before.need
-      and object.events.starts_with(before.events)
-      and (before.status == :in_use or object == before)
-      and (object.status == before.status or object.latest().year == @year)
+  // A tenure's events say when its object came back, and nothing happens to one that isn't in use.
+  claim every at, before in old @tenures {
+    tenure = @tenures[at]
+    tenure.object == before.object
+      and tenure.need == before.need
+      and tenure.events.starts_with(before.events)
+      and (before.status == :in_use or tenure == before)
+      and (tenure.status == before.status or tenure.latest().year == @year)
   }
 
   claim if succeeds {
-    every id, before in old @objects {
-      @objects[id].status
+    every at, before in old @tenures {
+      @tenures[at].status
         == if before.status == :in_use {
           wear.owners_choice(
             before.need,
             @year,
-            count_holes(@squares, id) > 0,
+            count_holes(@squares, @tenures[at].object) > 0,
             circumstance(before.need.household, @year),
           )
         } else {
@@ -474,19 +526,19 @@ pub fn Ledger.pass_year(edit self) {
 
   // Nobody is said to be making do unless they have a hole, and can't pay for a patch.
   claim if succeeds {
-    every id, object in @objects {
-      (object.latest() == Event { year: @year, what: :made_do })
-        == (object.status == :in_use
-          and count_holes(@squares, id) > 0
-          and circumstance(object.need.household, @year) == :poor)
+    every at, tenure in @tenures {
+      (tenure.latest() == Event { year: @year, what: :made_do })
+        == (tenure.status == :in_use
+          and count_holes(@squares, @tenures[at].object) > 0
+          and circumstance(tenure.need.household, @year) == :poor)
     }
   }
 
   // The new year is recorded for just those things in use that begin it with a hole.
   claim if succeeds {
-    every id, before in old @objects {
-      @objects[id].years_with_hole
-        == if before.status == :in_use and count_holes(@squares, id) > 0 {
+    every at, before in old @tenures {
+      @tenures[at].years_with_hole
+        == if before.status == :in_use and count_holes(@squares, @tenures[at].object) > 0 {
           before.years_with_hole + [Int(@year)]
         } else {
           before.years_with_hole
@@ -497,8 +549,10 @@ pub fn Ledger.pass_year(edit self) {
   if @year == last_year { fail Refusal.no_years_left }
   @wear_squares()
   @year += 1
-  for id, edit object in @objects {
-    if object.status == :in_use { object.review(@year, count_holes(@squares, id) > 0) }
+  for edit tenure in @tenures {
+    if tenure.status == :in_use {
+      tenure.review(@year, count_holes(@squares, tenure.object) > 0)
+    }
   }
 }
 
@@ -506,7 +560,9 @@ fn Ledger.wear_squares(edit self) {
   claim all_follow(@squares, old @squares)
   claim every id, square in @squares { square.place == (old @squares)[id].place }
   claim every id, square in @squares { square.history == (old @squares)[id].history }
-  claim identical(@objects, old @objects) and @year == old @year
+  claim identical(@objects, old @objects)
+    and identical(@tenures, old @tenures)
+    and @year == old @year
   claim every id, square in old @squares {
     @squares[id].thickness == (old self).after_a_year(square)
   }
@@ -515,9 +571,9 @@ fn Ledger.wear_squares(edit self) {
   for at, edit square in @squares {
     spec before = (old @squares)[at]
     prove identical(square, before)
-    if square.place is :inside(id, slot) and @objects[id].status == :in_use {
+    if square.place is :inside(id, slot) and @tenures[@objects[id].tenure].status == :in_use {
       prove seams[id] == (old self).seams(id)
-      need = @objects[id].need
+      need = @tenures[@objects[id].tenure].need
       loss = wear.yearly_loss(need.kind, slot, seams[id], circumstance(need.household, @year))
       square = square.worn_by(loss)
     }
@@ -527,7 +583,7 @@ fn Ledger.wear_squares(edit self) {
   }
 }
 
-fn Object.review(edit self, year: Year, has_hole: Bool) {
+fn Tenure.review(edit self, year: Year, has_hole: Bool) {
   if has_hole { @years_with_hole.push(year) }
   times = circumstance(@need.household, year)
   @status = wear.owners_choice(@need, year, has_hole, times)
@@ -539,4 +595,4 @@ fn Object.review(edit self, year: Year, has_hole: Bool) {
   }
 }
 
-fn Object.note(edit self, year: Year, what: Happening) { @events.push(Event { year, what }) }
+fn Tenure.note(edit self, year: Year, what: Happening) { @events.push(Event { year, what }) }

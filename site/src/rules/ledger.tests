@@ -9,7 +9,7 @@ fn need(household: Household, kind: Kind, until: Year) -> Need {
 fn first_return(wanted: Need, chosen: [SquareId]) -> Ledger {
   var ledger = Ledger()
   ledger.make(wanted, chosen)
-  while ledger.objects[0].status == :in_use { ledger.pass_year() }
+  while ledger.tenure_of(0).status == :in_use { ledger.pass_year() }
 
   ledger
 }
@@ -48,20 +48,20 @@ test "the same hinges come back early from a busy house, and late from a poor on
   expect first_return(need(:zemzem, :hinges, 2010), [0, 1, 2, 3]).year == 1998
   late = first_return(need(:bekele, :hinges, 2010), [0, 1, 2, 3])
   expect late.year == 2002
-  expect late.objects[0].events.map(event => event.what)
+  expect late.tenure_of(0).events.map(event => event.what)
     == [:made, :made_do, :made_do, :wore_through]
 }
 
 test "a thing doesn't wear or come back while its owner is away" {
   ledger = first_return(need(:semhar, :hinges, 1999), [0, 1, 2, 3])
-  expect ledger.year == 2018 and ledger.objects[0].status == :finished
+  expect ledger.year == 2018 and ledger.tenure_of(0).status == :finished
   expect ledger.squares[0].thickness == 420
 }
 
 test "a keepsake stays with its owner, and wears no more" {
   var ledger = first_return(Need { ..need(:dawit, :plane, 1996), is_keepsake: true }, [0, 1, 2])
   while ledger.year < 2024 { ledger.pass_year() }
-  expect ledger.objects[0].status == :kept and ledger.squares[0].thickness == 580
+  expect ledger.tenure_of(0).status == :kept and ledger.squares[0].thickness == 580
   expect ledger.squares[3].thickness == 800
   expect ledger.pass_year() fails :no_years_left
 }

@@ -1,6 +1,6 @@
 // The years that a household lost of an order, and what that makes of its ending.
 import ./households { Need }
-import ./ledger { Ledger, Object }
+import ./ledger { Ledger, Tenure }
 import ./workshop
 
 pub fn years_of(need: Need) -> List<Int> {
@@ -11,9 +11,9 @@ pub fn years_of(need: Need) -> List<Int> {
 }
 
 // Whether its owner had it when that year's work was done.
-fn was_at_home(object: Object, year: Int) -> Bool {
-  object.events.any(event => event.what == :made and event.year <= year)
-    and not object.events.any(event => event.what == :taken_apart and event.year <= year)
+fn was_at_home(tenure: Tenure, year: Int) -> Bool {
+  tenure.events.any(event => event.what == :made and event.year <= year)
+    and not tenure.events.any(event => event.what == :taken_apart and event.year <= year)
 }
 
 // A hole counts at once, and a year without the thing once it has passed.
@@ -21,21 +21,21 @@ fn is_lost(book: Ledger, need: Need, year: Int) -> Bool {
   claim result
     == (had_hole(book, need, year) or (year < book.year and had_nothing(book, need, year)))
 
-  book.objects.any(object => object.need == need and object.years_with_hole.has(year))
+  book.tenures.any(tenure => tenure.need == need and tenure.years_with_hole.has(year))
     or (year < book.year
-      and not book.objects.any(object => object.need == need and was_at_home(object, year)))
+      and not book.tenures.any(tenure => tenure.need == need and was_at_home(tenure, year)))
 }
 
 spec fn had_hole(book: Ledger, need: Need, year: Int) -> Bool {
-  any object in book.objects { object.need == need and object.years_with_hole.has(year) }
+  any tenure in book.tenures { tenure.need == need and tenure.years_with_hole.has(year) }
 }
 
 // Whatever was made for the need was either still to be made, or had been taken apart.
 spec fn had_nothing(book: Ledger, need: Need, year: Int) -> Bool {
-  every object in book.objects {
-    if object.need == need {
-      (every event in object.events { event.what != :made or event.year > year })
-        or any event in object.events { event.what == :taken_apart and event.year <= year }
+  every tenure in book.tenures {
+    if tenure.need == need {
+      (every event in tenure.events { event.what != :made or event.year > year })
+        or any event in tenure.events { event.what == :taken_apart and event.year <= year }
     }
   }
 }

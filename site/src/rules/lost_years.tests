@@ -63,7 +63,7 @@ test "a hole counts while its owner is abroad, but only in the order's own years
 }
 
 fn standing_object(book: Ledger, need: Need) -> Size? {
-  book.objects.find_where(object => object.need == need and object.status != :gone)
+  book.tenures.first_where(tenure => tenure.need == need and tenure.status != :gone)?.object
 }
 
 // The model reads no events. It looks at the squares as each year begins, and at who has a thing as
@@ -77,7 +77,7 @@ test "in careless games, the lost years and the endings are those that an onlook
     var book = copy turn.before
     while book.year < turn.after.year {
       for id in 0..book.objects.size {
-        if book.objects[id].status.is_on_bench() { book.take_apart(id) }
+        if book.tenure_of(id).status.is_on_bench() { book.take_apart(id) }
       }
 
       for need in needs {

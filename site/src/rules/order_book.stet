@@ -9,7 +9,7 @@ pub type Standing = waiting | kept | broken
 
 // Whether the thing has been made since the promise was given.
 pub spec fn was_made(book: Ledger, promise: Promise) -> Bool {
-  any id, object in book.objects { id >= promise.objects_before and object.need == promise.need }
+  any id, tenure in book.tenures { id >= promise.tenures_before and tenure.need == promise.need }
 }
 
 pub fn standing(book: Ledger, promise: Promise) -> Standing {
@@ -17,8 +17,8 @@ pub fn standing(book: Ledger, promise: Promise) -> Standing {
   claim (result == :broken) == (not was_made(book, promise) and book.year >= promise.need.until)
   claim (result == :waiting) == (not was_made(book, promise) and book.year < promise.need.until)
 
-  latest = book.objects.find_last_where(object => object.need == promise.need)
-  if latest is some(id) and id >= promise.objects_before { return :kept }
+  latest = book.tenures.find_last_where(tenure => tenure.need == promise.need)
+  if latest is some(id) and id >= promise.tenures_before { return :kept }
   if book.year < promise.need.until { :waiting } else { :broken }
 }
 
@@ -57,11 +57,11 @@ pub fn obstacle(book: Ledger, need: Need) -> Obstacle? {
 
 // The squares that are due back in time for `need`.
 pub fn due_back(book: Ledger, need: Need) -> Int {
-  book.objects
-    .filter(object => {
-      object.status == :in_use
-        and object.need.until < need.until
-        and circumstance(object.need.household, book.year) != :away
+  book.tenures
+    .filter(tenure => {
+      tenure.status == :in_use
+        and tenure.need.until < need.until
+        and circumstance(tenure.need.household, book.year) != :away
     })
-    .sum(object => object.need.kind.size)
+    .sum(tenure => tenure.need.kind.size)
 }

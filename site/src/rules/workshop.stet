@@ -2,7 +2,7 @@
 import ../story/orders { Order, Outcome }
 import ./drum { SquareId }
 import ./households { Need, circumstance }
-import ./ledger { Happening, Ledger, Object, Promise }
+import ./ledger { Happening, Ledger, Promise, TenureId }
 import ./order_book
 import ./square { ObjectId, Year, last_year }
 import ./wear
@@ -45,7 +45,7 @@ pub fn Visit.object(self) -> ObjectId? {
 
 // Whether the object that a visit is about, if there is one, was made for that very need.
 pub spec fn Visit.is_about_own_object(self, book: Ledger) -> Bool {
-  if @object() is some(id) { id < book.objects.size and book.objects[id].need == @need }
+  if @object() is some(id) { id < book.objects.size and book.tenure_of(id).need == @need }
 }
 
 // The number of squares that it would take to send this customer home happy.
@@ -57,44 +57,44 @@ pub fn Visit.squares_wanted(self, book: Ledger) -> Size {
   }
 }
 
-pub fn latest_object(book: Ledger, need: Need) -> ObjectId? {
-  book.objects.find_last_where(object => object.need == need)
+pub fn latest_tenure(book: Ledger, need: Need) -> TenureId? {
+  book.tenures.find_last_where(tenure => tenure.need == need)
 }
 
 pub data Ending { outcome: Outcome, year: Year }
 
-// Whether nothing has been made for the same need since.
+// Whether the same need has had no other thing since.
 spec fn is_latest(book: Ledger, id: Int) -> Bool {
-  every later in id + 1..book.objects.size { book.objects[later].need != book.objects[id].need }
+  every later in id + 1..book.tenures.size { book.tenures[later].need != book.tenures[id].need }
 }
 
 // How and when a need ended, if it has.
 pub fn ending(book: Ledger, need: Need) -> Ending? {
   claim (result is none)
-    == (book.year < need.until or any id, object in book.objects {
-      object.need == need and is_latest(book, id) and object.status == :in_use
+    == (book.year < need.until or any id, tenure in book.tenures {
+      tenure.need == need and is_latest(book, id) and tenure.status == :in_use
     })
 
-  claim (result?.outcome == :served) == any id, object in book.objects {
-    object.need == need and is_latest(book, id) and object.has_served()
+  claim (result?.outcome == :served) == any id, tenure in book.tenures {
+    tenure.need == need and is_latest(book, id) and tenure.has_served()
   }
 
   // The news is dated by this year.
   claim if result is some(ended) {
     match ended.outcome {
       :went_without => ended.year == need.until
-      :served => any object in book.objects {
-        object.need == need and any event in object.events {
+      :served => any tenure in book.tenures {
+        tenure.need == need and any event in tenure.events {
           event.what is :finished | :kept and event.year == ended.year
         }
       }
     }
   }
 
-  if latest_object(book, need) is some(id) {
-    object = book.objects[id]
-    if object.status == :in_use { return none }
-    if object.events.first_where(event => event.what is :finished | :kept) is some(event) {
+  if latest_tenure(book, need) is some(id) {
+    tenure = book.tenures[id]
+    if tenure.status == :in_use { return none }
+    if tenure.events.first_where(event => event.what is :finished | :kept) is some(event) {
       return Ending { outcome: :served, year: event.year }
     }
   }
@@ -154,13 +154,13 @@ fn placed_among(book: Ledger, list: [Order]) -> List<Need> {
   placed
 }
 
-// What's true of the ledger between any two moves. Each object was made for an order that's still
+// What's true of the ledger between any two moves. Each tenure is for an order that's still
 // placed, no order has two that are standing, and whatever is on the bench came back this year.
 spec fn is_in_order(book: Ledger) -> Bool {
-  every id, object in book.objects {
-    is_placed(book, orders.all, object.need)
-      and (object.status == :gone or is_latest(book, id))
-      and if object.status.is_on_bench() { object.latest().year == book.year }
+  every id, tenure in book.tenures {
+    is_placed(book, orders.all, tenure.need)
+      and (tenure.status == :gone or is_latest(book, id))
+      and if tenure.status.is_on_bench() { tenure.latest().year == book.year }
   }
 }
 
@@ -171,9 +171,9 @@ spec fn are_promises_in_order(book: Ledger) -> Bool {
 
   order_book.promises(book, :waiting).size <= 3 and every promise in book.promises {
     is_placed(book, orders.all, promise.need)
-      and promise.objects_before <= book.objects.size
-      and every id, object in book.objects {
-        if id < promise.objects_before and object.need == promise.need { object.status == :gone }
+      and promise.tenures_before <= book.tenures.size
+      and every id, tenure in book.tenures {
+        if id < promise.tenures_before and tenure.need == promise.need { tenure.status == :gone }
       }
   }
 }
@@ -191,19 +191,21 @@ spec fn are_promised_present(book: Ledger, callers: [Visit]) -> Bool {
 // Everything on the bench has a caller, who says why it's there.
 spec fn is_bench_attended(book: Ledger, callers: [Visit]) -> Bool {
   every id, object in book.objects {
-    (object.status == :worn) == callers.has(Visit { need: object.need, stage: :worn(id) })
-      and (object.status == :finished)
-        == callers.has(Visit { need: object.need, stage: :finished(id) })
+    tenure = book.tenures[object.tenure]
+    (tenure.status == :worn) == callers.has(Visit { need: tenure.need, stage: :worn(id) })
+      and (tenure.status == :finished)
+        == callers.has(Visit { need: tenure.need, stage: :finished(id) })
   }
 }
 
 fn stage_of(book: Ledger, need: Need) -> Stage? {
   is_expected = order_book.has(book, need) and circumstance(need.household, book.year) != :away
-  id = latest_object(book, need)
+  at = latest_tenure(book, need)
     else return if need.from == book.year or is_expected { :asking } else { none }
-  object = book.objects[id]
-  if is_expected and object.status == :gone { return :asking }
-  latest = try object.events.last()
+  tenure = book.tenures[at]
+  id = tenure.object
+  if is_expected and tenure.status == :gone { return :asking }
+  latest = try tenure.events.last()
   if latest.year != book.year { return none }
   match latest.what {
     :made | :patched => :sent_home(id)
@@ -224,10 +226,10 @@ pub fn visits(book: Ledger) -> List<Visit> {
   claim every visit in result {
     visit.need.from == book.year
       or (visit.is_promised(book) and circumstance(visit.need.household, book.year) != :away)
-      or any object in book.objects {
-        object.need == visit.need
-          and object.latest().year == book.year
-          and object.latest().what is not :made_do | :kept
+      or any tenure in book.tenures {
+        tenure.need == visit.need
+          and tenure.latest().year == book.year
+          and tenure.latest().what is not :made_do | :kept
       }
   }
 
@@ -235,18 +237,18 @@ pub fn visits(book: Ledger) -> List<Visit> {
   claim every need: Need {
     if is_placed(book, orders.all, need)
         and need.from == book.year
-        and latest_object(book, need) is none {
+        and latest_tenure(book, need) is none {
       result.has(Visit { need, stage: :asking })
     }
   }
 
-  claim every id, object in book.objects {
+  claim every id, tenure in book.tenures {
     if is_in_order(book)
         and is_latest(book, id)
-        and object.status == :gone
-        and object.latest().year == book.year
-        and book.year < object.need.until {
-      result.has(Visit { need: object.need, stage: :asking })
+        and tenure.status == :gone
+        and tenure.latest().year == book.year
+        and book.year < tenure.need.until {
+      result.has(Visit { need: tenure.need, stage: :asking })
     }
   }
 
@@ -254,8 +256,8 @@ pub fn visits(book: Ledger) -> List<Visit> {
   claim every visit in result {
     is_placed(book, orders.all, visit.need)
       and if visit.stage == :asking {
-        book.year < visit.need.until and every id, object in book.objects {
-          if object.need == visit.need and is_latest(book, id) { object.status == :gone }
+        book.year < visit.need.until and every id, tenure in book.tenures {
+          if tenure.need == visit.need and is_latest(book, id) { tenure.status == :gone }
         }
       }
   }
@@ -274,11 +276,11 @@ spec fn is_allowed(book: Ledger, move: Move) -> Bool {
       and squares.size == need.kind.size
       and ledger.are_free(book.squares, squares)
     :patch(object, squares) => object < book.objects.size
-      and book.objects[object].status == :worn
+      and book.tenure_of(object).status == :worn
       and squares.size == book.holes(object)
       and ledger.are_free(book.squares, squares)
     :take_apart(object) =>
-      object < book.objects.size and book.objects[object].status is :worn | :finished
+      object < book.objects.size and book.tenure_of(object).status is :worn | :finished
     :close_shop => book.year < 2024
     :promise(need) => visits(book).has(Visit { need, stage: :asking })
       and not order_book.has(book, need)
@@ -304,20 +306,21 @@ spec fn went_into(book: Ledger, earlier: Ledger, object: Int, chosen: [SquareId]
 // Whether time has passed since `earlier`, and stopped because somebody called or the game is over.
 spec fn has_moved_on(book: Ledger, earlier: Ledger) -> Bool {
   book.year > earlier.year
-    and book.objects.size == earlier.objects.size
-    and every id, before in earlier.objects {
-      object = book.objects[id]
-      object.need == before.need and match before.status {
-        :worn | :finished => object.status == :gone
-        :kept | :gone => object == before
-        :in_use => if object.status == :kept {
-          object.need.is_keepsake and object.need.until <= book.year
+    and book.objects == earlier.objects
+    and book.tenures.size == earlier.tenures.size
+    and every id, before in earlier.tenures {
+      tenure = book.tenures[id]
+      tenure.object == before.object and tenure.need == before.need and match before.status {
+        :worn | :finished => tenure.status == :gone
+        :kept | :gone => tenure == before
+        :in_use => if tenure.status == :kept {
+          tenure.need.is_keepsake and tenure.need.until <= book.year
         } else {
-          object.status == wear.owners_choice(
-            object.need,
+          tenure.status == wear.owners_choice(
+            tenure.need,
             book.year,
-            book.holes(id) > 0,
-            circumstance(object.need.household, book.year),
+            book.holes(before.object) > 0,
+            circumstance(tenure.need.household, book.year),
           )
         }
       }
@@ -352,18 +355,18 @@ pub fn play(edit book: Ledger, move: Move) {
   claim if succeeds and move is :make(need, squares) {
     made = old book.objects.size
     book.keeps_all_but(made, old book)
-      and book.objects[made].need == need
+      and book.tenure_of(made).need == need
       and went_into(book, old book, made, squares)
   }
 
   claim if succeeds and move is :patch(object, squares) {
     book.keeps_all_but(object, old book)
-      and book.objects[object].status == :in_use
+      and book.tenure_of(object).status == :in_use
       and went_into(book, old book, object, squares)
   }
 
   claim if succeeds and move is :take_apart(object) {
-    book.keeps_all_but(object, old book) and book.objects[object].status == :gone
+    book.keeps_all_but(object, old book) and book.tenure_of(object).status == :gone
   }
 
   // A promise uses no metal, and no other move adds one to the book or strikes one out.
@@ -371,9 +374,10 @@ pub fn play(edit book: Ledger, move: Move) {
     book.year == old book.year
       and book.squares == old book.squares
       and book.objects == old book.objects
+      and book.tenures == old book.tenures
       and book.promises
         == old book.promises
-          + [Promise { need, year: book.year, objects_before: book.objects.size }]
+          + [Promise { need, year: book.year, tenures_before: book.tenures.size }]
       and order_book.has(book, need)
   } else {
     book.promises == old book.promises
@@ -462,18 +466,18 @@ fn close_shop(edit book: Ledger) {
 }
 
 spec fn is_bench_clear(book: Ledger) -> Bool {
-  every object in book.objects { not object.status.is_on_bench() }
+  every tenure in book.tenures { not tenure.status.is_on_bench() }
 }
 
 fn clear_bench(edit book: Ledger) {
   claim succeeds and is_bench_clear(book) and book.year == old book.year
-  claim book.objects.size == old book.objects.size
-  claim every id, before in old book.objects {
-    object = book.objects[id]
+  claim book.objects == old book.objects and book.tenures.size == old book.tenures.size
+  claim every id, before in old book.tenures {
+    tenure = book.tenures[id]
     if before.status.is_on_bench() {
-      object.status == :gone and object.need == before.need
+      tenure.status == :gone and tenure.object == before.object and tenure.need == before.need
     } else {
-      object == before
+      tenure == before
     }
   }
 
@@ -485,7 +489,7 @@ fn clear_bench(edit book: Ledger) {
     // This is what lets the orders and the promises stand.
     invariant are_endings_kept(book, old book)
 
-    if book.objects[id].status.is_on_bench() { book.take_apart(id) }
+    if book.tenure_of(id).status.is_on_bench() { book.take_apart(id) }
   }
 
   proof orders_stand(book, old book, orders.all)

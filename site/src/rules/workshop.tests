@@ -77,7 +77,7 @@ test "a worn object can be remade for its owner" {
 test "a worn object that isn't mended is taken apart, and its owner goes without" {
   var book = worn_hinges()
   play(edit book, :close_shop)
-  expect book.objects[0].status == :gone and stages(book, :bekele) == []
+  expect book.tenure_of(0).status == :gone and stages(book, :bekele) == []
   expect ending(book, first_need(:bekele)) is none
   while book.year < 2003 { play(edit book, :close_shop) }
   expect ending(book, first_need(:bekele)) == Ending { outcome: :went_without, year: 2003 }

@@ -13,7 +13,7 @@ table gauge(microns: Int) -> Gauge {
 }
 
 pub fn of(book: Ledger, object: ObjectId) -> Text {
-  kind = book.objects[object].need.kind
+  kind = book.objects[object].kind
   average = biography.parts_when_new(book, object).sum(part => part.thickness) / kind.size
   impression(kind, gauge(average))
 }

@@ -1,6 +1,6 @@
 // What the market says about households that aren't at the stall to say it themselves.
 import ../rules/households { Household, Need, circumstance }
-import ../rules/ledger { Ledger, Object }
+import ../rules/ledger { Ledger, Tenure }
 import ../rules/lost_years
 import ../rules/order_book
 import ../rules/workshop
@@ -13,8 +13,8 @@ pub data Item { year: Int, household: Household, headline: Text, text: Text }
 // The latest comes first.
 pub fn so_far(book: Ledger) -> List<Item> {
   endings = workshop.placed_orders(book).filter_map(need => ending(book, need))
-  changes = book.objects.flat_map(object => changes_of_fortune(object, book.year))
-  (endings + changes + book.objects.filter_map(making_do)).sorted_by(item => -item.year)
+  changes = book.tenures.flat_map(tenure => changes_of_fortune(tenure, book.year))
+  (endings + changes + book.tenures.filter_map(making_do)).sorted_by(item => -item.year)
 }
 
 fn ending(book: Ledger, need: Need) -> Item? {
@@ -35,22 +35,22 @@ fn broken_promise(book: Ledger, need: Need) -> Text {
   " You promised the {orders.for_need(need).title} in {promise.year}, and the market hasn’t forgotten."
 }
 
-fn making_do(object: Object) -> Item? {
-  event = try object.events.first_where(event => event.what == :made_do)
+fn making_do(tenure: Tenure) -> Item? {
+  event = try tenure.events.first_where(event => event.what == :made_do)
   Item {
     year: event.year,
-    household: object.need.household,
-    headline: "{people.of(object.need.household).name} is making do",
-    text: "There’s a hole in {words.object_name(object.need)}, and no money to mend it.",
+    household: tenure.need.household,
+    headline: "{people.of(tenure.need.household).name} is making do",
+    text: "There’s a hole in {words.object_name(tenure.need)}, and no money to mend it.",
   }
 }
 
 // A turn in a household's luck is only news if it has some of the drum's metal at the time.
-fn changes_of_fortune(object: Object, now: Int) -> List<Item> {
-  household = object.need.household
-  end = object.events.first_where(event => event.what is :finished | :kept | :taken_apart)
+fn changes_of_fortune(tenure: Tenure, now: Int) -> List<Item> {
+  household = tenure.need.household
+  end = tenure.events.first_where(event => event.what is :finished | :kept | :taken_apart)
   var items = List<Item>()
-  for year in Int(object.events[0].year)..=now {
+  for year in Int(tenure.events[0].year)..=now {
     if end is some(event) and year >= event.year { break }
     text = turn_of_luck(household, year) else continue
     headline = "{people.of(household).name}: {words.times(circumstance(household, year))}"

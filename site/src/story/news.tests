@@ -2,7 +2,7 @@ import ../rules/ledger { Event }
 
 fn luck(household: Household, events: [Event], now: Int) -> List<Text> {
   need = Need { household, kind: :lamp, from: 1994, until: 2024 }
-  changes_of_fortune(Object { need, status: :in_use, events: events.list() }, now)
+  changes_of_fortune(Tenure { object: 0, need, status: :in_use, events: events.list() }, now)
     .map(item => "{item.year} {item.headline}")
 }
 

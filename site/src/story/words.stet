@@ -37,14 +37,14 @@ pub fn years_lost(book: Ledger, need: Need) -> Text {
 
 // The year tells a remade object from the one that it replaced.
 pub fn dated_name(book: Ledger, id: ObjectId) -> Text {
-  object = book.objects[id]
-  "{object_name(object.need)}, {object.events[0].year}"
+  tenure = book.tenure_of(id)
+  "{object_name(tenure.need)}, {tenure.events[0].year}"
 }
 
 pub fn whereabouts(book: Ledger, id: SquareId) -> Text {
   match book.squares[id].place {
     :stock => "in stock"
-    :inside(object, _) => "in {object_name(book.objects[object].need)}"
+    :inside(object, _) => "in {object_name(book.tenure_of(object).need)}"
     :waste => "waste"
   }
 }

@@ -60,7 +60,7 @@ fn speech(visit: Visit) -> Text {
       visit.need,
       lost_years.fate(game.book, visit.need) else panic("the need has ended"),
     )
-    :sent_home(object) if game.book.objects[object].events.last()?.what == :made =>
+    :sent_home(object) if game.book.tenure_of(object).events.last()?.what == :made =>
       impressions.of(game.book, object)
     :sent_home(_) =>
       "It goes back to {people.of(visit.need.household).district} with its rivets shining."
@@ -107,7 +107,7 @@ view LostYears(need: Need) {
 
 view Salvage(object: ObjectId) {
   live salvage = biography.salvage(game.book, object)
-  live verb = if game.book.objects[object].status == :gone { "gave" } else { "would give" }
+  live verb = if game.book.tenure_of(object).status == :gone { "gave" } else { "would give" }
 
   <p class="salvage">
     "Taken apart, it {@verb} {@salvage.stock} to stock and {@salvage.waste} to waste."

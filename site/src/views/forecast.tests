@@ -97,7 +97,7 @@ test "a hole that comes in the same year at either pace is given once" {
 
 test "a patch that may wear through can still serve, once the busy years are over" {
   (book, _) = workshop.replay([stove, :close_shop, :patch(0, [0, 1, 2, 3]), :close_shop])
-  expect book.year == 2000 and book.objects[0].status == :finished
+  expect book.year == 2000 and book.tenure_of(0).status == :finished
 }
 
 test "in a busy year, what \"should last\" does, and what \"will wear through early\" does too" {
@@ -113,9 +113,9 @@ test "in a busy year, what \"should last\" does, and what \"will wear through ea
       :take_apart(_) | :close_shop | :promise(_) => continue
     }
 
-    need = book.objects[id].need
+    need = book.tenure_of(id).need
     if circumstance(need.household, book.year) != :busy { continue }
-    next = end.objects[id].events.first_where(event => event.year > book.year)
+    next = end.tenure_of(id).events.first_where(event => event.year > book.year)
       else panic("it never came back")
     has_early_hole = next.what is :wore_through | :made_do and next.year < need.until
 

@@ -38,9 +38,10 @@ pub view Homes() {
 }
 
 view Chapter(need: Need) {
-  live object = workshop.latest_object(game.book, need)
-  live parts = @object.map(id => biography.parts_when_new(game.book, id)) else List<Part>()
-  live events = game.book.objects.filter(made => made.need == need).flat_map(made => made.events)
+  live tenures = game.book.tenures.filter(tenure => tenure.need == need)
+  live parts = @tenures.last().map(tenure => biography.parts_when_new(game.book, tenure.object))
+    else List<Part>()
+  live events = @tenures.flat_map(tenure => tenure.events)
   live earlier = earlier_words(need)
   live summary = summarize(need)
 
@@ -85,10 +86,10 @@ view Years(need: Need) {
 fn earlier_words(need: Need) -> List<Text> {
   order = orders.for_need(need)
   var lines: List<Text> = ["“{order.request}”"]
-  for id, object in game.book.objects {
-    if object.need != need { continue }
-    lines.push(impressions.of(game.book, id))
-    if object.events.any(event => event.what == :wore_through) { lines.push("“{order.if_worn}”") }
+  for tenure in game.book.tenures {
+    if tenure.need != need { continue }
+    lines.push(impressions.of(game.book, tenure.object))
+    if tenure.events.any(event => event.what == :wore_through) { lines.push("“{order.if_worn}”") }
   }
 
   lines.filter(line => line != summarize(need).text)
@@ -108,9 +109,13 @@ fn summarize(need: Need) -> Summary {
     return Summary { label: fate.label, tone: tone_of(fate), text: words.ending(need, fate) }
   }
 
-  if workshop.latest_object(game.book, need) is some(id)
-      and game.book.objects[id].status == :in_use {
-    return Summary { label: "in use", tone: "warning", text: impressions.of(game.book, id) }
+  if game.book.tenures.last_where(tenure => tenure.need == need) is some(tenure)
+      and tenure.status == :in_use {
+    return Summary {
+      label: "in use",
+      tone: "warning",
+      text: impressions.of(game.book, tenure.object),
+    }
   }
 
   if order_book.has(game.book, need) {

@@ -77,13 +77,14 @@ view SquareStory(id: SquareId) {
 
 view ObjectStory(id: ObjectId) {
   object = game.book.objects.get(id) else return
+  tenure = game.book.tenures[object.tenure]
 
-  <h2>{words.object_name(object.need)}</h2>
+  <h2>{words.object_name(tenure.need)}</h2>
   <div class="portrayal">
-    <Picture kind={object.need.kind} parts={biography.parts_when_new(game.book, id)}/>
+    <Picture kind={object.kind} parts={biography.parts_when_new(game.book, id)}/>
     <p class="story">{impressions.of(game.book, id)}</p>
   </div>
-  <small>{words.events(object.events)}</small>
+  <small>{words.events(tenure.events)}</small>
   <Relatives heading="Its metal was once" relatives={biography.ancestors(game.book, id)}/>
   <Relatives heading="It went on to be" relatives={biography.descendants(game.book, id)}/>
 }
@@ -99,7 +100,8 @@ view Relatives(heading: Str, relatives: [Relative]) {
 }
 
 view ObjectLink(id: ObjectId, children: view()) {
-  need = game.book.objects.get(id)?.need else return
+  object = game.book.objects.get(id) else return
+  need = game.book.tenures[object.tenure].need
 
   <li>
     <button class="plain" on.click={screens.follow(:object(id))}>

@@ -11,7 +11,8 @@ pub view Shelf(heading: Str, objects: [Relative]) {
   <div class="shelf" role="group" aria-label={heading}>
     <p class="eyebrow">{heading}</p>
     for relative in objects {
-      need = game.book.objects.get(relative.object)?.need else continue
+      object = game.book.objects.get(relative.object) else continue
+      need = game.book.tenures[object.tenure].need
       label = "{words.object_name(need)}, {words.squares(relative.squares)}"
       <button class="plain" data-tip={label} on.click={screens.follow(:object(relative.object))}>
         <Picture kind={need.kind} parts={biography.parts_when_new(game.book, relative.object)}/>

@@ -70,7 +70,8 @@ view Thread(id: SquareId) {
 }
 
 view Band(id: ObjectId) {
-  need = game.book.objects.get(id)?.need else return
+  object = game.book.objects.get(id) else return
+  need = game.book.tenures[object.tenure].need
   band = river.band(game.book, id)
   title = orders.for_need(need).title
   room = band.right - band.left

@@ -19,7 +19,7 @@ pub view BenchTile(book: Ledger, id: SquareId, is_lit: Bool) {
   match @square.place {
     :stock => <Metal id={id} square={@square} edge={@edge}/>
     :inside(object, _) => {
-      need = book.objects[object].need
+      need = book.tenure_of(object).need
       <Lent kind={need.kind} hue={people.of(need.household).hue} edge={@edge} is_lit={is_lit}/>
       if @square.is_worn_through() { <Hole/> }
     }

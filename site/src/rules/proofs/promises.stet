@@ -9,8 +9,8 @@ spec fn keeps_promises(book: Ledger, earlier: Ledger) -> Bool {
 
 proof fn promises_stand(book: Ledger, earlier: Ledger) {
   require are_endings_kept(book, earlier) and book.promises == earlier.promises
-  require every id, before in earlier.objects {
-    if before.status == :gone { book.objects[id].status == :gone }
+  require every id, before in earlier.tenures {
+    if before.status == :gone { book.tenures[id].status == :gone }
   }
 
   claim keeps_promises(book, earlier)
@@ -26,9 +26,9 @@ proof fn promises_stand(book: Ledger, earlier: Ledger) {
 proof fn promise_fits(book: Ledger, earlier: Ledger, need: Need) {
   require are_promises_in_order(earlier) and is_in_order(earlier)
   require is_allowed(earlier, :promise(need))
-  require book.year == earlier.year and book.objects == earlier.objects
+  require book.year == earlier.year and book.tenures == earlier.tenures
   require book.promises
-    == earlier.promises + [Promise { need, year: book.year, objects_before: book.objects.size }]
+    == earlier.promises + [Promise { need, year: book.year, tenures_before: book.tenures.size }]
   claim are_promises_in_order(book)
 
   orders_stand(book, earlier, orders.all)
@@ -36,10 +36,10 @@ proof fn promise_fits(book: Ledger, earlier: Ledger, need: Need) {
 
 proof fn promises_follow(book: Ledger, earlier: Ledger, move: Move) {
   require are_promises_in_order(earlier) and book.year >= earlier.year
-  require book.objects.size == earlier.objects.size + if move is :make(_, _) { 1 } else { 0 }
-  require every id, before in earlier.objects { book.objects[id].need == before.need }
+  require book.tenures.size == earlier.tenures.size + if move is :make(_, _) { 1 } else { 0 }
+  require every id, before in earlier.tenures { book.tenures[id].need == before.need }
   require if move is :make(need, _) {
-    book.objects[earlier.objects.size].need == need and earlier.year < need.until
+    book.tenures[earlier.tenures.size].need == need and earlier.year < need.until
   }
 
   claim have_promises_followed(book, earlier, move)

@@ -5,15 +5,15 @@ part of workshop
 // Nothing more is made for a need that has ended, and its objects don't go back into use.
 spec fn are_endings_kept(book: Ledger, earlier: Ledger) -> Bool {
   book.year >= earlier.year
-    and book.objects.size >= earlier.objects.size
-    and every id, object in book.objects {
-      if earlier.objects.get(id) is some(before) {
-        object.need == before.need
+    and book.tenures.size >= earlier.tenures.size
+    and every id, tenure in book.tenures {
+      if earlier.tenures.get(id) is some(before) {
+        tenure.need == before.need
           and if before.status != :in_use and before.need.until <= earlier.year {
-            object.status != :in_use and object.has_served() == before.has_served()
+            tenure.status != :in_use and tenure.has_served() == before.has_served()
           }
       } else {
-        earlier.year < object.need.until
+        earlier.year < tenure.need.until
       }
     }
 }
