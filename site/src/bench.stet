@@ -77,6 +77,7 @@ pub action undo() {
     :take_apart(object) => (game.book.tenure_of(object).need, List<SquareId>())
     :close_shop => return clear()
     :promise(need) => return turn_to(need)
+    :hand_on(object, _) => return turn_to(game.book.tenure_of(object).need)
   }
 
   turn_to(need)

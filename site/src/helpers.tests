@@ -13,10 +13,36 @@ pub const tray = Need { household: :almaz, kind: :tray, from: 1994, until: 2000 
 pub const stove = Need { household: :zemzem, kind: :stove, from: 1994, until: 2000 }
 pub const can = Need { household: :tolosa, kind: :can, from: 1994, until: 2003 }
 pub const trunk = Need { household: :semhar, kind: :trunk, from: 1994, until: 1999 }
+pub const sign = Need { household: :gizaw, kind: :sign, from: 1994, until: 1997 }
+pub const iddir_stove = Need { household: :tsehay, kind: :stove, from: 1994, until: 2003 }
+pub const loom_lamp = Need { household: :gizaw, kind: :lamp, from: 1997, until: 2003 }
+pub const study_lamp = Need { household: :dawit, kind: :lamp, from: 2003, until: 2006 }
 
 // So many squares of the drum, in order from `first`. A row has 12, and the lid starts at 72.
 pub fn run_of(first: Int, count: Size) -> List<SquareId> {
   List.filled_by(count, at => SquareId(first + at))
+}
+
+// In 1997 Hirut gives back her lamp, which is object 2, and Gizaw asks for one.
+pub fn lamp_given_back(first: Int) -> List<Move> {
+  [
+    :make(sign, run_of(0, 10)),
+    :make(plane, run_of(24, 3)),
+    :make(lamp, run_of(first, 4)),
+    :close_shop,
+  ]
+}
+
+// Tsehay is in the order book. Zemzem's stove is worn in 1998, and is given back in 2000.
+pub fn stove_given_back() -> List<Move> {
+  [
+    :promise(iddir_stove),
+    :make(stove, run_of(12, 10) + run_of(24, 10)),
+    :close_shop,
+    :close_shop,
+    :patch(0, [72, 73, 75, 76]),
+    :close_shop,
+  ]
 }
 
 pub fn played(moves: [Move]) -> Ledger {

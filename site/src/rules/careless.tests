@@ -105,7 +105,7 @@ test "what's made or patched is what was previewed, and in steady years it lasts
     (id, chalked) = match turn.move {
       :make(_, squares) => (turn.before.objects.size, squares)
       :patch(object, squares) => (object, squares)
-      :take_apart(_) | :close_shop | :promise(_) => continue
+      :take_apart(_) | :close_shop | :promise(_) | :hand_on(_, _) => continue
     }
 
     (need, year) = (end.tenure_of(id).need, turn.before.year)

@@ -11,7 +11,7 @@ pub fn move_for(visit: Visit, chalked: [SquareId]) -> Move? {
   match visit.stage {
     :asking => :make(visit.need, chalked.list())
     :worn(object) => :patch(object, chalked.list())
-    :finished(_) | :sent_home(_) | :taken_apart(_) => none
+    :finished(_) | :sent_home(_) | :taken_apart(_) | :handed_on(_) => none
   }
 }
 

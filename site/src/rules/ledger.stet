@@ -5,8 +5,19 @@ import ./kinds { Kind }
 import ./square { ObjectId, Place, Square, Year, first_year, last_year }
 import ./wear { Part, Status }
 
-// An owner who can't pay for a patch has `made_do` with a hole.
-pub type Happening = made | made_do | wore_through | patched | finished | kept | taken_apart
+// An owner who can't pay for a patch has `made_do` with a hole. A thing that's `handed_on` from
+// one tenure is `received` in the next.
+pub type Happening =
+  | made
+  | made_do
+  | wore_through
+  | patched
+  | finished
+  | kept
+  | taken_apart
+  | handed_on
+  | received
+
 pub data Event { year: Year, what: Happening }
 
 // Tenures are numbered in the order that they began.
@@ -45,11 +56,12 @@ spec fn Tenure.agrees_with_events(self, year: Year) -> Bool {
   @events.size > 0
     and @latest().year <= year
     and match @latest().what {
-      :made | :made_do | :patched => @status == :in_use and not @has_served()
+      :made | :received | :made_do | :patched => @status == :in_use and not @has_served()
       :wore_through => @status == :worn and not @has_served() and @latest().year < @need.until
       :finished => @status == :finished
       :kept => @status == :kept
       :taken_apart => @status == :gone
+      :handed_on => @status == :gone and @has_served()
     }
     and if @has_served() { @need.until <= year }
 }
@@ -58,7 +70,14 @@ spec fn Tenure.agrees_with_events(self, year: Year) -> Bool {
 // so it records how many there were before.
 pub data Promise { need: Need, year: Year, tenures_before: Size }
 
-pub type Refusal = wrong_count | not_in_stock | not_on_bench | no_years_left
+pub type Refusal =
+  | wrong_count
+  | not_in_stock
+  | not_on_bench
+  | no_years_left
+  | not_given_back
+  | wrong_kind
+  | has_hole
 
 pub type Ledger {
   pub readonly year: Year,
@@ -72,14 +91,15 @@ pub type Ledger {
   claim every square in @squares {
     if square.place is :inside(id, _) { id < @objects.size }
   }
-  // Each object has one tenure, for a need of its own kind.
+  // An object only ever meets needs of its own kind, and one at a time: it has been handed on from
+  // every tenure but its latest.
   claim every id, object in @objects {
     object.tenure < @tenures.size and @tenures[object.tenure].object == id
   }
   claim every at, tenure in @tenures {
     tenure.object < @objects.size
       and @objects[tenure.object].kind == tenure.need.kind
-      and @objects[tenure.object].tenure == at
+      and (@objects[tenure.object].tenure == at) == (tenure.latest().what != :handed_on)
   }
   // An object has exactly the squares that its kind takes, until it's taken apart. Then it has
   // none.
@@ -471,6 +491,54 @@ pub fn Ledger.take_apart(edit self, object: ObjectId) {
   edit tenure = @tenures[@objects[object].tenure]
   tenure.status = :gone
   tenure.note(@year, :taken_apart)
+}
+
+// Sends an object that has been given back home with a new owner, just as it is.
+pub fn Ledger.hand_on(edit self, object: ObjectId, need: Need) {
+  require object < @objects.size
+  spec before = (old self).tenure_of(object)
+  claim succeeds
+    == (before.status == :finished and before.need.kind == need.kind and old @holes(object) == 0)
+  claim if fails { identical(self, old self) }
+  claim @squares == old @squares and @year == old @year and @promises == old @promises
+  claim if succeeds { @has_changed_hands(object, need, old self) }
+
+  if @tenure_of(object).status != :finished { fail Refusal.not_given_back }
+  if @objects[object].kind != need.kind { fail Refusal.wrong_kind }
+  if @holes(object) > 0 { fail Refusal.has_hole }
+
+  edit tenure = @tenures[@objects[object].tenure]
+  tenure.status = :gone
+  tenure.note(@year, :handed_on)
+  @objects[object].tenure = @tenures.size
+  @tenures.push(Tenure {
+    object,
+    need,
+    status: :in_use,
+    events: [Event { year: @year, what: :received }],
+  })
+}
+
+// Whether an object's tenure has ended since `earlier`, and one has begun for `need`. Every other
+// object and tenure is as it was.
+pub spec fn Ledger.has_changed_hands(self, object: ObjectId, need: Need, earlier: Ledger) -> Bool {
+  @objects.size == earlier.objects.size
+    and @tenures.size == earlier.tenures.size + 1
+    and (every id, before in earlier.objects {
+      @objects[id]
+        == if id == object { Object { ..before, tenure: earlier.tenures.size } } else { before }
+    })
+    and (every at, before in earlier.tenures {
+      if at == earlier.objects[object].tenure {
+        @tenures[at].is_next(before, :gone, Event { year: @year, what: :handed_on })
+      } else {
+        @tenures[at] == before
+      }
+    })
+    and @tenure_of(object).need == need
+    and @tenure_of(object).status == :in_use
+    and @tenure_of(object).events == [Event { year: @year, what: :received }]
+    and @tenure_of(object).years_with_hole.is_empty()
 }
 
 // How thick a square will be in a year. Only one that's in use loses anything.

@@ -12,8 +12,10 @@ pub fn years_of(need: Need) -> List<Int> {
 
 // Whether its owner had it when that year's work was done.
 fn was_at_home(tenure: Tenure, year: Int) -> Bool {
-  tenure.events.any(event => event.what == :made and event.year <= year)
-    and not tenure.events.any(event => event.what == :taken_apart and event.year <= year)
+  tenure.events.any(event => event.what is :made | :received and event.year <= year)
+    and not tenure.events.any(
+      event => event.what is :taken_apart | :handed_on and event.year <= year
+    )
 }
 
 // A hole counts at once, and a year without the thing once it has passed.
@@ -30,12 +32,14 @@ spec fn had_hole(book: Ledger, need: Need, year: Int) -> Bool {
   any tenure in book.tenures { tenure.need == need and tenure.years_with_hole.has(year) }
 }
 
-// Whatever was made for the need was either still to be made, or had been taken apart.
+// Whatever has met the need was either still to come, or had already gone.
 spec fn had_nothing(book: Ledger, need: Need, year: Int) -> Bool {
   every tenure in book.tenures {
     if tenure.need == need {
-      (every event in tenure.events { event.what != :made or event.year > year })
-        or any event in tenure.events { event.what == :taken_apart and event.year <= year }
+      (every event in tenure.events { event.what is not :made | :received or event.year > year })
+        or any event in tenure.events {
+          event.what is :taken_apart | :handed_on and event.year <= year
+        }
     }
   }
 }

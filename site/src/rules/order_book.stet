@@ -1,4 +1,4 @@
-// The order book. How a promise stands is read from what has been made since, so the two can't
+// The order book. How a promise stands is read from what has gone home since, so the two can't
 // disagree.
 import ./households { Need, circumstance }
 import ./ledger { Ledger, Promise }
@@ -7,15 +7,15 @@ pub const places = 3
 
 pub type Standing = waiting | kept | broken
 
-// Whether the thing has been made since the promise was given.
-pub spec fn was_made(book: Ledger, promise: Promise) -> Bool {
+// Whether the thing has been made for them, or handed on to them, since the promise was given.
+pub spec fn was_supplied(book: Ledger, promise: Promise) -> Bool {
   any id, tenure in book.tenures { id >= promise.tenures_before and tenure.need == promise.need }
 }
 
 pub fn standing(book: Ledger, promise: Promise) -> Standing {
-  claim (result == :kept) == was_made(book, promise)
-  claim (result == :broken) == (not was_made(book, promise) and book.year >= promise.need.until)
-  claim (result == :waiting) == (not was_made(book, promise) and book.year < promise.need.until)
+  claim (result == :kept) == was_supplied(book, promise)
+  claim (result == :broken) == (not was_supplied(book, promise) and book.year >= promise.need.until)
+  claim (result == :waiting) == (not was_supplied(book, promise) and book.year < promise.need.until)
 
   latest = book.tenures.find_last_where(tenure => tenure.need == promise.need)
   if latest is some(id) and id >= promise.tenures_before { return :kept }
@@ -40,7 +40,7 @@ pub fn find(book: Ledger, need: Need, wanted: Standing) -> Promise? {
 // Whether an order is in the book now.
 pub fn has(book: Ledger, need: Need) -> Bool {
   claim result == any promise in book.promises {
-    promise.need == need and book.year < need.until and not was_made(book, promise)
+    promise.need == need and book.year < need.until and not was_supplied(book, promise)
   }
 
   book.promises.any(promise => promise.need == need and standing(book, promise) == :waiting)

@@ -1,9 +1,8 @@
-import ../helpers { can, hinges, lamp, plane, played, run_of, stove, tray, trunk }
+import ../helpers {
+  can, hinges, iddir_stove, lamp, plane, played, run_of, sign, stove, tray, trunk,
+}
 import ./careless { careless_game }
 import ./workshop { Move, Visit }
-
-const sign = Need { household: :gizaw, kind: :sign, from: 1994, until: 1997 }
-const iddir_stove = Need { household: :tsehay, kind: :stove, from: 1994, until: 2003 }
 
 fn standings(book: Ledger) -> List<Standing> {
   book.promises.map(promise => standing(book, promise))

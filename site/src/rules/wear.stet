@@ -34,7 +34,7 @@ pub proof fn lower_slots_wear_no_less(
 }
 
 // Where an object stands. One that's `worn` or `finished` is on the bench, and one that's `gone`
-// has been taken apart.
+// has been taken apart, or else has left that owner for another.
 pub type Status = in_use | kept | worn | finished | gone
 
 pub fn Status.is_on_bench(self) -> Bool { self is :worn | :finished }

@@ -16,6 +16,7 @@ pub type Move =
   | take_apart(object: ObjectId)
   | close_shop
   | promise(need: Need)
+  | hand_on(object: ObjectId, need: Need)
 
 pub type NotAtTheStall {}
 
@@ -26,6 +27,7 @@ pub type Stage =
   | finished(ObjectId)
   | sent_home(ObjectId)
   | taken_apart(ObjectId)
+  | handed_on(ObjectId)
 
 pub data Visit { need: Need, stage: Stage }
 
@@ -39,13 +41,21 @@ pub fn Visit.is_promised(self, book: Ledger) -> Bool {
 pub fn Visit.object(self) -> ObjectId? {
   match @stage {
     :asking => none
-    :worn(id) | :finished(id) | :sent_home(id) | :taken_apart(id) => id
+    :worn(id) | :finished(id) | :sent_home(id) | :taken_apart(id) | :handed_on(id) => id
   }
 }
 
-// Whether the object that a visit is about, if there is one, was made for that very need.
+// Whether the object that a visit is about, if there is one, is for that very need, or was until
+// it was handed on.
 pub spec fn Visit.is_about_own_object(self, book: Ledger) -> Bool {
-  if @object() is some(id) { id < book.objects.size and book.tenure_of(id).need == @need }
+  if @object() is some(id) {
+    id < book.objects.size
+      and if @stage is :handed_on(_) {
+        any tenure in book.tenures { tenure.object == id and tenure.need == @need }
+      } else {
+        book.tenure_of(id).need == @need
+      }
+  }
 }
 
 // The number of squares that it would take to send this customer home happy.
@@ -53,7 +63,7 @@ pub fn Visit.squares_wanted(self, book: Ledger) -> Size {
   match @stage {
     :asking => @need.kind.size
     :worn(object) => book.holes(object)
-    :finished(_) | :sent_home(_) | :taken_apart(_) => 0
+    :finished(_) | :sent_home(_) | :taken_apart(_) | :handed_on(_) => 0
   }
 }
 
@@ -208,7 +218,8 @@ fn stage_of(book: Ledger, need: Need) -> Stage? {
   latest = try tenure.events.last()
   if latest.year != book.year { return none }
   match latest.what {
-    :made | :patched => :sent_home(id)
+    :made | :received | :patched => :sent_home(id)
+    :handed_on => :handed_on(id)
     :wore_through => :worn(id)
     :finished => :finished(id)
     :taken_apart => if book.year < need.until { :asking } else { :taken_apart(id) }
@@ -286,6 +297,11 @@ spec fn is_allowed(book: Ledger, move: Move) -> Bool {
       and not order_book.has(book, need)
       and need.until > book.year + 1
       and order_book.promises(book, :waiting).size < 3
+    :hand_on(object, need) => visits(book).has(Visit { need, stage: :asking })
+      and object < book.objects.size
+      and book.tenure_of(object).status == :finished
+      and book.tenure_of(object).need.kind == need.kind
+      and book.holes(object) == 0
   }
 }
 
@@ -327,8 +343,8 @@ spec fn has_moved_on(book: Ledger, earlier: Ledger) -> Bool {
     }
 }
 
-// A promise that was waiting is kept by making its thing, or broken when the need ends. Either is
-// final.
+// A promise that was waiting is kept by making its thing or handing one on, or broken when the need
+// ends. Either is final.
 spec fn have_promises_followed(book: Ledger, earlier: Ledger, move: Move) -> Bool {
   opaque
 
@@ -337,7 +353,7 @@ spec fn have_promises_followed(book: Ledger, earlier: Ledger, move: Move) -> Boo
     order_book.standing(book, promise)
       == if before != :waiting {
         before
-      } else if move is :make(need, _) and need == promise.need {
+      } else if move is :make(need, _) | :hand_on(_, need) and need == promise.need {
         :kept
       } else if book.year >= promise.need.until {
         :broken
@@ -367,6 +383,12 @@ pub fn play(edit book: Ledger, move: Move) {
 
   claim if succeeds and move is :take_apart(object) {
     book.keeps_all_but(object, old book) and book.tenure_of(object).status == :gone
+  }
+
+  claim if succeeds and move is :hand_on(object, need) {
+    book.year == old book.year
+      and book.squares == old book.squares
+      and book.has_changed_hands(object, need, old book)
   }
 
   // A promise uses no metal, and no other move adds one to the book or strikes one out.
@@ -406,7 +428,8 @@ pub fn play(edit book: Ledger, move: Move) {
       if not visits(book).has(Visit { need, stage: :asking }) { fail NotAtTheStall {} }
       book.make(need, wear.thickest_first(book.squares, squares))
     }
-    :patch(object, _) | :take_apart(object) if object >= book.objects.size => fail NotAtTheStall {}
+    :patch(object, _) | :take_apart(object) | :hand_on(object, _)
+      if object >= book.objects.size => fail NotAtTheStall {}
     :patch(object, squares) => book.patch(object, wear.thickest_first(book.squares, squares))
     :take_apart(object) => book.take_apart(object)
     :close_shop => close_shop(edit book)
@@ -414,6 +437,10 @@ pub fn play(edit book: Ledger, move: Move) {
       if not visits(book).has(Visit { need, stage: :asking }) { fail NotAtTheStall {} }
       if order_book.obstacle(book, need) is some(obstacle) { fail obstacle }
       book.promise(need)
+    }
+    :hand_on(object, need) => {
+      if not visits(book).has(Visit { need, stage: :asking }) { fail NotAtTheStall {} }
+      book.hand_on(object, need)
     }
   }
 

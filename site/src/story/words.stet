@@ -87,6 +87,8 @@ table verb(what: Happening) -> Str {
   :finished     => "given back"
   :kept         => "kept for good"
   :taken_apart  => "taken apart"
+  :handed_on    => "handed on"
+  :received     => "Second-hand"
 }
 
 pub fn events(history: [Event]) -> Text {

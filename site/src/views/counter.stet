@@ -56,7 +56,7 @@ fn speech(visit: Visit) -> Text {
     :asking =>
       "“So that’s the end of the old one. I still need it, you know. Can you make another?”"
     :worn(_) => "“{order.if_worn}”"
-    :finished(_) | :taken_apart(_) => words.ending(
+    :finished(_) | :taken_apart(_) | :handed_on(_) => words.ending(
       visit.need,
       lost_years.fate(game.book, visit.need) else panic("the need has ended"),
     )
@@ -94,6 +94,7 @@ view Facts(visit: Visit) {
         "Hammering a square flat costs it {words.millimetres(flattening_loss)} mm."
       </p>
     }
+    :handed_on(_) => <p class="count success">"It has done its work."</p>
   }
 }
 

@@ -110,7 +110,7 @@ test "in a busy year, what \"should last\" does, and what \"will wear through ea
     id = match move {
       :make(_, _) => book.objects.size - 1
       :patch(object, _) => object
-      :take_apart(_) | :close_shop | :promise(_) => continue
+      :take_apart(_) | :close_shop | :promise(_) | :hand_on(_, _) => continue
     }
 
     need = book.tenure_of(id).need

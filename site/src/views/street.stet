@@ -80,7 +80,7 @@ view Caller(visit: Visit) {
         :worn(object) => "patch · {game.book.holes(object)}"
         :finished(_) => "returns {visit.need.kind.name}"
         :sent_home(_) => "served"
-        :taken_apart(_) => "returned"
+        :taken_apart(_) | :handed_on(_) => "returned"
       }
     </small>
   </span>

@@ -36,9 +36,10 @@ proof fn promise_fits(book: Ledger, earlier: Ledger, need: Need) {
 
 proof fn promises_follow(book: Ledger, earlier: Ledger, move: Move) {
   require are_promises_in_order(earlier) and book.year >= earlier.year
-  require book.tenures.size == earlier.tenures.size + if move is :make(_, _) { 1 } else { 0 }
+  require book.tenures.size
+    == earlier.tenures.size + if move is :make(_, _) | :hand_on(_, _) { 1 } else { 0 }
   require every id, before in earlier.tenures { book.tenures[id].need == before.need }
-  require if move is :make(need, _) {
+  require if move is :make(need, _) | :hand_on(_, need) {
     book.tenures[earlier.tenures.size].need == need and earlier.year < need.until
   }
 

@@ -1,0 +1,86 @@
+// Things that change hands, without the page.
+import ../helpers {
+  iddir_stove, lamp, lamp_given_back, loom_lamp, played, run_of, stove, stove_given_back,
+  study_lamp,
+}
+import ./households { Need }
+import ./ledger { Refusal, Tally }
+import ./lost_years
+import ./order_book
+import ./workshop { Ending, Move, NotAtTheStall, Visit }
+
+test "a lamp changes hands just as it is, and both errands are done" {
+  before = played(lamp_given_back(74))
+  book = played(lamp_given_back(74) + [:hand_on(2, loom_lamp)])
+  expect book.squares == before.squares and book.objects.size == 3
+  expect book.tally() == Tally { stock: 79, in_objects: 17, waste: 0 }
+  expect book.squares[74].thickness == 930 and book.squares[74].lives() == [2]
+  expect workshop.visits(book).filter(visit => visit.need.kind == :lamp)
+    == [Visit { need: lamp, stage: :handed_on(2) }, Visit { need: loom_lamp, stage: :sent_home(2) }]
+  expect workshop.ending(book, lamp) == Ending { outcome: :served, year: 1997 }
+  expect workshop.placed_orders(book) == workshop.placed_orders(before)
+}
+
+test "it's handed on a second time, and each household has its own ending" {
+  var book = played(lamp_given_back(74) + [:hand_on(2, loom_lamp), :close_shop, :close_shop])
+  expect book.year == 2003 and lost_years.so_far(book, loom_lamp).is_empty()
+  for move in [Move.hand_on(2, study_lamp), :close_shop] { workshop.play(edit book, move) }
+  expect (book.year, book.holes(2)) == (2004, 1)
+  expect workshop.visits(book) == [Visit { need: study_lamp, stage: :worn(2) }]
+  for move in [Move.patch(2, [84]), :close_shop] { workshop.play(edit book, move) }
+  expect [lamp, loom_lamp, study_lamp].map(need => lost_years.fate(book, need))
+    == [:seen_through, :seen_through, :got_by]
+}
+
+test "only a sound thing that's given back is handed on, and only to someone asking for its kind" {
+  var book = played(lamp_given_back(74))
+  expect workshop.play(edit book, :hand_on(0, loom_lamp)) fails Refusal.wrong_kind
+  expect workshop.play(edit book, :hand_on(3, loom_lamp)) fails NotAtTheStall {}
+  expect workshop.play(edit book, :hand_on(2, each(lamp, study_lamp))) fails NotAtTheStall {}
+  expect book == played(lamp_given_back(74))
+
+  workshop.play(edit book, :take_apart(2))
+  expect workshop.play(edit book, :hand_on(2, loom_lamp)) fails Refusal.not_given_back
+
+  var holed = played(lamp_given_back(64))
+  expect workshop.play(edit holed, :hand_on(2, loom_lamp)) fails Refusal.has_hole
+}
+
+test "a thing that its owner still needs isn't handed on, whether it's at home or on the bench" {
+  var book = played(stove_given_back()[..each(2, 3, 4, 5)])
+  expect workshop.play(edit book, :hand_on(0, iddir_stove)) fails Refusal.not_given_back
+}
+
+test "once it has gone home it can't be taken apart, or its new owner served again" {
+  moves = lamp_given_back(74) + [:hand_on(2, loom_lamp)]
+  again: Move = each(:take_apart(2), :hand_on(2, loom_lamp), :make(loom_lamp, run_of(84, 4)))
+  expect workshop.replay(moves + [again]).1 == moves.size
+}
+
+test "it keeps a promise, and the hole that its last owner had isn't counted against it" {
+  var book = played(stove_given_back() + [:hand_on(0, iddir_stove)])
+  expect order_book.promises(book, :kept).size == 1 and not order_book.has(book, iddir_stove)
+  expect order_book.due_back(book, Need { ..stove, until: 2003 }) == 0
+  expect order_book.due_back(book, Need { ..stove, until: 2004 }) == 20
+  workshop.play(edit book, :close_shop)
+  expect lost_years.so_far(book, iddir_stove) == [1994, 1995, 1996, 1997, 1998, 1999]
+  expect lost_years.so_far(book, stove) == [1998]
+}
+
+// Tsehay's own stove is the newer object. It has eight seams, and wears through in 2000.
+test "a thing that's older than the one it replaces is still the one that its new owner has" {
+  var book = played(
+    stove_given_back()[..5]
+      + [:make(iddir_stove, run_of(36, 12) + [0, 2, 4, 6, 8, 10, 64, 66]), :close_shop]
+  )
+  expect book.year == 2000
+  expect workshop.play(edit book, :hand_on(0, iddir_stove)) fails NotAtTheStall {}
+  for move in [Move.take_apart(1), :promise(iddir_stove), :hand_on(0, iddir_stove)] {
+    workshop.play(edit book, move)
+  }
+
+  expect workshop.visits(book).has(Visit { need: iddir_stove, stage: :sent_home(0) })
+  expect order_book.promises(book, :kept).size == 2
+  workshop.play(edit book, :close_shop)
+  expect workshop.ending(book, iddir_stove) == Ending { outcome: :served, year: 2003 }
+}
