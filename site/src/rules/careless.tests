@@ -28,18 +28,39 @@ fn careless_move(book: Ledger, may_promise: Bool, edit rng: random.Rng) -> Move 
   if moves.is_empty() or rng.below(8) == 0 { :close_shop } else { moves[rng.below(moves.size)] }
 }
 
+// The chance comes seldom, so this player usually takes it.
+fn thrifty_move(book: Ledger, edit rng: random.Rng) -> Move? {
+  var moves = List<Move>()
+  for id in 0..book.objects.size {
+    for need in job.offers(book, id) { moves.push(:hand_on(id, need)) }
+  }
+
+  if moves.is_empty() or rng.below(4) == 0 { none } else { moves[rng.below(moves.size)] }
+}
+
 pub data Turn { before: Ledger, move: Move, after: Ledger }
 
-pub fn careless_game(seed: Int, may_promise: Bool = false) -> List<Turn> {
+pub fn careless_game(
+  seed: Int,
+  may_promise: Bool = false,
+  may_hand_on: Bool = false,
+) -> List<Turn> {
   var book = Ledger(), turns = List<Turn>(), rng = random.new(seed)
   while book.year < 2024 {
     before = copy book
-    move = careless_move(book, may_promise, edit rng)
+    thrifty = if may_hand_on { thrifty_move(book, edit rng) } else { none }
+    move = thrifty else careless_move(book, may_promise, edit rng)
     workshop.play(edit book, move)
     turns.push(Turn { before, move, after: book })
   }
 
   turns
+}
+
+// The game as it was at first, then with promises, and then with handing on as well.
+pub fn game_of_each_sort(seed: Int) -> List<Turn> {
+  (may_promise, may_hand_on) = each((false, false), (true, false), (true, true))
+  careless_game(seed, may_promise: may_promise, may_hand_on: may_hand_on)
 }
 
 pub fn careless_moves(seed: Int) -> List<Move> { careless_game(seed).map(turn => turn.move) }
@@ -56,7 +77,7 @@ test "these games have patches, remakings and things left on the bench" {
 }
 
 test "every game has 35 orders, ends with an empty bench, and is replayed exactly" {
-  turns = careless_game(each(0..20), may_promise: each(false, true))
+  turns = game_of_each_sort(each(0..20))
   end = turns[turns.size - 1].after
   expect workshop.replay(turns.map(turn => turn.move)) == (end, turns.size)
   expect end.tenures.all(tenure => tenure.status is :kept | :gone)
@@ -76,7 +97,7 @@ test "every game has 35 orders, ends with an empty bench, and is replayed exactl
 }
 
 test "an object is remembered as it was when new, whatever has happened to it since" {
-  turns = careless_game(each(0..20))
+  turns = careless_game(each(0..20), may_hand_on: each(false, true))
   end = turns[turns.size - 1].after
   for turn in turns.filter(turn => turn.move is :make(_, _)) {
     id = turn.before.objects.size
@@ -85,7 +106,7 @@ test "an object is remembered as it was when new, whatever has happened to it si
 }
 
 test "taking a thing apart gives the stock and waste that the counter says, before and after" {
-  for turn in careless_game(each(0..20)) {
+  for turn in careless_game(each(0..20), may_hand_on: each(false, true)) {
     :take_apart(id) = turn.move else continue
     (before, after) = (turn.before.tally(), turn.after.tally())
     gained = biography.Salvage {
@@ -99,7 +120,7 @@ test "taking a thing apart gives the stock and waste that the counter says, befo
 }
 
 test "what's made or patched is what was previewed, and in steady years it lasts as was forecast" {
-  turns = careless_game(each(0..20), may_promise: each(false, true))
+  turns = game_of_each_sort(each(0..20))
   end = turns[turns.size - 1].after
   for turn in turns {
     (id, chalked) = match turn.move {
@@ -108,7 +129,7 @@ test "what's made or patched is what was previewed, and in steady years it lasts
       :take_apart(_) | :close_shop | :promise(_) | :hand_on(_, _) => continue
     }
 
-    (need, year) = (end.tenure_of(id).need, turn.before.year)
+    (need, year) = (turn.after.tenure_of(id).need, turn.before.year)
     visit = workshop.visits(turn.before).first_where(caller => caller.need == need)
       else panic("no caller")
     expect job.preview(turn.before, visit, chalked) == turn.after.parts(id)
@@ -119,7 +140,8 @@ test "what's made or patched is what was previewed, and in steady years it lasts
           .filled_by(due - year, after => circumstance(need.household, year + after))
           .all(times => times is :steady | :poor)
         and circumstance(need.household, due) != :away {
-      expect end.tenure_of(id).events.first_where(event => event.year > year)?.year == due
+      events = end.tenures[turn.after.objects[id].tenure].events
+      expect events.first_where(event => event.year > year)?.year == due
     }
   }
 }
@@ -138,7 +160,7 @@ fn can_be_served(take book: Ledger, visit: Visit) -> Bool {
 }
 
 test "the callers who are said to be servable are just those for whom the job can be done" {
-  for turn in careless_game(each(0..20), may_promise: each(false, true)) {
+  for turn in game_of_each_sort(each(0..20)) {
     expect job.servable(turn.before)
       == workshop.visits(turn.before).filter(visit => can_be_served(turn.before, visit))
   }
@@ -168,7 +190,7 @@ test "neighbors are one piece until a move parts them, and each extra piece is a
     a => drum.all_squares.filter(b => a < b and drum.are_neighbors(a, b)).map(b => (a, b))
   )
   var joins = copy neighbors
-  for turn in careless_game(each(0..10)) {
+  for turn in careless_game(each(0..10), may_hand_on: each(false, true)) {
     book = turn.after
     joins.retain(((a, b)) => are_together(book, a, b))
     expect neighbors.filter(((a, b)) => wear.are_joined(book.squares, a, b)) == joins

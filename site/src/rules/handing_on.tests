@@ -3,7 +3,9 @@ import ../helpers {
   iddir_stove, lamp, lamp_given_back, loom_lamp, played, run_of, stove, stove_given_back,
   study_lamp,
 }
-import ./households { Need }
+import ./careless { careless_game }
+import ./households { Need, circumstance }
+import ./job
 import ./ledger { Refusal, Tally }
 import ./lost_years
 import ./order_book
@@ -83,4 +85,45 @@ test "a thing that's older than the one it replaces is still the one that its ne
   expect order_book.promises(book, :kept).size == 2
   workshop.play(edit book, :close_shop)
   expect workshop.ending(book, iddir_stove) == Ending { outcome: :served, year: 2003 }
+}
+
+// It's rare for a busy household to be offered anything, which the last three of these are.
+const seeds: List<Int> = List.filled_by(17, seed => Int(seed)) + [28, 41, 117]
+
+test "careless games hand things on, to busy households and to those in the book, and patch them later" {
+  set_time_limit(120s)
+  turns = seeds.flat_map(seed => careless_game(seed, may_promise: true, may_hand_on: true))
+  expect turns.count(turn => turn.move is :hand_on(_, _)) >= 20
+  expect turns.any(turn => turn.move is :hand_on(_, need) and order_book.has(turn.before, need))
+  expect turns.any(
+    turn => turn.move is :hand_on(_, need)
+      and circumstance(need.household, turn.before.year) == :busy
+  )
+  expect turns.any(
+    turn => turn.move is :patch(id, _) and turn.before.tenure_of(id).events[0].what == :received
+  )
+}
+
+test "in careless games, a thing that's handed on gets its first hole when the offer said" {
+  turns = careless_game(seeds[each(0..seeds.size)], may_promise: true, may_hand_on: true)
+  for turn in turns {
+    :hand_on(id, need) = turn.move else continue
+    expect turn.after.parts(id) == turn.before.parts(id)
+    expect turn.after.seams(id) == turn.before.seams(id)
+    forecast = job.forecast_if_handed_on(turn.before, id, need) else panic("no forecast")
+    var book = copy turn.after, is_steady = true
+    while book.holes(id) == 0 and book.tenure_of(id).status == :in_use {
+      if circumstance(need.household, book.year) == :busy { is_steady = false }
+      book.pass_year()
+    }
+
+    if book.holes(id) > 0 { expect book.year <= forecast.first_hole }
+    if is_steady or forecast.hole_if_busy is not none {
+      expect if book.holes(id) > 0 {
+        book.year >= forecast.earliest_hole()
+      } else {
+        book.year < forecast.first_hole
+      }
+    }
+  }
 }

@@ -1,7 +1,8 @@
 // What would come of the squares that are chalked for a caller.
 import ./biography { Relative, is_tidy, listed }
 import ./drum { SquareId }
-import ./households { circumstance }
+import ./households { Need, circumstance }
+import ./kinds { Kind }
 import ./ledger { Ledger }
 import ./square { ObjectId }
 import ./wear { Part }
@@ -13,6 +14,25 @@ pub fn move_for(visit: Visit, chalked: [SquareId]) -> Move? {
     :worn(object) => :patch(object, chalked.list())
     :finished(_) | :sent_home(_) | :taken_apart(_) | :handed_on(_) => none
   }
+}
+
+// The orders of everyone who's asking for a kind of thing.
+pub fn asking_for(book: Ledger, kind: Kind) -> List<Need> {
+  claim every need: Need {
+    result.has(need) == (need.kind == kind and workshop.visits(book).has(Visit { need, stage: :asking }))
+  }
+
+  workshop.visits(book)
+    .filter(visit => visit.stage == :asking and visit.need.kind == kind)
+    .map(visit => visit.need)
+}
+
+// The orders that an object could be handed on to.
+pub fn offers(book: Ledger, object: ObjectId) -> List<Need> {
+  claim every need: Need { result.has(need) == workshop.is_allowed(book, :hand_on(object, need)) }
+
+  if book.tenure_of(object).status != :finished or book.holes(object) > 0 { return [] }
+  asking_for(book, book.objects[object].kind)
 }
 
 // The callers who are still waiting for something that there's enough metal to make or patch.
@@ -170,4 +190,11 @@ pub fn forecast(book: Ledger, visit: Visit, chalked: [SquareId]) -> Forecast? {
   }
 
   forecast_for(trial, trial.tenures[try workshop.latest_tenure(trial, visit.need)].object)
+}
+
+// This is tried on a copy too, so it's the forecast that the new owner would go home with.
+pub fn forecast_if_handed_on(book: Ledger, object: ObjectId, need: Need) -> Forecast? {
+  var trial = copy book
+  workshop.play(edit trial, :hand_on(object, need)) catch _ { return none }
+  forecast_for(trial, object)
 }

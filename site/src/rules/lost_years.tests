@@ -1,5 +1,5 @@
 import ../helpers { can, hinges, played, run_of, stove, tray, trunk }
-import ./careless { careless_game }
+import ./careless { game_of_each_sort }
 import ./workshop { Move }
 
 fn outcome(moves: [Move], need: Need) -> (Int, List<Int>, Fate?) {
@@ -70,7 +70,7 @@ fn standing_object(book: Ledger, need: Need) -> Size? {
 // each one ends.
 test "in careless games, the lost years and the endings are those that an onlooker would count" {
   set_time_limit(120s)
-  turns = careless_game(each(0..12), may_promise: each(false, true))
+  turns = game_of_each_sort(each(0..12))
   needs = workshop.placed_orders(turns[turns.size - 1].after)
   var lost = Set<(Need, Int)>(), had_it = Set<Need>()
   for turn in turns {

@@ -86,13 +86,13 @@ test "squares are due back from things in use whose needs end sooner, unless the
 // The model is a book that's written up by hand after each move.
 test "in careless games, the book agrees with a plain list, and its people call" {
   var model = List<(Need, Standing)>()
-  turns = careless_game(each(0..20), may_promise: true)
+  turns = careless_game(each(0..20), may_promise: true, may_hand_on: each(false, true))
   for turn in turns {
     book = turn.after
     if turn.move is :promise(need) { model.push((need, :waiting)) }
     for edit entry in model {
       if entry.1 != :waiting { continue }
-      if turn.move is :make(need, _) and need == entry.0 { entry.1 = :kept }
+      if turn.move is :make(need, _) | :hand_on(_, need) and need == entry.0 { entry.1 = :kept }
       if book.year >= entry.0.until { entry.1 = :broken }
     }
 

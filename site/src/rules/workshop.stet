@@ -281,7 +281,7 @@ pub fn visits(book: Ledger) -> List<Visit> {
 // Whoever is in the order book calls when time stops, but doesn't stop it.
 fn stops_time(book: Ledger) -> Bool { visits(book).any(visit => not visit.is_promised(book)) }
 
-spec fn is_allowed(book: Ledger, move: Move) -> Bool {
+pub spec fn is_allowed(book: Ledger, move: Move) -> Bool {
   match move {
     :make(need, squares) => visits(book).has(Visit { need, stage: :asking })
       and squares.size == need.kind.size
