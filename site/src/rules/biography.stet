@@ -1,7 +1,7 @@
 // What the squares' histories say about the objects. Nothing here is stored, so an object's past
 // can't differ from that of its parts.
 import ./drum { SquareId }
-import ./ledger { Ledger }
+import ./ledger { Ledger, Tenure }
 import ./square { ObjectId, Square, Step, are_distinct }
 import ./wear { Part }
 
@@ -65,6 +65,11 @@ pub fn lives_in(book: Ledger, object: ObjectId) -> List<Life> {
 pub fn parts_when_new(book: Ledger, object: ObjectId) -> List<Part> {
   made = book.objects[object].made
   lives_in(book, object).filter(life => life.from == made).map(life => life.part)
+}
+
+// An object as it first went home with this owner.
+pub fn parts_at_start(book: Ledger, tenure: Tenure) -> List<Part> {
+  tenure.handover?.parts else parts_when_new(book, tenure.object)
 }
 
 pub data Relative { key object: ObjectId, squares: Int }

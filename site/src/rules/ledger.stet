@@ -23,6 +23,10 @@ pub data Event { year: Year, what: Happening }
 // Tenures are numbered in the order that they began.
 pub type TenureId = Size
 
+// Whose a second-hand thing was, and its squares as they were that day. Their histories don't say,
+// since none of them moved.
+pub data Handover { from: Need, parts: List<Part> }
+
 // The time that an object spends meeting one need. `years_with_hole` are those that it began with
 // one. A hole that's abroad leaves no event.
 pub data Tenure {
@@ -31,6 +35,7 @@ pub data Tenure {
   status: Status,
   events: List<Event>,
   years_with_hole: List<Int> = [],
+  handover: Handover? = none,
 }
 
 // `tenure` is its latest, which says whose it is and where it stands.
@@ -43,6 +48,7 @@ pub spec fn Tenure.is_next(self, earlier: Tenure, status: Status, event: Event) 
     and @status == status
     and @events == earlier.events + [event]
     and @years_with_hole == earlier.years_with_hole
+    and @handover == earlier.handover
 }
 
 pub spec fn Tenure.latest(self) -> Event { @events[@events.size - 1] }
@@ -507,6 +513,7 @@ pub fn Ledger.hand_on(edit self, object: ObjectId, need: Need) {
   if @objects[object].kind != need.kind { fail Refusal.wrong_kind }
   if @holes(object) > 0 { fail Refusal.has_hole }
 
+  handover = Handover { from: @tenure_of(object).need, parts: @parts(object) }
   edit tenure = @tenures[@objects[object].tenure]
   tenure.status = :gone
   tenure.note(@year, :handed_on)
@@ -516,6 +523,7 @@ pub fn Ledger.hand_on(edit self, object: ObjectId, need: Need) {
     need,
     status: :in_use,
     events: [Event { year: @year, what: :received }],
+    handover,
   })
 }
 
@@ -539,6 +547,7 @@ pub spec fn Ledger.has_changed_hands(self, object: ObjectId, need: Need, earlier
     and @tenure_of(object).status == :in_use
     and @tenure_of(object).events == [Event { year: @year, what: :received }]
     and @tenure_of(object).years_with_hole.is_empty()
+    and @tenure_of(object).handover?.from == earlier.tenure_of(object).need
 }
 
 // How thick a square will be in a year. Only one that's in use loses anything.

@@ -1,8 +1,7 @@
-// What a household makes of a new object, which depends on how thick it is.
+// What a household makes of an object, which depends on how thick it is when they get it.
 import ../rules/biography
 import ../rules/kinds { Kind }
-import ../rules/ledger { Ledger }
-import ../rules/square { ObjectId }
+import ../rules/ledger { Ledger, Tenure }
 
 type Gauge = stout | middling | thin
 
@@ -12,9 +11,9 @@ table gauge(microns: Int) -> Gauge {
   else      => :stout
 }
 
-pub fn of(book: Ledger, object: ObjectId) -> Text {
-  kind = book.objects[object].kind
-  average = biography.parts_when_new(book, object).sum(part => part.thickness) / kind.size
+pub fn of(book: Ledger, tenure: Tenure) -> Text {
+  kind = tenure.need.kind
+  average = biography.parts_at_start(book, tenure).sum(part => part.thickness) / kind.size
   impression(kind, gauge(average))
 }
 

@@ -2,7 +2,7 @@
 import ../rules/drum { SquareId }
 import ../rules/households { Circumstance, Need }
 import ../rules/kinds { Kind }
-import ../rules/ledger { Event, Happening, Ledger }
+import ../rules/ledger { Event, Happening, Ledger, Tenure }
 import ../rules/lost_years { Fate }
 import ../rules/square { ObjectId }
 import ../rules/wear
@@ -39,6 +39,11 @@ pub fn years_lost(book: Ledger, need: Need) -> Text {
 pub fn dated_name(book: Ledger, id: ObjectId) -> Text {
   tenure = book.tenure_of(id)
   "{object_name(tenure.need)}, {tenure.events[0].year}"
+}
+
+pub fn provenance(tenure: Tenure) -> Text? {
+  giver = people.of(try tenure.handover?.from.household).name
+  "It came second-hand from {giver} in {tenure.events[0].year}."
 }
 
 pub fn whereabouts(book: Ledger, id: SquareId) -> Text {

@@ -61,7 +61,7 @@ fn speech(visit: Visit) -> Text {
       lost_years.fate(game.book, visit.need) else panic("the need has ended"),
     )
     :sent_home(object) if game.book.tenure_of(object).events.last()?.what == :made =>
-      impressions.of(game.book, object)
+      impressions.of(game.book, game.book.tenure_of(object))
     :sent_home(_) =>
       "It goes back to {people.of(visit.need.household).district} with its rivets shining."
   }

@@ -39,8 +39,8 @@ pub view Homes() {
 
 view Chapter(need: Need) {
   live tenures = game.book.tenures.filter(tenure => tenure.need == need)
-  live parts = @tenures.last().map(tenure => biography.parts_when_new(game.book, tenure.object))
-    else List<Part>()
+  live parts =
+    @tenures.last().map(tenure => biography.parts_at_start(game.book, tenure)) else List<Part>()
   live events = @tenures.flat_map(tenure => tenure.events)
   live earlier = earlier_words(need)
   live summary = summarize(need)
@@ -53,6 +53,9 @@ view Chapter(need: Need) {
         <span class="badge {@summary.tone}">{@summary.label}</span>
       </h3>
       <p class="story">{@summary.text}</p>
+      for at, line in @tenures.filter_map(words.provenance) key at {
+        <p class="provenance story">{line}</p>
+      }
       <Years need={need}/>
       if not @earlier.is_empty() {
         <details>
@@ -88,7 +91,7 @@ fn earlier_words(need: Need) -> List<Text> {
   var lines: List<Text> = ["“{order.request}”"]
   for tenure in game.book.tenures {
     if tenure.need != need { continue }
-    lines.push(impressions.of(game.book, tenure.object))
+    lines.push(impressions.of(game.book, tenure))
     if tenure.events.any(event => event.what == :wore_through) { lines.push("“{order.if_worn}”") }
   }
 
@@ -111,11 +114,7 @@ fn summarize(need: Need) -> Summary {
 
   if game.book.tenures.last_where(tenure => tenure.need == need) is some(tenure)
       and tenure.status == :in_use {
-    return Summary {
-      label: "in use",
-      tone: "warning",
-      text: impressions.of(game.book, tenure.object),
-    }
+    return Summary { label: "in use", tone: "warning", text: impressions.of(game.book, tenure) }
   }
 
   if order_book.has(game.book, need) {

@@ -82,7 +82,7 @@ view ObjectStory(id: ObjectId) {
   <h2>{words.object_name(tenure.need)}</h2>
   <div class="portrayal">
     <Picture kind={object.kind} parts={biography.parts_when_new(game.book, id)}/>
-    <p class="story">{impressions.of(game.book, id)}</p>
+    <p class="story">{impressions.of(game.book, tenure)}</p>
   </div>
   <small>{words.events(tenure.events)}</small>
   <Relatives heading="Its metal was once" relatives={biography.ancestors(game.book, id)}/>
