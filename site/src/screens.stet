@@ -3,7 +3,6 @@ import ./game
 import ./rules/biography
 import ./rules/drum { SquareId }
 import ./rules/households { Need }
-import ./rules/ledger { Tenure }
 import ./rules/square { ObjectId, Year }
 
 pub table Screen | label: Str {
@@ -15,7 +14,8 @@ pub table Screen | label: Str {
 
 pub type Subject = square(SquareId) | object(ObjectId)
 
-// Undo can unmake an object and give its number to another, so a pick doesn't keep the number.
+// Undo can unmake an object and give its number to another, so a pick doesn't keep the number. It
+// keeps the need that the object was made for, which handing it on doesn't change.
 type Pick = square(SquareId) | object(need: Need, made: Year)
 
 pub var current = Screen.stall
@@ -24,12 +24,14 @@ var picked: Pick? = none
 pub live subject: Subject? = match @picked {
   some(:square(id)) => Subject.square(id)
   some(:object(_, _)) => game.book.tenures
-    .first_where(tenure => pick_of(tenure) == @picked)
+    .first_where(tenure => pick_of(tenure.object) == @picked)
     .map(tenure => Subject.object(tenure.object))
   none => none
 }
 
-fn pick_of(tenure: Tenure) -> Pick { :object(tenure.need, tenure.events[0].year) }
+fn pick_of(id: ObjectId) -> Pick {
+  :object(biography.tenures_of(game.book, id)[0].need, game.book.objects[id].made)
+}
 
 pub live followed: List<SquareId> = match @subject {
   some(:square(id)) => [id]
@@ -42,7 +44,7 @@ pub fn open(screen: Screen) { @current = screen }
 pub fn follow(chosen: Subject?) {
   @picked = match chosen {
     some(:square(id)) => Pick.square(id)
-    some(:object(id)) => pick_of(game.book.tenure_of(id))
+    some(:object(id)) => pick_of(id)
     none => none
   }
 

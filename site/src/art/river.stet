@@ -1,10 +1,10 @@
 // The layout of the biography. Time runs from left to right, each household has a lane, and each
 // square is a thread that leaves the drum and passes through every object that it has been in.
-import ../rules/biography
+import ../rules/biography { Life }
 import ../rules/drum { SquareId }
 import ../rules/households { Household }
-import ../rules/ledger { Ledger }
-import ../rules/square { ObjectId, first_year }
+import ../rules/ledger { Ledger, Tenure }
+import ../rules/square { first_year }
 
 pub const width = 1000.0
 pub const height = 730.0
@@ -32,22 +32,28 @@ pub fn lane_middle(household: Household) -> F64 {
 // A level length of thread, or the top edge of a band of them.
 pub data Run { left: F64, right: F64, y: F64 }
 
-// An object's band stops short of its years at each end, to leave room for its threads to turn.
-pub fn band(book: Ledger, id: ObjectId) -> Run {
-  tenure = book.tenure_of(id)
-  made = F64(tenure.events[0].year)
-  broken =
-    tenure.events.first_where(event => event.what == :taken_apart).map(event => F64(event.year))
-  margin = min(0.65, 0.3 * ((broken else F64(book.year + 1)) - made))
+// The year in which an object left this owner, if it has.
+fn end_of(tenure: Tenure) -> Int? {
+  tenure.events
+    .first_where(event => event.what is :taken_apart | :handed_on)
+    .map(event => Int(event.year))
+}
+
+// An object has a band with each of its owners. It stops short of its years at each end, to leave
+// room for its threads to turn.
+pub fn band(book: Ledger, tenure: Tenure) -> Run {
+  start = F64(tenure.events[0].year)
+  end = end_of(tenure).map(year => F64(year))
+  margin = min(0.65, 0.3 * ((end else F64(book.year + 1)) - start))
   Run {
-    left: x_of(book, made + margin),
-    right: broken.map(year => x_of(book, year - margin)) else present,
+    left: x_of(book, start + margin),
+    right: end.map(year => x_of(book, year - margin)) else present,
     y: lane_middle(tenure.need.household) - F64(tenure.need.kind.size) * pitch / 2.0,
   }
 }
 
-// A square's thread has a run on the drum, one for each life, one for each wait in stock before a
-// life, and one in stock or waste if it's there now.
+// A square's thread has a run on the drum, one for each owner in each life, one for each wait in
+// stock before a life, and one in stock or waste if it's there now.
 pub fn runs(book: Ledger, id: SquareId) -> List<Run> {
   var found: List<Run> = [
     Run { left: 8.0, right: drum_right, y: drum_top + (F64(rank_on_drum(id)) + 0.5) * pitch },
@@ -56,16 +62,28 @@ pub fn runs(book: Ledger, id: SquareId) -> List<Run> {
   for life in biography.lives_of(book, id) {
     if free_since < life.from { found.push(waiting_run(book, id, free_since, life.from)) }
     if life.exit is some(step) { free_since = step.year }
-    whole = band(book, life.object)
-    found.push(Run {
-      left: max(whole.left, x_of(book, F64(life.from) + 0.3)),
-      right: min(whole.right, life.exit.map(step => x_of(book, F64(step.year) - 0.3)) else present),
-      y: whole.y + (F64(life.part.slot) + 0.5) * pitch,
-    })
+    for tenure in biography.tenures_of(book, life.object) {
+      if not overlaps(life, tenure) { continue }
+      whole = band(book, tenure)
+      found.push(Run {
+        left: max(whole.left, x_of(book, F64(life.from) + 0.3)),
+        right: min(
+          whole.right,
+          life.exit.map(step => x_of(book, F64(step.year) - 0.3)) else present,
+        ),
+        y: whole.y + (F64(life.part.slot) + 0.5) * pitch,
+      })
+    }
   }
 
   if resting_run(book, id) is some(run) { found.push(run) }
   found
+}
+
+// A patch was never with the owners before it, nor a hole with those after it was cut out.
+fn overlaps(life: Life, tenure: Tenure) -> Bool {
+  if end_of(tenure) is some(end) and end <= life.from { return false }
+  not (life.exit is some(step) and step.year <= tenure.events[0].year)
 }
 
 // From top to bottom, the drum is its lid, its wall and its base.

@@ -34,9 +34,16 @@ test "the years that a square waits between two lives are drawn in stock" {
   expect runs(book, 1).any(run => run.left < x_of(book, 2000.0) < run.right and run.y < lanes_top)
 }
 
+fn owner_in(book: Ledger, object: Int, year: Int) -> Household {
+  book.tenures.last_where(
+    tenure => tenure.object == object and tenure.events[0].year <= year
+  )?.need.household else panic("it hadn't been made")
+}
+
 test "in every year, a thread lies in the lane where its square spent that year, and in no other" {
   set_time_limit(120s)
-  (book, _) = workshop.replay(careless_moves(each(0..10)).first_items(each(15, 1000)))
+  moves = careless_moves(each(0..10), may_hand_on: each(false, true))
+  (book, _) = workshop.replay(moves.first_items(each(15, 1000)))
   for id, square in book.squares {
     thread = runs(book, id)
     for at in 1..thread.size {
@@ -50,8 +57,7 @@ test "in every year, a thread lies in the lane where its square spent that year,
       expect levels.size == 1
       expect match step.place {
         :stock => stock_top <= levels[0] < lanes_top
-        :inside(object, _) =>
-          (levels[0] - lane_middle(book.tenure_of(object).need.household)).abs() < 20.0
+        :inside(object, _) => (levels[0] - lane_middle(owner_in(book, object, year))).abs() < 20.0
         :waste => waste_top <= levels[0] < height
       }
     }

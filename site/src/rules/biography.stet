@@ -67,6 +67,11 @@ pub fn parts_when_new(book: Ledger, object: ObjectId) -> List<Part> {
   lives_in(book, object).filter(life => life.from == made).map(life => life.part)
 }
 
+// The tenures of an object, from that of the household that it was made for.
+pub fn tenures_of(book: Ledger, object: ObjectId) -> List<Tenure> {
+  book.tenures.filter(tenure => tenure.object == object)
+}
+
 // An object as it first went home with this owner.
 pub fn parts_at_start(book: Ledger, tenure: Tenure) -> List<Part> {
   tenure.handover?.parts else parts_when_new(book, tenure.object)

@@ -63,7 +63,9 @@ pub fn game_of_each_sort(seed: Int) -> List<Turn> {
   careless_game(seed, may_promise: may_promise, may_hand_on: may_hand_on)
 }
 
-pub fn careless_moves(seed: Int) -> List<Move> { careless_game(seed).map(turn => turn.move) }
+pub fn careless_moves(seed: Int, may_hand_on: Bool = false) -> List<Move> {
+  careless_game(seed, may_hand_on: may_hand_on).map(turn => turn.move)
+}
 
 test "these games have patches, remakings and things left on the bench" {
   turns = List.filled_by(20, seed => careless_game(seed)).flatten()

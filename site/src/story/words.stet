@@ -4,7 +4,6 @@ import ../rules/households { Circumstance, Need }
 import ../rules/kinds { Kind }
 import ../rules/ledger { Event, Happening, Ledger, Tenure }
 import ../rules/lost_years { Fate }
-import ../rules/square { ObjectId }
 import ../rules/wear
 import ./orders
 import ./people
@@ -36,8 +35,7 @@ pub fn years_lost(book: Ledger, need: Need) -> Text {
 }
 
 // The year tells a remade object from the one that it replaced.
-pub fn dated_name(book: Ledger, id: ObjectId) -> Text {
-  tenure = book.tenure_of(id)
+pub fn dated_name(tenure: Tenure) -> Text {
   "{object_name(tenure.need)}, {tenure.events[0].year}"
 }
 

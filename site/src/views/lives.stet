@@ -78,13 +78,19 @@ view SquareStory(id: SquareId) {
 view ObjectStory(id: ObjectId) {
   object = game.book.objects.get(id) else return
   tenure = game.book.tenures[object.tenure]
+  tenures = biography.tenures_of(game.book, id)
 
   <h2>{words.object_name(tenure.need)}</h2>
   <div class="portrayal">
-    <Picture kind={object.kind} parts={biography.parts_when_new(game.book, id)}/>
+    <Picture kind={object.kind} parts={biography.parts_at_start(game.book, tenure)}/>
     <p class="story">{impressions.of(game.book, tenure)}</p>
   </div>
-  <small>{words.events(tenure.events)}</small>
+  for at, held in tenures key at {
+    <small class="events">
+      if tenures.size > 1 { <b>"{words.object_name(held.need)}: "</b> }
+      {words.events(held.events)}
+    </small>
+  }
   <Relatives heading="Its metal was once" relatives={biography.ancestors(game.book, id)}/>
   <Relatives heading="It went on to be" relatives={biography.descendants(game.book, id)}/>
 }

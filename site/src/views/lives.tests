@@ -1,5 +1,7 @@
 import test_tabs { BrowserTab, css, wait }
-import ../helpers { hinges, open_game, plane, press_squares, save_of, square, text }
+import ../helpers {
+  hinges, lamp_given_back, loom_lamp, open_game, plane, press_squares, save_of, square, text,
+}
 import ../rules/careless { careless_moves }
 import ../rules/games
 
@@ -56,6 +58,29 @@ test "an object is found on the drum, with what it was and what it became" {
   expect text(tab, ".subject li") == "Bekele’s shutter hinges 1 square"
 }
 
+test "a thing that's handed on is one object and one life, with a band for each owner" {
+  tab = open_game(lamp_given_back(74) + [:hand_on(2, loom_lamp)])
+  tab.click("Biography")
+  tab.press_in(each("Hirut’s homework lamp, 1994", "Gizaw’s loom lamp, 1997"), "enter")
+  expect text(tab, ".subject h2") == "Gizaw’s loom lamp" and tab.count(css(".subject li")) == 0
+  expect tab.texts(css(".subject .events")) == [
+    "Hirut’s homework lamp: Made 1994 · given back 1997 · handed on 1997",
+    "Gizaw’s loom lamp: Second-hand 1997",
+  ]
+  expect (tab.count(css(".band")), tab.count(css(".band[aria-pressed=true]"))) == (4, 2)
+  tab.click("Undo")
+  expect text(tab, ".subject h2, .subject .events")
+    == "Hirut’s homework lamp | Made 1994 · given back 1997"
+}
+
+test "a thing that's handed on isn't taken for one that was made for the same order, and undone" {
+  tab = open_game(lamp_given_back(74) + [:make(loom_lamp, [84, 85, 86, 87])])
+  tab.click("Biography")
+  tab.press_in("Gizaw’s loom lamp, 1997", "enter")
+  tab.store(:local, "drum", save_of(lamp_given_back(74) + [:hand_on(2, loom_lamp)]))
+  expect text(tab, ".subject h2") == "Ninety-six threads"
+}
+
 test "undoing the object that's being followed lets go of it" {
   tab = open_biography()
   tab.press_in("Bekele’s shutter hinges, 1997", "enter")
@@ -107,7 +132,7 @@ test "Space picks an object on the chart, and doesn't scroll the page" {
 
 test "no label on the chart reaches the households' names or another label, in any year" {
   set_time_limit(5m)
-  moves = each(games.whole_game(0), careless_moves(3))
+  moves = each(games.whole_game(0), careless_moves(3), careless_moves(7, may_hand_on: true))
   tab = open_game([])
   tab.resize(1366, 900)
   tab.click("Biography")

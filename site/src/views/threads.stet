@@ -4,7 +4,8 @@ import ../art/river { pitch }
 import ../game
 import ../rules/drum { SquareId }
 import ../rules/households { Household }
-import ../rules/square { ObjectId, first_year }
+import ../rules/ledger { TenureId }
+import ../rules/square { first_year }
 import ../screens
 import ../story/orders
 import ../story/people
@@ -29,7 +30,7 @@ pub view Threads() {
       transform="translate(0 {river.drum_top})"
       d="M8 0V192M84 0V192M5 0H87M5 60H87M5 132H87M5 192H87"
     />
-    for id in 0..game.book.objects.size { <Band id={id}/> }
+    for at in 0..game.book.tenures.size { <Band at={at}/> }
   </svg>
 }
 
@@ -69,10 +70,10 @@ view Thread(id: SquareId) {
   />
 }
 
-view Band(id: ObjectId) {
-  object = game.book.objects.get(id) else return
-  need = game.book.tenures[object.tenure].need
-  band = river.band(game.book, id)
+view Band(at: TenureId) {
+  tenure = game.book.tenures.get(at) else return
+  (id, need) = (tenure.object, tenure.need)
+  band = river.band(game.book, tenure)
   title = orders.for_need(need).title
   room = band.right - band.left
   label = if F64(title.char_count()) * 5.4 < room + 24.0 { title } else { need.kind.name }
@@ -84,7 +85,7 @@ view Band(id: ObjectId) {
     class="band"
     role="button"
     tabindex="0"
-    aria-label={words.dated_name(game.book, id)}
+    aria-label={words.dated_name(tenure)}
     aria-pressed={screens.subject == :object(id)}
     transform="translate({band.left} {band.y})"
     on.click={screens.follow(:object(id))}
