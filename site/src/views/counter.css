@@ -12,7 +12,10 @@ footer { padding-top: 0.75rem; border-top: 1px solid var(--rule); }
 .end { margin-left: auto; }
 .promising { display: flex; align-items: center; gap: 0.7rem; font-size: 0.88rem; line-height: 1.35; }
 .promising button { flex: none; }
-.why-not { font-weight: 600; }
+.offer { display: flex; flex-wrap: wrap; align-items: center; gap: 0.4rem 0.9rem; padding-top: 0.75rem; border-top: 1px solid var(--rule); }
+.offer button { min-width: 12.5rem; }
+.offer .facts { flex: 1 1 11rem; gap: 0.15rem; }
+.why-not { font-size: 0.88rem; font-weight: 600; }
 .chalk-bar { display: none; }
 
 @media (width < 50rem), (height < 30rem) {

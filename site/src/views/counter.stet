@@ -15,7 +15,7 @@ import ../story/orders
 import ../story/people
 import ../story/waiting
 import ../story/words
-import ./forecast { Outlook, Verdict }
+import ./forecast { Outlook, SecondHandOutlook, Verdict }
 import ./shelf { Shelf }
 
 pub view Counter(visit: Visit, on.close_shop) {
@@ -38,6 +38,7 @@ pub view Counter(visit: Visit, on.close_shop) {
         <LostYears need={visit.need}/>
       </div>
     </div>
+    if visit.stage is :finished(object) { <HandingOn object={object}/> }
     <footer><Choices visit={visit} on.close_shop={on.close_shop()}/></footer>
     if visit.stage is :asking | :worn(_) { <Promising visit={visit}/> }
     <Shelf heading="This metal was once" objects={@past}/>
@@ -62,6 +63,8 @@ fn speech(visit: Visit) -> Text {
     )
     :sent_home(object) if game.book.tenure_of(object).events.last()?.what == :made =>
       impressions.of(game.book, game.book.tenure_of(object))
+    :sent_home(object) if game.book.tenure_of(object).events.last()?.what == :received =>
+      "It goes home second-hand. {impressions.of(game.book, game.book.tenure_of(object))}"
     :sent_home(_) =>
       "It goes back to {people.of(visit.need.household).district} with its rivets shining."
   }
@@ -94,7 +97,12 @@ view Facts(visit: Visit) {
         "Hammering a square flat costs it {words.millimetres(flattening_loss)} mm."
       </p>
     }
-    :handed_on(_) => <p class="count success">"It has done its work."</p>
+    :handed_on(object) => {
+      <p class="count success">"It has done its work."</p>
+      <p class="handed-on">
+        "It goes home second-hand, as {words.object_name(game.book.tenure_of(object).need)}."
+      </p>
+    }
   }
 }
 
@@ -130,7 +138,8 @@ view Choices(visit: Visit, on.close_shop) {
     <JobButton visit={visit}/>
   }
   if visit.stage is :worn(object) | :finished(object) {
-    <button class.primary={visit.stage is :finished(_)} on.click={play(:take_apart(object))}>
+    is_all_there_is_to_do = visit.stage is :finished(_) and job.offers(game.book, object).is_empty()
+    <button class.primary={is_all_there_is_to_do} on.click={play(:take_apart(object))}>
       <Icon name={icons.scissors}/> "Take it apart"
     </button>
   }
@@ -190,6 +199,28 @@ view Chalking() {
       "Rub out"
     </button>
   </div>
+}
+
+view HandingOn(object: ObjectId) {
+  live is_wanted = not job.asking_for(game.book, game.book.objects[object].kind).is_empty()
+
+  if @is_wanted and game.book.holes(object) > 0 {
+    <p class="why-not">"It can’t be handed on, because it has a hole."</p>
+  }
+  for need in job.offers(game.book, object) key need {
+    <div class="offer">
+      <button
+        class="primary"
+        aria-describedby="offer-{need.household.name}"
+        on.click={play(:hand_on(object, need))}
+      >
+        <Icon name={icons.handshake}/> "Hand it on to {people.of(need.household).name}"
+      </button>
+      <div id="offer-{need.household.name}" class="facts">
+        <SecondHandOutlook object={object} need={need}/>
+      </div>
+    </div>
+  }
 }
 
 view Promising(visit: Visit) {

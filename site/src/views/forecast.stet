@@ -1,26 +1,18 @@
 import ../bench
 import ../game
-import ../rules/households { circumstance }
+import ../rules/households { Need, circumstance }
 import ../rules/job { Forecast }
+import ../rules/square { ObjectId }
 import ../rules/workshop { Visit }
 import ../story/words
 
 // How long a thing is needed for, beside how long it's likely to last.
 pub view Outlook(visit: Visit) {
-  live until = visit.need.until
   live kind = visit.need.kind
 
-  <p>"Needed until " <b>"{@until}"</b> "."</p>
-  if circumstance(visit.need.household, game.book.year) == :busy {
-    <p class="warning">"These are busy times, and wear is doubled."</p>
-  }
+  <Demands need={visit.need}/>
   if job.forecast(game.book, visit, bench.chalked) is some(forecast) {
-    <Years
-      needed={@until - game.book.year}
-      sure={forecast.earliest_hole() - game.book.year}
-      sound={forecast.first_hole - game.book.year}
-    />
-    <p class="forecast"><Verdict forecast={forecast} until={@until}/></p>
+    <Lifespan forecast={forecast} until={visit.need.until}/>
     <p class="seams muted">{words.seams(forecast.seams)}</p>
   } else if visit.stage is :worn(_) {
     <p class="muted">
@@ -33,6 +25,30 @@ pub view Outlook(visit: Visit) {
       "{words.squares(@kind.hard_slots)} and loses {words.millimetres(@kind.hard_wear)} mm a year."
     </p>
   }
+}
+
+// The same for a thing that could be handed on.
+pub view SecondHandOutlook(object: ObjectId, need: Need) {
+  <Demands need={need}/>
+  if job.forecast_if_handed_on(game.book, object, need) is some(forecast) {
+    <Lifespan forecast={forecast} until={need.until}/>
+  }
+}
+
+view Demands(need: Need) {
+  <p>"Needed until " <b>"{need.until}"</b> "."</p>
+  if circumstance(need.household, game.book.year) == :busy {
+    <p class="warning">"These are busy times, and wear is doubled."</p>
+  }
+}
+
+view Lifespan(forecast: Forecast, until: Int) {
+  <Years
+    needed={until - game.book.year}
+    sure={forecast.earliest_hole() - game.book.year}
+    sound={forecast.first_hole - game.book.year}
+  />
+  <p class="forecast"><Verdict forecast={forecast} until={until}/></p>
 }
 
 pub view Verdict(forecast: Forecast, until: Int) {
