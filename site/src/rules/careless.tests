@@ -161,10 +161,22 @@ fn can_be_served(take book: Ledger, visit: Visit) -> Bool {
   true
 }
 
+fn can_be_handed_something(take book: Ledger, visit: Visit) -> Bool {
+  for id in 0..book.objects.size {
+    workshop.play(edit book, :hand_on(id, visit.need)) catch _ { continue }
+    return true
+  }
+
+  false
+}
+
 test "the callers who are said to be servable are just those for whom the job can be done" {
   for turn in game_of_each_sort(each(0..20)) {
-    expect job.servable(turn.before)
-      == workshop.visits(turn.before).filter(visit => can_be_served(turn.before, visit))
+    (book, callers) = (turn.before, workshop.visits(turn.before))
+    with_metal = callers.filter(visit => can_be_served(book, visit))
+    expect job.servable_with_metal(book) == with_metal
+    expect job.servable(book)
+      == callers.filter(visit => with_metal.has(visit) or can_be_handed_something(book, visit))
   }
 }
 

@@ -3,6 +3,7 @@ import random
 import ./chalk
 import ./drum { SquareId }
 import ./households { circumstance }
+import ./job
 import ./ledger { Ledger }
 import ./workshop { Move, Visit }
 
@@ -49,6 +50,34 @@ pub fn whole_game(seed: Int) -> List<Move> {
     }
 
     record(edit book, edit moves, :close_shop)
+  }
+
+  moves
+}
+
+// This player uses up the stock on everyone who can't be handed something.
+fn spending_move(book: Ledger, edit rng: random.Rng) -> Move {
+  stock = chalk.stock(book)
+  var moves = List<Move>()
+  for visit in workshop.visits(book) {
+    if visit.stage is :finished(id) and job.offers(book, id).is_empty() { moves.push(:take_apart(id)) }
+    wanted = visit.squares_wanted(book)
+    is_offered = book.tenures.any(tenure => job.offers(book, tenure.object).has(visit.need))
+    if is_offered or wanted > stock.size { continue }
+    first = rng.below(stock.size - wanted + 1)
+    if job.move_for(visit, stock[first..first + wanted]) is some(move) { moves.push(move) }
+  }
+
+  if moves.is_empty() { :close_shop } else { moves[rng.below(moves.size)] }
+}
+
+// In 2009 Gizaw gives back a sound stove, but taking it apart wouldn't give enough for Almaz's. The
+// seed was searched for, since only one game in a hundred comes to such a pass.
+pub fn short_of_a_stove() -> List<Move> {
+  var book = Ledger(), moves = List<Move>(), rng = random.new(768)
+  for _ in 0..36 {
+    move = spending_move(book, edit rng)
+    record(edit book, edit moves, move)
   }
 
   moves

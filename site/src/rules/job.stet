@@ -19,7 +19,8 @@ pub fn move_for(visit: Visit, chalked: [SquareId]) -> Move? {
 // The orders of everyone who's asking for a kind of thing.
 pub fn asking_for(book: Ledger, kind: Kind) -> List<Need> {
   claim every need: Need {
-    result.has(need) == (need.kind == kind and workshop.visits(book).has(Visit { need, stage: :asking }))
+    result.has(need)
+      == (need.kind == kind and workshop.visits(book).has(Visit { need, stage: :asking }))
   }
 
   workshop.visits(book)
@@ -29,7 +30,9 @@ pub fn asking_for(book: Ledger, kind: Kind) -> List<Need> {
 
 // The orders that an object could be handed on to.
 pub fn offers(book: Ledger, object: ObjectId) -> List<Need> {
-  claim every need: Need { result.has(need) == workshop.is_allowed(book, :hand_on(object, need)) }
+  claim every need: Need {
+    result.has(need) == workshop.is_allowed(book, :hand_on(object, need))
+  }
 
   if book.tenure_of(object).status != :finished or book.holes(object) > 0 { return [] }
   asking_for(book, book.objects[object].kind)
@@ -37,10 +40,26 @@ pub fn offers(book: Ledger, object: ObjectId) -> List<Need> {
 
 // The callers who are still waiting for something that there's enough metal to make or patch.
 // That's the stock, and what everyone else's things on the bench would give.
-pub fn servable(book: Ledger) -> List<Visit> {
+pub fn servable_with_metal(book: Ledger) -> List<Visit> {
   callers = workshop.visits(book)
   metal = book.tally().stock + callers.sum(visit => metal_brought(book, visit))
   callers.filter(visit => 0 < visit.squares_wanted(book) <= metal - metal_brought(book, visit))
+}
+
+// Those callers, and anyone who could be handed a thing. That takes no metal, so it can serve them
+// when taking the same thing apart would not.
+pub fn servable(book: Ledger) -> List<Visit> {
+  claim every object in 0..book.objects.size {
+    every need: Need {
+      if workshop.is_allowed(book, :hand_on(object, need)) {
+        result.has(Visit { need, stage: :asking })
+      }
+    }
+  }
+
+  with_metal = servable_with_metal(book)
+  offered = List.filled_by(book.objects.size, object => offers(book, object)).flatten()
+  workshop.visits(book).filter(visit => with_metal.has(visit) or offered.has(visit.need))
 }
 
 fn metal_brought(book: Ledger, visit: Visit) -> Int {

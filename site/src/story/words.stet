@@ -35,9 +35,7 @@ pub fn years_lost(book: Ledger, need: Need) -> Text {
 }
 
 // The year tells a remade object from the one that it replaced.
-pub fn dated_name(tenure: Tenure) -> Text {
-  "{object_name(tenure.need)}, {tenure.events[0].year}"
-}
+pub fn dated_name(tenure: Tenure) -> Text { "{object_name(tenure.need)}, {tenure.events[0].year}" }
 
 pub fn provenance(tenure: Tenure) -> Text? {
   giver = people.of(try tenure.handover?.from.household).name

@@ -82,7 +82,7 @@ view Facts(visit: Visit) {
       <p class="count">{chalk_count()}</p>
       if game.stock < bench.wanted {
         <p class="shortfall danger">{shortfall()}</p>
-        if job.servable(game.book).has(visit) {
+        if job.servable_with_metal(game.book).has(visit) {
           <p>"There’s enough in the other things on the bench."</p>
         }
       }

@@ -4,6 +4,7 @@ import ../helpers {
   lamp_given_back, loom_lamp, open_game, press_squares, save_of, square, stove_given_back,
   study_lamp, text,
 }
+import ../rules/games
 
 with test_tabs
 
@@ -120,6 +121,25 @@ test "a stove isn't offered while it's needed, and then keeps a promise to a bus
     == "2003 | Tsehay’s iddir stove | 6 of 9 years lost: got by."
   while tab.is_visible("Let time pass") { let_time_pass(tab) }
   expect text(tab, "#year, .totals dd") == "2024 | 1 | 0 | 1 | 1 life"
+}
+
+test "the question names someone who could be handed a thing, though there's no metal for them" {
+  tab = open_game(games.short_of_a_stove())
+  tab.click("Almaz stove · 20")
+  expect text(tab, "#year, .shortfall") == "2009 | You’re 16 squares short."
+  expect not tab.is_visible("There’s enough in the other things on the bench.")
+  tab.click("Gizaw returns stove")
+  expect text(tab, ".salvage") == "Taken apart, it would give 12 to stock and 8 to waste."
+  tab.click("Let time pass")
+  expect text(tab, "dialog p").starts_with("Still waiting: Almaz, Tolosa.")
+  for control in ["Keep working", "Hand it on to Almaz", "Let time pass"] { tab.click(control) }
+  expect not tab.is_visible("Send them away")
+}
+
+test "the question leaves out someone in the book who could be handed a thing" {
+  tab = open_game(stove_given_back())
+  tab.click("Let time pass")
+  expect text(tab, "dialog p").starts_with("Still waiting: Almaz, Zemzem.")
 }
 
 test "a tab that slept doesn't hand on a thing that another has taken apart" {
