@@ -235,7 +235,11 @@ view Promising(visit: Visit) {
       <Icon name={icons.notebook_pen}/> "Promise it"
     </button>
     <div id="promising">
-      if @why_not is some(reason) { <p class="why-not">{reason}</p> }
+      if @why_not is some(reason) {
+        <p class="why-not">{reason}</p>
+      } else {
+        <p class="caution">"Time won’t stop for a promise."</p>
+      }
       <p class="due-back muted">
         "{words.squares(order_book.due_back(game.book, visit.need))} are due back in time."
       </p>

@@ -42,6 +42,16 @@ test "a promise is saved, and undoing it brings back its caller with their chalk
   expect tab.count(css(".promises li")) == 0 and tab.is_enabled("Promise it")
 }
 
+test "the counter warns that time won't stop for a promise, and takes one that it won't stop for" {
+  warning = "Time won’t stop for a promise."
+  tab = open_game([])
+  expect tab.has_text(css(".promising"), warning)
+  tab.click("Dawit plane · 3")
+  expect tab.has_text(css(".promising"), warning)
+  tab.click("Promise it")
+  expect text(tab, ".promises li b") == "Dawit’s toy plane" and not tab.is_visible(warning)
+}
+
 test "two tabs can't both take the last place" {
   first = open_game([:promise(hinges), :promise(can)])
   second = open_tab("/")

@@ -45,11 +45,15 @@ view Instructions() {
     </li>
     <li>
       <b>"Promise what must wait."</b>
-      " The order book holds three. They call whenever time stops, unless they’re abroad. Make the thing before the need ends, or the promise is broken."
+      " The order book holds three. They call whenever time stops, unless they’re abroad. Make the thing or hand one on before the need ends, or the promise is broken."
     </li>
     <li>
       <b>"Let time pass."</b>
       " Things come back when they wear to {words.millimetres(worn_through)} mm, or are no longer needed. Patch them, or take them apart and make something new."
+    </li>
+    <li>
+      <b>"Hand on what’s sound."</b>
+      " A thing that’s given back with no hole can go to anyone who’s asking for its kind. It takes no stock, and nothing is cut. It’s still the same thing, so its squares gain no life."
     </li>
     <li>
       <b>"Mind the lost years."</b>

@@ -5,9 +5,12 @@ with test_tabs
 
 test "the instructions give way to news of those who were sent away" {
   first = open_game([])
-  expect ["Listen.", "Promise what must wait.", "Mind the lost years."].all(
-    step => first.is_visible(step)
-  )
+  expect [
+    "Listen.",
+    "Promise what must wait.",
+    "Hand on what’s sound.",
+    "Mind the lost years.",
+  ].all(step => first.is_visible(step))
   tab = open_game([:close_shop])
   expect not tab.is_visible("Listen.")
   expect tab.texts(css(".news h4"))
