@@ -60,7 +60,10 @@ fn spending_move(book: Ledger, edit rng: random.Rng) -> Move {
   stock = chalk.stock(book)
   var moves = List<Move>()
   for visit in workshop.visits(book) {
-    if visit.stage is :finished(id) and job.offers(book, id).is_empty() { moves.push(:take_apart(id)) }
+    if visit.stage is :finished(id) and job.offers(book, id).is_empty() {
+      moves.push(:take_apart(id))
+    }
+
     wanted = visit.squares_wanted(book)
     is_offered = book.tenures.any(tenure => job.offers(book, tenure.object).has(visit.need))
     if is_offered or wanted > stock.size { continue }

@@ -105,6 +105,7 @@ pub type Ledger {
   claim every at, tenure in @tenures {
     tenure.object < @objects.size
       and @objects[tenure.object].kind == tenure.need.kind
+      and tenure.events.size > 0
       and (@objects[tenure.object].tenure == at) == (tenure.latest().what != :handed_on)
   }
   // An object has exactly the squares that its kind takes, until it's taken apart. Then it has

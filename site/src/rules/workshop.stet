@@ -391,6 +391,17 @@ pub fn play(edit book: Ledger, move: Move) {
       and book.has_changed_hands(object, need, old book)
   }
 
+  // Nobody loses a thing that they still need, or the ending that it earned them. Nobody is sent
+  // home with a hole, or left asking, and no metal is gained or lost.
+  claim if succeeds and move is :hand_on(object, need) {
+    giver = (old book).tenure_of(object).need
+    giver.until <= book.year
+      and ending(book, giver) == ending(old book, giver)
+      and book.holes(object) == 0
+      and not visits(book).has(Visit { need, stage: :asking })
+      and book.tally() == (old book).tally()
+  }
+
   // A promise uses no metal, and no other move adds one to the book or strikes one out.
   claim if succeeds and move is :promise(need) {
     book.year == old book.year
@@ -487,7 +498,7 @@ fn close_shop(edit book: Ledger) {
     invariant keeps_promises(book, old book)
 
     // Whatever is on the bench has a caller who would have stopped time.
-    prove if is_in_order(book) { is_bench_clear(book) }
+    proof quiet_bench_is_clear(book)
     wait_a_year(edit book)
   }
 }

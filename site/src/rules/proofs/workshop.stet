@@ -24,3 +24,17 @@ proof fn orders_stand(book: Ledger, earlier: Ledger, list: [Order]) {
     if is_placed(earlier, list, need) { is_placed(book, list, need) }
   }
 }
+
+proof fn quiet_bench_is_clear(book: Ledger) {
+  require not stops_time(book)
+  claim if is_in_order(book) { is_bench_clear(book) }
+
+  // Only an object's latest tenure can be on the bench.
+  prove every at, tenure in book.tenures {
+    if tenure.status.is_on_bench() { book.objects[tenure.object].tenure == at }
+  }
+
+  prove every object in book.objects {
+    if is_in_order(book) { not book.tenures[object.tenure].status.is_on_bench() }
+  }
+}
