@@ -593,7 +593,7 @@ pub fn Ledger.pass_year(edit self) {
           wear.owners_choice(
             before.need,
             @year,
-            count_holes(@squares, @tenures[at].object) > 0,
+            count_holes(@squares, before.object) > 0,
             circumstance(before.need.household, @year),
           )
         } else {
@@ -604,10 +604,10 @@ pub fn Ledger.pass_year(edit self) {
 
   // Nobody is said to be making do unless they have a hole, and can't pay for a patch.
   claim if succeeds {
-    every at, tenure in @tenures {
+    every tenure in @tenures {
       (tenure.latest() == Event { year: @year, what: :made_do })
         == (tenure.status == :in_use
-          and count_holes(@squares, @tenures[at].object) > 0
+          and count_holes(@squares, tenure.object) > 0
           and circumstance(tenure.need.household, @year) == :poor)
     }
   }
@@ -616,7 +616,7 @@ pub fn Ledger.pass_year(edit self) {
   claim if succeeds {
     every at, before in old @tenures {
       @tenures[at].years_with_hole
-        == if before.status == :in_use and count_holes(@squares, @tenures[at].object) > 0 {
+        == if before.status == :in_use and count_holes(@squares, before.object) > 0 {
           before.years_with_hole + [Int(@year)]
         } else {
           before.years_with_hole
@@ -627,7 +627,9 @@ pub fn Ledger.pass_year(edit self) {
   if @year == last_year { fail Refusal.no_years_left }
   @wear_squares()
   @year += 1
-  for edit tenure in @tenures {
+  for at, edit tenure in @tenures {
+    // This step makes the proof quicker and steadier.
+    prove identical(tenure, (old @tenures)[at])
     if tenure.status == :in_use {
       tenure.review(@year, count_holes(@squares, tenure.object) > 0)
     }

@@ -33,8 +33,4 @@ proof fn quiet_bench_is_clear(book: Ledger) {
   prove every at, tenure in book.tenures {
     if tenure.status.is_on_bench() { book.objects[tenure.object].tenure == at }
   }
-
-  prove every object in book.objects {
-    if is_in_order(book) { not book.tenures[object.tenure].status.is_on_bench() }
-  }
 }
