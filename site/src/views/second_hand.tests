@@ -1,10 +1,12 @@
 // Handing a thing on, at the counter.
 import test_tabs { BrowserTab, css, wait }
 import ../helpers {
-  lamp_given_back, loom_lamp, open_game, press_squares, save_of, square, stove_given_back,
+  lamp_given_back, loom_lamp, open_game, press_squares, run_of, save_of, square, stove_given_back,
   study_lamp, text,
 }
 import ../rules/games
+import ../rules/households { Need }
+import ../rules/workshop { Move }
 
 with test_tabs
 
@@ -149,6 +151,28 @@ test "a tab that slept doesn't hand on a thing that another has taken apart" {
   tab.click("Hand it on to Gizaw")
   expect tab.is_visible("The game was changed in another tab, so this wasn’t done.")
   expect tab.stored(:local, "drum") == theirs and offers(tab) == ""
+}
+
+test "handing on asks first if a save's unplayed moves would be lost" {
+  moves = lamp_given_back(74) + [:hand_on(0, loom_lamp), :close_shop]
+  tab = open_game(moves)
+  for control in ["Hirut returns lamp", "Hand it on to Gizaw"] { tab.click(control) }
+  expect text(tab, "dialog p") == "2 unplayed moves would be lost."
+  expect tab.stored(:local, "drum") == save_of(moves)
+  tab.click("Lose the rest")
+  expect tab.stored(:local, "drum") == save_of(lamp_given_back(74) + [:hand_on(2, loom_lamp)])
+}
+
+// Semhar's tray is Almaz's keepsake from 2021.
+test "a second-hand thing can be kept for good" {
+  first = Need { household: :semhar, kind: :tray, from: 2018, until: 2021 }
+  keepsake = Need { household: :almaz, kind: :tray, from: 2021, until: 2024, is_keepsake: true }
+  tab = open_game(
+    List.filled(8, Move.close_shop)
+      + [:make(first, run_of(72, 12)), :close_shop, :close_shop, :hand_on(0, keepsake), :close_shop]
+  )
+  expect text(tab, "#year, .closing .shelf small") == "2024 | Almaz"
+    and tab.is_visible("2024 · A letter from Almaz")
 }
 
 test "two offers fit a phone, and a double click takes just the one" {
