@@ -31,7 +31,8 @@ also gives the year "at this pace", as if every year from now on were busy, so i
 when the busy years end. The thing "should last" if it does at both paces, "will wear through early"
 if it does at neither, and otherwise "may". In the row of years, those that are covered only at
 steady use are amber. **A thing that's made, patched or handed on in a busy year gets its next hole
-no sooner than the year at this pace and, if it stays in use, no later than the year at steady use.**
+no sooner than the year at this pace and, if it stays in use, no later than the year at steady
+use.**
 
 There are 35 orders in a game, and with care a square can live nine lives.
 
@@ -68,7 +69,8 @@ and the seams stay. It's the same thing with a new owner: its squares gain no li
 doesn't go up, and it can be patched and handed on again. For the new household it's as good as
 having it made, and their chapter says whom it came from, and when. Their picture of it, and what
 they make of it, go by its thickness on that day. Each household's lost years and ending are its
-own. Someone in the order book can be handed a thing, though "Send them away?" still leaves them out.
+own. Someone in the order book can be handed a thing, though "Send them away?" still leaves them
+out.
 
 The thing takes the new order's name, even in the story of a square that left it earlier. The old
 name stays in the old owner's chapter and news. On the biography's chart, its threads cross to the
@@ -98,10 +100,10 @@ squares and orders. Its lost years are counted too, so an order that was seen th
 got by. **A game from before things could be handed on opens just as it did.**
 
 - **A save with a move that the rules refuse** opens just before that move, and every screen says
-  how many of its moves could be played. You can look and chalk. Making, promising, patching, handing
-  on, taking apart, letting time pass and Undo each ask first, and say how many unplayed moves would
-  be lost. If callers are waiting too, the same question names them. "Start again" asks once, as it
-  always does.
+  how many of its moves could be played. You can look and chalk. Making, promising, patching,
+  handing on, taking apart, letting time pass and Undo each ask first, and say how many unplayed
+  moves would be lost. If callers are waiting too, the same question names them. "Start again" asks
+  once, as it always does.
 - **A save that can't be read** brings up the opening screen, which says so. "Cut the drum open"
   asks before replacing it.
 - Until you agree, either kind stays exactly as it was stored, even if it came from another tab.
@@ -147,6 +149,7 @@ These are claims in site/src/rules/ and site/src/app.stet, and hold for any sequ
   replaces every hole, and the holes become waste. A square that's cut out loses 0.02 mm, and is
   waste just when that leaves 0.30 mm or less.
 - Making, patching and taking apart change no other square, no other object, and not the year.
+- An object only ever meets needs of its own kind, and one at a time.
 - Working out the ledger from a list of moves always ends, and never panics, whatever the moves are.
 
 **Rule 2**
@@ -174,16 +177,29 @@ These are claims in site/src/rules/ and site/src/app.stet, and hold for any sequ
 - Promising is allowed just for a caller who's asking and isn't in the book, whose need ends after
   next year, while fewer than three are waiting. It adds that one promise, and changes no square, no
   object and not the year. No other move adds a promise or removes one.
-- A promise that's waiting is kept just when its thing is made, and broken just when the need ends
-  first. Either is final.
+- A promise that's waiting is kept just when its thing is made or one is handed on to them, and
+  broken just when the need ends first. Either is final.
+
+**Handing on**
+
+- It's allowed just for a thing that has been given back and has no hole, to a caller who's asking
+  for its kind. The counter's list of offers has just those callers, and each counts as someone who
+  could be served.
+- It leaves every square just as it was, in thickness, place and history. So the counts of stock,
+  objects and waste stay the same, and no square gains a life.
+- It adds no object, and changes no other object and not the year. The thing is then in use for the
+  new order, with no hole recorded against it, and that caller is no longer asking. The ledger
+  records the year, and whose it was.
+- The old owner's need had already ended. That they were served, and when, stays as it was.
 
 **Lost years**
 
 - As each year begins, it's recorded for just those things in use that have a hole, wherever their
   owners are.
-- An order's lost years are just those of its own years that are recorded so for any thing made for
-  it, or that have passed and in which, going by its things' events, it ended up with none. None is
-  counted twice. That those events match who really had what in past years is only tested.
+- An order's lost years are just those of its own years that are recorded so for any thing while it
+  was that order's, or that have passed and in which, going by its things' events, it ended up with
+  none. None is counted twice. That those events match who really had what in past years is only
+  tested.
 - An order that ends with the thing is seen through just when fewer than a third of its years are
   lost, and otherwise got by. None has an ending before its need is over.
 
@@ -227,7 +243,8 @@ These are claims in site/src/rules/ and site/src/app.stet, and hold for any sequ
 - That what's needed until 2024 is a keepsake, that a game has 35 orders, each asked for in its own
   year, and that the bench is empty at the end.
 - That replaying a game's moves gives the same ledger, and that 20 games from before the order book
-  have the year, squares and orders that they had then, after every move.
+  have the year, squares and orders that they had then, after every move. So do 12 from before
+  things could be handed on, along with their callers, promises, lost years, endings and news.
 - The squares that are due back in time, the reason that's given for refusing a promise, and that a
   broken promise ends in "went without".
 - The lost years and the endings of whole games, against an onlooker who counts them year by year.
@@ -235,8 +252,10 @@ These are claims in site/src/rules/ and site/src/app.stet, and hold for any sequ
   that its holes in a real game come between the forecast's two years.
 - The forecast for a household that isn't busy, that a forecast is of the thing that's chalked,
   where each square sits in the preview, what taking a thing apart would give, who could still be
-  served, how an object looked when new, and the list of keepsakes. These are compared with what
-  really happens in 20 careless games.
+  served with metal, that nobody else is counted, how an object looked when new, and the list of
+  keepsakes. These are compared with what really happens in 20 careless games.
+- That the forecast beside an offer is the one for that household, what a chapter says and draws of
+  a second-hand thing, and when the counter gives a hole as the reason.
 - The news, how thickness changes a story, and the layout of the biography, the street and the
   phone's bar.
 - The rest of saving: that just what was clicked is saved, that only Undo goes back a move, that the
@@ -248,13 +267,15 @@ These are claims in site/src/rules/ and site/src/app.stet, and hold for any sequ
 
 In site/src/, rules/ has the drum, the ledger, the moves, the order book and the lost years, story/
 has the words, art/ has the drawings, and views/ has the screens. The page's state is in game.stet,
-bench.stet and screens.stet. Only the moves are saved, so changing the wear or the orders can leave
-a save that doesn't fit.
+bench.stet and screens.stet. In the ledger, squares belong to an object, and an object has a tenure
+for each order that it has met. Endings, promises and lost years are read from the tenures. Only the
+moves are saved, so changing the wear or the orders can leave a save that doesn't fit.
 
 The page uses Stet's look, icons, tabs, dialog, toasts, tooltips, data_table and zoomable. It leaves
 out:
 
-- data_table for the order book, which is a list of three at most, with nothing to sort or filter.
+- data_table for the order book and a thing's offers, which are short lists with nothing to sort or
+  filter.
 - tree_view, since pieces merge as well as branch, so the biography isn't a tree.
 - undo, since dropping the last saved move does the same, and works after a reload.
 - shortcuts, since the only keys belong to whichever control has the focus.
