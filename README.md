@@ -132,14 +132,17 @@ These are claims in site/src/rules/ and site/src/app.stet, and hold for any sequ
 
 **Saving**
 
-- One function writes the save. Unless you've just said yes to a question, what it's given has every
-  move of the game that was shown, or is that game one move earlier. So it isn't asked to replace an
-  unreadable save without a yes, either.
+- Unless you've just said yes to a question, the page only tries to save a game that has every move
+  of the one that was shown, or is that game one move earlier. Nor does it try to replace an
+  unreadable save without a yes.
+- Any question counts for that, even "Send them away?". That you're asked the right one, that your
+  move really is saved, and that tabs stay in step are only tested. The last two can fail once the
+  browser's storage has been full (REVIEWS.md).
 
 **Rule 1, and the moves**
 
-- There are always 96 squares, each in one place, and the tally of them adds up. An object has one
-  square in each of its kind's slots, and none once it's taken apart.
+- There are always 96 squares, each in one place, and the tally of them adds up. An object has just
+  the number of squares that its kind takes, no two in the same spot, until it's taken apart.
 - Stock is never worn through, and waste always is. No move makes a square thicker or brings it back
   from the waste.
 - Making is allowed just for a caller who's asking, and patching just for a worn thing on the bench,
@@ -149,24 +152,24 @@ These are claims in site/src/rules/ and site/src/app.stet, and hold for any sequ
   replaces every hole, and the holes become waste. A square that's cut out loses 0.02 mm, and is
   waste just when that leaves 0.30 mm or less.
 - Making, patching and taking apart change no other square, no other object, and not the year.
-- An object only ever meets needs of its own kind, and one at a time.
-- Working out the ledger from a list of moves always ends, and never panics, whatever the moves are.
+- An object only ever fills orders for its own kind of thing, and one at a time.
+- Working out a game from its saved moves never crashes or hangs, whatever the moves are.
 
 **Rule 2**
 
-- In a year, each square that's in use loses its kind's figure for its slot, with 4% more for each
-  seam, doubled in a busy year and not at all while its owner is away. That's rounded down to a
-  micron, and stops at nothing. No other square loses anything. Each object that's in use then comes
-  back, stays out or is kept, as rule 2 says. Its year ends in "used with a hole" just when it stays
-  out with one, in hard times.
+- Each year, a square that's in use wears by the figure for its kind of object and its place in it.
+  Each seam adds 4%, a busy year doubles it, and there's no wear while its owner is away. The loss
+  is rounded down to a micron, and no square goes below zero. No other square wears.
+- Each object that's in use then comes back, stays out or is kept, as rule 2 says. It's marked "used
+  with a hole" just when it stays out with one in hard times.
 - Letting time pass takes apart what's on the bench, and nothing else. It stops in the first year in
   which something comes back or somebody calls who isn't in the order book, or else in 2024.
 - Everything on the bench has a caller who says why, and no caller waits with a thing that isn't on
   the bench.
-- An order is placed once its year has come, unless it's on the other side of a fork. If that's in
-  its own year, its household asks for it. They ask again if it's taken apart at the stall while
-  they still need it. Nobody calls but for an order of this year, a thing that came back or was
-  worked on this year, or, if they're in the country, an order in the book.
+- An order is placed once its year has come, unless the household's story took the other side of a
+  fork. They ask for the thing in that year, and again if it's taken apart while they still need it.
+- Nobody calls without a reason: a new order, a thing that came back or was worked on this year, or,
+  if they're in the country, an order in the book.
 - An order's ending is dated by the year in which its thing was given back or kept, or else by the
   year in which the need ran out.
 
@@ -183,57 +186,61 @@ These are claims in site/src/rules/ and site/src/app.stet, and hold for any sequ
 **Handing on**
 
 - It's allowed just for a thing that has been given back and has no hole, to a caller who's asking
-  for its kind. The counter's list of offers has just those callers, and each counts as someone who
-  could be served.
+  for its kind. The counter's list of offers has just those callers.
 - It leaves every square just as it was, in thickness, place and history. So the counts of stock,
   objects and waste stay the same, and no square gains a life.
 - It adds no object, and changes no other object and not the year. The thing is then in use for the
   new order, with no hole recorded against it, and that caller is no longer asking. The ledger
   records the year, and whose it was.
-- The old owner's need had already ended. That they were served, and when, stays as it was.
+- The old owner's need had already ended. They still count as having had the thing when it did.
+- Anyone who's offered a thing counts as someone who could be served. Who "Send them away?" goes on
+  to name is only tested. It leaves out those in the book, and can miss a caller who could be handed
+  a thing once their worn one was taken apart (REVIEWS.md).
 
 **Lost years**
 
-- As each year begins, it's recorded for just those things in use that have a hole, wherever their
-  owners are.
-- An order's lost years are just those of its own years that are recorded so for any thing while it
-  was that order's, or that have passed and in which, going by its things' events, it ended up with
-  none. None is counted twice. That those events match who really had what in past years is only
-  tested.
+- A year is recorded against a thing in use just when it begins with a hole in that thing, even
+  abroad.
+- An order loses one of its years just when that year was recorded against the thing that it had
+  then, or has passed and ended with no thing. No year is counted twice. Whether it had a thing is
+  read from the ledger's events, and that those match who really had what is only tested.
 - An order that ends with the thing is seen through just when fewer than a third of its years are
   lost, and otherwise got by. None has an ending before its need is over.
 
 **The forecast**
 
-- It gives a year "at this pace" just when the household is busy this year. If such a thing stays in
-  use with the seams that it has, then rule 2's wear, in its owner's real circumstances, makes no
-  hole before that year, and has made one by the year that's given for steady use.
+- It gives a year "at this pace" just when the household is busy this year. If that thing stays in
+  use with the same seams, its next hole comes no sooner than that year, and no later than the year
+  at steady use, whenever the busy years end.
+- The forecast for a household that isn't busy is only tested, and doesn't allow for busy years that
+  lie ahead. Verdicts such as "It should last" are only tested too.
 
 **Rule 3**
 
 - A square's history gains one step, with the year, the place and its thickness, when it goes into
   an object or is cut out of one. No step is ever changed or erased.
 - "Its metal was once" and "It went on to be" list every object that any of an object's squares has
-  been in before or since, however far back, and no other. That includes its patches, and the holes
-  that were cut from it. Each is listed once, from the oldest, with the right number of squares.
-- "This metal was once", at the counter, does the same for the squares in the picture. Each of those
-  is chalked or in the caller's object. None is left out, unless it's a hole and there's some chalk,
-  or there's more chalk than the job takes.
-- A square's story lists each of its lives in order, with the years and thicknesses of its history.
-  Picking an object finds just the squares that have ever been in it.
+  been in before or since, however far back, and no other. Its patches, and the holes that were cut
+  from it, count among its squares. Each object is listed once, from the oldest, with the right
+  number of squares.
+- "This metal was once", at the counter, does the same for the squares in the picture. Those are the
+  chalked squares and the ones in the caller's object. A hole may be left out once there's some
+  chalk, and so may chalk if there's more than the job takes.
+- A square's story lists each of its lives in order, with its years. Picking an object finds just
+  the squares that have ever been in it.
 
 **Where the proofs stop**
 
-- They end at the lists and numbers that the views are given. No claim says what's drawn.
+- They cover the answers that the rules give. That the page asks about the right caller, chalk or
+  object, and draws the answer rightly, is only tested.
 - They take the number of seams, each kind's figures, each household's circumstances and the list of
   orders as given. They need each fork to follow an order that's placed in every game, so a story
   with a fork straight after another would fail `stet prove`.
-- Only the moves are proved not to panic. The claims about the counter, lost years and the biography
-  are about calls that return. There, and in the views, an index, a `require` or a `panic` line is
-  checked at run time wherever it isn't proved.
-- That no year with a caller from outside the book is skipped is a claim about the calls that a move
-  makes, and the one on saving is about the page's. They suppose that any code handed over by the
-  page's runtime keeps to them too, and that the page behaves as Stet's experimental model says.
+- Only the moves are proved not to crash. For the counter, lost years and the biography, it's proved
+  that an answer is right if there is one. A slip there, or in a view, could still blank part of the
+  page.
+- The rule on saving, and the one that time skips no year in which it should stop, also trust the
+  page's runtime to behave as Stet's experimental model says.
 
 ## What's only tested
 
