@@ -74,3 +74,64 @@ Each of these looks deliberate, but could hurt a player.
   shape, or followed by 50,000 refused moves.
 
 I tried no other browser, and no screen reader.
+
+## 2027-01-08, a second review, at 5a53c77
+
+I looked where the review above didn't, and found one small bug, which loses nothing. I saw it in the
+built page, in Chromium. The code hasn't changed since that review, so its two bugs are still open.
+
+### Bug 3: a drag that never ends leaves chalk that can't be used or rubbed out
+
+1. Cut a new drum open. With Almaz at the counter, press the mouse on A1, drag to L1, and hold it.
+2. Press Shift+Tab ten times, to reach "Workshop", and then the right arrow, which opens Households.
+3. Let go of the mouse, and click "Workshop".
+4. Click "Make it", and then "Rub out".
+
+**The right answer.** Either the drag counts, and "Make it" makes the tray, or it's given up, as with
+Escape, and nothing is chalked. "Rub out" should leave no chalk.
+
+**What it did.** A1 to L1 were chalked, and the counter said "12 of 12 squares chalked" and "It should
+last". Both buttons were enabled, but neither did anything, and there was no message. The chalk also
+showed for other callers: Dawit had A1 to C1. The next click on the drum cleared it.
+
+Few players would press those keys. But both buttons are just as dead, with no change of screen, if
+the page is never told that the mouse was let go. The chalk then follows the pointer with no button
+held. I simulated that by leaving out the release. A context menu that opens during a drag might do
+the same, but I couldn't try one here.
+
+### For the owner to decide
+
+- **A square's story drops the first owner of a thing that was handed on.** After the ticket's case 1,
+  Lid 3 reads "Gizaw's loom lamp, since 1994". He got it in 1997, and Hirut isn't named until the lamp
+  itself is picked. README.md says that the name changes, but with that year it reads as untrue.
+- **Tab goes to things that can't be seen on a zoomed chart.** Zoom in once on a finished biography,
+  and tab through its objects. The chart doesn't follow, and 18 of 33 were out of the frame when they
+  had the focus.
+- **A browser that's killed does lose moves**, as README.md warns. I made seven in 25 seconds, and
+  killed it. It opened with just the first, and no notice.
+
+### What else I tried, and found right
+
+- Stale drawing. In six random games, I compared the open page with a fresh load of the same save
+  361 times: after moves, after Undo on each screen, and after the whole save was swapped under each
+  screen. Nothing that a player sees differed, and the console had no errors.
+- Real old saves. I built the page as it was before handing on (987c885) and before the order book
+  (f6082e8), played three games in each, and opened them in today's page at 41 points. Each opened as
+  README.md says, and none was rewritten.
+- Double clicks and double taps on "Send them away", "Keep working", "Close for the year", "Next" and
+  "Fill with thick", and double clicks on "Fetch a new drum". None played a second move, even where
+  "Close for the year" took the place of "Next". A held Enter on Undo takes back one move.
+- Storage that's blocked, where the game goes on and says that it can't be saved. Storage that's
+  cleared from another tab, Back after another tab has moved, a frozen tab with unsaved moves, and a
+  reload while the drum unrolls.
+- All four screens at ten window sizes from 320 to 2560 pixels wide, two with large text. Every
+  control could be reached, but at 390 pixels with large text, Tsehay's bands on the chart can be
+  covered, and the closing screen is 17 pixels too wide. I also looked at the Workshop in dark mode
+  and in forced colours.
+- Picking and panning on a zoomed chart, two fingers on the drum, the ledger's four pages against the
+  drum, and searching it with a plain apostrophe.
+- A game near its end, with the processor slowed six times. It loaded in about two seconds, and the
+  slowest screen, Households, opened in 1.6.
+- I read every household's story against its forks, ages and circumstances.
+
+I too tried no other browser, and no screen reader.
