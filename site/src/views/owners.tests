@@ -1,10 +1,13 @@
 // Whom the biography and the counter name, once a thing has been in several hands.
 import test_tabs { BrowserTab, css }
 import ../helpers {
-  iddir_stove, lamp_given_back, loom_lamp, open_game, press_squares, stove_given_back, study_lamp,
-  text,
+  iddir_stove, lamp_given_back, loom_lamp, open_game, press_squares, save_of, stove_given_back,
+  study_lamp, text,
 }
+import ../rules/owners { Shared, Spell, by_object, second_hand_game, tangled_seeds, watch }
 import ../rules/workshop { Move }
+import ../story/words
+import ../rules/drum
 
 with test_tabs
 
@@ -50,4 +53,59 @@ test "a square that was cut out of a stove was never with its next owner" {
   expect story_of(tab, "A2") == ["A2: 1 life", "Zemzem’s sambusa stove 1994 to 1998"]
   expect story_of(tab, "Lid 1")
     == ["Lid 1: 1 life", "Zemzem’s sambusa stove 1998 to 2000 Tsehay’s iddir stove since 2000"]
+}
+
+fn line_for(spell: Spell) -> Text {
+  years = if spell.until is some(until) { "{spell.from} to {until}" } else { "since {spell.from}" }
+  "{words.object_name(spell.need)} {years}"
+}
+
+fn entries(things: [Shared], gap: Str) -> List<Text> {
+  things.map(thing => {
+    "{thing.owners.map(words.object_name).join(", then ")}{gap}{words.squares(thing.squares)}"
+  })
+}
+
+test "in careless games, each square's story has the owners and years that an onlooker saw" {
+  set_time_limit(5m)
+  turns = second_hand_game(tangled_seeds[each(0..tangled_seeds.size)])
+  tab = open_game(turns.map(turn => turn.move))
+  tab.click("Biography")
+  for square, story in watch(turns).group_by(spell => spell.square) {
+    press_squares(tab, drum.name_of(square))
+    expect tab.texts(css(".subject li"))
+      == story.group_by(spell => spell.object).map((_, life) => life.map(line_for).join(" "))
+  }
+}
+
+test "in careless games, each thing's past and future name those who had the shared squares" {
+  set_time_limit(5m)
+  turns = second_hand_game(tangled_seeds[each(0..tangled_seeds.size)])
+  spells = watch(turns)
+  tab = open_game(turns.map(turn => turn.move))
+  tab.click("Biography")
+  for object, same in spells.group_by(spell => spell.object) {
+    tab.press_in("{words.object_name(same[0].need)}, {same[0].from}", "enter")
+    (before, since) = owners.before_and_since(spells, object)
+    expect tab.texts(css("[aria-label='Its metal was once'] li")) == entries(before, " ")
+    expect tab.texts(css("[aria-label='It went on to be'] li")) == entries(since, " ")
+  }
+}
+
+test "in careless games, the counter names those who had the chalked squares" {
+  set_time_limit(5m)
+  turns = second_hand_game(tangled_seeds[each(0..tangled_seeds.size)])
+  moves = turns.map(turn => turn.move)
+  tab = open_game([])
+  for at, move in moves {
+    :make(_, chalked) = move else continue
+    spells = watch(turns[..at])
+    past = by_object(spells.filter(spell => chalked.has(spell.square)))
+    if past.all(thing => turns[at].before.tenure_of(thing.object).handover is none) { continue }
+
+    // Undo brings up that move's caller, with their chalk.
+    tab.store(:local, "drum", save_of(moves[..at + 1]))
+    tab.click("Undo")
+    expect tab.texts(css(".shelf span")) == entries(past, ", ")
+  }
 }
