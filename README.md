@@ -72,9 +72,12 @@ they make of it, go by its thickness on that day. Each household's lost years an
 own. Someone in the order book can be handed a thing, though "Send them away?" still leaves them
 out.
 
-The thing takes the new order's name, even in the story of a square that left it earlier. The old
-name stays in the old owner's chapter and news. On the biography's chart, its threads cross to the
-new household's lane, and the band in either lane picks the one thing.
+The thing takes the new order's name from that year on. **A square's story names just the owners
+that it had, each for the years that they had it,** in order, and under the thing's name at the
+time. "Its metal was once", "It went on to be" and "This metal was once" list a thing once, and name
+everyone who had it while any of the shared squares was in it. "Kept for good" names just the
+keeper. On the biography's chart, a thing's threads cross to the new household's lane, and the band
+in either lane picks the one thing.
 
 **Handing on changes no square's thickness, and leaves the counts of stock, objects and waste as
 they were.**
@@ -228,6 +231,12 @@ These are claims in site/src/rules/ and site/src/app.stet, and hold for any sequ
   chalk, and so may chalk if there's more than the job takes.
 - A square's story lists each of its lives in order, with its years. Picking an object finds just
   the squares that have ever been in it.
+- A life names an owner for a year just when the square was in that thing, and the thing was theirs,
+  once that year's work was done. Nobody is said to have a square still unless they do. The three
+  lists name just those who had a thing in a year when one of the shared squares was in it.
+- Whose a thing was in each year is read from the ledger's events. That those match who really had
+  it, and that owners are named in order, are only tested, against an onlooker who notes whose each
+  square is after every move.
 
 **Where the proofs stop**
 

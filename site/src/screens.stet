@@ -35,7 +35,7 @@ fn pick_of(id: ObjectId) -> Pick {
 
 pub live followed: List<SquareId> = match @subject {
   some(:square(id)) => [id]
-  some(:object(id)) => biography.lives_in(game.book, id).map(life => life.part.id)
+  some(:object(id)) => biography.squares_of(game.book, id)
   none => []
 }
 

@@ -1,6 +1,6 @@
 // The layout of the biography. Time runs from left to right, each household has a lane, and each
 // square is a thread that leaves the drum and passes through every object that it has been in.
-import ../rules/biography { Life }
+import ../rules/biography
 import ../rules/drum { SquareId }
 import ../rules/households { Household }
 import ../rules/ledger { Ledger, Tenure }
@@ -32,18 +32,11 @@ pub fn lane_middle(household: Household) -> F64 {
 // A level length of thread, or the top edge of a band of them.
 pub data Run { left: F64, right: F64, y: F64 }
 
-// The year in which an object left this owner, if it has.
-fn end_of(tenure: Tenure) -> Int? {
-  tenure.events
-    .first_where(event => event.what is :taken_apart | :handed_on)
-    .map(event => Int(event.year))
-}
-
 // An object has a band with each of its owners. It stops short of its years at each end, to leave
 // room for its threads to turn.
 pub fn band(book: Ledger, tenure: Tenure) -> Run {
   start = F64(tenure.events[0].year)
-  end = end_of(tenure).map(year => F64(year))
+  end = biography.end_of(tenure).map(year => F64(year))
   margin = min(0.65, 0.3 * ((end else F64(book.year + 1)) - start))
   Run {
     left: x_of(book, start + margin),
@@ -63,7 +56,7 @@ pub fn runs(book: Ledger, id: SquareId) -> List<Run> {
     if free_since < life.from { found.push(waiting_run(book, id, free_since, life.from)) }
     if life.exit is some(step) { free_since = step.year }
     for tenure in biography.tenures_of(book, life.object) {
-      if not overlaps(life, tenure) { continue }
+      if life.time_with(tenure) is none { continue }
       whole = band(book, tenure)
       found.push(Run {
         left: max(whole.left, x_of(book, F64(life.from) + 0.3)),
@@ -78,12 +71,6 @@ pub fn runs(book: Ledger, id: SquareId) -> List<Run> {
 
   if resting_run(book, id) is some(run) { found.push(run) }
   found
-}
-
-// A patch was never with the owners before it, nor a hole with those after it was cut out.
-fn overlaps(life: Life, tenure: Tenure) -> Bool {
-  if end_of(tenure) is some(end) and end <= life.from { return false }
-  not (life.exit is some(step) and step.year <= tenure.events[0].year)
 }
 
 // From top to bottom, the drum is its lid, its wall and its base.

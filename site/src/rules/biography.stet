@@ -1,6 +1,7 @@
 // What the squares' histories say about the objects. Nothing here is stored, so an object's past
 // can't differ from that of its parts.
 import ./drum { SquareId }
+import ./households { Need }
 import ./ledger { Ledger, Tenure }
 import ./square { ObjectId, Square, Step, are_distinct }
 import ./wear { Part }
@@ -62,6 +63,12 @@ pub fn lives_in(book: Ledger, object: ObjectId) -> List<Life> {
   lives
 }
 
+pub fn squares_of(book: Ledger, object: ObjectId) -> List<SquareId> {
+  claim every id: SquareId { result.has(id) == book.squares[id].was_in(object) }
+
+  lives_in(book, object).map(life => life.part.id)
+}
+
 pub fn parts_when_new(book: Ledger, object: ObjectId) -> List<Part> {
   made = book.objects[object].made
   lives_in(book, object).filter(life => life.from == made).map(life => life.part)
@@ -77,7 +84,91 @@ pub fn parts_at_start(book: Ledger, tenure: Tenure) -> List<Part> {
   tenure.handover?.parts else parts_when_new(book, tenure.object)
 }
 
-pub data Relative { key object: ObjectId, squares: Int }
+// The year in which an object left this owner, if it has.
+pub fn end_of(tenure: Tenure) -> Int? {
+  if tenure.status == :gone { Int(tenure.events[tenure.events.size - 1].year) } else { none }
+}
+
+// The part of a life that was spent with one owner.
+pub data Holding { need: Need, from: Int, until: Int? }
+
+// These three say how things stood when a year's work was done.
+spec fn Holding.covers(self, year: Int) -> Bool { @from <= year < (@until else year + 1) }
+
+spec fn Life.covers(self, year: Int) -> Bool {
+  @from <= year and if @exit is some(step) { year < step.year }
+}
+
+spec fn had_object(tenure: Tenure, object: Int, year: Int) -> Bool {
+  tenure.object == object
+    and tenure.events[0].year <= year
+    and if tenure.status == :gone { year < tenure.latest().year }
+}
+
+spec fn Life.meets(self, tenure: Tenure) -> Bool {
+  any year: Int { @covers(year) and had_object(tenure, @object, year) }
+}
+
+// A patch was never with the owners before it, nor a hole with those after it was cut out.
+pub fn Life.time_with(self, tenure: Tenure) -> Holding? {
+  require tenure.events.size > 0
+  claim (result is not none) == @meets(tenure)
+
+  if tenure.object != @object { return none }
+  from = max(@from, tenure.events[0].year)
+  until = match (@exit, end_of(tenure)) {
+    (some(step), some(end)) => some(min(Int(step.year), end))
+    (some(step), none) => some(Int(step.year))
+    (none, end) => end
+  }
+
+  if until is some(year) and year <= from { return none }
+  prove @covers(from) and had_object(tenure, @object, from)
+  Holding { need: tenure.need, from, until }
+}
+
+// Everyone who had a square during one of its lives, from the first.
+pub fn holdings(book: Ledger, life: Life) -> List<Holding> {
+  claim every holding in result { holding.covers(holding.from) }
+  claim every need: Need {
+    every year: Int {
+      (any holding in result { holding.need == need and holding.covers(year) })
+        == (life.covers(year) and any tenure in book.tenures {
+          tenure.need == need and had_object(tenure, life.object, year)
+        })
+    }
+  }
+
+  // Nobody is said to have a square still, unless it's still in a thing that's still theirs.
+  claim every holding in result {
+    if holding.until is none {
+      life.exit is none and holding.need == book.tenure_of(life.object).need
+    }
+  }
+
+  book.tenures.filter_map(tenure => life.time_with(tenure))
+}
+
+// Everyone who had an object while any of these squares was in it, from the first.
+fn owners_of(book: Ledger, object: ObjectId, squares: [SquareId]) -> List<Need> {
+  claim every need: Need {
+    result.has(need) == any tenure in book.tenures {
+      tenure.need == need and any id in squares {
+        any life in lives_of(book, id) { life.object == object and life.meets(tenure) }
+      }
+    }
+  }
+
+  book.tenures
+    .filter(tenure => tenure.object == object and squares.any(id => was_with(book, id, tenure)))
+    .map(tenure => tenure.need)
+}
+
+fn was_with(book: Ledger, id: SquareId, tenure: Tenure) -> Bool {
+  lives_of(book, id).any(life => life.time_with(tenure) is not none)
+}
+
+pub data Relative { key object: ObjectId, owners: List<Need>, squares: Int }
 
 // The number of squares that a list gives for an object, which is 0 if it leaves the object out.
 pub spec fn listed(relatives: [Relative], object: Int) -> Int {
@@ -92,22 +183,31 @@ pub spec fn is_tidy(relatives: [Relative]) -> Bool {
   }
 }
 
-fn count_each(objects: [ObjectId]) -> List<Relative> {
-  claim is_tidy(result)
+// Each object in a list is named for just those who had it while one of these squares was in it.
+pub spec fn has_owners(book: Ledger, relatives: [Relative], squares: [SquareId]) -> Bool {
+  every relative in relatives { relative.owners == owners_of(book, relative.object, squares) }
+}
+
+fn count_each(book: Ledger, objects: [ObjectId], shared: [SquareId]) -> List<Relative> {
+  claim is_tidy(result) and has_owners(book, result, shared)
   claim every object: ObjectId {
     listed(result, object) == objects.count(other => other == object)
   }
 
   objects
     .group_by(object => object)
-    .map((object, same) => Relative { object, squares: same.size })
+    .map((object, same) => Relative {
+      object,
+      owners: owners_of(book, object, shared),
+      squares: same.size,
+    })
     .sorted_by(relative => relative.object)
 }
 
 // Counts the squares that have each object among their lives.
-fn count_squares(lives: [List<ObjectId>]) -> List<Relative> {
+fn count_squares(book: Ledger, lives: [List<ObjectId>], shared: [SquareId]) -> List<Relative> {
   proved require every list in lives { are_distinct(list) }
-  claim is_tidy(result)
+  claim is_tidy(result) and has_owners(book, result, shared)
   claim every object: ObjectId {
     listed(result, object) == lives.count(list => list.has(object))
   }
@@ -121,27 +221,28 @@ fn count_squares(lives: [List<ObjectId>]) -> List<Relative> {
     all.extend(list)
   }
 
-  count_each(all)
+  count_each(book, all, shared)
 }
 
 // The objects that these squares have been in, from the oldest, with how many of them each had.
 pub fn past_of(book: Ledger, squares: [SquareId]) -> List<Relative> {
-  claim is_tidy(result)
+  claim is_tidy(result) and has_owners(book, result, squares)
   claim every object: ObjectId {
     listed(result, object) == squares.count(id => book.squares[id].was_in(object))
   }
 
-  count_squares(squares.map(id => book.squares[id].lives()))
+  count_squares(book, squares.map(id => book.squares[id].lives()), squares)
 }
 
 // What an object's squares were before it, however many remakings back.
 pub fn ancestors(book: Ledger, object: ObjectId) -> List<Relative> {
-  claim is_tidy(result)
+  claim is_tidy(result) and has_owners(book, result, squares_of(book, object))
   claim every other: ObjectId {
     listed(result, other) == book.squares.count(square => square.went(other, object))
   }
 
-  count_squares(book.squares.map(square => lives_before(square, object)))
+  lives = book.squares.map(square => lives_before(square, object))
+  count_squares(book, lives, squares_of(book, object))
 }
 
 fn lives_before(square: Square, object: ObjectId) -> List<ObjectId> {
@@ -154,12 +255,13 @@ fn lives_before(square: Square, object: ObjectId) -> List<ObjectId> {
 
 // What its squares have been since.
 pub fn descendants(book: Ledger, object: ObjectId) -> List<Relative> {
-  claim is_tidy(result)
+  claim is_tidy(result) and has_owners(book, result, squares_of(book, object))
   claim every other: ObjectId {
     listed(result, other) == book.squares.count(square => square.went(object, other))
   }
 
-  count_squares(book.squares.map(square => lives_after(square, object)))
+  lives = book.squares.map(square => lives_after(square, object))
+  count_squares(book, lives, squares_of(book, object))
 }
 
 fn lives_after(square: Square, object: ObjectId) -> List<ObjectId> {
@@ -186,7 +288,14 @@ pub fn longest_lived(book: Ledger) -> SquareId {
   drum.all_squares.max_by(id => book.squares[id].lives().size) else panic("the drum has squares")
 }
 
+// Each is named for its keeper alone.
 pub fn keepsakes(book: Ledger) -> List<Relative> {
-  count_each(book.squares.filter_map(square => square.place.object()))
-    .filter(relative => book.tenure_of(relative.object).status == :kept)
+  book.tenures
+    .filter(tenure => tenure.status == :kept)
+    .map(kept => Relative {
+      object: kept.object,
+      owners: [kept.need],
+      squares: kept.need.kind.size,
+    })
+    .sorted_by(relative => relative.object)
 }

@@ -94,8 +94,11 @@ test "every game has 35 orders, ends with an empty bench, and is replayed exactl
   expect asked.size == 35 and asked == Set.of(workshop.placed_orders(end))
 
   kept = List.filled_by(end.objects.size, id => id).filter(id => end.tenure_of(id).status == :kept)
-  expect biography.keepsakes(end)
-    == kept.map(id => biography.Relative { object: id, squares: end.tenure_of(id).need.kind.size })
+  expect biography.keepsakes(end) == kept.map(id => biography.Relative {
+    object: id,
+    owners: [end.tenure_of(id).need],
+    squares: end.parts(id).size,
+  })
 }
 
 test "an object is remembered as it was when new, whatever has happened to it since" {

@@ -1,5 +1,5 @@
 // What would come of the squares that are chalked for a caller.
-import ./biography { Relative, is_tidy, listed }
+import ./biography { Relative, has_owners, is_tidy, listed }
 import ./drum { SquareId }
 import ./households { Need, circumstance }
 import ./kinds { Kind }
@@ -126,7 +126,7 @@ pub fn preview(book: Ledger, visit: Visit, chalked: [SquareId]) -> List<Part> {
 // What the metal on the counter has been, apart from the caller's object itself.
 pub fn past(book: Ledger, visit: Visit, chalked: [SquareId]) -> List<Relative> {
   spec parts = preview(book, visit, chalked)
-  claim is_tidy(result)
+  claim is_tidy(result) and has_owners(book, result, parts.map(part => part.id))
   claim every other: ObjectId {
     listed(result, other)
       == if other == visit.object() {

@@ -1,5 +1,6 @@
 // An onlooker, who notes after every move whose each square is. They never read a square's history,
 // or an object's tenures.
+import ./biography { Holding, Relative }
 import ./careless { Turn, careless_game }
 import ./drum { SquareId }
 import ./households { Need }
@@ -29,13 +30,11 @@ pub fn watch(turns: [Turn]) -> List<Spell> {
   spells
 }
 
-pub data Shared { object: ObjectId, owners: List<Need>, squares: Int }
-
 // Each object in these spells, with whoever had it during them.
-pub fn by_object(spells: [Spell]) -> List<Shared> {
+pub fn by_object(spells: [Spell]) -> List<Relative> {
   spells
     .group_by(spell => spell.object)
-    .map((object, same) => Shared {
+    .map((object, same) => Relative {
       object,
       owners: Set.of(same.sorted_by(spell => spell.from).map(spell => spell.need)).keys(),
       squares: Set.of(same.map(spell => spell.square)).size,
@@ -44,7 +43,7 @@ pub fn by_object(spells: [Spell]) -> List<Shared> {
 }
 
 // What an object's squares were before they went into it, and what they've been since.
-pub fn before_and_since(spells: [Spell], object: ObjectId) -> (List<Shared>, List<Shared>) {
+pub fn before_and_since(spells: [Spell], object: ObjectId) -> (List<Relative>, List<Relative>) {
   var before = List<Spell>(), since = List<Spell>()
   for _, story in spells.group_by(spell => spell.square) {
     at = story.find_where(spell => spell.object == object) else continue
@@ -68,4 +67,21 @@ test "in the tangled games, some of a thing's squares had only some of its owner
   lists = things.map(thing => before_and_since(spells, thing.object))
   expect lists.any(pair => pair.0.any(shared => shared.owners != things[shared.object].owners))
   expect lists.any(pair => pair.1.any(shared => shared.owners != things[shared.object].owners))
+}
+
+test "in 20 careless games, the biography's owners and years are the onlooker's" {
+  set_time_limit(120s)
+  turns = second_hand_game(each(0..20))
+  (book, spells) = (turns[turns.size - 1].after, watch(turns))
+  for id in drum.all_squares {
+    expect biography.lives_of(book, id).flat_map(life => biography.holdings(book, life))
+      == spells
+        .filter(spell => spell.square == id)
+        .map(spell => Holding { need: spell.need, from: spell.from, until: spell.until })
+  }
+
+  for object in 0..book.objects.size {
+    expect (biography.ancestors(book, object), biography.descendants(book, object))
+      == before_and_since(spells, object)
+  }
 }

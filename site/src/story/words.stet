@@ -1,4 +1,5 @@
 // The words for objects, squares and thicknesses.
+import ../rules/biography { Holding }
 import ../rules/drum { SquareId }
 import ../rules/households { Circumstance, Need }
 import ../rules/kinds { Kind }
@@ -18,6 +19,13 @@ expect [millimetres(1200), millimetres(301), millimetres(50)] == ["1.20", "0.31"
 
 pub fn object_name(need: Need) -> Text {
   "{people.of(need.household).name}’s {orders.for_need(need).title}"
+}
+
+// One thing, under the name that it had with each of these owners.
+pub fn object_names(owners: [Need]) -> Text { owners.map(object_name).join(", then ") }
+
+pub fn years_held(holding: Holding) -> Text {
+  if holding.until is some(until) { "{holding.from} to {until}" } else { "since {holding.from}" }
 }
 
 pub fn ending(need: Need, fate: Fate) -> Text {

@@ -69,7 +69,10 @@ view SquareStory(id: SquareId) {
   <ol>
     for life in @lives key life.object {
       <ObjectLink id={life.object}>
-        if life.exit is some(step) { "{life.from} to {step.year}" } else { "since {life.from}" }
+        for holding in biography.holdings(game.book, life) key holding.need {
+          <span>"{words.object_name(holding.need)} "</span>
+          <small>"{words.years_held(holding)} "</small>
+        }
       </ObjectLink>
     }
   </ol>
@@ -100,20 +103,21 @@ view Relatives(heading: Str, relatives: [Relative]) {
   <h3 class="eyebrow">{heading}</h3>
   <ol aria-label={heading}>
     for relative in relatives {
-      <ObjectLink id={relative.object}>{words.squares(relative.squares)}</ObjectLink>
+      <ObjectLink id={relative.object}>
+        <span>"{words.object_names(relative.owners)} "</span>
+        <small>{words.squares(relative.squares)}</small>
+      </ObjectLink>
     }
   </ol>
 }
 
 view ObjectLink(id: ObjectId, children: view()) {
   object = game.book.objects.get(id) else return
-  need = game.book.tenures[object.tenure].need
 
   <li>
     <button class="plain" on.click={screens.follow(:object(id))}>
-      <Picture kind={need.kind} parts={biography.parts_when_new(game.book, id)}/>
-      <span>"{words.object_name(need)} "</span>
-      <small>children()</small>
+      <Picture kind={object.kind} parts={biography.parts_when_new(game.book, id)}/>
+      <span class="lines">children()</span>
     </button>
   </li>
 }

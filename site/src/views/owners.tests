@@ -4,7 +4,8 @@ import ../helpers {
   iddir_stove, lamp_given_back, loom_lamp, open_game, press_squares, save_of, stove_given_back,
   study_lamp, text,
 }
-import ../rules/owners { Shared, Spell, by_object, second_hand_game, tangled_seeds, watch }
+import ../rules/biography { Relative }
+import ../rules/owners { Spell, by_object, second_hand_game, tangled_seeds, watch }
 import ../rules/workshop { Move }
 import ../story/words
 import ../rules/drum
@@ -60,7 +61,7 @@ fn line_for(spell: Spell) -> Text {
   "{words.object_name(spell.need)} {years}"
 }
 
-fn entries(things: [Shared], gap: Str) -> List<Text> {
+fn entries(things: [Relative], gap: Str) -> List<Text> {
   things.map(thing => {
     "{thing.owners.map(words.object_name).join(", then ")}{gap}{words.squares(thing.squares)}"
   })

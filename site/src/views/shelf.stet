@@ -12,11 +12,12 @@ pub view Shelf(heading: Str, objects: [Relative]) {
     <p class="eyebrow">{heading}</p>
     for relative in objects {
       object = game.book.objects.get(relative.object) else continue
-      need = game.book.tenures[object.tenure].need
-      label = "{words.object_name(need)}, {words.squares(relative.squares)}"
+      label = "{words.object_names(relative.owners)}, {words.squares(relative.squares)}"
       <button class="plain" data-tip={label} on.click={screens.follow(:object(relative.object))}>
-        <Picture kind={need.kind} parts={biography.parts_when_new(game.book, relative.object)}/>
-        <small aria-hidden="true">{people.of(need.household).name}</small>
+        <Picture kind={object.kind} parts={biography.parts_when_new(game.book, relative.object)}/>
+        <small aria-hidden="true">
+          {relative.owners.map(need => people.of(need.household).name).join(", ")}
+        </small>
         <span class="sr-only">{label}</span>
       </button>
     }
