@@ -113,9 +113,16 @@ got by. **A game from before things could be handed on opens just as it did.**
 - **All tabs share the one game.** If another has changed it behind your back, your click or your
   answer does nothing but show you the game as it now is, and say that this wasn't done. That
   message goes at your next move, or when you dismiss it.
+- **Whenever the browser refuses to save a move, the page says so.** The game goes on in that tab.
+  Once there's room, the next move saves them all, and the message goes. That's so even if the room
+  was made by clearing the site's storage.
+- If another tab changes the game meanwhile, the saved game wins. This tab shows it as soon as it
+  hears, or else when you next try a move, and says that its own unsaved moves are lost. That
+  message also goes at your next move.
 
-There are two limits. A reload loses any chalk, and a browser that's killed may lose its last minute
-of moves.
+There are three limits. A reload loses any chalk. While the browser's storage is full or blocked,
+moves aren't saved, and a reload loses them. A browser that's killed may lose its last minute of
+moves.
 
 ## The rules
 
@@ -139,8 +146,7 @@ These are claims in site/src/rules/ and site/src/app.stet, and hold for any sequ
   of the one that was shown, or is that game one move earlier. Nor does it try to replace an
   unreadable save without a yes.
 - Any question counts for that, even "Send them away?". That you're asked the right one, that your
-  move really is saved, and that tabs stay in step are only tested. The last two can fail once the
-  browser's storage has been full (REVIEWS.md).
+  move really is saved or you're told that it isn't, and that tabs stay in step are only tested.
 
 **Rule 1, and the moves**
 
@@ -276,7 +282,7 @@ These are claims in site/src/rules/ and site/src/app.stet, and hold for any sequ
   phone's bar.
 - The rest of saving: that just what was clicked is saved, that only Undo goes back a move, that the
   questions and notices say the right thing, and that a save is left alone if it's no longer the one
-  that was shown.
+  that was shown. Full storage and other tabs' saves are tried in random orders, against a model.
 - Everything else that the page shows and does, including chalk.
 
 ## The code

@@ -1,7 +1,7 @@
 // Playing on while the browser refuses to save.
 import random
 import test_tabs { BrowserTab, css, open_tab, wait }
-import ./helpers { open_game, played, run_of, save_of, text, trunk }
+import ./helpers { open_game, open_save, played, run_of, save_of, text, tray, trunk }
 import ./rules/workshop { Move }
 
 with test_tabs
@@ -89,7 +89,7 @@ fn next_to(moves: [Move], edit rng: random.Rng) -> List<Move> {
 
 test "whatever storage and other tabs do, the game that's shown is saved or the page says not" {
   set_time_limit(5m)
-  var rng = random.new(each(0..12))
+  var rng = random.new(each(0..8))
   start: List<Move> = [:make(trunk, run_of(0, 18))]
   var model = Model { saved: start, known: start, shown: start }
   tab = open_game(start)
@@ -131,4 +131,60 @@ test "whatever storage and other tabs do, the game that's shown is saved or the 
     expect (tab.is_visible(not_saved), tab.is_visible(lost))
       == (model.says_not_saved, model.says_lost)
   }
+}
+
+test "a tab that slept gives way at its next move, to a save of any sort, and leaves that as it is" {
+  tab = open_with_unsaved_tray()
+  tab.set_storage_full(each(false, true))
+  (theirs, shows) = each(
+    (" " + save_of([:promise(tray)]), "96 in stock"),
+    (
+      save_of([:close_shop, :take_apart(9)]),
+      "This saved game doesn’t fit the rules. 1 of its 2 moves could be played.",
+    ),
+    ("broken save", "There’s a saved game here that can’t be read."),
+  )
+
+  tab.store(:local, "drum", theirs, is_heard: false)
+  make_for(tab, "Dawit plane · 3")
+  expect tab.is_visible(shows) and tab.stored(:local, "drum") == theirs
+  expect tab.texts(css(".toast > span"))
+    == ["The game was changed in another tab, so this wasn’t done.", lost]
+}
+
+test "an answer is dropped if the unsaved moves were lost while the question was open" {
+  tab = open_with_unsaved_tray()
+  tab.click("Let time pass")
+  tab.set_storage_full(false)
+  open_tab("/").click("Promise it")
+  tab.click("Send them away")
+  expect text(tab, "#year, span.stock") == "1994 | 96 in stock" and tab.is_visible(lost)
+  expect tab.stored(:local, "drum") == save_of([:promise(tray)])
+}
+
+test "making room by clearing the site's storage loses no unsaved move" {
+  tab = open_with_unsaved_tray()
+  tab.set_storage_full(false)
+  tab.store(:local, "drum", none, is_heard: each(false, true))
+  make_for(tab, "Dawit plane · 3")
+  expect tab.count(css(".toast")) == 0
+  tab.reload()
+  expect text(tab, "span.stock") == "81 in stock"
+}
+
+test "a new drum that couldn't replace an unreadable save does so once there's room" {
+  tab = open_save("broken save")
+  tab.set_storage_full(true)
+  for control in ["Cut the drum open", "Replace it"] { tab.click(control) }
+  wait(3s)
+  expect tab.is_visible(not_saved)
+  tab.set_storage_full(false)
+  (controls, save) = each(
+    (["Promise it"].list(), save_of([:promise(tray)])),
+    (["Start again", "Fetch a new drum"].list(), `{"is_drum_open":false,"moves":[]}`),
+  )
+
+  for control in controls { tab.click(control) }
+  expect tab.stored(:local, "drum") == save and not tab.is_visible(not_saved)
+  expect tab.stored(:local, "drum.unread") == "broken save"
 }

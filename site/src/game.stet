@@ -12,13 +12,21 @@ const save_key = "drum"
 data Saved { is_drum_open: Bool = false, moves: List<Move> = [] }
 Saved is Json
 
+// A slot that has failed to save stops showing what's stored. So one reads, and another writes.
 live store = storage.slot(save_key, Saved {})
+live writer = storage.slot(save_key, Saved {}, shows_notice: false)
+live other_tabs = storage.watch(save_key, on.outside_change: catch_up())
 
-// If a new game couldn't be saved over the unreadable one, it still goes on in this tab.
-pub live is_unreadable = @store.is_unreadable and not @store.has_failed
+// A game that the browser refused to save goes on in this tab. `over` is the text that it would
+// have replaced.
+data Unsaved { game: Saved, over: Text? }
+
+var unsaved: Unsaved? = none
+
+pub live is_unreadable = @store.is_unreadable and @unsaved is none
 
 // A slot keeps its last value when another tab saves something that it can't read.
-live saved = if @is_unreadable { Saved {} } else { @store.value }
+live saved = @unsaved?.game else if @is_unreadable { Saved {} } else { @store.value }
 live replayed = workshop.replay(@saved.moves)
 
 pub live is_drum_open = @saved.is_drum_open
@@ -64,33 +72,56 @@ fn save(shown: Stored, next: Saved, question: Question?) -> Bool {
     }
   }
 
-  is_saved = replace_save(shown, next)
-  if is_saved { say_not_done.stop() } else { say_not_done() }
-  is_saved
+  replace_save(shown, next)
+}
+
+table Warning | text: Str {
+  not_done    | "The game was changed in another tab, so this wasn’t done."
+  not_saved   | "Your changes couldn't be saved on this device."
+  lost        | "This tab’s unsaved moves are lost, because another tab changed the game."
 }
 
 // Only a toast with a button can be taken away again, which is done by stopping this.
-action say_not_done() {
-  restart if running
+action warn(warning: Warning) {
+  restart if running for warning
 
-  message = "The game was changed in another tab, so this wasn’t done."
-  _ = await toasts.show_with_button(message, "OK", kind: :warning, duration: 0s)
+  _ = await toasts.show_with_button(warning.text, "OK", kind: :warning, duration: 0s)
+}
+
+// Takes in what another tab has saved, which wins over any unsaved moves. If storage has only been
+// cleared, there's no game for them to give way to.
+fn catch_up() {
+  @store.read_again()
+  ours = @unsaved else return
+  newest = Storage.get(:local, save_key) else return
+  if newest == ours.over { return }
+  @unsaved = none
+  warn.stop_for(:not_saved)
+  warn(:lost)
 }
 
 // Another tab may have changed the game while this one slept, or while a question was open. This
 // one then catches up, saves nothing of its own, and returns false.
 fn replace_save(shown: Stored, next: Saved) -> Bool {
-  @store.read_again()
-  if stored() != shown { return false }
+  catch_up()
+  if stored() != shown {
+    warn(:not_done)
+    return false
+  }
 
   // A slot doesn't write a value that it already holds, even over text that it can't read.
-  if @is_unreadable { @store.set(Saved {}) }
-  expected = copy @store.value
-  @store.change(newest => {
-    if newest != expected { return false }
-    newest = copy next
-    true
-  })
+  if @is_unreadable { @writer.set(Saved {}) }
+  @writer.set(next)
+  @store.read_again()
+  warn.stop()
+  if @store.value == next and not @store.is_unreadable {
+    @unsaved = none
+  } else {
+    @unsaved = Unsaved { game: next, over: Storage.get(:local, save_key) }
+    warn(:not_saved)
+  }
+
+  true
 }
 
 // Saves the moves that were played, less the last `undone` and then with `added`. Any that weren't
