@@ -173,13 +173,15 @@ fn can_be_handed_something(take book: Ledger, visit: Visit) -> Bool {
   false
 }
 
+pub fn can_be_sent_home(book: Ledger, visit: Visit) -> Bool {
+  can_be_served(book, visit) or can_be_handed_something(book, visit)
+}
+
 test "the callers who are said to be servable are just those for whom the job can be done" {
   for turn in game_of_each_sort(each(0..20)) {
     (book, callers) = (turn.before, workshop.visits(turn.before))
-    with_metal = callers.filter(visit => can_be_served(book, visit))
-    expect job.servable_with_metal(book) == with_metal
-    expect job.servable(book)
-      == callers.filter(visit => with_metal.has(visit) or can_be_handed_something(book, visit))
+    expect job.servable_with_metal(book) == callers.filter(visit => can_be_served(book, visit))
+    expect job.servable(book) == callers.filter(visit => can_be_sent_home(book, visit))
   }
 }
 

@@ -1,6 +1,10 @@
 // Whom "Send them away?" names.
 import test_tabs { BrowserTab, css, wait }
-import ../helpers { open_game, plane, stove_given_back, text, tray }
+import ../helpers { open_game, plane, save_of, stove_given_back, text, tray }
+import ../rules/careless { Turn, can_be_sent_home, careless_game }
+import ../rules/order_book
+import ../rules/workshop
+import ../story/people
 
 with test_tabs
 
@@ -35,4 +39,40 @@ test "it warns of a promise that handing on would keep" {
     == "Still waiting: Almaz, Zemzem. {do_without} Your promise to Tsehay would be broken."
   for control in ["Keep working", "Hand it on to Tsehay"] { tab.click(control) }
   expect question(tab) == "Still waiting: Almaz, Zemzem. {do_without}"
+}
+
+// What should have been asked before time passed, going by what then really happened.
+fn fair_warning(turn: Turn) -> Text {
+  var waiting = List<Text>(), broken = List<Text>()
+  for visit in workshop.visits(turn.before) {
+    if not can_be_sent_home(turn.before, visit) { continue }
+    name = people.of(visit.need.household).name
+    promise = order_book.find(turn.before, visit.need, :waiting) else {
+      waiting.push(name)
+      continue
+    }
+
+    if order_book.standing(turn.after, promise) == :broken {
+      broken.push("Your promise to {name} would be broken.")
+    }
+  }
+
+  if not waiting.is_empty() {
+    broken.insert(0, "Still waiting: {waiting.join(", ")}. {do_without}")
+  }
+
+  broken.join(" ")
+}
+
+test "in careless games, nobody who could be served is let down without being named" {
+  set_time_limit(5m)
+  turns = careless_game(each(0..4), may_promise: true, may_hand_on: true)
+  tab = open_game([])
+  for at, turn in turns {
+    if turn.move != :close_shop { continue }
+    tab.store(:local, "drum", save_of(turns[..at].map(earlier => earlier.move)))
+    expect question(tab) == fair_warning(turn)
+    if tab.is_visible("Keep working") { tab.click("Keep working") }
+    wait(1s)
+  }
 }
