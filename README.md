@@ -45,13 +45,18 @@ Beside it are the squares that are due back in time: those in things now in use 
 before this one, leaving out owners who are abroad now.
 
 Whoever is in the book calls whenever time stops, even in hard times, but not from abroad. They
-never stop time themselves, and "Send them away?" leaves them out. Making the thing, or handing
-one on to them, keeps the promise. If the need ends first, the promise is broken, they went without,
-and the market talks of it. Either frees the place. Nobody can be struck out, and no need is
-extended. An order whose thing has worn out can be promised again, which counts as another promise.
-A promise is taken even if time won't stop again before the need ends, as with Dawit's plane in
-1994. It can then only be kept that same year. So wherever "Promise it" can be pressed, the counter
-says that time won't stop for a promise.
+never stop time themselves. Making the thing, or handing one on to them, keeps the promise. If the
+need ends first, the promise is broken, they went without, and the market talks of it. Either frees
+the place. Nobody can be struck out, and no need is extended. An order whose thing has worn out can
+be promised again, which counts as another promise. A promise is taken even if time won't stop again
+before the need ends, as with Dawit's plane in 1994. It can then only be kept that same year. So
+wherever "Promise it" can be pressed, the counter says that time won't stop for a promise.
+
+"Send them away?" names as "Still waiting" only those without a promise. It leaves out the order
+book, with one exception: someone who's at the stall and could be served now, when letting time pass
+now would break their promise. For each of them it says "Your promise to Almaz would be broken", and
+it's asked even if nobody else is waiting. So there's no warning for someone who'll be abroad when
+time next stops, if their need won't have ended by then.
 
 **Every promise is exactly one of waiting, kept or broken, at most three are waiting, and whoever is
 waiting and in the country is at the stall.**
@@ -69,8 +74,7 @@ and the seams stay. It's the same thing with a new owner: its squares gain no li
 doesn't go up, and it can be patched and handed on again. For the new household it's as good as
 having it made, and their chapter says whom it came from, and when. Their picture of it, and what
 they make of it, go by its thickness on that day. Each household's lost years and ending are its
-own. Someone in the order book can be handed a thing, though "Send them away?" still leaves them
-out.
+own. Someone in the order book can be handed a thing.
 
 The thing takes the new order's name from that year on. **A square's story names just the owners
 that it had, each for the years that they had it,** in order, and under the thing's name at the
@@ -203,7 +207,7 @@ These are claims in site/src/rules/ and site/src/app.stet, and hold for any sequ
   records the year, and whose it was.
 - The old owner's need had already ended. They still count as having had the thing when it did.
 - Anyone who's offered a thing counts as someone who could be served. Who "Send them away?" goes on
-  to name is only tested. It leaves out those in the book, and can miss a caller who could be handed
+  to name, and which promises it warns of, are only tested. It can miss a caller who could be handed
   a thing once their worn one was taken apart (REVIEWS.md).
 
 **Lost years**

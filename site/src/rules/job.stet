@@ -62,6 +62,13 @@ pub fn servable(book: Ledger) -> List<Visit> {
   workshop.visits(book).filter(visit => with_metal.has(visit) or offered.has(visit.need))
 }
 
+// Those of them who are in the order book, and whose need would be over when time next stops.
+pub fn promises_at_stake(book: Ledger) -> List<Visit> {
+  var later = copy book
+  workshop.play(edit later, :close_shop) catch _ { return [] }
+  servable(book).filter(visit => visit.is_promised(book) and visit.need.until <= later.year)
+}
+
 fn metal_brought(book: Ledger, visit: Visit) -> Int {
   if visit.stage is :worn(id) | :finished(id) { biography.salvage(book, id).stock } else { 0 }
 }

@@ -93,7 +93,7 @@ test "the counter says what's due back in time, and a promise needs no stock" {
   expect text(tab, ".promises li") == "Tsehay’s iddir stove 20 squares, until 2003"
 }
 
-test "the question leaves out whoever is in the book, and isn't asked if that's everyone" {
+test "nobody in the book is said to be still waiting" {
   tab = open_game([:promise(tray), :close_shop])
   expect text(tab, ".caller") == "Almaz promised · 12 | Hirut tray · 12 | Gizaw lorry · 6"
   tab.click("Let time pass")
@@ -104,7 +104,20 @@ test "the question leaves out whoever is in the book, and isn't asked if that's 
     tab.click(control)
   }
 
+  expect text(tab, "dialog p")
+    == ["Almaz", "Hirut", "Gizaw"].map(name => "Your promise to {name} would be broken.").join(" ")
+  tab.click("Send them away")
   expect text(tab, "#year") == "2000" and tab.is_visible("Nobody is waiting on a promise.")
+}
+
+test "the question isn't asked if everyone is in the book, and can still be served next time" {
+  tab = open_game([:promise(hinges), :close_shop])
+  for caller in ["Hirut tray · 12", "Gizaw lorry · 6"] {
+    for control in [caller, "Fill with thin", "Make it"] { tab.click(control) }
+  }
+
+  tab.click("Let time pass")
+  expect text(tab, "#year") == "2000" and tab.is_visible("Bekele promised · 4")
 }
 
 test "a worn can is promised once it's taken apart" {

@@ -138,7 +138,7 @@ test "the question names someone who could be handed a thing, though there's no 
   expect not tab.is_visible("Send them away")
 }
 
-test "the question leaves out someone in the book who could be handed a thing" {
+test "someone in the book who could be handed a thing isn't said to be still waiting" {
   tab = open_game(stove_given_back())
   tab.click("Let time pass")
   expect text(tab, "dialog p").starts_with("Still waiting: Almaz, Zemzem.")

@@ -3,6 +3,7 @@ import widgets/tabs
 import ../bench
 import ../game
 import ../rules/job
+import ../rules/ledger { Ledger }
 import ../story/people
 import ./closing { Closing }
 import ./counter { ChalkBar, Counter }
@@ -36,22 +37,37 @@ pub view Stall() {
   </div>
 }
 
+// What the player should know before time passes.
+fn warnings_for(book: Ledger) -> List<Text> {
+  var warnings = List<Text>()
+  names = job.servable(book)
+    .filter(visit => not visit.is_promised(book))
+    .map(visit => people.of(visit.need.household).name)
+  if not names.is_empty() {
+    warnings.push("Still waiting: {names.join(", ")}. Whoever leaves now will have to do without.")
+  }
+
+  for visit in job.promises_at_stake(book) {
+    warnings.push("Your promise to {people.of(visit.need.household).name} would be broken.")
+  }
+
+  warnings
+}
+
 action close_shop() {
   skip if running
 
   shown = copy game.book
-  names = job.servable(shown)
-    .filter(visit => not visit.is_promised(shown))
-    .map(visit => people.of(visit.need.household).name)
+  warnings = warnings_for(shown)
   question = game.Question {
     title: "Send them away?",
-    detail: "Still waiting: {names.join(", ")}. Whoever leaves now will have to do without.",
+    detail: warnings.join(" "),
     accept: "Send them away",
     decline: "Keep working",
     is_destructive: false,
   }
 
-  if await game.play(:close_shop, question: if names.is_empty() { none } else { question }) {
+  if await game.play(:close_shop, question: if warnings.is_empty() { none } else { question }) {
     bench.clear()
     Window.focus("year")
   }
