@@ -1,8 +1,9 @@
 // Whole games, for these tests and for others that need one.
 import random
+import ../helpers { run_of }
 import ./chalk
 import ./drum { SquareId }
-import ./households { circumstance }
+import ./households { Household, circumstance }
 import ./job
 import ./ledger { Ledger }
 import ./workshop { Move, Visit }
@@ -81,6 +82,36 @@ pub fn short_of_a_stove() -> List<Move> {
   for _ in 0..36 {
     move = spending_move(book, edit rng)
     record(edit book, edit moves, move)
+  }
+
+  moves
+}
+
+// In 2009 there's no stock. Zemzem's hinges are back with four holes, and Tsehay has given back
+// sound ones, which would give only three squares.
+pub fn short_of_hinges() -> List<Move> {
+  // A job with no squares is filled with thick ones.
+  jobs: List<(Int, Household, List<SquareId>)> = [
+    (1994, :dawit, run_of(12, 3)),
+    (1994, :bekele, [72, 73, 64, 65]),
+    (1994, :zemzem, run_of(24, 20)),
+    (1994, :semhar, run_of(0, 12) + run_of(15, 6)),
+    (2003, :tsehay, [13, 14, 60, 74]),
+    (2006, :zemzem, run_of(64, 4)),
+    (2006, :hirut, []),
+    (2009, :almaz, []),
+    (2009, :dawit, []),
+    (2009, :tolosa, []),
+  ]
+
+  var book = Ledger(), moves = List<Move>()
+  for (year, household, squares) in jobs {
+    while book.year < year { record(edit book, edit moves, :close_shop) }
+    visit = workshop.visits(book)
+      .first_where(caller => caller.need.household == household and caller.stage == :asking)
+      else panic("they aren't asking")
+    chalked = chalk.filled(book, squares, visit.need.kind.size, :thick)
+    record(edit book, edit moves, :make(visit.need, chalked))
   }
 
   moves

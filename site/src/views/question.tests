@@ -2,6 +2,7 @@
 import test_tabs { BrowserTab, css, wait }
 import ../helpers { open_game, plane, save_of, stove_given_back, text, tray }
 import ../rules/careless { Turn, can_be_sent_home, careless_game }
+import ../rules/games
 import ../rules/order_book
 import ../rules/workshop
 import ../story/people
@@ -39,6 +40,24 @@ test "it warns of a promise that handing on would keep" {
     == "Still waiting: Almaz, Zemzem. {do_without} Your promise to Tsehay would be broken."
   for control in ["Keep working", "Hand it on to Tsehay"] { tab.click(control) }
   expect question(tab) == "Still waiting: Almaz, Zemzem. {do_without}"
+}
+
+test "it names someone who could be handed a thing once their worn one was taken apart" {
+  tab = open_game(games.short_of_hinges())
+  tab.click("Zemzem patch · 4")
+  expect text(tab, "#year, span.stock") == "2009 | 0 in stock"
+  expect not tab.is_visible("There’s enough in the other things on the bench.")
+  expect question(tab) == "Still waiting: Zemzem. {do_without}"
+  for control in [
+    "Keep working",
+    "Take it apart",
+    "Tsehay returns hinges",
+    "Hand it on to Zemzem",
+  ] {
+    tab.click(control)
+  }
+
+  expect question(tab) == ""
 }
 
 // What should have been asked before time passed, going by what then really happened.
