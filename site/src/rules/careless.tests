@@ -1,8 +1,10 @@
 // Games by a player who uses any scraps, remakes what could be patched and leaves callers waiting.
 import random
+import ../helpers { played }
 import ./biography
 import ./chalk
 import ./drum { SquareId }
+import ./games
 import ./households { Need, circumstance }
 import ./job
 import ./ledger { Ledger }
@@ -164,24 +166,51 @@ fn can_be_served(take book: Ledger, visit: Visit) -> Bool {
   true
 }
 
-fn can_be_handed_something(take book: Ledger, visit: Visit) -> Bool {
-  for id in 0..book.objects.size {
-    workshop.play(edit book, :hand_on(id, visit.need)) catch _ { continue }
-    return true
+// Tries every way to serve a need, after taking apart every choice of the objects from `first` on.
+pub fn can_be_sent_home(book: Ledger, need: Need, first: Size = 0) -> Bool {
+  stock = chalk.stock(book)
+  bench = List
+    .filled_by(book.objects.size, id => id)
+    .filter(id => book.tenure_of(id).status.is_on_bench())
+  var moves: List<Move> = [:make(need, stock.first_items(need.kind.size).list())]
+  for id in bench {
+    moves.push(:hand_on(id, need))
+    if book.tenure_of(id).need == need {
+      moves.push(:patch(id, stock.first_items(book.holes(id)).list()))
+    }
   }
 
-  false
+  moves.any(move => ledger_after(book, move) is not none)
+    or bench.any(
+      id => id >= first
+        and ledger_after(book, :take_apart(id)) is some(next)
+        and can_be_sent_home(next, need, first: id + 1)
+    )
 }
 
-pub fn can_be_sent_home(book: Ledger, visit: Visit) -> Bool {
-  can_be_served(book, visit) or can_be_handed_something(book, visit)
+fn ledger_after(take book: Ledger, move: Move) -> Ledger? {
+  workshop.play(edit book, move) catch _ { return none }
+  book
+}
+
+fn expect_servable(book: Ledger) {
+  callers = workshop.visits(book)
+  expect job.servable_with_metal(book) == callers.filter(visit => can_be_served(book, visit))
+  expect job.servable(book) == callers.filter(visit => can_be_sent_home(book, visit.need))
 }
 
 test "the callers who are said to be servable are just those for whom the job can be done" {
-  for turn in game_of_each_sort(each(0..20)) {
-    (book, callers) = (turn.before, workshop.visits(turn.before))
-    expect job.servable_with_metal(book) == callers.filter(visit => can_be_served(book, visit))
-    expect job.servable(book) == callers.filter(visit => can_be_sent_home(book, visit))
+  set_time_limit(120s)
+  for turn in game_of_each_sort(each(0..20)) { expect_servable(turn.before) }
+}
+
+test "that's so when the metal has run out too, whatever is done next" {
+  moves = each(games.short_of_a_stove(), games.short_of_hinges())
+  var book = played(moves[..moves.size - each(0..3)]), rng = random.new(each(0..10))
+  while book.year == 2009 {
+    expect_servable(book)
+    move = thrifty_move(book, edit rng) else careless_move(book, true, edit rng)
+    workshop.play(edit book, move)
   }
 }
 

@@ -57,6 +57,16 @@ pub fn servable(book: Ledger) -> List<Visit> {
     }
   }
 
+  // Nobody who's without a sound thing is overlooked while there's one of their kind going spare.
+  claim every visit in workshop.visits(book) {
+    every object in 0..book.objects.size {
+      spare = book.tenure_of(object)
+      if visit.stage is :asking | :worn(_) and spare.status == :finished and spare.need.kind == visit.need.kind and book.holes(object) == 0 {
+        result.has(visit)
+      }
+    }
+  }
+
   with_metal = servable_with_metal(book)
   offered = List.filled_by(book.objects.size, object => offers(book, object)).flatten()
   workshop.visits(book).filter(visit => with_metal.has(visit) or offered.has(visit.need))

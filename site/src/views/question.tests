@@ -64,7 +64,7 @@ test "it names someone who could be handed a thing once their worn one was taken
 fn fair_warning(turn: Turn) -> Text {
   var waiting = List<Text>(), broken = List<Text>()
   for visit in workshop.visits(turn.before) {
-    if not can_be_sent_home(turn.before, visit) { continue }
+    if not can_be_sent_home(turn.before, visit.need) { continue }
     name = people.of(visit.need.household).name
     promise = order_book.find(turn.before, visit.need, :waiting) else {
       waiting.push(name)
