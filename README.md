@@ -18,8 +18,9 @@ It's written in Stet, whose pages are experimental. This one has only been tried
   let time pass, which skips to the next year in which somebody calls who isn't in the order book.
   Anyone who's still waiting without a promise goes without, and whatever is left on the bench is
   taken apart. You're asked first if any of them could be served, from stock, from the other things
-  on the bench, or by being handed one. Someone with two errands is one figure with two tags. The
-  bench has a key, and on a phone a bar keeps the chalk count, the verdict and the button in view.
+  on the bench, or by being handed one, even if their worn one has to be taken apart first. Someone
+  with two errands is one figure with two tags. The bench has a key, and on a phone a bar keeps the
+  chalk count, the verdict and the button in view.
 - **Households** has each family's story, with each order's years. Its second order depends on
   whether it went without its first.
 - **Biography** draws each square as a thread, through the households, the stock and the waste. Pick
@@ -206,9 +207,9 @@ These are claims in site/src/rules/ and site/src/app.stet, and hold for any sequ
   new order, with no hole recorded against it, and that caller is no longer asking. The ledger
   records the year, and whose it was.
 - The old owner's need had already ended. They still count as having had the thing when it did.
-- Anyone who's offered a thing counts as someone who could be served. Who "Send them away?" goes on
-  to name, and which promises it warns of, are only tested. It can miss a caller who could be handed
-  a thing once their worn one was taken apart (REVIEWS.md).
+- Anyone who's offered a thing counts as someone who could be served. So does anyone with a worn
+  thing, while a sound one of its kind has been given back. Who "Send them away?" goes on to name,
+  and which promises it warns of, are only tested.
 
 **Lost years**
 

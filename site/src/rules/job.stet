@@ -3,7 +3,7 @@ import ./biography { Relative, has_owners, is_tidy, listed }
 import ./drum { SquareId }
 import ./households { Need, circumstance }
 import ./kinds { Kind }
-import ./ledger { Ledger }
+import ./ledger { Ledger, Tenure }
 import ./square { ObjectId }
 import ./wear { Part }
 import ./workshop { Move, Visit }
@@ -28,13 +28,17 @@ pub fn asking_for(book: Ledger, kind: Kind) -> List<Need> {
     .map(visit => visit.need)
 }
 
+fn is_spare(book: Ledger, tenure: Tenure) -> Bool {
+  tenure.status == :finished and book.holes(tenure.object) == 0
+}
+
 // The orders that an object could be handed on to.
 pub fn offers(book: Ledger, object: ObjectId) -> List<Need> {
   claim every need: Need {
     result.has(need) == workshop.is_allowed(book, :hand_on(object, need))
   }
 
-  if book.tenure_of(object).status != :finished or book.holes(object) > 0 { return [] }
+  if not is_spare(book, book.tenure_of(object)) { return [] }
   asking_for(book, book.objects[object].kind)
 }
 
@@ -46,8 +50,8 @@ pub fn servable_with_metal(book: Ledger) -> List<Visit> {
   callers.filter(visit => 0 < visit.squares_wanted(book) <= metal - metal_brought(book, visit))
 }
 
-// Those callers, and anyone who could be handed a thing. That takes no metal, so it can serve them
-// when taking the same thing apart would not.
+// Those callers, and anyone who could be handed a thing, if need be once their worn one is taken
+// apart. That takes no metal, so it can serve them when taking the same thing apart would not.
 pub fn servable(book: Ledger) -> List<Visit> {
   claim every object in 0..book.objects.size {
     every need: Need {
@@ -68,8 +72,11 @@ pub fn servable(book: Ledger) -> List<Visit> {
   }
 
   with_metal = servable_with_metal(book)
-  offered = List.filled_by(book.objects.size, object => offers(book, object)).flatten()
-  workshop.visits(book).filter(visit => with_metal.has(visit) or offered.has(visit.need))
+  spares = book.tenures.filter(tenure => is_spare(book, tenure))
+  workshop.visits(book).filter(visit => {
+    with_metal.has(visit)
+      or (visit.stage is :asking | :worn(_) and spares.any(spare => spare.need.kind == visit.need.kind))
+  })
 }
 
 // Those of them who are in the order book, and whose need would be over when time next stops.
