@@ -1,6 +1,6 @@
-// Drags across the drum that never end. They all need Chromium.
+// Drags across the drum, and how they end. These all need Chromium.
 import test_tabs { BrowserTab, css }
-import ../helpers { open_game, square, text }
+import ../helpers { open_game, press_squares, run_of, save_of, square, text, tray }
 
 with test_tabs
 
@@ -40,4 +40,74 @@ test "chalk doesn't follow a mouse that was let go unheard" {
   expect text(tab, ".count") == "1 of 12 squares chalked"
   tab.hover(css(square("L1")))
   expect text(tab, ".count") == "0 of 12 squares chalked"
+}
+
+type Mishap =
+  | escape
+  | focus_leaves
+  | screen_changes
+  | drum_goes
+  | pointer_is_lost
+  | mouse_moves_on
+  | mouse_leaves
+  | touch_is_canceled
+
+// Starts a drag on A1, which changes the count, and never finishes it.
+fn interrupt_drag(tab: BrowserTab, mishap: Mishap) {
+  (first, count) = (css(square("A1")), text(tab, ".count"))
+  match mishap {
+    :mouse_moves_on | :mouse_leaves => {
+      tab.hover(first)
+      tab.fire_event(first, "pointerdown")
+    }
+    :touch_is_canceled => tab.finger_down(first, 10, 10)
+    else => drag_and_hold(tab)
+  }
+
+  expect text(tab, ".count") != count
+  match mishap {
+    :escape => tab.press("escape")
+    :focus_leaves => tab.press("shift+tab")
+    :screen_changes => for (screen, key) in [("Workshop", "right"), ("Households", "left")] {
+      tab.press_in(screen, key)
+    }
+    :drum_goes => for save in ["broken save", save_of([])] { tab.store(:local, "drum", save) }
+    :pointer_is_lost => tab.fire_event(css(".sheet"), "lostpointercapture")
+    :mouse_moves_on => tab.hover(css(square("L1")))
+    :mouse_leaves => tab.hover(css("h1"))
+    :touch_is_canceled => tab.cancel_touch()
+  }
+}
+
+test "however a drag is cut short, the chalk is as it was, and what's shown is what gets made" {
+  set_time_limit(5m)
+  mishap = Mishap.all[each(0..Mishap.all.size)]
+
+  // A drag that starts on chalk rubs it out, and any other adds some.
+  first = each(0, 1)
+  tab = open_wide()
+  chalked = run_of(first, 11)
+  press_squares(tab, chalked.map(drum.name_of).join(","))
+  interrupt_drag(tab, mishap)
+  expect text(tab, ".count") == "11 of 12 squares chalked"
+  press_squares(tab, "A3")
+  tab.press_in("Make it", "enter")
+  expect tab.stored(:local, "drum") == save_of([:make(tray, chalked + [24])])
+}
+
+test "a drag that does end still counts, by mouse or finger, even if it has left the drum" {
+  set_time_limit(5m)
+  tab = open_wide()
+  if each(false, true) {
+    tab.finger_down(css(square("A1")), 10, 10)
+    for x in [200, 700] { tab.finger_move(css(".sheet"), F64(x), 10) }
+    tab.finger_up()
+  } else {
+    drag_and_hold(tab)
+    tab.point_at(css(".sheet"), 700, 10)
+    tab.pointer_up()
+  }
+
+  tab.click("Make it")
+  expect tab.stored(:local, "drum") == save_of([:make(tray, run_of(0, 12))])
 }
