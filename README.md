@@ -27,6 +27,9 @@ It's written in Stet, whose pages are experimental. This one has only been tried
   a square or an object, by a click, Enter or Space, to find it on the drum.
 - **Ledger** lists where every square is.
 
+Escape gives up a drag, and leaves the chalk as it was. So does anything else that cuts one short:
+moving the focus, leaving the Workshop, or a release of the mouse that the page never hears.
+
 The counter forecasts a thing's first hole at steady use. If its household is busy this year, it
 also gives the year "at this pace", as if every year from now on were busy, so it doesn't give away
 when the busy years end. The thing "should last" if it does at both paces, "will wear through early"

@@ -1,4 +1,5 @@
 // The drum laid flat, with each square where it has always belonged.
+import browser
 import ../rules/chalk { Stroke }
 import ../rules/drum { Cell, SquareId, cell_of }
 import ../rules/ledger { Ledger }
@@ -40,6 +41,14 @@ pub view Sheet(
     on.stroke(finished)
   }
 
+  // A pointer that moves with no button down, anywhere on the page, was let go unheard.
+  task notice_missed_release {
+    run while @stroke is not none
+
+    document.on_pointermove(moved => if moved.buttons == 0 { draw(none) })
+    await until false
+  }
+
   fn move_cursor(from: SquareId, across: Int, down: Int) {
     @cursor = next_square(from, across, down)
     Window.focus("square-{@cursor}")
@@ -53,6 +62,7 @@ pub view Sheet(
     on.pointermove={stretch(event)}
     on.pointerup={finish()}
     on.pointercancel={draw(none)}
+    on.lostpointercapture={draw(none)}
     on.keydown.escape={draw(none)}
   >
     <Margins/>
@@ -71,6 +81,8 @@ pub view Sheet(
         on.pointerdown={if event.button == 0 { draw(tap) }}
         // With this handler, the square follows the pointer beyond its own edges.
         on.pointermove={}
+        // Once the keys or another window have taken the focus, Escape might not be heard.
+        on.blur={if @stroke?.start == id { draw(none) }}
         // A screen reader can click without a pointer.
         on.click={if event.click_count == 0 { on.stroke(tap) }}
         on.keydown.enter={on.stroke(tap)}

@@ -77,6 +77,12 @@ action close_shop() {
 }
 
 view Bench() {
+  // A sheet that has gone can't say that its drag has ended.
+  task give_up_drag {
+    on_exit(() => bench.follow_stroke(none))
+    await until false
+  }
+
   <section class="bench" aria-label="The bench">
     <Tally book={game.book}/>
     <Sheet
