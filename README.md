@@ -274,7 +274,8 @@ These are claims in site/src/rules/ and site/src/app.stet, and hold for any sequ
   year, and that the bench is empty at the end.
 - That replaying a game's moves gives the same ledger, and that 20 games from before the order book
   have the year, squares and orders that they had then, after every move. So do 12 from before
-  things could be handed on, along with their callers, promises, lost years, endings and news.
+  things could be handed on, along with their callers, promises, lost years, endings and news, and
+  12 with handing on, along with each square's lives.
 - The squares that are due back in time, the reason that's given for refusing a promise, and that a
   broken promise ends in "went without".
 - The lost years and the endings of whole games, against an onlooker who counts them year by year.

@@ -60,3 +60,18 @@ test "after each move of 12 games with promises, the callers, endings and news a
   expect codec.hex(digest.digest())
     == "a382286e6765cfa6b2c00f498c8730d03ba081699792cc308929a4fe2d23d75b"
 }
+
+// This one was taken just before a square's story named each of its owners.
+test "after each move of 12 games with handing on, each square's lives are as they were too" {
+  set_time_limit(120s)
+  var digest = Sha256()
+  for seed in 0..12 {
+    for turn in careless_game(seed, may_promise: true, may_hand_on: true) {
+      lives = turn.after.squares.map(square => square.lives().map(object => "{object}").join(" "))
+      digest.add("{save_of([turn.move])} {year_squares_and_orders(turn.after)} {lives.join(",")}\n")
+    }
+  }
+
+  expect codec.hex(digest.digest())
+    == "f1aad68be3892949688c8320a777a48796abe02004f0df9b1d212705ff622e42"
+}
