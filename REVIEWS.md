@@ -1,5 +1,8 @@
 # Reviews
 
+Bugs 1 to 3 have since been fixed. So have three of the points for the owner: the promise that was
+broken with no question, full storage being announced once, and the story that dropped an owner.
+
 ## 2027-01-08, at 420efb3
 
 I found two bugs. Both are rare, and both were seen in the built page, in Chromium.
