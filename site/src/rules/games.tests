@@ -108,7 +108,7 @@ pub fn short_of_hinges() -> List<Move> {
   for (year, household, squares) in jobs {
     while book.year < year { record(edit book, edit moves, :close_shop) }
     visit = workshop.visits(book)
-      .first_where(caller => caller.need.household == household and caller.stage == :asking)
+        .first_where(caller => caller.need.household == household and caller.stage == :asking)
       else panic("they aren't asking")
     chalked = chalk.filled(book, squares, visit.need.kind.size, :thick)
     record(edit book, edit moves, :make(visit.need, chalked))

@@ -65,7 +65,10 @@ pub fn servable(book: Ledger) -> List<Visit> {
   claim every visit in workshop.visits(book) {
     every object in 0..book.objects.size {
       spare = book.tenure_of(object)
-      if visit.stage is :asking | :worn(_) and spare.status == :finished and spare.need.kind == visit.need.kind and book.holes(object) == 0 {
+      if visit.stage is :asking | :worn(_)
+          and spare.status == :finished
+          and spare.need.kind == visit.need.kind
+          and book.holes(object) == 0 {
         result.has(visit)
       }
     }
@@ -75,7 +78,8 @@ pub fn servable(book: Ledger) -> List<Visit> {
   spares = book.tenures.filter(tenure => is_spare(book, tenure))
   workshop.visits(book).filter(visit => {
     with_metal.has(visit)
-      or (visit.stage is :asking | :worn(_) and spares.any(spare => spare.need.kind == visit.need.kind))
+      or (visit.stage is :asking | :worn(_)
+        and spares.any(spare => spare.need.kind == visit.need.kind))
   })
 }
 
