@@ -1,22 +1,18 @@
 // Playing on while the browser refuses to save.
 import random
 import test_tabs { BrowserTab, css, open_tab, wait }
-import ./helpers { open_game, open_save, played, run_of, save_of, text, tray, trunk }
+import ./helpers {
+  make_for, moves_lost, not_done, not_saved, open_game, open_save, played, run_of, save_of, text,
+  tray, trunk,
+}
 import ./rules/workshop { Move }
 
 with test_tabs
 
-const not_saved = "Your changes couldn't be saved on this device."
-const lost = "This tab’s unsaved moves are lost, because another tab changed the game."
-
-fn make_for(tab: BrowserTab, caller: Str) {
-  for control in [caller, "Fill with thin", "Make it"] { tab.click(control) }
-}
-
 fn open_with_unsaved_tray() -> BrowserTab {
   tab = open_game([])
   tab.set_storage_full(true)
-  make_for(tab, "Almaz tray · 12")
+  make_for(tab, "Almaz tray · 12", :thin)
   expect tab.is_visible(not_saved)
   tab.click("Dismiss")
   expect not tab.is_visible(not_saved)
@@ -25,10 +21,10 @@ fn open_with_unsaved_tray() -> BrowserTab {
 
 test "each move that can't be saved brings the message back, until one saves them all" {
   tab = open_with_unsaved_tray()
-  make_for(tab, "Dawit plane · 3")
+  make_for(tab, "Dawit plane · 3", :thin)
   expect tab.is_visible(not_saved) and tab.has_text(css("[aria-live], [role=alert]"), not_saved)
   tab.set_storage_full(false)
-  make_for(tab, "Hirut lamp · 4")
+  make_for(tab, "Hirut lamp · 4", :thin)
   expect not tab.is_visible(not_saved)
   tab.reload()
   expect text(tab, "span.stock") == "77 in stock"
@@ -39,9 +35,9 @@ test "a tab with unsaved moves gives way to another tab's game, says so, and sav
   first.set_storage_full(false)
   open_tab("/").click("Promise it")
   expect text(first, "span.stock, .promises li b") == "Almaz’s coffee tray | 96 in stock"
-  expect first.is_visible(lost)
-  make_for(first, "Dawit plane · 3")
-  expect not first.is_visible(lost) and not first.is_visible(not_saved)
+  expect first.is_visible(moves_lost)
+  make_for(first, "Dawit plane · 3", :thin)
+  expect not first.is_visible(moves_lost) and not first.is_visible(not_saved)
   first.reload()
   expect text(first, "span.stock, .promises li b") == "Almaz’s coffee tray | 93 in stock"
 }
@@ -128,7 +124,7 @@ test "whatever storage and other tabs do, the game that's shown is saved or the 
 
     expect tab.stored(:local, "drum") == save_of(model.saved)
     expect text(tab, "#year") == "{played(model.shown).year}"
-    expect (tab.is_visible(not_saved), tab.is_visible(lost))
+    expect (tab.is_visible(not_saved), tab.is_visible(moves_lost))
       == (model.says_not_saved, model.says_lost)
   }
 }
@@ -146,10 +142,9 @@ test "a tab that slept gives way at its next move, to a save of any sort, and le
   )
 
   tab.store(:local, "drum", theirs, is_heard: false)
-  make_for(tab, "Dawit plane · 3")
+  make_for(tab, "Dawit plane · 3", :thin)
   expect tab.is_visible(shows) and tab.stored(:local, "drum") == theirs
-  expect tab.texts(css(".toast > span"))
-    == ["The game was changed in another tab, so this wasn’t done.", lost]
+  expect tab.texts(css(".toast > span")) == [not_done, moves_lost]
 }
 
 test "an answer is dropped if the unsaved moves were lost while the question was open" {
@@ -158,7 +153,7 @@ test "an answer is dropped if the unsaved moves were lost while the question was
   tab.set_storage_full(false)
   open_tab("/").click("Promise it")
   tab.click("Send them away")
-  expect text(tab, "#year, span.stock") == "1994 | 96 in stock" and tab.is_visible(lost)
+  expect text(tab, "#year, span.stock") == "1994 | 96 in stock" and tab.is_visible(moves_lost)
   expect tab.stored(:local, "drum") == save_of([:promise(tray)])
 }
 
@@ -166,7 +161,7 @@ test "making room by clearing the site's storage loses no unsaved move" {
   tab = open_with_unsaved_tray()
   tab.set_storage_full(false)
   tab.store(:local, "drum", none, is_heard: each(false, true))
-  make_for(tab, "Dawit plane · 3")
+  make_for(tab, "Dawit plane · 3", :thin)
   expect tab.count(css(".toast")) == 0
   tab.reload()
   expect text(tab, "span.stock") == "81 in stock"

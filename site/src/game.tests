@@ -1,13 +1,13 @@
 import random
 import test_tabs { BrowserTab, css, open_tab, wait }
-import ./helpers { lamp, open_game, open_save, plane, press_squares, save_of, text, tray }
+import ./helpers {
+  lamp, not_done, open_game, open_save, plane, press_squares, run_of, save_of, text, tray,
+}
 import ./rules/careless { careless_moves }
 import ./rules/games
 import ./rules/workshop { Move }
 
 with test_tabs
-
-const not_done = "The game was changed in another tab, so this wasn’t done."
 
 // A tab that's frozen, or in the back/forward cache, doesn't hear what other tabs save.
 test "a tab that slept through a whole game catches up, and doesn't erase it" {
@@ -150,8 +150,7 @@ test "a move that's agreed to takes the place of the unplayed ones, and Undo the
   tab.click("Lose the rest")
   expect text(tab, "span.stock") == "81 in stock" and tab.count(css(".notice")) == 0
   expect tab.is_focused(css("#counter"))
-  expect tab.stored(:local, "drum")
-    == save_of([misfit[0], :make(tray, List.filled_by(12, at => 24 + at))])
+  expect tab.stored(:local, "drum") == save_of([misfit[0], :make(tray, run_of(24, 12))])
   tab.click("Undo")
   expect not is_asking(tab) and tab.stored(:local, "drum") == save_of(misfit[..1])
 }
@@ -304,12 +303,7 @@ test "two dropped clicks leave one message, and the chalk" {
   tab.click("Dawit plane · 3")
   press_squares(tab, "A1, B1, C1")
   for first in [24, 36] {
-    tab.store(
-      :local,
-      "drum",
-      save_of([:make(lamp, List.filled_by(4, at => first + at))]),
-      is_heard: false,
-    )
+    tab.store(:local, "drum", save_of([:make(lamp, run_of(first, 4))]), is_heard: false)
     tab.click("Make it")
     expect tab.count(css("[aria-live] *", text: not_done)) == 1
   }

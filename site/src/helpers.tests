@@ -1,6 +1,7 @@
 // Steps that the page's tests share.
 import json
-import test_tabs { BrowserTab, css, open_blank_tab }
+import test_tabs { BrowserTab, css, open_blank_tab, wait }
+import ./rules/chalk { Preference }
 import ./rules/drum { SquareId }
 import ./rules/households { Need }
 import ./rules/ledger { Ledger }
@@ -17,6 +18,11 @@ pub const sign = Need { household: :gizaw, kind: :sign, from: 1994, until: 1997 
 pub const iddir_stove = Need { household: :tsehay, kind: :stove, from: 1994, until: 2003 }
 pub const loom_lamp = Need { household: :gizaw, kind: :lamp, from: 1997, until: 2003 }
 pub const study_lamp = Need { household: :dawit, kind: :lamp, from: 2003, until: 2006 }
+
+// What the page says about a move that it didn't save.
+pub const not_done = "The game was changed in another tab, so this wasn’t done."
+pub const not_saved = "Your changes couldn't be saved on this device."
+pub const moves_lost = "This tab’s unsaved moves are lost, because another tab changed the game."
 
 // So many squares of the drum, in order from `first`. A row has 12, and the lid starts at 72.
 pub fn run_of(first: Int, count: Size) -> List<SquareId> {
@@ -77,3 +83,14 @@ pub fn press_squares(tab: BrowserTab, names: Str) {
 }
 
 pub fn text(tab: BrowserTab, selector: Str) -> Text { tab.texts(css(selector)).join(" | ") }
+
+pub fn make_for(tab: BrowserTab, caller: Str, fill: Preference) {
+  for control in [caller, "Fill with {fill.name}", "Make it"] { tab.click(control) }
+}
+
+// It sends away anyone who's waiting, and outwaits the guard against a double click.
+pub fn let_time_pass(tab: BrowserTab) {
+  tab.click("Let time pass")
+  if tab.is_visible("Send them away") { tab.click("Send them away") }
+  wait(1s)
+}

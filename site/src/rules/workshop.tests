@@ -1,13 +1,8 @@
+import ../helpers { played, run_of }
 import ./households { Household }
 
 fn first_need(household: Household) -> Need {
   orders.all.first_where(order => order.need.household == household)?.need else panic("no story")
-}
-
-fn after(moves: [Move]) -> Ledger {
-  (book, played) = replay(moves)
-  expect played == moves.size
-  book
 }
 
 fn stages(book: Ledger, household: Household) -> List<Stage> {
@@ -19,20 +14,20 @@ fn titles(book: Ledger) -> List<Text> {
 }
 
 test "quiet years are skipped, and a household's next order depends on how its last one ended" {
-  without = after([:close_shop])
+  without = played([:close_shop])
   expect without.year == 1997 and titles(without) == ["street tray", "lorry for Chencha"]
-  served = after([:make(first_need(:hirut), [0, 1, 2, 3]), :close_shop])
+  served = played([:make(first_need(:hirut), [0, 1, 2, 3]), :close_shop])
   expect titles(served) == ["homework lamp", "college trunk", "lorry for Chencha"]
   expect stages(served, :hirut) == [:finished(0), :asking]
 }
 
 // The firebox has 500 microns to lose, at 130 a year. No order is placed in 1998 or 1999.
 test "time stops for a hole in a year when nobody else calls" {
-  stove = Move.make(first_need(:tsehay), List.filled_by(20, at => SquareId(24 + at)))
-  book = after([stove, :close_shop, :close_shop])
+  stove = Move.make(first_need(:tsehay), run_of(24, 20))
+  book = played([stove, :close_shop, :close_shop])
   expect book.year == 1998
   expect visits(book) == [Visit { need: first_need(:tsehay), stage: :worn(0) }]
-  expect after([:close_shop, :close_shop]).year == 2000
+  expect played([:close_shop, :close_shop]).year == 2000
 }
 
 test "an order can't be filled twice, early or late" {
@@ -45,7 +40,7 @@ test "an order can't be filled twice, early or late" {
 }
 
 fn worn_hinges() -> Ledger {
-  after([:make(first_need(:bekele), [64, 65, 66, 67]), :close_shop])
+  played([:make(first_need(:bekele), [64, 65, 66, 67]), :close_shop])
 }
 
 test "a move that's refused changes nothing, and the shop can't close after the last year" {
@@ -84,7 +79,7 @@ test "a worn object that isn't mended is taken apart, and its owner goes without
 }
 
 test "Semhar's story stays open for as long as she's away with the trunk" {
-  var book = after([:make(first_need(:semhar), List.filled_by(18, id => SquareId(id)))])
+  var book = played([:make(first_need(:semhar), run_of(0, 18))])
   while book.year < 2018 {
     expect ending(book, first_need(:semhar)) is none
     play(edit book, :close_shop)

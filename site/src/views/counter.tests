@@ -1,5 +1,5 @@
 import test_tabs { css, open_tab }
-import ../helpers { press_squares, open_game, square, text }
+import ../helpers { make_for, open_game, press_squares, square, text }
 
 with test_tabs
 
@@ -114,9 +114,7 @@ test "the round ends even if several customers can't be served" {
     "Almaz tray · 12", "Zemzem stove · 20", "Tolosa can · 15", "Semhar trunk · 18",
     "Gizaw sign · 10", "Tsehay stove · 20",
   ] {
-    tab.click(caller)
-    tab.click("Fill with thin")
-    tab.click("Make it")
+    make_for(tab, caller, :thin)
   }
 
   expect tab.is_visible("11 squares wanted, 1 in stock") and tab.is_visible("Close for the year")

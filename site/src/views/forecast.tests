@@ -1,5 +1,5 @@
 import test_tabs { BrowserTab, css }
-import ../helpers { open_game, plane, press_squares, text }
+import ../helpers { open_game, plane, press_squares, run_of, text }
 import ../rules/careless { careless_moves }
 import ../rules/households { Need, circumstance }
 import ../rules/workshop { Move }
@@ -44,10 +44,7 @@ test "a household that isn't busy this year gets just the one year" {
 }
 
 // Zemzem is busy in 1996 and 1997. This is her stove, from A3 to J3 and A4 to J4.
-const stove: Move = :make(
-  Need { household: :zemzem, kind: :stove, from: 1994, until: 2000 },
-  List.filled_by(20, at => 24 + at / 10 * 12 + at % 10),
-)
+const stove: Move = :make(helpers.stove, run_of(24, 10) + run_of(36, 10))
 
 test "busy years that lie ahead aren't given away" {
   tab = open_game([stove])

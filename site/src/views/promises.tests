@@ -1,8 +1,8 @@
 import test_tabs { css, open_tab, wait }
 import ../helpers {
-  can, hinges, lamp, open_game, plane, press_squares, run_of, save_of, stove, text, tray, trunk,
+  can, hinges, lamp, make_for, not_done, open_game, plane, press_squares, run_of, save_of, sign,
+  stove, text, tray, trunk,
 }
-import ../rules/households { Need }
 import ../rules/workshop { Move }
 
 with test_tabs
@@ -62,7 +62,7 @@ test "two tabs can't both take the last place" {
     is_heard: false,
   )
   first.click("Promise it")
-  expect first.is_visible("The game was changed in another tab, so this wasn’t done.")
+  expect first.is_visible(not_done)
   expect text(first, ".why-not") == "The order book is full."
   second.reload()
   expect second.texts(css(".promises li b"))
@@ -73,7 +73,7 @@ test "the counter says what's due back in time, and a promise needs no stock" {
   tab = open_game([
     :make(plane, run_of(0, 3)),
     :make(lamp, run_of(3, 4)),
-    :make(Need { household: :gizaw, kind: :sign, from: 1994, until: 1997 }, run_of(7, 10)),
+    :make(sign, run_of(7, 10)),
     :make(trunk, run_of(17, 18)),
     :make(tray, run_of(35, 12)),
   ])
@@ -112,10 +112,7 @@ test "nobody in the book is said to be still waiting" {
 
 test "the question isn't asked if everyone is in the book, and can still be served next time" {
   tab = open_game([:promise(hinges), :close_shop])
-  for caller in ["Hirut tray · 12", "Gizaw lorry · 6"] {
-    for control in [caller, "Fill with thin", "Make it"] { tab.click(control) }
-  }
-
+  for caller in ["Hirut tray · 12", "Gizaw lorry · 6"] { make_for(tab, caller, :thin) }
   tab.click("Let time pass")
   expect text(tab, "#year") == "2000" and tab.is_visible("Bekele promised · 4")
 }

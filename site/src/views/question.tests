@@ -1,6 +1,6 @@
 // Whom "Send them away?" names.
 import test_tabs { BrowserTab, css, wait }
-import ../helpers { open_game, plane, save_of, stove_given_back, text, tray }
+import ../helpers { make_for, open_game, plane, save_of, stove_given_back, text, tray }
 import ../rules/careless { Turn, can_be_sent_home, careless_game }
 import ../rules/games
 import ../rules/order_book
@@ -16,21 +16,17 @@ fn question(tab: BrowserTab) -> Text {
   text(tab, "dialog p")
 }
 
-fn make_for(tab: BrowserTab, caller: Str) {
-  for control in [caller, "Fill with thick", "Make it"] { tab.click(control) }
-}
-
 test "it warns of a promise just before it would be broken, even if nobody else is waiting" {
   tab = open_game([:promise(tray), :promise(plane)])
   expect question(tab)
     == "Still waiting: Zemzem, Bekele, Tolosa, Hirut, Semhar, Gizaw, Tsehay. {do_without} Your promise to Dawit would be broken."
   tab.click("Send them away")
   wait(1s)
-  for caller in ["Hirut tray · 12", "Gizaw lorry · 6"] { make_for(tab, caller) }
+  for caller in ["Hirut tray · 12", "Gizaw lorry · 6"] { make_for(tab, caller, :thick) }
   expect text(tab, "#year, span.stock") == "1997 | 78 in stock"
   expect question(tab) == "Your promise to Almaz would be broken."
   tab.click("Keep working")
-  make_for(tab, "Almaz promised · 12")
+  make_for(tab, "Almaz promised · 12", :thick)
   expect question(tab) == "" and text(tab, "#year") == "2000"
 }
 

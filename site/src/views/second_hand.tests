@@ -1,8 +1,8 @@
 // Handing a thing on, at the counter.
 import test_tabs { BrowserTab, css, wait }
 import ../helpers {
-  lamp_given_back, loom_lamp, open_game, press_squares, run_of, save_of, square, stove_given_back,
-  study_lamp, text,
+  lamp_given_back, let_time_pass, loom_lamp, not_done, open_game, press_squares, run_of, save_of,
+  square, stove_given_back, study_lamp, text,
 }
 import ../rules/games
 import ../rules/households { Need }
@@ -19,12 +19,6 @@ fn open_lamp(first: Int) -> BrowserTab {
 }
 
 fn offers(tab: BrowserTab) -> Text { text(tab, ".offer button, .offer p") }
-
-fn let_time_pass(tab: BrowserTab) {
-  tab.click("Let time pass")
-  if tab.is_visible("Send them away") { tab.click("Send them away") }
-  wait(1s)
-}
 
 test "Hirut's lamp is offered to Gizaw alone, and goes home with him as it is" {
   tab = open_lamp(74)
@@ -149,7 +143,7 @@ test "a tab that slept doesn't hand on a thing that another has taken apart" {
   theirs = save_of(lamp_given_back(74) + [:take_apart(2)])
   tab.store(:local, "drum", theirs, is_heard: false)
   tab.click("Hand it on to Gizaw")
-  expect tab.is_visible("The game was changed in another tab, so this wasn’t done.")
+  expect tab.is_visible(not_done)
   expect tab.stored(:local, "drum") == theirs and offers(tab) == ""
 }
 
