@@ -2,8 +2,8 @@
 import random
 import test_tabs { BrowserTab, css, open_tab, wait }
 import ./helpers {
-  make_for, moves_lost, not_done, not_saved, open_game, open_save, played, run_of, save_of, text,
-  tray, trunk,
+  make_for, moves_lost, not_done, not_saved, open_game, open_save, played, press_squares, run_of,
+  save_of, text, tray, trunk,
 }
 import ./rules/workshop { Move }
 
@@ -182,4 +182,19 @@ test "a new drum that couldn't replace an unreadable save does so once there's r
   for control in controls { tab.click(control) }
   expect tab.stored(:local, "drum") == save and not tab.is_visible(not_saved)
   expect tab.stored(:local, "drum.unread") == "broken save"
+}
+
+test "the message shows just while the game differs from the one that's stored" {
+  tab = open_game([])
+  press_squares(tab, "A1, B1, C1, D1, E1, F1, G1, H1, I1, J1, K1, L1")
+  tab.click("Make it")
+  tab.set_storage_full(true)
+  tab.click("Undo")
+  expect text(tab, "span.stock") == "96 in stock" and tab.is_visible(not_saved)
+  tab.click("Make it")
+  expect text(tab, "span.stock") == "84 in stock" and not tab.is_visible(not_saved)
+  for control in ["Start again", "Fetch a new drum"] { tab.click(control) }
+  expect tab.is_visible("Cut the drum open") and tab.is_visible(not_saved)
+  tab.reload()
+  expect text(tab, "span.stock") == "84 in stock" and not tab.is_visible(not_saved)
 }

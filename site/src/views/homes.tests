@@ -1,6 +1,7 @@
 import test_tabs { css }
 import ../helpers {
-  hinges, iddir_stove, lamp, lamp_given_back, loom_lamp, open_game, stove_given_back, text,
+  hinges, iddir_stove, lamp, lamp_given_back, loom_lamp, open_game, press_squares, run_of,
+  stove_given_back, text,
 }
 
 with test_tabs
@@ -52,4 +53,19 @@ test "each chapter draws the thing as it came, so only the second has the patch"
   patch = ".plate[data-square=\"Lid 1\"]"
   expect (tab.count(css("#home-zemzem {patch}")), tab.count(css("#home-tsehay {patch}"))) == (0, 1)
   expect tab.count(css("#home-tsehay .plate")) == 20
+}
+
+test "a thing that's remade has one chapter, and is a second life for the squares that it kept" {
+  tab = open_game([:make(hinges, run_of(64, 4)), :close_shop])
+  for control in ["Bekele patch · 2", "Take it apart"] { tab.click(control) }
+  press_squares(tab, "G6, H6, Lid 1, Lid 2")
+  for control in ["Make it", "Households"] { tab.click(control) }
+  expect text(tab, "#home-bekele .events")
+    == "Made 1994 · back with a hole 1997 · taken apart 1997 · Made 1997"
+  expect text(tab, "#home-bekele s, #home-bekele .years-lost") == "1997 | 1 of 9 years lost so far"
+  tab.click("Biography")
+  press_squares(tab, "G6")
+  expect text(tab, ".subject .story").ends_with("at 0.47 mm.")
+  expect text(tab, ".subject h2, .subject li")
+    == "G6: 2 lives | Bekele’s shutter hinges 1994 to 1997 | Bekele’s shutter hinges since 1997"
 }

@@ -40,6 +40,19 @@ test "a lamp that had two owners is one thing in its metal's past, under both na
   expect text(tab, ".subject h3, .subject li") == "Its metal was once | {both} 4 squares"
 }
 
+test "a lamp that's picked under its first name is told under its last, with what it became" {
+  tab = open_game(lamp_given_back_twice())
+  for control in ["Take it apart", "Dawit lamp · 4"] { tab.click(control) }
+  press_squares(tab, "Lid 4, Lid 5, Lid 6, A1")
+  for control in ["Make it", "Biography"] { tab.click(control) }
+  tab.press_in("Hirut’s homework lamp, 1994", "enter")
+  expect text(tab, ".subject h2") == "Gizaw’s loom lamp"
+  expect tab.count(css(".square[aria-pressed=true]")) == 4
+  expect tab.texts(css(".subject .events")).last()
+    == "Gizaw’s loom lamp: Second-hand 1997 · given back 2003 · taken apart 2003"
+  expect text(tab, ".subject h3, .subject li") == "It went on to be | Dawit’s study lamp 3 squares"
+}
+
 test "a hole had all three of a lamp's owners, and its patch only the last" {
   tab = open_game(lamp_given_back_twice() + [:hand_on(2, study_lamp), :close_shop, :patch(2, [84])])
   expect story_of(tab, "Lid 3") == [

@@ -1,6 +1,9 @@
 // Whom "Send them away?" names.
 import test_tabs { BrowserTab, css, wait }
-import ../helpers { make_for, open_game, plane, save_of, stove_given_back, text, tray }
+import ../helpers {
+  can, iddir_stove, lamp, make_for, open_game, plane, run_of, save_of, sign, stove,
+  stove_given_back, text, tray, trunk,
+}
 import ../rules/careless { Turn, can_be_sent_home, careless_game }
 import ../rules/games
 import ../rules/order_book
@@ -16,6 +19,10 @@ fn question(tab: BrowserTab) -> Text {
   text(tab, "dialog p")
 }
 
+fn would_be_broken(names: [Text]) -> Text {
+  names.map(name => "Your promise to {name} would be broken.").join(" ")
+}
+
 test "it warns of a promise just before it would be broken, even if nobody else is waiting" {
   tab = open_game([:promise(tray), :promise(plane)])
   expect question(tab)
@@ -28,6 +35,37 @@ test "it warns of a promise just before it would be broken, even if nobody else 
   tab.click("Keep working")
   make_for(tab, "Almaz promised · 12", :thick)
   expect question(tab) == "" and text(tab, "#year") == "2000"
+}
+
+test "it warns of each promise in a sentence of its own, for as long as there's metal to keep it" {
+  tab = open_game([:promise(plane), :promise(lamp), :promise(sign)])
+  for caller in [
+    "Almaz tray · 12", "Zemzem stove · 20", "Tsehay stove · 20", "Tolosa can · 15",
+    "Semhar trunk · 18",
+  ] {
+    make_for(tab, caller, :thin)
+  }
+
+  expect text(tab, "span.stock") == "11 in stock"
+  expect question(tab)
+    == "Still waiting: Bekele. {do_without} {would_be_broken(["Dawit", "Hirut", "Gizaw"])}"
+  tab.click("Keep working")
+  make_for(tab, "Bekele hinges · 4", :thin)
+  expect text(tab, "span.stock") == "7 in stock"
+  expect question(tab) == would_be_broken(["Dawit", "Hirut"])
+}
+
+test "it doesn't warn of a promise that will only be broken later, once its caller is abroad" {
+  tab = open_game([:promise(trunk), :make(stove, run_of(12, 10) + run_of(24, 10)), :close_shop])
+  expect text(tab, "#year") == "1997" and tab.is_visible("Semhar promised · 18")
+  expect question(tab) == "Still waiting: Hirut, Gizaw. {do_without}"
+  tab.click("Send them away")
+  wait(1s)
+  expect text(tab, "#year, .promises li")
+    == "1998 | Semhar’s wedding trunk 18 squares, until 1999 · abroad"
+  expect question(tab) == "Still waiting: Zemzem. {do_without}"
+  tab.click("Send them away")
+  expect text(tab, "#year") == "2000" and tab.is_visible("1999 · Semhar went without")
 }
 
 test "it warns of a promise that handing on would keep" {

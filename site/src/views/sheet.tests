@@ -111,3 +111,43 @@ test "a drag that does end still counts, by mouse or finger, even if it has left
   tab.click("Make it")
   expect tab.stored(:local, "drum") == save_of([:make(tray, run_of(0, 12))])
 }
+
+test "a drag in the Biography follows the square that it began on, and leaves the chalk alone" {
+  set_time_limit(5m)
+  tab = open_wide()
+  press_squares(tab, "A1, B1")
+  tab.click("Biography")
+  tab.drag(css(square("C2")), css(square("F4")))
+  expect text(tab, ".subject h2") == "C2: 0 lives"
+  expect tab.count(css(".square[aria-pressed=true]")) == 1
+  tab.click("Workshop")
+  expect text(tab, ".count") == "2 of 12 squares chalked"
+}
+
+test "a drag that's left unfinished in the Biography never shows as chalk" {
+  set_time_limit(5m)
+  tab = open_wide()
+  press_squares(tab, "A1, B1")
+  tab.click("Biography")
+  tab.finger_down(css(square("C2")), 10, 10)
+  two = "2 of 12 squares chalked"
+  always(
+    () => tab.texts(css(".count")).all(count => count == two),
+    () => {
+      tab.press_in("Biography", "home")
+      tab.finger_up()
+    },
+  )
+
+  expect text(tab, ".count") == two
+}
+
+test "a finger's drag outlasts an Undo that's pressed with the keys" {
+  set_time_limit(5m)
+  tab = open_game([:close_shop])
+  tab.resize(1366, 900)
+  tab.finger_down(css(square("A1")), 10, 10)
+  tab.press_in("Undo", "enter")
+  tab.finger_up()
+  expect text(tab, "#year, .count") == "1994 | 1 of 12 squares chalked"
+}

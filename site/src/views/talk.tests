@@ -1,5 +1,5 @@
 import test_tabs { css }
-import ../helpers { hinges, open_game, text }
+import ../helpers { hinges, iddir_stove, let_time_pass, open_game, run_of, stove_given_back, text }
 
 with test_tabs
 
@@ -23,4 +23,17 @@ test "Bekele's hinges wear through in 2000, but he can't afford to bring them un
   expect text(tab, "#year") == "2002" and text(tab, ".caller") == "Bekele patch · 2"
   expect tab.texts(css(".news h4")).filter(line => line.contains("Bekele"))
     == ["2000 · Bekele is making do", "1999 · Bekele: hard times, no repairs"]
+}
+
+test "busy times that began before a thing was handed on are no news of its new owner" {
+  tab = open_game(stove_given_back())
+  tab.click("Hand it on to Tsehay")
+  let_time_pass(tab)
+  expect text(tab, "#year") == "2003" and tab.is_visible("1996 · Zemzem: busy times, double wear")
+  expect not tab.has_text(css(".news"), "Tsehay: busy times")
+}
+
+test "they are news if she had a stove of her own when they began" {
+  tab = open_game(stove_given_back()[..5] + [:make(iddir_stove, run_of(36, 20)), :close_shop])
+  expect text(tab, "#year") == "2000" and tab.is_visible("1999 · Tsehay: busy times, double wear")
 }
