@@ -25,35 +25,6 @@ test "nine customers want more than there is" {
     == ["Almaz tray · 12", "Dawit plane · 3", "Zemzem stove · 20"]
 }
 
-test "the page asks before it sends anyone away, and Undo brings them back after a reload" {
-  tab = open_game([])
-  tab.click("Let time pass")
-  tab.click("Keep working")
-  expect tab.texts(css("#year")) == ["1994"] and tab.is_disabled("Undo")
-  tab.click("Let time pass")
-  tab.click("Send them away")
-  tab.reload()
-  expect tab.texts(css("#year")) == ["1997"]
-  expect tab.texts(css(".caller")) == ["Hirut tray · 12", "Gizaw lorry · 6"]
-  tab.click("Undo")
-  expect tab.texts(css("#year")) == ["1994"]
-}
-
-// In 1997 there are 10 squares in stock, and 17 on the bench. Hirut's trunk takes 18.
-test "the page asks about callers who could be served from what's on the bench" {
-  moves = games.whole_game(0)
-  tab = open_game(moves[..9])
-  tab.click("Hirut trunk · 18")
-  expect text(tab, ".shortfall") == "You’re 8 squares short."
-  expect tab.is_visible("There’s enough in the other things on the bench.")
-  tab.click("Let time pass")
-  expect tab.has_text(css("dialog"), "Still waiting: Hirut, Gizaw.")
-
-  later = open_game(moves[..17])
-  later.click("Let time pass")
-  expect later.is_visible("Send them away")
-}
-
 test "a careful game leaves a square with nine lives to follow" {
   tab = open_game(games.whole_game(0))
   tab.click("Biography")

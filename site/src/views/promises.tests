@@ -93,30 +93,6 @@ test "the counter says what's due back in time, and a promise needs no stock" {
   expect text(tab, ".promises li") == "Tsehay’s iddir stove 20 squares, until 2003"
 }
 
-test "nobody in the book is said to be still waiting" {
-  tab = open_game([:promise(tray), :close_shop])
-  expect text(tab, ".caller") == "Almaz promised · 12 | Hirut tray · 12 | Gizaw lorry · 6"
-  tab.click("Let time pass")
-  expect text(tab, "dialog p").starts_with("Still waiting: Hirut, Gizaw.")
-  for control in [
-    "Keep working", "Next: Hirut", "Promise it", "Next: Gizaw", "Promise it", "Close for the year",
-  ] {
-    tab.click(control)
-  }
-
-  expect text(tab, "dialog p")
-    == ["Almaz", "Hirut", "Gizaw"].map(name => "Your promise to {name} would be broken.").join(" ")
-  tab.click("Send them away")
-  expect text(tab, "#year") == "2000" and tab.is_visible("Nobody is waiting on a promise.")
-}
-
-test "the question isn't asked if everyone is in the book, and can still be served next time" {
-  tab = open_game([:promise(hinges), :close_shop])
-  for caller in ["Hirut tray · 12", "Gizaw lorry · 6"] { make_for(tab, caller, :thin) }
-  tab.click("Let time pass")
-  expect text(tab, "#year") == "2000" and tab.is_visible("Bekele promised · 4")
-}
-
 test "a worn can is promised once it's taken apart" {
   tab = open_game([:make(can, run_of(0, 12) + run_of(64, 3)), :close_shop, :close_shop])
   tab.click("Tolosa patch · 3")

@@ -1,7 +1,7 @@
-// Whom "Send them away?" names.
+// When "Send them away?" is asked, and whom it names.
 import test_tabs { BrowserTab, css, wait }
 import ../helpers {
-  can, iddir_stove, lamp, make_for, open_game, plane, run_of, save_of, sign, stove,
+  can, hinges, iddir_stove, lamp, make_for, open_game, plane, run_of, save_of, sign, stove,
   stove_given_back, text, tray, trunk,
 }
 import ../rules/careless { Turn, can_be_sent_home, careless_game }
@@ -21,6 +21,58 @@ fn question(tab: BrowserTab) -> Text {
 
 fn would_be_broken(names: [Text]) -> Text {
   names.map(name => "Your promise to {name} would be broken.").join(" ")
+}
+
+test "it asks before it sends anyone away, and Undo brings them back after a reload" {
+  tab = open_game([])
+  tab.click("Let time pass")
+  tab.click("Keep working")
+  expect tab.texts(css("#year")) == ["1994"] and tab.is_disabled("Undo")
+  tab.click("Let time pass")
+  tab.click("Send them away")
+  tab.reload()
+  expect tab.texts(css("#year")) == ["1997"]
+  expect tab.texts(css(".caller")) == ["Hirut tray · 12", "Gizaw lorry · 6"]
+  tab.click("Undo")
+  expect tab.texts(css("#year")) == ["1994"]
+}
+
+// In 1997 there are 10 squares in stock, and 17 on the bench. Hirut's trunk takes 18.
+test "it asks about callers who could be served from what's on the bench" {
+  moves = games.whole_game(0)
+  tab = open_game(moves[..9])
+  tab.click("Hirut trunk · 18")
+  expect text(tab, ".shortfall") == "You’re 8 squares short."
+  expect tab.is_visible("There’s enough in the other things on the bench.")
+  tab.click("Let time pass")
+  expect tab.has_text(css("dialog"), "Still waiting: Hirut, Gizaw.")
+
+  later = open_game(moves[..17])
+  later.click("Let time pass")
+  expect later.is_visible("Send them away")
+}
+
+test "nobody in the book is said to be still waiting" {
+  tab = open_game([:promise(tray), :close_shop])
+  expect text(tab, ".caller") == "Almaz promised · 12 | Hirut tray · 12 | Gizaw lorry · 6"
+  tab.click("Let time pass")
+  expect text(tab, "dialog p").starts_with("Still waiting: Hirut, Gizaw.")
+  for control in [
+    "Keep working", "Next: Hirut", "Promise it", "Next: Gizaw", "Promise it", "Close for the year",
+  ] {
+    tab.click(control)
+  }
+
+  expect text(tab, "dialog p") == would_be_broken(["Almaz", "Hirut", "Gizaw"])
+  tab.click("Send them away")
+  expect text(tab, "#year") == "2000" and tab.is_visible("Nobody is waiting on a promise.")
+}
+
+test "it isn't asked if everyone is in the book, and can still be served next time" {
+  tab = open_game([:promise(hinges), :close_shop])
+  for caller in ["Hirut tray · 12", "Gizaw lorry · 6"] { make_for(tab, caller, :thin) }
+  tab.click("Let time pass")
+  expect text(tab, "#year") == "2000" and tab.is_visible("Bekele promised · 4")
 }
 
 test "it warns of a promise just before it would be broken, even if nobody else is waiting" {
@@ -74,6 +126,19 @@ test "it warns of a promise that handing on would keep" {
     == "Still waiting: Almaz, Zemzem. {do_without} Your promise to Tsehay would be broken."
   for control in ["Keep working", "Hand it on to Tsehay"] { tab.click(control) }
   expect question(tab) == "Still waiting: Almaz, Zemzem. {do_without}"
+}
+
+test "it names someone who could be handed a thing, though there's no metal for them" {
+  tab = open_game(games.short_of_a_stove())
+  tab.click("Almaz stove · 20")
+  expect text(tab, "#year, .shortfall") == "2009 | You’re 16 squares short."
+  expect not tab.is_visible("There’s enough in the other things on the bench.")
+  tab.click("Gizaw returns stove")
+  expect text(tab, ".salvage") == "Taken apart, it would give 12 to stock and 8 to waste."
+  tab.click("Let time pass")
+  expect text(tab, "dialog p").starts_with("Still waiting: Almaz, Tolosa.")
+  for control in ["Keep working", "Hand it on to Almaz", "Let time pass"] { tab.click(control) }
+  expect not tab.is_visible("Send them away")
 }
 
 test "it names someone who could be handed a thing once their worn one was taken apart" {

@@ -119,25 +119,6 @@ test "a stove isn't offered while it's needed, and then keeps a promise to a bus
   expect text(tab, "#year, .totals dd") == "2024 | 1 | 0 | 1 | 1 life"
 }
 
-test "the question names someone who could be handed a thing, though there's no metal for them" {
-  tab = open_game(games.short_of_a_stove())
-  tab.click("Almaz stove · 20")
-  expect text(tab, "#year, .shortfall") == "2009 | You’re 16 squares short."
-  expect not tab.is_visible("There’s enough in the other things on the bench.")
-  tab.click("Gizaw returns stove")
-  expect text(tab, ".salvage") == "Taken apart, it would give 12 to stock and 8 to waste."
-  tab.click("Let time pass")
-  expect text(tab, "dialog p").starts_with("Still waiting: Almaz, Tolosa.")
-  for control in ["Keep working", "Hand it on to Almaz", "Let time pass"] { tab.click(control) }
-  expect not tab.is_visible("Send them away")
-}
-
-test "someone in the book who could be handed a thing isn't said to be still waiting" {
-  tab = open_game(stove_given_back())
-  tab.click("Let time pass")
-  expect text(tab, "dialog p").starts_with("Still waiting: Almaz, Zemzem.")
-}
-
 test "a tab that slept doesn't hand on a thing that another has taken apart" {
   tab = open_lamp(74)
   theirs = save_of(lamp_given_back(74) + [:take_apart(2)])
