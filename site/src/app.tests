@@ -1,5 +1,5 @@
 import test_tabs { css, open_tab, wait }
-import ./helpers { lamp, open_game, plane, save_of, square, text }
+import ./helpers { lamp, open_game, plane, square, text }
 import ./rules/drum { SquareId }
 import ./rules/games
 import ./rules/households { Need }
@@ -152,23 +152,6 @@ test "a double click lets time pass only once" {
   tab.double_click("Let time pass")
   wait(1s)
   expect text(tab, "#year") == "1997" and not tab.is_visible("Send them away")
-}
-
-test "a double click in a tab that has slept doesn't let time pass in the game that it finds" {
-  moves = games.whole_game(0)
-  early = moves[..(moves.find(:close_shop) else 0)]
-  tab = open_game(early)
-  tab.store(:local, "drum", save_of(early[..1]), is_heard: false)
-  tab.double_click("Let time pass")
-  wait(1s)
-  expect tab.stored(:local, "drum") == save_of(early[..1]) and not tab.is_visible("Send them away")
-}
-
-test "a save that can't be read gives a new drum" {
-  tab = open_game([])
-  tab.store(:local, "drum", `{"is_drum_open":true,"moves":[{"patch":[0,[96]]}]}`)
-  tab.reload()
-  expect tab.is_visible("Cut the drum open")
 }
 
 test "aimless clicking in the middle of a game breaks nothing" {

@@ -1,4 +1,4 @@
-import test_tabs { css, open_tab }
+import test_tabs { css }
 import ../helpers { make_for, open_game, press_squares, square, text }
 
 with test_tabs
@@ -63,17 +63,6 @@ test "the drum runs out before the ninth customer" {
   expect not tab.is_visible("There’s enough in the other things on the bench.")
   tab.click("Close for the year")
   expect text(tab, "#year") == "1997"
-}
-
-test "two tabs can't spend the same squares" {
-  first = open_game([])
-  second = open_tab("/")
-  first.click("Dawit plane · 3")
-  press_squares(first, "A1, B1, C1")
-  second.click("Hirut lamp · 4")
-  press_squares(second, "C1, D1, E1, F1")
-  second.click("Make it")
-  expect text(first, ".count") == "2 of 3 squares chalked" and first.is_disabled("Make it")
 }
 
 test "the keys move over the sheet, across its gaps, and chalk it" {

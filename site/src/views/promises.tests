@@ -1,8 +1,5 @@
-import test_tabs { css, open_tab, wait }
-import ../helpers {
-  can, hinges, lamp, make_for, not_done, open_game, plane, press_squares, run_of, save_of, sign,
-  stove, text, tray, trunk,
-}
+import test_tabs { css, wait }
+import ../helpers { can, hinges, lamp, open_game, plane, run_of, sign, stove, text, tray, trunk }
 import ../rules/workshop { Move }
 
 with test_tabs
@@ -31,17 +28,6 @@ test "the book holds three, making one frees its place, and Undo puts it back" {
   expect text(tab, ".promises li") == three_orders
 }
 
-test "a promise is saved, and undoing it brings back its caller with their chalk" {
-  tab = open_game([])
-  press_squares(tab, "A1, B1")
-  tab.click("Promise it")
-  expect tab.stored(:local, "drum") == save_of([:promise(tray)]) and tab.is_focused(css("#counter"))
-  tab.click("Next: Dawit")
-  tab.click("Undo")
-  expect text(tab, "#counter, .count") == "Almaz’s coffee tray | 2 of 12 squares chalked"
-  expect tab.count(css(".promises li")) == 0 and tab.is_enabled("Promise it")
-}
-
 test "the counter warns that time won't stop for a promise, and takes one that it won't stop for" {
   warning = "Time won’t stop for a promise."
   tab = open_game([])
@@ -50,23 +36,6 @@ test "the counter warns that time won't stop for a promise, and takes one that i
   expect tab.has_text(css(".promising"), warning)
   tab.click("Promise it")
   expect text(tab, ".promises li b") == "Dawit’s toy plane" and not tab.is_visible(warning)
-}
-
-test "two tabs can't both take the last place" {
-  first = open_game([:promise(hinges), :promise(can)])
-  second = open_tab("/")
-  first.store(
-    :local,
-    "drum",
-    save_of([:promise(hinges), :promise(can), :promise(stove)]),
-    is_heard: false,
-  )
-  first.click("Promise it")
-  expect first.is_visible(not_done)
-  expect text(first, ".why-not") == "The order book is full."
-  second.reload()
-  expect second.texts(css(".promises li b"))
-    == ["Bekele’s shutter hinges", "Tolosa’s watering can", "Zemzem’s sambusa stove"]
 }
 
 test "the counter says what's due back in time, and a promise needs no stock" {

@@ -103,16 +103,6 @@ test "thickness changes the story, and Undo goes back to the customer and their 
   expect tab.has_text(css(".speech"), "very nearly flies")
 }
 
-test "a save that breaks the rules is played as far as it can be, and goes on from there" {
-  tab = open_game([:make(plane, [0, 1, 2]), :make(lamp, [2, 3, 4, 5]), :close_shop])
-  expect text(tab, "#year") == "1994" and tab.is_visible("Hirut lamp · 4")
-  tab.click("Fill with thin")
-  tab.click("Make it")
-  tab.click("Lose the rest")
-  tab.reload()
-  expect text(tab, ".tally p") == "81 in stock + 15 in objects + 0 waste = 96 squares"
-}
-
 test "the bench's key shows the very marks that are on the drum" {
   tab = open_1997()
   expect text(tab, ".key li:has(.hole)") == "Red cross: a hole in that thing"

@@ -1,8 +1,8 @@
 // Handing a thing on, at the counter.
 import test_tabs { BrowserTab, css, wait }
 import ../helpers {
-  lamp_given_back, let_time_pass, loom_lamp, not_done, open_game, press_squares, run_of, save_of,
-  square, stove_given_back, study_lamp, text,
+  lamp_given_back, let_time_pass, loom_lamp, open_game, press_squares, run_of, save_of, square,
+  stove_given_back, study_lamp, text,
 }
 import ../rules/games
 import ../rules/households { Need }
@@ -43,17 +43,6 @@ test "Hirut's lamp is offered to Gizaw alone, and goes home with him as it is" {
   tab.click("Biography")
   press_squares(tab, "Lid 3")
   expect text(tab, ".subject h2") == "Lid 3: 1 life"
-}
-
-test "it's saved, and Undo puts it back on the bench" {
-  tab = open_lamp(74)
-  tab.click("Hand it on to Gizaw")
-  expect tab.stored(:local, "drum") == save_of(lamp_given_back(74) + [:hand_on(2, loom_lamp)])
-  tab.reload()
-  expect tab.is_visible("Gizaw served") and tab.is_visible("Lid 3, 0.93 mm, in Gizaw’s loom lamp")
-  tab.click("Undo")
-  expect text(tab, "#counter") == "Hirut’s homework lamp" and tab.is_visible("Hand it on to Gizaw")
-  expect tab.is_visible("Hirut returns lamp") and tab.is_visible("Gizaw lamp · 4")
 }
 
 test "it sees Gizaw through, and is offered to two more" {
@@ -117,25 +106,6 @@ test "a stove isn't offered while it's needed, and then keeps a promise to a bus
     == "2003 | Tsehay’s iddir stove | 6 of 9 years lost: got by."
   while tab.is_visible("Let time pass") { let_time_pass(tab) }
   expect text(tab, "#year, .totals dd") == "2024 | 1 | 0 | 1 | 1 life"
-}
-
-test "a tab that slept doesn't hand on a thing that another has taken apart" {
-  tab = open_lamp(74)
-  theirs = save_of(lamp_given_back(74) + [:take_apart(2)])
-  tab.store(:local, "drum", theirs, is_heard: false)
-  tab.click("Hand it on to Gizaw")
-  expect tab.is_visible(not_done)
-  expect tab.stored(:local, "drum") == theirs and offers(tab) == ""
-}
-
-test "handing on asks first if a save's unplayed moves would be lost" {
-  moves = lamp_given_back(74) + [:hand_on(0, loom_lamp), :close_shop]
-  tab = open_game(moves)
-  for control in ["Hirut returns lamp", "Hand it on to Gizaw"] { tab.click(control) }
-  expect text(tab, "dialog p") == "2 unplayed moves would be lost."
-  expect tab.stored(:local, "drum") == save_of(moves)
-  tab.click("Lose the rest")
-  expect tab.stored(:local, "drum") == save_of(lamp_given_back(74) + [:hand_on(2, loom_lamp)])
 }
 
 // Semhar's tray is Almaz's keepsake from 2021.

@@ -1,11 +1,11 @@
 // Playing on while the browser refuses to save.
 import random
 import test_tabs { BrowserTab, css, open_tab, wait }
-import ./helpers {
+import ../helpers {
   make_for, moves_lost, not_done, not_saved, open_game, open_save, played, press_squares, run_of,
   save_of, text, tray, trunk,
 }
-import ./rules/workshop { Move }
+import ../rules/workshop { Move }
 
 with test_tabs
 
@@ -27,7 +27,7 @@ test "each move that can't be saved brings the message back, until one saves the
   make_for(tab, "Hirut lamp · 4", :thin)
   expect not tab.is_visible(not_saved)
   tab.reload()
-  expect text(tab, "span.stock") == "77 in stock"
+  expect text(tab, ".tally p") == "77 in stock + 19 in objects + 0 waste = 96 squares"
 }
 
 test "a tab with unsaved moves gives way to another tab's game, says so, and saves again" {

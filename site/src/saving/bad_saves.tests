@@ -1,123 +1,16 @@
+// Saves that can't be read, or that have a move which the rules refuse.
 import random
-import test_tabs { BrowserTab, css, open_tab, wait }
-import ./helpers {
-  lamp, not_done, open_game, open_save, plane, press_squares, run_of, save_of, text, tray,
+import test_tabs { BrowserTab, css, wait }
+import ../helpers {
+  lamp, lamp_given_back, loom_lamp, not_done, open_game, open_save, plane, press_squares, run_of,
+  save_of, text, tray,
 }
-import ./rules/careless { careless_moves }
-import ./rules/games
-import ./rules/workshop { Move }
+import ../rules/careless { careless_moves }
+import ../rules/games
+import ../rules/workshop { Move }
+import ./controls { controls, open_before }
 
 with test_tabs
-
-// A tab that's frozen, or in the back/forward cache, doesn't hear what other tabs save.
-test "a tab that slept through a whole game catches up, and doesn't erase it" {
-  tab = open_game([:make(plane, [0, 1, 2])])
-  tab.click("Fill with thin")
-  tab.store(:local, "drum", save_of(games.whole_game(0)), is_heard: false)
-  tab.click(each("Make it", "Undo"))
-  expect text(tab, "#year") == "2024"
-  tab.reload()
-  expect text(tab, "#year") == "2024"
-}
-
-test "a click that's dropped says so aloud, until the next move or until that's dismissed" {
-  finished = save_of(games.whole_game(0))
-  tab = open_game([])
-  tab.click("Fill with thin")
-  tab.store(:local, "drum", finished, is_heard: false)
-  tab.click("Make it")
-  expect tab.is_visible(not_done) and tab.has_text(css("[aria-live]"), not_done)
-  expect text(tab, "#year") == "2024" and tab.stored(:local, "drum") == finished
-
-  // Waiting, looking round and declining a question aren't moves.
-  wait(10m)
-  for control in ["Ledger", "Start again", "Cancel"] { tab.click(control) }
-  expect tab.is_visible(not_done)
-  tab.click(each("Undo", "OK", "Dismiss"))
-  expect not tab.is_visible(not_done)
-}
-
-test "a caller who came back while the question was open isn't sent away by its answer" {
-  first = open_game([:make(plane, [0, 1, 2])])
-  first.click("Let time pass")
-  open_tab("/").click("Undo")
-  first.click("Send them away")
-  expect text(first, "#year") == "1994" and first.is_visible("Dawit plane · 3")
-}
-
-type OtherTab = idle | played_on | went_back | played_another_game
-
-// Whether a control is sure to be there for a player whose next move is this one.
-fn can_use(control: Str, next: Move) -> Bool {
-  match control {
-    "Make it" => next is :make(_, _)
-    "Patch it" => next is :patch(_, _)
-    "Take it apart" => next is :take_apart(_)
-    else => true
-  }
-}
-
-const controls: List<Text> = [
-  "Make it", "Patch it", "Take it apart", "Let time pass", "Undo", "Start again",
-]
-
-// Opens a game at a drawn point where the control can be used, and gives the number of moves so
-// far.
-fn open_before(control: Str, moves: [Move], edit rng: random.Rng) -> (BrowserTab, Int) {
-  points = List.filled_by(moves.size, at => at).filter(at => at > 0 and can_use(control, moves[at]))
-  shown = points[rng.below(points.size)]
-
-  // Undo brings up that move's caller, with their chalk.
-  tab = open_game(moves[..shown + 1])
-  tab.click("Undo")
-  (tab, shown)
-}
-
-test "a control changes the saved game just when that's the game that the player was shown" {
-  set_time_limit(5m)
-  control = controls[each(0..controls.size)]
-  other: OtherTab = each(:idle, :played_on, :went_back, :played_another_game)
-  seed = each(0..2)
-
-  var rng = random.new(seed)
-  moves = careless_moves(seed).first_items(40).list()
-  (tab, shown) = open_before(control, moves, edit rng)
-  others_moves = match other {
-    :idle => moves[..shown].list()
-    :played_on => moves[..shown + 1 + rng.below(moves.size - shown)].list()
-    :went_back => moves[..rng.below(shown)].list()
-    :played_another_game => careless_moves(seed + 1).first_items(shown).list()
-  }
-
-  newest = save_of(others_moves)
-  tab.store(:local, "drum", newest, is_heard: false)
-  tab.click(control)
-  for yes in ["Send them away", "Fetch a new drum"] {
-    if not tab.is_visible(yes) { continue }
-    tab.store(:local, "drum", newest, is_heard: each(false, true))
-    tab.click(yes)
-  }
-
-  expect (tab.stored(:local, "drum") != newest) == (other == :idle)
-  expect tab.is_visible(not_done) == (other != :idle)
-  if other != :idle {
-    (theirs, _) = workshop.replay(others_moves)
-    expect text(tab, "#year, span.stock") == "{theirs.year} | {theirs.tally().stock} in stock"
-  }
-}
-
-test "a game goes on while it can't be saved, and all of it is saved once it can be" {
-  tab = open_game([])
-  for is_full in [true, true, false] {
-    tab.set_storage_full(is_full)
-    tab.click("Fill with thin")
-    tab.click("Make it")
-    tab.click(css(".counter .end"))
-  }
-
-  tab.reload()
-  expect text(tab, ".tally p") == "61 in stock + 35 in objects + 0 waste = 96 squares"
-}
 
 // The lamp is refused, since its squares have gone into the plane.
 const misfit: List<Move> = [
@@ -143,6 +36,16 @@ test "a save with a refused move says so on every screen, and Undo asks before i
   }
 }
 
+test "a save that breaks the rules is played as far as it can be, and goes on from there" {
+  tab = open_game([:make(plane, [0, 1, 2]), :make(lamp, [2, 3, 4, 5]), :close_shop])
+  expect text(tab, "#year") == "1994" and tab.is_visible("Hirut lamp · 4")
+  tab.click("Fill with thin")
+  tab.click("Make it")
+  tab.click("Lose the rest")
+  tab.reload()
+  expect text(tab, ".tally p") == "81 in stock + 15 in objects + 0 waste = 96 squares"
+}
+
 test "a move that's agreed to takes the place of the unplayed ones, and Undo then asks nothing" {
   tab = open_game(misfit)
   press_squares(tab, "A3, B3, C3, D3, E3, F3, G3, H3, I3, J3, K3, L3")
@@ -161,6 +64,16 @@ test "a promise asks before it loses the unplayed moves" {
   expect tab.stored(:local, "drum") == save_of(misfit)
   for control in ["Promise it", "Lose the rest"] { tab.click(control) }
   expect tab.stored(:local, "drum") == save_of([misfit[0], :promise(tray)])
+}
+
+test "handing on asks first if a save's unplayed moves would be lost" {
+  moves = lamp_given_back(74) + [:hand_on(0, loom_lamp), :close_shop]
+  tab = open_game(moves)
+  for control in ["Hirut returns lamp", "Hand it on to Gizaw"] { tab.click(control) }
+  expect text(tab, "dialog p") == "2 unplayed moves would be lost."
+  expect tab.stored(:local, "drum") == save_of(moves)
+  tab.click("Lose the rest")
+  expect tab.stored(:local, "drum") == save_of(lamp_given_back(74) + [:hand_on(2, loom_lamp)])
 }
 
 test "letting time pass asks once, about both the unplayed moves and the callers" {
@@ -191,6 +104,14 @@ test "an unreadable save from another tab is announced, and can be replaced by a
   wait(3s)
   expect text(tab, "span.stock") == "96 in stock" and tab.count(css(".notice")) == 0
   expect tab.stored(:local, "drum") == if is_full { "broken save" } else { save_of([]) }
+}
+
+test "a save with a square that isn't on the drum can't be read" {
+  tab = open_game([])
+  tab.store(:local, "drum", `{"is_drum_open":true,"moves":[{"patch":[0,[96]]}]}`)
+  tab.reload()
+  expect tab.is_visible("Cut the drum open")
+  expect text(tab, ".notice") == "There’s a saved game here that can’t be read."
 }
 
 test "a save that can't be read is only replaced once the player agrees" {
@@ -296,18 +217,4 @@ test "a dropped answer is explained even if the screen that asked has gone" {
   answer(tab, true)
   expect tab.is_visible(not_done) and tab.stored(:local, "drum") == newest
   expect tab.is_visible("Cut the drum open") == not is_cutting
-}
-
-test "two dropped clicks leave one message, and the chalk" {
-  tab = open_game([])
-  tab.click("Dawit plane · 3")
-  press_squares(tab, "A1, B1, C1")
-  for first in [24, 36] {
-    tab.store(:local, "drum", save_of([:make(lamp, run_of(first, 4))]), is_heard: false)
-    tab.click("Make it")
-    expect tab.count(css("[aria-live] *", text: not_done)) == 1
-  }
-
-  tab.click("Make it")
-  expect text(tab, "span.stock") == "89 in stock" and not tab.is_visible(not_done)
 }
