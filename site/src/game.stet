@@ -2,8 +2,8 @@
 // so not even a save that was edited by hand can break the ledger's rules.
 import json { Json }
 import storage
-import widgets/dialog
 import widgets/toasts
+import ./questions { Question }
 import ./rules/square { last_year }
 import ./rules/workshop { Move }
 
@@ -50,28 +50,9 @@ pub spec fn is_onward_or_one_back(before: Stored, next: Saved) -> Bool {
       or (game.moves.starts_with(next.moves) and next.moves.size == game.moves.size - 1))
 }
 
-pub data Question {
-  title: Text,
-  detail: Text,
-  accept: Text,
-  decline: Text? = none,
-  is_destructive: Bool = true,
-}
-
 // Returns whether the game became `next`. If there's a question, the player has to agree first.
 fn save(shown: Stored, next: Saved, question: Question?) -> Bool {
-  if question is some(asked) {
-    if not await dialog.confirm(
-      asked.title,
-      asked.detail,
-      accept: asked.accept,
-      decline: asked.decline,
-      is_destructive: asked.is_destructive,
-    ) {
-      return false
-    }
-  }
-
+  if question is some(asked) and not await questions.ask(asked) { return false }
   replace_save(shown, next)
 }
 
@@ -131,14 +112,7 @@ fn save_moves(undone: Size, added: [Move], question: Question?) -> Bool {
   next = Saved { is_drum_open: true, moves: shown.moves[..played - undone].list() + added }
   unplayed = shown.moves.size - played
   if unplayed == 0 { return await save(:game(shown), next, question) }
-
-  loss = "{unplayed.with_noun("unplayed move", "unplayed moves")} would be lost."
-  await save(:game(shown), next, Question {
-    title: "Lose the rest of the saved game?",
-    detail: if question is some(also) { "{loss} {also.detail}" } else { loss },
-    accept: "Lose the rest",
-    decline: "Keep the save",
-  })
+  await save(:game(shown), next, questions.lose_unplayed_moves(unplayed, question))
 }
 
 pub fn open_drum() -> Bool {
@@ -147,16 +121,7 @@ pub fn open_drum() -> Bool {
     return await save(shown, Saved { ..game, is_drum_open: true }, none)
   }
 
-  await save(
-    shown,
-    Saved { is_drum_open: true },
-    Question {
-      title: "Replace the saved game?",
-      detail: "It can’t be read, and a new drum would take its place.",
-      accept: "Replace it",
-      decline: "Keep the save",
-    },
-  )
+  await save(shown, Saved { is_drum_open: true }, questions.replace_unreadable_save)
 }
 
 pub fn play(move: Move, question: Question? = none) -> Bool {
@@ -169,14 +134,4 @@ pub fn undo() -> Move? {
   if await save_moves(1, [], none) { undone } else { none }
 }
 
-pub fn start_again() -> Bool {
-  await save(
-    stored(),
-    Saved {},
-    Question {
-      title: "Start again?",
-      detail: "This drum’s biography will be lost.",
-      accept: "Fetch a new drum",
-    },
-  )
-}
+pub fn start_again() -> Bool { await save(stored(), Saved {}, questions.start_again) }

@@ -2,9 +2,7 @@
 import widgets/tabs
 import ../bench
 import ../game
-import ../rules/job
-import ../rules/ledger { Ledger }
-import ../story/people
+import ../questions
 import ./closing { Closing }
 import ./counter { ChalkBar, Counter }
 import ./promises { Promises }
@@ -37,37 +35,11 @@ pub view Stall() {
   </div>
 }
 
-// What the player should know before time passes.
-fn warnings_for(book: Ledger) -> List<Text> {
-  var warnings = List<Text>()
-  names = job.servable(book)
-    .filter(visit => not visit.is_promised(book))
-    .map(visit => people.of(visit.need.household).name)
-  if not names.is_empty() {
-    warnings.push("Still waiting: {names.join(", ")}. Whoever leaves now will have to do without.")
-  }
-
-  for visit in job.promises_at_stake(book) {
-    warnings.push("Your promise to {people.of(visit.need.household).name} would be broken.")
-  }
-
-  warnings
-}
-
 action close_shop() {
   skip if running
 
   shown = copy game.book
-  warnings = warnings_for(shown)
-  question = game.Question {
-    title: "Send them away?",
-    detail: warnings.join(" "),
-    accept: "Send them away",
-    decline: "Keep working",
-    is_destructive: false,
-  }
-
-  if await game.play(:close_shop, question: if warnings.is_empty() { none } else { question }) {
+  if await game.play(:close_shop, question: questions.send_them_away(shown)) {
     bench.clear()
     Window.focus("year")
   }
