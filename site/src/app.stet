@@ -7,6 +7,7 @@ import widgets/tooltips
 import ./art/picture { Outlines }
 import ./bench
 import ./game
+import ./saving/this_tab
 import ./screens { Screen }
 import ./views/homes { Homes }
 import ./views/lives { Lives }
@@ -16,11 +17,11 @@ import ./views/register { Register }
 import ./views/stall { Stall }
 
 // Unless the player has agreed, the page drops no saved move but the one that Undo takes back.
-claim before game.replace_save(shown, next) {
+claim before this_tab.replace_if_unchanged(shown, next) {
   dialog.confirm returned true or game.is_onward_or_one_back(shown, next)
 }
 
-claim never uses Storage.set except [game.replace_save]
+claim never uses Storage.set except [this_tab.replace_if_unchanged]
 
 view Page() {
   if game.is_drum_open and not opening.is_cutting { <Workshop/> } else { <Opening/> }

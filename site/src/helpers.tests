@@ -57,10 +57,11 @@ pub fn played(moves: [Move]) -> Ledger {
   book
 }
 
-data Saved is json.Json { is_drum_open: Bool, moves: List<Move> }
+// The saved format, written out again so that a change to the page's would be noticed.
+data SavedFormat is json.Json { is_drum_open: Bool, moves: List<Move> }
 
 pub fn save_of(moves: [Move]) -> Text {
-  json.encode(Saved { is_drum_open: true, moves: moves.list() })
+  json.encode(SavedFormat { is_drum_open: true, moves: moves.list() })
 }
 
 pub fn open_save(save: Str) -> BrowserTab {
