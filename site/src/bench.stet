@@ -4,10 +4,10 @@ import ./rules/chalk { Preference, Stroke }
 import ./rules/drum { SquareId }
 import ./rules/households { Need }
 import ./rules/job
+import ./views/sheet
 
 var chosen: Need? = none
 var marks = Map<Need, List<SquareId>>()
-var stroke: Stroke? = none
 
 pub live visit = game.visits.first_where(visit => visit.need == @chosen) else game.visits.first()
 pub live wanted = @visit?.squares_wanted(game.book) else 0
@@ -20,8 +20,8 @@ live settled: List<SquareId> = if @visit is some(visit) and @marks.get(visit.nee
   []
 }
 
-// This includes the stroke that's being drawn.
-pub live chalked = if @stroke is some(stroke) {
+// This includes the stroke that's being dragged.
+pub live chalked = if sheet.drag is some(stroke) {
   chalk.after_stroke(game.book, @settled, stroke, @wanted)
 } else {
   @settled
@@ -43,7 +43,7 @@ pub live next_visit = {
 pub fn turn_to(need: Need) { @chosen = need }
 
 pub fn clear() {
-  (@chosen, @stroke) = (none, none)
+  @chosen = none
   @marks = Map()
 }
 
@@ -51,8 +51,6 @@ pub fn mark(squares: [SquareId]) {
   current = @visit else return
   @marks[current.need] = squares.list()
 }
-
-pub fn follow_stroke(drawn: Stroke?) { @stroke = drawn }
 
 pub fn finish_stroke(drawn: Stroke) {
   mark(chalk.after_stroke(game.book, @settled, drawn, @wanted))

@@ -12,40 +12,38 @@ const top = -24
 const width = 528
 const height = 484
 
-// `on.drag` follows a stroke as it's drawn, and gets none when that ends or is given up.
-// `on.stroke` gets each finished one. A click or a key press is a stroke over one square.
-pub view Sheet(
-  book: Ledger,
-  marked: [SquareId],
-  tile: view(SquareId),
-  on.drag: Stroke?,
-  on.stroke: Stroke,
-) {
-  var stroke: Stroke? = none
+// The stroke that's being dragged. The page shows one sheet at a time, and a drag never outlasts
+// its sheet. It counts only if it ends in `finish`, and every other way to end is a `give_up`.
+pub var drag: Stroke? = none
+
+fn give_up() { @drag = none }
+
+// `on.stroke` gets each finished stroke. A click or a key press is a stroke over one square.
+pub view Sheet(book: Ledger, marked: [SquareId], tile: view(SquareId), on.stroke: Stroke) {
   var cursor: SquareId = 0
 
-  fn draw(next: Stroke?) {
-    @stroke = next
-    on.drag(next)
-  }
-
   fn stretch(event: PointerEvent) {
-    begun = @stroke else return
+    begun = @drag else return
     corner = cell_under(event) else return
-    if corner != begun.corner { draw(Stroke { ..begun, corner }) }
+    if corner != begun.corner { @drag = Stroke { ..begun, corner } }
   }
 
   fn finish() {
-    finished = copy @stroke else return
-    draw(none)
+    finished = copy @drag else return
+    @drag = none
     on.stroke(finished)
+  }
+
+  task give_up_when_gone {
+    on_exit(() => give_up())
+    await until false
   }
 
   // A pointer that moves with no button down, anywhere on the page, was let go unheard.
   task notice_missed_release {
-    run while @stroke is not none
+    run while @drag is not none
 
-    document.on_pointermove(moved => if moved.buttons == 0 { draw(none) })
+    document.on_pointermove(moved => if moved.buttons == 0 { give_up() })
     await until false
   }
 
@@ -61,9 +59,9 @@ pub view Sheet(
     aria-label="The drum, laid flat"
     on.pointermove={stretch(event)}
     on.pointerup={finish()}
-    on.pointercancel={draw(none)}
-    on.lostpointercapture={draw(none)}
-    on.keydown.escape={draw(none)}
+    on.pointercancel={give_up()}
+    on.lostpointercapture={give_up()}
+    on.keydown.escape={give_up()}
   >
     <Margins/>
     for id in drum.all_squares {
@@ -78,11 +76,11 @@ pub view Sheet(
         aria-pressed={marked.has(id)}
         data-tip={words.describe_square(book, id)}
         tabindex={if id == @cursor { 0 } else { -1 }}
-        on.pointerdown={if event.button == 0 { draw(tap) }}
+        on.pointerdown={if event.button == 0 { @drag = tap }}
         // With this handler, the square follows the pointer beyond its own edges.
         on.pointermove={}
         // Once the keys or another window have taken the focus, Escape might not be heard.
-        on.blur={if @stroke?.start == id { draw(none) }}
+        on.blur={if @drag?.start == id { give_up() }}
         // A screen reader can click without a pointer.
         on.click={if event.click_count == 0 { on.stroke(tap) }}
         on.keydown.enter={on.stroke(tap)}

@@ -49,18 +49,11 @@ action close_shop() {
 }
 
 view Bench() {
-  // A sheet that has gone can't say that its drag has ended.
-  task give_up_drag {
-    on_exit(() => bench.follow_stroke(none))
-    await until false
-  }
-
   <section class="bench" aria-label="The bench">
     <Tally book={game.book}/>
     <Sheet
       book={game.book}
       marked={bench.chalked}
-      on.drag={bench.follow_stroke(value)}
       on.stroke={bench.finish_stroke(value)}
     >
       view tile(id) {
