@@ -35,8 +35,8 @@ pub data Run { left: F64, right: F64, y: F64 }
 // An object has a band with each of its owners. It stops short of its years at each end, to leave
 // room for its threads to turn.
 pub fn band(book: Ledger, tenure: Tenure) -> Run {
-  start = F64(tenure.events[0].year)
-  end = biography.end_of(tenure).map(year => F64(year))
+  start = F64(tenure.start_year())
+  end = tenure.year_gone().map(year => F64(year))
   margin = min(0.65, 0.3 * ((end else F64(book.year + 1)) - start))
   Run {
     left: x_of(book, start + margin),

@@ -84,11 +84,6 @@ pub fn parts_at_start(book: Ledger, tenure: Tenure) -> List<Part> {
   tenure.handover?.parts else parts_when_new(book, tenure.object)
 }
 
-// The year in which an object left this owner, if it has.
-pub fn end_of(tenure: Tenure) -> Int? {
-  if tenure.status == :gone { Int(tenure.events[tenure.events.size - 1].year) } else { none }
-}
-
 // The part of a life that was spent with one owner.
 pub data Holding { need: Need, from: Int, until: Int? }
 
@@ -115,8 +110,8 @@ pub fn Life.time_with(self, tenure: Tenure) -> Holding? {
   claim (result is not none) == @meets(tenure)
 
   if tenure.object != @object { return none }
-  from = max(@from, tenure.events[0].year)
-  until = match (@exit, end_of(tenure)) {
+  from = max(@from, tenure.start_year())
+  until = match (@exit, tenure.year_gone()) {
     (some(step), some(end)) => some(min(Int(step.year), end))
     (some(step), none) => some(Int(step.year))
     (none, end) => end

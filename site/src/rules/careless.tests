@@ -73,7 +73,7 @@ test "these games have patches, remakings and things left on the bench" {
   turns = List.filled_by(20, seed => careless_game(seed)).flatten()
   expect turns.any(turn => turn.move is :patch(_, _))
   expect turns.any(
-    turn => turn.move is :make(need, _) and workshop.latest_tenure(turn.before, need) is not none
+    turn => turn.move is :make(need, _) and turn.before.latest_tenure(need) is not none
   )
   expect turns.any(
     turn => turn.move == :close_shop and turn.before.tenures.any(tenure => tenure.status == :worn)

@@ -236,7 +236,7 @@ pub fn forecast(book: Ledger, visit: Visit, chalked: [SquareId]) -> Forecast? {
     workshop.play(edit trial, move) catch _ { return none }
   }
 
-  forecast_for(trial, trial.tenures[try workshop.latest_tenure(trial, visit.need)].object)
+  forecast_for(trial, trial.tenures[try trial.latest_tenure(visit.need)].object)
 }
 
 // This is tried on a copy too, so it's the forecast that the new owner would go home with.

@@ -38,6 +38,21 @@ pub data Tenure {
   handover: Handover? = none,
 }
 
+// The year in which the thing was made for this owner, or handed on to them.
+pub fn Tenure.start_year(self) -> Year { @events[0].year }
+
+// A tenure has two ends, and the difference is meant. This is when the metal left its owner, by
+// being taken apart or handed on. So a keepsake is still theirs, and so is a thing on the bench.
+pub fn Tenure.year_gone(self) -> Int? {
+  if @status == :gone { Int(@events[@events.size - 1].year) } else { none }
+}
+
+// This is when its owner stopped using it for good. That's so as soon as it's given back or kept,
+// but a worn thing may yet be patched.
+pub fn Tenure.year_use_ended(self) -> Year? {
+  @events.first_where(event => event.what is :finished | :kept | :taken_apart)?.year
+}
+
 // `tenure` is its latest, which says whose it is and where it stands.
 pub data Object { kind: Kind, made: Year, tenure: TenureId }
 
@@ -70,6 +85,14 @@ spec fn Tenure.agrees_with_events(self, year: Year) -> Bool {
       :handed_on => @status == :gone and @has_served()
     }
     and if @has_served() { @need.until <= year }
+}
+
+// Its first event is the only one that brings the thing, and only its last can take it away.
+spec fn Tenure.begins_and_ends_once(self) -> Bool {
+  every at, event in @events {
+    (event.what is :made | :received) == (at == 0)
+      and if event.what is :taken_apart | :handed_on { at == @events.size - 1 }
+  }
 }
 
 // An order that was promised in `year`. Only a tenure that begins afterward can keep the promise,
@@ -123,6 +146,7 @@ pub type Ledger {
   claim every square in @squares { has_real_past(square, @objects, @tenures) }
   // Callers and endings are read from a tenure's events, so those have to agree with its status.
   claim every tenure in @tenures { tenure.agrees_with_events(@year) }
+  claim every tenure in @tenures { tenure.begins_and_ends_once() }
 
 spec fn has_real_past(square: Square, objects: [Object], tenures: [Tenure]) -> Bool {
   every step in square.history {
@@ -186,6 +210,11 @@ pub fn Ledger.tenure_of(self, object: ObjectId) -> read Tenure {
   require object < @objects.size
 
   @tenures[@objects[object].tenure]
+}
+
+// The tenure of the last thing that met a need, if anything has.
+pub fn Ledger.latest_tenure(self, need: Need) -> TenureId? {
+  @tenures.find_last_where(tenure => tenure.need == need)
 }
 
 pub fn Ledger.promise(edit self, need: Need) {

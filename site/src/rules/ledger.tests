@@ -91,3 +91,23 @@ test "a remade object keeps the history of each part" {
   expect ledger.parts(1).map(part => ledger.squares[part.id].lives()) == [[1], [0, 1], [0, 1]]
   expect ledger.take_apart(1) fails :not_on_bench
 }
+
+fn years(tenure: Tenure) -> (Year, Year?, Int?) {
+  (tenure.start_year(), tenure.year_use_ended(), tenure.year_gone())
+}
+
+test "a thing that's given back or kept is out of use before it's gone, and a worn one isn't" {
+  plane = need(:dawit, :plane, 1997)
+  expect years(first_return(Need { ..plane, is_keepsake: true }, [0, 1, 2]).tenures[0])
+    == (1994, 1997, none)
+
+  var given_back = first_return(plane, [0, 1, 2])
+  expect years(given_back.tenures[0]) == (1994, 1997, none)
+  given_back.hand_on(0, need(:almaz, :plane, 2010))
+  expect given_back.tenures.map(years) == [(1994, 1997, 1997), (1997, none, none)]
+
+  var worn = first_return(need(:almaz, :hinges, 2010), [0, 1, 2, 3])
+  expect years(worn.tenures[0]) == (1994, none, none)
+  worn.take_apart(0)
+  expect years(worn.tenures[0]) == (1994, 2000, 2000)
+}

@@ -12,10 +12,7 @@ pub fn years_of(need: Need) -> List<Int> {
 
 // Whether its owner had it when that year's work was done.
 fn was_at_home(tenure: Tenure, year: Int) -> Bool {
-  tenure.events.any(event => event.what is :made | :received and event.year <= year)
-    and not tenure.events.any(
-      event => event.what is :taken_apart | :handed_on and event.year <= year
-    )
+  tenure.start_year() <= year and not (tenure.year_gone() is some(gone) and gone <= year)
 }
 
 // A hole counts at once, and a year without the thing once it has passed.

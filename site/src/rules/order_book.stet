@@ -17,8 +17,7 @@ pub fn standing(book: Ledger, promise: Promise) -> Standing {
   claim (result == :broken) == (not was_supplied(book, promise) and book.year >= promise.need.until)
   claim (result == :waiting) == (not was_supplied(book, promise) and book.year < promise.need.until)
 
-  latest = book.tenures.find_last_where(tenure => tenure.need == promise.need)
-  if latest is some(id) and id >= promise.tenures_before { return :kept }
+  if book.latest_tenure(promise.need) is some(id) and id >= promise.tenures_before { return :kept }
   if book.year < promise.need.until { :waiting } else { :broken }
 }
 

@@ -2,7 +2,7 @@
 import ../story/orders { Order, Outcome }
 import ./drum { SquareId }
 import ./households { Need, circumstance }
-import ./ledger { Happening, Ledger, Promise, TenureId }
+import ./ledger { Happening, Ledger, Promise }
 import ./order_book
 import ./square { ObjectId, Year, last_year }
 import ./wear
@@ -67,10 +67,6 @@ pub fn Visit.squares_wanted(self, book: Ledger) -> Size {
   }
 }
 
-pub fn latest_tenure(book: Ledger, need: Need) -> TenureId? {
-  book.tenures.find_last_where(tenure => tenure.need == need)
-}
-
 pub data Ending { outcome: Outcome, year: Year }
 
 // Whether the same need has had no other thing since.
@@ -101,7 +97,7 @@ pub fn ending(book: Ledger, need: Need) -> Ending? {
     }
   }
 
-  if latest_tenure(book, need) is some(id) {
+  if book.latest_tenure(need) is some(id) {
     tenure = book.tenures[id]
     if tenure.status == :in_use { return none }
     if tenure.events.first_where(event => event.what is :finished | :kept) is some(event) {
@@ -210,7 +206,7 @@ spec fn is_bench_attended(book: Ledger, callers: [Visit]) -> Bool {
 
 fn stage_of(book: Ledger, need: Need) -> Stage? {
   is_expected = order_book.has(book, need) and circumstance(need.household, book.year) != :away
-  at = latest_tenure(book, need)
+  at = book.latest_tenure(need)
     else return if need.from == book.year or is_expected { :asking } else { none }
   tenure = book.tenures[at]
   id = tenure.object
@@ -248,7 +244,7 @@ pub fn visits(book: Ledger) -> List<Visit> {
   claim every need: Need {
     if is_placed(book, orders.all, need)
         and need.from == book.year
-        and latest_tenure(book, need) is none {
+        and book.latest_tenure(need) is none {
       result.has(Visit { need, stage: :asking })
     }
   }

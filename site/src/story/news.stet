@@ -45,13 +45,13 @@ fn making_do(tenure: Tenure) -> Item? {
   }
 }
 
-// A turn in a household's luck is only news if it has some of the drum's metal at the time.
+// A turn in a household's luck is only news if it's using some of the drum's metal at the time.
 fn changes_of_fortune(tenure: Tenure, now: Int) -> List<Item> {
   household = tenure.need.household
-  end = tenure.events.first_where(event => event.what is :finished | :kept | :taken_apart)
+  end = tenure.year_use_ended()
   var items = List<Item>()
-  for year in Int(tenure.events[0].year)..=now {
-    if end is some(event) and year >= event.year { break }
+  for year in Int(tenure.start_year())..=now {
+    if end is some(ended) and year >= ended { break }
     text = turn_of_luck(household, year) else continue
     headline = "{people.of(household).name}: {words.times(circumstance(household, year))}"
     items.push(Item { year, household, headline, text })

@@ -43,11 +43,11 @@ pub fn years_lost(book: Ledger, need: Need) -> Text {
 }
 
 // The year tells a remade object from the one that it replaced.
-pub fn dated_name(tenure: Tenure) -> Text { "{object_name(tenure.need)}, {tenure.events[0].year}" }
+pub fn dated_name(tenure: Tenure) -> Text { "{object_name(tenure.need)}, {tenure.start_year()}" }
 
 pub fn provenance(tenure: Tenure) -> Text? {
   giver = people.of(try tenure.handover?.from.household).name
-  "It came second-hand from {giver} in {tenure.events[0].year}."
+  "It came second-hand from {giver} in {tenure.start_year()}."
 }
 
 pub fn whereabouts(book: Ledger, id: SquareId) -> Text {

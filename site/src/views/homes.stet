@@ -112,8 +112,8 @@ fn summarize(need: Need) -> Summary {
     return Summary { label: fate.label, tone: tone_of(fate), text: words.ending(need, fate) }
   }
 
-  if game.book.tenures.last_where(tenure => tenure.need == need) is some(tenure)
-      and tenure.status == :in_use {
+  if game.book.latest_tenure(need) is some(at) and game.book.tenures[at].status == :in_use {
+    tenure = game.book.tenures[at]
     return Summary { label: "in use", tone: "warning", text: impressions.of(game.book, tenure) }
   }
 
