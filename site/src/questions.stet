@@ -1,7 +1,7 @@
 // What the page asks before it does something that the player might regret.
 import widgets/dialog
-import ./rules/job
 import ./rules/ledger { Ledger }
+import ./rules/serving
 import ./story/people
 
 pub data Question {
@@ -50,14 +50,14 @@ pub fn lose_unplayed_moves(unplayed: Int, also: Question?) -> Question {
 // It's none if letting time pass would let down nobody who could be served.
 pub fn send_them_away(book: Ledger) -> Question? {
   var sentences = List<Text>()
-  names = job.servable(book)
+  names = serving.servable(book)
     .filter(visit => not visit.is_promised(book))
     .map(visit => people.of(visit.need.household).name)
   if not names.is_empty() {
     sentences.push("Still waiting: {names.join(", ")}. Whoever leaves now will have to do without.")
   }
 
-  for visit in job.promises_at_stake(book) {
+  for visit in serving.promises_at_stake(book) {
     sentences.push("Your promise to {people.of(visit.need.household).name} would be broken.")
   }
 

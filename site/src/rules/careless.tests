@@ -4,11 +4,13 @@ import ../helpers { played }
 import ./biography
 import ./chalk
 import ./drum { SquareId }
+import ./forecasts
 import ./games
 import ./households { Need, circumstance }
 import ./job
 import ./ledger { Ledger }
 import ./order_book
+import ./serving
 import ./wear
 import ./workshop { Move, Visit }
 
@@ -34,7 +36,7 @@ fn careless_move(book: Ledger, may_promise: Bool, edit rng: random.Rng) -> Move 
 fn thrifty_move(book: Ledger, edit rng: random.Rng) -> Move? {
   var moves = List<Move>()
   for id in 0..book.objects.size {
-    for need in job.offers(book, id) { moves.push(:hand_on(id, need)) }
+    for need in serving.offers(book, id) { moves.push(:hand_on(id, need)) }
   }
 
   if moves.is_empty() or rng.below(4) == 0 { none } else { moves[rng.below(moves.size)] }
@@ -141,7 +143,7 @@ test "what's made or patched is what was previewed, and in steady years it lasts
       else panic("no caller")
     expect job.preview(turn.before, visit, chalked) == turn.after.parts(id)
 
-    forecast = job.forecast(turn.before, visit, chalked) else panic("no forecast")
+    forecast = forecasts.for_job(turn.before, visit, chalked) else panic("no forecast")
     due = min(forecast.first_hole, need.until)
     if List
           .filled_by(due - year, after => circumstance(need.household, year + after))
@@ -195,8 +197,8 @@ fn ledger_after(take book: Ledger, move: Move) -> Ledger? {
 
 fn expect_servable(book: Ledger) {
   callers = workshop.visits(book)
-  expect job.servable_with_metal(book) == callers.filter(visit => can_be_served(book, visit))
-  expect job.servable(book) == callers.filter(visit => can_be_sent_home(book, visit.need))
+  expect serving.servable_with_metal(book) == callers.filter(visit => can_be_served(book, visit))
+  expect serving.servable(book) == callers.filter(visit => can_be_sent_home(book, visit.need))
 }
 
 test "the callers who are said to be servable are just those for whom the job can be done" {

@@ -6,6 +6,7 @@ import ./drum { SquareId }
 import ./households { Household, circumstance }
 import ./job
 import ./ledger { Ledger }
+import ./serving
 import ./workshop { Move, Visit }
 
 // This player usually puts thick steel where the wear is, and saves the most traveled square for
@@ -61,12 +62,12 @@ fn spending_move(book: Ledger, edit rng: random.Rng) -> Move {
   stock = chalk.stock(book)
   var moves = List<Move>()
   for visit in workshop.visits(book) {
-    if visit.stage is :finished(id) and job.offers(book, id).is_empty() {
+    if visit.stage is :finished(id) and serving.offers(book, id).is_empty() {
       moves.push(:take_apart(id))
     }
 
     wanted = visit.squares_wanted(book)
-    is_offered = book.tenures.any(tenure => job.offers(book, tenure.object).has(visit.need))
+    is_offered = book.tenures.any(tenure => serving.offers(book, tenure.object).has(visit.need))
     if is_offered or wanted > stock.size { continue }
     first = rng.below(stock.size - wanted + 1)
     if job.move_for(visit, stock[first..first + wanted]) is some(move) { moves.push(move) }

@@ -4,8 +4,8 @@ import ../helpers {
   study_lamp,
 }
 import ./careless { careless_game }
+import ./forecasts
 import ./households { Need, circumstance }
-import ./job
 import ./ledger { Refusal, Tally }
 import ./lost_years
 import ./order_book
@@ -110,7 +110,7 @@ test "in careless games, a thing that's handed on gets its first hole when the o
     :hand_on(id, need) = turn.move else continue
     expect turn.after.parts(id) == turn.before.parts(id)
     expect turn.after.seams(id) == turn.before.seams(id)
-    forecast = job.forecast_if_handed_on(turn.before, id, need) else panic("no forecast")
+    forecast = forecasts.if_handed_on(turn.before, id, need) else panic("no forecast")
     var book = copy turn.after, is_steady = true
     while book.holes(id) == 0 and book.tenure_of(id).status == :in_use {
       if circumstance(need.household, book.year) == :busy { is_steady = false }

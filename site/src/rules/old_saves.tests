@@ -5,7 +5,7 @@ import ../helpers { save_of }
 import ../story/news
 import ../story/words
 import ./careless { careless_game, careless_moves }
-import ./job
+import ./forecasts
 import ./ledger { Ledger }
 import ./lost_years
 import ./order_book
@@ -35,7 +35,7 @@ test "after each move of 20 old games, the year, the squares and the orders are 
 
 fn callers_promises_and_endings(book: Ledger) -> Text {
   callers = workshop.visits(book).map(visit => {
-    hole = job.forecast(book, visit, [])?.first_hole else 0
+    hole = forecasts.for_job(book, visit, [])?.first_hole else 0
     "{words.object_name(visit.need)} {visit.object() else -1} {visit.is_waiting()} {hole}"
   })
 

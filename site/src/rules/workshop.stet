@@ -476,6 +476,13 @@ pub fn play(edit book: Ledger, move: Move) {
   }
 }
 
+// The ledger as it would be after a move, or none if the rules refuse it.
+pub fn try_move(book: Ledger, move: Move) -> Ledger? {
+  var trial = copy book
+  play(edit trial, move) catch _ { return none }
+  trial
+}
+
 // Whatever is left on the bench is taken apart, and then the years pass until somebody stops them.
 fn close_shop(edit book: Ledger) {
   claim succeeds == (old book.year < last_year)

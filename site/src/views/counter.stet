@@ -4,10 +4,12 @@ import ../art/picture { Picture }
 import ../bench
 import ../game
 import ../rules/biography
+import ../rules/forecasts
 import ../rules/households { Need }
 import ../rules/job
 import ../rules/lost_years
 import ../rules/order_book { Obstacle }
+import ../rules/serving
 import ../rules/square { ObjectId, flattening_loss }
 import ../rules/workshop { Move, Stage, Visit }
 import ../story/impressions
@@ -82,7 +84,7 @@ view Facts(visit: Visit) {
       <p class="count">{chalk_count()}</p>
       if game.stock < bench.wanted {
         <p class="shortfall danger">{shortfall()}</p>
-        if job.servable_with_metal(game.book).has(visit) {
+        if serving.servable_with_metal(game.book).has(visit) {
           <p>"There’s enough in the other things on the bench."</p>
         }
       }
@@ -138,7 +140,8 @@ view Choices(visit: Visit, on.close_shop) {
     <JobButton visit={visit}/>
   }
   if visit.stage is :worn(object) | :finished(object) {
-    is_all_there_is_to_do = visit.stage is :finished(_) and job.offers(game.book, object).is_empty()
+    is_all_there_is_to_do =
+      visit.stage is :finished(_) and serving.offers(game.book, object).is_empty()
     <button class.primary={is_all_there_is_to_do} on.click={play(:take_apart(object))}>
       <Icon name={icons.scissors}/> "Take it apart"
     </button>
@@ -174,7 +177,7 @@ pub view ChalkBar(visit: Visit) {
     <div>
       <b>{chalk_count()}</b>
       <p>
-        if job.forecast(game.book, visit, bench.chalked) is some(forecast) {
+        if forecasts.for_job(game.book, visit, bench.chalked) is some(forecast) {
           <Verdict forecast={forecast} until={visit.need.until}/>
         } else if bench.has_enough_stock {
           "Needed until {visit.need.until}."
@@ -202,12 +205,12 @@ view Chalking() {
 }
 
 view HandingOn(object: ObjectId) {
-  live is_wanted = not job.asking_for(game.book, game.book.objects[object].kind).is_empty()
+  live is_wanted = not serving.asking_for(game.book, game.book.objects[object].kind).is_empty()
 
   if @is_wanted and game.book.holes(object) > 0 {
     <p class="why-not">"It can’t be handed on, because it has a hole."</p>
   }
-  for need in job.offers(game.book, object) key need {
+  for need in serving.offers(game.book, object) key need {
     <div class="offer">
       <button
         class="primary"

@@ -1,7 +1,7 @@
 import ../bench
 import ../game
+import ../rules/forecasts { Forecast }
 import ../rules/households { Need, circumstance }
-import ../rules/job { Forecast }
 import ../rules/square { ObjectId }
 import ../rules/workshop { Visit }
 import ../story/words
@@ -11,7 +11,7 @@ pub view Outlook(visit: Visit) {
   live kind = visit.need.kind
 
   <Demands need={visit.need}/>
-  if job.forecast(game.book, visit, bench.chalked) is some(forecast) {
+  if forecasts.for_job(game.book, visit, bench.chalked) is some(forecast) {
     <Lifespan forecast={forecast} until={visit.need.until}/>
     <p class="seams muted">{words.seams(forecast.seams)}</p>
   } else if visit.stage is :worn(_) {
@@ -30,7 +30,7 @@ pub view Outlook(visit: Visit) {
 // The same for a thing that could be handed on.
 pub view SecondHandOutlook(object: ObjectId, need: Need) {
   <Demands need={need}/>
-  if job.forecast_if_handed_on(game.book, object, need) is some(forecast) {
+  if forecasts.if_handed_on(game.book, object, need) is some(forecast) {
     <Lifespan forecast={forecast} until={need.until}/>
   }
 }

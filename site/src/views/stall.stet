@@ -51,11 +51,7 @@ action close_shop() {
 view Bench() {
   <section class="bench" aria-label="The bench">
     <Tally book={game.book}/>
-    <Sheet
-      book={game.book}
-      marked={bench.chalked}
-      on.stroke={bench.finish_stroke(value)}
-    >
+    <Sheet book={game.book} marked={bench.chalked} on.stroke={bench.finish_stroke(value)}>
       view tile(id) {
         <BenchTile
           book={game.book}
