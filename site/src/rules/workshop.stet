@@ -204,13 +204,21 @@ spec fn is_bench_attended(book: Ledger, callers: [Visit]) -> Bool {
   }
 }
 
+// Someone in the order book asks in every year that they're in the country, whether they've never
+// had the thing or their last one was taken apart.
+fn calls_on_a_promise(book: Ledger, need: Need) -> Bool {
+  order_book.has(book, need)
+    and circumstance(need.household, book.year) != :away
+    and not (book.latest_tenure(need) is some(at) and book.tenures[at].status != :gone)
+}
+
+// Anyone else only calls in the year of their order, or in one when something happens to their
+// thing.
 fn stage_of(book: Ledger, need: Need) -> Stage? {
-  is_expected = order_book.has(book, need) and circumstance(need.household, book.year) != :away
-  at = book.latest_tenure(need)
-    else return if need.from == book.year or is_expected { :asking } else { none }
+  if calls_on_a_promise(book, need) { return :asking }
+  at = book.latest_tenure(need) else return if need.from == book.year { :asking } else { none }
   tenure = book.tenures[at]
   id = tenure.object
-  if is_expected and tenure.status == :gone { return :asking }
   latest = try tenure.events.last()
   if latest.year != book.year { return none }
   match latest.what {
