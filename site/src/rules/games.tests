@@ -123,7 +123,7 @@ test "with care, a square can live nine lives, and most orders can be served" {
   expect book.squares.map(square => square.lives().size).max() == 9
   placed = workshop.placed_orders(book)
   expect placed.size == 35
-  expect placed.count(need => workshop.ending(book, need)?.outcome == :served) == 29
+  expect placed.count(need => workshop.end_of_need(book, need)?.possession == :had_it) == 29
 }
 
 test "after every move of a game, things are where their wear and their owners would put them" {

@@ -9,7 +9,7 @@ import ./households { Need, circumstance }
 import ./ledger { Refusal, Tally }
 import ./lost_years
 import ./order_book
-import ./workshop { Ending, Move, NotAtTheStall, Visit }
+import ./workshop { NeedEnd, Move, NotAtTheStall, Visit }
 
 test "a lamp changes hands just as it is, and both errands are done" {
   before = played(lamp_given_back(74))
@@ -19,7 +19,7 @@ test "a lamp changes hands just as it is, and both errands are done" {
   expect book.squares[74].thickness == 930 and book.squares[74].lives() == [2]
   expect workshop.visits(book).filter(visit => visit.need.kind == :lamp)
     == [Visit { need: lamp, stage: :handed_on(2) }, Visit { need: loom_lamp, stage: :sent_home(2) }]
-  expect workshop.ending(book, lamp) == Ending { outcome: :served, year: 1997 }
+  expect workshop.end_of_need(book, lamp) == NeedEnd { possession: :had_it, year: 1997 }
   expect workshop.placed_orders(book) == workshop.placed_orders(before)
 }
 
@@ -30,7 +30,7 @@ test "it's handed on a second time, and each household has its own ending" {
   expect (book.year, book.holes(2)) == (2004, 1)
   expect workshop.visits(book) == [Visit { need: study_lamp, stage: :worn(2) }]
   for move in [Move.patch(2, [84]), :close_shop] { workshop.play(edit book, move) }
-  expect [lamp, loom_lamp, study_lamp].map(need => lost_years.fate(book, need))
+  expect [lamp, loom_lamp, study_lamp].map(need => lost_years.ending(book, need))
     == [:seen_through, :seen_through, :got_by]
 }
 
@@ -84,7 +84,7 @@ test "a thing that's older than the one it replaces is still the one that its ne
   expect workshop.visits(book).has(Visit { need: iddir_stove, stage: :sent_home(0) })
   expect order_book.promises(book, :kept).size == 2
   workshop.play(edit book, :close_shop)
-  expect workshop.ending(book, iddir_stove) == Ending { outcome: :served, year: 2003 }
+  expect workshop.end_of_need(book, iddir_stove) == NeedEnd { possession: :had_it, year: 2003 }
 }
 
 // It's rare for a busy household to be offered anything, which the last three of these are.

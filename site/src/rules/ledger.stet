@@ -69,7 +69,7 @@ pub spec fn Tenure.is_next(self, earlier: Tenure, status: Status, event: Event) 
 pub spec fn Tenure.latest(self) -> Event { @events[@events.size - 1] }
 
 // Whether its owner still had it when their need for it ended.
-pub spec fn Tenure.has_served(self) -> Bool {
+pub spec fn Tenure.had_it_to_the_end(self) -> Bool {
   any event in @events { event.what is :finished | :kept }
 }
 
@@ -77,14 +77,15 @@ spec fn Tenure.agrees_with_events(self, year: Year) -> Bool {
   @events.size > 0
     and @latest().year <= year
     and match @latest().what {
-      :made | :received | :made_do | :patched => @status == :in_use and not @has_served()
-      :wore_through => @status == :worn and not @has_served() and @latest().year < @need.until
+      :made | :received | :made_do | :patched => @status == :in_use and not @had_it_to_the_end()
+      :wore_through =>
+        @status == :worn and not @had_it_to_the_end() and @latest().year < @need.until
       :finished => @status == :finished
       :kept => @status == :kept
       :taken_apart => @status == :gone
-      :handed_on => @status == :gone and @has_served()
+      :handed_on => @status == :gone and @had_it_to_the_end()
     }
-    and if @has_served() { @need.until <= year }
+    and if @had_it_to_the_end() { @need.until <= year }
 }
 
 // Its first event is the only one that brings the thing, and only its last can take it away.

@@ -60,26 +60,25 @@ pub fn so_far(book: Ledger, need: Need) -> List<Int> {
   years_of(need).filter(year => is_lost(book, need, year))
 }
 
-pub table Fate | label: Str {
-  seen_through | "seen through"
-  got_by       | "got by"
-  went_without | "went without"
+pub table Ending | label: Str {
+  seen_through   | "seen through"
+  got_by         | "got by"
+  went_without   | "went without"
 }
 
-// How an order ended, if it has. The household's next order depends only on whether it went
-// without.
-pub fn fate(book: Ledger, need: Need) -> Fate? {
-  spec outcome = workshop.ending(book, need)?.outcome
+// How an order ended, if it has. Lost years divide those who had the thing into two.
+pub fn ending(book: Ledger, need: Need) -> Ending? {
+  spec possession = workshop.end_of_need(book, need)?.possession
   spec is_a_third_lost = so_far(book, need).size * 3 >= need.until - need.from
-  claim (result == :seen_through) == (outcome == :served and not is_a_third_lost)
-  claim (result == :got_by) == (outcome == :served and is_a_third_lost)
-  claim (result == :went_without) == (outcome == :went_without)
+  claim (result == :seen_through) == (possession == :had_it and not is_a_third_lost)
+  claim (result == :got_by) == (possession == :had_it and is_a_third_lost)
+  claim (result == :went_without) == (possession == :went_without)
 
   // Nobody is judged before their need ends, and work that lost no year never merely gets by.
   claim if result is not none { book.year >= need.until }
   claim if result == :got_by { not so_far(book, need).is_empty() }
 
-  ended = try workshop.ending(book, need)
-  if ended.outcome == :went_without { return :went_without }
+  ended = try workshop.end_of_need(book, need)
+  if ended.possession == :went_without { return :went_without }
   if 3 * so_far(book, need).size < need.until - need.from { :seen_through } else { :got_by }
 }

@@ -2,16 +2,16 @@ import ../helpers { can, hinges, played, run_of, stove, tray, trunk }
 import ./careless { game_of_each_sort }
 import ./workshop { Move }
 
-fn outcome(moves: [Move], need: Need) -> (Int, List<Int>, Fate?) {
+fn reckoning(moves: [Move], need: Need) -> (Int, List<Int>, Ending?) {
   book = played(moves)
-  (book.year, so_far(book, need), fate(book, need))
+  (book.year, so_far(book, need), ending(book, need))
 }
 
 test "a year without the thing is lost once it has passed, and the year that it's made in isn't" {
   late: List<Move> = [:promise(tray), :close_shop, :make(tray, run_of(12, 12)), :close_shop]
-  expect outcome(late[..1], tray) == (1994, [], none)
-  expect outcome(late[..2], tray) == (1997, [1994, 1995, 1996], none)
-  expect outcome(late, tray) == (2000, [1994, 1995, 1996], :got_by)
+  expect reckoning(late[..1], tray) == (1994, [], none)
+  expect reckoning(late[..2], tray) == (1997, [1994, 1995, 1996], none)
+  expect reckoning(late, tray) == (2000, [1994, 1995, 1996], :got_by)
 }
 
 test "a year that begins with a hole is lost at once, though it's mended" {
@@ -23,9 +23,9 @@ test "a year that begins with a hole is lost at once, though it's mended" {
     :patch(0, [72, 73, 75, 76]),
     :close_shop,
   ]
-  expect outcome(moves[..4], stove) == (1998, [1998], none)
-  expect outcome(moves, stove) == (2000, [1998], :seen_through)
-  expect outcome(moves, trunk) == (2000, [1994, 1995, 1996, 1997, 1998], :went_without)
+  expect reckoning(moves[..4], stove) == (1998, [1998], none)
+  expect reckoning(moves, stove) == (2000, [1998], :seen_through)
+  expect reckoning(moves, trunk) == (2000, [1994, 1995, 1996, 1997, 1998], :went_without)
 }
 
 fn hinges_until_2002(first: Int) -> List<Move> {
@@ -34,9 +34,9 @@ fn hinges_until_2002(first: Int) -> List<Move> {
 
 test "exactly a third is too many, and remaking doesn't reset the count" {
   mend: List<Move> = each([:patch(0, [72, 73])], [:take_apart(0), :make(hinges, run_of(72, 4))])
-  expect outcome(hinges_until_2002(0) + mend + [:close_shop], hinges)
+  expect reckoning(hinges_until_2002(0) + mend + [:close_shop], hinges)
     == (2003, [2000, 2001, 2002], :got_by)
-  expect outcome(hinges_until_2002(12) + mend + [:close_shop], hinges)
+  expect reckoning(hinges_until_2002(12) + mend + [:close_shop], hinges)
     == (2003, [2002], :seen_through)
 }
 
@@ -49,7 +49,7 @@ test "a year with a hole and then no thing is lost only once" {
     :promise(can),
     :close_shop,
   ]
-  expect outcome(moves, can) == (2003, [2000, 2001, 2002], :went_without)
+  expect reckoning(moves, can) == (2003, [2000, 2001, 2002], :went_without)
 }
 
 // The hinges wear through during 1997, and Semhar leaves with them as 1998 begins.
@@ -59,7 +59,7 @@ test "a hole counts while its owner is abroad, but only in the order's own years
   book.pass_year()
   book.make(need, run_of(64, 4))
   while book.year < 2018 { book.pass_year() }
-  expect so_far(book, need) == [1998, 1999] and fate(book, need) == :got_by
+  expect so_far(book, need) == [1998, 1999] and ending(book, need) == :got_by
 }
 
 fn standing_object(book: Ledger, need: Need) -> Size? {
@@ -97,10 +97,10 @@ test "in careless games, the lost years and the endings are those that an onlook
         .filled_by(31, after => 1994 + after)
         .filter(year => need.from <= year < need.until and lost.has((need, year)))
       expect so_far(turn.after, need) == counted
-      if turn.after.year < need.until { expect fate(turn.after, need) is none }
+      if turn.after.year < need.until { expect ending(turn.after, need) is none }
       if turn.after.year < 2024 { continue }
       is_a_third = F64(counted.size) >= F64(need.until - need.from) / 3.0
-      expect fate(turn.after, need)
+      expect ending(turn.after, need)
         == if not had_it.has(need) {
           :went_without
         } else if is_a_third {

@@ -41,7 +41,7 @@ fn callers_promises_and_endings(book: Ledger) -> Text {
 
   promises = book.promises.map(promise => "{order_book.standing(book, promise).name}")
   endings = workshop.placed_orders(book)
-    .map(need => "{words.years_lost(book, need)} {lost_years.fate(book, need)?.label else ""}")
+    .map(need => "{words.years_lost(book, need)} {lost_years.ending(book, need)?.label else ""}")
   talk = news.so_far(book).map(item => "{item.year} {item.headline} {item.text}")
   (callers + promises + endings + talk).join(",")
 }

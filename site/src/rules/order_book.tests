@@ -19,7 +19,8 @@ test "a promise brings its caller back, until it's kept or the need ends" {
   if is_made { workshop.play(edit book, :make(tray, run_of(12, 12))) }
   workshop.play(edit book, :close_shop)
   expect book.year == 2000 and standings(book) == [if is_made { :kept } else { :broken }]
-  expect workshop.ending(book, tray)?.outcome == if is_made { :served } else { :went_without }
+  expect workshop.end_of_need(book, tray)?.possession
+    == if is_made { :had_it } else { :went_without }
 }
 
 test "the book takes three orders, each once, and making one frees its place" {
@@ -111,7 +112,7 @@ test "in careless games, the book agrees with a plain list, and its people call"
 
   end = turns[turns.size - 1].after
   for promise in promises(end, :broken) {
-    expect workshop.ending(end, promise.need)?.outcome == :went_without
+    expect workshop.end_of_need(end, promise.need)?.possession == :went_without
   }
 
   expect model.any(entry => entry.1 == :kept) and model.all(entry => entry.1 != :waiting)

@@ -1,5 +1,5 @@
 // The game: who is at the stall, and what the player can do about it.
-import ../story/orders { Order, Outcome }
+import ../story/orders { Order, Possession }
 import ./drum { SquareId }
 import ./households { Need, circumstance }
 import ./ledger { Happening, Ledger, Promise }
@@ -67,29 +67,30 @@ pub fn Visit.squares_wanted(self, book: Ledger) -> Size {
   }
 }
 
-pub data Ending { outcome: Outcome, year: Year }
+pub data NeedEnd { possession: Possession, year: Year }
 
 // Whether the same need has had no other thing since.
 spec fn is_latest(book: Ledger, id: Int) -> Bool {
   every later in id + 1..book.tenures.size { book.tenures[later].need != book.tenures[id].need }
 }
 
-// How and when a need ended, if it has.
-pub fn ending(book: Ledger, need: Need) -> Ending? {
+// When a need ended, if it has, and whether they had the thing. The player is told the `Ending`
+// that lost_years.stet makes of this.
+pub fn end_of_need(book: Ledger, need: Need) -> NeedEnd? {
   claim (result is none)
     == (book.year < need.until or any id, tenure in book.tenures {
       tenure.need == need and is_latest(book, id) and tenure.status == :in_use
     })
 
-  claim (result?.outcome == :served) == any id, tenure in book.tenures {
-    tenure.need == need and is_latest(book, id) and tenure.has_served()
+  claim (result?.possession == :had_it) == any id, tenure in book.tenures {
+    tenure.need == need and is_latest(book, id) and tenure.had_it_to_the_end()
   }
 
   // The news is dated by this year.
   claim if result is some(ended) {
-    match ended.outcome {
+    match ended.possession {
       :went_without => ended.year == need.until
-      :served => any tenure in book.tenures {
+      :had_it => any tenure in book.tenures {
         tenure.need == need and any event in tenure.events {
           event.what is :finished | :kept and event.year == ended.year
         }
@@ -101,11 +102,15 @@ pub fn ending(book: Ledger, need: Need) -> Ending? {
     tenure = book.tenures[id]
     if tenure.status == :in_use { return none }
     if tenure.events.first_where(event => event.what is :finished | :kept) is some(event) {
-      return Ending { outcome: :served, year: event.year }
+      return NeedEnd { possession: :had_it, year: event.year }
     }
   }
 
-  if book.year < need.until { none } else { Ending { outcome: :went_without, year: need.until } }
+  if book.year < need.until {
+    none
+  } else {
+    NeedEnd { possession: :went_without, year: need.until }
+  }
 }
 
 // An order is placed once its year has come, unless it's on the other side of a fork.
@@ -113,7 +118,7 @@ spec fn is_due(book: Ledger, list: [Order], at: Int) -> Bool {
   list[at].need.from <= book.year
     and (list[at].after is none or any earlier in 0..at {
       orders.is_previous(list, earlier, at)
-        and ending(book, list[earlier].need)?.outcome == list[at].after
+        and end_of_need(book, list[earlier].need)?.possession == list[at].after
     })
 }
 
@@ -152,7 +157,7 @@ fn placed_among(book: Ledger, list: [Order]) -> List<Need> {
     if order.need.from > book.year { continue }
     previous = placed.last_where(need => orders.comes_before(need, order.need))
     if order.after is none
-        or (previous is some(need) and ending(book, need)?.outcome == order.after) {
+        or (previous is some(need) and end_of_need(book, need)?.possession == order.after) {
       placed.push(order.need)
     }
   }
@@ -400,7 +405,7 @@ pub fn play(edit book: Ledger, move: Move) {
   claim if succeeds and move is :hand_on(object, need) {
     giver = (old book).tenure_of(object).need
     giver.until <= book.year
-      and ending(book, giver) == ending(old book, giver)
+      and end_of_need(book, giver) == end_of_need(old book, giver)
       and book.holes(object) == 0
       and not visits(book).has(Visit { need, stage: :asking })
       and book.tally() == (old book).tally()
@@ -536,7 +541,7 @@ fn clear_bench(edit book: Ledger) {
 
   for id in 0..book.objects.size {
     // This is what lets the orders and the promises stand.
-    invariant are_endings_kept(book, old book)
+    invariant do_ended_needs_stand(book, old book)
 
     if book.tenure_of(id).status.is_on_bench() { book.take_apart(id) }
   }

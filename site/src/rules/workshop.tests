@@ -66,24 +66,24 @@ test "a worn object can be remade for its owner" {
   expect stages(book, :bekele) == [:sent_home(1)]
   expect book.parts(1).map(part => part.id) == [72, 73, 66, 67]
   while book.year < 2003 { play(edit book, :close_shop) }
-  expect ending(book, first_need(:bekele)) == Ending { outcome: :served, year: 2003 }
+  expect end_of_need(book, first_need(:bekele)) == NeedEnd { possession: :had_it, year: 2003 }
 }
 
 test "a worn object that isn't mended is taken apart, and its owner goes without" {
   var book = worn_hinges()
   play(edit book, :close_shop)
   expect book.tenure_of(0).status == :gone and stages(book, :bekele) == []
-  expect ending(book, first_need(:bekele)) is none
+  expect end_of_need(book, first_need(:bekele)) is none
   while book.year < 2003 { play(edit book, :close_shop) }
-  expect ending(book, first_need(:bekele)) == Ending { outcome: :went_without, year: 2003 }
+  expect end_of_need(book, first_need(:bekele)) == NeedEnd { possession: :went_without, year: 2003 }
 }
 
 test "Semhar's story stays open for as long as she's away with the trunk" {
   var book = played([:make(first_need(:semhar), run_of(0, 18))])
   while book.year < 2018 {
-    expect ending(book, first_need(:semhar)) is none
+    expect end_of_need(book, first_need(:semhar)) is none
     play(edit book, :close_shop)
   }
 
-  expect ending(book, first_need(:semhar)) == Ending { outcome: :served, year: 2018 }
+  expect end_of_need(book, first_need(:semhar)) == NeedEnd { possession: :had_it, year: 2018 }
 }

@@ -14,7 +14,7 @@ pub const story: List<Order> = [
       It dripped on the stationmaster’s timetable. He says it’s the first thing to arrive early
       all year. He has ordered a cup every morning since.
       """,
-    if_served: """
+    if_seen_through: """
       Six years of stairs, and I saved a coin on every one. I’ve rented a doorway and four stools.
       Take the tray back. From now on they can come to me.
       """,
@@ -29,7 +29,7 @@ pub const story: List<Order> = [
   },
   Order {
     need: Need { household: :almaz, kind: :pan, from: 2000, until: 2006 },
-    after: :served,
+    after: :had_it,
     title: "roasting pan",
     request: """
       Nobody stops at a doorway unless they smell something. Make me a pan, and I’ll roast the
@@ -39,7 +39,7 @@ pub const story: List<Order> = [
       The beans fell through into the coals, and the smoke brought in half the street. It was my
       best morning yet, but I can’t afford another.
       """,
-    if_served: """
+    if_seen_through: """
       Four stools became twenty. A taxi driver sat on the same one for three years before he said
       why. He gave me an electric roaster instead of a ring.
       """,
@@ -64,7 +64,7 @@ pub const story: List<Order> = [
       The kerosene is getting into the barley. One taxi driver goes on buying it, and swears that
       he likes the taste.
       """,
-    if_served: """
+    if_seen_through: """
       The drivers called it the Lamp Stop, and now the conductors do too. One driver has married
       me. I’m going back to coffee, in daylight.
       """,
@@ -88,7 +88,7 @@ pub const story: List<Order> = [
       I’ve burned the bottom out of it. The Chinese foreman has learned three words of Amharic,
       and all three are ways to ask for more coffee.
       """,
-    if_served: """
+    if_seen_through: """
       The light railway opened, and I rode it from end to end. I told the whole carriage that it
       was built on my coffee. The crews have gone, so here’s your stove.
       """,
@@ -112,7 +112,7 @@ pub const story: List<Order> = [
       She has been practising on it, on all his aunts. Mend it before the wedding, or they’ll talk
       of nothing else.
       """,
-    if_served: """
+    if_seen_through: """
       She poured all three rounds at the wedding and didn’t spill a drop. It hangs on her wall
       now. You won’t be getting this one back.
       """,

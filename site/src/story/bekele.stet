@@ -15,7 +15,7 @@ pub const story: List<Order> = [
       They’ve begun to sing at night, in a minor key. I have been turning collars, and taking in
       other countries’ jackets.
       """,
-    if_served: """
+    if_seen_through: """
       Thieves tried every shutter in the street, and gave up at mine. Now the landlord is fitting
       roller doors, and people want suits again. I had the only machine left.
       """,
@@ -31,7 +31,7 @@ pub const story: List<Order> = [
   },
   Order {
     need: Need { household: :bekele, kind: :sign, from: 2003, until: 2009 },
-    after: :served,
+    after: :had_it,
     title: "shop sign",
     request: """
       The young men come home from America to be married, and can’t find me. I need a sign:
@@ -41,7 +41,7 @@ pub const story: List<Order> = [
       The rain has eaten MODERN. I’ve dressed eleven bridegrooms this season, so perhaps it wasn’t
       needed.
       """,
-    if_served: """
+    if_seen_through: """
       I have a waiting list, and a tailor with a waiting list shouldn’t have a sign. It looks
       needy. Do something else with it.
       """,
@@ -66,7 +66,7 @@ pub const story: List<Order> = [
       It’s leaving a trail of buttons. A judge’s wife followed it, and gave me all her curtains to
       do.
       """,
-    if_served: """
+    if_seen_through: """
       Six years of front doors, and last week I saw my own Singer in a dealer’s window. I had just
       enough. It still pulls to the left.
       """,
@@ -90,7 +90,7 @@ pub const story: List<Order> = [
       He has been hauling stones to Djibouti, which is under my cutting table. I’m told that the
       axle is my fault.
       """,
-    if_served: """
+    if_seen_through: """
       He wanted a tarpaulin for it, so I showed him how to hem. Now he has no time for the lorry.
       He’s seven, and his stitches are better than his father’s.
       """,
@@ -114,7 +114,7 @@ pub const story: List<Order> = [
       It sticks again. Some men came and painted a red number on it, and wouldn’t say what they
       were counting.
       """,
-    if_served: """
+    if_seen_through: """
       They pulled down Piassa in a month. I lifted the door off your hinges, and took both. It
       stands in my new flat, on the sixth floor, leading nowhere.
       """,

@@ -13,7 +13,7 @@ pub const story: List<Order> = [
       It crashed in Nairobi. Nairobi is the drain behind our house. All the passengers are fine
       except one beetle.
       """,
-    if_served: """
+    if_seen_through: """
       I’m nine now, so I don’t play. I bent the wings eleven ways to see which fell slowest. My
       teacher says that’s called physics, and there’s more of it.
       """,
@@ -28,7 +28,7 @@ pub const story: List<Order> = [
   },
   Order {
     need: Need { household: :dawit, kind: :lamp, from: 2003, until: 2006 },
-    after: :served,
+    after: :had_it,
     title: "study lamp",
     request: """
       The airline’s school wants top marks in physics. We have one bulb, and my grandmother has
@@ -37,7 +37,7 @@ pub const story: List<Order> = [
     if_worn: """
       It leaked on chapter nine. I can see through the page to chapter ten, which saves time.
       """,
-    if_served: """
+    if_seen_through: """
       Second in the whole district! The airline says to come back when I’ve worked on real
       engines. I can wait. I’ve been waiting since I was six.
       """,
@@ -61,7 +61,7 @@ pub const story: List<Order> = [
     if_worn: """
       A minibus backed into it, and got a puncture. I charged him full price.
       """,
-    if_served: """
+    if_seen_through: """
       A garage owner read your sign every day for three years, and at last he had a flat. He
       watched me work, and he’s taken me on.
       """,
@@ -85,7 +85,7 @@ pub const story: List<Order> = [
       My ten-millimetre spanner got out through this corner. I had an airport tug in pieces last
       week, and had no parts left over.
       """,
-    if_served: """
+    if_seen_through: """
       I mended a tug on the apron, with a chief engineer watching. I start in the hangar on
       Monday. They issue a red chest on wheels, but I’ll miss this one.
       """,
@@ -108,7 +108,7 @@ pub const story: List<Order> = [
     if_worn: """
       It came down in the same drain that I used to play in. She calls it Guangzhou.
       """,
-    if_served: """
+    if_seen_through: """
       She sleeps with it, wings and all. Her first tooth came out on Tuesday, and she says it’s
       yours.
       """,

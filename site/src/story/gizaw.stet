@@ -14,7 +14,7 @@ pub const story: List<Order> = [
       The arrow has dropped off, and my customers are all going to the coffin maker’s. He sends
       them on, most of them.
       """,
-    if_served: """
+    if_seen_through: """
       They all know the way now. I’ve paid off the loom, and sent to Chencha for my wife and boy.
       The trader has asked me for a job.
       """,
@@ -30,7 +30,7 @@ pub const story: List<Order> = [
   },
   Order {
     need: Need { household: :gizaw, kind: :lamp, from: 1997, until: 2003 },
-    after: :served,
+    after: :had_it,
     title: "loom lamp",
     request: """
       I have more orders than daylight. I want to weave the borders after supper, so that the boy
@@ -40,7 +40,7 @@ pub const story: List<Order> = [
       I took green for blue by this light, through a whole wedding order. Now everyone is asking
       for it.
       """,
-    if_served: """
+    if_seen_through: """
       My son has finished school without once throwing a shuttle for money. We have electricity,
       and I can see every mistake that I ever made.
       """,
@@ -65,7 +65,7 @@ pub const story: List<Order> = [
       It has come all the way back from Chencha, with a message. He says that his father is to
       mend it. His father!
       """,
-    if_served: """
+    if_seen_through: """
       He drove it to the road every day to wait for me. My wife couldn’t stand it, and has brought
       him to Addis. We’re three in one room, and I’m very happy.
       """,
@@ -89,7 +89,7 @@ pub const story: List<Order> = [
       The bottom has gone, and the lane is running in the national colours. We’re four hundred
       shawls behind.
       """,
-    if_served: """
+    if_seen_through: """
       I saw our shawls on television at midnight, a whole stadium of them. We have six looms now.
       My hands are nearly their own colour again.
       """,
@@ -113,7 +113,7 @@ pub const story: List<Order> = [
       She has burned through the pan, and the papers still haven’t come. Our mother calls both of
       these progress.
       """,
-    if_served: """
+    if_seen_through: """
       It was over her baggage allowance, so here it is. She telephoned from Washington. She has
       set off the smoke alarm, and met every Ethiopian in the building.
       """,

@@ -14,7 +14,7 @@ pub const story: List<Order> = [
       It smokes so much that I go to school with a black nose. I came first in biology, so the
       others have started blacking theirs.
       """,
-    if_served: """
+    if_seen_through: """
       I passed! They read out the names, and my mother ululated in the headmaster’s ear. I have a
       place to study nursing in Gondar.
       """,
@@ -29,7 +29,7 @@ pub const story: List<Order> = [
   },
   Order {
     need: Need { household: :hirut, kind: :trunk, from: 1997, until: 2000 },
-    after: :served,
+    after: :had_it,
     title: "college trunk",
     request: """
       It’s two days to Gondar, and everything goes on the roof of the bus. My mother has dried
@@ -39,7 +39,7 @@ pub const story: List<Order> = [
       It fell off the bus in the Blue Nile gorge, and got to the bottom before we did. I’ve
       delivered my first baby. We both cried.
       """,
-    if_served: """
+    if_seen_through: """
       It’s been my desk, my cupboard and once a cot. I’m a midwife now, with a real cupboard. You
       may call me Sister.
       """,
@@ -64,7 +64,7 @@ pub const story: List<Order> = [
       The small coins are falling through. I can get through a page of chemistry at each green
       light.
       """,
-    if_served: """
+    if_seen_through: """
       I passed at the second try, and the midwifery school has taken me. I never want to see
       chewing gum again.
       """,
@@ -88,7 +88,7 @@ pub const story: List<Order> = [
       I’ve been propping the pot on a bedpan. We had twins on Sunday in the dark, and they’re both
       called Light.
       """,
-    if_served: """
+    if_seen_through: """
       Eleven hundred births, and not one fever from an instrument. They’ve sent us a generator at
       last. Some of those children pass your stall on the way to school.
       """,
@@ -112,7 +112,7 @@ pub const story: List<Order> = [
       Three hundred pairs of hands a day have done this. The boy who pours is one that I
       delivered.
       """,
-    if_served: """
+    if_seen_through: """
       We never closed, not for a day. They’ve run a pipe to the gate now. I train the young
       midwives, and tell them all about doing homework in the dark.
       """,

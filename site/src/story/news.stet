@@ -18,15 +18,15 @@ pub fn so_far(book: Ledger) -> List<Item> {
 }
 
 fn ending(book: Ledger, need: Need) -> Item? {
-  ended = try workshop.ending(book, need)
+  ended = try workshop.end_of_need(book, need)
   name = people.of(need.household).name
-  headline = match ended.outcome {
+  headline = match ended.possession {
     :went_without => "{name} went without"
-    :served if need.is_keepsake => "A letter from {name}"
-    :served => return none
+    :had_it if need.is_keepsake => "A letter from {name}"
+    :had_it => return none
   }
 
-  text = words.ending(need, try lost_years.fate(book, need)) + broken_promise(book, need)
+  text = words.last_words(need, try lost_years.ending(book, need)) + broken_promise(book, need)
   Item { year: ended.year, household: need.household, headline, text }
 }
 

@@ -10,20 +10,20 @@ import ./tolosa
 import ./tsehay
 import ./zemzem
 
-// A need was `served` if the household still had the thing when the need ended, whether it was seen
-// through or only got by.
-pub type Outcome = served | went_without
+// Whether a household still had the thing when its need ended. It's all that a story's fork goes
+// by, so one that `had_it` may have been seen through, or only have got by.
+pub type Possession = had_it | went_without
 
 // An order with an `after` is only placed if the household's previous one ended that way.
 // `if_without` is the market's gossip, and the other four texts are the customer's own words.
 // `if_got_by` has to be true whether the thing came late or kept failing.
 pub data Order {
   need: Need,
-  after: Outcome? = none,
+  after: Possession? = none,
   title: Text,
   request: Text,
   if_worn: Text,
-  if_served: Text,
+  if_seen_through: Text,
   if_got_by: Text,
   if_without: Text,
 }

@@ -14,7 +14,7 @@ pub const story: List<Order> = [
       A mouse has got in, and been through my wedding dress. They’re saying odd things on the
       radio about the border.
       """,
-    if_served: """
+    if_seen_through: """
       They came at night in 1998, and let me take one trunk. I kept it packed for twenty years. I
       was on the first flight back from Asmara. I did say that I’d return it.
       """,
@@ -30,7 +30,7 @@ pub const story: List<Order> = [
   },
   Order {
     need: Need { household: :semhar, kind: :hinges, from: 2018, until: 2021 },
-    after: :served,
+    after: :had_it,
     title: "garden-gate hinges",
     request: """
       The deed to our house was in the lining of that trunk. The neighbour has kept the key all
@@ -39,7 +39,7 @@ pub const story: List<Order> = [
     if_worn: """
       So many people have come to see whether it’s really me that they’ve worn out the gate.
       """,
-    if_served: """
+    if_seen_through: """
       I’ve taken the gate down, and the fence between us too. At our age, the neighbour and I
       can’t be bothered to walk round.
       """,
@@ -63,7 +63,7 @@ pub const story: List<Order> = [
     if_worn: """
       It has been to and fro across the lane every day. Neither of us will send it back empty.
       """,
-    if_served: """
+    if_seen_through: """
       We’ve stopped sending dishes across the lane, because I’ve moved into her spare room. We’re
       up to 1996 in the photographs.
       """,
@@ -87,7 +87,7 @@ pub const story: List<Order> = [
       I let it burn through, waiting for the telephone to connect. He has had a daughter. I heard
       her sneeze.
       """,
-    if_served: """
+    if_seen_through: """
       Four o’clock, every Sunday. I hold the telephone over the pan, so that my granddaughter can
       hear the beans crack. It’ll be hers, when the road opens.
       """,

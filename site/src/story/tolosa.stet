@@ -14,7 +14,7 @@ pub const story: List<Order> = [
       It waters the path, my feet, and then the cabbages. I’ve put in a row of onions along the
       path, so nothing is lost.
       """,
-    if_served: """
+    if_seen_through: """
       Three dry years, and mine was the only green plot on the river. The neighbours and I have
       bought a pump together. My arms are longer than they were.
       """,
@@ -30,7 +30,7 @@ pub const story: List<Order> = [
   },
   Order {
     need: Need { household: :tolosa, kind: :hinges, from: 2003, until: 2009 },
-    after: :served,
+    after: :had_it,
     title: "seed-store hinges",
     request: """
       We’re a cooperative now, with a stamp. We have a seed store too, and the goats have found
@@ -40,7 +40,7 @@ pub const story: List<Order> = [
       A goat has been leaning on them all year. We have thirty members, and I’ve been made
       chairman because I was late to the meeting.
       """,
-    if_served: """
+    if_seen_through: """
       We lent seed to sixty families out of that door. The ministry has built us a concrete store,
       and put its own name on it.
       """,
@@ -65,7 +65,7 @@ pub const story: List<Order> = [
       It goes out whenever I hear something. I’ve been growing tomatoes behind the guard hut, in
       oil tins.
       """,
-    if_served: """
+    if_seen_through: """
       The owner saw my lamp moving about at midnight, and caught me weeding. He has made me his
       gardener, and I work in the day.
       """,
@@ -88,7 +88,7 @@ pub const story: List<Order> = [
     if_worn: """
       She overloaded it with a turnip. She has fined her brother for it, since he was driving.
       """,
-    if_served: """
+    if_seen_through: """
       She’s sent it back because she’s busy. She rides to market with me, and argues with the
       brokers about the freight. I get better prices when she comes.
       """,
@@ -112,7 +112,7 @@ pub const story: List<Order> = [
       It drips on the balcony below. The lady there came up to complain, and went down with six
       seedlings.
       """,
-    if_served: """
+    if_seen_through: """
       Every balcony on our block is green, and the roof too. You can see it from the ring road.
       The can goes from floor to floor, and I couldn’t get it back if I tried.
       """,

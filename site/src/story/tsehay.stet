@@ -15,7 +15,7 @@ pub const story: List<Order> = [
       It hasn’t been cold for more than a week. We used to bury the old. Mend it today, please,
       because it’s wanted tomorrow.
       """,
-    if_served: """
+    if_seen_through: """
       It went to two hundred and twelve houses, and no family mourned hungry. They say that the
       medicine is coming at last. I would like never to see this stove again.
       """,
@@ -31,7 +31,7 @@ pub const story: List<Order> = [
   },
   Order {
     need: Need { household: :tsehay, kind: :tray, from: 2003, until: 2009 },
-    after: :served,
+    after: :had_it,
     title: "bread tray",
     request: """
       We’ve voted to do something for the living. There are forty orphans in our lanes, and we
@@ -40,7 +40,7 @@ pub const story: List<Order> = [
     if_worn: """
       The big ones have been sliding down the church steps on it. I had to pretend to be angry.
       """,
-    if_served: """
+    if_seen_through: """
       Thirty-one of the forty are still in school, and one is a baker, who brings the bread in his
       own van. He won’t take my money.
       """,
@@ -64,7 +64,7 @@ pub const story: List<Order> = [
     if_worn: """
       I’ve worn them out by opening it to count. It comes to a little more each time.
       """,
-    if_served: """
+    if_seen_through: """
       We have so much that we’ve opened a bank account. At the meeting they gave me a small
       parcel, and it was my own earrings.
       """,
@@ -88,7 +88,7 @@ pub const story: List<Order> = [
     if_worn: """
       It was thrown at the auditor. Attendance has never been better.
       """,
-    if_served: """
+    if_seen_through: """
       The children dragged their parents to every meeting, and now the parents run the iddir, on
       their telephones. I’ve handed over the purse. It balanced.
       """,
@@ -111,7 +111,7 @@ pub const story: List<Order> = [
     if_worn: """
       I’ve outlasted it. That’s very awkward, when everything else is ready.
       """,
-    if_served: """
+    if_seen_through: """
       If you’re reading this, it went off as I planned, and the lamp burned for all three nights.
       It belongs to the iddir now. You’ll find your fee enclosed.
       """,

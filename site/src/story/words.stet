@@ -4,7 +4,7 @@ import ../rules/drum { SquareId }
 import ../rules/households { Circumstance, Need }
 import ../rules/kinds { Kind }
 import ../rules/ledger { Event, Happening, Ledger, Tenure }
-import ../rules/lost_years { Fate }
+import ../rules/lost_years { Ending }
 import ../rules/wear
 import ./orders
 import ./people
@@ -28,10 +28,10 @@ pub fn years_held(holding: Holding) -> Text {
   if holding.until is some(until) { "{holding.from} to {until}" } else { "since {holding.from}" }
 }
 
-pub fn ending(need: Need, fate: Fate) -> Text {
+pub fn last_words(need: Need, ending: Ending) -> Text {
   order = orders.for_need(need)
-  match fate {
-    :seen_through => "“{order.if_served}”"
+  match ending {
+    :seen_through => "“{order.if_seen_through}”"
     :got_by => "“{order.if_got_by}”"
     :went_without => order.if_without
   }

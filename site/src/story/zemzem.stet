@@ -14,7 +14,7 @@ pub const story: List<Order> = [
       The coals dropped out just before sunset in Ramadan, with forty people waiting. They all
       stayed. That’s how I knew that I had a business.
       """,
-    if_served: """
+    if_seen_through: """
       I worked it out: two hundred thousand sambusas. All three children are in school shoes, and
       I’ve bought a gas ring. Let someone else start on this.
       """,
@@ -30,7 +30,7 @@ pub const story: List<Order> = [
   },
   Order {
     need: Need { household: :zemzem, kind: :tray, from: 2000, until: 2006 },
-    after: :served,
+    after: :had_it,
     title: "delivery tray",
     request: """
       The cloth merchants are too grand to queue. My son Nuru will take the sambusas round to them
@@ -40,7 +40,7 @@ pub const story: List<Order> = [
       The oil is coming through, and Nuru’s hair has never looked better. He knows the price of
       every cloth in the market now.
       """,
-    if_served: """
+    if_seen_through: """
       Nuru corrected a merchant’s sums while the man was chewing. He keeps the books for five
       shops now, and is too grand to carry a tray.
       """,
@@ -65,7 +65,7 @@ pub const story: List<Order> = [
       The fenugreek is falling through. Two restaurants buy from me now, and each thinks that it’s
       the only one.
       """,
-    if_served: """
+    if_seen_through: """
       The restaurants paid well enough to send Nuru back to school. He’s the tallest in his class
       by three years. The mill does my toasting now.
       """,
@@ -89,7 +89,7 @@ pub const story: List<Order> = [
       The door came off in the tax inspector’s hand. He was so ashamed that he forgot what he’d
       come for.
       """,
-    if_served: """
+    if_seen_through: """
       They’re building a shopping centre where our row was. Anyone who had a door gets a place in
       it. A curtain wouldn’t have counted!
       """,
@@ -113,7 +113,7 @@ pub const story: List<Order> = [
       I’ve worn it out, and the fryer is still like new. My granddaughter folds the corners now,
       and hers are neater than mine.
       """,
-    if_served: """
+    if_seen_through: """
       It saw us through the power cuts, and the year when nobody came out. My granddaughter has
       the recipe now. I sit by the door and find fault.
       """,

@@ -2,7 +2,7 @@
 import icons { Icon }
 import ../game
 import ../rules/biography
-import ../rules/lost_years { Fate }
+import ../rules/lost_years { Ending }
 import ../rules/order_book
 import ../rules/workshop
 import ../screens
@@ -21,9 +21,9 @@ pub view Closing() {
       "Your apprentice has rolled in a drum of her own, and wants the bench. Before you go, she asks what became of yours. You can tell her about every square."
     </p>
     <dl class="endings">
-      for fate in Fate.all {
-        count = @placed.count(need => lost_years.fate(game.book, need) == fate)
-        <div><dt>{heading(fate)}</dt><dd>"{count} of {@placed.size}"</dd></div>
+      for ending in Ending.all {
+        count = @placed.count(need => lost_years.ending(game.book, need) == ending)
+        <div><dt>{heading(ending)}</dt><dd>"{count} of {@placed.size}"</dd></div>
       }
     </dl>
     <dl class="totals">
@@ -43,7 +43,7 @@ pub view Closing() {
   </article>
 }
 
-table heading(fate: Fate) -> Str {
+table heading(ending: Ending) -> Str {
   :seen_through => "Orders seen through"
   :got_by       => "Got by"
   :went_without => "Went without"

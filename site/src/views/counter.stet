@@ -59,9 +59,9 @@ fn speech(visit: Visit) -> Text {
     :asking =>
       "“So that’s the end of the old one. I still need it, you know. Can you make another?”"
     :worn(_) => "“{order.if_worn}”"
-    :finished(_) | :taken_apart(_) | :handed_on(_) => words.ending(
+    :finished(_) | :taken_apart(_) | :handed_on(_) => words.last_words(
       visit.need,
-      lost_years.fate(game.book, visit.need) else panic("the need has ended"),
+      lost_years.ending(game.book, visit.need) else panic("the need has ended"),
     )
     :sent_home(object) if game.book.tenure_of(object).events.last()?.what == :made =>
       impressions.of(game.book, game.book.tenure_of(object))
@@ -111,7 +111,7 @@ view Facts(visit: Visit) {
 view LostYears(need: Need) {
   <p class="years-lost">
     {words.years_lost(game.book, need)}
-    if lost_years.fate(game.book, need) is some(fate) { ": " <b>{fate.label}</b> }
+    if lost_years.ending(game.book, need) is some(ending) { ": " <b>{ending.label}</b> }
     "."
   </p>
 }

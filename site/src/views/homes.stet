@@ -4,7 +4,7 @@ import ../art/portrait { Portrait }
 import ../game
 import ../rules/biography
 import ../rules/households { Household, Need, circumstance }
-import ../rules/lost_years { Fate }
+import ../rules/lost_years { Ending }
 import ../rules/order_book
 import ../rules/wear { Part }
 import ../rules/workshop
@@ -100,7 +100,7 @@ fn earlier_words(need: Need) -> List<Text> {
 
 data Summary { label: Text, tone: Literal, text: Text }
 
-table tone_of(fate: Fate) -> Literal {
+table tone_of(ending: Ending) -> Literal {
   :seen_through => "success"
   :got_by       => "hue-1"
   :went_without => "danger"
@@ -108,8 +108,12 @@ table tone_of(fate: Fate) -> Literal {
 
 fn summarize(need: Need) -> Summary {
   order = orders.for_need(need)
-  if lost_years.fate(game.book, need) is some(fate) {
-    return Summary { label: fate.label, tone: tone_of(fate), text: words.ending(need, fate) }
+  if lost_years.ending(game.book, need) is some(ending) {
+    return Summary {
+      label: ending.label,
+      tone: tone_of(ending),
+      text: words.last_words(need, ending),
+    }
   }
 
   if game.book.latest_tenure(need) is some(at) and game.book.tenures[at].status == :in_use {

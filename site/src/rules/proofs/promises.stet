@@ -8,7 +8,7 @@ spec fn keeps_promises(book: Ledger, earlier: Ledger) -> Bool {
 }
 
 proof fn promises_stand(book: Ledger, earlier: Ledger) {
-  require are_endings_kept(book, earlier) and book.promises == earlier.promises
+  require do_ended_needs_stand(book, earlier) and book.promises == earlier.promises
   require every id, before in earlier.tenures {
     if before.status == :gone { book.tenures[id].status == :gone }
   }

@@ -1,16 +1,16 @@
-// An order that has been placed stays placed, since the ending that it depends on never changes.
+// An order that has been placed stays placed, since the `NeedEnd` that it depends on never changes.
 // Otherwise its object could come back with nobody to bring it.
 part of workshop
 
 // Nothing more is made for a need that has ended, and its objects don't go back into use.
-spec fn are_endings_kept(book: Ledger, earlier: Ledger) -> Bool {
+spec fn do_ended_needs_stand(book: Ledger, earlier: Ledger) -> Bool {
   book.year >= earlier.year
     and book.tenures.size >= earlier.tenures.size
     and every id, tenure in book.tenures {
       if earlier.tenures.get(id) is some(before) {
         tenure.need == before.need
           and if before.status != :in_use and before.need.until <= earlier.year {
-            tenure.status != :in_use and tenure.has_served() == before.has_served()
+            tenure.status != :in_use and tenure.had_it_to_the_end() == before.had_it_to_the_end()
           }
       } else {
         earlier.year < tenure.need.until
@@ -19,7 +19,7 @@ spec fn are_endings_kept(book: Ledger, earlier: Ledger) -> Bool {
 }
 
 proof fn orders_stand(book: Ledger, earlier: Ledger, list: [Order]) {
-  require are_endings_kept(book, earlier)
+  require do_ended_needs_stand(book, earlier)
   claim every need: Need {
     if is_placed(earlier, list, need) { is_placed(book, list, need) }
   }
