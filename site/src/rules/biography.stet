@@ -19,18 +19,18 @@ spec fn Life.is_recorded_in(self, history: [Step]) -> Bool {
   }
 }
 
-pub fn lives_of(book: Ledger, id: SquareId) -> List<Life> {
-  spec steps = book.squares[id].history
-  claim result.map(life => life.object) == book.squares[id].lives()
+pub fn lives_of(ledger: Ledger, id: SquareId) -> List<Life> {
+  spec steps = ledger.squares[id].history
+  claim result.map(life => life.object) == ledger.squares[id].lives()
   claim every object: ObjectId {
-    if book.squares[id].was_in(object) {
+    if ledger.squares[id].was_in(object) {
       any life in result { life.object == object }
     }
   }
 
   claim every life in result { life.part.id == id and life.is_recorded_in(steps) }
 
-  history = book.squares[id].history
+  history = ledger.squares[id].history
   var lives = List<Life>()
   for at, step in history {
     if step.place is :inside(object, slot) {
@@ -43,19 +43,20 @@ pub fn lives_of(book: Ledger, id: SquareId) -> List<Life> {
 }
 
 // This covers every square that has ever been in the object, its patches included.
-pub fn lives_in(book: Ledger, object: ObjectId) -> List<Life> {
+pub fn lives_in(ledger: Ledger, object: ObjectId) -> List<Life> {
   claim every life in result {
-    life.object == object and life.is_recorded_in(book.squares[life.part.id].history)
+    life.object == object and life.is_recorded_in(ledger.squares[life.part.id].history)
   }
 
-  claim every id, square in book.squares {
+  claim every id, square in ledger.squares {
     square.was_in(object) == any life in result { life.part.id == id }
   }
 
   prove every id: SquareId { drum.all_squares[id] == id }
-  lives = drum.all_squares.flat_map(id => lives_of(book, id).filter(life => life.object == object))
+  lives =
+    drum.all_squares.flat_map(id => lives_of(ledger, id).filter(life => life.object == object))
   prove every id in drum.all_squares {
-    if book.squares[id].was_in(object) {
+    if ledger.squares[id].was_in(object) {
       any life in lives { life.part.id == id }
     }
   }
@@ -63,25 +64,25 @@ pub fn lives_in(book: Ledger, object: ObjectId) -> List<Life> {
   lives
 }
 
-pub fn squares_of(book: Ledger, object: ObjectId) -> List<SquareId> {
-  claim every id: SquareId { result.has(id) == book.squares[id].was_in(object) }
+pub fn squares_of(ledger: Ledger, object: ObjectId) -> List<SquareId> {
+  claim every id: SquareId { result.has(id) == ledger.squares[id].was_in(object) }
 
-  lives_in(book, object).map(life => life.part.id)
+  lives_in(ledger, object).map(life => life.part.id)
 }
 
-pub fn parts_when_new(book: Ledger, object: ObjectId) -> List<Part> {
-  made = book.objects[object].made
-  lives_in(book, object).filter(life => life.from == made).map(life => life.part)
+pub fn parts_when_new(ledger: Ledger, object: ObjectId) -> List<Part> {
+  made = ledger.objects[object].made
+  lives_in(ledger, object).filter(life => life.from == made).map(life => life.part)
 }
 
 // The tenures of an object, from that of the household that it was made for.
-pub fn tenures_of(book: Ledger, object: ObjectId) -> List<Tenure> {
-  book.tenures.filter(tenure => tenure.object == object)
+pub fn tenures_of(ledger: Ledger, object: ObjectId) -> List<Tenure> {
+  ledger.tenures.filter(tenure => tenure.object == object)
 }
 
 // An object as it first went home with this owner.
-pub fn parts_at_start(book: Ledger, tenure: Tenure) -> List<Part> {
-  tenure.handover?.parts else parts_when_new(book, tenure.object)
+pub fn parts_at_start(ledger: Ledger, tenure: Tenure) -> List<Part> {
+  tenure.handover?.parts else parts_when_new(ledger, tenure.object)
 }
 
 // The part of a life that was spent with one owner.
@@ -123,12 +124,12 @@ pub fn Life.time_with(self, tenure: Tenure) -> Holding? {
 }
 
 // Everyone who had a square during one of its lives, from the first.
-pub fn holdings(book: Ledger, life: Life) -> List<Holding> {
+pub fn holdings(ledger: Ledger, life: Life) -> List<Holding> {
   claim every holding in result { holding.covers(holding.from) }
   claim every need: Need {
     every year: Int {
       (any holding in result { holding.need == need and holding.covers(year) })
-        == (life.covers(year) and any tenure in book.tenures {
+        == (life.covers(year) and any tenure in ledger.tenures {
           tenure.need == need and had_object(tenure, life.object, year)
         })
     }
@@ -137,30 +138,30 @@ pub fn holdings(book: Ledger, life: Life) -> List<Holding> {
   // Nobody is said to have a square still, unless it's still in a thing that's still theirs.
   claim every holding in result {
     if holding.until is none {
-      life.exit is none and holding.need == book.tenure_of(life.object).need
+      life.exit is none and holding.need == ledger.tenure_of(life.object).need
     }
   }
 
-  book.tenures.filter_map(tenure => life.time_with(tenure))
+  ledger.tenures.filter_map(tenure => life.time_with(tenure))
 }
 
 // Everyone who had an object while any of these squares was in it, from the first.
-fn owners_of(book: Ledger, object: ObjectId, squares: [SquareId]) -> List<Need> {
+fn owners_of(ledger: Ledger, object: ObjectId, squares: [SquareId]) -> List<Need> {
   claim every need: Need {
-    result.has(need) == any tenure in book.tenures {
+    result.has(need) == any tenure in ledger.tenures {
       tenure.need == need and any id in squares {
-        any life in lives_of(book, id) { life.object == object and life.meets(tenure) }
+        any life in lives_of(ledger, id) { life.object == object and life.meets(tenure) }
       }
     }
   }
 
-  book.tenures
-    .filter(tenure => tenure.object == object and squares.any(id => was_with(book, id, tenure)))
+  ledger.tenures
+    .filter(tenure => tenure.object == object and squares.any(id => was_with(ledger, id, tenure)))
     .map(tenure => tenure.need)
 }
 
-fn was_with(book: Ledger, id: SquareId, tenure: Tenure) -> Bool {
-  lives_of(book, id).any(life => life.time_with(tenure) is not none)
+fn was_with(ledger: Ledger, id: SquareId, tenure: Tenure) -> Bool {
+  lives_of(ledger, id).any(life => life.time_with(tenure) is not none)
 }
 
 pub data Relative { key object: ObjectId, owners: List<Need>, squares: Int }
@@ -179,12 +180,14 @@ pub spec fn is_tidy(relatives: [Relative]) -> Bool {
 }
 
 // Each object in a list is named for just those who had it while one of these squares was in it.
-pub spec fn has_owners(book: Ledger, relatives: [Relative], squares: [SquareId]) -> Bool {
-  every relative in relatives { relative.owners == owners_of(book, relative.object, squares) }
+pub spec fn has_owners(ledger: Ledger, relatives: [Relative], squares: [SquareId]) -> Bool {
+  every relative in relatives {
+    relative.owners == owners_of(ledger, relative.object, squares)
+  }
 }
 
-fn count_each(book: Ledger, objects: [ObjectId], shared: [SquareId]) -> List<Relative> {
-  claim is_tidy(result) and has_owners(book, result, shared)
+fn count_each(ledger: Ledger, objects: [ObjectId], shared: [SquareId]) -> List<Relative> {
+  claim is_tidy(result) and has_owners(ledger, result, shared)
   claim every object: ObjectId {
     listed(result, object) == objects.count(other => other == object)
   }
@@ -193,16 +196,16 @@ fn count_each(book: Ledger, objects: [ObjectId], shared: [SquareId]) -> List<Rel
     .group_by(object => object)
     .map((object, same) => Relative {
       object,
-      owners: owners_of(book, object, shared),
+      owners: owners_of(ledger, object, shared),
       squares: same.size,
     })
     .sorted_by(relative => relative.object)
 }
 
 // Counts the squares that have each object among their lives.
-fn count_squares(book: Ledger, lives: [List<ObjectId>], shared: [SquareId]) -> List<Relative> {
+fn count_squares(ledger: Ledger, lives: [List<ObjectId>], shared: [SquareId]) -> List<Relative> {
   proved require every list in lives { are_distinct(list) }
-  claim is_tidy(result) and has_owners(book, result, shared)
+  claim is_tidy(result) and has_owners(ledger, result, shared)
   claim every object: ObjectId {
     listed(result, object) == lives.count(list => list.has(object))
   }
@@ -216,28 +219,28 @@ fn count_squares(book: Ledger, lives: [List<ObjectId>], shared: [SquareId]) -> L
     all.extend(list)
   }
 
-  count_each(book, all, shared)
+  count_each(ledger, all, shared)
 }
 
 // The objects that these squares have been in, from the oldest, with how many of them each had.
-pub fn past_of(book: Ledger, squares: [SquareId]) -> List<Relative> {
-  claim is_tidy(result) and has_owners(book, result, squares)
+pub fn past_of(ledger: Ledger, squares: [SquareId]) -> List<Relative> {
+  claim is_tidy(result) and has_owners(ledger, result, squares)
   claim every object: ObjectId {
-    listed(result, object) == squares.count(id => book.squares[id].was_in(object))
+    listed(result, object) == squares.count(id => ledger.squares[id].was_in(object))
   }
 
-  count_squares(book, squares.map(id => book.squares[id].lives()), squares)
+  count_squares(ledger, squares.map(id => ledger.squares[id].lives()), squares)
 }
 
 // What an object's squares were before it, however many remakings back.
-pub fn ancestors(book: Ledger, object: ObjectId) -> List<Relative> {
-  claim is_tidy(result) and has_owners(book, result, squares_of(book, object))
+pub fn ancestors(ledger: Ledger, object: ObjectId) -> List<Relative> {
+  claim is_tidy(result) and has_owners(ledger, result, squares_of(ledger, object))
   claim every other: ObjectId {
-    listed(result, other) == book.squares.count(square => square.went(other, object))
+    listed(result, other) == ledger.squares.count(square => square.went(other, object))
   }
 
-  lives = book.squares.map(square => lives_before(square, object))
-  count_squares(book, lives, squares_of(book, object))
+  lives = ledger.squares.map(square => lives_before(square, object))
+  count_squares(ledger, lives, squares_of(ledger, object))
 }
 
 fn lives_before(square: Square, object: ObjectId) -> List<ObjectId> {
@@ -249,14 +252,14 @@ fn lives_before(square: Square, object: ObjectId) -> List<ObjectId> {
 }
 
 // What its squares have been since.
-pub fn descendants(book: Ledger, object: ObjectId) -> List<Relative> {
-  claim is_tidy(result) and has_owners(book, result, squares_of(book, object))
+pub fn descendants(ledger: Ledger, object: ObjectId) -> List<Relative> {
+  claim is_tidy(result) and has_owners(ledger, result, squares_of(ledger, object))
   claim every other: ObjectId {
-    listed(result, other) == book.squares.count(square => square.went(object, other))
+    listed(result, other) == ledger.squares.count(square => square.went(object, other))
   }
 
-  lives = book.squares.map(square => lives_after(square, object))
-  count_squares(book, lives, squares_of(book, object))
+  lives = ledger.squares.map(square => lives_after(square, object))
+  count_squares(ledger, lives, squares_of(ledger, object))
 }
 
 fn lives_after(square: Square, object: ObjectId) -> List<ObjectId> {
@@ -270,22 +273,22 @@ fn lives_after(square: Square, object: ObjectId) -> List<ObjectId> {
 pub data Salvage { stock: Int, waste: Int }
 
 // What taking an object apart gave, or would give now.
-pub fn salvage(book: Ledger, object: ObjectId) -> Salvage {
-  stock = lives_in(book, object).count(life => {
-    (life.exit?.place else book.squares[life.part.id].cut_out(book.year).place) == :stock
+pub fn salvage(ledger: Ledger, object: ObjectId) -> Salvage {
+  stock = lives_in(ledger, object).count(life => {
+    (life.exit?.place else ledger.squares[life.part.id].cut_out(ledger.year).place) == :stock
   })
 
-  Salvage { stock, waste: book.objects[object].kind.size - stock }
+  Salvage { stock, waste: ledger.objects[object].kind.size - stock }
 }
 
 // The square that has had the most lives.
-pub fn longest_lived(book: Ledger) -> SquareId {
-  drum.all_squares.max_by(id => book.squares[id].lives().size) else panic("the drum has squares")
+pub fn longest_lived(ledger: Ledger) -> SquareId {
+  drum.all_squares.max_by(id => ledger.squares[id].lives().size) else panic("the drum has squares")
 }
 
 // Each is named for its keeper alone.
-pub fn keepsakes(book: Ledger) -> List<Relative> {
-  book.tenures
+pub fn keepsakes(ledger: Ledger) -> List<Relative> {
+  ledger.tenures
     .filter(tenure => tenure.status == :kept)
     .map(kept => Relative {
       object: kept.object,

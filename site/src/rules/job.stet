@@ -14,8 +14,8 @@ pub fn move_for(visit: Visit, chalked: [SquareId]) -> Move? {
   }
 }
 
-spec fn is_brought(book: Ledger, visit: Visit, id: SquareId) -> Bool {
-  visit.object() is some(object) and book.squares[id].is_in(object)
+spec fn is_brought(ledger: Ledger, visit: Visit, id: SquareId) -> Bool {
+  visit.object() is some(object) and ledger.squares[id].is_in(object)
 }
 
 spec fn shows(parts: [Part], id: SquareId) -> Bool {
@@ -23,26 +23,26 @@ spec fn shows(parts: [Part], id: SquareId) -> Bool {
 }
 
 // The caller's object, with as much of the work done as there's chalk for.
-pub fn preview(book: Ledger, visit: Visit, chalked: [SquareId]) -> List<Part> {
-  claim every part in result { chalked.has(part.id) or is_brought(book, visit, part.id) }
+pub fn preview(ledger: Ledger, visit: Visit, chalked: [SquareId]) -> List<Part> {
+  claim every part in result { chalked.has(part.id) or is_brought(ledger, visit, part.id) }
 
   // Nothing is left out but a hole, or chalk that there's no room for.
-  spec is_own = visit.is_about_own_object(book)
+  spec is_own = visit.is_about_own_object(ledger)
   claim every id: SquareId {
     if is_own
-        and is_brought(book, visit, id)
-        and (chalked.is_empty() or book.squares[id].thickness > 300) {
+        and is_brought(ledger, visit, id)
+        and (chalked.is_empty() or ledger.squares[id].thickness > 300) {
       shows(result, id)
     }
   }
 
-  claim if is_own and chalked.size <= visit.squares_wanted(book) {
+  claim if is_own and chalked.size <= visit.squares_wanted(ledger) {
     every id in chalked { shows(result, id) }
   }
 
-  var unused = wear.thickest_first(book.squares, chalked).reversed()
+  var unused = wear.thickest_first(ledger.squares, chalked).reversed()
   var parts = List<Part>()
-  present = if visit.object() is some(object) { book.parts(object) } else { List<Part>() }
+  present = if visit.object() is some(object) { ledger.parts(object) } else { List<Part>() }
   for slot in 0..visit.need.kind.size {
     invariant every id in unused { chalked.has(id) }
     invariant every id in chalked { unused.has(id) or shows(parts, id) }
@@ -60,9 +60,9 @@ pub fn preview(book: Ledger, visit: Visit, chalked: [SquareId]) -> List<Part> {
         },
     )
 
-    is_sound = present.get(slot) is some(part) and not book.squares[part.id].is_worn_through()
+    is_sound = present.get(slot) is some(part) and not ledger.squares[part.id].is_worn_through()
     if not is_sound and unused.pop() is some(id) {
-      parts.push(Part { id, slot, thickness: book.squares[id].thickness })
+      parts.push(Part { id, slot, thickness: ledger.squares[id].thickness })
     } else if present.get(slot) is some(part) {
       parts.push(part)
     }
@@ -72,18 +72,18 @@ pub fn preview(book: Ledger, visit: Visit, chalked: [SquareId]) -> List<Part> {
 }
 
 // What the metal on the counter has been, apart from the caller's object itself.
-pub fn past(book: Ledger, visit: Visit, chalked: [SquareId]) -> List<Relative> {
-  spec parts = preview(book, visit, chalked)
-  claim is_tidy(result) and has_owners(book, result, parts.map(part => part.id))
+pub fn past(ledger: Ledger, visit: Visit, chalked: [SquareId]) -> List<Relative> {
+  spec parts = preview(ledger, visit, chalked)
+  claim is_tidy(result) and has_owners(ledger, result, parts.map(part => part.id))
   claim every other: ObjectId {
     listed(result, other)
       == if other == visit.object() {
         0
       } else {
-        parts.count(part => book.squares[part.id].was_in(other))
+        parts.count(part => ledger.squares[part.id].was_in(other))
       }
   }
 
-  biography.past_of(book, preview(book, visit, chalked).map(part => part.id))
+  biography.past_of(ledger, preview(ledger, visit, chalked).map(part => part.id))
     .filter(relative => relative.object != visit.object())
 }

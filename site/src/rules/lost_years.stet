@@ -16,22 +16,22 @@ fn was_at_home(tenure: Tenure, year: Int) -> Bool {
 }
 
 // A hole counts at once, and a year without the thing once it has passed.
-fn is_lost(book: Ledger, need: Need, year: Int) -> Bool {
+fn is_lost(ledger: Ledger, need: Need, year: Int) -> Bool {
   claim result
-    == (had_hole(book, need, year) or (year < book.year and had_nothing(book, need, year)))
+    == (had_hole(ledger, need, year) or (year < ledger.year and had_nothing(ledger, need, year)))
 
-  book.tenures.any(tenure => tenure.need == need and tenure.years_with_hole.has(year))
-    or (year < book.year
-      and not book.tenures.any(tenure => tenure.need == need and was_at_home(tenure, year)))
+  ledger.tenures.any(tenure => tenure.need == need and tenure.years_with_hole.has(year))
+    or (year < ledger.year
+      and not ledger.tenures.any(tenure => tenure.need == need and was_at_home(tenure, year)))
 }
 
-spec fn had_hole(book: Ledger, need: Need, year: Int) -> Bool {
-  any tenure in book.tenures { tenure.need == need and tenure.years_with_hole.has(year) }
+spec fn had_hole(ledger: Ledger, need: Need, year: Int) -> Bool {
+  any tenure in ledger.tenures { tenure.need == need and tenure.years_with_hole.has(year) }
 }
 
 // Whatever has met the need was either still to come, or had already gone.
-spec fn had_nothing(book: Ledger, need: Need, year: Int) -> Bool {
-  every tenure in book.tenures {
+spec fn had_nothing(ledger: Ledger, need: Need, year: Int) -> Bool {
+  every tenure in ledger.tenures {
     if tenure.need == need {
       (every event in tenure.events { event.what is not :made | :received or event.year > year })
         or any event in tenure.events {
@@ -41,11 +41,12 @@ spec fn had_nothing(book: Ledger, need: Need, year: Int) -> Bool {
   }
 }
 
-pub fn so_far(book: Ledger, need: Need) -> List<Int> {
+pub fn so_far(ledger: Ledger, need: Need) -> List<Int> {
   claim every year: Int {
     result.has(year)
       == (need.from <= year < need.until
-        and (had_hole(book, need, year) or (year < book.year and had_nothing(book, need, year))))
+        and (had_hole(ledger, need, year)
+          or (year < ledger.year and had_nothing(ledger, need, year))))
   }
 
   // No year is lost twice.
@@ -57,7 +58,7 @@ pub fn so_far(book: Ledger, need: Need) -> List<Int> {
     if need.from <= year < need.until { years_of(need)[year - need.from] == year }
   }
 
-  years_of(need).filter(year => is_lost(book, need, year))
+  years_of(need).filter(year => is_lost(ledger, need, year))
 }
 
 pub table Ending | label: Str {
@@ -67,18 +68,18 @@ pub table Ending | label: Str {
 }
 
 // How an order ended, if it has. Lost years divide those who had the thing into two.
-pub fn ending(book: Ledger, need: Need) -> Ending? {
-  spec possession = workshop.end_of_need(book, need)?.possession
-  spec is_a_third_lost = so_far(book, need).size * 3 >= need.until - need.from
+pub fn ending(ledger: Ledger, need: Need) -> Ending? {
+  spec possession = workshop.end_of_need(ledger, need)?.possession
+  spec is_a_third_lost = so_far(ledger, need).size * 3 >= need.until - need.from
   claim (result == :seen_through) == (possession == :had_it and not is_a_third_lost)
   claim (result == :got_by) == (possession == :had_it and is_a_third_lost)
   claim (result == :went_without) == (possession == :went_without)
 
   // Nobody is judged before their need ends, and work that lost no year never merely gets by.
-  claim if result is not none { book.year >= need.until }
-  claim if result == :got_by { not so_far(book, need).is_empty() }
+  claim if result is not none { ledger.year >= need.until }
+  claim if result == :got_by { not so_far(ledger, need).is_empty() }
 
-  ended = try workshop.end_of_need(book, need)
+  ended = try workshop.end_of_need(ledger, need)
   if ended.possession == :went_without { return :went_without }
-  if 3 * so_far(book, need).size < need.until - need.from { :seen_through } else { :got_by }
+  if 3 * so_far(ledger, need).size < need.until - need.from { :seen_through } else { :got_by }
 }

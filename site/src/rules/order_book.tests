@@ -26,9 +26,9 @@ test "a promise brings its caller back, until it's kept or the need ends" {
 test "the book takes three orders, each once, and making one frees its place" {
   var book = played([:promise(tray), :promise(hinges), :promise(can)])
   expect book.squares == Ledger().squares
-  expect workshop.play(edit book, :promise(iddir_stove)) fails Obstacle.book_is_full
+  expect workshop.play(edit book, :promise(iddir_stove)) fails Obstacle.no_place_left
   workshop.play(edit book, :make(hinges, run_of(0, 4)))
-  expect workshop.play(edit book, :promise(tray)) fails Obstacle.in_the_book
+  expect workshop.play(edit book, :promise(tray)) fails Obstacle.already_promised
   expect workshop.play(edit book, :promise(hinges)) fails workshop.NotAtTheStall {}
   workshop.play(edit book, :promise(iddir_stove))
   expect promises(book, :waiting).map(promise => promise.need) == [tray, can, iddir_stove]

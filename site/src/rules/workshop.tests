@@ -54,7 +54,7 @@ test "a move that's refused changes nothing, and the shop can't close after the 
   expect play(edit book, move) fails _
   expect book == worn_hinges()
   while book.year < 2024 { play(edit book, :close_shop) }
-  expect play(edit book, :close_shop) fails ledger.Refusal.no_years_left
+  expect play(edit book, :close_shop) fails Refusal.no_years_left
 }
 
 test "a worn object can be remade for its owner" {

@@ -252,9 +252,9 @@ view Promising(visit: Visit) {
 
 // The book's reasons come first, so that nobody takes a thing apart for a promise that's refused.
 table why_not_promise(obstacle: Obstacle?, stage: Stage) -> Str? {
-  some(:in_the_book)    | _       => "It’s in the order book."
-  some(:ends_next_year) | _       => "It’s too late: the need ends next year."
-  some(:book_is_full)   | _       => "The order book is full."
-  none                  | :asking => none
-  none                  | _       => "The worn one must be taken apart first."
+  some(:already_promised) | _       => "It’s in the order book."
+  some(:ends_next_year)   | _       => "It’s too late: the need ends next year."
+  some(:no_place_left)    | _       => "The order book is full."
+  none                    | :asking => none
+  none                    | _       => "The worn one must be taken apart first."
 }

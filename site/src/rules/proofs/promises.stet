@@ -2,46 +2,46 @@
 // can take up a place.
 part of workshop
 
-spec fn keeps_promises(book: Ledger, earlier: Ledger) -> Bool {
-  book.promises == earlier.promises
-    and if are_promises_in_order(earlier) { are_promises_in_order(book) }
+spec fn keeps_promises(ledger: Ledger, earlier: Ledger) -> Bool {
+  ledger.promises == earlier.promises
+    and if are_promises_in_order(earlier) { are_promises_in_order(ledger) }
 }
 
-proof fn promises_stand(book: Ledger, earlier: Ledger) {
-  require do_ended_needs_stand(book, earlier) and book.promises == earlier.promises
+proof fn promises_stand(ledger: Ledger, earlier: Ledger) {
+  require do_ended_needs_stand(ledger, earlier) and ledger.promises == earlier.promises
   require every id, before in earlier.tenures {
-    if before.status == :gone { book.tenures[id].status == :gone }
+    if before.status == :gone { ledger.tenures[id].status == :gone }
   }
 
-  claim keeps_promises(book, earlier)
+  claim keeps_promises(ledger, earlier)
 
-  orders_stand(book, earlier, orders.all)
-  prove every promise in book.promises {
-    if order_book.standing(book, promise) == :waiting {
+  orders_stand(ledger, earlier, orders.all)
+  prove every promise in ledger.promises {
+    if order_book.standing(ledger, promise) == :waiting {
       order_book.standing(earlier, promise) == :waiting
     }
   }
 }
 
-proof fn promise_fits(book: Ledger, earlier: Ledger, need: Need) {
+proof fn promise_fits(ledger: Ledger, earlier: Ledger, need: Need) {
   require are_promises_in_order(earlier) and is_in_order(earlier)
   require is_allowed(earlier, :promise(need))
-  require book.year == earlier.year and book.tenures == earlier.tenures
-  require book.promises
-    == earlier.promises + [Promise { need, year: book.year, tenures_before: book.tenures.size }]
-  claim are_promises_in_order(book)
+  require ledger.year == earlier.year and ledger.tenures == earlier.tenures
+  require ledger.promises
+    == earlier.promises + [Promise { need, year: ledger.year, tenures_before: ledger.tenures.size }]
+  claim are_promises_in_order(ledger)
 
-  orders_stand(book, earlier, orders.all)
+  orders_stand(ledger, earlier, orders.all)
 }
 
-proof fn promises_follow(book: Ledger, earlier: Ledger, move: Move) {
-  require are_promises_in_order(earlier) and book.year >= earlier.year
-  require book.tenures.size
+proof fn promises_follow(ledger: Ledger, earlier: Ledger, move: Move) {
+  require are_promises_in_order(earlier) and ledger.year >= earlier.year
+  require ledger.tenures.size
     == earlier.tenures.size + if move is :make(_, _) | :hand_on(_, _) { 1 } else { 0 }
-  require every id, before in earlier.tenures { book.tenures[id].need == before.need }
+  require every id, before in earlier.tenures { ledger.tenures[id].need == before.need }
   require if move is :make(need, _) | :hand_on(_, need) {
-    book.tenures[earlier.tenures.size].need == need and earlier.year < need.until
+    ledger.tenures[earlier.tenures.size].need == need and earlier.year < need.until
   }
 
-  claim have_promises_followed(book, earlier, move)
+  claim have_promises_followed(ledger, earlier, move)
 }

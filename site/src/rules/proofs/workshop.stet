@@ -3,10 +3,10 @@
 part of workshop
 
 // Nothing more is made for a need that has ended, and its objects don't go back into use.
-spec fn do_ended_needs_stand(book: Ledger, earlier: Ledger) -> Bool {
-  book.year >= earlier.year
-    and book.tenures.size >= earlier.tenures.size
-    and every id, tenure in book.tenures {
+spec fn do_ended_needs_stand(ledger: Ledger, earlier: Ledger) -> Bool {
+  ledger.year >= earlier.year
+    and ledger.tenures.size >= earlier.tenures.size
+    and every id, tenure in ledger.tenures {
       if earlier.tenures.get(id) is some(before) {
         tenure.need == before.need
           and if before.status != :in_use and before.need.until <= earlier.year {
@@ -18,19 +18,19 @@ spec fn do_ended_needs_stand(book: Ledger, earlier: Ledger) -> Bool {
     }
 }
 
-proof fn orders_stand(book: Ledger, earlier: Ledger, list: [Order]) {
-  require do_ended_needs_stand(book, earlier)
+proof fn orders_stand(ledger: Ledger, earlier: Ledger, list: [Order]) {
+  require do_ended_needs_stand(ledger, earlier)
   claim every need: Need {
-    if is_placed(earlier, list, need) { is_placed(book, list, need) }
+    if is_placed(earlier, list, need) { is_placed(ledger, list, need) }
   }
 }
 
-proof fn quiet_bench_is_clear(book: Ledger) {
-  require not stops_time(book)
-  claim if is_in_order(book) { is_bench_clear(book) }
+proof fn quiet_bench_is_clear(ledger: Ledger) {
+  require not stops_time(ledger)
+  claim if is_in_order(ledger) { is_bench_clear(ledger) }
 
   // Only an object's latest tenure can be on the bench.
-  prove every at, tenure in book.tenures {
-    if tenure.status.is_on_bench() { book.objects[tenure.object].tenure == at }
+  prove every at, tenure in ledger.tenures {
+    if tenure.status.is_on_bench() { ledger.objects[tenure.object].tenure == at }
   }
 }
