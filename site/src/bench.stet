@@ -10,19 +10,19 @@ var chosen: Need? = none
 var marks = Map<Need, List<SquareId>>()
 
 pub live visit = game.visits.first_where(visit => visit.need == @chosen) else game.visits.first()
-pub live wanted = @visit?.squares_wanted(game.book) else 0
+pub live wanted = @visit?.squares_wanted(game.ledger) else 0
 pub live has_enough_stock = 0 < @wanted <= game.stock
 
 // Marks can outlast their squares, which may have gone to another caller or in another tab.
 live settled: List<SquareId> = if @visit is some(visit) and @marks.get(visit.need) is some(marked) {
-  marked.filter(id => game.book.squares[id].place == :stock).first_items(@wanted).list()
+  marked.filter(id => game.ledger.squares[id].place == :stock).first_items(@wanted).list()
 } else {
   []
 }
 
 // This includes the stroke that's being dragged.
 pub live chalked = if sheet.drag is some(stroke) {
-  chalk.after_stroke(game.book, @settled, stroke, @wanted)
+  chalk.after_stroke(game.ledger, @settled, stroke, @wanted)
 } else {
   @settled
 }
@@ -35,8 +35,8 @@ pub live next_visit = {
   game.visits[here..].first_where(visit => visit.is_waiting() and visit != @visit)
     else game.visits[..here].first_where(
       visit => visit.is_waiting()
-        and not visit.is_promised(game.book)
-        and visit.squares_wanted(game.book) <= game.stock
+        and not visit.is_promised(game.ledger)
+        and visit.squares_wanted(game.ledger) <= game.stock
     )
 }
 
@@ -53,10 +53,12 @@ pub fn mark(squares: [SquareId]) {
 }
 
 pub fn finish_stroke(drawn: Stroke) {
-  mark(chalk.after_stroke(game.book, @settled, drawn, @wanted))
+  mark(chalk.after_stroke(game.ledger, @settled, drawn, @wanted))
 }
 
-pub fn fill(preference: Preference) { mark(chalk.filled(game.book, @settled, @wanted, preference)) }
+pub fn fill(preference: Preference) {
+  mark(chalk.filled(game.ledger, @settled, @wanted, preference))
+}
 
 // The move that makes or patches the caller's thing, once there's enough chalk.
 pub live job_move = if @visit is some(visit) and @settled.size == @wanted {
@@ -71,11 +73,11 @@ pub action undo() {
 
   (need, squares) = match await game.undo() else return {
     :make(need, squares) => (need, squares)
-    :patch(object, squares) => (game.book.tenure_of(object).need, squares)
-    :take_apart(object) => (game.book.tenure_of(object).need, List<SquareId>())
+    :patch(object, squares) => (game.ledger.tenure_of(object).need, squares)
+    :take_apart(object) => (game.ledger.tenure_of(object).need, List<SquareId>())
     :close_shop => return clear()
     :promise(need) => return turn_to(need)
-    :hand_on(object, _) => return turn_to(game.book.tenure_of(object).need)
+    :hand_on(object, _) => return turn_to(game.ledger.tenure_of(object).need)
   }
 
   turn_to(need)

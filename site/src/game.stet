@@ -10,12 +10,12 @@ live replayed = workshop.replay(this_tab.record.moves)
 
 pub live is_unreadable = this_tab.is_unreadable
 pub live is_drum_open = this_tab.record.is_drum_open
-pub live book = @replayed.0
+pub live ledger = @replayed.0
 pub live moves_saved = this_tab.record.moves.size
 pub live moves_played = @replayed.1
-pub live is_over = @book.year == last_year
-pub live stock = @book.tally().stock
-pub live visits = workshop.visits(@book)
+pub live is_over = @ledger.year == last_year
+pub live stock = @ledger.tally().stock
+pub live visits = workshop.visits(@ledger)
 
 pub fn open_drum() -> Bool {
   shown = this_tab.snapshot()

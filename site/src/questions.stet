@@ -48,16 +48,16 @@ pub fn lose_unplayed_moves(unplayed: Int, also: Question?) -> Question {
 }
 
 // It's none if letting time pass would let down nobody who could be served.
-pub fn send_them_away(book: Ledger) -> Question? {
+pub fn send_them_away(ledger: Ledger) -> Question? {
   var sentences = List<Text>()
-  names = serving.servable(book)
-    .filter(visit => not visit.is_promised(book))
+  names = serving.servable(ledger)
+    .filter(visit => not visit.is_promised(ledger))
     .map(visit => people.of(visit.need.household).name)
   if not names.is_empty() {
     sentences.push("Still waiting: {names.join(", ")}. Whoever leaves now will have to do without.")
   }
 
-  for visit in serving.promises_at_stake(book) {
+  for visit in serving.promises_at_stake(ledger) {
     sentences.push("Your promise to {people.of(visit.need.household).name} would be broken.")
   }
 

@@ -23,19 +23,19 @@ var picked: Pick? = none
 
 pub live subject: Subject? = match @picked {
   some(:square(id)) => Subject.square(id)
-  some(:object(_, _)) => game.book.tenures
+  some(:object(_, _)) => game.ledger.tenures
     .first_where(tenure => pick_of(tenure.object) == @picked)
     .map(tenure => Subject.object(tenure.object))
   none => none
 }
 
 fn pick_of(id: ObjectId) -> Pick {
-  :object(biography.tenures_of(game.book, id)[0].need, game.book.objects[id].made)
+  :object(biography.tenures_of(game.ledger, id)[0].need, game.ledger.objects[id].made)
 }
 
 pub live followed: List<SquareId> = match @subject {
   some(:square(id)) => [id]
-  some(:object(id)) => biography.squares_of(game.book, id)
+  some(:object(id)) => biography.squares_of(game.ledger, id)
   none => []
 }
 

@@ -11,9 +11,9 @@ table gauge(microns: Int) -> Gauge {
   else      => :stout
 }
 
-pub fn of(book: Ledger, tenure: Tenure) -> Text {
+pub fn of(ledger: Ledger, tenure: Tenure) -> Text {
   kind = tenure.need.kind
-  average = biography.parts_at_start(book, tenure).sum(part => part.thickness) / kind.size
+  average = biography.parts_at_start(ledger, tenure).sum(part => part.thickness) / kind.size
   impression(kind, gauge(average))
 }
 

@@ -11,14 +11,14 @@ import ./words
 pub data Item { year: Int, household: Household, headline: Text, text: Text }
 
 // The latest comes first.
-pub fn so_far(book: Ledger) -> List<Item> {
-  endings = workshop.placed_orders(book).filter_map(need => ending(book, need))
-  changes = book.tenures.flat_map(tenure => changes_of_fortune(tenure, book.year))
-  (endings + changes + book.tenures.filter_map(making_do)).sorted_by(item => -item.year)
+pub fn so_far(ledger: Ledger) -> List<Item> {
+  endings = workshop.placed_orders(ledger).filter_map(need => ending(ledger, need))
+  changes = ledger.tenures.flat_map(tenure => changes_of_fortune(tenure, ledger.year))
+  (endings + changes + ledger.tenures.filter_map(making_do)).sorted_by(item => -item.year)
 }
 
-fn ending(book: Ledger, need: Need) -> Item? {
-  ended = try workshop.end_of_need(book, need)
+fn ending(ledger: Ledger, need: Need) -> Item? {
+  ended = try workshop.end_of_need(ledger, need)
   name = people.of(need.household).name
   headline = match ended.possession {
     :went_without => "{name} went without"
@@ -26,12 +26,12 @@ fn ending(book: Ledger, need: Need) -> Item? {
     :had_it => return none
   }
 
-  text = words.last_words(need, try lost_years.ending(book, need)) + broken_promise(book, need)
+  text = words.last_words(need, try lost_years.ending(ledger, need)) + broken_promise(ledger, need)
   Item { year: ended.year, household: need.household, headline, text }
 }
 
-fn broken_promise(book: Ledger, need: Need) -> Text {
-  promise = order_book.find(book, need, :broken) else return ""
+fn broken_promise(ledger: Ledger, need: Need) -> Text {
+  promise = order_book.find(ledger, need, :broken) else return ""
   " You promised the {orders.for_need(need).title} in {promise.year}, and the market hasn’t forgotten."
 }
 

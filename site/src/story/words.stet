@@ -37,9 +37,9 @@ pub fn last_words(need: Need, ending: Ending) -> Text {
   }
 }
 
-pub fn years_lost(book: Ledger, need: Need) -> Text {
-  count = "{lost_years.so_far(book, need).size} of {need.until - need.from} years lost"
-  if book.year < need.until { "{count} so far" } else { count }
+pub fn years_lost(ledger: Ledger, need: Need) -> Text {
+  count = "{lost_years.so_far(ledger, need).size} of {need.until - need.from} years lost"
+  if ledger.year < need.until { "{count} so far" } else { count }
 }
 
 // The year tells a remade object from the one that it replaced.
@@ -50,16 +50,16 @@ pub fn provenance(tenure: Tenure) -> Text? {
   "It came second-hand from {giver} in {tenure.start_year()}."
 }
 
-pub fn whereabouts(book: Ledger, id: SquareId) -> Text {
-  match book.squares[id].place {
+pub fn whereabouts(ledger: Ledger, id: SquareId) -> Text {
+  match ledger.squares[id].place {
     :stock => "in stock"
-    :inside(object, _) => "in {object_name(book.tenure_of(object).need)}"
+    :inside(object, _) => "in {object_name(ledger.tenure_of(object).need)}"
     :waste => "waste"
   }
 }
 
-pub fn describe_square(book: Ledger, id: SquareId) -> Text {
-  "{drum.name_of(id)}, {millimetres(book.squares[id].thickness)} mm, {whereabouts(book, id)}"
+pub fn describe_square(ledger: Ledger, id: SquareId) -> Text {
+  "{drum.name_of(id)}, {millimetres(ledger.squares[id].thickness)} mm, {whereabouts(ledger, id)}"
 }
 
 pub fn squares(count: Int) -> Text { count.with_noun("square", "squares") }

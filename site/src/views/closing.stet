@@ -10,10 +10,10 @@ import ../story/words
 import ./shelf { Shelf }
 
 pub view Closing() {
-  live placed = workshop.placed_orders(game.book)
-  live veteran = biography.longest_lived(game.book)
-  live lives = game.book.squares[@veteran].lives().size
-  live keepsakes = biography.keepsakes(game.book)
+  live placed = workshop.placed_orders(game.ledger)
+  live veteran = biography.longest_lived(game.ledger)
+  live lives = game.ledger.squares[@veteran].lives().size
+  live keepsakes = biography.keepsakes(game.ledger)
 
   <article class="closing paper stack">
     <h3>"You hang up the hammer"</h3>
@@ -22,14 +22,16 @@ pub view Closing() {
     </p>
     <dl class="endings">
       for ending in Ending.all {
-        count = @placed.count(need => lost_years.ending(game.book, need) == ending)
+        count = @placed.count(need => lost_years.ending(game.ledger, need) == ending)
         <div><dt>{heading(ending)}</dt><dd>"{count} of {@placed.size}"</dd></div>
       }
     </dl>
     <dl class="totals">
-      <div><dt>"Promises kept"</dt><dd>"{order_book.promises(game.book, :kept).size}"</dd></div>
-      <div><dt>"Promises broken"</dt><dd>"{order_book.promises(game.book, :broken).size}"</dd></div>
-      <div><dt>"Things made"</dt><dd>"{game.book.objects.size}"</dd></div>
+      <div><dt>"Promises kept"</dt><dd>"{order_book.promises(game.ledger, :kept).size}"</dd></div>
+      <div>
+        <dt>"Promises broken"</dt><dd>"{order_book.promises(game.ledger, :broken).size}"</dd>
+      </div>
+      <div><dt>"Things made"</dt><dd>"{game.ledger.objects.size}"</dd></div>
       <div><dt>"Longest-lived square"</dt><dd>{words.lives(@lives)}</dd></div>
     </dl>
     <p class="verdict story">{verdict(@lives)}</p>

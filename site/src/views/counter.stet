@@ -22,13 +22,13 @@ import ./shelf { Shelf }
 
 pub view Counter(visit: Visit, on.close_shop) {
   live person = people.of(visit.need.household)
-  live parts = job.preview(game.book, visit, bench.chalked)
-  live past = job.past(game.book, visit, bench.chalked)
+  live parts = job.preview(game.ledger, visit, bench.chalked)
+  live past = job.past(game.ledger, visit, bench.chalked)
 
   <article class="counter paper">
     <hgroup>
       <p class="eyebrow">
-        "{@person.name} of {@person.district}, aged {game.book.year - @person.born}"
+        "{@person.name} of {@person.district}, aged {game.ledger.year - @person.born}"
       </p>
       <h3 id="counter" tabindex="-1">{words.object_name(visit.need)}</h3>
     </hgroup>
@@ -48,25 +48,25 @@ pub view Counter(visit: Visit, on.close_shop) {
 }
 
 fn speech(visit: Visit) -> Text {
-  if order_book.find(game.book, visit.need, :waiting) is some(promise)
-      and promise.year < game.book.year {
-    return "“{waiting.remark(visit.need.household, game.book.year - promise.year)}”"
+  if order_book.find(game.ledger, visit.need, :waiting) is some(promise)
+      and promise.year < game.ledger.year {
+    return "“{waiting.remark(visit.need.household, game.ledger.year - promise.year)}”"
   }
 
   order = orders.for_need(visit.need)
   match visit.stage {
-    :asking if visit.need.from == game.book.year => "“{order.request}”"
+    :asking if visit.need.from == game.ledger.year => "“{order.request}”"
     :asking =>
       "“So that’s the end of the old one. I still need it, you know. Can you make another?”"
     :worn(_) => "“{order.if_worn}”"
     :finished(_) | :taken_apart(_) | :handed_on(_) => words.last_words(
       visit.need,
-      lost_years.ending(game.book, visit.need) else panic("the need has ended"),
+      lost_years.ending(game.ledger, visit.need) else panic("the need has ended"),
     )
-    :sent_home(object) if game.book.tenure_of(object).events.last()?.what == :made =>
-      impressions.of(game.book, game.book.tenure_of(object))
-    :sent_home(object) if game.book.tenure_of(object).events.last()?.what == :received =>
-      "It goes home second-hand. {impressions.of(game.book, game.book.tenure_of(object))}"
+    :sent_home(object) if game.ledger.tenure_of(object).events.last()?.what == :made =>
+      impressions.of(game.ledger, game.ledger.tenure_of(object))
+    :sent_home(object) if game.ledger.tenure_of(object).events.last()?.what == :received =>
+      "It goes home second-hand. {impressions.of(game.ledger, game.ledger.tenure_of(object))}"
     :sent_home(_) =>
       "It goes back to {people.of(visit.need.household).district} with its rivets shining."
   }
@@ -84,7 +84,7 @@ view Facts(visit: Visit) {
       <p class="count">{chalk_count()}</p>
       if game.stock < bench.wanted {
         <p class="shortfall danger">{shortfall()}</p>
-        if serving.servable_with_metal(game.book).has(visit) {
+        if serving.servable_with_metal(game.ledger).has(visit) {
           <p>"There’s enough in the other things on the bench."</p>
         }
       }
@@ -102,7 +102,7 @@ view Facts(visit: Visit) {
     :handed_on(object) => {
       <p class="count success">"It has done its work."</p>
       <p class="handed-on">
-        "It goes home second-hand, as {words.object_name(game.book.tenure_of(object).need)}."
+        "It goes home second-hand, as {words.object_name(game.ledger.tenure_of(object).need)}."
       </p>
     }
   }
@@ -110,15 +110,15 @@ view Facts(visit: Visit) {
 
 view LostYears(need: Need) {
   <p class="years-lost">
-    {words.years_lost(game.book, need)}
-    if lost_years.ending(game.book, need) is some(ending) { ": " <b>{ending.label}</b> }
+    {words.years_lost(game.ledger, need)}
+    if lost_years.ending(game.ledger, need) is some(ending) { ": " <b>{ending.label}</b> }
     "."
   </p>
 }
 
 view Salvage(object: ObjectId) {
-  live salvage = biography.salvage(game.book, object)
-  live verb = if game.book.tenure_of(object).status == :gone { "gave" } else { "would give" }
+  live salvage = biography.salvage(game.ledger, object)
+  live verb = if game.ledger.tenure_of(object).status == :gone { "gave" } else { "would give" }
 
   <p class="salvage">
     "Taken apart, it {@verb} {@salvage.stock} to stock and {@salvage.waste} to waste."
@@ -133,7 +133,7 @@ action play(move: Move) {
 }
 
 view Choices(visit: Visit, on.close_shop) {
-  live is_settled = not visit.is_waiting() or visit.is_promised(game.book)
+  live is_settled = not visit.is_waiting() or visit.is_promised(game.ledger)
 
   if bench.has_enough_stock {
     <Chalking/>
@@ -141,7 +141,7 @@ view Choices(visit: Visit, on.close_shop) {
   }
   if visit.stage is :worn(object) | :finished(object) {
     is_all_there_is_to_do =
-      visit.stage is :finished(_) and serving.offers(game.book, object).is_empty()
+      visit.stage is :finished(_) and serving.offers(game.ledger, object).is_empty()
     <button class.primary={is_all_there_is_to_do} on.click={play(:take_apart(object))}>
       <Icon name={icons.scissors}/> "Take it apart"
     </button>
@@ -177,7 +177,7 @@ pub view ChalkBar(visit: Visit) {
     <div>
       <b>{chalk_count()}</b>
       <p>
-        if forecasts.for_job(game.book, visit, bench.chalked) is some(forecast) {
+        if forecasts.for_job(game.ledger, visit, bench.chalked) is some(forecast) {
           <Verdict forecast={forecast} until={visit.need.until}/>
         } else if bench.has_enough_stock {
           "Needed until {visit.need.until}."
@@ -205,12 +205,12 @@ view Chalking() {
 }
 
 view HandingOn(object: ObjectId) {
-  live is_wanted = not serving.asking_for(game.book, game.book.objects[object].kind).is_empty()
+  live is_wanted = not serving.asking_for(game.ledger, game.ledger.objects[object].kind).is_empty()
 
-  if @is_wanted and game.book.holes(object) > 0 {
+  if @is_wanted and game.ledger.holes(object) > 0 {
     <p class="why-not">"It can’t be handed on, because it has a hole."</p>
   }
-  for need in serving.offers(game.book, object) key need {
+  for need in serving.offers(game.ledger, object) key need {
     <div class="offer">
       <button
         class="primary"
@@ -227,7 +227,7 @@ view HandingOn(object: ObjectId) {
 }
 
 view Promising(visit: Visit) {
-  live why_not = why_not_promise(order_book.obstacle(game.book, visit.need), visit.stage)
+  live why_not = why_not_promise(order_book.obstacle(game.ledger, visit.need), visit.stage)
 
   <div class="promising">
     <button
@@ -244,13 +244,14 @@ view Promising(visit: Visit) {
         <p class="caution">"Time won’t stop for a promise."</p>
       }
       <p class="due-back muted">
-        "{words.squares(order_book.due_back(game.book, visit.need))} are due back in time."
+        "{words.squares(order_book.due_back(game.ledger, visit.need))} are due back in time."
       </p>
     </div>
   </div>
 }
 
-// The book's reasons come first, so that nobody takes a thing apart for a promise that's refused.
+// The order book's reasons come first, so that nobody takes a thing apart for a promise that's
+// refused.
 table why_not_promise(obstacle: Obstacle?, stage: Stage) -> Str? {
   some(:already_promised) | _       => "It’s in the order book."
   some(:ends_next_year)   | _       => "It’s too late: the need ends next year."

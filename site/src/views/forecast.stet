@@ -11,7 +11,7 @@ pub view Outlook(visit: Visit) {
   live kind = visit.need.kind
 
   <Demands need={visit.need}/>
-  if forecasts.for_job(game.book, visit, bench.chalked) is some(forecast) {
+  if forecasts.for_job(game.ledger, visit, bench.chalked) is some(forecast) {
     <Lifespan forecast={forecast} until={visit.need.until}/>
     <p class="seams muted">{words.seams(forecast.seams)}</p>
   } else if visit.stage is :worn(_) {
@@ -30,23 +30,23 @@ pub view Outlook(visit: Visit) {
 // The same for a thing that could be handed on.
 pub view SecondHandOutlook(object: ObjectId, need: Need) {
   <Demands need={need}/>
-  if forecasts.if_handed_on(game.book, object, need) is some(forecast) {
+  if forecasts.if_handed_on(game.ledger, object, need) is some(forecast) {
     <Lifespan forecast={forecast} until={need.until}/>
   }
 }
 
 view Demands(need: Need) {
   <p>"Needed until " <b>"{need.until}"</b> "."</p>
-  if circumstance(need.household, game.book.year) == :busy {
+  if circumstance(need.household, game.ledger.year) == :busy {
     <p class="warning">"These are busy times, and wear is doubled."</p>
   }
 }
 
 view Lifespan(forecast: Forecast, until: Int) {
   <Years
-    needed={until - game.book.year}
-    sure={forecast.earliest_hole() - game.book.year}
-    sound={forecast.first_hole - game.book.year}
+    needed={until - game.ledger.year}
+    sure={forecast.earliest_hole() - game.ledger.year}
+    sound={forecast.first_hole - game.ledger.year}
   />
   <p class="forecast"><Verdict forecast={forecast} until={until}/></p>
 }

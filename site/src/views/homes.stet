@@ -14,18 +14,18 @@ import ../story/people
 import ../story/words
 
 pub view Homes() {
-  live placed = workshop.placed_orders(game.book)
+  live placed = workshop.placed_orders(game.ledger)
 
   <div class="homes">
     for household in Household.all {
       person = people.of(household)
       <article class="paper" id="home-{household.name}">
         <header>
-          <Portrait household={household} year={game.book.year}/>
+          <Portrait household={household} year={game.ledger.year}/>
           <hgroup>
             <h2>{person.name}</h2>
             <p class="eyebrow">
-              "{person.district} · {words.times(circumstance(household, game.book.year))}"
+              "{person.district} · {words.times(circumstance(household, game.ledger.year))}"
             </p>
           </hgroup>
         </header>
@@ -38,9 +38,9 @@ pub view Homes() {
 }
 
 view Chapter(need: Need) {
-  live tenures = game.book.tenures.filter(tenure => tenure.need == need)
+  live tenures = game.ledger.tenures.filter(tenure => tenure.need == need)
   live parts =
-    @tenures.last().map(tenure => biography.parts_at_start(game.book, tenure)) else List<Part>()
+    @tenures.last().map(tenure => biography.parts_at_start(game.ledger, tenure)) else List<Part>()
   live events = @tenures.flat_map(tenure => tenure.events)
   live earlier = earlier_words(need)
   live summary = summarize(need)
@@ -69,11 +69,11 @@ view Chapter(need: Need) {
 }
 
 view Years(need: Need) {
-  live lost = lost_years.so_far(game.book, need)
+  live lost = lost_years.so_far(game.ledger, need)
 
   <ol class="years" aria-label="The order’s years">
     for year in lost_years.years_of(need) {
-      <li class.lost={@lost.has(year)} class.to-come={year > game.book.year}>
+      <li class.lost={@lost.has(year)} class.to-come={year > game.ledger.year}>
         if @lost.has(year) {
           <s>"{year}"</s> <span class="sr-only">" lost"</span>
         } else {
@@ -82,16 +82,16 @@ view Years(need: Need) {
       </li>
     }
   </ol>
-  <p class="years-lost muted">{words.years_lost(game.book, need)}</p>
+  <p class="years-lost muted">{words.years_lost(game.ledger, need)}</p>
 }
 
 // What has been said about an order from the start, but for the words that sum it up now.
 fn earlier_words(need: Need) -> List<Text> {
   order = orders.for_need(need)
   var lines: List<Text> = ["“{order.request}”"]
-  for tenure in game.book.tenures {
+  for tenure in game.ledger.tenures {
     if tenure.need != need { continue }
-    lines.push(impressions.of(game.book, tenure))
+    lines.push(impressions.of(game.ledger, tenure))
     if tenure.events.any(event => event.what == :wore_through) { lines.push("“{order.if_worn}”") }
   }
 
@@ -108,7 +108,7 @@ table tone_of(ending: Ending) -> Literal {
 
 fn summarize(need: Need) -> Summary {
   order = orders.for_need(need)
-  if lost_years.ending(game.book, need) is some(ending) {
+  if lost_years.ending(game.ledger, need) is some(ending) {
     return Summary {
       label: ending.label,
       tone: tone_of(ending),
@@ -116,12 +116,12 @@ fn summarize(need: Need) -> Summary {
     }
   }
 
-  if game.book.latest_tenure(need) is some(at) and game.book.tenures[at].status == :in_use {
-    tenure = game.book.tenures[at]
-    return Summary { label: "in use", tone: "warning", text: impressions.of(game.book, tenure) }
+  if game.ledger.latest_tenure(need) is some(at) and game.ledger.tenures[at].status == :in_use {
+    tenure = game.ledger.tenures[at]
+    return Summary { label: "in use", tone: "warning", text: impressions.of(game.ledger, tenure) }
   }
 
-  if order_book.has(game.book, need) {
+  if order_book.has(game.ledger, need) {
     return Summary { label: "promised", tone: "primary", text: "“{order.request}”" }
   }
 

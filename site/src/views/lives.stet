@@ -18,13 +18,13 @@ pub view Lives() {
     <div class="side">
       <section class="bench" aria-label="The original drum">
         <Sheet
-          book={game.book}
+          ledger={game.ledger}
           marked={screens.followed}
           on.stroke={screens.follow(:square(value.start))}
         >
           view tile(id) {
             <LivesTile
-              book={game.book}
+              ledger={game.ledger}
               id={id}
               is_lit={screens.subject is none or screens.followed.has(id)}
             />
@@ -50,26 +50,26 @@ view Introduction() {
   <p class="story">
     "Each thread is one square of the drum, in the colour that it was painted. The numbers on the drum count their lives. Pick a square, or an object on the chart, to follow it."
   </p>
-  if not game.book.objects.is_empty() {
-    <button class="small" on.click={screens.follow(:square(biography.longest_lived(game.book)))}>
+  if not game.ledger.objects.is_empty() {
+    <button class="small" on.click={screens.follow(:square(biography.longest_lived(game.ledger)))}>
       "Follow the longest-lived square"
     </button>
   }
 }
 
 view SquareStory(id: SquareId) {
-  live lives = biography.lives_of(game.book, id)
+  live lives = biography.lives_of(game.ledger, id)
   live zone = drum.zone_of(id)
 
   <h2>"{drum.name_of(id)}: {words.lives(@lives.size)}"</h2>
   <p class="story">
     "It began in the drum’s {@zone.label}, {words.millimetres(@zone.thickness)} mm thick. "
-    "Now it’s {words.whereabouts(game.book, id)}, at {words.millimetres(game.book.squares[id].thickness)} mm."
+    "Now it’s {words.whereabouts(game.ledger, id)}, at {words.millimetres(game.ledger.squares[id].thickness)} mm."
   </p>
   <ol>
     for life in @lives key life.object {
       <ObjectLink id={life.object}>
-        for holding in biography.holdings(game.book, life) key holding.need {
+        for holding in biography.holdings(game.ledger, life) key holding.need {
           <span>"{words.object_name(holding.need)} "</span>
           <small>"{words.years_held(holding)} "</small>
         }
@@ -79,14 +79,14 @@ view SquareStory(id: SquareId) {
 }
 
 view ObjectStory(id: ObjectId) {
-  object = game.book.objects.get(id) else return
-  tenure = game.book.tenures[object.tenure]
-  tenures = biography.tenures_of(game.book, id)
+  object = game.ledger.objects.get(id) else return
+  tenure = game.ledger.tenures[object.tenure]
+  tenures = biography.tenures_of(game.ledger, id)
 
   <h2>{words.object_name(tenure.need)}</h2>
   <div class="portrayal">
-    <Picture kind={object.kind} parts={biography.parts_at_start(game.book, tenure)}/>
-    <p class="story">{impressions.of(game.book, tenure)}</p>
+    <Picture kind={object.kind} parts={biography.parts_at_start(game.ledger, tenure)}/>
+    <p class="story">{impressions.of(game.ledger, tenure)}</p>
   </div>
   for at, held in tenures key at {
     <small class="events">
@@ -94,8 +94,8 @@ view ObjectStory(id: ObjectId) {
       {words.events(held.events)}
     </small>
   }
-  <Relatives heading="Its metal was once" relatives={biography.ancestors(game.book, id)}/>
-  <Relatives heading="It went on to be" relatives={biography.descendants(game.book, id)}/>
+  <Relatives heading="Its metal was once" relatives={biography.ancestors(game.ledger, id)}/>
+  <Relatives heading="It went on to be" relatives={biography.descendants(game.ledger, id)}/>
 }
 
 view Relatives(heading: Str, relatives: [Relative]) {
@@ -112,11 +112,11 @@ view Relatives(heading: Str, relatives: [Relative]) {
 }
 
 view ObjectLink(id: ObjectId, children: view()) {
-  object = game.book.objects.get(id) else return
+  object = game.ledger.objects.get(id) else return
 
   <li>
     <button class="plain" on.click={screens.follow(:object(id))}>
-      <Picture kind={object.kind} parts={biography.parts_when_new(game.book, id)}/>
+      <Picture kind={object.kind} parts={biography.parts_when_new(game.ledger, id)}/>
       <span class="lines">children()</span>
     </button>
   </li>

@@ -6,7 +6,7 @@ import ../story/words
 
 // The order book, with a line for each of its places.
 pub view Promises() {
-  live waiting = order_book.promises(game.book, :waiting)
+  live waiting = order_book.promises(game.ledger, :waiting)
 
   <section class="promises paper" aria-label="The order book">
     <h3 class="eyebrow">"The order book · {@waiting.size} of {order_book.places}"</h3>
@@ -20,7 +20,7 @@ pub view Promises() {
             <b>"{words.object_name(need)} "</b>
             <small>
               "{words.squares(need.kind.size)}, until {need.until}"
-              if circumstance(need.household, game.book.year) == :away { " · abroad" }
+              if circumstance(need.household, game.ledger.year) == :away { " · abroad" }
             </small>
           </li>
         }

@@ -10,12 +10,12 @@ data Entry { id: SquareId, name: Text, zone: Text, place: Text, thickness: Int, 
 Entry is fields.Fields
 
 fn entry_for(id: SquareId) -> Entry {
-  square = game.book.squares[id]
+  square = game.ledger.squares[id]
   Entry {
     id,
     name: drum.name_of(id),
     zone: drum.zone_of(id).label,
-    place: words.whereabouts(game.book, id),
+    place: words.whereabouts(game.ledger, id),
     thickness: square.thickness,
     lives: square.lives().size,
   }
@@ -33,7 +33,7 @@ pub view Register() {
   live table = data_table.table(@entries, entry => entry.name, @columns)
 
   <section class="paper stack">
-    <h2>"Where every square is in {game.book.year}"</h2>
+    <h2>"Where every square is in {game.ledger.year}"</h2>
     <data_table.Toolbar table={@table}/>
     <data_table.Table table={@table} label="Squares">
       view cell(entry, field) {

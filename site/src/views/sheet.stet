@@ -19,7 +19,7 @@ pub var drag: Stroke? = none
 fn give_up() { @drag = none }
 
 // `on.stroke` gets each finished stroke. A click or a key press is a stroke over one square.
-pub view Sheet(book: Ledger, marked: [SquareId], tile: view(SquareId), on.stroke: Stroke) {
+pub view Sheet(ledger: Ledger, marked: [SquareId], tile: view(SquareId), on.stroke: Stroke) {
   var cursor: SquareId = 0
 
   fn stretch(event: PointerEvent) {
@@ -72,9 +72,9 @@ pub view Sheet(book: Ledger, marked: [SquareId], tile: view(SquareId), on.stroke
         class="square"
         transform="translate({cell.column * side} {cell.row * side})"
         role="button"
-        aria-label={words.describe_square(book, id)}
+        aria-label={words.describe_square(ledger, id)}
         aria-pressed={marked.has(id)}
-        data-tip={words.describe_square(book, id)}
+        data-tip={words.describe_square(ledger, id)}
         tabindex={if id == @cursor { 0 } else { -1 }}
         on.pointerdown={if event.button == 0 { @drag = tap }}
         // With this handler, the square follows the pointer beyond its own edges.

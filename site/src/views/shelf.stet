@@ -11,10 +11,10 @@ pub view Shelf(heading: Str, objects: [Relative]) {
   <div class="shelf" role="group" aria-label={heading}>
     <p class="eyebrow">{heading}</p>
     for relative in objects {
-      object = game.book.objects.get(relative.object) else continue
+      object = game.ledger.objects.get(relative.object) else continue
       label = "{words.object_names(relative.owners)}, {words.squares(relative.squares)}"
       <button class="plain" data-tip={label} on.click={screens.follow(:object(relative.object))}>
-        <Picture kind={object.kind} parts={biography.parts_when_new(game.book, relative.object)}/>
+        <Picture kind={object.kind} parts={biography.parts_when_new(game.ledger, relative.object)}/>
         <small aria-hidden="true">
           {relative.owners.map(need => people.of(need.household).name).join(", ")}
         </small>

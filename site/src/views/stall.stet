@@ -38,25 +38,25 @@ pub view Stall() {
 action close_shop() {
   skip if running
 
-  shown = copy game.book
+  shown = copy game.ledger
   if await game.play(:close_shop, question: questions.send_them_away(shown)) {
     bench.clear()
     Window.focus("year")
   }
 
   // This keeps a double click from skipping a year, even in a game that has only just been shown.
-  if game.book != shown { await sleep(500ms) }
+  if game.ledger != shown { await sleep(500ms) }
 }
 
 view Bench() {
   <section class="bench" aria-label="The bench">
-    <Tally book={game.book}/>
-    <Sheet book={game.book} marked={bench.chalked} on.stroke={bench.finish_stroke(value)}>
+    <Tally ledger={game.ledger}/>
+    <Sheet ledger={game.ledger} marked={bench.chalked} on.stroke={bench.finish_stroke(value)}>
       view tile(id) {
         <BenchTile
-          book={game.book}
+          ledger={game.ledger}
           id={id}
-          is_lit={bench.visit?.object() is some(object) and game.book.squares[id].is_in(object)}
+          is_lit={bench.visit?.object() is some(object) and game.ledger.squares[id].is_in(object)}
         />
       }
     </Sheet>

@@ -12,10 +12,10 @@ import ../story/words
 
 pub view Street(children: view()) {
   <section class="street" aria-label="The street">
-    <Skyline year={game.book.year}/>
+    <Skyline year={game.ledger.year}/>
     <header>
       <hgroup>
-        <h2 id="year" tabindex="-1">"{game.book.year}"</h2>
+        <h2 id="year" tabindex="-1">"{game.ledger.year}"</h2>
         <p>{demand()}</p>
       </hgroup>
       children()
@@ -24,7 +24,9 @@ pub view Street(children: view()) {
       // Tsehay dies in the last year, whichever way her story has gone.
       <div class="farewell">
         for household in Household.all {
-          if household != :tsehay { <Portrait household={household} year={game.book.year}/> }
+          if household != :tsehay {
+            <Portrait household={household} year={game.ledger.year}/>
+          }
         }
       </div>
     } else if bench.visit is some(current) {
@@ -57,7 +59,7 @@ fn queue() -> List<Need> {
 
 fn demand() -> Text {
   if game.is_over { return "Thirty years have gone by" }
-  wanted = game.visits.sum(visit => visit.squares_wanted(game.book))
+  wanted = game.visits.sum(visit => visit.squares_wanted(game.ledger))
   "{words.squares(wanted)} wanted, {game.stock} in stock"
 }
 
@@ -66,7 +68,7 @@ view Caller(visit: Visit) {
 
   if @errands.first() == visit {
     <span class="figure" class.with-two-tags={@errands.size == 2}>
-      <Portrait household={visit.need.household} year={game.book.year}/>
+      <Portrait household={visit.need.household} year={game.ledger.year}/>
     </span>
   }
   <span class="caller" class.done={not visit.is_waiting()}>
@@ -75,9 +77,9 @@ view Caller(visit: Visit) {
     <small>
       if not visit.is_waiting() { <Icon name={icons.check}/> }
       match visit.stage {
-        :asking if visit.is_promised(game.book) => "promised · {visit.need.kind.size}"
+        :asking if visit.is_promised(game.ledger) => "promised · {visit.need.kind.size}"
         :asking => "{visit.need.kind.name} · {visit.need.kind.size}"
-        :worn(object) => "patch · {game.book.holes(object)}"
+        :worn(object) => "patch · {game.ledger.holes(object)}"
         :finished(_) => "returns {visit.need.kind.name}"
         :sent_home(_) => "served"
         :taken_apart(_) | :handed_on(_) => "returned"

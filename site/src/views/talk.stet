@@ -6,7 +6,7 @@ import ../story/words
 
 // The column beside the bench. It explains the work until there's some news to take its place.
 pub view Talk() {
-  live items = news.so_far(game.book)
+  live items = news.so_far(game.ledger)
 
   <aside class="talk">
     <details open={@items.is_empty()}>
@@ -15,7 +15,7 @@ pub view Talk() {
     </details>
     if not @items.is_empty() {
       <h3 class="eyebrow">"Talk in the market"</h3>
-      <ol class="news" tabindex="0" aria-label="Talk in the market" key={game.book.year}>
+      <ol class="news" tabindex="0" aria-label="Talk in the market" key={game.ledger.year}>
         for at, item in @items key at {
           <li>
             <h4>

@@ -2,8 +2,8 @@ import ../rules/drum { square_count }
 import ../rules/ledger { Ledger }
 
 // Where the drum's squares are, as a bar and in figures.
-pub view Tally(book: Ledger) {
-  live tally = book.tally()
+pub view Tally(ledger: Ledger) {
+  live tally = ledger.tally()
 
   <div class="tally">
     <svg viewBox="0 0 {square_count} 2" aria-hidden="true">

@@ -30,17 +30,17 @@ pub view Threads() {
       transform="translate(0 {river.drum_top})"
       d="M8 0V192M84 0V192M5 0H87M5 60H87M5 132H87M5 192H87"
     />
-    for at in 0..game.book.tenures.size { <Band at={at}/> }
+    for at in 0..game.ledger.tenures.size { <Band at={at}/> }
   </svg>
 }
 
 view Labels() {
-  live years_apart = if game.book.year - first_year > 12 { 3 } else { 1 }
+  live years_apart = if game.ledger.year - first_year > 12 { 3 } else { 1 }
 
   <g class="labels">
-    for year in first_year..=Int(game.book.year) {
+    for year in first_year..=Int(game.ledger.year) {
       if (year - first_year) % @years_apart != 0 { continue }
-      x = river.x_of(game.book, F64(year))
+      x = river.x_of(game.ledger, F64(year))
       <path d="M{x} 26V{river.height - 4.0}"/>
       <text x={x} y="19" text-anchor="middle">"{year}"</text>
     }
@@ -58,9 +58,9 @@ view Labels() {
 
 // The last stretch of a square that's waste has lost its paint.
 view Thread(id: SquareId) {
-  live runs = river.runs(game.book, id)
+  live runs = river.runs(game.ledger, id)
   live color = paint.original(id)
-  live painted = if game.book.squares[id].place == :waste { @runs.size - 1 } else { @runs.size }
+  live painted = if game.ledger.squares[id].place == :waste { @runs.size - 1 } else { @runs.size }
 
   if @painted < @runs.size { <path class="spent" d={river.path(@runs.last_items(2))}/> }
   <path
@@ -71,9 +71,9 @@ view Thread(id: SquareId) {
 }
 
 view Band(at: TenureId) {
-  tenure = game.book.tenures.get(at) else return
+  tenure = game.ledger.tenures.get(at) else return
   (id, need) = (tenure.object, tenure.need)
-  band = river.band(game.book, tenure)
+  band = river.band(game.ledger, tenure)
   title = orders.for_need(need).title
   room = band.right - band.left
   label = if F64(title.char_count()) * 5.4 < room + 24.0 { title } else { need.kind.name }

@@ -11,15 +11,15 @@ import ./sheet { side }
 import ../story/words
 
 // Stock is drawn as metal. Any other square is a gap that shows where its metal has gone.
-pub view BenchTile(book: Ledger, id: SquareId, is_lit: Bool) {
-  live square = book.squares[id]
-  live edge = cut_edge(book, id)
+pub view BenchTile(ledger: Ledger, id: SquareId, is_lit: Bool) {
+  live square = ledger.squares[id]
+  live edge = cut_edge(ledger, id)
 
   <rect width={side} height={side} fill="transparent"/>
   match @square.place {
     :stock => <Metal id={id} square={@square} edge={@edge}/>
     :inside(object, _) => {
-      need = book.tenure_of(object).need
+      need = ledger.tenure_of(object).need
       <Lent kind={need.kind} hue={people.of(need.household).hue} edge={@edge} is_lit={is_lit}/>
       if @square.is_worn_through() { <Hole/> }
     }
@@ -69,7 +69,7 @@ view Meaning(text: Str, children: view()) {
 }
 
 // A square as it was on the whole drum, with the number of lives that it has had since.
-pub view LivesTile(book: Ledger, id: SquareId, is_lit: Bool) {
+pub view LivesTile(ledger: Ledger, id: SquareId, is_lit: Bool) {
   live color = paint.original(id)
 
   <g class="metal counted" class.pale={@color.is_light()} class.dim={not is_lit}>
@@ -79,7 +79,7 @@ pub view LivesTile(book: Ledger, id: SquareId, is_lit: Bool) {
       height={side}
       fill="rgb({@color.red} {@color.green} {@color.blue})"
     />
-    <text x="20" y="26">"{book.squares[id].lives().size}"</text>
+    <text x="20" y="26">"{ledger.squares[id].lives().size}"</text>
   </g>
 }
 
@@ -102,15 +102,15 @@ view Metal(id: SquareId, square: Square, edge: Str) {
 }
 
 // A square's outline, which draws back from each neighbor that it has been cut away from.
-fn cut_edge(book: Ledger, id: SquareId) -> Text {
-  (left, right) = (gap(book, id, -1, 0), side - gap(book, id, 1, 0))
-  (top, bottom) = (gap(book, id, 0, -1), side - gap(book, id, 0, 1))
+fn cut_edge(ledger: Ledger, id: SquareId) -> Text {
+  (left, right) = (gap(ledger, id, -1, 0), side - gap(ledger, id, 1, 0))
+  (top, bottom) = (gap(ledger, id, 0, -1), side - gap(ledger, id, 0, 1))
   "M{left} {top}H{right}V{bottom}H{left}Z"
 }
 
-fn gap(book: Ledger, id: SquareId, across: Int, down: Int) -> Int {
+fn gap(ledger: Ledger, id: SquareId, across: Int, down: Int) -> Int {
   cell = drum.cell_of(id)
   neighbor =
     drum.square_at(Cell { column: cell.column + across, row: cell.row + down }) else return 0
-  if wear.are_joined(book.squares, id, neighbor) { 0 } else { 2 }
+  if wear.are_joined(ledger.squares, id, neighbor) { 0 } else { 2 }
 }
