@@ -52,9 +52,9 @@ pub fn stove_given_back() -> List<Move> {
 }
 
 pub fn played(moves: [Move]) -> Ledger {
-  var book = Ledger()
-  for move in moves { workshop.play(edit book, move) }
-  book
+  var ledger = Ledger()
+  for move in moves { workshop.play(edit ledger, move) }
+  ledger
 }
 
 // The saved format, written out again so that a change to the page's would be noticed.

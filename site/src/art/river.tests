@@ -5,16 +5,17 @@ import ../rules/workshop
 
 test "a thread runs forward, through each of its objects, to where its square is now" {
   moves = games.whole_game(0)
-  (book, _) = workshop.replay(moves[..each(0, 8, 40, moves.size)])
-  for id, square in book.squares {
-    thread = runs(book, id)
+  (ledger, _) = workshop.replay(moves[..each(0, 8, 40, moves.size)])
+  for id, square in ledger.squares {
+    thread = runs(ledger, id)
     for at in 1..thread.size {
       expect thread[at - 1].right < thread[at].left < thread[at].right
     }
 
     out_of_stock = thread[1..].filter(run => run.y >= lanes_top)
     for at, object in square.lives() {
-      expect (out_of_stock[at].y - lane_middle(book.tenure_of(object).need.household)).abs() < 20.0
+      expect (out_of_stock[at].y - lane_middle(ledger.tenure_of(object).need.household)).abs()
+        < 20.0
     }
 
     end = thread[thread.size - 1]
@@ -25,17 +26,18 @@ test "a thread runs forward, through each of its objects, to where its square is
 }
 
 test "the years that a square waits between two lives are drawn in stock" {
-  var book = Ledger()
-  book.make(Need { household: :dawit, kind: :plane, from: 1994, until: 1997 }, [0, 1, 2])
-  while book.year < 1997 { book.pass_year() }
-  book.take_apart(0)
-  while book.year < 2003 { book.pass_year() }
-  book.make(Need { household: :dawit, kind: :lamp, from: 2003, until: 2006 }, [0, 1, 2, 3])
-  expect runs(book, 1).any(run => run.left < x_of(book, 2000.0) < run.right and run.y < lanes_top)
+  var ledger = Ledger()
+  ledger.make(Need { household: :dawit, kind: :plane, from: 1994, until: 1997 }, [0, 1, 2])
+  while ledger.year < 1997 { ledger.pass_year() }
+  ledger.take_apart(0)
+  while ledger.year < 2003 { ledger.pass_year() }
+  ledger.make(Need { household: :dawit, kind: :lamp, from: 2003, until: 2006 }, [0, 1, 2, 3])
+  expect runs(ledger, 1)
+    .any(run => run.left < x_of(ledger, 2000.0) < run.right and run.y < lanes_top)
 }
 
-fn owner_in(book: Ledger, object: Int, year: Int) -> Household {
-  book.tenures.last_where(
+fn owner_in(ledger: Ledger, object: Int, year: Int) -> Household {
+  ledger.tenures.last_where(
     tenure => tenure.object == object and tenure.events[0].year <= year
   )?.need.household else panic("it hadn't been made")
 }
@@ -43,21 +45,21 @@ fn owner_in(book: Ledger, object: Int, year: Int) -> Household {
 test "in every year, a thread lies in the lane where its square spent that year, and in no other" {
   set_time_limit(120s)
   moves = careless_moves(each(0..10), may_hand_on: each(false, true))
-  (book, _) = workshop.replay(moves.first_items(each(15, 1000)))
-  for id, square in book.squares {
-    thread = runs(book, id)
+  (ledger, _) = workshop.replay(moves.first_items(each(15, 1000)))
+  for id, square in ledger.squares {
+    thread = runs(ledger, id)
     for at in 1..thread.size {
       expect thread[at - 1].right < thread[at].left < thread[at].right
     }
 
-    for year in 1994..=Int(book.year) {
-      (start, end) = (x_of(book, F64(year)), x_of(book, F64(year + 1)))
+    for year in 1994..=Int(ledger.year) {
+      (start, end) = (x_of(ledger, F64(year)), x_of(ledger, F64(year + 1)))
       levels = thread.filter(run => run.left < end and start < run.right).map(run => run.y)
       step = square.history.last_where(step => step.year <= year) else panic("no history")
       expect levels.size == 1
       expect match step.place {
         :stock => stock_top <= levels[0] < lanes_top
-        :inside(object, _) => (levels[0] - lane_middle(owner_in(book, object, year))).abs() < 20.0
+        :inside(object, _) => (levels[0] - lane_middle(owner_in(ledger, object, year))).abs() < 20.0
         :waste => waste_top <= levels[0] < height
       }
     }

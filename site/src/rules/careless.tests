@@ -14,17 +14,17 @@ import ./serving
 import ./wear
 import ./workshop { Move, Visit }
 
-fn careless_move(book: Ledger, may_promise: Bool, edit rng: random.Rng) -> Move {
-  stock = chalk.stock(book)
+fn careless_move(ledger: Ledger, may_promise: Bool, edit rng: random.Rng) -> Move {
+  stock = chalk.stock(ledger)
   var moves = List<Move>()
-  for visit in workshop.visits(book) {
+  for visit in workshop.visits(ledger) {
     if visit.stage is :worn(id) | :finished(id) { moves.push(:take_apart(id)) }
-    wanted = visit.squares_wanted(book)
+    wanted = visit.squares_wanted(ledger)
     if wanted <= stock.size and job.move_for(visit, rng.sample(stock, wanted)) is some(move) {
       moves.push(move)
     }
 
-    if may_promise and visit.stage == :asking and order_book.obstacle(book, visit.need) is none {
+    if may_promise and visit.stage == :asking and order_book.obstacle(ledger, visit.need) is none {
       moves.push(:promise(visit.need))
     }
   }
@@ -33,10 +33,10 @@ fn careless_move(book: Ledger, may_promise: Bool, edit rng: random.Rng) -> Move 
 }
 
 // The chance comes seldom, so this player usually takes it.
-fn thrifty_move(book: Ledger, edit rng: random.Rng) -> Move? {
+fn thrifty_move(ledger: Ledger, edit rng: random.Rng) -> Move? {
   var moves = List<Move>()
-  for id in 0..book.objects.size {
-    for need in serving.offers(book, id) { moves.push(:hand_on(id, need)) }
+  for id in 0..ledger.objects.size {
+    for need in serving.offers(ledger, id) { moves.push(:hand_on(id, need)) }
   }
 
   if moves.is_empty() or rng.below(4) == 0 { none } else { moves[rng.below(moves.size)] }
@@ -49,13 +49,13 @@ pub fn careless_game(
   may_promise: Bool = false,
   may_hand_on: Bool = false,
 ) -> List<Turn> {
-  var book = Ledger(), turns = List<Turn>(), rng = random.new(seed)
-  while book.year < 2024 {
-    before = copy book
-    thrifty = if may_hand_on { thrifty_move(book, edit rng) } else { none }
-    move = thrifty else careless_move(book, may_promise, edit rng)
-    workshop.play(edit book, move)
-    turns.push(Turn { before, move, after: book })
+  var ledger = Ledger(), turns = List<Turn>(), rng = random.new(seed)
+  while ledger.year < 2024 {
+    before = copy ledger
+    thrifty = if may_hand_on { thrifty_move(ledger, edit rng) } else { none }
+    move = thrifty else careless_move(ledger, may_promise, edit rng)
+    workshop.play(edit ledger, move)
+    turns.push(Turn { before, move, after: ledger })
   }
 
   turns
@@ -156,49 +156,53 @@ test "what's made or patched is what was previewed, and in steady years it lasts
 }
 
 // Takes apart everyone else's things, and then tries the job.
-fn can_be_served(take book: Ledger, visit: Visit) -> Bool {
-  for other in workshop.visits(book) {
+fn can_be_served(take ledger: Ledger, visit: Visit) -> Bool {
+  for other in workshop.visits(ledger) {
     if other != visit and other.stage is :worn(id) | :finished(id) {
-      workshop.play(edit book, :take_apart(id))
+      workshop.play(edit ledger, :take_apart(id))
     }
   }
 
-  squares = chalk.stock(book).first_items(visit.squares_wanted(book)).list()
-  workshop.play(edit book, job.move_for(visit, squares) else return false) catch _ { return false }
+  squares = chalk.stock(ledger).first_items(visit.squares_wanted(ledger)).list()
+  workshop.play(edit ledger, job.move_for(visit, squares) else return false) catch _ {
+    return false
+  }
+
   true
 }
 
 // Tries every way to serve a need, after taking apart every choice of the objects from `first` on.
-pub fn can_be_sent_home(book: Ledger, need: Need, first: Size = 0) -> Bool {
-  stock = chalk.stock(book)
+pub fn can_be_sent_home(ledger: Ledger, need: Need, first: Size = 0) -> Bool {
+  stock = chalk.stock(ledger)
   bench = List
-    .filled_by(book.objects.size, id => id)
-    .filter(id => book.tenure_of(id).status.is_on_bench())
+    .filled_by(ledger.objects.size, id => id)
+    .filter(id => ledger.tenure_of(id).status.is_on_bench())
   var moves: List<Move> = [:make(need, stock.first_items(need.kind.size).list())]
   for id in bench {
     moves.push(:hand_on(id, need))
-    if book.tenure_of(id).need == need {
-      moves.push(:patch(id, stock.first_items(book.holes(id)).list()))
+    if ledger.tenure_of(id).need == need {
+      moves.push(:patch(id, stock.first_items(ledger.holes(id)).list()))
     }
   }
 
-  moves.any(move => ledger_after(book, move) is not none)
+  moves.any(move => ledger_after(ledger, move) is not none)
     or bench.any(
       id => id >= first
-        and ledger_after(book, :take_apart(id)) is some(next)
+        and ledger_after(ledger, :take_apart(id)) is some(next)
         and can_be_sent_home(next, need, first: id + 1)
     )
 }
 
-fn ledger_after(take book: Ledger, move: Move) -> Ledger? {
-  workshop.play(edit book, move) catch _ { return none }
-  book
+fn ledger_after(take ledger: Ledger, move: Move) -> Ledger? {
+  workshop.play(edit ledger, move) catch _ { return none }
+  ledger
 }
 
-fn expect_servable(book: Ledger) {
-  callers = workshop.visits(book)
-  expect serving.servable_with_metal(book) == callers.filter(visit => can_be_served(book, visit))
-  expect serving.servable(book) == callers.filter(visit => can_be_sent_home(book, visit.need))
+fn expect_servable(ledger: Ledger) {
+  callers = workshop.visits(ledger)
+  expect serving.servable_with_metal(ledger)
+    == callers.filter(visit => can_be_served(ledger, visit))
+  expect serving.servable(ledger) == callers.filter(visit => can_be_sent_home(ledger, visit.need))
 }
 
 test "the callers who are said to be servable are just those for whom the job can be done" {
@@ -208,30 +212,30 @@ test "the callers who are said to be servable are just those for whom the job ca
 
 test "that's so when the metal has run out too, whatever is done next" {
   moves = each(games.short_of_a_stove(), games.short_of_hinges())
-  var book = played(moves[..moves.size - each(0..3)]), rng = random.new(each(0..10))
-  while book.year == 2009 {
-    expect_servable(book)
-    move = thrifty_move(book, edit rng) else careless_move(book, true, edit rng)
-    workshop.play(edit book, move)
+  var ledger = played(moves[..moves.size - each(0..3)]), rng = random.new(each(0..10))
+  while ledger.year == 2009 {
+    expect_servable(ledger)
+    move = thrifty_move(ledger, edit rng) else careless_move(ledger, true, edit rng)
+    workshop.play(edit ledger, move)
   }
 }
 
-fn are_together(book: Ledger, a: SquareId, b: SquareId) -> Bool {
-  match (book.squares[a].place, book.squares[b].place) {
+fn are_together(ledger: Ledger, a: SquareId, b: SquareId) -> Bool {
+  match (ledger.squares[a].place, ledger.squares[b].place) {
     (:inside(one, _), :inside(other, _)) => one == other
     (one, other) => one == other
   }
 }
 
 // Each join that's left makes one piece of two.
-fn pieces_in(book: Ledger, object: Size, joins: [(SquareId, SquareId)]) -> Int {
+fn pieces_in(ledger: Ledger, object: Size, joins: [(SquareId, SquareId)]) -> Int {
   var labels = copy drum.all_squares
   for (a, b) in joins {
     (kept, merged) = (labels[a], labels[b])
     labels = labels.map(label => if label == merged { kept } else { label })
   }
 
-  Set.of(book.parts(object).map(part => labels[part.id])).size
+  Set.of(ledger.parts(object).map(part => labels[part.id])).size
 }
 
 test "neighbors are one piece until a move parts them, and each extra piece is a seam" {
@@ -241,12 +245,12 @@ test "neighbors are one piece until a move parts them, and each extra piece is a
   )
   var joins = copy neighbors
   for turn in careless_game(each(0..10), may_hand_on: each(false, true)) {
-    book = turn.after
-    joins.retain(((a, b)) => are_together(book, a, b))
-    expect neighbors.filter(((a, b)) => wear.are_joined(book.squares, a, b)) == joins
-    for id in 0..book.objects.size {
-      if book.tenure_of(id).status != :gone {
-        expect book.seams(id) == pieces_in(book, id, joins) - 1
+    ledger = turn.after
+    joins.retain(((a, b)) => are_together(ledger, a, b))
+    expect neighbors.filter(((a, b)) => wear.are_joined(ledger.squares, a, b)) == joins
+    for id in 0..ledger.objects.size {
+      if ledger.tenure_of(id).status != :gone {
+        expect ledger.seams(id) == pieces_in(ledger, id, joins) - 1
       }
     }
   }

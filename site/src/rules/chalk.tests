@@ -16,13 +16,13 @@ test "a stroke that starts on chalk rubs it out" {
 }
 
 test "chalk passes over squares that have gone" {
-  var book = Ledger()
-  book.make(households.Need { household: :dawit, kind: :plane, from: 1994, until: 1997 }, [
+  var ledger = Ledger()
+  ledger.make(households.Need { household: :dawit, kind: :plane, from: 1994, until: 1997 }, [
     1, 2, 72,
   ])
-  expect after_stroke(book, [], drag(0, 3), 9) == [0, 3]
-  expect filled(book, [], 1, :thick) == [73]
-  expect filled(book, [], 96, :thin).size == 93
+  expect after_stroke(ledger, [], drag(0, 3), 9) == [0, 3]
+  expect filled(ledger, [], 1, :thick) == [73]
+  expect filled(ledger, [], 96, :thin).size == 93
 }
 
 test "filling keeps what's chalked, and stays in one piece where it can" {

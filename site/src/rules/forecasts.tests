@@ -10,14 +10,14 @@ test "in steady use, a thing comes back in the very year that was forecast" (
   kind: Kind,
   seed: u32,
 ) {
-  var rng = random.new(seed), book = Ledger()
-  book.make(
+  var rng = random.new(seed), ledger = Ledger()
+  ledger.make(
     Need { household: :almaz, kind, from: 1994, until: 2012 },
     rng.sample(drum.all_squares, kind.size),
   )
-  expected = for_object(book, 0)?.first_hole
-  while book.tenure_of(0).status == :in_use { book.pass_year() }
-  expect book.tenure_of(0).status == :worn and expected == Int(book.year)
+  expected = for_object(ledger, 0)?.first_hole
+  while ledger.tenure_of(0).status == :in_use { ledger.pass_year() }
+  expect ledger.tenure_of(0).status == :worn and expected == Int(ledger.year)
 }
 
 const first_busy_years: List<(Household, Year)> = [
@@ -29,23 +29,23 @@ test "a thing that's made or patched in a busy year gets its next hole between t
   kind: Kind,
   seed: u32,
 ) {
-  var rng = random.new(seed), book = Ledger()
+  var rng = random.new(seed), ledger = Ledger()
   (household, from) = rng.sample(first_busy_years, 1)[0]
-  while book.year < from { book.pass_year() }
-  book.make(Need { household, kind, from, until: 2024 }, rng.sample(drum.all_squares, kind.size))
+  while ledger.year < from { ledger.pass_year() }
+  ledger.make(Need { household, kind, from, until: 2024 }, rng.sample(drum.all_squares, kind.size))
   loop {
-    forecast = for_object(book, 0) else panic("no forecast")
+    forecast = for_object(ledger, 0) else panic("no forecast")
     soonest = forecast.hole_if_busy else break
-    while book.holes(0) == 0 and book.year < 2024 { book.pass_year() }
-    if book.holes(0) == 0 {
+    while ledger.holes(0) == 0 and ledger.year < 2024 { ledger.pass_year() }
+    if ledger.holes(0) == 0 {
       expect forecast.first_hole > 2024
     } else {
-      expect soonest <= book.year <= forecast.first_hole
+      expect soonest <= ledger.year <= forecast.first_hole
     }
 
-    if book.tenure_of(0).status != :worn { break }
-    book.patch(0, rng.sample(chalk.stock(book), book.holes(0)))
+    if ledger.tenure_of(0).status != :worn { break }
+    ledger.patch(0, rng.sample(chalk.stock(ledger), ledger.holes(0)))
   }
 
-  expect book.year > from
+  expect ledger.year > from
 }

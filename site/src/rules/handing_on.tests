@@ -13,44 +13,44 @@ import ./workshop { NeedEnd, Move, NotAtTheStall, Visit }
 
 test "a lamp changes hands just as it is, and both errands are done" {
   before = played(lamp_given_back(74))
-  book = played(lamp_given_back(74) + [:hand_on(2, loom_lamp)])
-  expect book.squares == before.squares and book.objects.size == 3
-  expect book.tally() == Tally { stock: 79, in_objects: 17, waste: 0 }
-  expect book.squares[74].thickness == 930 and book.squares[74].lives() == [2]
-  expect workshop.visits(book).filter(visit => visit.need.kind == :lamp)
+  ledger = played(lamp_given_back(74) + [:hand_on(2, loom_lamp)])
+  expect ledger.squares == before.squares and ledger.objects.size == 3
+  expect ledger.tally() == Tally { stock: 79, in_objects: 17, waste: 0 }
+  expect ledger.squares[74].thickness == 930 and ledger.squares[74].lives() == [2]
+  expect workshop.visits(ledger).filter(visit => visit.need.kind == :lamp)
     == [Visit { need: lamp, stage: :handed_on(2) }, Visit { need: loom_lamp, stage: :sent_home(2) }]
-  expect workshop.end_of_need(book, lamp) == NeedEnd { possession: :had_it, year: 1997 }
-  expect workshop.placed_orders(book) == workshop.placed_orders(before)
+  expect workshop.end_of_need(ledger, lamp) == NeedEnd { possession: :had_it, year: 1997 }
+  expect workshop.placed_orders(ledger) == workshop.placed_orders(before)
 }
 
 test "it's handed on a second time, and each household has its own ending" {
-  var book = played(lamp_given_back(74) + [:hand_on(2, loom_lamp), :close_shop, :close_shop])
-  expect book.year == 2003 and lost_years.so_far(book, loom_lamp).is_empty()
-  for move in [Move.hand_on(2, study_lamp), :close_shop] { workshop.play(edit book, move) }
-  expect (book.year, book.holes(2)) == (2004, 1)
-  expect workshop.visits(book) == [Visit { need: study_lamp, stage: :worn(2) }]
-  for move in [Move.patch(2, [84]), :close_shop] { workshop.play(edit book, move) }
-  expect [lamp, loom_lamp, study_lamp].map(need => lost_years.ending(book, need))
+  var ledger = played(lamp_given_back(74) + [:hand_on(2, loom_lamp), :close_shop, :close_shop])
+  expect ledger.year == 2003 and lost_years.so_far(ledger, loom_lamp).is_empty()
+  for move in [Move.hand_on(2, study_lamp), :close_shop] { workshop.play(edit ledger, move) }
+  expect (ledger.year, ledger.holes(2)) == (2004, 1)
+  expect workshop.visits(ledger) == [Visit { need: study_lamp, stage: :worn(2) }]
+  for move in [Move.patch(2, [84]), :close_shop] { workshop.play(edit ledger, move) }
+  expect [lamp, loom_lamp, study_lamp].map(need => lost_years.ending(ledger, need))
     == [:seen_through, :seen_through, :got_by]
 }
 
 test "only a sound thing that's given back is handed on, and only to someone asking for its kind" {
-  var book = played(lamp_given_back(74))
-  expect workshop.play(edit book, :hand_on(0, loom_lamp)) fails Refusal.wrong_kind
-  expect workshop.play(edit book, :hand_on(3, loom_lamp)) fails NotAtTheStall {}
-  expect workshop.play(edit book, :hand_on(2, each(lamp, study_lamp))) fails NotAtTheStall {}
-  expect book == played(lamp_given_back(74))
+  var ledger = played(lamp_given_back(74))
+  expect workshop.play(edit ledger, :hand_on(0, loom_lamp)) fails Refusal.wrong_kind
+  expect workshop.play(edit ledger, :hand_on(3, loom_lamp)) fails NotAtTheStall {}
+  expect workshop.play(edit ledger, :hand_on(2, each(lamp, study_lamp))) fails NotAtTheStall {}
+  expect ledger == played(lamp_given_back(74))
 
-  workshop.play(edit book, :take_apart(2))
-  expect workshop.play(edit book, :hand_on(2, loom_lamp)) fails Refusal.not_given_back
+  workshop.play(edit ledger, :take_apart(2))
+  expect workshop.play(edit ledger, :hand_on(2, loom_lamp)) fails Refusal.not_given_back
 
   var holed = played(lamp_given_back(64))
   expect workshop.play(edit holed, :hand_on(2, loom_lamp)) fails Refusal.has_hole
 }
 
 test "a thing that its owner still needs isn't handed on, whether it's at home or on the bench" {
-  var book = played(stove_given_back()[..each(2, 3, 4, 5)])
-  expect workshop.play(edit book, :hand_on(0, iddir_stove)) fails Refusal.not_given_back
+  var ledger = played(stove_given_back()[..each(2, 3, 4, 5)])
+  expect workshop.play(edit ledger, :hand_on(0, iddir_stove)) fails Refusal.not_given_back
 }
 
 test "once it has gone home it can't be taken apart, or its new owner served again" {
@@ -60,37 +60,37 @@ test "once it has gone home it can't be taken apart, or its new owner served aga
 }
 
 test "it keeps a promise, and the hole that its last owner had isn't counted against it" {
-  var book = played(stove_given_back() + [:hand_on(0, iddir_stove)])
-  expect order_book.promises(book, :kept).size == 1 and not order_book.has(book, iddir_stove)
-  expect order_book.due_back(book, Need { ..stove, until: 2003 }) == 0
-  expect order_book.due_back(book, Need { ..stove, until: 2004 }) == 20
-  workshop.play(edit book, :close_shop)
-  expect lost_years.so_far(book, iddir_stove) == [1994, 1995, 1996, 1997, 1998, 1999]
-  expect lost_years.so_far(book, stove) == [1998]
+  var ledger = played(stove_given_back() + [:hand_on(0, iddir_stove)])
+  expect order_book.promises(ledger, :kept).size == 1 and not order_book.has(ledger, iddir_stove)
+  expect order_book.due_back(ledger, Need { ..stove, until: 2003 }) == 0
+  expect order_book.due_back(ledger, Need { ..stove, until: 2004 }) == 20
+  workshop.play(edit ledger, :close_shop)
+  expect lost_years.so_far(ledger, iddir_stove) == [1994, 1995, 1996, 1997, 1998, 1999]
+  expect lost_years.so_far(ledger, stove) == [1998]
 }
 
 // Tsehay's own stove is the newer object. It has eight seams, and wears through in 2000.
 test "a thing that's older than the one it replaces is still the one that its new owner has" {
-  var book = played(
+  var ledger = played(
     stove_given_back()[..5]
       + [:make(iddir_stove, run_of(36, 12) + [0, 2, 4, 6, 8, 10, 64, 66]), :close_shop]
   )
-  expect book.year == 2000
-  expect workshop.play(edit book, :hand_on(0, iddir_stove)) fails NotAtTheStall {}
+  expect ledger.year == 2000
+  expect workshop.play(edit ledger, :hand_on(0, iddir_stove)) fails NotAtTheStall {}
   for move in [Move.take_apart(1), :promise(iddir_stove), :hand_on(0, iddir_stove)] {
-    workshop.play(edit book, move)
+    workshop.play(edit ledger, move)
   }
 
-  expect workshop.visits(book).has(Visit { need: iddir_stove, stage: :sent_home(0) })
-  expect order_book.promises(book, :kept).size == 2
-  workshop.play(edit book, :close_shop)
-  expect workshop.end_of_need(book, iddir_stove) == NeedEnd { possession: :had_it, year: 2003 }
+  expect workshop.visits(ledger).has(Visit { need: iddir_stove, stage: :sent_home(0) })
+  expect order_book.promises(ledger, :kept).size == 2
+  workshop.play(edit ledger, :close_shop)
+  expect workshop.end_of_need(ledger, iddir_stove) == NeedEnd { possession: :had_it, year: 2003 }
 }
 
 // It's rare for a busy household to be offered anything, which the last three of these are.
 const seeds: List<Int> = List.filled_by(17, seed => Int(seed)) + [28, 41, 117]
 
-test "careless games hand things on, to busy households and to those in the book, and patch them later" {
+test "careless games hand things on, to busy households and to those in the order book, and patch them later" {
   set_time_limit(120s)
   turns = seeds.flat_map(seed => careless_game(seed, may_promise: true, may_hand_on: true))
   expect turns.count(turn => turn.move is :hand_on(_, _)) >= 20
@@ -111,18 +111,18 @@ test "in careless games, a thing that's handed on gets its first hole when the o
     expect turn.after.parts(id) == turn.before.parts(id)
     expect turn.after.seams(id) == turn.before.seams(id)
     forecast = forecasts.if_handed_on(turn.before, id, need) else panic("no forecast")
-    var book = copy turn.after, is_steady = true
-    while book.holes(id) == 0 and book.tenure_of(id).status == :in_use {
-      if circumstance(need.household, book.year) == :busy { is_steady = false }
-      book.pass_year()
+    var ledger = copy turn.after, is_steady = true
+    while ledger.holes(id) == 0 and ledger.tenure_of(id).status == :in_use {
+      if circumstance(need.household, ledger.year) == :busy { is_steady = false }
+      ledger.pass_year()
     }
 
-    if book.holes(id) > 0 { expect book.year <= forecast.first_hole }
+    if ledger.holes(id) > 0 { expect ledger.year <= forecast.first_hole }
     if is_steady or forecast.hole_if_busy is not none {
-      expect if book.holes(id) > 0 {
-        book.year >= forecast.earliest_hole()
+      expect if ledger.holes(id) > 0 {
+        ledger.year >= forecast.earliest_hole()
       } else {
-        book.year < forecast.first_hole
+        ledger.year < forecast.first_hole
       }
     }
   }

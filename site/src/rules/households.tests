@@ -30,11 +30,11 @@ test "every year of every household is as its story has it" {
 
 // The bottom of a can loses 90 microns in a steady year, so it would have lasted until 2023.
 test "Hirut's busy years wear out a thin can in two" {
-  var book = Ledger()
-  while book.year < 2020 { book.pass_year() }
+  var ledger = Ledger()
+  while ledger.year < 2020 { ledger.pass_year() }
   can = Need { household: :hirut, kind: :can, from: 2020, until: 2024 }
-  book.make(can, [64, 65, 66, 52, 53, 54, 55, 56, 57, 58, 59, 40, 41, 42, 43])
-  while book.tenure_of(0).status == :in_use { book.pass_year() }
-  expect (book.year, book.squares[64].thickness) == (2022, 190)
-  expect book.tenure_of(0).status == :worn
+  ledger.make(can, [64, 65, 66, 52, 53, 54, 55, 56, 57, 58, 59, 40, 41, 42, 43])
+  while ledger.tenure_of(0).status == :in_use { ledger.pass_year() }
+  expect (ledger.year, ledger.squares[64].thickness) == (2022, 190)
+  expect ledger.tenure_of(0).status == :worn
 }

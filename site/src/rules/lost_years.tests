@@ -3,8 +3,8 @@ import ./careless { game_of_each_sort }
 import ./workshop { Move }
 
 fn reckoning(moves: [Move], need: Need) -> (Int, List<Int>, Ending?) {
-  book = played(moves)
-  (book.year, so_far(book, need), ending(book, need))
+  ledger = played(moves)
+  (ledger.year, so_far(ledger, need), ending(ledger, need))
 }
 
 test "a year without the thing is lost once it has passed, and the year that it's made in isn't" {
@@ -55,15 +55,15 @@ test "a year with a hole and then no thing is lost only once" {
 // The hinges wear through during 1997, and Semhar leaves with them as 1998 begins.
 test "a hole counts while its owner is abroad, but only in the order's own years" {
   need = Need { household: :semhar, kind: :hinges, from: 1995, until: 2000 }
-  var book = Ledger()
-  book.pass_year()
-  book.make(need, run_of(64, 4))
-  while book.year < 2018 { book.pass_year() }
-  expect so_far(book, need) == [1998, 1999] and ending(book, need) == :got_by
+  var ledger = Ledger()
+  ledger.pass_year()
+  ledger.make(need, run_of(64, 4))
+  while ledger.year < 2018 { ledger.pass_year() }
+  expect so_far(ledger, need) == [1998, 1999] and ending(ledger, need) == :got_by
 }
 
-fn standing_object(book: Ledger, need: Need) -> Size? {
-  book.tenures.first_where(tenure => tenure.need == need and tenure.status != :gone)?.object
+fn standing_object(ledger: Ledger, need: Need) -> Size? {
+  ledger.tenures.first_where(tenure => tenure.need == need and tenure.status != :gone)?.object
 }
 
 // The model reads no events. It looks at the squares as each year begins, and at who has a thing as
@@ -74,21 +74,21 @@ test "in careless games, the lost years and the endings are those that an onlook
   needs = workshop.placed_orders(turns[turns.size - 1].after)
   var lost = Set<(Need, Int)>(), had_it = Set<Need>()
   for turn in turns {
-    var book = copy turn.before
-    while book.year < turn.after.year {
-      for id in 0..book.objects.size {
-        if book.tenure_of(id).status.is_on_bench() { book.take_apart(id) }
+    var ledger = copy turn.before
+    while ledger.year < turn.after.year {
+      for id in 0..ledger.objects.size {
+        if ledger.tenure_of(id).status.is_on_bench() { ledger.take_apart(id) }
       }
 
       for need in needs {
-        if standing_object(book, need) is none { lost.add((need, book.year)) }
+        if standing_object(ledger, need) is none { lost.add((need, ledger.year)) }
       }
 
-      book.pass_year()
+      ledger.pass_year()
       for need in needs {
-        id = standing_object(book, need) else continue
-        if book.holes(id) > 0 { lost.add((need, book.year)) }
-        if book.year == need.until { had_it.add(need) }
+        id = standing_object(ledger, need) else continue
+        if ledger.holes(id) > 0 { lost.add((need, ledger.year)) }
+        if ledger.year == need.until { had_it.add(need) }
       }
     }
 

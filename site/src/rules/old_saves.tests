@@ -11,10 +11,10 @@ import ./lost_years
 import ./order_book
 import ./workshop
 
-fn year_squares_and_orders(book: Ledger) -> Text {
-  squares = book.squares.map(square => "{square.thickness} {square.place.object() else -1}")
-  placed = workshop.placed_orders(book).map(words.object_name)
-  "{book.year} {book.tally().stock} {squares.join(",")} {placed.join(",")}"
+fn year_squares_and_orders(ledger: Ledger) -> Text {
+  squares = ledger.squares.map(square => "{square.thickness} {square.place.object() else -1}")
+  placed = workshop.placed_orders(ledger).map(words.object_name)
+  "{ledger.year} {ledger.tally().stock} {squares.join(",")} {placed.join(",")}"
 }
 
 // The digest was taken from the program as it was then. It covers the saved text too.
@@ -22,10 +22,10 @@ test "after each move of 20 old games, the year, the squares and the orders are 
   set_time_limit(120s)
   var digest = Sha256()
   for seed in 0..20 {
-    var book = Ledger()
+    var ledger = Ledger()
     for move in careless_moves(seed) {
-      workshop.play(edit book, move)
-      digest.add("{save_of([move])} {year_squares_and_orders(book)}\n")
+      workshop.play(edit ledger, move)
+      digest.add("{save_of([move])} {year_squares_and_orders(ledger)}\n")
     }
   }
 
@@ -33,16 +33,17 @@ test "after each move of 20 old games, the year, the squares and the orders are 
     == "5fd6d6c58d8097c02e26c052e5571fe65b4b06b3b596194e741037c2335051a6"
 }
 
-fn callers_promises_and_endings(book: Ledger) -> Text {
-  callers = workshop.visits(book).map(visit => {
-    hole = forecasts.for_job(book, visit, [])?.first_hole else 0
+fn callers_promises_and_endings(ledger: Ledger) -> Text {
+  callers = workshop.visits(ledger).map(visit => {
+    hole = forecasts.for_job(ledger, visit, [])?.first_hole else 0
     "{words.object_name(visit.need)} {visit.object() else -1} {visit.is_waiting()} {hole}"
   })
 
-  promises = book.promises.map(promise => "{order_book.standing(book, promise).name}")
-  endings = workshop.placed_orders(book)
-    .map(need => "{words.years_lost(book, need)} {lost_years.ending(book, need)?.label else ""}")
-  talk = news.so_far(book).map(item => "{item.year} {item.headline} {item.text}")
+  promises = ledger.promises.map(promise => "{order_book.standing(ledger, promise).name}")
+  endings = workshop.placed_orders(ledger).map(
+    need => "{words.years_lost(ledger, need)} {lost_years.ending(ledger, need)?.label else ""}"
+  )
+  talk = news.so_far(ledger).map(item => "{item.year} {item.headline} {item.text}")
   (callers + promises + endings + talk).join(",")
 }
 

@@ -72,16 +72,16 @@ test "in the tangled games, some of a thing's squares had only some of its owner
 test "in 20 careless games, the biography's owners and years are the onlooker's" {
   set_time_limit(120s)
   turns = second_hand_game(each(0..20))
-  (book, spells) = (turns[turns.size - 1].after, watch(turns))
+  (ledger, spells) = (turns[turns.size - 1].after, watch(turns))
   for id in drum.all_squares {
-    expect biography.lives_of(book, id).flat_map(life => biography.holdings(book, life))
+    expect biography.lives_of(ledger, id).flat_map(life => biography.holdings(ledger, life))
       == spells
         .filter(spell => spell.square == id)
         .map(spell => Holding { need: spell.need, from: spell.from, until: spell.until })
   }
 
-  for object in 0..book.objects.size {
-    expect (biography.ancestors(book, object), biography.descendants(book, object))
+  for object in 0..ledger.objects.size {
+    expect (biography.ancestors(ledger, object), biography.descendants(ledger, object))
       == before_and_since(spells, object)
   }
 }

@@ -9,10 +9,10 @@ test gauge {
 }
 
 fn of_hinges(squares: [SquareId]) -> Text {
-  var book = Ledger()
-  book.make(Need { household: :almaz, kind: :hinges, from: 1994, until: 2010 }, squares)
-  book.pass_year()
-  of(book, book.tenure_of(0))
+  var ledger = Ledger()
+  ledger.make(Need { household: :almaz, kind: :hinges, from: 1994, until: 2010 }, squares)
+  ledger.pass_year()
+  of(ledger, ledger.tenure_of(0))
 }
 
 // These average 675, 712, 900 and 950 microns, before their year of wear.

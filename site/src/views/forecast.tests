@@ -93,26 +93,26 @@ test "a hole that comes in the same year at either pace is given once" {
 }
 
 test "a patch that may wear through can still serve, once the busy years are over" {
-  (book, _) = workshop.replay([stove, :close_shop, :patch(0, [0, 1, 2, 3]), :close_shop])
-  expect book.year == 2000 and book.tenure_of(0).status == :finished
+  (ledger, _) = workshop.replay([stove, :close_shop, :patch(0, [0, 1, 2, 3]), :close_shop])
+  expect ledger.year == 2000 and ledger.tenure_of(0).status == :finished
 }
 
 test "in a busy year, what \"should last\" does, and what \"will wear through early\" does too" {
   set_time_limit(5m)
   moves = careless_moves(each(0..8))
   (end, _) = workshop.replay(moves)
-  var (book, _) = workshop.replay([])
+  var (ledger, _) = workshop.replay([])
   for at, move in moves {
-    workshop.play(edit book, move)
+    workshop.play(edit ledger, move)
     id = match move {
-      :make(_, _) => book.objects.size - 1
+      :make(_, _) => ledger.objects.size - 1
       :patch(object, _) => object
       :take_apart(_) | :close_shop | :promise(_) | :hand_on(_, _) => continue
     }
 
-    need = book.tenure_of(id).need
-    if circumstance(need.household, book.year) != :busy { continue }
-    next = end.tenure_of(id).events.first_where(event => event.year > book.year)
+    need = ledger.tenure_of(id).need
+    if circumstance(need.household, ledger.year) != :busy { continue }
+    next = end.tenure_of(id).events.first_where(event => event.year > ledger.year)
       else panic("it never came back")
     has_early_hole = next.what is :wore_through | :made_do and next.year < need.until
 

@@ -6,7 +6,7 @@ with test_tabs
 
 const three_orders = "Almaz’s coffee tray 12 squares, until 2000 | Bekele’s shutter hinges 4 squares, until 2003 | Tolosa’s watering can 15 squares, until 2003"
 
-test "the book holds three, making one frees its place, and Undo puts it back" {
+test "the order book holds three, making one frees its place, and Undo puts it back" {
   tab = open_game([])
   expect tab.is_visible("Nobody is waiting on a promise.")
   for caller in ["Almaz tray · 12", "Bekele hinges · 4", "Tolosa can · 15"] {
@@ -80,7 +80,7 @@ test "hinges that are needed only until next year can't be promised, before or a
   expect tab.is_disabled("Promise it")
 }
 
-test "the book says who's abroad" {
+test "the order book says who's abroad" {
   tab = open_game([
     :promise(trunk),
     :make(stove, run_of(12, 10) + run_of(24, 10)),

@@ -52,7 +52,7 @@ test "it asks about callers who could be served from what's on the bench" {
   expect later.is_visible("Send them away")
 }
 
-test "nobody in the book is said to be still waiting" {
+test "nobody in the order book is said to be still waiting" {
   tab = open_game([:promise(tray), :close_shop])
   expect text(tab, ".caller") == "Almaz promised · 12 | Hirut tray · 12 | Gizaw lorry · 6"
   tab.click("Let time pass")
@@ -68,7 +68,7 @@ test "nobody in the book is said to be still waiting" {
   expect text(tab, "#year") == "2000" and tab.is_visible("Nobody is waiting on a promise.")
 }
 
-test "it isn't asked if everyone is in the book, and can still be served next time" {
+test "it isn't asked if everyone is in the order book, and can still be served next time" {
   tab = open_game([:promise(hinges), :close_shop])
   for caller in ["Hirut tray · 12", "Gizaw lorry · 6"] { make_for(tab, caller, :thin) }
   tab.click("Let time pass")
