@@ -222,6 +222,15 @@ fn calls_on_a_promise(ledger: Ledger, need: Need) -> Bool {
 // Anyone else only calls in the year of their order, or in one when something happens to their
 // thing.
 fn stage_of(ledger: Ledger, need: Need) -> Stage? {
+  // Without this, the proof that everything on the bench has a caller takes over a minute.
+  claim every id, object in ledger.objects {
+    tenure = ledger.tenures[object.tenure]
+    if is_in_order(ledger) and tenure.need == need {
+      (result == :worn(id)) == (tenure.status == :worn)
+        and (result == :finished(id)) == (tenure.status == :finished)
+    }
+  }
+
   if calls_on_a_promise(ledger, need) { return :asking }
   at = ledger.latest_tenure(need) else return if need.from == ledger.year { :asking } else { none }
   tenure = ledger.tenures[at]
