@@ -1,5 +1,5 @@
 import test_tabs { css, open_tab, wait }
-import ./helpers { lamp, open_game, plane, square, text }
+import ./helpers { lamp, open_game, plane, press_squares, square, text }
 import ./rules/drum { SquareId }
 import ./rules/games
 import ./rules/households { Need }
@@ -23,6 +23,25 @@ test "nine customers want more than there is" {
   expect tab.is_visible("106 squares wanted, 96 in stock")
   expect tab.texts(css(".caller"))[..3]
     == ["Almaz tray · 12", "Dawit plane · 3", "Zemzem stove · 20"]
+}
+
+test "README.md's example works as it's shown" {
+  tab = open_tab("/")
+  tab.click("Cut the drum open")
+  wait(3s)
+  tab.click("Dawit plane · 3")
+  press_squares(tab, "A1, B1, C1")
+  expect text(tab, ".forecast") == "It should last, until 1999 at steady use."
+  for control in ["Make it", "Let time pass", "Send them away"] { tab.click(control) }
+  expect text(tab, "#year, #counter") == "1997 | Dawit’s toy plane"
+  tab.click("Take it apart")
+  expect tab.is_visible("A1, 0.45 mm, in stock")
+  tab.click("Gizaw lorry · 6")
+  press_squares(tab, "A1, B1, C1, D1, E1, F1")
+  for control in ["Make it", "Biography"] { tab.click(control) }
+  press_squares(tab, "A1")
+  expect text(tab, ".subject h2, .subject li")
+    == "A1: 2 lives | Dawit’s toy plane 1994 to 1997 | Gizaw’s lorry for Chencha since 1997"
 }
 
 test "a careful game leaves a square with nine lives to follow" {
